@@ -1,0 +1,34 @@
+// Short ways to write times and entries in tests.
+import time
+import ./clock
+import ./diary { Entry, Kind }
+
+// Reads a time such as "2026-03-02 23:10".
+pub fn at(text: Str) -> Int {
+  (day, some(of_day)) = text.cut(' ') else panic("a date and then a time")
+  clock.minute_at(date(day), time_of_day(of_day))
+}
+
+pub fn date(text: Str) -> time.Date { time.Date.parse(text) else panic("a date") }
+
+pub fn time_of_day(text: Str) -> time.TimeOfDay {
+  time.TimeOfDay.parse("{text}:00") else panic("a time")
+}
+
+pub fn night(evening: Str) -> Int { date(evening).day_number() }
+
+pub fn home(neighbor: Str, start: Int, minutes: Int) -> Entry {
+  end = start + minutes
+  Entry { id: "{neighbor} home {start} {end}", neighbor, start, end, noise: none, entered: end }
+}
+
+pub fn report(
+  neighbor: Str,
+  start: Int,
+  minutes: Int,
+  words: Str = "",
+  kind: Kind = :engine,
+) -> Entry {
+  end = start + minutes
+  Entry { id: "{neighbor} {start} {end}", neighbor, start, end, noise: kind, words, entered: end }
+}
