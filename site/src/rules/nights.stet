@@ -1,0 +1,102 @@
+// What's known about each night's quiet hours.
+import ./clock { Hours }
+import ./diary { Entry }
+import ./timeline { Span, Timeline, count_minutes, covers }
+
+pub spec fn was_noisy(entries: [Entry], minute: Int) -> Bool {
+  any entry in entries {
+    entry.noise is not none and entry.start <= minute < entry.end
+  }
+}
+
+pub spec fn was_heard(entries: [Entry], minute: Int) -> Bool {
+  any entry in entries { entry.start <= minute < entry.end }
+}
+
+// A stretch of time can only be called quiet if someone was listening for this much of it.
+pub const needed_percent = 80
+
+pub type Outcome = disturbed | quiet | partly_heard | unheard
+
+// Of a window's minutes, how many someone was listening for, and how many were noisy.
+pub data Tally { minutes: Int, heard: Int, noisy: Int }
+
+pub fn Tally.is_well_heard(self) -> Bool { @heard * 100 >= @minutes * needed_percent }
+
+pub fn Tally.outcome(self) -> Outcome {
+  if @noisy > 0 { return :disturbed }
+  if @heard == 0 { return :unheard }
+  if @is_well_heard() { :quiet } else { :partly_heard }
+}
+
+// When there was noise, and when anyone was there to hear it.
+pub type Record { pub readonly noise: Timeline, pub readonly listening: Timeline }
+
+pub fn Record.of(entries: [Entry]) -> Record {
+  claim every minute: Int {
+    covers(result.noise.spans, minute) == was_noisy(entries, minute)
+  }
+
+  claim every minute: Int {
+    covers(result.listening.spans, minute) == was_heard(entries, minute)
+  }
+
+  Record {
+    noise: Timeline.of(entries.filter(entry => entry.is_report()).map(entry => entry.span())),
+    listening: Timeline.of(entries.map(entry => entry.span())),
+  }
+}
+
+fn Record.within(self, window: Span) -> Record {
+  Record { noise: @noise.within(window), listening: @listening.within(window) }
+}
+
+pub fn Record.tally(self, window: Span) -> Tally {
+  Tally {
+    minutes: window.minutes(),
+    heard: @listening.minutes_in(window),
+    noisy: @noise.minutes_in(window),
+  }
+}
+
+// `record` is for the whole night, from noon to noon, and `tally` for its quiet hours.
+pub data Night { key number: Int, record: Record, tally: Tally }
+
+fn Night.of(number: Int, whole: Record, quiet_hours: Hours) -> Night {
+  record = whole.within(clock.whole_night(number))
+  Night { number, record, tally: record.tally(quiet_hours.on(number)) }
+}
+
+// Every night from `first` to `last`, whether or not anyone wrote about it.
+pub fn nights_of(entries: [Entry], quiet_hours: Hours, first: Int, last: Int) -> List<Night> {
+  claim result.map(night => night.number) == range_list(first, last + 1)
+
+  // A minute counts once, however many entries cover it.
+  claim every night in result {
+    spec window = quiet_hours.on(night.number)
+    night.tally.minutes == window.end - window.start
+      and night.tally.noisy == count_minutes(window, minute => was_noisy(entries, minute))
+      and night.tally.heard == count_minutes(window, minute => was_heard(entries, minute))
+  }
+
+  whole = Record.of(entries)
+  var nights = List<Night>()
+  for number in first..=last { nights.push(Night.of(number, whole, quiet_hours)) }
+  nights
+}
+
+// A night is never called quiet if nobody was listening, or if anybody reported noise.
+pub proof fn quiet_is_earned(entries: [Entry], hours: Hours, first: Int, last: Int, night: Night) {
+  require nights_of(entries, hours, first, last).has(night), night.tally.outcome() == :quiet
+
+  spec window = hours.on(night.number)
+  claim any minute in window.start..window.end { was_heard(entries, minute) }
+  claim count_minutes(window, minute => was_heard(entries, minute)) * 5 >= window.minutes() * 4
+  claim every minute in window.start..window.end { not was_noisy(entries, minute) }
+
+  spec minutes = range_list(window.start, window.end)
+  prove every minute in minutes { not was_noisy(entries, minute) }
+  prove every minute in window.start..window.end {
+    minutes[minute - window.start] == minute and minutes.has(minute)
+  }
+}
