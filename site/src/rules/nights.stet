@@ -19,7 +19,7 @@ pub const needed_percent = 80
 pub type Outcome = disturbed | quiet | partly_heard | unheard
 
 // Of a window's minutes, how many someone was listening for, and how many were noisy.
-pub data Tally { minutes: Int, heard: Int, noisy: Int }
+pub data Tally { minutes: Int, heard: Int, noisy: Int } where heard >= 0 and noisy >= 0
 
 pub fn Tally.is_well_heard(self) -> Bool { @heard * 100 >= @minutes * needed_percent }
 

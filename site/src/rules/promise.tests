@@ -1,0 +1,78 @@
+import ./diary { Entry }
+import ./nights { nights_of }
+import ./samples { date, home, night, report }
+
+const promised = night("2026-03-16")
+
+fn ten_pm(offset: Int) -> Int { clock.usual_quiet_hours.on(promised + offset).start }
+
+// Someone is home on these nights, counted from the promise, and hears this much noise on each.
+fn listened(from: Int, to: Int, noisy: Int) -> List<Entry> {
+  var entries = List<Entry>()
+  for offset in from..to {
+    entries.push(home("Ana", ten_pm(offset), 540))
+    if noisy > 0 { entries.push(report("Ana", ten_pm(offset), noisy)) }
+  }
+
+  entries
+}
+
+fn month_of(entries: [Entry]) -> List<Night> {
+  nights_of(entries, clock.usual_quiet_hours, promised - 10, promised + 20)
+}
+
+fn promise_of(goal: Goal) -> Promise {
+  Promise { first_night: date("2026-03-16"), goal, words: "" }
+}
+
+fn verdict_on(goal: Goal, entries: [Entry]) -> Verdict {
+  compare(month_of(entries), promise_of(goal)).verdict
+}
+
+test "each goal is kept at its mark, and broken a minute past it" {
+  for (goal, mark) in [(Goal.stop, 0), (:quarter, 10), (:half, 20), (:three_quarters, 30)] {
+    expect verdict_on(goal, listened(-7, 0, 40) + listened(0, 7, mark)) == :kept
+    one_more = [report("Bo", ten_pm(3) + 100, 1)]
+    expect verdict_on(goal, listened(-7, 0, 40) + listened(0, 7, mark) + one_more) == :broken
+  }
+}
+
+test "listening on fewer nights is no improvement" {
+  comparison =
+    compare(month_of(listened(-10, 0, 27) + listened(0, 7, 27)), promise_of(:three_quarters))
+  expect comparison.before.rate() == 3.0 and comparison.since.rate() == 3.0
+  expect comparison.verdict == :broken
+}
+
+test "it takes seven well-heard nights on each side" {
+  expect verdict_on(:half, listened(-6, 0, 40) + listened(0, 7, 0)) == :too_few_before
+  expect verdict_on(:half, listened(-7, 0, 40) + listened(0, 6, 0)) == :too_few_since
+  expect verdict_on(:stop, listened(-7, 0, 40)) == :too_few_since
+  expect verdict_on(:half, []) == :too_few_before
+}
+
+test "a promise to stop needs no earlier nights, and one report breaks it" {
+  expect verdict_on(:stop, listened(0, 7, 0)) == :kept
+  expect verdict_on(:stop, [report("Bo", ten_pm(0), 1)]) == :broken
+  expect verdict_on(:stop, [report("Bo", ten_pm(-1), 1)]) == :too_few_since
+}
+
+test "being away on the noisy weekday is no improvement" {
+  wednesday = [report("Bo", ten_pm(-5), 30)]
+  entries = listened(-7, 0, 0) + wednesday + listened(0, 2, 0) + listened(3, 9, 0)
+  expect verdict_on(:half, entries) == :missed_weekday(2)
+  expect verdict_on(:half, entries + listened(9, 10, 0)) == :kept
+}
+
+test "noise on a thinly heard night can cast doubt either way" {
+  base = listened(-7, 0, 40)
+  expect verdict_on(:half, base + listened(0, 7, 20) + [report("Bo", ten_pm(9), 1)]) == :unclear
+  expect verdict_on(:half, base + listened(0, 7, 21) + [report("Bo", ten_pm(-9), 14)]) == :unclear
+  expect verdict_on(:half, base + listened(0, 7, 21) + [report("Bo", ten_pm(-9), 13)]) == :broken
+}
+
+test "weeks line up with the promise, and one that nobody heard has no rate" {
+  weeks = weeks_of(month_of(listened(-7, 0, 18) + listened(0, 3, 9)), promise_of(:half))
+  expect weeks.map(week => week.first_night - promised) == [-10, -7, 0, 7, 14]
+  expect weeks.map(week => week.period.rate()) == [none, some(2.0), some(1.0), none, none]
+}
