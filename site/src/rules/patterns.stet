@@ -1,0 +1,100 @@
+// Looks for noise that comes back on the same weekday, at about the same time.
+import ./clock { Hours }
+import ./nights { Night, Outcome }
+
+// Twice can be a coincidence.
+pub const needed_repeats = 3
+
+// What happened during some hours of one weekday, week after week.
+pub data Slot {
+  weekday: Int,
+  hours: Hours,
+
+  // The numbers of the nights that had noise in these hours.
+  noisy_nights: List<Int>,
+
+  // How many others were quiet then, and how many weren't heard well enough to say.
+  quiet: Int,
+  unknown: Int,
+}
+
+fn outcome_in(hours: Hours, night: Night) -> Outcome {
+  night.record.tally(hours.on(night.number)).outcome()
+}
+
+pub fn Slot.of(nights: [Night], weekday: Int, hours: Hours) -> Slot {
+  spec matching = nights.filter(night => clock.weekday_of(night.number) == weekday)
+  claim result.noisy_nights
+    == matching.filter(night => outcome_in(hours, night) == :disturbed).map(night => night.number)
+  claim result.quiet == matching.count(night => outcome_in(hours, night) == :quiet)
+
+  var slot = Slot { weekday, hours, noisy_nights: [], quiet: 0, unknown: 0 }
+  for night in nights.filter(night => clock.weekday_of(night.number) == weekday) {
+    match outcome_in(hours, night) {
+      :disturbed => slot.noisy_nights.push(night.number)
+      :quiet => slot.quiet += 1
+      :partly_heard | :unheard => slot.unknown += 1
+    }
+  }
+
+  slot
+}
+
+// The nights on which it's known whether there was noise.
+pub fn Slot.known(self) -> Int { @noisy_nights.size + @quiet }
+
+pub fn Slot.recurs(self) -> Bool {
+  @noisy_nights.size >= needed_repeats and @noisy_nights.size >= @quiet
+}
+
+// The 24 hours of a weekday's night, from noon.
+pub fn hour_by_hour(nights: [Night], weekday: Int) -> List<Slot> {
+  List.filled_by(24, hour => Slot.of(nights, weekday, Hours {
+    start: hour * 60,
+    end: hour * 60 + 60,
+  }))
+}
+
+// The slots that recur, with the most frequent first.
+pub fn patterns_in(nights: [Night]) -> List<Slot> {
+  claim every slot in result {
+    slot.noisy_nights.size >= 3 and slot.noisy_nights.size * 2 >= slot.known()
+  }
+
+  var found = List<Slot>()
+  for weekday in 0..7 {
+    for hours in recurring_hours(nights, weekday) {
+      slot = Slot.of(nights, weekday, narrowed(nights, weekday, hours))
+      if slot.recurs() { found.push(slot) }
+    }
+  }
+
+  found.sorted_by(slot => -slot.noisy_nights.size)
+}
+
+// Tries an hour at every quarter, so that 4:55 one week and 5:05 the next are seen as one habit.
+fn recurring_hours(nights: [Night], weekday: Int) -> List<Hours> {
+  var found = List<Hours>()
+  for start in 0..=clock.minutes_a_day - 60 by 15 {
+    hour = Hours { start, end: start + 60 }
+    if not Slot.of(nights, weekday, hour).recurs() { continue }
+    if found.last() is some(last) and start < last.end {
+      found[found.size - 1] = Hours { start: last.start, end: hour.end }
+    } else {
+      found.push(hour)
+    }
+  }
+
+  found
+}
+
+// Trims the hours to the quarters in which there was noise.
+fn narrowed(nights: [Night], weekday: Int, hours: Hours) -> Hours {
+  var noisy = List<Hours>()
+  for start in hours.start..hours.end by 15 {
+    quarter = Hours { start, end: start + 15 }
+    if not Slot.of(nights, weekday, quarter).noisy_nights.is_empty() { noisy.push(quarter) }
+  }
+
+  Hours { start: noisy[0].start, end: noisy[noisy.size - 1].end }
+}

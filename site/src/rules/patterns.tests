@@ -1,0 +1,78 @@
+import ./diary { Entry }
+import ./nights { nights_of }
+import ./samples { at, home, night, report }
+
+const week = 7 * clock.minutes_a_day
+const first_monday = night("2026-03-02")
+
+// This is in the night that begins on a Tuesday.
+const five_am = at("2026-03-04 05:00")
+
+fn ten_weeks(entries: [Entry]) -> List<Night> {
+  nights_of(entries, clock.usual_quiet_hours, first_monday, first_monday + 69)
+}
+
+fn three_mornings() -> List<Entry> {
+  [
+    report("Ana", five_am - 8, 3),
+    report("Bo", five_am + week + 5, 3),
+    report("Ana", five_am + 2 * week + 20, 4),
+  ]
+}
+
+fn quiet_mornings(count: Int) -> List<Entry> {
+  List.filled_by(count, later => home("Cy", five_am + (3 + later) * week - 120, 240))
+}
+
+test "noise on either side of the hour is one pattern" {
+  expect patterns_in(ten_weeks(three_mornings() + quiet_mornings(1))) == [
+    Slot {
+      weekday: 1,
+      hours: Hours { start: 1005, end: 1050 },
+      noisy_nights: [first_monday + 1, first_monday + 8, first_monday + 15],
+      quiet: 1,
+      unknown: 6,
+    },
+  ]
+}
+
+test "twice is no pattern, however many neighbors heard it" {
+  entries = three_mornings()[..2] + [report("Cy", five_am - 8, 3), report("Di", five_am, 3)]
+  expect patterns_in(ten_weeks(entries)).is_empty()
+}
+
+test "three different weekdays, or three different times, are no pattern" {
+  expect patterns_in(ten_weeks(List.filled_by(3, n => report("Ana", five_am + n * 1440, 5))))
+    .is_empty()
+  expect patterns_in(ten_weeks(List.filled_by(3, n => report("Ana", five_am + n * (week + 90), 5))))
+    .is_empty()
+}
+
+test "a pattern has to show on at least half of the nights that were heard" {
+  expect patterns_in(ten_weeks(three_mornings() + quiet_mornings(3))).size == 1
+  expect patterns_in(ten_weeks(three_mornings() + quiet_mornings(4))).is_empty()
+}
+
+test "two habits on one night are told apart, and the more frequent comes first" {
+  evenings = List.filled_by(3, n => report("Ana", five_am - 360 + n * week, 5))
+  mornings = List.filled_by(4, n => report("Ana", five_am + n * week, 5))
+  found = patterns_in(ten_weeks(evenings + mornings))
+  expect found.map(slot => (slot.hours.start, slot.noisy_nights.size)) == [(1020, 4), (660, 3)]
+}
+
+test "an hour that nobody heard is unknown, and not quiet" {
+  hours = hour_by_hour(ten_weeks(three_mornings() + quiet_mornings(2)), 1)
+  expect hours[14..20].map(slot => (slot.noisy_nights.size, slot.quiet))
+    == [(0, 0), (0, 2), (1, 2), (2, 2), (0, 2), (0, 0)]
+}
+
+test "every pattern's nights have a report in its hours" (drawn: List<(u8, u8)>) {
+  entries =
+    drawn.map(((weeks, offset)) => report("Ana", five_am + Int(weeks % 5) * week + offset, 9))
+  for slot in patterns_in(ten_weeks(entries)) {
+    expect slot.weekday == 1 and Set.of(slot.noisy_nights).size >= 3
+    for number in slot.noisy_nights {
+      expect entries.any(entry => entry.span().overlaps(slot.hours.on(number)))
+    }
+  }
+}
