@@ -1,0 +1,13 @@
+import ./rules/patterns
+import ./rules/samples { night }
+import ./rules/survey { Dates, Survey }
+
+test "the example tells the same story on whichever weekday it's opened" {
+  last = night("2026-03-02") + each(0..7)
+  street = example_street(last)
+  entries = street.diary.entries.values()
+  nights = Survey.of(entries, street.quiet_hours, Dates { first: last - 62, last }).nights
+  promised = street.promise else panic("the example has a promise")
+  expect promise.compare(nights, promised).verdict == :broken
+  expect patterns.patterns_in(nights).map(slot => slot.weekday).sorted() == [1, 3, 4]
+}
