@@ -1,0 +1,19 @@
+// What's around every screen.
+import icons { Icon }
+import router
+
+pub view Frame(children: view()) {
+  live section = router.segments().first() else ""
+
+  <div class="shell">
+    <header>
+      <a class="brand" href="/"><Icon name={icons.moon_star}/>"Noise Diary"</a>
+      <nav>
+        <a href="/" aria-current={if @section is "" | "nights" { "page" }}>
+          <Icon name={icons.moon}/>"Nights"
+        </a>
+      </nav>
+    </header>
+    <main class="flow">children()</main>
+  </div>
+}

@@ -1,0 +1,41 @@
+// The street that's on show, and the one that's saved in this browser.
+import locale
+import storage
+import ./example
+import ./rules/clock
+import ./rules/street { Street }
+import ./rules/survey { Survey, dates_so_far }
+
+live store = storage.slot("street", Street.blank(), area: :unsent)
+
+// This follows the clock a little behind, so a handler that needs the time calls `read_clock`.
+pub var now = wall_clock()
+
+pub live own = @store.value
+pub live is_example = @own.is_blank()
+
+// The example's neighbors write up their nights at eight in the morning.
+live last_example_night = clock.night_of(@now - 20 * 60)
+
+pub live shown = if @is_example { example.example_street(@last_example_night) } else { @own }
+pub live entries = @shown.diary.counted(@now)
+pub live dates = dates_so_far(@entries, @shown.quiet_hours, @now)
+pub live whole_survey = Survey.of(@entries, @shown.quiet_hours, @dates)
+
+fn wall_clock() -> Int {
+  moment = Clock.now()
+  offset = locale.utc_offset(moment) else panic("a browser knows its own time zone")
+  (moment + offset).ms().floor_div(60_000)
+}
+
+pub fn read_clock() -> Int {
+  @now = wall_clock()
+  @now
+}
+
+task keep_time {
+  loop {
+    await sleep(20s)
+    @now = wall_clock()
+  }
+}

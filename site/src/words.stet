@@ -1,0 +1,48 @@
+// How the page puts times and findings into words.
+import locale
+import ./rules/clock { Hours }
+import ./rules/nights { Tally }
+import ./rules/survey { Dates }
+import ./rules/timeline { Span }
+
+pub fn duration(minutes: Int) -> Text {
+  if minutes < 60 { return "{minutes} min" }
+  if minutes % 60 == 0 { "{minutes / 60} h" } else { "{minutes / 60} h {minutes % 60} min" }
+}
+
+pub fn time(minute: Int) -> Text { locale.time(clock.time_of(minute)) }
+
+pub fn hours(hours: Hours) -> Text {
+  "{locale.time(hours.from())} to {locale.time(hours.until())}"
+}
+
+pub fn times(span: Span) -> Text { "{time(span.start)} to {time(span.end)}" }
+
+// As in "Tue, Mar 3".
+pub fn night(number: Int) -> Text {
+  evening = clock.evening_of(number)
+  "{locale.date(evening, :short_weekday)}, {locale.date(evening, :month_and_day)}"
+}
+
+// As in "Tue, Mar 3, 2026".
+pub fn day(minute: Int) -> Text {
+  date = clock.date_of(minute)
+  "{locale.date(date, :short_weekday)}, {locale.date(date)}"
+}
+
+pub fn dates(dates: Dates) -> Text {
+  (first, last) =
+    (locale.date(clock.evening_of(dates.first)), locale.date(clock.evening_of(dates.last)))
+  if dates.first == dates.last { first } else { "{first} to {last}" }
+}
+
+pub fn outcome(tally: Tally) -> Text {
+  match tally.outcome() {
+    :disturbed => "{duration(tally.noisy)} of noise"
+    :quiet => "Quiet"
+    :partly_heard => "Partly heard"
+    :unheard => "Nobody listening"
+  }
+}
+
+expect [0, 59, 60, 135].map(duration) == ["0 min", "59 min", "1 h", "2 h 15 min"]
