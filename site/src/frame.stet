@@ -1,6 +1,8 @@
 // What's around every screen.
 import icons { Icon }
 import router
+import widgets/toasts
+import ./parts/entry_forms { EntryForms }
 
 pub view Frame(children: view()) {
   live section = router.segments().first() else ""
@@ -15,5 +17,7 @@ pub view Frame(children: view()) {
       </nav>
     </header>
     <main class="flow">children()</main>
+    <EntryForms/>
+    <toasts.ToastList/>
   </div>
 }

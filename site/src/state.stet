@@ -3,15 +3,18 @@ import locale
 import storage
 import ./example
 import ./rules/clock
+import ./rules/diary { Entry }
 import ./rules/street { Street }
 import ./rules/survey { Survey, dates_so_far }
 
 live store = storage.slot("street", Street.blank(), area: :unsent)
+live author = storage.slot("author", "")
 
 // This follows the clock a little behind, so a handler that needs the time calls `read_clock`.
 pub var now = wall_clock()
 
 pub live own = @store.value
+pub live my_name = @author.value
 pub live is_example = @own.is_blank()
 
 // The example's neighbors write up their nights at eight in the morning.
@@ -21,6 +24,11 @@ pub live shown = if @is_example { example.example_street(@last_example_night) } 
 pub live entries = @shown.diary.counted(@now)
 pub live dates = dates_so_far(@entries, @shown.quiet_hours, @now)
 pub live whole_survey = Survey.of(@entries, @shown.quiet_hours, @dates)
+
+pub fn add_entries(added: [Entry], by_name: Str) {
+  @author.set(by_name)
+  @store.change(street => for entry in added { street.diary.add(entry) })
+}
 
 fn wall_clock() -> Int {
   moment = Clock.now()

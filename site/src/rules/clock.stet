@@ -55,6 +55,12 @@ pub fn Hours.on(self, night: Int) -> Span {
   Span { start: begins + @start, end: begins + @end }
 }
 
+// The latest night on which these hours are over.
+pub fn Hours.last_finished(self, now: Int) -> Int {
+  tonight = night_of(now)
+  if @on(tonight).end <= now { tonight } else { tonight - 1 }
+}
+
 pub fn Hours.from(self) -> time.TimeOfDay { time_of(noon + @start) }
 
 pub fn Hours.until(self) -> time.TimeOfDay { time_of(noon + @end) }

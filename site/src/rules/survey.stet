@@ -15,8 +15,7 @@ pub fn Dates.span(self) -> Span {
 // From the first entry until now. Tonight is left out until its quiet hours are over or someone has
 // written about it, since it's too soon to say that nobody was listening.
 pub fn dates_so_far(entries: [Entry], quiet_hours: Hours, now: Int) -> Dates {
-  tonight = clock.night_of(now)
-  finished = if quiet_hours.on(tonight).end <= now { tonight } else { tonight - 1 }
+  finished = quiet_hours.last_finished(now)
   first = entries.map(entry => clock.night_of(entry.start)).min() else finished
   last = entries.map(entry => clock.night_of(entry.end - 1)).max() else finished
   Dates { first, last: max(last, finished) }

@@ -1,5 +1,6 @@
 // The first screen, with the totals and a strip for each night.
 import ../frame { Frame }
+import ../parts/entry_forms { EntryButtons }
 import ../parts/totals { Totals }
 import ../parts/track { Axis, Legend, Track }
 import ../rules/nights { Night }
@@ -11,6 +12,7 @@ const nights_at_a_time = 42
 pub view Overview() at "/" in Frame {
   <title>"Nights · Noise Diary"</title>
   <h1>{state.shown.name}</h1>
+  <EntryButtons/>
   <Totals survey={state.whole_survey}/>
   <NightByNight/>
 }

@@ -1,0 +1,213 @@
+// The two forms that add to the diary. They always write to the person's own, and never to the
+// example.
+import icons { Icon }
+import locale
+import page
+import time
+import unicode
+import widgets/combobox
+import widgets/dialog
+import widgets/toasts
+import ../rules/clock
+import ../rules/diary { Entry, Kind }
+import ../rules/drafts { Problem }
+import ../rules/episodes
+import ../rules/timeline { Span }
+import ../state
+import ../words
+
+// Each holds the times that its form starts with.
+type Form = noise(Span) | home(Span)
+
+var open_form: Form? = none
+
+// With a night, the forms start on that night. Otherwise they start on the latest times there are.
+pub view EntryButtons(night: Int? = none) {
+  fn open_noise() {
+    latest = state.read_clock() - 5
+    start = min(latest, night.map(number => state.own.quiet_hours.on(number).start) else latest)
+    @open_form = :noise(Span { start, end: start + 5 })
+  }
+
+  fn open_home() {
+    hours = state.own.quiet_hours
+    @open_form = :home(hours.on(night else hours.last_finished(state.read_clock())))
+  }
+
+  <div class="row screen-only">
+    <button class="primary" on.click={open_noise()}>
+      <Icon name={icons.volume_2}/>"I heard noise"
+    </button>
+    <button on.click={open_home()}><Icon name={icons.house}/>"I was home"</button>
+  </div>
+}
+
+pub view EntryForms() {
+  match @open_form {
+    some(:noise(span)) => <NoiseForm first={span}/>
+    some(:home(span)) => <HomeForm first={span}/>
+    none => {}
+  }
+}
+
+view NoiseForm(first: Span) {
+  var name = state.my_name
+  var date: time.Date? = clock.date_of(first.start)
+  var from: time.TimeOfDay? = clock.time_of(first.start)
+  var minutes: Int? = first.minutes()
+  var kind = Kind.engine
+  var wording = ""
+
+  fn submit() {
+    span = drafts.noise_span(@date, @from, @minutes, state.read_clock())
+    if crosses_clock_change(span) { fail Problem.clocks_changed }
+    save(@name, [span], @kind, @wording)
+  }
+
+  <FormDialog
+    title="I heard noise"
+    button="Add report"
+    on.submit={submit() catch problem { show(problem) }}
+  >
+    <NameField name={edit @name}/>
+    <div class="fields">
+      <label>"Date" <input type="date" value={edit @date}/></label>
+      <label>"Started at" <input type="time" value={edit @from}/></label>
+      <label>"Minutes" <input inputmode="numeric" value={edit @minutes}/></label>
+    </div>
+    <Preview spans={[drafts.noise_span(@date, @from, @minutes, state.now)] catch _ { [] }}/>
+    <label>
+      "Kind of noise"
+      <select value={edit @kind}>
+        for choice in Kind.all { <option value={choice.name}>{choice.label}</option> }
+      </select>
+    </label>
+    <label>
+      "In your own words"
+      <textarea rows="3" aria-label="In your own words" value={edit @wording}></textarea>
+      <small>"Optional. It's quoted exactly, and can't be edited later."</small>
+    </label>
+  </FormDialog>
+}
+
+view HomeForm(first: Span) {
+  var name = state.my_name
+  var date: time.Date? = clock.date_of(first.start)
+  var from: time.TimeOfDay? = clock.time_of(first.start)
+  var until: time.TimeOfDay? = clock.time_of(first.end)
+  var nights: Int? = 1
+
+  fn submit() {
+    save(@name, drafts.home_spans(@date, @from, @until, @nights, state.read_clock()), none, "")
+  }
+
+  <FormDialog
+    title="I was home"
+    button="Add time at home"
+    on.submit={submit() catch problem { show(problem) }}
+  >
+    <p class="muted">
+      "Say when you were home to hear the yard, asleep or awake, on noisy nights too. Without this, no night can count as quiet."
+    </p>
+    <NameField name={edit @name}/>
+    <div class="fields">
+      <label>"Date" <input type="date" value={edit @date}/></label>
+      <label>"From" <input type="time" value={edit @from}/></label>
+      <label>"Until" <input type="time" value={edit @until}/></label>
+    </div>
+    <label>
+      "Nights in a row"
+      <input inputmode="numeric" aria-label="Nights in a row" value={edit @nights}/>
+      <small>"To catch up, choose the first date and say how many nights had these hours."</small>
+    </label>
+    <Preview spans={drafts.home_spans(@date, @from, @until, @nights, state.now) catch _ { [] }}/>
+  </FormDialog>
+}
+
+var problem: Problem? = none
+
+fn show(found: Problem) { @problem = found }
+
+fn close() { (@open_form, @problem) = (none, none) }
+
+// A click outside doesn't close it, so that a slip can't lose what someone has written.
+view FormDialog(title: Str, button: Str, on.submit, children: view()) {
+  <dialog.AlertDialog aria-label={title} on.close={close()}>
+    <form on.submit={on.submit()} on.input={@problem = none}>
+      <h2>{title}</h2>
+      if state.is_example {
+        <p class="alert">"This will start your own diary, in place of the example."</p>
+      }
+      children()
+      if @problem is some(problem) { <p class="alert danger" role="alert">{problem.message}</p> }
+      <footer>
+        <button type="button" on.click={close()}>"Cancel"</button>
+        <button class="primary">{button}</button>
+      </footer>
+    </form>
+  </dialog.AlertDialog>
+}
+
+view NameField(edit name: Text) {
+  live known = episodes.neighbors_in(state.own.diary.entries.values())
+  live matches = @known.filter(known => unicode.lower(known).starts_with(unicode.lower(@name)))
+
+  <label>
+    "Your name"
+    <combobox.Combobox
+      text={@name}
+      options={@matches}
+      on.input={@name = value}
+      on.pick={@name = value}
+    >
+      view row(known) { {known} }
+    </combobox.Combobox>
+  </label>
+}
+
+// Spells out the days, since it's easy to pick the wrong side of midnight.
+view Preview(spans: List<Span>) {
+  <p class="preview" role="status">
+    if spans.first() is some(first) and spans.last() is some(last) {
+      if spans.size == 1 {
+        "{words.day(first.start)}, {words.times(first)} ({words.duration(first.minutes())})"
+      } else {
+        "{words.day(first.start)} through {words.day(last.start)}, {words.times(first)} each night"
+      }
+    }
+  </p>
+}
+
+fn save(name: Str, spans: [Span], noise: Kind?, wording: Str) {
+  neighbor = unicode.trim(name)
+  if neighbor.is_empty() { fail Problem.no_name }
+  var added = List<Entry>()
+  for span in spans {
+    added.push(Entry {
+      id: page.uuid(),
+      neighbor,
+      start: span.start,
+      end: span.end,
+      noise,
+      words: wording,
+      entered: state.now,
+    })
+  }
+
+  state.add_entries(added, neighbor)
+  close()
+  toasts.show(
+    if noise is none {
+      "Your time at home is in the diary."
+    } else {
+      "Your report is in the diary."
+    },
+    kind: :success,
+  )
+}
+
+// The diary goes by the clock, so such a report would be laid over the wrong minutes.
+fn crosses_clock_change(span: Span) -> Bool {
+  start = locale.moment_at(clock.date_of(span.start), clock.time_of(span.start)) else return false
+  locale.utc_offset(start) != locale.utc_offset(start + 1m * (span.minutes() - 1))
+}

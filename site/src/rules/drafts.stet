@@ -1,0 +1,75 @@
+// Turns what's typed in a form into the times of new entries, or says what's wrong with it.
+import time
+import ./clock
+import ./diary
+import ./timeline { Span }
+
+pub const longest_report = 12 * 60
+pub const most_nights = 31
+
+// Anything older is far more likely to be a slip in the year than a memory.
+const oldest = 366 * clock.minutes_a_day
+
+pub table Problem | message: Str {
+  no_name         | "Give your name, so that the entry can be traced to someone."
+  no_time         | "Fill in the date and the time."
+  odd_length      | "A noise can last from 1 to 720 minutes."
+  odd_nights      | "You can enter from 1 to 31 nights at once."
+  not_begun       | "That's in the future. If it was before midnight, choose the day before."
+  not_over        | "That isn't over yet. Enter just the part that has already happened."
+  too_old         | "That's more than a year ago. Check the year."
+  clocks_changed  | "The clocks changed during that. Enter it as two reports, one on each side of the change."
+}
+
+pub fn noise_span(date: time.Date?, from: time.TimeOfDay?, minutes: Int?, now: Int) -> Span {
+  claim if succeeds {
+    minutes == result.end - result.start and result.end <= now + 1
+  }
+
+  start = start_of(date, from)
+  length = minutes else fail Problem.odd_length
+  if not (1 <= length <= longest_report) { fail Problem.odd_length }
+  span = Span { start, end: start + length }
+  check_is_recent(span, now)
+  span
+}
+
+// The same hours on each of several nights in a row. They end when the clock next shows `until`.
+pub fn home_spans(
+  date: time.Date?,
+  from: time.TimeOfDay?,
+  until: time.TimeOfDay?,
+  nights: Int?,
+  now: Int,
+) -> List<Span> {
+  // Nobody can vouch for a night that's still to come.
+  claim if succeeds {
+    every span in result { span.end <= now + 1 }
+  }
+
+  start = start_of(date, from)
+  length = (start_of(date, until) - start - 1).floor_mod(clock.minutes_a_day) + 1
+  count = nights else fail Problem.odd_nights
+  if not (1 <= count <= most_nights) { fail Problem.odd_nights }
+
+  var spans = List<Span>()
+  for night in 0..count {
+    begins = start + night * clock.minutes_a_day
+    span = Span { start: begins, end: begins + length }
+    if night > 0 and not diary.has_happened(span, now) { fail Problem.not_over }
+    check_is_recent(span, now)
+    spans.push(span)
+  }
+
+  spans
+}
+
+fn start_of(date: time.Date?, of_day: time.TimeOfDay?) -> Int {
+  clock.minute_at(date else fail Problem.no_time, of_day else fail Problem.no_time)
+}
+
+fn check_is_recent(span: Span, now: Int) {
+  if span.start > now { fail Problem.not_begun }
+  if not diary.has_happened(span, now) { fail Problem.not_over }
+  if span.start < now - oldest { fail Problem.too_old }
+}
