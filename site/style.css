@@ -20,7 +20,7 @@ h1 { font-size: 2rem }
 h2 { font-size: 1.4rem }
 main.flow { max-width: 68rem }
 
-.legend { display: flex; flex-wrap: wrap; gap: 0.25rem 1.25rem; margin-bottom: 0; padding: 0; list-style: none }
+.legend { display: flex; flex-wrap: wrap; gap: 0.25rem 1.25rem; margin-bottom: 0.75rem; padding: 0; list-style: none }
 .legend li { display: flex; align-items: center; gap: 0.4rem; margin: 0; font-size: 0.85rem; color: var(--muted-foreground) }
 .swatch { width: 1.1rem; height: 0.8rem; border-radius: 3px; flex: none }
 

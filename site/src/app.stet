@@ -1,6 +1,7 @@
 // A diary of night-time noise that neighbors keep together. Each screen has its own file.
 import calls { CallError }
 import ./frame { Frame }
+import ./screens/night
 import ./screens/overview
 
 view NotFound(error: CallError) at else in Frame {

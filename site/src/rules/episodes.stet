@@ -65,3 +65,8 @@ pub fn neighbors_in(entries: [Entry]) -> List<Text> {
   for name in spellings { _ = names.get_or_insert(unicode.name_key(name), name) }
   names.values()
 }
+
+pub fn entries_by(neighbor: Str, entries: [Entry]) -> List<Entry> {
+  key = unicode.name_key(neighbor)
+  entries.filter(entry => unicode.name_key(entry.neighbor) == key)
+}

@@ -6,6 +6,7 @@
 }
 
 .night { padding-block: 0.15rem; font-size: 0.85rem; color: inherit; text-decoration: none; white-space: nowrap }
+.night:hover { background: var(--selected) }
 .outcome { color: var(--muted-foreground) }
 .night[data-outcome=disturbed] .outcome { color: light-dark(#b83a08, #ff9245); font-weight: 600 }
 .night:is([data-outcome=unheard], [data-outcome=partly_heard]) .outcome { font-style: italic }

@@ -3,6 +3,7 @@ import ../frame { Frame }
 import ../parts/entry_forms { EntryButtons }
 import ../parts/totals { Totals }
 import ../parts/track { Axis, Legend, Track }
+import ../rules/clock
 import ../rules/nights { Night }
 import ../state
 import ../words
@@ -25,7 +26,9 @@ view NightByNight() {
     <header>
       <hgroup>
         <h2>"Night by night"</h2>
-        <p>"The upright lines mark the quiet hours, {words.hours(state.shown.quiet_hours)}."</p>
+        <p>
+          "The upright lines mark the quiet hours, {words.hours(state.shown.quiet_hours)}. Open a night to read its reports."
+        </p>
       </hgroup>
     </header>
     <Legend/>
@@ -40,9 +43,13 @@ view NightByNight() {
 }
 
 view NightRow(night: Night) {
-  <div class="night" data-outcome={night.tally.outcome()}>
+  <a
+    class="night"
+    href="/nights/{clock.evening_of(night.number)}"
+    data-outcome={night.tally.outcome()}
+  >
     <span class="date">{words.night(night.number)}</span>
     <Track night={night} quiet_hours={state.shown.quiet_hours}/>
     <span class="outcome">{words.outcome(night.tally)}</span>
-  </div>
+  </a>
 }

@@ -1,0 +1,59 @@
+// An episode, with the reports that it was made from, word for word.
+import avatar
+import locale
+import ../rules/diary { Entry }
+import ../rules/episodes { Episode }
+import ../rules/timeline { Span }
+import ../words
+
+// `intrusion` is how many of its minutes were in quiet hours.
+pub view EpisodeCard(episode: Episode, intrusion: Int, children: view()) {
+  neighbors = episodes.neighbors_in(episode.reports).size
+  reported = episode.reports.sum(report => report.span().minutes())
+
+  <article class="episode">
+    <header>
+      <h3>"{words.day(episode.span.start)}, {words.times(episode.span)}"</h3>
+      <span class="badge" class.danger={intrusion > 0}>
+        if intrusion > 0 {
+          "{words.duration(intrusion)} in quiet hours"
+        } else {
+          "Outside quiet hours"
+        }
+      </span>
+      children()
+    </header>
+    <p class="facts">
+      "{locale.list(episode.kinds().map(kind => kind.label))} for {words.duration(episode.span.minutes())}, "
+      "heard by {neighbors.with_noun("neighbor", "neighbors")}."
+      if reported > episode.span.minutes() {
+        " The reports add up to {words.duration(reported)}, but each minute counts once."
+      }
+    </p>
+    <ul>
+      for report in episode.reports { <Report report={report} whole={episode.span}/> }
+    </ul>
+  </article>
+}
+
+view Report(report: Entry, whole: Span) {
+  fn percent(minutes: Int) -> F64 { (F64(minutes * 100) / F64(whole.minutes())).round_to(2) }
+
+  <li class="report">
+    <avatar.Avatar name={report.neighbor}/>
+    <div>
+      <p class="source">
+        <b>{report.neighbor}</b>
+        " · {words.times(report.span())} · {report.noise?.label else ""}"
+      </p>
+      if not report.words.is_blank() { <blockquote dir="auto">{report.words}</blockquote> }
+      <p class="entered">"Entered {words.day(report.entered)}, {words.time(report.entered)}"</p>
+    </div>
+    <span class="share" aria-hidden="true">
+      <i
+        style.margin-left="{percent(report.start - whole.start)}%"
+        style.width="{percent(report.span().minutes())}%"
+      ></i>
+    </span>
+  </li>
+}

@@ -1,0 +1,89 @@
+// One night: what each neighbor heard, and how that adds up.
+import icons { Icon }
+import locale
+import time
+import ../frame { Frame }
+import ../parts/entry_forms { EntryButtons }
+import ../parts/episode_card { EpisodeCard }
+import ../parts/track { Axis, Legend, Track }
+import ../rules/clock
+import ../rules/diary { Entry }
+import ../rules/episodes
+import ../rules/nights { Tally }
+import ../rules/survey { Dates, Survey }
+import ../state
+import ../words
+
+pub view NightScreen(evening: time.Date) at "/nights/{evening}" in Frame {
+  live number = evening.day_number()
+  live found =
+    Survey.of(state.entries, state.shown.quiet_hours, Dates { first: @number, last: @number })
+  live entries = state.entries.filter(entry => entry.span().overlaps(clock.whole_night(@number)))
+
+  <title>"{words.night(@number)} · Noise Diary"</title>
+  <header>
+    <hgroup>
+      <h1>"Night of {locale.date(evening, :full)}"</h1>
+      <p class="finding">{finding(@found.nights[0].tally)}</p>
+    </hgroup>
+    <div class="row">
+      if @number > state.dates.first {
+        <a
+          class="button icon"
+          aria-label="Night before"
+          href="/nights/{clock.evening_of(@number - 1)}"
+        >
+          <Icon name={icons.chevron_left}/>
+        </a>
+      }
+      if @number < state.dates.last {
+        <a
+          class="button icon"
+          aria-label="Night after"
+          href="/nights/{clock.evening_of(@number + 1)}"
+        >
+          <Icon name={icons.chevron_right}/>
+        </a>
+      }
+    </div>
+  </header>
+  if not state.is_example and @number <= state.dates.last { <EntryButtons night={@number}/> }
+  <section>
+    <h2>"Who was listening"</h2>
+    <Legend/>
+    <div class="lanes">
+      <span></span>
+      <Axis/>
+      for name in episodes.neighbors_in(@entries) {
+        <Lane name={name} entries={episodes.entries_by(name, @entries)} number={@number}/>
+      }
+      <b class="together">"Together"</b>
+      <div class="together"><Track night={@found.nights[0]} quiet_hours={@found.quiet_hours}/></div>
+    </div>
+  </section>
+  <section>
+    <h2>"Episodes"</h2>
+    for episode in @found.episodes key episode.span.start {
+      <EpisodeCard episode={episode} intrusion={@found.intrusion(episode)}/>
+    }
+    if @found.episodes.is_empty() { <p class="muted">"Nobody reported any noise."</p> }
+  </section>
+}
+
+view Lane(name: Str, entries: List<Entry>, number: Int) {
+  hours = state.shown.quiet_hours
+
+  <span class="name">{name}</span>
+  <Track night={nights.nights_of(entries, hours, number, number)[0]} quiet_hours={hours}/>
+}
+
+fn finding(tally: Tally) -> Text {
+  heard =
+    "Someone was listening for {words.duration(tally.heard)} of the {words.duration(tally.minutes)}"
+  match tally.outcome() {
+    :disturbed => "There was {words.duration(tally.noisy)} of noise in quiet hours. {heard}."
+    :quiet => "The quiet hours were quiet. {heard}."
+    :partly_heard => "{heard} of quiet hours, which is too little to call the night quiet."
+    :unheard => "Nobody was listening in quiet hours, so this night doesn't count as quiet."
+  }
+}
