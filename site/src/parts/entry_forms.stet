@@ -55,12 +55,13 @@ view NoiseForm(first: Span) {
   var date: time.Date? = clock.date_of(first.start)
   var from: time.TimeOfDay? = clock.time_of(first.start)
   var minutes: Int? = first.minutes()
-  var kind = Kind.engine
+  var kind: Kind? = none
   var wording = ""
 
   fn submit() {
     span = drafts.noise_span(@date, @from, @minutes, state.read_clock())
     if crosses_clock_change(span) { fail Problem.clocks_changed }
+    if @kind is none { fail Problem.no_kind }
     save(@name, [span], @kind, @wording)
   }
 
@@ -79,6 +80,7 @@ view NoiseForm(first: Span) {
     <label>
       "Kind of noise"
       <select value={edit @kind}>
+        <option value="">"Choose…"</option>
         for choice in Kind.all { <option value={choice.name}>{choice.label}</option> }
       </select>
     </label>

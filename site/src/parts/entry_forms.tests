@@ -9,6 +9,7 @@ fn report(tab: BrowserTab, name: Str, date: Str, from: Str, minutes: Str) {
   tab.type("Date", date)
   tab.type("Started at", from)
   tab.type("Minutes", minutes)
+  tab.type("Kind of noise", "Reversing alarm")
   tab.click("Add report")
 }
 
@@ -28,6 +29,9 @@ test "the forms start on the last five minutes and on last night, and remember t
   tab.click("I heard noise")
   expect tab.texts(css(".preview")) == ["Mon, Mar 1, 2027, 8:55 AM to 9:00 AM (5 min)"]
   tab.type("Your name", " Ana ")
+  tab.click("Add report")
+  expect tab.texts(css("form [role=alert]")) == [Problem.no_kind.message]
+  tab.type("Kind of noise", "Other noise")
   tab.click("Add report")
   expect outcomes(tab) == ["Nobody listening"]
   tab.click("I was home")
@@ -71,6 +75,7 @@ test "two tabs with forms open at once both get their reports in" {
   second = open_tab("/")
   first.click("I heard noise")
   first.type("Your name", "Ana")
+  first.type("Kind of noise", "Other noise")
   report(second, "Bo", "2027-02-28", "23:10", "7")
   first.click("Add report")
   wait(1s)

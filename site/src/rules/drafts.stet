@@ -12,6 +12,7 @@ const oldest = 366 * clock.minutes_a_day
 
 pub table Problem | message: Str {
   no_name         | "Give your name, so that the entry can be traced to someone."
+  no_kind         | "Choose the kind of noise."
   no_time         | "Fill in the date and the time."
   odd_length      | "A noise can last from 1 to 720 minutes."
   odd_nights      | "You can enter from 1 to 31 nights at once."
