@@ -3,6 +3,7 @@ import calls { CallError }
 import ./frame { Frame }
 import ./screens/night
 import ./screens/overview
+import ./screens/weekly
 
 view NotFound(error: CallError) at else in Frame {
   <title>"Not found · Noise Diary"</title>

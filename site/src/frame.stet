@@ -14,6 +14,9 @@ pub view Frame(children: view()) {
         <a href="/" aria-current={if @section is "" | "nights" { "page" }}>
           <Icon name={icons.moon}/>"Nights"
         </a>
+        <a href="/patterns" aria-current={if @section == "patterns" { "page" }}>
+          <Icon name={icons.repeat}/>"Patterns"
+        </a>
       </nav>
     </header>
     <main class="flow">children()</main>

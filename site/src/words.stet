@@ -30,6 +30,21 @@ pub fn day(minute: Int) -> Text {
   "{locale.date(date, :short_weekday)}, {locale.date(date)}"
 }
 
+// `weekday` is 0 for Monday, and may run on into the next week.
+pub fn weekday(weekday: Int, short: Bool = false) -> Text {
+  locale.weekday_name(weekday.floor_mod(7) + 1, short: short)
+}
+
+// Names the day that the calendar shows, so 5 am in Tuesday's night is a Wednesday morning.
+pub fn weekly(night_weekday: Int, hours: Hours) -> Text {
+  match hours.from().hour {
+    0..=11 => "{weekday(night_weekday + 1)} mornings"
+    12..=17 => "{weekday(night_weekday)} afternoons"
+    18..=20 => "{weekday(night_weekday)} evenings"
+    else => "{weekday(night_weekday)} nights"
+  }
+}
+
 pub fn dates(dates: Dates) -> Text {
   (first, last) =
     (locale.date(clock.evening_of(dates.first)), locale.date(clock.evening_of(dates.last)))

@@ -1,5 +1,6 @@
 // Looks for noise that comes back on the same weekday, at about the same time.
 import ./clock { Hours }
+import ./diary { Entry, Kind }
 import ./nights { Night, Outcome }
 
 // Twice can be a coincidence.
@@ -45,6 +46,15 @@ pub fn Slot.known(self) -> Int { @noisy_nights.size + @quiet }
 
 pub fn Slot.recurs(self) -> Bool {
   @noisy_nights.size >= needed_repeats and @noisy_nights.size >= @quiet
+}
+
+// The kind of noise that was reported on the most nights.
+pub fn Slot.usual_kind(self, entries: [Entry]) -> Kind? {
+  Kind.all.max_by(
+    kind => @noisy_nights.count(
+      night => entries.any(entry => entry.noise == kind and entry.span().overlaps(@hours.on(night)))
+    )
+  )
 }
 
 // The 24 hours of a weekday's night, from noon.

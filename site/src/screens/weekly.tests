@@ -1,0 +1,39 @@
+import test_tabs { css }
+import ../mill_lane { mill_lane, open_street, street_of }
+
+with test_tabs
+
+test "the Wednesday habit is found, and each of its dates leads to that night" {
+  tab = open_street(mill_lane(), "/patterns")
+  expect tab.texts(css(".pattern h3")) == ["Wednesday mornings"]
+  expect tab.texts(css(".when")) == ["5:00 AM to 5:45 AM · Engine running"]
+  expect tab.texts(css(".count")) == ["3 of 4 weeks that were heard"]
+  expect tab.texts(css(".evidence a")) == ["Feb 3", "Feb 10", "Feb 17"]
+  tab.click("Feb 10")
+  expect tab.texts(css(".episode h3")) == ["Wed, Feb 10, 2027, 5:05 AM to 5:25 AM"]
+}
+
+test "the map has each hour's noise, and keeps unheard hours apart from quiet ones" {
+  tab = open_street(mill_lane(), "/patterns")
+  expect tab.texts(css(".noisy")) == ["3", "1", "1", "1"]
+  five_am = css("[data-weekday='1'] .hour:nth-child(18)")
+  expect tab.name_of(five_am) == "Wednesday mornings, 5:00 AM to 6:00 AM: noise in 3 of 4 weeks"
+  expect tab.attribute(five_am, "style") == "--share: 75%;"
+  expect tab.count(css("[data-weekday='5'] .is-listening")) == 11
+  expect tab.attribute(css("[data-weekday='5'] .hour:nth-child(11)"), "data-tip")
+    == "Saturday nights, 10:00 PM to 11:00 PM: quiet in 2 weeks"
+}
+
+test "the nights can be split at the promise" {
+  tab = open_street(mill_lane(), "/patterns")
+  tab.click("Before the promise")
+  expect tab.texts(css(".noisy")) == ["2", "1", "1"] and tab.count(css(".pattern")) == 0
+  tab.click("Since the promise")
+  expect tab.texts(css(".noisy")) == ["1", "1"]
+}
+
+test "an empty diary has no pattern, and no quiet hour" {
+  tab = open_street(street_of([]), "/patterns")
+  expect tab.has_text(css(".empty"), "No weekly pattern so far.")
+  expect tab.count(css(".hour.is-unheard")) == 7 * 24
+}
