@@ -3,6 +3,7 @@ import calls { CallError }
 import ./frame { Frame }
 import ./screens/night
 import ./screens/overview
+import ./screens/progress
 import ./screens/weekly
 
 view NotFound(error: CallError) at else in Frame {

@@ -5,17 +5,18 @@ import widgets/toasts
 import ./parts/entry_forms { EntryForms }
 
 pub view Frame(children: view()) {
-  live section = router.segments().first() else ""
-
   <div class="shell">
     <header>
       <a class="brand" href="/"><Icon name={icons.moon_star}/>"Noise Diary"</a>
       <nav>
-        <a href="/" aria-current={if @section is "" | "nights" { "page" }}>
+        <a href="/" aria-current={current("") else current("nights")}>
           <Icon name={icons.moon}/>"Nights"
         </a>
-        <a href="/patterns" aria-current={if @section == "patterns" { "page" }}>
+        <a href="/patterns" aria-current={current("patterns")}>
           <Icon name={icons.repeat}/>"Patterns"
+        </a>
+        <a href="/promise" aria-current={current("promise")}>
+          <Icon name={icons.handshake}/>"Promise"
         </a>
       </nav>
     </header>
@@ -23,4 +24,8 @@ pub view Frame(children: view()) {
     <EntryForms/>
     <toasts.ToastList/>
   </div>
+}
+
+fn current(section: Str) -> Literal? {
+  if (router.segments().first() else "") == section { "page" } else { none }
 }

@@ -4,6 +4,7 @@ import storage
 import ./example
 import ./rules/clock
 import ./rules/diary { Entry }
+import ./rules/promise { Promise }
 import ./rules/street { Street }
 import ./rules/survey { Survey, dates_so_far }
 
@@ -29,6 +30,8 @@ pub fn add_entries(added: [Entry], by_name: Str) {
   @author.set(by_name)
   @store.change(street => for entry in added { street.diary.add(entry) })
 }
+
+pub fn set_promise(promise: Promise?) { @store.change(street => street.promise = promise) }
 
 fn wall_clock() -> Int {
   moment = Clock.now()

@@ -60,6 +60,13 @@ pub type Verdict =
 
 pub data Comparison { before: Period, since: Period, verdict: Verdict }
 
+// The rate since, as a percentage of the rate before. It's rounded up, so that a near miss is never
+// shown as a hit.
+pub fn Comparison.percent_left(self) -> Int? {
+  if @before.noisy == 0 or @since.heard == 0 { return none }
+  (@since.noisy * @before.heard * 100).ceil_div(@before.noisy * @since.heard)
+}
+
 pub fn Promise.applies_to(self, night: Night) -> Bool { night.number >= @first_night.day_number() }
 
 pub fn compare(nights: [Night], promise: Promise) -> Comparison {

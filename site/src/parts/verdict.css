@@ -1,0 +1,32 @@
+.findings { display: grid; grid-template-columns: minmax(0, 1fr); gap: 1.25rem }
+h3, h4, p, dl, dd, figure { margin: 0; max-width: none }
+
+.verdict { padding: 1.1rem 1.4rem; border-radius: var(--radius); background: var(--secondary) }
+.verdict h3 { font: 600 1.6rem/1.25 var(--font-heading); margin-bottom: 0.25rem }
+.broken { background: var(--destructive-soft) }
+.broken h3 { color: var(--destructive) }
+.kept { background: var(--success-soft) }
+.kept h3 { color: var(--success) }
+q { display: block; margin-top: 0.25rem; font: italic 1.15rem/1.35 var(--font-heading); white-space: pre-wrap; overflow-wrap: anywhere }
+
+.periods { display: grid; grid-template-columns: repeat(auto-fit, minmax(min(17rem, 100%), 1fr)); gap: 1rem }
+.period { padding: 1rem 1.25rem; border: 1px solid var(--border); border-radius: var(--radius); background: var(--card); break-inside: avoid }
+.rate { margin-bottom: 0.5rem; font-size: 0.9rem }
+.rate b { font: 600 2.2rem var(--font-heading) }
+dl { display: grid; grid-template-columns: 1fr auto; gap: 0.2rem 1rem; font-size: 0.9rem }
+dt { margin: 0; color: var(--muted-foreground); font-weight: 400 }
+dd { text-align: end; font-variant-numeric: tabular-nums }
+
+figure { break-inside: avoid }
+figcaption { font-size: 0.9rem; color: var(--muted-foreground) }
+
+/* A long diary's weeks wrap onto more rows, since paper can't scroll. */
+.weeks { display: grid; grid-template-columns: repeat(auto-fit, minmax(2.3rem, 1fr)); margin: 0; padding: 0; list-style: none }
+.weeks li { margin: 0; padding-top: 1.9rem; text-align: center; font-size: 0.78rem }
+.plot { position: relative; height: 8rem; border-bottom: 1px solid var(--muted-foreground) }
+.bar { position: absolute; inset: auto 15% 0; max-width: 4.5rem; margin-inline: auto; border-radius: 4px 4px 0 0 }
+.bar:not(.is-unheard) { background: light-dark(#8791ad, #69749a) }
+.since .bar:not(.is-unheard) { background: var(--noise) }
+.value { position: absolute; z-index: 1; bottom: calc(100% + 2px); left: 50%; translate: -50% 0; padding-inline: 3px; line-height: 1.2; font-weight: 600; background: var(--background) }
+.goal { position: absolute; inset-inline: 0; border-top: 2px dashed var(--foreground) }
+.week { display: block; padding: 0.25rem 0.2rem 0; line-height: 1.2; color: var(--muted-foreground) }

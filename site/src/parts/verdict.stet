@@ -1,0 +1,127 @@
+// The verdict on the yard's promise, and the figures behind it.
+import locale
+import ../rules/clock
+import ../rules/nights { Night }
+import ../rules/promise { Comparison, Goal, Period, Promise, Verdict, needed_nights }
+import ../words
+
+pub table headline(verdict: Verdict) -> Str {
+  :kept    => "The promise has been kept so far"
+  :broken  => "The promise has not been kept"
+  :unclear => "It's too close to call"
+  else     => "It's too soon to say"
+}
+
+pub fn reason(comparison: Comparison, goal: Goal) -> Text {
+  Comparison { before, since, verdict } = comparison
+  match verdict {
+    :too_few_before => "It takes {needed_nights} well-heard nights from before the promise, and the diary has {before.well_heard}."
+    :too_few_since => "It takes {needed_nights} well-heard nights since the promise, and the diary has {since.well_heard}."
+    :missed_weekday(weekday) => "{words.weekday(weekday)} nights had noise before the promise, and none has been well heard since."
+    :unclear => "{change(comparison, goal)} But noise on nights that weren't well heard could tip it the other way."
+    :kept if goal == :stop => "No noise has been reported in quiet hours since, and {since.well_heard} nights were well heard."
+    :broken if goal == :stop => "The yard promised no noise in quiet hours. There has been {words.duration(since.all_noisy)} since, on {since.disturbed.with_noun("night", "nights")}."
+    :kept | :broken => change(comparison, goal)
+  }
+}
+
+fn change(comparison: Comparison, goal: Goal) -> Text {
+  found = match comparison.percent_left() {
+    none if comparison.since.noisy == 0 => "The well-heard nights had no noise, before or since."
+    none => "The well-heard nights had no noise before, and have had some since."
+    some(100) => "Noise in quiet hours hasn't changed."
+    some(left) if left < 100 => "Noise in quiet hours is down {100 - left}%."
+    some(left) => "Noise in quiet hours is up {left - 100}%."
+  }
+
+  "{found} The yard promised a cut of {100 - goal.percent_left}%."
+}
+
+pub view PromiseFindings(nights: List<Night>, promised: Promise) {
+  live comparison = promise.compare(nights, promised)
+
+  <div class="findings">
+    <div
+      class="verdict"
+      class.kept={@comparison.verdict == :kept}
+      class.broken={@comparison.verdict == :broken}
+    >
+      <h3>{headline(@comparison.verdict)}</h3>
+      <p>{reason(@comparison, promised.goal)}</p>
+    </div>
+    <p class="terms">
+      "Promised from the night of {locale.date(promised.first_night, :long)}: "
+      <b>{promised.goal.label}</b>
+      if not promised.words.is_blank() { <q dir="auto">{promised.words}</q> }
+    </p>
+    <div class="periods">
+      <PeriodCard title="Before" period={@comparison.before}/>
+      <PeriodCard title="Since" period={@comparison.since}/>
+    </div>
+    <WeekByWeek nights={nights} promised={promised} before={@comparison.before}/>
+  </div>
+}
+
+view PeriodCard(title: Str, period: Period) {
+  <div class="period">
+    <h4>{title}</h4>
+    <p class="rate">
+      if period.rate() is some(rate) {
+        <b>{rate.to_fixed(2)}</b>
+        " minutes of noise per hour listened"
+      } else {
+        <b>"Unknown"</b>
+      }
+    </p>
+    <dl>
+      <dt>"Well-heard nights"</dt>
+      <dd>"{period.well_heard} of {period.nights}"</dd>
+      <dt>"Listening on those nights"</dt>
+      <dd>{words.duration(period.heard)}</dd>
+      <dt>"Noise on those nights"</dt>
+      <dd>{words.duration(period.noisy)}</dd>
+      <dt>"Noise on the other nights"</dt>
+      <dd>{words.duration(period.all_noisy - period.noisy)}</dd>
+    </dl>
+  </div>
+}
+
+// An average can hide a relapse, so each week gets its own bar.
+view WeekByWeek(nights: List<Night>, promised: Promise, before: Period) {
+  live weeks = promise.weeks_of(nights, promised)
+  live goal = before.rate().map(rate => rate * F64(promised.goal.percent_left) / 100.0)
+  live top = @weeks.filter_map(week => week.period.rate()).max() else 0.0
+
+  fn percent(rate: F64) -> F64 {
+    if @top > 0.0 { (rate * 100.0 / @top).round_to(1) } else { 0.0 }
+  }
+
+  <figure>
+    <figcaption>
+      "Minutes of noise per hour listened, week by week."
+      if @goal is not none { " The dashed line is the level that was promised." }
+    </figcaption>
+    <ol class="weeks">
+      for week in @weeks {
+        is_since = week.first_night >= promised.first_night.day_number()
+        <li class.since={is_since}>
+          <div class="plot">
+            if week.period.rate() is some(rate) {
+              <span class="bar" style.height="{percent(rate)}%">
+                <span class="value">{rate.to_fixed(1)}</span>
+              </span>
+            } else {
+              <span class="bar is-unheard" style.height="100%"><span class="value">"?"</span></span>
+            }
+            if is_since and @goal is some(goal) {
+              <span class="goal" style.bottom="{percent(goal)}%"></span>
+            }
+          </div>
+          <span class="week">
+            {locale.date(clock.evening_of(week.first_night), :month_and_day)}
+          </span>
+        </li>
+      }
+    </ol>
+  </figure>
+}
