@@ -4,6 +4,7 @@ import ./frame { Frame }
 import ./screens/night
 import ./screens/overview
 import ./screens/progress
+import ./screens/summary
 import ./screens/weekly
 
 view NotFound(error: CallError) at else in Frame {

@@ -18,6 +18,9 @@ pub view Frame(children: view()) {
         <a href="/promise" aria-current={current("promise")}>
           <Icon name={icons.handshake}/>"Promise"
         </a>
+        <a href="/summary" aria-current={current("summary")}>
+          <Icon name={icons.file_text}/>"Summary"
+        </a>
       </nav>
     </header>
     <main class="flow">children()</main>

@@ -22,6 +22,7 @@ pub live is_example = @own.is_blank()
 live last_example_night = clock.night_of(@now - 20 * 60)
 
 pub live shown = if @is_example { example.example_street(@last_example_night) } else { @own }
+pub live name: Text = if @shown.name.is_empty() { "Our street" } else { @shown.name }
 pub live entries = @shown.diary.counted(@now)
 pub live dates = dates_so_far(@entries, @shown.quiet_hours, @now)
 pub live whole_survey = Survey.of(@entries, @shown.quiet_hours, @dates)

@@ -15,8 +15,8 @@ pub table headline(verdict: Verdict) -> Str {
 pub fn reason(comparison: Comparison, goal: Goal) -> Text {
   Comparison { before, since, verdict } = comparison
   match verdict {
-    :too_few_before => "It takes {needed_nights} well-heard nights from before the promise, and the diary has {before.well_heard}."
-    :too_few_since => "It takes {needed_nights} well-heard nights since the promise, and the diary has {since.well_heard}."
+    :too_few_before => "It takes {needed_nights} well-heard nights from before the promise. The count for these dates is {before.well_heard}."
+    :too_few_since => "It takes {needed_nights} well-heard nights since the promise. The count for these dates is {since.well_heard}."
     :missed_weekday(weekday) => "{words.weekday(weekday)} nights had noise before the promise, and none has been well heard since."
     :unclear => "{change(comparison, goal)} But noise on nights that weren't well heard could tip it the other way."
     :kept if goal == :stop => "No noise has been reported in quiet hours since, and {since.well_heard} nights were well heard."

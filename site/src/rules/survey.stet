@@ -1,4 +1,5 @@
 // The nights and the episodes between two dates, with their totals.
+import time
 import ./clock { Hours }
 import ./diary { Entry }
 import ./episodes { Episode }
@@ -10,6 +11,14 @@ pub data Dates { first: Int, last: Int } where first <= last
 
 pub fn Dates.span(self) -> Span {
   Span { start: clock.whole_night(@first).start, end: clock.whole_night(@last).end }
+}
+
+// The part of these dates that's between two others, or none if there's no such part.
+pub fn Dates.between(self, from: time.Date?, to: time.Date?) -> Dates? {
+  first = max(@first, from?.day_number() else @first)
+  last = min(@last, to?.day_number() else @last)
+  if first > last { return none }
+  Dates { first, last }
 }
 
 // From the first entry until now. Tonight is left out until its quiet hours are over or someone has

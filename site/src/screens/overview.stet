@@ -12,7 +12,7 @@ const nights_at_a_time = 42
 
 pub view Overview() at "/" in Frame {
   <title>"Nights · Noise Diary"</title>
-  <h1>{state.shown.name}</h1>
+  <h1>{state.name}</h1>
   <EntryButtons/>
   <Totals survey={state.whole_survey}/>
   <NightByNight/>

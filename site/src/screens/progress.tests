@@ -40,7 +40,7 @@ test "changing the promise changes the verdict" {
   change_promise(tab, "From the night of", "2027-02-23")
   expect verdict(tab) == [
     "It's too soon to say",
-    "It takes 7 well-heard nights since the promise, and the diary has 5.",
+    "It takes 7 well-heard nights since the promise. The count for these dates is 5.",
   ]
   change_promise(tab, "From the night of", "2027-02-16")
   change_promise(tab, "What counts as keeping it", "No noise in quiet hours")

@@ -1,0 +1,118 @@
+// A dated document to print, or to send to the yard or the council.
+import icons { Icon }
+import locale
+import time
+import ../frame { Frame }
+import ../parts/calendar { Calendar }
+import ../parts/episode_card { EpisodeCard }
+import ../parts/pattern_list { PatternList }
+import ../parts/totals { Totals }
+import ../parts/verdict { PromiseFindings }
+import ../rules/clock
+import ../rules/episodes
+import ../rules/nights
+import ../rules/survey { Dates, Survey }
+import ../state
+import ../words
+
+pub view Summary(edit from: time.Date? = none, edit to: time.Date? = none) at "/summary" in Frame {
+  live chosen = state.dates.between(@from, @to)
+
+  <title>"Noise summary for {state.name}, {clock.date_of(state.now)}"</title>
+  <div class="tools screen-only">
+    <label>"First night" <input type="date" value={edit @from}/></label>
+    <label>"Last night" <input type="date" value={edit @to}/></label>
+    <p class="muted">"Leave these blank for the whole diary."</p>
+    <button class="primary" disabled={@chosen is none} on.click={Window.print()}>
+      <Icon name={icons.printer}/>"Print or save as PDF"
+    </button>
+  </div>
+  if @chosen is some(dates) {
+    <Document dates={dates}/>
+  } else {
+    <p class="empty">
+      "No nights are between those dates. The diary covers {words.dates(state.dates)}."
+    </p>
+  }
+}
+
+view Document(dates: Dates) {
+  live found = Survey.of(state.entries, state.shown.quiet_hours, dates)
+
+  <div class="document">
+    <hgroup>
+      <h1>"Noise diary: {state.name}"</h1>
+      <p class="dated">
+        "Prepared on {locale.date(clock.date_of(state.now), :long)}, at {words.time(state.now)}"
+      </p>
+    </hgroup>
+    <Introduction dates={dates} nights={@found.nights.size}/>
+    <Totals survey={@found}/>
+    <h2>"Before and since the yard's promise"</h2>
+    if state.shown.promise is some(promised) {
+      <PromiseFindings nights={@found.nights} promised={promised}/>
+    } else {
+      <p>"No promise has been recorded."</p>
+    }
+    <h2>"Weekly patterns"</h2>
+    <PatternList nights={@found.nights}/>
+    <h2>"The quiet hours, night by night"</h2>
+    <p>
+      "A night has the date of its evening. A question mark means that too little was heard to say."
+    </p>
+    <Calendar nights={@found.nights}/>
+    <h2>"Every episode, with its original reports"</h2>
+    for index, episode in @found.episodes key episode.span.start {
+      <EpisodeCard episode={episode} intrusion={@found.intrusion(episode)}>
+        <a href="/nights/{clock.evening_of(clock.night_of(episode.span.start))}">
+          "Episode {index + 1}"
+        </a>
+      </EpisodeCard>
+    }
+    if @found.episodes.is_empty() { <p>"No noise was reported on these nights."</p> }
+    <Method dates={dates}/>
+  </div>
+}
+
+view Introduction(dates: Dates, nights: Int) {
+  live neighbors =
+    episodes.neighbors_in(state.entries.filter(entry => entry.span().overlaps(dates.span())))
+
+  <p class="introduction">
+    if state.is_example { <b>"This is a made-up example. "</b> }
+    "This summary covers {nights.with_noun("night", "nights")}, {words.dates(dates)}. "
+    if dates != state.dates {
+      "That's part of a diary that covers {words.dates(state.dates)}. "
+    }
+    "Quiet hours are {words.hours(state.shown.quiet_hours)}."
+    if not @neighbors.is_empty() { " The entries are by {locale.list(@neighbors.sorted())}." }
+  </p>
+}
+
+view Method(dates: Dates) {
+  diary = state.shown.diary
+  withdrawn = diary.entries.count(
+    (id, entry) => diary.is_withdrawn(id) and entry.span().overlaps(dates.span())
+  )
+
+  <h2>"How this was counted"</h2>
+  <ul class="method">
+    <li>
+      "Reports that overlap or touch make one episode. A minute counts once, however many people reported it."
+    </li>
+    <li>
+      "A night is well heard if someone was listening for at least {nights.needed_percent}% of its quiet hours. It's quiet only if it was well heard and no noise was reported in those hours."
+    </li>
+    <li>
+      "The rates before and since use well-heard nights alone. If noise on other nights could change the verdict on a promised cut, none is given."
+    </li>
+    <li>
+      "These are residents' own accounts, quoted as they were written, and not sound measurements."
+    </li>
+    if withdrawn > 0 {
+      <li class="withdrawn">
+        "{withdrawn.with_noun("entry was", "entries were")} withdrawn, and left out of every figure."
+      </li>
+    }
+  </ul>
+}

@@ -1,0 +1,63 @@
+import test_tabs { css, open_tab }
+import ../mill_lane { mill_lane, open_street, street_of }
+
+with test_tabs
+
+test "the summary is dated, and says what it covers" {
+  tab = open_street(mill_lane(), "/summary")
+  expect tab.texts(css(".dated")) == ["Prepared on March 1, 2027, at 9:00 AM"]
+  expect tab.texts(css(".introduction")) == [
+    "This summary covers 28 nights, Feb 1, 2027 to Feb 28, 2027. Quiet hours are 10:00 PM to 7:00 AM. The entries are by Ana, Bo, and Cy.",
+  ]
+  expect tab.texts(css(".totals dd"))[..3] == ["1 h 25 min", "on 4 nights", "5"]
+  expect tab.texts(css(".rate b")) == ["0.64", "0.09"]
+  expect tab.texts(css(".pattern h3")) == ["Wednesday mornings"]
+  expect tab.texts(css(".withdrawn")) == ["1 entry was withdrawn, and left out of every figure."]
+}
+
+test "every episode has its reports, and leads to its night" {
+  tab = open_street(mill_lane(), "/summary")
+  expect tab.texts(css(".episode .badge")) == [
+    "40 min in quiet hours",
+    "20 min in quiet hours",
+    "15 min in quiet hours",
+    "10 min in quiet hours",
+    "Outside quiet hours",
+  ]
+  expect tab.texts(css(".source b")) == ["Ana", "Bo", "Ana", "Bo", "Ana", "Cy"]
+  expect tab.texts(css("blockquote"))
+    == ["<b>AWFUL</b> din, again & again", "Beeping", "Idling", "Cages", "Shorter today"]
+  tab.click("Episode 4")
+  expect tab.address() == "/nights/2027-02-16"
+}
+
+test "the calendar has each night under its weekday" {
+  tab = open_street(mill_lane(), "/summary?from=2027-02-06&to=2027-02-11")
+  expect tab.texts(css(".calendar b")) == ["?", "quiet", "quiet", "20 min", "quiet", "15 min"]
+  expect tab.attribute("Sat, Feb 6: Nobody listening", "style") == "grid-column: 6;"
+}
+
+test "choosing dates changes every part, and the summary says that it's an extract" {
+  tab = open_street(mill_lane(), "/summary")
+  tab.type("First night", "2027-02-09")
+  tab.type("Last night", "2027-02-16")
+  expect tab.has_text(
+    css(".introduction"),
+    "covers 8 nights, Feb 9, 2027 to Feb 16, 2027. That's part of a diary",
+  )
+  expect tab.texts(css(".totals dd"))[..3] == ["45 min", "on 3 nights", "3"]
+  expect tab.texts(css("blockquote")) == ["Idling", "Cages", "Shorter today"]
+  expect tab.texts(css(".verdict h3")) == ["It's too soon to say"]
+  expect tab.count(css(".pattern, .withdrawn")) == 0
+}
+
+test "dates the wrong way round give no summary" {
+  tab = open_street(mill_lane(), "/summary?from=2027-02-20&to=2027-02-10")
+  expect tab.is_disabled("Print or save as PDF") and tab.count(css(".document")) == 0
+}
+
+test "an empty diary's summary claims no quiet, and the example's says that it's made up" {
+  expect open_tab("/summary").has_text(css(".introduction"), "This is a made-up example.")
+  tab = open_street(street_of([]), "/summary")
+  expect tab.texts(css(".totals dd"))[4] == "0" and tab.is_visible("No promise has been recorded.")
+}
