@@ -1,6 +1,7 @@
 // A diary of night-time noise that neighbors keep together. Each screen has its own file.
 import calls { CallError }
 import ./frame { Frame }
+import ./screens/entries
 import ./screens/night
 import ./screens/overview
 import ./screens/progress

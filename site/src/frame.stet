@@ -21,6 +21,7 @@ pub view Frame(children: view()) {
         <a href="/summary" aria-current={current("summary")}>
           <Icon name={icons.file_text}/>"Summary"
         </a>
+        <a href="/entries" aria-current={current("entries")}><Icon name={icons.list}/>"Entries"</a>
       </nav>
     </header>
     <main class="flow">children()</main>

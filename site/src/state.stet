@@ -32,6 +32,10 @@ pub fn add_entries(added: [Entry], by_name: Str) {
   @store.change(street => for entry in added { street.diary.add(entry) })
 }
 
+pub fn set_withdrawn(id: Str, is_withdrawn: Bool) {
+  @store.change(street => street.diary.set_withdrawn(id, is_withdrawn))
+}
+
 pub fn set_promise(promise: Promise?) { @store.change(street => street.promise = promise) }
 
 fn wall_clock() -> Int {
