@@ -8,13 +8,14 @@ import ./rules/street { Street }
 const nights_before = 35
 const nights_since = 28
 
-// Something that the yard does every week. `start` is in minutes after noon.
+// Something that the yard does every week. `start` is in minutes after noon, and
+// `minutes_since` is how long it has lasted since the promise.
 data Habit {
   weekday: Int,
   start: Int,
   minutes: Int,
   kind: Kind,
-  has_stopped: Bool,
+  minutes_since: Int,
   remarks: List<Text>,
 }
 
@@ -24,7 +25,7 @@ const habits: List<Habit> = [
     start: 990,
     minutes: 38,
     kind: :cooling,
-    has_stopped: false,
+    minutes_since: 44,
     remarks: [
       "Chiller truck parked under our window with the compressor going.",
       "That drone again. You feel it through the bed frame.",
@@ -38,7 +39,7 @@ const habits: List<Habit> = [
     start: 680,
     minutes: 26,
     kind: :forklift,
-    has_stopped: true,
+    minutes_since: 0,
     remarks: [
       "Metal cages rolled across the yard, one after another.",
       "Like shopping carts falling down a staircase.",
@@ -51,7 +52,7 @@ const habits: List<Habit> = [
     start: 1070,
     minutes: 14,
     kind: :alarm,
-    has_stopped: false,
+    minutes_since: 26,
     remarks: [
       "Beep beep beep, all the way down the lane.",
       "Took him four tries to back into the bay.",
@@ -95,8 +96,9 @@ fn entries_on(night: Int, age: Int) -> List<Entry> {
   })
 
   for habit in habits {
-    if habit.weekday == clock.weekday_of(night) and not (habit.has_stopped and age < nights_since) {
-      entries.append(reports_of(habit, night, edit rng))
+    minutes = if age < nights_since { habit.minutes_since } else { habit.minutes }
+    if habit.weekday == clock.weekday_of(night) and minutes > 0 {
+      entries.append(reports_of(Habit { ..habit, minutes }, night, edit rng))
     }
   }
 

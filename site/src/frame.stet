@@ -3,6 +3,8 @@ import icons { Icon }
 import router
 import widgets/toasts
 import ./parts/entry_forms { EntryForms }
+import ./parts/street_form { StreetButton }
+import ./state
 
 pub view Frame(children: view()) {
   <div class="shell">
@@ -24,9 +26,21 @@ pub view Frame(children: view()) {
         <a href="/entries" aria-current={current("entries")}><Icon name={icons.list}/>"Entries"</a>
       </nav>
     </header>
-    <main class="flow">children()</main>
+    <main class="flow">
+      if state.is_example { <ExampleNotice/> }
+      children()
+    </main>
     <EntryForms/>
     <toasts.ToastList/>
+  </div>
+}
+
+view ExampleNotice() {
+  <div class="example screen-only">
+    <span>
+      <b>"A made-up example."</b>" Three neighbors are keeping track of the loading yard next door."
+    </span>
+    <StreetButton class="primary small">"Start your own diary"</StreetButton>
   </div>
 }
 

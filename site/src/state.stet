@@ -2,7 +2,7 @@
 import locale
 import storage
 import ./example
-import ./rules/clock
+import ./rules/clock { Hours }
 import ./rules/diary { Entry }
 import ./rules/promise { Promise }
 import ./rules/street { Street }
@@ -34,6 +34,10 @@ pub fn add_entries(added: [Entry], by_name: Str) {
 
 pub fn set_withdrawn(id: Str, is_withdrawn: Bool) {
   @store.change(street => street.diary.set_withdrawn(id, is_withdrawn))
+}
+
+pub fn set_street(name: Str, quiet_hours: Hours) {
+  @store.change(street => (street.name, street.quiet_hours) = (name, quiet_hours))
 }
 
 pub fn set_promise(promise: Promise?) { @store.change(street => street.promise = promise) }

@@ -67,7 +67,7 @@ test "a mistake is explained, the form keeps what was typed, and canceling adds 
   tab.click("I was home")
   expect tab.count(css("form [role=alert]")) == 0
   tab.press("escape")
-  expect tab.count(css("form")) == 0 and tab.texts(css(".totals dd"))[2] == "0"
+  expect tab.count(css("form")) == 0 and tab.is_visible("Report each noise.")
 }
 
 test "two tabs with forms open at once both get their reports in" {

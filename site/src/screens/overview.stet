@@ -1,6 +1,9 @@
 // The first screen, with the totals and a strip for each night.
 import ../frame { Frame }
 import ../parts/entry_forms { EntryButtons }
+import ../parts/scene { Scene }
+import ../parts/verdict
+import ../rules/promise
 import ../parts/totals { Totals }
 import ../parts/track { Axis, Legend, Track }
 import ../rules/clock
@@ -12,10 +15,45 @@ const nights_at_a_time = 42
 
 pub view Overview() at "/" in Frame {
   <title>"Nights · Noise Diary"</title>
-  <h1>{state.name}</h1>
-  <EntryButtons/>
-  <Totals survey={state.whole_survey}/>
-  <NightByNight/>
+  <div class="hero dark">
+    <div class="words">
+      <h1>{state.name}</h1>
+      <p class="lead"><Lead/></p>
+      <EntryButtons/>
+    </div>
+    <Scene/>
+  </div>
+  if state.entries.is_empty() {
+    <FirstSteps/>
+  } else {
+    <Totals survey={state.whole_survey}/>
+    <NightByNight/>
+  }
+}
+
+view Lead() {
+  if state.shown.promise is some(promised) {
+    comparison = promise.compare(state.whole_survey.nights, promised)
+    <a href="/promise">"{verdict.headline(comparison.verdict)}."</a>
+    " {verdict.reason(comparison, promised.goal)}"
+  } else {
+    "Write down what you hear, and when you were home to hear it. The diary does the adding up."
+  }
+}
+
+view FirstSteps() {
+  <ol class="steps">
+    <li>
+      <b>"Report each noise."</b>" If a neighbor reports it too, the minutes still count once."
+    </li>
+    <li>
+      <b>"Say when you were home."</b>" A night only counts as quiet if someone was listening."
+    </li>
+    <li>
+      <b>"Keep it up for a few weeks."</b>
+      " The patterns will show, and you'll have a summary to send."
+    </li>
+  </ol>
 }
 
 view NightByNight() {
@@ -34,7 +72,12 @@ view NightByNight() {
     <Legend/>
     <div class="nights">
       <div class="scale"><span></span><Axis/></div>
-      for night in @nights[..min(@limit, @nights.size)] { <NightRow night={night}/> }
+      for night in @nights[..min(@limit, @nights.size)] {
+        <NightRow night={night}/>
+        if state.shown.promise?.first_night == clock.evening_of(night.number) {
+          <p class="promise-line">"↑ Since the promise"</p>
+        }
+      }
     </div>
     if @limit < @nights.size {
       <p><button on.click={@limit += nights_at_a_time}>"Show earlier nights"</button></p>

@@ -35,7 +35,7 @@ test "a strip draws the listening and the noise where they happened" {
 
   // On February 11, the noise ran from 9:50 to 10:15, and Ana was in from 9 until 8.
   style_of = ["is-listening", "is-daytime-noise", "is-noise", "quiet-hours"].map(
-    name => tab.attribute(css(".night:nth-child(19) .{name}"), "style") else ""
+    name => tab.attribute(css(".night:nth-of-type(18) .{name}"), "style") else ""
   )
   expect style_of == [
     "left: 37.5%; width: 45.83%;",
@@ -49,4 +49,12 @@ test "a page that's left open gains a night that nobody heard" {
   tab = open_street(mill_lane(), "/")
   wait(22h + 1m)
   expect tab.texts(css("[data-outcome=unheard] .date"))[0] == "Mon, Mar 1"
+}
+
+test "the verdict leads the page, and a line marks where the promise began" {
+  tab = open_street(mill_lane(), "/")
+  expect tab.texts(css(".lead")) == [
+    "The promise has been kept so far. Noise in quiet hours is down 85%. The yard promised a cut of 50%.",
+  ]
+  expect tab.texts(css(".night:has(+ .promise-line) .date")) == ["Mon, Feb 15"]
 }
