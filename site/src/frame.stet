@@ -24,10 +24,11 @@ pub view Frame(children: view()) {
           <Icon name={icons.file_text}/>"Summary"
         </a>
         <a href="/entries" aria-current={current("entries")}><Icon name={icons.list}/>"Entries"</a>
+        <a href="/share" aria-current={current("share")}><Icon name={icons.users}/>"Share"</a>
       </nav>
     </header>
     <main class="flow">
-      if state.is_example { <ExampleNotice/> }
+      if state.is_example and current("share") is none { <ExampleNotice/> }
       children()
     </main>
     <EntryForms/>

@@ -5,7 +5,7 @@ import ./example
 import ./rules/clock { Hours }
 import ./rules/diary { Entry }
 import ./rules/promise { Promise }
-import ./rules/street { Street }
+import ./rules/street { Choices, Street }
 import ./rules/survey { Survey, dates_so_far }
 
 live store = storage.slot("street", Street.blank(), area: :unsent)
@@ -41,6 +41,15 @@ pub fn set_street(name: Str, quiet_hours: Hours) {
 }
 
 pub fn set_promise(promise: Promise?) { @store.change(street => street.promise = promise) }
+
+pub fn take_in(theirs: Street, choices: Choices) {
+  @store.change(street => street.take_in(theirs, choices))
+}
+
+pub fn erase() {
+  @store.set(Street.blank())
+  @author.set("")
+}
 
 fn wall_clock() -> Int {
   moment = Clock.now()

@@ -1,7 +1,7 @@
 // All that the neighbors keep and pass around: their entries, and what those are measured against.
 import json { Json }
 import ./clock { Hours }
-import ./diary { Diary }
+import ./diary { Diary, Entry }
 import ./promise { Promise }
 
 // `name` is empty until someone gives one.
@@ -14,4 +14,44 @@ pub fn Street.blank() -> Street {
 
 pub fn Street.is_blank(self) -> Bool {
   @name.is_empty() and @promise is none and @diary.entries.size == 0
+}
+
+// What a neighbor's copy would change, so that it can be looked over first.
+pub data News {
+  added: List<Entry>,
+  withdrawn: Int,
+  restored: Int,
+
+  // How many of our entries say something else in their copy.
+  altered: Int,
+}
+
+pub fn Street.news_in(self, theirs: Street) -> News {
+  var merged = copy @diary
+  merged.merge(theirs.diary)
+  News {
+    added: theirs.diary.entries.values().filter(entry => not @diary.entries.has(entry.id)),
+    withdrawn: @diary.entries.count(
+      (id, _) => merged.is_withdrawn(id) and not @diary.is_withdrawn(id)
+    ),
+    restored: @diary.entries.count(
+      (id, _) => @diary.is_withdrawn(id) and not merged.is_withdrawn(id)
+    ),
+    altered: theirs.diary.entries.count((id, entry) => merged.entries.get(id) != entry),
+  }
+}
+
+// The quiet hours and the promise change every figure, so theirs are only taken if that's chosen.
+pub data Choices { takes_hours: Bool, takes_promise: Bool }
+
+pub fn Street.take_in(edit self, theirs: Street, choices: Choices) {
+  claim every id, kept in old @diary.entries { @diary.entries.get(id) == kept }
+  claim every id, _ in theirs.diary.entries { @diary.entries.has(id) }
+  claim choices.takes_hours or @quiet_hours == old @quiet_hours
+  claim choices.takes_promise or @promise == old @promise
+
+  @diary.merge(theirs.diary)
+  if @name.is_empty() { @name = theirs.name }
+  if choices.takes_hours { @quiet_hours = theirs.quiet_hours }
+  if choices.takes_promise and theirs.promise is not none { @promise = theirs.promise }
 }

@@ -1,0 +1,78 @@
+// Says what's in a neighbor's file, and adds it to the diary if the person agrees.
+import locale
+import widgets/dialog
+import widgets/toasts
+import ../rules/episodes
+import ../rules/street { Choices, News, Street }
+import ../state
+import ../words
+
+pub view MergeForm(theirs: Street, on.close) {
+  // A newcomer takes the street's terms. Anyone else keeps their own, unless they say otherwise.
+  var takes_hours = state.own.diary.entries.size == 0
+  var takes_promise = state.own.promise is none
+
+  fn submit() {
+    state.take_in(theirs, Choices { takes_hours: @takes_hours, takes_promise: @takes_promise })
+    toasts.show("The diaries are merged.", kind: :success)
+    on.close()
+  }
+
+  <dialog.Dialog aria-label="Merge" on.close={on.close()}>
+    <form on.submit={submit()}>
+      <h2>"Merge this into your diary?"</h2>
+      if not state.own.name.is_empty()
+          and not theirs.name.is_empty()
+          and theirs.name != state.own.name {
+        <p class="alert warning">
+          "This file is for {theirs.name}, and your diary is for {state.own.name}."
+        </p>
+      }
+      <ul class="news">
+        for line in describe(state.own.news_in(theirs)) { <li>{line}</li> }
+      </ul>
+      if theirs.quiet_hours != state.own.quiet_hours {
+        <label>
+          <input type="checkbox" checked={edit @takes_hours}/>
+          "Use their quiet hours, {words.hours(theirs.quiet_hours)}"
+        </label>
+      }
+      if theirs.promise is some(promised) and theirs.promise != state.own.promise {
+        <label>
+          <input type="checkbox" checked={edit @takes_promise}/>
+          "Use their record of the promise, from {locale.date(promised.first_night)}: {promised.goal.label}"
+        </label>
+      }
+      <footer>
+        <button type="button" on.click={on.close()}>"Cancel"</button>
+        <button class="primary">"Merge"</button>
+      </footer>
+    </form>
+  </dialog.Dialog>
+}
+
+fn describe(news: News) -> List<Text> {
+  var lines = List<Text>()
+  if news.added.is_empty() {
+    lines.push("It has no new entries.")
+  } else {
+    names = locale.list(episodes.neighbors_in(news.added))
+    lines.push("It has {news.added.size.with_noun("new entry", "new entries")}, by {names}.")
+  }
+
+  if news.withdrawn > 0 {
+    lines.push("It withdraws {news.withdrawn} of the entries that you have.")
+  }
+
+  if news.restored > 0 {
+    lines.push("It restores {news.restored} that you have as withdrawn.")
+  }
+
+  if news.altered > 0 {
+    lines.push(
+      "It has a different version of {news.altered.with_noun("entry", "entries")}. Yours will be kept."
+    )
+  }
+
+  lines
+}

@@ -1,0 +1,97 @@
+import test_tabs { BrowserTab, css, open_tab, wait }
+import ../mill_lane { mill_lane, open_street, street_of }
+import ../rules/clock { Hours }
+import ../rules/samples { at, report }
+
+with test_tabs
+
+fn drop(tab: BrowserTab, contents: [Text]) {
+  names = ["a.json", "b.json", "c.json", "d.json"]
+  for i, text in contents { tab.add_file(names[i], "application/json", text.bytes) }
+  tab.drop_files(css("h2", text: "Add theirs"), names[..contents.size])
+  wait(1s)
+}
+
+fn saved(tab: BrowserTab) -> Street { json.decode<Street>(tab.stored(:unsent, "street") else "") }
+
+test "a newcomer who opens a neighbor's file gets the same diary, and again changes nothing" {
+  street = Street { ..mill_lane(), quiet_hours: Hours { start: 660, end: 1080 } }
+  sender = open_street(street, "/share")
+  sender.click("Download the diary")
+  file = sender.downloads()[0]
+  expect file.name == "noise-diary-2027-03-01.json"
+
+  newcomer = open_tab("/share", browser: "phone")
+  expect newcomer.is_disabled("Download the diary")
+  for line in ["It has 33 new entries, by Ana, Bo, and Cy.", "It has no new entries."] {
+    drop(newcomer, [file.text()])
+    expect newcomer.texts(css(".news li")) == [line]
+    newcomer.click("Merge")
+    expect saved(newcomer) == street
+  }
+}
+
+test "a file can withdraw an entry but can't reword one, and says so first" {
+  var theirs = street_of([report("Bo", at("2027-02-03 05:10"), 30, "Hardly anything")])
+  theirs.diary.set_withdrawn(report("Ana", at("2027-02-10 05:05"), 20).id, true)
+  theirs.name = "Elm Court"
+  tab = open_street(mill_lane(), "/share")
+  drop(tab, [json.encode(theirs)])
+  expect tab.is_visible("This file is for Elm Court, and your diary is for Mill Lane.")
+  expect tab.texts(css(".news li")) == [
+    "It has no new entries.",
+    "It withdraws 1 of the entries that you have.",
+    "It has a different version of 1 entry. Yours will be kept.",
+  ]
+  tab.click("Merge")
+  tab.click("Summary")
+  expect tab.texts(css("blockquote"))[1..] == ["Beeping", "Cages", "Shorter today"]
+}
+
+test "their quiet hours are taken only if that's ticked" {
+  theirs = Street { ..street_of([]), quiet_hours: Hours { start: 660, end: 1080 } }
+  tab = open_street(mill_lane(), "/share")
+  drop(tab, [json.encode(theirs)])
+  tab.click("Merge")
+  expect saved(tab) == mill_lane()
+  drop(tab, [json.encode(theirs)])
+  tab.click("Use their quiet hours, 11:00 PM to 6:00 AM")
+  tab.click("Merge")
+  expect tab.texts(css(".about"))
+    == ["Mill Lane has 33 entries. Its quiet hours are 11:00 PM to 6:00 AM."]
+}
+
+test "several files are looked over in turn, and one that's canceled adds nothing" {
+  tab = open_street(street_of([]), "/share")
+  drop(tab, ["Ana", "Bo"].map(name => json.encode(street_of([
+    report(name, at("2027-02-03 05:10"), 5),
+  ]))))
+  tab.click("Cancel")
+  tab.click("Merge")
+  expect saved(tab).diary.entries.values().map(entry => entry.neighbor) == ["Bo"]
+}
+
+test "a file that's damaged, or breaks the diary's rules, is refused" {
+  start = at("2027-02-03 05:10")
+  good = json.encode(street_of([report("Bo", start, 5)]))
+  tab = open_street(mill_lane(), "/share")
+  drop(tab, [
+    "\{}",
+    good.first_bytes(80),
+    good.replace(":{start + 5},", ":{start - 5},"),
+    good.replace(`"id":"Bo`, `"id":"Cy`),
+  ])
+  expect tab.count(css(".card [role=alert]")) == 4 and tab.count(css("form")) == 0
+  expect saved(tab) == mill_lane()
+}
+
+test "erasing asks first, and brings back the example" {
+  tab = open_street(mill_lane(), "/share")
+  tab.click("Erase this diary")
+  tab.click("Cancel")
+  expect saved(tab) == mill_lane()
+  tab.click("Erase this diary")
+  tab.click("Erase")
+  tab.click("Nights")
+  expect tab.texts(css("h1")) == ["Tanner's Lane"]
+}
