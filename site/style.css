@@ -19,7 +19,7 @@ h1, h2 { font-weight: 600; letter-spacing: -0.01em }
 h1 { font-size: 2rem }
 h2 { font-size: 1.4rem }
 dialog:has(form) { width: 33rem }
-main.flow { max-width: 68rem }
+main.flow { max-width: 68rem; overflow-wrap: break-word }
 
 .legend { display: flex; flex-wrap: wrap; gap: 0.25rem 1.25rem; margin-bottom: 0.75rem; padding: 0; list-style: none }
 .legend li { display: flex; align-items: center; gap: 0.4rem; margin: 0; font-size: 0.85rem; color: var(--muted-foreground) }

@@ -28,12 +28,33 @@ pub view Frame(children: view()) {
       </nav>
     </header>
     <main class="flow">
+      <StorageTrouble/>
       if state.is_example and current("share") is none { <ExampleNotice/> }
       children()
     </main>
     <EntryForms/>
     <toasts.ToastList/>
   </div>
+}
+
+view StorageTrouble() {
+  if state.has_save_failed {
+    <p class="alert danger screen-only" role="alert">
+      <span>
+        "This browser couldn't save your latest changes. "
+        <a href="/share">"Download the diary"</a>
+        " before you close this tab."
+      </span>
+    </p>
+  }
+  if state.is_unreadable {
+    <p class="alert danger screen-only" role="alert">
+      <span>
+        "The diary that was saved here can't be read. To get it back, "
+        <a href="/share">"open your last file, or a neighbor's"</a> "."
+      </span>
+    </p>
+  }
 }
 
 view ExampleNotice() {

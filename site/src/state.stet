@@ -8,13 +8,15 @@ import ./rules/promise { Promise }
 import ./rules/street { Choices, Street }
 import ./rules/survey { Survey, dates_so_far }
 
-live store = storage.slot("street", Street.blank(), area: :unsent)
-live author = storage.slot("author", "")
+live store = storage.slot("street", Street.blank(), area: :unsent, shows_notice: false)
+live author = storage.slot("author", "", shows_notice: false)
 
 // This follows the clock a little behind, so a handler that needs the time calls `read_clock`.
 pub var now = wall_clock()
 
 pub live own = @store.value
+pub live has_save_failed = @store.has_failed
+pub live is_unreadable = @store.is_unreadable
 pub live my_name = @author.value
 pub live is_example = @own.is_blank()
 

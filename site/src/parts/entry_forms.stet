@@ -198,6 +198,7 @@ fn save(name: Str, spans: [Span], noise: Kind?, wording: Str) {
 
   state.add_entries(added, neighbor)
   close()
+  if state.has_save_failed { return }
   toasts.show(
     if noise is none {
       "Your time at home is in the diary."

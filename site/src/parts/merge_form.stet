@@ -14,7 +14,7 @@ pub view MergeForm(theirs: Street, on.close) {
 
   fn submit() {
     state.take_in(theirs, Choices { takes_hours: @takes_hours, takes_promise: @takes_promise })
-    toasts.show("The diaries are merged.", kind: :success)
+    if not state.has_save_failed { toasts.show("The diaries are merged.", kind: :success) }
     on.close()
   }
 

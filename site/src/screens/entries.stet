@@ -73,7 +73,9 @@ pub view Entries() at "/entries" in Frame {
     view cell(row, field) {
       match field {
         "start" => <When row={row}/>
-        "wording" => <span class="wording" dir="auto">{row.wording}</span>
+        "wording" => if not row.wording.is_empty() {
+          <span class="wording" dir="auto">{row.wording}</span>
+        }
         "status" => <StatusCell row={row}/>
         else => "{@table.cell_text(row, field)}"
       }

@@ -5,7 +5,7 @@
 .document > p, .method { margin: 0; max-width: none }
 h1 { font-size: 2.4rem; overflow-wrap: anywhere }
 h2 { margin: 1.5rem 0 0; padding-top: 0.75rem; border-top: 2px solid var(--foreground); break-after: avoid }
-.introduction { font: 1.2rem/1.45 var(--font-heading) }
+.introduction { overflow-wrap: anywhere; font: 1.2rem/1.45 var(--font-heading) }
 .method { font-size: 0.9rem }
 
 @media screen and (min-width: 48rem) {

@@ -10,9 +10,9 @@ import ../state
 import ../words
 
 table Part | label: Str {
-  whole    | "Whole diary"
-  before   | "Before the promise"
-  since    | "Since the promise"
+  whole    | "All nights"
+  before   | "Before promise"
+  since    | "Since promise"
 }
 
 pub view Weekly() at "/patterns" in Frame {

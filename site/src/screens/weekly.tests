@@ -26,9 +26,9 @@ test "the map has each hour's noise, and keeps unheard hours apart from quiet on
 
 test "the nights can be split at the promise" {
   tab = open_street(mill_lane(), "/patterns")
-  tab.click("Before the promise")
+  tab.click("Before promise")
   expect tab.texts(css(".noisy")) == ["2", "1", "1"] and tab.count(css(".pattern")) == 0
-  tab.click("Since the promise")
+  tab.click("Since promise")
   expect tab.texts(css(".noisy")) == ["1", "1"]
 }
 

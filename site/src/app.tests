@@ -1,0 +1,54 @@
+import test_tabs { BrowserTab, css, open_tab }
+import ./mill_lane { mill_lane, open_street }
+import ./rules/samples { at, report }
+
+with test_tabs
+
+const addresses = [
+  "/", "/nights/2027-02-02", "/patterns", "/promise", "/summary", "/entries", "/share",
+]
+
+fn say_i_was_home(tab: BrowserTab) {
+  tab.click("I was home")
+  tab.type("Your name", "Di")
+  tab.click("Add time at home")
+}
+
+test "a save that fails is owned up to, until a later one goes through" {
+  tab = open_street(mill_lane(), "/")
+  tab.set_storage_full(true)
+  say_i_was_home(tab)
+  expect tab.has_text(css("main .alert"), "couldn't save")
+  expect not tab.is_visible("Your time at home is in the diary.")
+  tab.set_storage_full(false)
+  say_i_was_home(tab)
+  expect tab.count(css("main .alert")) == 0 and tab.is_visible("Your time at home is in the diary.")
+  tab.visit("/share")
+  expect tab.has_text(css(".about"), "has 35 entries")
+}
+
+test "a saved diary that can't be read is reported" {
+  tab = open_tab("/")
+  tab.store(:unsent, "street", "\{broken")
+  tab.reload()
+  expect tab.has_text(css("main .alert"), "can't be read")
+}
+
+test "every screen fits a phone, even with long names and words" {
+  set_time_limit(120s)
+  var street = mill_lane()
+  street.name = "W".repeat(60)
+  street.diary.add(report("M".repeat(60), at("2027-02-03 05:20"), 90, "A".repeat(200)))
+  tab = open_street(street, "/")
+  tab.resize(360, 740)
+  for address in addresses {
+    tab.visit(address)
+    expect (address, tab.overflows_horizontally(css("html"))) == (address, false)
+  }
+}
+
+test "clicking and typing at random breaks nothing" {
+  set_time_limit(120s)
+  tab = open_street(mill_lane(), addresses[each(0..addresses.size)])
+  tab.run_random_steps(30)
+}
