@@ -31,6 +31,7 @@ main.flow { max-width: 68rem; overflow-wrap: break-word }
 .is-unheard { background: var(--unheard); box-shadow: inset 0 0 0 1px var(--hatch) }
 
 @media print {
+  :root { color-scheme: light; --background: white; font-size: 13px; --font-size: 13px }
   * { print-color-adjust: exact }
-  .screen-only { display: none !important }
+  .screen-only, .shell > header { display: none !important }
 }

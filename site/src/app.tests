@@ -1,6 +1,6 @@
 import test_tabs { BrowserTab, css, open_tab }
-import ./mill_lane { mill_lane, open_street }
-import ./rules/samples { at, report }
+import ./mill_lane { mill_lane, open_street, street_of }
+import ./rules/samples { at, home, report }
 
 with test_tabs
 
@@ -51,4 +51,26 @@ test "clicking and typing at random breaks nothing" {
   set_time_limit(120s)
   tab = open_street(mill_lane(), addresses[each(0..addresses.size)])
   tab.run_random_steps(30)
+}
+
+test "two busy years still add up" {
+  set_time_limit(120s)
+  var street = street_of([])
+  for day in 0..730 {
+    evening = at("2025-03-01 21:00") + day * 1440
+    for i, name in ["Ana", "Bo", "Cy", "Di", "Ed"] {
+      street.diary.add(home(name, evening, 600))
+      if i < 3 {
+        street.diary.add(report(name, evening + 120 + i, 4, "The same old truck"))
+      }
+    }
+  }
+
+  // Three reports of four minutes, each a minute after the last, make six minutes a night.
+  tab = open_street(street, "/")
+  say_i_was_home(tab)
+  tab.click("Summary")
+  expect tab.texts(css(".totals dd"))[..4]
+    == ["73 h", "on 730 nights", "730", "from 2,190 reports, at any hour"]
+  expect tab.count(css(".pattern")) == 7
 }
