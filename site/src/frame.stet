@@ -29,10 +29,10 @@ pub view Frame(children: view()) {
     </header>
     <main class="flow">
       <StorageTrouble/>
+      <EntryForms/>
       if state.is_example and current("share") is none { <ExampleNotice/> }
       children()
     </main>
-    <EntryForms/>
     <toasts.ToastList/>
   </div>
 }

@@ -15,9 +15,10 @@ import ../rules/episodes
 import ../rules/timeline { Span }
 import ../state
 import ../words
+import ./stopwatch { StartButton, Stopwatch }
 
 // Each holds the times that its form starts with.
-type Form = noise(Span) | home(Span)
+type Form = noise(Span) | timed(Span) | home(Span)
 
 var open_form: Form? = none
 
@@ -39,12 +40,14 @@ pub view EntryButtons(night: Int? = none) {
       <Icon name={icons.volume_2}/>"I heard noise"
     </button>
     <button on.click={open_home()}><Icon name={icons.house}/>"I was home"</button>
+    if night is none { <StartButton/> }
   </div>
 }
 
 pub view EntryForms() {
+  <Stopwatch on.write_up={@open_form = :timed(value)}/>
   match @open_form {
-    some(:noise(span)) => <NoiseForm first={span}/>
+    some(:noise(span)) | some(:timed(span)) => <NoiseForm first={span}/>
     some(:home(span)) => <HomeForm first={span}/>
     none => {}
   }
@@ -197,6 +200,7 @@ fn save(name: Str, spans: [Span], noise: Kind?, wording: Str) {
   }
 
   state.add_entries(added, neighbor)
+  if @open_form is some(:timed(_)) { stopwatch.reset() }
   close()
   if state.has_save_failed { return }
   toasts.show(
