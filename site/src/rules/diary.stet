@@ -64,6 +64,9 @@ pub fn Diary.add(edit self, entry: Entry) {
 pub fn Diary.set_withdrawn(edit self, id: Str, is_withdrawn: Bool) {
   claim identical(@entries, old @entries)
   claim @is_withdrawn(id) == is_withdrawn
+  claim every other, _ in @entries {
+    other == id or @is_withdrawn(other) == old @is_withdrawn(other)
+  }
 
   if @is_withdrawn(id) != is_withdrawn { @turns[id] = @turns_of(id) +% 1 }
 }

@@ -31,6 +31,11 @@ pub data Period {
 }
 
 pub fn Period.of(nights: [Night]) -> Period {
+  spec counted = nights.filter(night => night.tally.heard * 5 >= night.tally.minutes * 4)
+  claim result.well_heard == counted.size
+  claim result.heard == counted.sum(night => night.tally.heard)
+  claim result.noisy == counted.sum(night => night.tally.noisy)
+
   well_heard = nights.filter(night => night.tally.is_well_heard())
   Period {
     nights: nights.size,
@@ -92,6 +97,16 @@ fn judge(earlier: [Night], later: [Night], goal: Goal) -> Verdict {
   claim if result == :kept {
     later.sum(night => night.tally.noisy) * Period.of(earlier).heard * 100
       <= Period.of(earlier).noisy * Period.of(later).heard * goal.percent_left
+  }
+
+  // The yard does get its pass, once there's enough to go on and the noise has fallen far enough.
+  claim if (goal == :stop or Period.of(earlier).well_heard >= 7)
+      and Period.of(later).well_heard >= 7
+      and (every weekday in 0..7 { not was_missed(weekday, earlier, later) })
+      and (goal != :stop or Period.of(later).all_noisy == 0)
+      and Period.of(later).all_noisy * Period.of(earlier).heard * 100
+        <= Period.of(earlier).noisy * Period.of(later).heard * goal.percent_left {
+    result == :kept
   }
 
   // A promise to stop is broken by any noise at all, and by nothing else.

@@ -33,6 +33,11 @@ pub fn dates_so_far(entries: [Entry], quiet_hours: Hours, now: Int) -> Dates {
 pub data Survey { dates: Dates, quiet_hours: Hours, nights: List<Night>, episodes: List<Episode> }
 
 pub fn Survey.of(entries: [Entry], quiet_hours: Hours, dates: Dates) -> Survey {
+  // An episode in the summary quotes nothing but the diary's own reports.
+  claim every episode in result.episodes {
+    every report in episode.reports { entries.has(report) }
+  }
+
   Survey {
     dates,
     quiet_hours,

@@ -83,3 +83,14 @@ test "a promise is recorded in an empty diary, needs its date, and can be remove
   tab.click("Remove it")
   expect tab.is_visible("Record a promise")
 }
+
+test "a verdict that has to wait says what it's waiting for" {
+  var street = mill_lane()
+  street.diary.add(report("Bo", at("2027-02-13 23:00"), 5))
+  tab = open_street(street, "/promise")
+  expect verdict(tab)[1]
+    == "Saturday nights had noise before the promise, and none has been well heard since."
+  change_promise(tab, "From the night of", "2027-02-04")
+  expect verdict(tab)[1]
+    == "It takes 7 well-heard nights from before the promise. The count for these dates is 3."
+}
