@@ -1,5 +1,6 @@
 import test_tabs { css }
 import ../mill_lane { mill_lane, open_street }
+import ../rules/samples { at, report }
 
 with test_tabs
 
@@ -56,4 +57,13 @@ test "any date in the address is an empty night, and anything else is no page" {
   expect tab.is_visible("Nobody reported any noise.")
   tab.visit("/nights/soon")
   expect tab.texts(css("h1")) == ["There's no such page"]
+}
+
+test "a withdrawn report gives no lane, and a second report gives no second witness" {
+  var street = mill_lane()
+  street.diary.add(report("Ana", at("2027-02-24 03:00"), 5))
+  street.diary.add(report("ana", at("2027-02-24 03:05"), 5))
+  tab = open_street(street, "/nights/2027-02-23")
+  expect tab.texts(css(".lanes .name")) == ["Ana"]
+  expect tab.texts(css(".facts")) == ["Engine running for 10 min, heard by 1 neighbor."]
 }

@@ -58,3 +58,20 @@ test "the verdict leads the page, and a line marks where the promise began" {
   ]
   expect tab.texts(css(".night:has(+ .promise-line) .date")) == ["Mon, Feb 15"]
 }
+
+test "changing the quiet hours changes every screen's figures" {
+  tab = open_street(mill_lane(), "/share")
+  tab.click("Change the name or the hours")
+  tab.type("Quiet hours from", "23:00")
+  tab.type("Until", "05:15")
+  tab.click("Save")
+  for screen in ["Summary", "Nights"] {
+    tab.click(screen)
+    expect tab.texts(css(".totals dd"))[..2] == ["35 min", "on 3 nights"]
+  }
+
+  expect tab.attribute(css(".night:first-of-type .quiet-hours"), "style")
+    == "left: 45.83%; width: 26.04%;"
+  tab.visit("/nights/2027-02-02")
+  expect tab.texts(css(".episode .badge")) == ["15 min in quiet hours"]
+}

@@ -1,7 +1,8 @@
 import test_tabs { BrowserTab, css, open_tab, wait }
 import ../mill_lane { mill_lane, open_street, street_of }
 import ../rules/clock { Hours }
-import ../rules/samples { at, report }
+import ../rules/promise { Promise }
+import ../rules/samples { at, date, report }
 
 with test_tabs
 
@@ -94,4 +95,15 @@ test "erasing asks first, and brings back the example" {
   tab.click("Erase")
   tab.click("Nights")
   expect tab.texts(css("h1")) == ["Tanner's Lane"]
+}
+
+test "a file can restore an entry, but doesn't replace the promise unasked" {
+  var theirs = mill_lane()
+  theirs.diary.set_withdrawn(report("Bo", at("2027-02-23 23:00"), 50).id, false)
+  theirs.promise = Promise { first_night: date("2027-02-20"), goal: :stop, words: "" }
+  tab = open_street(mill_lane(), "/share")
+  drop(tab, [json.encode(theirs)])
+  expect tab.texts(css(".news li"))[1..] == ["It restores 1 that you have as withdrawn."]
+  tab.click("Merge")
+  expect saved(tab) == Street { ..theirs, promise: mill_lane().promise }
 }

@@ -1,5 +1,6 @@
 import test_tabs { css }
 import ../mill_lane { mill_lane, open_street, street_of }
+import ../rules/samples { at, report }
 
 with test_tabs
 
@@ -36,4 +37,11 @@ test "an empty diary has no pattern, and no quiet hour" {
   tab = open_street(street_of([]), "/patterns")
   expect tab.has_text(css(".empty"), "No weekly pattern so far.")
   expect tab.count(css(".hour.is-unheard")) == 7 * 24
+}
+
+test "a pattern says how many weeks are unknown" {
+  reports = ["02", "09", "23"].map(day => report("Ana", at("2027-02-{day} 23:00"), 5))
+  tab = open_street(street_of(reports), "/patterns")
+  expect tab.texts(css(".pattern h3")) == ["Tuesday nights"]
+  expect tab.texts(css(".count")) == ["3 of 3 weeks that were heard, with 1 more unknown"]
 }
