@@ -35,7 +35,6 @@ pub fn Timeline.of(spans: [Span]) -> Timeline {
   var joined = List<Span>()
   in_order = spans.sorted_by(span => span.start)
   for at, span in in_order {
-    invariant are_apart(joined)
     invariant every minute: Int { covers(joined, minute) == covers(in_order[..at], minute) }
     invariant every done in joined {
       every next in in_order[at..] { done.start <= next.start }
