@@ -35,6 +35,7 @@ pub fn Period.of(nights: [Night]) -> Period {
   claim result.well_heard == counted.size
   claim result.heard == counted.sum(night => night.tally.heard)
   claim result.noisy == counted.sum(night => night.tally.noisy)
+  claim result.all_noisy == nights.sum(night => night.tally.noisy)
 
   well_heard = nights.filter(night => night.tally.is_well_heard())
   Period {
@@ -89,7 +90,8 @@ pub fn compare(nights: [Night], promise: Promise) -> Comparison {
 fn judge(earlier: [Night], later: [Night], goal: Goal) -> Verdict {
   // Silence that nobody heard never earns the yard a pass.
   claim if result == :kept {
-    later.count(night => night.tally.is_well_heard()) >= 7
+    Period.of(later).well_heard >= 7
+      and (goal == :stop or Period.of(earlier).well_heard >= 7)
       and every weekday in 0..7 { not was_missed(weekday, earlier, later) }
   }
 
