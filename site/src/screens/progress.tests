@@ -1,10 +1,15 @@
 import test_tabs { BrowserTab, css }
 import ../mill_lane { mill_lane, open_street, street_of }
 import ../rules/samples { at, report }
+import ../tuesday_yard { Story, tuesday_yard }
 
 with test_tabs
 
 fn verdict(tab: BrowserTab) -> List<Text> { tab.texts(css(".verdict > *")) }
+
+fn open_story(story: Story, address: Str = "/promise") -> BrowserTab {
+  open_street(tuesday_yard(story), address)
+}
 
 fn change_promise(tab: BrowserTab, field: Str, text: Str) {
   tab.click("Change the promise")
@@ -93,4 +98,19 @@ test "a verdict that has to wait says what it's waiting for" {
   change_promise(tab, "From the night of", "2027-02-04")
   expect verdict(tab)[1]
     == "It takes 7 well-heard nights from before the promise. The count for these dates is 3."
+}
+
+const unchanged: List<Text> = [
+  "The promise has not been kept",
+  "Noise in quiet hours hasn't changed. The yard promised a cut of 50%.",
+]
+
+test "missing three noisy Tuesdays is no improvement" {
+  tab = open_story(Story { away: ["2027-02-09", "2027-02-16", "2027-02-23"] })
+  expect verdict(tab) == unchanged
+}
+
+test "having fewer Tuesdays among the nights since is no improvement" {
+  tab = open_story(Story { begins: "2027-02-02", promised: "2027-02-10" }, "/summary?to=2027-02-22")
+  expect verdict(tab) == unchanged
 }

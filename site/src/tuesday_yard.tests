@@ -1,0 +1,41 @@
+// A yard that makes an hour of noise every Tuesday night, and Ana, who reports as much of it as
+// she's home for. The diary runs to February 28, 2027, the night before a page test begins.
+import ./mill_lane { street_of }
+import ./rules/clock
+import ./rules/diary { Entry }
+import ./rules/promise { Goal, Promise }
+import ./rules/samples { date, home, night, report, time_of_day }
+import ./rules/street { Street }
+
+pub data Story {
+  begins: Text = "2027-01-04",
+  promised: Text = "2027-02-01",
+  goal: Goal = :half,
+  noise_from: Text = "05:00",
+  minutes_since: Int = 60,
+
+  // On any other night, Ana is home from 10 pm to 7 am.
+  away: List<Text> = [],
+  extra: List<Entry> = [],
+}
+
+pub fn tuesday_yard(story: Story) -> Street {
+  var entries = copy story.extra
+  for number in night(story.begins)..=night("2027-02-28") {
+    if story.away.any(evening => night(evening) == number) { continue }
+    is_since = number >= night(story.promised)
+    (arrives, leaves) = (during(number, "22:00"), during(number, "07:00"))
+    entries.push(home("Ana", arrives, leaves - arrives))
+
+    start = during(number, story.noise_from)
+    heard = min(leaves - start, if is_since { story.minutes_since } else { 60 })
+    if clock.weekday_of(number) == 1 and heard > 0 { entries.push(report("Ana", start, heard)) }
+  }
+
+  promise = Promise { first_night: date(story.promised), goal: story.goal, words: "" }
+  Street { ..street_of(entries), promise }
+}
+
+fn during(number: Int, of_day: Str) -> Int {
+  clock.whole_night(number).start + clock.after_noon(time_of_day(of_day))
+}
