@@ -1,4 +1,6 @@
+import random
 import ./diary { Entry }
+import ./drawn { unchanged_yard }
 import ./nights { nights_of }
 import ./samples { date, home, night, report }
 
@@ -75,4 +77,15 @@ test "weeks line up with the promise, and one that nobody heard has no rate" {
   weeks = weeks_of(month_of(listened(-7, 0, 18) + listened(0, 3, 9)), promise_of(:half))
   expect weeks.map(week => week.first_night - promised) == [-10, -7, 0, 7, 14]
   expect weeks.map(week => week.period.rate()) == [none, some(2.0), some(1.0), none, none]
+}
+
+test "a yard that changes nothing never passes, once it has been heard" (seed: u64) {
+  var rng = random.new(seed)
+  for _ in 0..10 {
+    yard = unchanged_yard(edit rng)
+    nights = yard.nights()
+    if nights.any(one => one.tally.noisy > 0) {
+      expect compare(nights, yard.promise).verdict != :kept
+    }
+  }
 }

@@ -1,0 +1,51 @@
+// Diaries that are drawn at random, for tests of the promise.
+import random
+import ./clock { Hours }
+import ./diary { Entry }
+import ./nights { Night, nights_of }
+import ./promise { Goal, Promise }
+import ./samples { home, night, report }
+import ./survey { Dates }
+
+pub data Drawn { entries: List<Entry>, quiet_hours: Hours, dates: Dates, promise: Promise }
+
+pub fn Drawn.nights(self) -> List<Night> {
+  nights_of(@entries, @quiet_hours, @dates.first, @dates.last)
+}
+
+data Habit { weekday: Int, hours: Hours }
+
+// Three to eight weeks beside a yard that makes the same noise every week, all of it reported by
+// whoever is home.
+pub fn unchanged_yard(edit rng: random.Rng) -> Drawn {
+  quiet_hours = if rng.below(4) == 0 { some_hours(edit rng) } else { clock.usual_quiet_hours }
+  habits = List.filled_by(1 + rng.below(4), _ => Habit {
+    weekday: rng.below(7),
+    hours: some_hours(edit rng),
+  })
+
+  first = night("2027-01-04") + rng.below(7)
+  dates = Dates { first, last: first + 20 + rng.below(36) }
+  promised = first + rng.below(dates.last - first)
+  var entries = List<Entry>()
+  for number in first..=dates.last {
+    if rng.below(6) == 0 { continue }
+    at_home = clock.whole_night(number)
+    entries.push(home("Ana", at_home.start, at_home.minutes()))
+    for habit in habits.filter(habit => habit.weekday == clock.weekday_of(number)) {
+      noise = habit.hours.on(number)
+      (start, end) = (max(noise.start, at_home.start), min(noise.end, at_home.end))
+      if start < end { entries.push(report("Ana", start, end - start)) }
+    }
+  }
+
+  goal = Goal.all[rng.below(Goal.all.size)]
+  promise = Promise { first_night: clock.evening_of(promised), goal, words: "" }
+  Drawn { entries, quiet_hours, dates, promise }
+}
+
+// Up to two hours, which begin between 9 pm and 7 am.
+fn some_hours(edit rng: random.Rng) -> Hours {
+  start = 540 + rng.below(600)
+  Hours { start, end: start + 1 + rng.below(120) }
+}
