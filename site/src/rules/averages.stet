@@ -1,0 +1,60 @@
+// Adds up averages without rounding, so that a tie is a tie. The common denominator of a few years
+// of weekdays is too large for an Int.
+import big { Integer }
+
+pub data Average { minutes: Int, nights: Int } where minutes >= 0 and nights >= 1
+
+// A sum of averages is the fraction `top_of / bottom_of`.
+pub spec fn top_of(averages: [Average]) -> Int {
+  claim result >= 0
+  claim (result == 0) == every average in averages { average.minutes == 0 }
+
+  last = averages.last() else return 0
+  rest = averages[..averages.size - 1]
+  top_of(rest) * last.nights + last.minutes * bottom_of(rest)
+}
+
+pub spec fn bottom_of(averages: [Average]) -> Int {
+  claim result >= 1
+
+  last = averages.last() else return 1
+  bottom_of(averages[..averages.size - 1]) * last.nights
+}
+
+// A number of minutes that needn't be whole.
+pub type Total { pub readonly top: Integer, pub readonly bottom: Integer }
+
+pub fn Total.of(averages: [Average]) -> Total {
+  claim result.top.value() == top_of(averages) and result.bottom.value() == bottom_of(averages)
+
+  var top = Integer.from_int(0), bottom = Integer.from_int(1)
+  for at, average in averages {
+    invariant top.value() == top_of(averages[..at]) and bottom.value() == bottom_of(averages[..at])
+
+    top = top.mul_int(average.nights).add(bottom.mul_int(average.minutes))
+    bottom = bottom.mul_int(average.nights)
+  }
+
+  Total { top, bottom }
+}
+
+pub fn Total.is_zero(self) -> Bool { @top.is_zero() }
+
+// Whether this is at most `percent` of `whole`.
+pub fn Total.is_within(self, percent: Int, whole: Total) -> Bool {
+  @top.mul(whole.bottom).mul_int(100).compare(whole.top.mul(@bottom).mul_int(percent)) <= 0
+}
+
+// It's rounded up, and is none if `whole` is zero.
+pub fn Total.percent_of(self, whole: Total) -> Int? {
+  percent = try @top.mul(whole.bottom).mul_int(100).div_rounded(whole.top.mul(@bottom), :ceiling)
+  percent.to_int() else panic("a diary's percentages fit in an Int")
+}
+
+pub fn Total.nearest(self) -> Int {
+  @top.div_rounded(@bottom, :half_up)?.to_int() else panic("a total of Ints over a count")
+}
+
+pub fn Total.to_float(self) -> F64 {
+  @top.divide_to_float(@bottom) else panic("a total of Ints over a count")
+}
