@@ -11,8 +11,8 @@ q { display: block; margin-top: 0.25rem; font: italic 1.15rem/1.35 var(--font-he
 
 .periods { display: grid; grid-template-columns: repeat(auto-fit, minmax(min(17rem, 100%), 1fr)); gap: 1rem }
 .period { padding: 1rem 1.25rem; border: 1px solid var(--border); border-radius: var(--radius); background: var(--card); break-inside: avoid }
-.rate { margin-bottom: 0.5rem; font-size: 0.9rem }
-.rate b { font: 600 2.2rem var(--font-heading) }
+.figure { margin-bottom: 0.5rem; font-size: 0.9rem }
+.figure b { font: 600 2.2rem var(--font-heading) }
 dl { display: grid; grid-template-columns: 1fr auto; gap: 0.2rem 1rem; font-size: 0.9rem }
 dt { margin: 0; color: var(--muted-foreground); font-weight: 400 }
 dd { text-align: end; font-variant-numeric: tabular-nums }

@@ -1,8 +1,9 @@
 // The verdict on the yard's promise, and the figures behind it.
 import locale
+import ../rules/averages { Total }
 import ../rules/clock
 import ../rules/nights { Night }
-import ../rules/promise { Comparison, Goal, Period, Promise, Verdict, needed_nights }
+import ../rules/promise { Comparison, Goal, Period, Promise, Verdict, Weekday, needed_nights }
 import ../words
 
 pub table headline(verdict: Verdict) -> Str {
@@ -13,22 +14,27 @@ pub table headline(verdict: Verdict) -> Str {
 }
 
 pub fn reason(comparison: Comparison, goal: Goal) -> Text {
-  Comparison { before, since, verdict } = comparison
+  Comparison { before, since, weekdays, verdict } = comparison
   match verdict {
-    :too_few_before => "It takes {needed_nights} well-heard nights from before the promise. The count for these dates is {before.well_heard}."
-    :too_few_since => "It takes {needed_nights} well-heard nights since the promise. The count for these dates is {since.well_heard}."
-    :missed_weekday(weekday) => "{words.weekday(weekday)} nights had noise before the promise, and none has been well heard since."
-    :unclear => "{change(comparison, goal)} But noise on nights that weren't well heard could tip it the other way."
-    :kept if goal == :stop => "No noise has been reported in quiet hours since, and {since.well_heard} nights were well heard."
+    :too_few_before => "It takes {needed_nights} nights that count from before the promise, and these dates have {before.counted}."
+    :too_few_since => "It takes {needed_nights} nights that count since the promise, and these dates have {since.counted}."
+    :missed_weekday => "{nights_on(weekdays.filter(day => day.is_missed()))} have had noise, and none counts since the promise."
+    :unclear => "{change(comparison, goal)} But noise that's left out of the figures could tip it the other way."
+    :kept if goal == :stop => "No noise has been reported in quiet hours since, and {since.counted} nights count."
     :broken if goal == :stop => "The yard promised no noise in quiet hours. There has been {words.duration(since.all_noisy)} since, on {since.disturbed.with_noun("night", "nights")}."
     :kept | :broken => change(comparison, goal)
   }
 }
 
+// As in "Monday and Tuesday nights".
+fn nights_on(weekdays: [Weekday]) -> Text {
+  "{locale.list(weekdays.map(day => words.weekday(day.number)))} nights"
+}
+
 fn change(comparison: Comparison, goal: Goal) -> Text {
   found = match comparison.percent_left() {
-    none if comparison.since.noisy == 0 => "The well-heard nights had no noise, before or since."
-    none => "The well-heard nights had no noise before, and have had some since."
+    none if comparison.figure_since()?.is_zero() == false => "A typical week had no noise before, and has had some since."
+    none => "A typical week had no noise, before or since."
     some(100) => "Noise in quiet hours hasn't changed."
     some(left) if left < 100 => "Noise in quiet hours is down {100 - left}%."
     some(left) => "Noise in quiet hours is up {left - 100}%."
@@ -39,6 +45,7 @@ fn change(comparison: Comparison, goal: Goal) -> Text {
 
 pub view PromiseFindings(nights: List<Night>, promised: Promise) {
   live comparison = promise.compare(nights, promised)
+  live left_out = @comparison.weekdays.filter(day => day.is_left_out())
 
   <div class="findings">
     <div
@@ -55,27 +62,33 @@ pub view PromiseFindings(nights: List<Night>, promised: Promise) {
       if not promised.words.is_blank() { <q dir="auto">{promised.words}</q> }
     </p>
     <div class="periods">
-      <PeriodCard title="Before" period={@comparison.before}/>
-      <PeriodCard title="Since" period={@comparison.since}/>
+      <PeriodCard title="Before" period={@comparison.before} figure={@comparison.figure_before()}/>
+      <PeriodCard title="Since" period={@comparison.since} figure={@comparison.figure_since()}/>
     </div>
+    if not @left_out.is_empty() {
+      <p class="left-out">
+        "{nights_on(@left_out)} are left out of both figures, because none counts from before the promise."
+      </p>
+    }
     <WeekByWeek nights={nights} promised={promised} before={@comparison.before}/>
   </div>
 }
 
-view PeriodCard(title: Str, period: Period) {
+view PeriodCard(title: Str, period: Period, figure: Total?) {
   <div class="period">
     <h4>{title}</h4>
-    <p class="rate">
-      if period.rate() is some(rate) {
-        <b>{rate.to_fixed(2)}</b>
-        " minutes of noise per hour listened"
+    <p class="figure">
+      if figure is some(total) {
+        minutes = total.nearest()
+        <b>"{minutes}"</b>
+        " {if minutes == 1 { "minute" } else { "minutes" }} of noise in a typical week"
       } else {
         <b>"Unknown"</b>
       }
     </p>
     <dl>
-      <dt>"Well-heard nights"</dt>
-      <dd>"{period.well_heard} of {period.nights}"</dd>
+      <dt>"Nights that count"</dt>
+      <dd>"{period.counted} of {period.nights}"</dd>
       <dt>"Listening on those nights"</dt>
       <dd>{words.duration(period.heard)}</dd>
       <dt>"Noise on those nights"</dt>

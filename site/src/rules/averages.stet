@@ -21,6 +21,11 @@ pub spec fn bottom_of(averages: [Average]) -> Int {
   bottom_of(averages[..averages.size - 1]) * last.nights
 }
 
+// Whether the sum of `part` is at most `percent` of the sum of `whole`.
+pub spec fn is_within(part: [Average], percent: Int, whole: [Average]) -> Bool {
+  top_of(part) * bottom_of(whole) * 100 <= top_of(whole) * bottom_of(part) * percent
+}
+
 // A number of minutes that needn't be whole.
 pub type Total { pub readonly top: Integer, pub readonly bottom: Integer }
 

@@ -1,6 +1,7 @@
-// Whether the yard has kept its promise. The measure is minutes of noise for each hour that someone
-// listened, so that listening less can't pass for an improvement.
+// Whether the yard has kept its promise. The measure is minutes of noise in a typical week, with
+// each weekday averaged by itself, so that it doesn't matter which nights the neighbors were home.
 import time
+import ./averages { Average, Total }
 import ./clock
 import ./nights { Night }
 
@@ -13,16 +14,15 @@ pub table Goal   | percent_left: Int | label: Str {
 
 pub data Promise { first_night: time.Date, goal: Goal, words: Text }
 
-// How many well-heard nights it takes before a period is judged.
+// How many nights have to count before a period is judged.
 pub const needed_nights = 7
 
 pub data Period {
   nights: Int,
   disturbed: Int,
-  well_heard: Int,
+  counted: Int,
 
-  // These two are minutes on the well-heard nights. Someone who reports noise but never says that
-  // they were home would otherwise make every minute that they listened look noisy.
+  // These two are minutes on the nights that count.
   heard: Int,
   noisy: Int,
 
@@ -32,7 +32,7 @@ pub data Period {
 
 pub fn Period.of(nights: [Night]) -> Period {
   spec counted = nights.filter(night => night.tally.heard * 5 >= night.tally.minutes * 4)
-  claim result.well_heard == counted.size
+  claim result.counted == counted.size
   claim result.heard == counted.sum(night => night.tally.heard)
   claim result.noisy == counted.sum(night => night.tally.noisy)
   claim result.all_noisy == nights.sum(night => night.tally.noisy)
@@ -41,7 +41,7 @@ pub fn Period.of(nights: [Night]) -> Period {
   Period {
     nights: nights.size,
     disturbed: nights.count(night => night.tally.noisy > 0),
-    well_heard: well_heard.size,
+    counted: well_heard.size,
     heard: well_heard.sum(night => night.tally.heard),
     noisy: well_heard.sum(night => night.tally.noisy),
     all_noisy: nights.sum(night => night.tally.noisy),
@@ -54,23 +54,63 @@ pub fn Period.rate(self) -> F64? {
   F64(@noisy) * 60.0 / F64(@heard)
 }
 
+// Spreads some minutes over the nights that count, or over one night if none does.
+fn Period.average(self, minutes: Int) -> Average { Average { minutes, nights: max(1, @counted) } }
+
+// One weekday's nights on each side of the promise. `number` is 0 for Monday.
+pub data Weekday { number: Int, before: Period, since: Period }
+
+// With nothing to compare it with, it's in neither side's figure.
+pub fn Weekday.is_left_out(self) -> Bool { @before.counted == 0 }
+
+pub fn Weekday.is_missed(self) -> Bool { @before.all_noisy > 0 and @since.counted == 0 }
+
+// A typical week on each side, as an average for each weekday.
+fn typical_before(weekdays: [Weekday]) -> List<Average> {
+  weekdays.map(day => day.before.average(day.before.noisy))
+}
+
+fn typical_since(weekdays: [Weekday]) -> List<Average> {
+  weekdays.map(day => day.since.average(if day.is_left_out() { 0 } else { day.since.noisy }))
+}
+
+// The same, with the noise that those leave out put back.
+fn most_before(weekdays: [Weekday]) -> List<Average> {
+  weekdays.map(day => day.before.average(day.before.all_noisy))
+}
+
+fn most_since(weekdays: [Weekday]) -> List<Average> {
+  weekdays.map(day => day.since.average(day.since.all_noisy))
+}
+
 pub type Verdict =
   | kept
   | broken
   | too_few_before
   | too_few_since
-  // This weekday was noisy before the promise, and hasn't been well heard since.
-  | missed_weekday(Int)
-  // The answer turns on noise from nights that weren't well heard.
+  // A weekday that has had noise has no night that counts since the promise.
+  | missed_weekday
+  // The answer turns on noise that's left out of the figures.
   | unclear
 
-pub data Comparison { before: Period, since: Period, verdict: Verdict }
+pub data Comparison { before: Period, since: Period, weekdays: List<Weekday>, verdict: Verdict }
 
-// The rate since, as a percentage of the rate before. It's rounded up, so that a near miss is never
-// shown as a hit.
+// Minutes of noise in a typical week, or none if that's unknown.
+pub fn Comparison.figure_before(self) -> Total? {
+  if @before.counted == 0 { return none }
+  Total.of(typical_before(@weekdays))
+}
+
+pub fn Comparison.figure_since(self) -> Total? {
+  if @weekdays.any(day => day.is_missed()) { return none }
+  if @weekdays.all(day => day.is_left_out() or day.since.counted == 0) { return none }
+  Total.of(typical_since(@weekdays))
+}
+
+// The figure since, as a percentage of the figure before. It's rounded up, so that a near miss is
+// never shown as a hit.
 pub fn Comparison.percent_left(self) -> Int? {
-  if @before.noisy == 0 or @since.heard == 0 { return none }
-  (@since.noisy * @before.heard * 100).ceil_div(@before.noisy * @since.heard)
+  (try @figure_since()).percent_of(try @figure_before())
 }
 
 pub fn Promise.applies_to(self, night: Night) -> Bool { night.number >= @first_night.day_number() }
@@ -79,75 +119,66 @@ pub fn compare(nights: [Night], promise: Promise) -> Comparison {
   spec before = nights.filter(night => night.number < promise.first_night.day_number())
   spec since = nights.filter(night => night.number >= promise.first_night.day_number())
   claim result.before == Period.of(before) and result.since == Period.of(since)
-  claim result.verdict == judge(before, since, promise.goal)
+  claim result.weekdays.size == 7
+  claim every number, day in result.weekdays {
+    day.before == Period.of(before.filter(night => clock.weekday_of(night.number) == number))
+      and day.since == Period.of(since.filter(night => clock.weekday_of(night.number) == number))
+  }
+
+  claim result.verdict == judge(result.before, result.since, result.weekdays, promise.goal)
 
   earlier = nights.filter(night => not promise.applies_to(night))
   later = nights.filter(night => promise.applies_to(night))
-  verdict = judge(earlier, later, promise.goal)
-  Comparison { before: Period.of(earlier), since: Period.of(later), verdict }
+  weekdays = List.filled_by(7, number => Weekday {
+    number,
+    before: Period.of(earlier.filter(night => clock.weekday_of(night.number) == number)),
+    since: Period.of(later.filter(night => clock.weekday_of(night.number) == number)),
+  })
+
+  (all_before, all_since) = (Period.of(earlier), Period.of(later))
+  verdict = judge(all_before, all_since, weekdays, promise.goal)
+  Comparison { before: all_before, since: all_since, weekdays, verdict }
 }
 
-fn judge(earlier: [Night], later: [Night], goal: Goal) -> Verdict {
+fn judge(before: Period, since: Period, weekdays: [Weekday], goal: Goal) -> Verdict {
   // Silence that nobody heard never earns the yard a pass.
-  claim if result == :kept {
-    Period.of(later).well_heard >= 7
-      and (goal == :stop or Period.of(earlier).well_heard >= 7)
-      and every weekday in 0..7 { not was_missed(weekday, earlier, later) }
-  }
-
-  // Nor does leaving out a noisy night, however little of it was heard.
-  claim if result == :kept {
-    later.sum(night => night.tally.noisy) * Period.of(earlier).heard * 100
-      <= Period.of(earlier).noisy * Period.of(later).heard * goal.percent_left
-  }
-
-  // The yard does get its pass, once there's enough to go on and the noise has fallen far enough.
-  claim if (goal == :stop or Period.of(earlier).well_heard >= 7)
-      and Period.of(later).well_heard >= 7
-      and (every weekday in 0..7 { not was_missed(weekday, earlier, later) })
-      and (goal != :stop or Period.of(later).all_noisy == 0)
-      and Period.of(later).all_noisy * Period.of(earlier).heard * 100
-        <= Period.of(earlier).noisy * Period.of(later).heard * goal.percent_left {
-    result == :kept
-  }
+  spec is_enough = since.counted >= 7
+    and (goal == :stop or before.counted >= 7)
+    and every day in weekdays { day.before.all_noisy == 0 or day.since.counted != 0 }
+  claim if result == :kept { is_enough }
 
   // A promise to stop is broken by any noise at all, and by nothing else.
   claim if goal == :stop {
-    (result == :broken) == (later.sum(night => night.tally.noisy) > 0)
+    (result == :broken) == (since.all_noisy > 0)
+      and (result == :kept) == (is_enough and since.all_noisy <= 0)
   }
 
-  // A promise of less is only called broken if the well-heard nights show it.
-  claim if result == :broken and goal != :stop {
-    Period.of(later).noisy * Period.of(earlier).heard * 100
-      > earlier.sum(night => night.tally.noisy) * Period.of(later).heard * goal.percent_left
+  // A cut is kept just when it's met with every minute since counted against the yard, and broken
+  // just when it's missed even with every minute before counted in its favor.
+  spec is_met =
+    averages.is_within(most_since(weekdays), goal.percent_left, typical_before(weekdays))
+  spec may_be_met =
+    averages.is_within(typical_since(weekdays), goal.percent_left, most_before(weekdays))
+  claim if goal != :stop {
+    (result == :kept) == (is_enough and is_met)
+      and (result == :broken) == (is_enough and not is_met and not may_be_met)
   }
 
-  (before, since) = (Period.of(earlier), Period.of(later))
   if goal == :stop and since.all_noisy > 0 { return :broken }
-  if goal != :stop and before.well_heard < needed_nights { return :too_few_before }
-  if since.well_heard < needed_nights { return :too_few_since }
-  for weekday in 0..7 {
-    if was_missed(weekday, earlier, later) { return :missed_weekday(weekday) }
-  }
-
+  if goal != :stop and before.counted < needed_nights { return :too_few_before }
+  if since.counted < needed_nights { return :too_few_since }
+  if weekdays.any(day => day.is_missed()) { return :missed_weekday }
   if goal == :stop { return :kept }
 
-  // Noise on thinly heard nights is first counted against the yard, and then in its favor.
-  if meets(goal, (before.noisy, before.heard), (since.all_noisy, since.heard)) { return :kept }
-  if meets(goal, (before.all_noisy, before.heard), (since.noisy, since.heard)) { return :unclear }
+  if meets(goal, typical_before(weekdays), most_since(weekdays)) { return :kept }
+  if meets(goal, most_before(weekdays), typical_since(weekdays)) { return :unclear }
   :broken
 }
 
-// Compares two rates without rounding. Each is the minutes that were noisy and that were heard.
-fn meets(goal: Goal, before: (Int, Int), since: (Int, Int)) -> Bool {
-  since.0 * before.1 * 100 <= before.0 * since.1 * goal.percent_left
-}
+fn meets(goal: Goal, before: [Average], since: [Average]) -> Bool {
+  claim result == averages.is_within(since, goal.percent_left, before)
 
-fn was_missed(weekday: Int, earlier: [Night], later: [Night]) -> Bool {
-  earlier.any(night => clock.weekday_of(night.number) == weekday and night.tally.noisy > 0)
-    and not later.any(
-      night => clock.weekday_of(night.number) == weekday and night.tally.is_well_heard()
-    )
+  Total.of(since).is_within(goal.percent_left, Total.of(before))
 }
 
 pub data Week { key first_night: Int, period: Period }

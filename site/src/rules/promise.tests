@@ -42,7 +42,8 @@ test "each goal is kept at its mark, and broken a minute past it" {
 test "listening on fewer nights is no improvement" {
   comparison =
     compare(month_of(listened(-10, 0, 27) + listened(0, 7, 27)), promise_of(:three_quarters))
-  expect comparison.before.rate() == 3.0 and comparison.since.rate() == 3.0
+  expect comparison.figure_before()?.nearest() == 189
+    and comparison.figure_since()?.nearest() == 189
   expect comparison.verdict == :broken
 }
 
@@ -62,7 +63,7 @@ test "a promise to stop needs no earlier nights, and one report breaks it" {
 test "being away on the noisy weekday is no improvement" {
   wednesday = [report("Bo", ten_pm(-5), 30)]
   entries = listened(-7, 0, 0) + wednesday + listened(0, 2, 0) + listened(3, 9, 0)
-  expect verdict_on(:half, entries) == :missed_weekday(2)
+  expect verdict_on(:half, entries) == :missed_weekday
   expect verdict_on(:half, entries + listened(9, 10, 0)) == :kept
 }
 

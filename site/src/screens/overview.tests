@@ -54,7 +54,7 @@ test "a page that's left open gains a night that nobody heard" {
 test "the verdict leads the page, and a line marks where the promise began" {
   tab = open_street(mill_lane(), "/")
   expect tab.texts(css(".lead")) == [
-    "The promise has been kept so far. Noise in quiet hours is down 85%. The yard promised a cut of 50%.",
+    "The promise has been kept so far. Noise in quiet hours is down 86%. The yard promised a cut of 50%.",
   ]
   expect tab.texts(css(".night:has(+ .promise-line) .date")) == ["Mon, Feb 15"]
 }

@@ -7,6 +7,10 @@ with test_tabs
 
 fn verdict(tab: BrowserTab) -> List<Text> { tab.texts(css(".verdict > *")) }
 
+fn figures(tab: BrowserTab) -> List<Text> { tab.texts(css(".figure b")) }
+
+fn nights_counted(tab: BrowserTab) -> List<Text> { tab.texts(css(".period dd:first-of-type")) }
+
 fn open_story(story: Story, address: Str = "/promise") -> BrowserTab {
   open_street(tuesday_yard(story), address)
 }
@@ -17,15 +21,15 @@ fn change_promise(tab: BrowserTab, field: Str, text: Str) {
   tab.click("Save the promise")
 }
 
-test "the comparison has the figures for the well-heard nights on each side" {
+test "the comparison has the figures for the nights that count on each side" {
   tab = open_street(mill_lane(), "/promise")
 
-  // That's 75 minutes in 117 hours, and then 10 in 108, which is 14.4% of the rate.
+  // Tuesdays averaged 30 minutes and Thursdays 7.5. Since then Tuesdays average 5, which is 13.3%.
   expect verdict(tab) == [
     "The promise has been kept so far",
-    "Noise in quiet hours is down 85%. The yard promised a cut of 50%.",
+    "Noise in quiet hours is down 86%. The yard promised a cut of 50%.",
   ]
-  expect tab.texts(css(".rate b")) == ["0.64", "0.09"]
+  expect figures(tab) == ["38", "5"]
   expect tab.texts(css(".period dd"))
     == ["13 of 14", "117 h", "1 h 15 min", "0 min", "12 of 14", "108 h", "10 min", "0 min"]
 }
@@ -45,7 +49,7 @@ test "changing the promise changes the verdict" {
   change_promise(tab, "From the night of", "2027-02-23")
   expect verdict(tab) == [
     "It's too soon to say",
-    "It takes 7 well-heard nights since the promise. The count for these dates is 5.",
+    "It takes 7 nights that count since the promise, and these dates have 5.",
   ]
   change_promise(tab, "From the night of", "2027-02-16")
   change_promise(tab, "What counts as keeping it", "No noise in quiet hours")
@@ -62,7 +66,7 @@ test "a rise is called a rise" {
   tab = open_street(street, "/promise")
   expect verdict(tab) == [
     "The promise has not been kept",
-    "Noise in quiet hours is up 30%. The yard promised a cut of 50%.",
+    "Noise in quiet hours is up 20%. The yard promised a cut of 50%.",
   ]
 }
 
@@ -83,7 +87,7 @@ test "a promise is recorded in an empty diary, needs its date, and can be remove
   tab.type("From the night of", "2027-02-01")
   tab.click("Save the promise")
   expect verdict(tab)[0] == "It's too soon to say"
-  expect tab.texts(css(".rate b")) == ["Unknown", "Unknown"] and tab.texts(css(".value")) == ["?"]
+  expect figures(tab) == ["Unknown", "Unknown"] and tab.texts(css(".value")) == ["?"]
   tab.click("Change the promise")
   tab.click("Remove it")
   expect tab.is_visible("Record a promise")
@@ -93,11 +97,10 @@ test "a verdict that has to wait says what it's waiting for" {
   var street = mill_lane()
   street.diary.add(report("Bo", at("2027-02-13 23:00"), 5))
   tab = open_street(street, "/promise")
-  expect verdict(tab)[1]
-    == "Saturday nights had noise before the promise, and none has been well heard since."
+  expect verdict(tab)[1] == "Saturday nights have had noise, and none counts since the promise."
   change_promise(tab, "From the night of", "2027-02-04")
   expect verdict(tab)[1]
-    == "It takes 7 well-heard nights from before the promise. The count for these dates is 3."
+    == "It takes 7 nights that count from before the promise, and these dates have 3."
 }
 
 const unchanged: List<Text> = [
@@ -107,10 +110,66 @@ const unchanged: List<Text> = [
 
 test "missing three noisy Tuesdays is no improvement" {
   tab = open_story(Story { away: ["2027-02-09", "2027-02-16", "2027-02-23"] })
-  expect verdict(tab) == unchanged
+  expect verdict(tab) == unchanged and figures(tab) == ["60", "60"]
+  expect tab.texts(css(".figure"))[0] == "60 minutes of noise in a typical week"
+  expect nights_counted(tab) == ["28 of 28", "25 of 28"] and tab.count(css(".left-out")) == 0
 }
 
 test "having fewer Tuesdays among the nights since is no improvement" {
   tab = open_story(Story { begins: "2027-02-02", promised: "2027-02-10" }, "/summary?to=2027-02-22")
-  expect verdict(tab) == unchanged
+  expect verdict(tab) == unchanged and figures(tab) == ["60", "60"]
+}
+
+test "a tie keeps the promise, and a miss that's too small to show breaks it" {
+  halved = Story { away: ["2027-01-12", "2027-01-19", "2027-01-26"], minutes_since: 30 }
+  tab = open_story(halved)
+  expect figures(tab) == ["60", "30"]
+  expect verdict(tab) == [
+    "The promise has been kept so far",
+    "Noise in quiet hours is down 50%. The yard promised a cut of 50%.",
+  ]
+
+  missed = open_story(Story { ..halved, extra: [report("Ana", at("2027-02-24 05:30"), 1)] })
+  expect figures(missed) == ["60", "30"]
+  expect verdict(missed) == [
+    "The promise has not been kept",
+    "Noise in quiet hours is down 49%. The yard promised a cut of 50%.",
+  ]
+}
+
+test "noise on a night that doesn't count is added to its weekday, with no night added" {
+  by_bo = report("Bo", at("2027-02-24 05:00"), 10)
+  tab = open_story(Story { minutes_since: 30, away: ["2027-02-23"], extra: [by_bo] })
+  expect figures(tab) == ["60", "30"]
+  expect verdict(tab) == [
+    "It's too close to call",
+    "Noise in quiet hours is down 50%. The yard promised a cut of 50%. But noise that's left out of the figures could tip it the other way.",
+  ]
+}
+
+test "a weekday that wasn't heard before is left out, but its noise can still cast doubt" {
+  (minutes, headline) =
+    each((60, "It's too close to call"), (40, "The promise has been kept so far"))
+  tab = open_story(Story {
+    minutes_since: 20,
+    away: ["2027-01-09", "2027-01-16", "2027-01-23", "2027-01-30"],
+    extra: [report("Ana", at("2027-02-06 23:00"), minutes)],
+  })
+
+  expect figures(tab) == ["60", "20"] and verdict(tab)[0] == headline
+  expect tab.texts(css(".left-out")) == [
+    "Saturday nights are left out of both figures, because none counts from before the promise.",
+  ]
+}
+
+test "with no noise before there's no percentage, and with no nights before there's no figure" {
+  var street = tuesday_yard(Story { noise_from: "21:00" })
+  expect verdict(open_street(street, "/promise"))[1]
+    == "A typical week had no noise, before or since. The yard promised a cut of 50%."
+  street.diary.add(report("Bo", at("2027-02-06 23:00"), 4))
+  tab = open_street(street, "/promise")
+  expect verdict(tab)[1]
+    == "A typical week had no noise before, and has had some since. The yard promised a cut of 50%."
+  expect tab.texts(css(".figure"))[1] == "1 minute of noise in a typical week"
+  expect figures(open_story(Story { begins: "2027-02-01", goal: :stop })) == ["Unknown", "Unknown"]
 }

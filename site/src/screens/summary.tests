@@ -10,7 +10,7 @@ test "the summary is dated, and says what it covers" {
     "This summary covers 28 nights, Feb 1, 2027 to Feb 28, 2027. Quiet hours are 10:00 PM to 7:00 AM. The entries are by Ana, Bo, and Cy.",
   ]
   expect tab.texts(css(".totals dd"))[..3] == ["1 h 25 min", "on 4 nights", "5"]
-  expect tab.texts(css(".rate b")) == ["0.64", "0.09"]
+  expect tab.texts(css(".figure b")) == ["38", "5"]
   expect tab.texts(css(".pattern h3")) == ["Wednesday mornings"]
   expect tab.texts(css(".withdrawn")) == ["1 entry was withdrawn, and left out of every figure."]
 }
