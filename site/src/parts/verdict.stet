@@ -70,7 +70,7 @@ pub view PromiseFindings(nights: List<Night>, promised: Promise) {
         "{nights_on(@left_out)} are left out of both figures, because none counts from before the promise."
       </p>
     }
-    <WeekByWeek nights={nights} promised={promised} before={@comparison.before}/>
+    <WeekByWeek nights={nights} promised={promised} before={@comparison.figure_before()}/>
   </div>
 }
 
@@ -100,28 +100,34 @@ view PeriodCard(title: Str, period: Period, figure: Total?) {
 }
 
 // An average can hide a relapse, so each week gets its own bar.
-view WeekByWeek(nights: List<Night>, promised: Promise, before: Period) {
+view WeekByWeek(nights: List<Night>, promised: Promise, before: Total?) {
   live weeks = promise.weeks_of(nights, promised)
-  live goal = before.rate().map(rate => rate * F64(promised.goal.percent_left) / 100.0)
-  live top = @weeks.filter_map(week => week.period.rate()).max() else 0.0
+  live goal = before.map(total => total.to_float() * F64(promised.goal.percent_left) / 100.0)
+  live tallest = @weeks.filter_map(week => week.noise()).max() else 0
 
-  fn percent(rate: F64) -> F64 {
-    if @top > 0.0 { (rate * 100.0 / @top).round_to(1) } else { 0.0 }
+  // If no week was heard in full, the promised level can be above every bar.
+  live top = max(F64(@tallest), @goal else 0.0)
+
+  fn percent(minutes: F64) -> F64 {
+    if @top > 0.0 { (minutes * 100.0 / @top).round_to(1) } else { 0.0 }
   }
 
   <figure>
     <figcaption>
-      "Minutes of noise per hour listened, week by week."
+      "Minutes of noise in quiet hours, week by week."
       if @goal is not none { " The dashed line is the level that was promised." }
+      if @weeks.any(week => week.is_incomplete()) {
+        " A week is incomplete if fewer than seven of its nights count."
+      }
     </figcaption>
     <ol class="weeks">
       for week in @weeks {
         is_since = week.first_night >= promised.first_night.day_number()
-        <li class.since={is_since}>
+        <li class.since={is_since} class.is-incomplete={week.is_incomplete()}>
           <div class="plot">
-            if week.period.rate() is some(rate) {
-              <span class="bar" style.height="{percent(rate)}%">
-                <span class="value">{rate.to_fixed(1)}</span>
+            if week.noise() is some(minutes) {
+              <span class="bar" style.height="{percent(F64(minutes))}%">
+                <span class="value">"{minutes}"</span>
               </span>
             } else {
               <span class="bar is-unheard" style.height="100%"><span class="value">"?"</span></span>
@@ -133,6 +139,7 @@ view WeekByWeek(nights: List<Night>, promised: Promise, before: Period) {
           <span class="week">
             {locale.date(clock.evening_of(week.first_night), :month_and_day)}
           </span>
+          if week.is_incomplete() { <span class="incomplete">"incomplete"</span> }
         </li>
       }
     </ol>

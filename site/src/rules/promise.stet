@@ -48,12 +48,6 @@ pub fn Period.of(nights: [Night]) -> Period {
   }
 }
 
-// Minutes of noise for each hour listened.
-pub fn Period.rate(self) -> F64? {
-  if @heard == 0 { return none }
-  F64(@noisy) * 60.0 / F64(@heard)
-}
-
 // Spreads some minutes over the nights that count, or over one night if none does.
 fn Period.average(self, minutes: Int) -> Average { Average { minutes, nights: max(1, @counted) } }
 
@@ -182,6 +176,14 @@ fn meets(goal: Goal, before: [Average], since: [Average]) -> Bool {
 }
 
 pub data Week { key first_night: Int, period: Period }
+
+pub fn Week.is_incomplete(self) -> Bool { @period.counted < 7 }
+
+// Minutes of noise on all its nights. It's none if there was no noise and no night counts.
+pub fn Week.noise(self) -> Int? {
+  if @period.counted == 0 and @period.all_noisy == 0 { return none }
+  @period.all_noisy
+}
 
 // The nights in sevens, lined up so that no week straddles the start of the promise.
 pub fn weeks_of(nights: [Night], promise: Promise) -> List<Week> {

@@ -74,10 +74,11 @@ test "noise on a thinly heard night can cast doubt either way" {
   expect verdict_on(:half, base + listened(0, 7, 21) + [report("Bo", ten_pm(-9), 13)]) == :broken
 }
 
-test "weeks line up with the promise, and one that nobody heard has no rate" {
+test "weeks line up with the promise, and one that nobody heard has no figure" {
   weeks = weeks_of(month_of(listened(-7, 0, 18) + listened(0, 3, 9)), promise_of(:half))
   expect weeks.map(week => week.first_night - promised) == [-10, -7, 0, 7, 14]
-  expect weeks.map(week => week.period.rate()) == [none, some(2.0), some(1.0), none, none]
+  expect weeks.map(week => week.noise()) == [none, some(126), some(27), none, none]
+  expect weeks.map(week => week.is_incomplete()) == [true, false, true, true, true]
 }
 
 test "a yard that changes nothing never passes, once it has been heard" (seed: u64) {

@@ -11,6 +11,8 @@ fn figures(tab: BrowserTab) -> List<Text> { tab.texts(css(".figure b")) }
 
 fn nights_counted(tab: BrowserTab) -> List<Text> { tab.texts(css(".period dd:first-of-type")) }
 
+fn incomplete_weeks(tab: BrowserTab) -> List<Text> { tab.texts(css(".week:has(+ .incomplete)")) }
+
 fn open_story(story: Story, address: Str = "/promise") -> BrowserTab {
   open_street(tuesday_yard(story), address)
 }
@@ -37,11 +39,11 @@ test "the comparison has the figures for the nights that count on each side" {
 test "each week's bar and the promised level are drawn to one scale" {
   tab = open_street(mill_lane(), "/promise")
   expect tab.texts(css(".week")) == ["Feb 1", "Feb 8", "Feb 15", "Feb 22"]
-  expect tab.texts(css(".value")) == ["0.7", "0.6", "0.2", "0.0"]
+  expect tab.texts(css(".value")) == ["40", "35", "10", "0"]
   expect [1, 2, 3, 4].map(n => tab.attribute(css(".weeks li:nth-child({n}) .bar"), "style") else "")
-    == ["height: 100%;", "height: 75%;", "height: 25%;", "height: 0%;"]
+    == ["height: 100%;", "height: 87.5%;", "height: 25%;", "height: 0%;"]
   expect tab.count(css(".goal")) == 2
-  expect tab.attribute(css("li:last-child .goal"), "style") == "bottom: 43.3%;"
+  expect tab.attribute(css("li:last-child .goal"), "style") == "bottom: 46.9%;"
 }
 
 test "changing the promise changes the verdict" {
@@ -113,6 +115,8 @@ test "missing three noisy Tuesdays is no improvement" {
   expect verdict(tab) == unchanged and figures(tab) == ["60", "60"]
   expect tab.texts(css(".figure"))[0] == "60 minutes of noise in a typical week"
   expect nights_counted(tab) == ["28 of 28", "25 of 28"] and tab.count(css(".left-out")) == 0
+  expect tab.texts(css(".value")) == ["60", "60", "60", "60", "60", "0", "0", "0"]
+  expect incomplete_weeks(tab) == ["Feb 8", "Feb 15", "Feb 22"]
 }
 
 test "having fewer Tuesdays among the nights since is no improvement" {
@@ -172,4 +176,25 @@ test "with no noise before there's no percentage, and with no nights before ther
     == "A typical week had no noise before, and has had some since. The yard promised a cut of 50%."
   expect tab.texts(css(".figure"))[1] == "1 minute of noise in a typical week"
   expect figures(open_story(Story { begins: "2027-02-01", goal: :stop })) == ["Unknown", "Unknown"]
+}
+
+test "a week with no night that counts still shows its noise, and otherwise a question mark" {
+  reports = [report("Bo", at("2027-02-02 23:00"), 25)]
+  tab = open_story(Story { begins: "2027-02-15", promised: "2027-02-22", extra: reports })
+  expect tab.texts(css(".value")) == ["25", "?", "60", "60"]
+  expect incomplete_weeks(tab) == ["Feb 2", "Feb 8"]
+}
+
+test "the promised level stays on the chart when it's above every bar" {
+  tab = open_story(Story {
+    begins: "2027-02-09",
+    promised: "2027-02-22",
+    goal: :three_quarters,
+    away: ["2027-02-11", "2027-02-16"],
+    extra: [report("Ana", at("2027-02-18 23:00"), 60)],
+  })
+
+  expect figures(tab)[0] == "120" and tab.texts(css(".value")) == ["60", "60", "60"]
+  expect tab.attribute(css(".goal"), "style") == "bottom: 100%;"
+  expect tab.attribute(css(".since .bar"), "style") == "height: 66.7%;"
 }
