@@ -11,10 +11,12 @@ pub data Story {
   begins: Text = "2027-01-04",
   promised: Text = "2027-02-01",
   goal: Goal = :half,
+  is_nightly: Bool = false,
   noise_from: Text = "05:00",
   minutes_since: Int = 60,
 
-  // On any other night, Ana is home from 10 pm to 7 am.
+  // Ana is home from 10 pm to 7 am, but leaves at this time on the noisy nights since the promise.
+  leaves_since: Text = "07:00",
   away: List<Text> = [],
   extra: List<Entry> = [],
 }
@@ -24,12 +26,14 @@ pub fn tuesday_yard(story: Story) -> Street {
   for number in night(story.begins)..=night("2027-02-28") {
     if story.away.any(evening => night(evening) == number) { continue }
     is_since = number >= night(story.promised)
-    (arrives, leaves) = (during(number, "22:00"), during(number, "07:00"))
+    is_noisy = story.is_nightly or clock.weekday_of(number) == 1
+    arrives = during(number, "22:00")
+    leaves = during(number, if is_since and is_noisy { story.leaves_since } else { "07:00" })
     entries.push(home("Ana", arrives, leaves - arrives))
 
     start = during(number, story.noise_from)
     heard = min(leaves - start, if is_since { story.minutes_since } else { 60 })
-    if clock.weekday_of(number) == 1 and heard > 0 { entries.push(report("Ana", start, heard)) }
+    if is_noisy and heard > 0 { entries.push(report("Ana", start, heard)) }
   }
 
   promise = Promise { first_night: date(story.promised), goal: story.goal, words: "" }

@@ -198,3 +198,9 @@ test "the promised level stays on the chart when it's above every bar" {
   expect tab.attribute(css(".goal"), "style") == "bottom: 100%;"
   expect tab.attribute(css(".since .bar"), "style") == "height: 66.7%;"
 }
+
+test "leaving before the noise starts is no improvement" {
+  goal = each(Goal.half, :stop)
+  tab = open_story(Story { goal, is_nightly: true, noise_from: "05:30", leaves_since: "05:15" })
+  expect verdict(tab)[0] == "It's too soon to say" and figures(tab) == ["420", "Unknown"]
+}
