@@ -16,7 +16,7 @@ pub fn Drawn.nights(self) -> List<Night> {
 data Habit { weekday: Int, hours: Hours }
 
 // Three to eight weeks beside a yard that makes the same noise every week, all of it reported by
-// whoever is home.
+// whoever is home. Their routine changes at the promise, and some nights they break it or are away.
 pub fn unchanged_yard(edit rng: random.Rng) -> Drawn {
   quiet_hours = if rng.below(4) == 0 { some_hours(edit rng) } else { clock.usual_quiet_hours }
   habits = List.filled_by(1 + rng.below(4), _ => Habit {
@@ -27,10 +27,12 @@ pub fn unchanged_yard(edit rng: random.Rng) -> Drawn {
   first = night("2027-01-04") + rng.below(7)
   dates = Dates { first, last: first + 20 + rng.below(36) }
   promised = first + rng.below(dates.last - first)
+  (routine_before, routine_since) = (some_stay(edit rng), some_stay(edit rng))
   var entries = List<Entry>()
   for number in first..=dates.last {
     if rng.below(6) == 0 { continue }
-    at_home = clock.whole_night(number)
+    routine = if number < promised { routine_before } else { routine_since }
+    at_home = (if rng.below(5) == 0 { some_stay(edit rng) } else { routine }).on(number)
     entries.push(home("Ana", at_home.start, at_home.minutes()))
     for habit in habits.filter(habit => habit.weekday == clock.weekday_of(number)) {
       noise = habit.hours.on(number)
@@ -48,4 +50,9 @@ pub fn unchanged_yard(edit rng: random.Rng) -> Drawn {
 fn some_hours(edit rng: random.Rng) -> Hours {
   start = 540 + rng.below(600)
   Hours { start, end: start + 1 + rng.below(120) }
+}
+
+// Home by 11 pm and up after 5 am, so that a night can be just well heard, or just not.
+fn some_stay(edit rng: random.Rng) -> Hours {
+  Hours { start: 480 + rng.below(180), end: 1020 + rng.below(180) }
 }
