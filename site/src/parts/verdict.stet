@@ -2,8 +2,9 @@
 import locale
 import ../rules/averages { Total }
 import ../rules/clock
-import ../rules/nights { Night }
-import ../rules/promise { Comparison, Goal, Period, Promise, Verdict, Weekday, needed_nights }
+import ../rules/noisy_times
+import ../rules/promise { Comparison, Goal, Period, Promise, Verdict, Week, Weekday, needed_nights }
+import ../rules/survey { Survey }
 import ../words
 
 pub table headline(verdict: Verdict) -> Str {
@@ -14,16 +15,33 @@ pub table headline(verdict: Verdict) -> Str {
 }
 
 pub fn reason(comparison: Comparison, goal: Goal) -> Text {
-  Comparison { before, since, weekdays, verdict } = comparison
+  Comparison { before, since, weekdays, verdict, .. } = comparison
   match verdict {
-    :too_few_before => "It takes {needed_nights} nights that count from before the promise, and these dates have {before.counted}."
-    :too_few_since => "It takes {needed_nights} nights that count since the promise, and these dates have {since.counted}."
-    :missed_weekday => "{nights_on(weekdays.filter(day => day.is_missed()))} have had noise, and none counts since the promise."
+    :too_few_before => waiting_for(weekdays, "It takes {needed_nights} nights that count from before the promise, and these dates have {before.counted}.")
+    :too_few_since => waiting_for(weekdays, "It takes {needed_nights} nights that count since the promise, and these dates have {since.counted}.")
+    :missed_weekday => waiting_for(weekdays, "Each weekday that has had noise needs a night that counts since the promise.")
     :unclear => "{change(comparison, goal)} But noise that's left out of the figures could tip it the other way."
     :kept if goal == :stop => "No noise has been reported in quiet hours since, and {since.counted} nights count."
     :broken if goal == :stop => "The yard promised no noise in quiet hours. There has been {words.duration(since.all_noisy)} since, on {since.disturbed.with_noun("night", "nights")}."
     :kept | :broken => change(comparison, goal)
   }
+}
+
+// Goes on to say when to listen on the weekdays that were missed, naming together those that have
+// the same noisy times.
+fn waiting_for(weekdays: [Weekday], opening: Str) -> Text {
+  var missed = Map<List<Int>, List<Weekday>>()
+  for day in weekdays {
+    if day.is_missed() { missed.get_or_insert(day.noisy_times, []).push(day) }
+  }
+
+  var text: Text = opening
+  for times, days in missed {
+    hours = noisy_times.stretches(times).map(words.hours)
+    text.add(" On {nights_on(days)}, listen from {locale.list(hours)}.")
+  }
+
+  text
 }
 
 // As in "Monday and Tuesday nights".
@@ -43,8 +61,8 @@ fn change(comparison: Comparison, goal: Goal) -> Text {
   "{found} The yard promised a cut of {100 - goal.percent_left}%."
 }
 
-pub view PromiseFindings(nights: List<Night>, promised: Promise) {
-  live comparison = promise.compare(nights, promised)
+pub view PromiseFindings(diary: Survey, promised: Promise) {
+  live comparison = promise.compare(diary, promised)
   live left_out = @comparison.weekdays.filter(day => day.is_left_out())
 
   <div class="findings">
@@ -70,7 +88,7 @@ pub view PromiseFindings(nights: List<Night>, promised: Promise) {
         "{nights_on(@left_out)} are left out of both figures, because none counts from before the promise."
       </p>
     }
-    <WeekByWeek nights={nights} promised={promised} before={@comparison.figure_before()}/>
+    <WeekByWeek weeks={@comparison.weeks} promised={promised} before={@comparison.figure_before()}/>
   </div>
 }
 
@@ -100,10 +118,9 @@ view PeriodCard(title: Str, period: Period, figure: Total?) {
 }
 
 // An average can hide a relapse, so each week gets its own bar.
-view WeekByWeek(nights: List<Night>, promised: Promise, before: Total?) {
-  live weeks = promise.weeks_of(nights, promised)
+view WeekByWeek(weeks: List<Week>, promised: Promise, before: Total?) {
   live goal = before.map(total => total.to_float() * F64(promised.goal.percent_left) / 100.0)
-  live tallest = @weeks.filter_map(week => week.noise()).max() else 0
+  live tallest = weeks.filter_map(week => week.noise()).max() else 0
 
   // If no week was heard in full, the promised level can be above every bar.
   live top = max(F64(@tallest), @goal else 0.0)
@@ -116,12 +133,12 @@ view WeekByWeek(nights: List<Night>, promised: Promise, before: Total?) {
     <figcaption>
       "Minutes of noise in quiet hours, week by week."
       if @goal is not none { " The dashed line is the level that was promised." }
-      if @weeks.any(week => week.is_incomplete()) {
+      if weeks.any(week => week.is_incomplete()) {
         " A week is incomplete if fewer than seven of its nights count."
       }
     </figcaption>
     <ol class="weeks">
-      for week in @weeks {
+      for week in weeks {
         is_since = week.first_night >= promised.first_night.day_number()
         <li class.since={is_since} class.is-incomplete={week.is_incomplete()}>
           <div class="plot">

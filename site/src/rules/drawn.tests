@@ -2,16 +2,13 @@
 import random
 import ./clock { Hours }
 import ./diary { Entry }
-import ./nights { Night, nights_of }
 import ./promise { Goal, Promise }
 import ./samples { home, night, report }
-import ./survey { Dates }
+import ./survey { Dates, Survey }
 
 pub data Drawn { entries: List<Entry>, quiet_hours: Hours, dates: Dates, promise: Promise }
 
-pub fn Drawn.nights(self) -> List<Night> {
-  nights_of(@entries, @quiet_hours, @dates.first, @dates.last)
-}
+pub fn Drawn.survey(self) -> Survey { Survey.of(@entries, @quiet_hours, @dates) }
 
 data Habit { weekday: Int, hours: Hours }
 

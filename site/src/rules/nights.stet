@@ -67,6 +67,15 @@ fn Night.of(number: Int, whole: Record, quiet_hours: Hours) -> Night {
   Night { number, record, tally: record.tally(quiet_hours.on(number)) }
 }
 
+// `time` is in minutes after noon.
+pub fn Night.had_noise_at(self, time: Int) -> Bool {
+  @record.noise.has(clock.whole_night(@number).start + time)
+}
+
+pub fn Night.was_heard_at(self, time: Int) -> Bool {
+  @record.listening.has(clock.whole_night(@number).start + time)
+}
+
 // Every night from `first` to `last`, whether or not anyone wrote about it.
 pub fn nights_of(entries: [Entry], quiet_hours: Hours, first: Int, last: Int) -> List<Night> {
   claim result.map(night => night.number) == range_list(first, last + 1)

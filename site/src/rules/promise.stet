@@ -3,7 +3,9 @@
 import time
 import ./averages { Average, Total }
 import ./clock
-import ./nights { Night }
+import ./nights { Night, Tally }
+import ./noisy_times
+import ./survey { Survey }
 
 pub table Goal   | percent_left: Int | label: Str {
   stop           | 0                 | "No noise in quiet hours"
@@ -16,6 +18,23 @@ pub data Promise { first_night: time.Date, goal: Goal, words: Text }
 
 // How many nights have to count before a period is judged.
 pub const needed_nights = 7
+
+// A night as the comparison sees it.
+data Reading { night: Int, tally: Tally, is_since: Bool, counts: Bool }
+
+// `times` are the noisy times of the night's weekday.
+fn Reading.of(night: Night, promise: Promise, times: [Int]) -> Reading {
+  claim result.night == night.number and result.tally == night.tally
+  claim result.is_since == (night.number >= promise.first_night.day_number())
+  claim result.counts
+    == (night.tally.heard * 5 >= night.tally.minutes * 4
+      and (not result.is_since
+        or times.count(time => night.was_heard_at(time)) * 5 >= times.size * 4))
+
+  is_since = promise.applies_to(night)
+  counts = night.tally.is_well_heard() and (not is_since or noisy_times.were_heard(times, night))
+  Reading { night: night.number, tally: night.tally, is_since, counts }
+}
 
 pub data Period {
   nights: Int,
@@ -30,21 +49,21 @@ pub data Period {
   all_noisy: Int,
 }
 
-pub fn Period.of(nights: [Night]) -> Period {
-  spec counted = nights.filter(night => night.tally.heard * 5 >= night.tally.minutes * 4)
+fn Period.of(readings: [Reading]) -> Period {
+  spec counted = readings.filter(reading => reading.counts)
   claim result.counted == counted.size
-  claim result.heard == counted.sum(night => night.tally.heard)
-  claim result.noisy == counted.sum(night => night.tally.noisy)
-  claim result.all_noisy == nights.sum(night => night.tally.noisy)
+  claim result.heard == counted.sum(reading => reading.tally.heard)
+  claim result.noisy == counted.sum(reading => reading.tally.noisy)
+  claim result.all_noisy == readings.sum(reading => reading.tally.noisy)
 
-  well_heard = nights.filter(night => night.tally.is_well_heard())
+  counting = readings.filter(reading => reading.counts)
   Period {
-    nights: nights.size,
-    disturbed: nights.count(night => night.tally.noisy > 0),
-    counted: well_heard.size,
-    heard: well_heard.sum(night => night.tally.heard),
-    noisy: well_heard.sum(night => night.tally.noisy),
-    all_noisy: nights.sum(night => night.tally.noisy),
+    nights: readings.size,
+    disturbed: readings.count(reading => reading.tally.noisy > 0),
+    counted: counting.size,
+    heard: counting.sum(reading => reading.tally.heard),
+    noisy: counting.sum(reading => reading.tally.noisy),
+    all_noisy: readings.sum(reading => reading.tally.noisy),
   }
 }
 
@@ -52,12 +71,22 @@ pub fn Period.of(nights: [Night]) -> Period {
 fn Period.average(self, minutes: Int) -> Average { Average { minutes, nights: max(1, @counted) } }
 
 // One weekday's nights on each side of the promise. `number` is 0 for Monday.
-pub data Weekday { number: Int, before: Period, since: Period }
+pub data Weekday { number: Int, noisy_times: List<Int>, before: Period, since: Period }
+
+fn Weekday.of(number: Int, times: [Int], readings: [Reading]) -> Weekday {
+  own = readings.filter(reading => clock.weekday_of(reading.night) == number)
+  Weekday {
+    number,
+    noisy_times: times,
+    before: Period.of(own.filter(reading => not reading.is_since)),
+    since: Period.of(own.filter(reading => reading.is_since)),
+  }
+}
 
 // With nothing to compare it with, it's in neither side's figure.
 pub fn Weekday.is_left_out(self) -> Bool { @before.counted == 0 }
 
-pub fn Weekday.is_missed(self) -> Bool { @before.all_noisy > 0 and @since.counted == 0 }
+pub fn Weekday.is_missed(self) -> Bool { not @noisy_times.is_empty() and @since.counted == 0 }
 
 // A typical week on each side, as an average for each weekday.
 fn typical_before(weekdays: [Weekday]) -> List<Average> {
@@ -87,7 +116,13 @@ pub type Verdict =
   // The answer turns on noise that's left out of the figures.
   | unclear
 
-pub data Comparison { before: Period, since: Period, weekdays: List<Weekday>, verdict: Verdict }
+pub data Comparison {
+  before: Period,
+  since: Period,
+  weekdays: List<Weekday>,
+  weeks: List<Week>,
+  verdict: Verdict,
+}
 
 // Minutes of noise in a typical week, or none if that's unknown.
 pub fn Comparison.figure_before(self) -> Total? {
@@ -109,36 +144,37 @@ pub fn Comparison.percent_left(self) -> Int? {
 
 pub fn Promise.applies_to(self, night: Night) -> Bool { night.number >= @first_night.day_number() }
 
-pub fn compare(nights: [Night], promise: Promise) -> Comparison {
-  spec before = nights.filter(night => night.number < promise.first_night.day_number())
-  spec since = nights.filter(night => night.number >= promise.first_night.day_number())
-  claim result.before == Period.of(before) and result.since == Period.of(since)
+pub fn compare(diary: Survey, promise: Promise) -> Comparison {
+  known = diary.nights.filter(night => not promise.applies_to(night))
+  times = List.filled_by(7, weekday => noisy_times.find(known, weekday, diary.quiet_hours))
+  readings =
+    diary.nights.map(night => Reading.of(night, promise, times[clock.weekday_of(night.number)]))
+  Comparison.of(readings, times, promise)
+}
+
+// `times` has each weekday's noisy times.
+fn Comparison.of(readings: [Reading], times: [List<Int>], promise: Promise) -> Comparison {
+  claim result.before == Period.of(readings.filter(reading => not reading.is_since))
+  claim result.since == Period.of(readings.filter(reading => reading.is_since))
   claim result.weekdays.size == 7
   claim every number, day in result.weekdays {
-    day.before == Period.of(before.filter(night => clock.weekday_of(night.number) == number))
-      and day.since == Period.of(since.filter(night => clock.weekday_of(night.number) == number))
+    day == Weekday.of(number, times[number], readings)
   }
 
   claim result.verdict == judge(result.before, result.since, result.weekdays, promise.goal)
 
-  earlier = nights.filter(night => not promise.applies_to(night))
-  later = nights.filter(night => promise.applies_to(night))
-  weekdays = List.filled_by(7, number => Weekday {
-    number,
-    before: Period.of(earlier.filter(night => clock.weekday_of(night.number) == number)),
-    since: Period.of(later.filter(night => clock.weekday_of(night.number) == number)),
-  })
-
-  (all_before, all_since) = (Period.of(earlier), Period.of(later))
-  verdict = judge(all_before, all_since, weekdays, promise.goal)
-  Comparison { before: all_before, since: all_since, weekdays, verdict }
+  before = Period.of(readings.filter(reading => not reading.is_since))
+  since = Period.of(readings.filter(reading => reading.is_since))
+  weekdays = List.filled_by(7, number => Weekday.of(number, times[number], readings))
+  verdict = judge(before, since, weekdays, promise.goal)
+  Comparison { before, since, weekdays, weeks: weeks_of(readings, promise), verdict }
 }
 
 fn judge(before: Period, since: Period, weekdays: [Weekday], goal: Goal) -> Verdict {
   // Silence that nobody heard never earns the yard a pass.
   spec is_enough = since.counted >= 7
     and (goal == :stop or before.counted >= 7)
-    and every day in weekdays { day.before.all_noisy == 0 or day.since.counted != 0 }
+    and every day in weekdays { day.noisy_times.size == 0 or day.since.counted != 0 }
   claim if result == :kept { is_enough }
 
   // A promise to stop is broken by any noise at all, and by nothing else.
@@ -186,12 +222,12 @@ pub fn Week.noise(self) -> Int? {
 }
 
 // The nights in sevens, lined up so that no week straddles the start of the promise.
-pub fn weeks_of(nights: [Night], promise: Promise) -> List<Week> {
-  var weeks = Map<Int, List<Night>>()
-  for night in nights {
-    week = (night.number - promise.first_night.day_number()).floor_div(7)
-    weeks.get_or_insert(week, []).push(night)
+fn weeks_of(readings: [Reading], promise: Promise) -> List<Week> {
+  var weeks = Map<Int, List<Reading>>()
+  for reading in readings {
+    week = (reading.night - promise.first_night.day_number()).floor_div(7)
+    weeks.get_or_insert(week, []).push(reading)
   }
 
-  weeks.values().map(week => Week { first_night: week[0].number, period: Period.of(week) })
+  weeks.values().map(week => Week { first_night: week[0].night, period: Period.of(week) })
 }

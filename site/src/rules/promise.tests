@@ -1,8 +1,8 @@
 import random
 import ./diary { Entry }
 import ./drawn { unchanged_yard }
-import ./nights { nights_of }
 import ./samples { date, home, night, report }
+import ./survey { Dates }
 
 const promised = night("2026-03-16")
 
@@ -19,8 +19,8 @@ fn listened(from: Int, to: Int, noisy: Int) -> List<Entry> {
   entries
 }
 
-fn month_of(entries: [Entry]) -> List<Night> {
-  nights_of(entries, clock.usual_quiet_hours, promised - 10, promised + 20)
+fn month_of(entries: [Entry]) -> Survey {
+  Survey.of(entries, clock.usual_quiet_hours, Dates { first: promised - 10, last: promised + 20 })
 }
 
 fn promise_of(goal: Goal) -> Promise {
@@ -75,7 +75,7 @@ test "noise on a thinly heard night can cast doubt either way" {
 }
 
 test "weeks line up with the promise, and one that nobody heard has no figure" {
-  weeks = weeks_of(month_of(listened(-7, 0, 18) + listened(0, 3, 9)), promise_of(:half))
+  weeks = compare(month_of(listened(-7, 0, 18) + listened(0, 3, 9)), promise_of(:half)).weeks
   expect weeks.map(week => week.first_night - promised) == [-10, -7, 0, 7, 14]
   expect weeks.map(week => week.noise()) == [none, some(126), some(27), none, none]
   expect weeks.map(week => week.is_incomplete()) == [true, false, true, true, true]
@@ -85,9 +85,7 @@ test "a yard that changes nothing never passes, once it has been heard" (seed: u
   var rng = random.new(seed)
   for _ in 0..10 {
     yard = unchanged_yard(edit rng)
-    nights = yard.nights()
-    if nights.any(one => one.tally.noisy > 0) {
-      expect compare(nights, yard.promise).verdict != :kept
-    }
+    diary = yard.survey()
+    if diary.noisy_minutes() > 0 { expect compare(diary, yard.promise).verdict != :kept }
   }
 }

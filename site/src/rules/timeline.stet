@@ -50,6 +50,12 @@ pub fn Timeline.of(spans: [Span]) -> Timeline {
   Timeline { spans: joined }
 }
 
+pub fn Timeline.has(self, minute: Int) -> Bool {
+  claim result == covers(@spans, minute)
+
+  @spans.any(span => span.has(minute))
+}
+
 // The part of the timeline that's inside the window.
 pub fn Timeline.within(self, window: Span) -> Timeline {
   claim every minute: Int {

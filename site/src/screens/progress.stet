@@ -16,7 +16,7 @@ pub view Progress() at "/promise" in Frame {
     <hgroup>
       <h1>"The yard's promise"</h1>
       <p>
-        "Only well-heard nights are compared. Those had someone listening for {nights.needed_percent}% of the quiet hours or more."
+        "A night counts if someone was listening for {nights.needed_percent}% of its quiet hours or more. Since the promise, they also have to hear {nights.needed_percent}% of the times at which that weekday had noise before."
       </p>
     </hgroup>
     if state.own.promise is not none {
@@ -24,7 +24,7 @@ pub view Progress() at "/promise" in Frame {
     }
   </header>
   if state.shown.promise is some(promised) {
-    <PromiseFindings nights={state.whole_survey.nights} promised={promised}/>
+    <PromiseFindings diary={state.whole_survey} promised={promised}/>
   } else {
     <div class="empty">
       <p>

@@ -99,7 +99,8 @@ test "a verdict that has to wait says what it's waiting for" {
   var street = mill_lane()
   street.diary.add(report("Bo", at("2027-02-13 23:00"), 5))
   tab = open_street(street, "/promise")
-  expect verdict(tab)[1] == "Saturday nights have had noise, and none counts since the promise."
+  expect verdict(tab)[1]
+    == "Each weekday that has had noise needs a night that counts since the promise. On Saturday nights, listen from 11:00 PM to 11:05 PM."
   change_promise(tab, "From the night of", "2027-02-04")
   expect verdict(tab)[1]
     == "It takes 7 nights that count from before the promise, and these dates have 3."
@@ -203,4 +204,42 @@ test "leaving before the noise starts is no improvement" {
   goal = each(Goal.half, :stop)
   tab = open_story(Story { goal, is_nightly: true, noise_from: "05:30", leaves_since: "05:15" })
   expect verdict(tab)[0] == "It's too soon to say" and figures(tab) == ["420", "Unknown"]
+  reason = "It takes 7 nights that count since the promise, and these dates have 0. On Monday, Tuesday, Wednesday, Thursday, Friday, Saturday, and Sunday nights, listen from 5:30 AM to 6:30 AM."
+  expect verdict(tab)[1] == reason
+  expect tab.texts(css(".value")) == ["420", "420", "420", "420", "?", "?", "?", "?"]
+  tab.click("Nights")
+  expect tab.texts(css(".lead")) == ["It's too soon to say. {reason}"]
+  expect tab.count(css("[data-outcome=quiet]")) == 28
+}
+
+test "a night since counts if four fifths of its noisy times were heard, and not a minute less" {
+  tab = open_story(Story { leaves_since: "05:48" })
+  expect figures(tab) == ["60", "48"]
+  expect verdict(tab) == [
+    "The promise has not been kept",
+    "Noise in quiet hours is down 20%. The yard promised a cut of 50%.",
+  ]
+
+  earlier = open_story(Story { leaves_since: "05:47" })
+  expect figures(earlier) == ["60", "Unknown"]
+  expect nights_counted(earlier) == ["28 of 28", "24 of 28"]
+  expect verdict(earlier) == [
+    "It's too soon to say",
+    "Each weekday that has had noise needs a night that counts since the promise. On Tuesday nights, listen from 5:00 AM to 6:00 AM.",
+  ]
+}
+
+test "each missed weekday is named with all of its noisy times that are in quiet hours" {
+  tab = open_story(Story {
+    promised: "2027-02-20",
+    away: ["2027-01-12", "2027-02-23", "2027-02-25"],
+    extra: [
+      report("Bo", at("2027-01-12 21:50"), 25),
+      report("Bo", at("2027-01-13 05:50"), 20),
+      report("Bo", at("2027-01-14 23:55"), 10),
+    ],
+  })
+
+  expect verdict(tab)[1]
+    == "Each weekday that has had noise needs a night that counts since the promise. On Tuesday nights, listen from 10:00 PM to 10:15 PM and 5:00 AM to 6:10 AM. On Thursday nights, listen from 11:55 PM to 12:05 AM."
 }
