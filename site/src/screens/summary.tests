@@ -1,5 +1,7 @@
 import test_tabs { css, open_tab }
 import ../mill_lane { mill_lane, open_street, street_of }
+import ../rules/samples { at, report }
+import ../tuesday_yard { Story, tuesday_yard }
 
 with test_tabs
 
@@ -60,4 +62,19 @@ test "an empty diary's summary claims no quiet, and the example's says that it's
   expect open_tab("/summary").has_text(css(".introduction"), "This is a made-up example.")
   tab = open_street(street_of([]), "/summary")
   expect tab.texts(css(".totals dd"))[4] == "0" and tab.is_visible("No promise has been recorded.")
+}
+
+const leaving_early = Story { goal: :stop, noise_from: "05:30", leaves_since: "05:15" }
+const listen_on_tuesdays = "Each weekday that has had noise needs a night that counts since the promise. On Tuesday nights, listen from 5:30 AM to 6:30 AM."
+
+test "dates that leave out the noise before the promise don't hide when to listen" {
+  tab = open_street(tuesday_yard(leaving_early), "/summary?from=2027-02-01")
+  expect tab.texts(css(".verdict > *")) == ["It's too soon to say", listen_on_tuesdays]
+}
+
+test "nor do dates that leave out the only night on which the noise was heard" {
+  extra = [report("Bo", at("2027-02-24 05:30"), 60)]
+  street = tuesday_yard(Story { ..leaving_early, begins: "2027-02-01", extra })
+  tab = open_street(street, "/summary?to=2027-02-22")
+  expect tab.texts(css(".verdict > *")) == ["It's too soon to say", listen_on_tuesdays]
 }
