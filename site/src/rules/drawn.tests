@@ -10,6 +10,12 @@ pub data Drawn { entries: List<Entry>, quiet_hours: Hours, dates: Dates, promise
 
 pub fn Drawn.survey(self) -> Survey { Survey.of(@entries, @quiet_hours, @dates) }
 
+// Dates that someone might choose for a summary.
+pub fn Drawn.some_dates(self, edit rng: random.Rng) -> Dates {
+  third = (@dates.last - @dates.first) / 3
+  Dates { first: @dates.first + rng.below(2 * third), last: @dates.last - rng.below(third) }
+}
+
 data Habit { weekday: Int, hours: Hours }
 
 // Three to eight weeks beside a yard that makes the same noise every week, all of it reported by
@@ -43,9 +49,9 @@ pub fn unchanged_yard(edit rng: random.Rng) -> Drawn {
   Drawn { entries, quiet_hours, dates, promise }
 }
 
-// Up to two hours, which begin between 9 pm and 7 am.
+// Up to two hours, which begin between 9 pm and 7 am. Half are near dawn, when people leave.
 fn some_hours(edit rng: random.Rng) -> Hours {
-  start = 540 + rng.below(600)
+  start = if rng.below(2) == 0 { 1020 + rng.below(120) } else { 540 + rng.below(600) }
   Hours { start, end: start + 1 + rng.below(120) }
 }
 

@@ -157,9 +157,7 @@ fn Comparison.of(readings: [Reading], times: [List<Int>], promise: Promise) -> C
   claim result.before == Period.of(readings.filter(reading => not reading.is_since))
   claim result.since == Period.of(readings.filter(reading => reading.is_since))
   claim result.weekdays.size == 7
-  claim every number, day in result.weekdays {
-    day == Weekday.of(number, times[number], readings)
-  }
+  claim every number, day in result.weekdays { day == Weekday.of(number, times[number], readings) }
 
   claim result.verdict == judge(result.before, result.since, result.weekdays, promise.goal)
 

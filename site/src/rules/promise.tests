@@ -81,11 +81,15 @@ test "weeks line up with the promise, and one that nobody heard has no figure" {
   expect weeks.map(week => week.is_incomplete()) == [true, false, true, true, true]
 }
 
-test "a yard that changes nothing never passes, once it has been heard" (seed: u64) {
+test "a yard that changes nothing never passes once it's been heard, on any dates" (seed: u64) {
   var rng = random.new(seed)
   for _ in 0..10 {
     yard = unchanged_yard(edit rng)
     diary = yard.survey()
-    if diary.noisy_minutes() > 0 { expect compare(diary, yard.promise).verdict != :kept }
+    if diary.noisy_minutes() == 0 { continue }
+    for dates in [yard.dates, yard.some_dates(edit rng)] {
+      expect compare(Survey.of(yard.entries, yard.quiet_hours, dates), yard.promise).verdict
+        != :kept
+    }
   }
 }
