@@ -8,6 +8,6 @@ test "the example tells the same story on whichever weekday it's opened" {
   entries = street.diary.entries.values()
   found = Survey.of(entries, street.quiet_hours, Dates { first: last - 62, last })
   promised = street.promise else panic("the example has a promise")
-  expect promise.compare(found, promised).verdict == :broken
+  expect promise.compare(found, found.dates, promised).verdict == :broken
   expect patterns.patterns_in(found.nights).map(slot => slot.weekday).sorted() == [1, 3, 4]
 }

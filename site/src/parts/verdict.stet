@@ -4,7 +4,7 @@ import ../rules/averages { Total }
 import ../rules/clock
 import ../rules/noisy_times
 import ../rules/promise { Comparison, Goal, Period, Promise, Verdict, Week, Weekday, needed_nights }
-import ../rules/survey { Survey }
+import ../rules/survey { Dates, Survey }
 import ../words
 
 pub table headline(verdict: Verdict) -> Str {
@@ -61,8 +61,8 @@ fn change(comparison: Comparison, goal: Goal) -> Text {
   "{found} The yard promised a cut of {100 - goal.percent_left}%."
 }
 
-pub view PromiseFindings(diary: Survey, promised: Promise) {
-  live comparison = promise.compare(diary, promised)
+pub view PromiseFindings(diary: Survey, dates: Dates, promised: Promise) {
+  live comparison = promise.compare(diary, dates, promised)
   live left_out = @comparison.weekdays.filter(day => day.is_left_out())
 
   <div class="findings">

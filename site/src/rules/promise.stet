@@ -5,7 +5,7 @@ import ./averages { Average, Total }
 import ./clock
 import ./nights { Night, Tally }
 import ./noisy_times
-import ./survey { Survey }
+import ./survey { Dates, Survey }
 
 pub table Goal   | percent_left: Int | label: Str {
   stop           | 0                 | "No noise in quiet hours"
@@ -144,12 +144,24 @@ pub fn Comparison.percent_left(self) -> Int? {
 
 pub fn Promise.applies_to(self, night: Night) -> Bool { night.number >= @first_night.day_number() }
 
-pub fn compare(diary: Survey, promise: Promise) -> Comparison {
-  known = diary.nights.filter(night => not promise.applies_to(night))
+// Judges the promise on the nights of `dates`. `diary` has the rest of the nights too.
+pub fn compare(diary: Survey, dates: Dates, promise: Promise) -> Comparison {
+  known = nights_to_go_by(diary.nights, dates, promise)
   times = List.filled_by(7, weekday => noisy_times.find(known, weekday, diary.quiet_hours))
-  readings =
-    diary.nights.map(night => Reading.of(night, promise, times[clock.weekday_of(night.number)]))
+  readings = diary.nights
+    .filter(night => dates.has(night.number))
+    .map(night => Reading.of(night, promise, times[clock.weekday_of(night.number)]))
   Comparison.of(readings, times, promise)
+}
+
+// The noisy times come from every night before the promise, whichever dates are chosen. If all the
+// noise is later and outside those dates, they come from that, or the dates could hide it.
+fn nights_to_go_by(nights: [Night], dates: Dates, promise: Promise) -> List<Night> {
+  is_seen = nights.any(
+    night => night.tally.noisy > 0 and (dates.has(night.number) or not promise.applies_to(night))
+  )
+
+  nights.filter(night => not is_seen or not promise.applies_to(night))
 }
 
 // `times` has each weekday's noisy times.

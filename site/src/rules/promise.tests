@@ -2,7 +2,6 @@ import random
 import ./diary { Entry }
 import ./drawn { unchanged_yard }
 import ./samples { date, home, night, report }
-import ./survey { Dates }
 
 const promised = night("2026-03-16")
 
@@ -19,17 +18,13 @@ fn listened(from: Int, to: Int, noisy: Int) -> List<Entry> {
   entries
 }
 
-fn month_of(entries: [Entry]) -> Survey {
-  Survey.of(entries, clock.usual_quiet_hours, Dates { first: promised - 10, last: promised + 20 })
+fn month_of(goal: Goal, entries: [Entry]) -> Comparison {
+  dates = Dates { first: promised - 10, last: promised + 20 }
+  promise = Promise { first_night: date("2026-03-16"), goal, words: "" }
+  compare(Survey.of(entries, clock.usual_quiet_hours, dates), dates, promise)
 }
 
-fn promise_of(goal: Goal) -> Promise {
-  Promise { first_night: date("2026-03-16"), goal, words: "" }
-}
-
-fn verdict_on(goal: Goal, entries: [Entry]) -> Verdict {
-  compare(month_of(entries), promise_of(goal)).verdict
-}
+fn verdict_on(goal: Goal, entries: [Entry]) -> Verdict { month_of(goal, entries).verdict }
 
 test "each goal is kept at its mark, and broken a minute past it" {
   for (goal, mark) in [(Goal.stop, 0), (:quarter, 10), (:half, 20), (:three_quarters, 30)] {
@@ -40,8 +35,7 @@ test "each goal is kept at its mark, and broken a minute past it" {
 }
 
 test "listening on fewer nights is no improvement" {
-  comparison =
-    compare(month_of(listened(-10, 0, 27) + listened(0, 7, 27)), promise_of(:three_quarters))
+  comparison = month_of(:three_quarters, listened(-10, 0, 27) + listened(0, 7, 27))
   expect comparison.figure_before()?.nearest() == 189
     and comparison.figure_since()?.nearest() == 189
   expect comparison.verdict == :broken
@@ -75,7 +69,7 @@ test "noise on a thinly heard night can cast doubt either way" {
 }
 
 test "weeks line up with the promise, and one that nobody heard has no figure" {
-  weeks = compare(month_of(listened(-7, 0, 18) + listened(0, 3, 9)), promise_of(:half)).weeks
+  weeks = month_of(:half, listened(-7, 0, 18) + listened(0, 3, 9)).weeks
   expect weeks.map(week => week.first_night - promised) == [-10, -7, 0, 7, 14]
   expect weeks.map(week => week.noise()) == [none, some(126), some(27), none, none]
   expect weeks.map(week => week.is_incomplete()) == [true, false, true, true, true]
@@ -88,8 +82,7 @@ test "a yard that changes nothing never passes once it's been heard, on any date
     diary = yard.survey()
     if diary.noisy_minutes() == 0 { continue }
     for dates in [yard.dates, yard.some_dates(edit rng)] {
-      expect compare(Survey.of(yard.entries, yard.quiet_hours, dates), yard.promise).verdict
-        != :kept
+      expect compare(diary, dates, yard.promise).verdict != :kept
     }
   }
 }

@@ -9,6 +9,8 @@ import ./timeline { Span }
 // The nights from `first` to `last`, with both included.
 pub data Dates { first: Int, last: Int } where first <= last
 
+pub fn Dates.has(self, night: Int) -> Bool { @first <= night <= @last }
+
 pub fn Dates.span(self) -> Span {
   Span { start: clock.whole_night(@first).start, end: clock.whole_night(@last).end }
 }

@@ -33,7 +33,7 @@ pub view Overview() at "/" in Frame {
 
 view Lead() {
   if state.shown.promise is some(promised) {
-    comparison = promise.compare(state.whole_survey, promised)
+    comparison = promise.compare(state.whole_survey, state.dates, promised)
     <a href="/promise">"{verdict.headline(comparison.verdict)}."</a>
     " {verdict.reason(comparison, promised.goal)}"
   } else {

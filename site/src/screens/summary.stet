@@ -50,7 +50,7 @@ view Document(dates: Dates) {
     <Totals survey={@found}/>
     <h2>"Before and since the yard's promise"</h2>
     if state.shown.promise is some(promised) {
-      <PromiseFindings diary={@found} promised={promised}/>
+      <PromiseFindings diary={state.whole_survey} dates={dates} promised={promised}/>
     } else {
       <p>"No promise has been recorded."</p>
     }

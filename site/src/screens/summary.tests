@@ -78,3 +78,11 @@ test "nor do dates that leave out the only night on which the noise was heard" {
   tab = open_street(street, "/summary?to=2027-02-22")
   expect tab.texts(css(".verdict > *")) == ["It's too soon to say", listen_on_tuesdays]
 }
+
+test "dates that were heard to be quiet still keep the promise, whatever came later" {
+  extra = [report("Bo", at("2027-02-24 05:30"), 60)]
+  begins = each("2027-01-04", "2027-02-01")
+  street = tuesday_yard(Story { goal: :stop, begins, minutes_since: 0, extra })
+  tab = open_street(street, "/summary?to=2027-02-22")
+  expect tab.texts(css(".verdict h3")) == ["The promise has been kept so far"]
+}
