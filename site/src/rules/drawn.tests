@@ -49,6 +49,26 @@ pub fn unchanged_yard(edit rng: random.Rng) -> Drawn {
   Drawn { entries, quiet_hours, dates, promise }
 }
 
+// The same, but each noise since the promise is cut short or stops, and there are a few stray ones.
+pub fn changing_yard(edit rng: random.Rng) -> Drawn {
+  yard = unchanged_yard(edit rng)
+  since = clock.whole_night(yard.promise.first_night.day_number()).start
+  percent = rng.below(100)
+  var entries = List<Entry>()
+  for entry in yard.entries {
+    is_cut = entry.is_report() and entry.start >= since
+    minutes = if is_cut { entry.span().minutes() * percent / 100 } else { entry.span().minutes() }
+    if minutes > 0 { entries.push(Entry { ..entry, end: entry.start + minutes }) }
+  }
+
+  for _ in 0..rng.below(4) {
+    stray = some_hours(edit rng).on(yard.dates.first + rng.below(21))
+    entries.push(report("Bo", stray.start, stray.minutes()))
+  }
+
+  Drawn { ..yard, entries }
+}
+
 // Up to two hours, which begin between 9 pm and 7 am. Half are near dawn, when people leave.
 fn some_hours(edit rng: random.Rng) -> Hours {
   start = if rng.below(2) == 0 { 1020 + rng.below(120) } else { 540 + rng.below(600) }

@@ -1,0 +1,160 @@
+// A slow, plain reading of the rules for the promise, which shares no code with the real one.
+import random
+import ./drawn { Drawn, changing_yard }
+import ./promise { Verdict }
+import ./survey { Dates }
+
+// No weekday has over eight nights on a side, so every average is a whole number of these parts.
+const parts_a_minute = 840
+
+// `noise` and `heard` are the minutes of its quiet hours, counted from noon.
+data PlainNight { number: Int, is_since: Bool, noise: Set<Int>, heard: Set<Int> }
+
+data Findings {
+  verdict: Verdict,
+  figures: (Int?, Int?),
+  percent_left: Int?,
+  counted: (Int, Int),
+  left_out: List<Int>,
+  to_listen: List<(Int, List<Int>)>,
+  bars: List<(Int?, Bool)>,
+}
+
+fn plain_night(yard: Drawn, number: Int) -> PlainNight {
+  var noise = Set<Int>(), heard = Set<Int>()
+  noon = number * 1440 + 720
+  for entry in yard.entries {
+    from = max(entry.start - noon, yard.quiet_hours.start)
+    for time in from..min(entry.end - noon, yard.quiet_hours.end) {
+      heard.add(time)
+      if entry.noise is not none { noise.add(time) }
+    }
+  }
+
+  PlainNight { number, is_since: number >= yard.promise.first_night.day_number(), noise, heard }
+}
+
+fn plain_findings(yard: Drawn, dates: Dates) -> Findings {
+  diary = List.filled_by(
+    yard.dates.last - yard.dates.first + 1,
+    n => plain_night(yard, yard.dates.first + n),
+  )
+  chosen = diary.filter(night => dates.first <= night.number <= dates.last)
+  has_noise_to_go_by = diary.any(night => not night.is_since and night.noise.size > 0)
+    or chosen.any(night => night.noise.size > 0)
+
+  var before = 0, since = 0, most_before = 0, most_since = 0, is_compared = false
+  var counting = List<Int>(), left_out = List<Int>(), to_listen = List<(Int, List<Int>)>()
+  for weekday in 0..7 {
+    var times = List<Int>()
+    for night in diary {
+      if (night.number + 3) % 7 != weekday or (night.is_since and has_noise_to_go_by) { continue }
+      for time in night.noise {
+        if not times.has(time) { times.push(time) }
+      }
+    }
+
+    // Each has the side before and then the side since.
+    var nights = [0, 0], counted_noise = [0, 0], all_noise = [0, 0]
+    for night in chosen.filter(one => (one.number + 3) % 7 == weekday) {
+      side = if night.is_since { 1 } else { 0 }
+      all_noise[side] += night.noise.size * parts_a_minute
+      if night.heard.size * 5 < (yard.quiet_hours.end - yard.quiet_hours.start) * 4 { continue }
+      if night.is_since and times.count(time => not night.heard.has(time)) * 5 > times.size {
+        continue
+      }
+
+      counting.push(night.number)
+      nights[side] += 1
+      counted_noise[side] += night.noise.size * parts_a_minute
+    }
+
+    if times.size > 0 and nights[1] == 0 { to_listen.push((weekday, times.sorted())) }
+    if nights[0] == 0 { left_out.push(weekday) } else { before += counted_noise[0] / nights[0] }
+    if nights[0] > 0 and nights[1] > 0 {
+      since += counted_noise[1] / nights[1]
+      is_compared = true
+    }
+
+    most_before += all_noise[0] / max(1, nights[0])
+    most_since += all_noise[1] / max(1, nights[1])
+  }
+
+  promised = yard.promise.first_night.day_number()
+  counted =
+    (counting.count(number => number < promised), counting.count(number => number >= promised))
+  share = yard.promise.goal.percent_left
+  verdict = if share == 0 and most_since > 0 {
+    Verdict.broken
+  } else if share > 0 and counted.0 < 7 {
+    :too_few_before
+  } else if counted.1 < 7 {
+    :too_few_since
+  } else if to_listen.size > 0 {
+    :missed_weekday
+  } else if most_since * 100 <= before * share {
+    :kept
+  } else if since * 100 <= most_before * share {
+    :unclear
+  } else {
+    :broken
+  }
+
+  var bars = List<(Int?, Bool)>()
+  for start in promised - 56..=promised + 56 by 7 {
+    week = chosen.filter(night => start <= night.number < start + 7)
+    (noise, nights) =
+      (week.sum(night => night.noise.size), week.count(night => counting.has(night.number)))
+    if week.size > 0 {
+      bars.push((if noise + nights > 0 { noise } else { none }, nights < 7))
+    }
+  }
+
+  is_known = is_compared and to_listen.size == 0
+  Findings {
+    verdict,
+    figures: (shown(before, counted.0 > 0), shown(since, is_known)),
+    percent_left: if is_known and before > 0 { (since * 100).ceil_div(before) } else { none },
+    counted,
+    left_out,
+    to_listen,
+    bars,
+  }
+}
+
+fn shown(parts: Int, is_known: Bool) -> Int? {
+  if is_known { (parts + parts_a_minute / 2) / parts_a_minute } else { none }
+}
+
+fn real_findings(yard: Drawn, dates: Dates) -> Findings {
+  found = promise.compare(yard.survey(), dates, yard.promise)
+  Findings {
+    verdict: found.verdict,
+    figures: (found.figure_before()?.nearest(), found.figure_since()?.nearest()),
+    percent_left: found.percent_left(),
+    counted: (found.before.counted, found.since.counted),
+    left_out: found.weekdays.filter(day => day.is_left_out()).map(day => day.number),
+    to_listen: found.weekdays
+      .filter(day => day.is_missed())
+      .map(day => (day.number, day.noisy_times)),
+    bars: found.weeks.map(week => (week.noise(), week.is_incomplete())),
+  }
+}
+
+test "the comparison agrees with a plain reading of the rules" (seed: u64) {
+  var rng = random.new(seed)
+  yard = changing_yard(edit rng)
+  for dates in [yard.dates, yard.some_dates(edit rng)] {
+    expect real_findings(yard, dates) == plain_findings(yard, dates)
+  }
+}
+
+test "the drawn yards earn every verdict" {
+  var rng = random.new(1), verdicts = Set<Verdict>()
+  for _ in 0..200 {
+    yard = changing_yard(edit rng)
+    verdicts.add(real_findings(yard, yard.dates).verdict)
+  }
+
+  expect verdicts.size == Verdict.all.size
+}
