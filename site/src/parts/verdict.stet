@@ -3,7 +3,8 @@ import locale
 import ../rules/averages { Total }
 import ../rules/clock
 import ../rules/noisy_times
-import ../rules/promise { Comparison, Goal, Period, Promise, Verdict, Week, Weekday, needed_nights }
+import ../rules/periods { Period, Week, Weekday }
+import ../rules/promise { Comparison, Goal, Promise, Verdict, needed_nights }
 import ../rules/survey { Dates, Survey }
 import ../words
 
@@ -17,11 +18,21 @@ pub table headline(verdict: Verdict) -> Str {
 pub fn reason(comparison: Comparison, goal: Goal) -> Text {
   Comparison { before, since, weekdays, verdict, .. } = comparison
   match verdict {
-    :too_few_before => waiting_for(weekdays, "It takes {needed_nights} nights that count from before the promise, and these dates have {before.counted}.")
-    :too_few_since => waiting_for(weekdays, "It takes {needed_nights} nights that count since the promise, and these dates have {since.counted}.")
-    :missed_weekday => waiting_for(weekdays, "Each weekday that has had noise needs a night that counts since the promise.")
+    :too_few_before => waiting_for(
+      weekdays,
+      "It takes {needed_nights} nights that count from before the promise, and these dates have {before.counted}.",
+    )
+    :too_few_since => waiting_for(
+      weekdays,
+      "It takes {needed_nights} nights that count since the promise, and these dates have {since.counted}.",
+    )
+    :missed_weekday => waiting_for(
+      weekdays,
+      "Each weekday that has had noise needs a night that counts since the promise.",
+    )
     :unclear => "{change(comparison, goal)} But noise that's left out of the figures could tip it the other way."
-    :kept if goal == :stop => "No noise has been reported in quiet hours since, and {since.counted} nights count."
+    :kept if goal == :stop =>
+      "No noise has been reported in quiet hours since, and {since.counted} nights count."
     :broken if goal == :stop => "The yard promised no noise in quiet hours. There has been {words.duration(since.all_noisy)} since, on {since.disturbed.with_noun("night", "nights")}."
     :kept | :broken => change(comparison, goal)
   }
@@ -51,7 +62,8 @@ fn nights_on(weekdays: [Weekday]) -> Text {
 
 fn change(comparison: Comparison, goal: Goal) -> Text {
   found = match comparison.percent_left() {
-    none if comparison.figure_since()?.is_zero() == false => "A typical week had no noise before, and has had some since."
+    none if comparison.figure_since()?.is_zero() == false =>
+      "A typical week had no noise before, and has had some since."
     none => "A typical week had no noise, before or since."
     some(100) => "Noise in quiet hours hasn't changed."
     some(left) if left < 100 => "Noise in quiet hours is down {100 - left}%."

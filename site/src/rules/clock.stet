@@ -55,8 +55,6 @@ pub fn Hours.on(self, night: Int) -> Span {
   Span { start: begins + @start, end: begins + @end }
 }
 
-pub fn Hours.minutes(self) -> List<Int> { List.filled_by(@end - @start, n => @start + n) }
-
 // The latest night on which these hours are over.
 pub fn Hours.last_finished(self, now: Int) -> Int {
   tonight = night_of(now)

@@ -2,9 +2,9 @@
 // each weekday averaged by itself, so that it doesn't matter which nights the neighbors were home.
 import time
 import ./averages { Average, Total }
-import ./clock
-import ./nights { Night, Tally }
+import ./nights { Night }
 import ./noisy_times
+import ./periods { Period, Reading, Week, Weekday }
 import ./survey { Dates, Survey }
 
 pub table Goal   | percent_left: Int | label: Str {
@@ -18,75 +18,6 @@ pub data Promise { first_night: time.Date, goal: Goal, words: Text }
 
 // How many nights have to count before a period is judged.
 pub const needed_nights = 7
-
-// A night as the comparison sees it.
-data Reading { night: Int, tally: Tally, is_since: Bool, counts: Bool }
-
-// `times` are the noisy times of the night's weekday.
-fn Reading.of(night: Night, promise: Promise, times: [Int]) -> Reading {
-  claim result.night == night.number and result.tally == night.tally
-  claim result.is_since == (night.number >= promise.first_night.day_number())
-  claim result.counts
-    == (night.tally.heard * 5 >= night.tally.minutes * 4
-      and (not result.is_since
-        or times.count(time => night.was_heard_at(time)) * 5 >= times.size * 4))
-
-  is_since = promise.applies_to(night)
-  counts = night.tally.is_well_heard() and (not is_since or noisy_times.were_heard(times, night))
-  Reading { night: night.number, tally: night.tally, is_since, counts }
-}
-
-pub data Period {
-  nights: Int,
-  disturbed: Int,
-  counted: Int,
-
-  // These two are minutes on the nights that count.
-  heard: Int,
-  noisy: Int,
-
-  // Minutes of noise on all the nights.
-  all_noisy: Int,
-}
-
-fn Period.of(readings: [Reading]) -> Period {
-  spec counted = readings.filter(reading => reading.counts)
-  claim result.counted == counted.size
-  claim result.heard == counted.sum(reading => reading.tally.heard)
-  claim result.noisy == counted.sum(reading => reading.tally.noisy)
-  claim result.all_noisy == readings.sum(reading => reading.tally.noisy)
-
-  counting = readings.filter(reading => reading.counts)
-  Period {
-    nights: readings.size,
-    disturbed: readings.count(reading => reading.tally.noisy > 0),
-    counted: counting.size,
-    heard: counting.sum(reading => reading.tally.heard),
-    noisy: counting.sum(reading => reading.tally.noisy),
-    all_noisy: readings.sum(reading => reading.tally.noisy),
-  }
-}
-
-// Spreads some minutes over the nights that count, or over one night if none does.
-fn Period.average(self, minutes: Int) -> Average { Average { minutes, nights: max(1, @counted) } }
-
-// One weekday's nights on each side of the promise. `number` is 0 for Monday.
-pub data Weekday { number: Int, noisy_times: List<Int>, before: Period, since: Period }
-
-fn Weekday.of(number: Int, times: [Int], readings: [Reading]) -> Weekday {
-  own = readings.filter(reading => clock.weekday_of(reading.night) == number)
-  Weekday {
-    number,
-    noisy_times: times,
-    before: Period.of(own.filter(reading => not reading.is_since)),
-    since: Period.of(own.filter(reading => reading.is_since)),
-  }
-}
-
-// With nothing to compare it with, it's in neither side's figure.
-pub fn Weekday.is_left_out(self) -> Bool { @before.counted == 0 }
-
-pub fn Weekday.is_missed(self) -> Bool { not @noisy_times.is_empty() and @since.counted == 0 }
 
 // A typical week on each side, as an average for each weekday.
 fn typical_before(weekdays: [Weekday]) -> List<Average> {
@@ -146,22 +77,11 @@ pub fn Promise.applies_to(self, night: Night) -> Bool { night.number >= @first_n
 
 // Judges the promise on the nights of `dates`. `diary` has the rest of the nights too.
 pub fn compare(diary: Survey, dates: Dates, promise: Promise) -> Comparison {
-  known = nights_to_go_by(diary.nights, dates, promise)
-  times = List.filled_by(7, weekday => noisy_times.find(known, weekday, diary.quiet_hours))
-  readings = diary.nights
-    .filter(night => dates.has(night.number))
-    .map(night => Reading.of(night, promise, times[clock.weekday_of(night.number)]))
+  first_night = promise.first_night.day_number()
+  times = noisy_times.by_weekday(diary, dates, first_night)
+  readings =
+    periods.readings_of(diary.nights.filter(night => dates.has(night.number)), first_night, times)
   Comparison.of(readings, times, promise)
-}
-
-// The noisy times come from every night before the promise, whichever dates are chosen. If all the
-// noise is later and outside those dates, they come from that, or the dates could hide it.
-fn nights_to_go_by(nights: [Night], dates: Dates, promise: Promise) -> List<Night> {
-  is_seen = nights.any(
-    night => night.tally.noisy > 0 and (dates.has(night.number) or not promise.applies_to(night))
-  )
-
-  nights.filter(night => not is_seen or not promise.applies_to(night))
 }
 
 // `times` has each weekday's noisy times.
@@ -176,8 +96,9 @@ fn Comparison.of(readings: [Reading], times: [List<Int>], promise: Promise) -> C
   before = Period.of(readings.filter(reading => not reading.is_since))
   since = Period.of(readings.filter(reading => reading.is_since))
   weekdays = List.filled_by(7, number => Weekday.of(number, times[number], readings))
+  weeks = periods.weeks_of(readings, promise.first_night.day_number())
   verdict = judge(before, since, weekdays, promise.goal)
-  Comparison { before, since, weekdays, weeks: weeks_of(readings, promise), verdict }
+  Comparison { before, since, weekdays, weeks, verdict }
 }
 
 fn judge(before: Period, since: Period, weekdays: [Weekday], goal: Goal) -> Verdict {
@@ -219,25 +140,4 @@ fn meets(goal: Goal, before: [Average], since: [Average]) -> Bool {
   claim result == averages.is_within(since, goal.percent_left, before)
 
   Total.of(since).is_within(goal.percent_left, Total.of(before))
-}
-
-pub data Week { key first_night: Int, period: Period }
-
-pub fn Week.is_incomplete(self) -> Bool { @period.counted < 7 }
-
-// Minutes of noise on all its nights. It's none if there was no noise and no night counts.
-pub fn Week.noise(self) -> Int? {
-  if @period.counted == 0 and @period.all_noisy == 0 { return none }
-  @period.all_noisy
-}
-
-// The nights in sevens, lined up so that no week straddles the start of the promise.
-fn weeks_of(readings: [Reading], promise: Promise) -> List<Week> {
-  var weeks = Map<Int, List<Reading>>()
-  for reading in readings {
-    week = (reading.night - promise.first_night.day_number()).floor_div(7)
-    weeks.get_or_insert(week, []).push(reading)
-  }
-
-  weeks.values().map(week => Week { first_night: week[0].night, period: Period.of(week) })
 }

@@ -1,4 +1,5 @@
 import random
+import ./clock
 import ./diary { Entry }
 import ./drawn { unchanged_yard }
 import ./samples { date, home, night, report }
