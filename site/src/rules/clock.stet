@@ -22,6 +22,9 @@ pub fn evening_of(night: Int) -> time.Date { time.Date.from_day_number(night) }
 // From 0 for Monday to 6 for Sunday. Day 0 was a Thursday.
 pub fn weekday_of(night: Int) -> Int { (night + 3).floor_mod(7) }
 
+// The same for claims, whose numbers have no limit.
+pub spec fn weekday(night: Int) -> Int { (night + 3).floor_mod(7) }
+
 pub fn night_of(minute: Int) -> Int {
   claim whole_night(result).has(minute)
 

@@ -63,17 +63,42 @@ pub fn Record.tally(self, window: Span) -> Tally {
 pub data Night { key number: Int, record: Record, tally: Tally }
 
 fn Night.of(number: Int, whole: Record, quiet_hours: Hours) -> Night {
+  claim result.tally.noisy
+    == range_list(quiet_hours.start, quiet_hours.end).count(time => is_noisy(result, time))
+
   record = whole.within(clock.whole_night(number))
+  proof count_from_noon(record.noise.spans, number * 1440 + 720, quiet_hours.start, quiet_hours.end)
   Night { number, record, tally: record.tally(quiet_hours.on(number)) }
 }
 
-// `time` is in minutes after noon.
+// Here and below, `time` is in minutes after noon.
+pub spec fn is_noisy(night: Night, time: Int) -> Bool {
+  covers(night.record.noise.spans, night.number * 1440 + 720 + time)
+}
+
+pub spec fn is_heard(night: Night, time: Int) -> Bool {
+  covers(night.record.listening.spans, night.number * 1440 + 720 + time)
+}
+
 pub fn Night.had_noise_at(self, time: Int) -> Bool {
+  claim result == is_noisy(self, time)
+
   @record.noise.has(clock.whole_night(@number).start + time)
 }
 
 pub fn Night.was_heard_at(self, time: Int) -> Bool {
+  claim result == is_heard(self, time)
+
   @record.listening.has(clock.whole_night(@number).start + time)
+}
+
+// In quiet hours, the night's record says just what the entries do, and agrees with its tally.
+pub spec fn is_true_to(night: Night, entries: [Entry], hours: Hours) -> Bool {
+  night.tally.noisy == range_list(hours.start, hours.end).count(time => is_noisy(night, time))
+    and every time in hours.start..hours.end {
+      is_noisy(night, time) == was_noisy(entries, night.number * 1440 + 720 + time)
+        and is_heard(night, time) == was_heard(entries, night.number * 1440 + 720 + time)
+    }
 }
 
 // Every night from `first` to `last`, whether or not anyone wrote about it.
@@ -87,6 +112,8 @@ pub fn nights_of(entries: [Entry], quiet_hours: Hours, first: Int, last: Int) ->
       and night.tally.noisy == count_minutes(window, minute => was_noisy(entries, minute))
       and night.tally.heard == count_minutes(window, minute => was_heard(entries, minute))
   }
+
+  claim every night in result { is_true_to(night, entries, quiet_hours) }
 
   whole = Record.of(entries)
   var nights = List<Night>()
@@ -108,4 +135,13 @@ pub proof fn quiet_is_earned(entries: [Entry], hours: Hours, first: Int, last: I
   prove every minute in window.start..window.end {
     minutes[minute - window.start] == minute and minutes.has(minute)
   }
+}
+
+proof fn count_from_noon(spans: [Span], noon: Int, from: Int, to: Int) {
+  require from <= to
+  decreases to - from
+  claim range_list(noon + from, noon + to).count(minute => covers(spans, minute))
+    == range_list(from, to).count(time => covers(spans, noon + time))
+
+  if from < to { count_from_noon(spans, noon, from, to - 1) }
 }

@@ -1,14 +1,36 @@
 // The times of night at which a weekday has had noise, and whether anyone was listening at them.
 // A time is a number of minutes after noon.
 import ./clock { Hours }
-import ./nights { Night, needed_percent }
+import ./nights { Night, is_heard, is_noisy, needed_percent }
 import ./survey { Dates, Survey }
 import ./timeline { Span, Timeline }
+
+pub spec fn times_in(nights: [Night], weekday: Int, hours: Hours) -> [Int] {
+  range_list(hours.start, hours.end).filter(time => is_noisy_time(nights, weekday, time))
+}
+
+spec fn is_noisy_time(nights: [Night], weekday: Int, time: Int) -> Bool {
+  any night in nights {
+    clock.weekday(night.number) == weekday and night.tally.noisy > 0 and is_noisy(night, time)
+  }
+}
 
 // Each weekday's noisy times, for judging `dates` by a promise that began on `first_night`. They
 // come from every night before it, whichever dates are chosen. If all the noise is later and
 // outside those dates, they come from that, or the dates could hide it.
 pub fn by_weekday(diary: Survey, dates: Dates, first_night: Int) -> List<List<Int>> {
+  spec earlier = diary.nights.filter(night => night.number < first_night)
+  spec is_hidden = every night in diary.nights {
+    night.tally.noisy == 0
+      or (night.number >= first_night and not (dates.first <= night.number <= dates.last))
+  }
+
+  claim result.size == 7
+  claim every weekday in 0..7 {
+    result[weekday]
+      == times_in(if is_hidden { diary.nights } else { earlier }, weekday, diary.quiet_hours)
+  }
+
   is_seen = diary.nights.any(
     night => night.tally.noisy > 0 and (night.number < first_night or dates.has(night.number))
   )
@@ -19,6 +41,8 @@ pub fn by_weekday(diary: Survey, dates: Dates, first_night: Int) -> List<List<In
 
 // The minutes of the quiet hours that had noise on any of these nights of the weekday, in order.
 fn find(nights: [Night], weekday: Int, quiet_hours: Hours) -> List<Int> {
+  claim result == times_in(nights, weekday, quiet_hours)
+
   noisy =
     nights.filter(night => clock.weekday_of(night.number) == weekday and night.tally.noisy > 0)
   var times = List<Int>()
@@ -30,6 +54,8 @@ fn find(nights: [Night], weekday: Int, quiet_hours: Hours) -> List<Int> {
 }
 
 pub fn were_heard(times: [Int], night: Night) -> Bool {
+  claim result == (times.count(time => is_heard(night, time)) * 5 >= times.size * 4)
+
   times.count(time => night.was_heard_at(time)) * 100 >= times.size * needed_percent
 }
 

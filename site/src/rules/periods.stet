@@ -1,29 +1,34 @@
 // Which nights count for a promise, and their totals by side, by weekday and by week.
 import ./averages { Average }
 import ./clock
-import ./nights { Night, Tally }
+import ./nights { Night, Tally, is_heard }
 import ./noisy_times
 
 // A night as the comparison sees it.
 pub data Reading { night: Int, tally: Tally, is_since: Bool, counts: Bool }
 
-// `times` are the noisy times of the night's weekday.
-fn Reading.of(night: Night, first_night: Int, times: [Int]) -> Reading {
-  claim result.night == night.number and result.tally == night.tally
-  claim result.is_since == (night.number >= first_night)
-  claim result.counts
-    == (night.tally.heard * 5 >= night.tally.minutes * 4
-      and (not result.is_since
-        or times.count(time => night.was_heard_at(time)) * 5 >= times.size * 4))
-
-  is_since = night.number >= first_night
-  counts = night.tally.is_well_heard() and (not is_since or noisy_times.were_heard(times, night))
-  Reading { night: night.number, tally: night.tally, is_since, counts }
+// `first_night` is the promise's, and `times` has each weekday's noisy times.
+pub spec fn does_count(night: Night, first_night: Int, times: [List<Int>]) -> Bool {
+  spec own = times[clock.weekday(night.number)]
+  night.tally.heard * 5 >= night.tally.minutes * 4
+    and (night.number < first_night or own.count(time => is_heard(night, time)) * 5 >= own.size * 4)
 }
 
-// `first_night` is the promise's, and `times` has each weekday's noisy times.
-pub fn readings_of(nights: [Night], first_night: Int, times: [List<Int>]) -> List<Reading> {
-  nights.map(night => Reading.of(night, first_night, times[clock.weekday_of(night.number)]))
+pub spec fn reads(reading: Reading, night: Night, first_night: Int, times: [List<Int>]) -> Bool {
+  reading.night == night.number
+    and reading.tally == night.tally
+    and reading.is_since == (night.number >= first_night)
+    and reading.counts == does_count(night, first_night, times)
+}
+
+pub fn Reading.of(night: Night, first_night: Int, times: [List<Int>]) -> Reading {
+  require times.size == 7
+  claim reads(result, night, first_night, times)
+
+  is_since = night.number >= first_night
+  own = times[clock.weekday_of(night.number)]
+  counts = night.tally.is_well_heard() and (not is_since or noisy_times.were_heard(own, night))
+  Reading { night: night.number, tally: night.tally, is_since, counts }
 }
 
 pub data Period {
@@ -66,6 +71,11 @@ pub fn Period.average(self, minutes: Int) -> Average {
 pub data Weekday { number: Int, noisy_times: List<Int>, before: Period, since: Period }
 
 pub fn Weekday.of(number: Int, times: [Int], readings: [Reading]) -> Weekday {
+  claim result.noisy_times == times
+  claim result.since.counted == 0 or any reading in readings {
+    clock.weekday(reading.night) == number and reading.is_since and reading.counts
+  }
+
   own = readings.filter(reading => clock.weekday_of(reading.night) == number)
   Weekday {
     number,
@@ -99,4 +109,30 @@ pub fn weeks_of(readings: [Reading], first_night: Int) -> List<Week> {
   }
 
   weeks.values().map(week => Week { first_night: week[0].night, period: Period.of(week) })
+}
+
+// Adding up the readings is the same as adding up their nights.
+pub proof fn readings_add_up(
+  nights: [Night],
+  readings: [Reading],
+  first_night: Int,
+  times: [List<Int>],
+) {
+  require readings.size == nights.size, times.size == 7
+  require every at, night in nights { reads(readings[at], night, first_night, times) }
+  decreases nights.size
+
+  spec earlier = nights.filter(night => night.number < first_night)
+  spec later = nights.filter(night => night.number >= first_night)
+  spec before = readings.filter(reading => not reading.is_since)
+  spec since = readings.filter(reading => reading.is_since)
+  claim since.sum(reading => reading.tally.noisy) == later.sum(night => night.tally.noisy)
+  claim since.filter(reading => reading.counts).size
+    == later.count(night => does_count(night, first_night, times))
+  claim before.filter(reading => reading.counts).size
+    == earlier.count(night => does_count(night, first_night, times))
+
+  if nights.size > 0 {
+    readings_add_up(nights[..nights.size - 1], readings[..nights.size - 1], first_night, times)
+  }
 }

@@ -2,9 +2,10 @@
 // each weekday averaged by itself, so that it doesn't matter which nights the neighbors were home.
 import time
 import ./averages { Average, Total }
+import ./clock
 import ./nights { Night }
 import ./noisy_times
-import ./periods { Period, Reading, Week, Weekday }
+import ./periods { Period, Reading, Week, Weekday, does_count }
 import ./survey { Dates, Survey }
 
 pub table Goal   | percent_left: Int | label: Str {
@@ -77,14 +78,38 @@ pub fn Promise.applies_to(self, night: Night) -> Bool { night.number >= @first_n
 
 // Judges the promise on the nights of `dates`. `diary` has the rest of the nights too.
 pub fn compare(diary: Survey, dates: Dates, promise: Promise) -> Comparison {
-  first_night = promise.first_night.day_number()
-  times = noisy_times.by_weekday(diary, dates, first_night)
-  readings =
-    periods.readings_of(diary.nights.filter(night => dates.has(night.number)), first_night, times)
-  Comparison.of(readings, times, promise)
+  times = noisy_times.by_weekday(diary, dates, promise.first_night.day_number())
+  compare_nights(diary.nights.filter(night => dates.has(night.number)), times, promise)
 }
 
 // `times` has each weekday's noisy times.
+fn compare_nights(nights: [Night], times: [List<Int>], promise: Promise) -> Comparison {
+  require times.size == 7
+
+  spec first = promise.first_night.day_number()
+  spec earlier = nights.filter(night => night.number < first)
+  spec later = nights.filter(night => night.number >= first)
+  claim result.before.counted == earlier.count(night => does_count(night, first, times))
+  claim result.since.counted == later.count(night => does_count(night, first, times))
+  claim result.since.all_noisy == later.sum(night => night.tally.noisy)
+  claim result.verdict == judge(result.before, result.since, result.weekdays, promise.goal)
+
+  // Time when nobody was listening never earns a pass, since the noisy times have to be heard.
+  claim if result.verdict == :kept {
+    every number in 0..7 {
+      times[number].size == 0 or any night in nights {
+        clock.weekday(night.number) == number
+          and night.number >= first
+          and does_count(night, first, times)
+      }
+    }
+  }
+
+  readings = nights.map(night => Reading.of(night, promise.first_night.day_number(), times))
+  proof periods.readings_add_up(nights, readings, first, times)
+  Comparison.of(readings, times, promise)
+}
+
 fn Comparison.of(readings: [Reading], times: [List<Int>], promise: Promise) -> Comparison {
   claim result.before == Period.of(readings.filter(reading => not reading.is_since))
   claim result.since == Period.of(readings.filter(reading => reading.is_since))
@@ -92,6 +117,13 @@ fn Comparison.of(readings: [Reading], times: [List<Int>], promise: Promise) -> C
   claim every number, day in result.weekdays { day == Weekday.of(number, times[number], readings) }
 
   claim result.verdict == judge(result.before, result.since, result.weekdays, promise.goal)
+  claim if result.verdict == :kept {
+    every number in 0..7 {
+      times[number].size == 0 or any reading in readings {
+        clock.weekday(reading.night) == number and reading.is_since and reading.counts
+      }
+    }
+  }
 
   before = Period.of(readings.filter(reading => not reading.is_since))
   since = Period.of(readings.filter(reading => reading.is_since))

@@ -1,5 +1,4 @@
 import random
-import ./clock
 import ./diary { Entry }
 import ./drawn { unchanged_yard }
 import ./samples { date, home, night, report }
