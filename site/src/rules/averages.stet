@@ -63,3 +63,37 @@ pub fn Total.nearest(self) -> Int {
 pub fn Total.to_float(self) -> F64 {
   @top.divide_to_float(@bottom) else panic("a total of Ints over a count")
 }
+
+// Whether `part` is at least four fifths of `whole`.
+pub spec fn is_most_of(part: Average, whole: Average) -> Bool {
+  part.minutes * whole.nights * 5 >= whole.minutes * part.nights * 4
+}
+
+// If no average has fallen by more than a fifth, their sum isn't down by a quarter, unless it's
+// zero.
+pub proof fn small_falls_make_no_cut(part: [Average], percent: Int, whole: [Average]) {
+  require part.size == whole.size, every at in 0..part.size { is_most_of(part[at], whole[at]) }
+  require 0 <= percent <= 75, is_within(part, percent, whole)
+  claim every average in part { average.minutes == 0 }
+
+  small_falls_add_up(part, whole)
+  prove top_of(whole) * bottom_of(part) * percent <= top_of(whole) * bottom_of(part) * 75
+  prove top_of(part) * bottom_of(whole) == 0
+}
+
+proof fn small_falls_add_up(part: [Average], whole: [Average]) {
+  require part.size == whole.size, every at in 0..part.size { is_most_of(part[at], whole[at]) }
+  decreases part.size
+  claim top_of(part) * bottom_of(whole) * 5 >= top_of(whole) * bottom_of(part) * 4
+
+  if part.size > 0 {
+    spec last = part.size - 1
+    small_falls_add_up(part[..last], whole[..last])
+    spec nights = part[last].nights * whole[last].nights
+    spec bottoms = bottom_of(part[..last]) * bottom_of(whole[..last])
+    prove top_of(part[..last]) * bottom_of(whole[..last]) * 5 * nights
+      >= top_of(whole[..last]) * bottom_of(part[..last]) * 4 * nights
+    prove part[last].minutes * whole[last].nights * 5 * bottoms
+      >= whole[last].minutes * part[last].nights * 4 * bottoms
+  }
+}

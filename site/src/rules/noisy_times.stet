@@ -31,11 +31,32 @@ pub fn by_weekday(diary: Survey, dates: Dates, first_night: Int) -> List<List<In
       == times_in(if is_hidden { diary.nights } else { earlier }, weekday, diary.quiet_hours)
   }
 
+  // If the yard never changes, no night has more or less noise than its noisy times allow, and no
+  // choice of dates can leave its noise with none.
+  claim if repeats_weekly(diary.nights, diary.quiet_hours) {
+    every night in diary.nights {
+      spec times = result[clock.weekday(night.number)]
+      is_bounded(night, first_night, times) and (not is_hidden or night.tally.noisy <= times.size)
+    }
+  }
+
   is_seen = diary.nights.any(
     night => night.tally.noisy > 0 and (night.number < first_night or dates.has(night.number))
   )
 
   known = diary.nights.filter(night => night.number < first_night or not is_seen)
+  spec is_same = repeats_weekly(diary.nights, diary.quiet_hours)
+  prove every night in diary.nights {
+    spec times = times_in(known, clock.weekday(night.number), diary.quiet_hours)
+    if is_same {
+      is_bounded(night, first_night, times) and (is_seen or night.tally.noisy <= times.size)
+    }
+  } by {
+    if is_same {
+      bound_the_noise(diary.nights, known, diary.quiet_hours, night)
+    }
+  }
+
   List.filled_by(7, weekday => find(known, weekday, diary.quiet_hours))
 }
 
@@ -63,4 +84,48 @@ pub fn were_heard(times: [Int], night: Night) -> Bool {
 pub fn stretches(times: [Int]) -> List<Hours> {
   joined = Timeline.of(times.map(time => Span { start: time, end: time + 1 }))
   joined.spans.map(span => Hours { start: span.start, end: span.end })
+}
+
+// Noise that was reported on one night was reported at the same time on each other night of that
+// weekday, if anyone was listening then.
+pub spec fn repeats_weekly(nights: [Night], hours: Hours) -> Bool {
+  every night in nights {
+    night.tally.noisy == range_list(hours.start, hours.end).count(time => is_noisy(night, time))
+      and every other in nights {
+        every time in hours.start..hours.end {
+          if clock.weekday(other.number) == clock.weekday(night.number)
+              and is_noisy(other, time)
+              and is_heard(night, time) {
+            is_noisy(night, time)
+          }
+        }
+      }
+  }
+}
+
+// Then a night has noise at all the noisy times that it heard, and if it's one of the nights that
+// they came from, it has no other.
+proof fn bound_the_noise(nights: [Night], known: [Night], hours: Hours, night: Night) {
+  require repeats_weekly(nights, hours), nights.has(night), every one in known { nights.has(one) }
+
+  spec weekday = clock.weekday(night.number)
+  spec times = times_in(known, weekday, hours)
+  claim times.count(time => is_heard(night, time)) <= night.tally.noisy
+  claim if known.has(night) { night.tally.noisy <= times.size }
+
+  spec minutes = range_list(hours.start, hours.end)
+  prove every time in minutes {
+    if is_noisy_time(known, weekday, time) and is_heard(night, time) { is_noisy(night, time) }
+  }
+
+  prove if known.has(night) and night.tally.noisy > 0 {
+    every time in minutes {
+      if is_noisy(night, time) { is_noisy_time(known, weekday, time) }
+    }
+  }
+}
+
+pub spec fn is_bounded(night: Night, first_night: Int, times: [Int]) -> Bool {
+  times.count(time => is_heard(night, time)) <= night.tally.noisy
+    and (night.number >= first_night or night.tally.noisy <= times.size)
 }

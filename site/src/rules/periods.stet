@@ -50,6 +50,7 @@ pub fn Period.of(readings: [Reading]) -> Period {
   claim result.heard == counted.sum(reading => reading.tally.heard)
   claim result.noisy == counted.sum(reading => reading.tally.noisy)
   claim result.all_noisy == readings.sum(reading => reading.tally.noisy)
+  claim (result.all_noisy == 0) == every reading in readings { reading.tally.noisy == 0 }
 
   counting = readings.filter(reading => reading.counts)
   Period {
@@ -76,13 +77,27 @@ pub fn Weekday.of(number: Int, times: [Int], readings: [Reading]) -> Weekday {
     clock.weekday(reading.night) == number and reading.is_since and reading.counts
   }
 
-  own = readings.filter(reading => clock.weekday_of(reading.night) == number)
-  Weekday {
-    number,
-    noisy_times: times,
-    before: Period.of(own.filter(reading => not reading.is_since)),
-    since: Period.of(own.filter(reading => reading.is_since)),
+  claim (result.since.all_noisy == 0) == every reading in readings {
+    clock.weekday(reading.night) != number or not reading.is_since or reading.tally.noisy == 0
   }
+
+  spec is_same = every reading in readings {
+    clock.weekday(reading.night) != number or is_unchanged(reading, times.size)
+  }
+
+  claim if is_same { is_steady(result) }
+
+  own = readings.filter(reading => clock.weekday_of(reading.night) == number)
+  before = Period.of(own.filter(reading => not reading.is_since))
+  since = Period.of(own.filter(reading => reading.is_since))
+  prove if is_same {
+    0 <= before.noisy <= times.size * before.counted
+      and since.all_noisy * 5 >= times.size * 4 * since.counted
+  } by {
+    sums_are_steady(own, times.size)
+  }
+
+  Weekday { number, noisy_times: times, before, since }
 }
 
 // With nothing to compare it with, it's in neither side's figure.
@@ -135,4 +150,45 @@ pub proof fn readings_add_up(
   if nights.size > 0 {
     readings_add_up(nights[..nights.size - 1], readings[..nights.size - 1], first_night, times)
   }
+}
+
+// What an unchanged yard gives on a night whose weekday has this many noisy minutes.
+pub spec fn is_unchanged(reading: Reading, minutes: Int) -> Bool {
+  if reading.is_since {
+    not reading.counts or reading.tally.noisy * 5 >= minutes * 4
+  } else {
+    reading.tally.noisy <= minutes
+  }
+}
+
+// The same, added up over the weekday's nights.
+pub spec fn is_steady(day: Weekday) -> Bool {
+  spec minutes = day.noisy_times.size
+  day.before.counted >= 0
+    and day.since.counted >= 0
+    and 0 <= day.before.noisy <= minutes * day.before.counted
+    and day.since.all_noisy * 5 >= minutes * 4 * day.since.counted
+}
+
+proof fn sums_are_steady(readings: [Reading], minutes: Int) {
+  require every reading in readings { is_unchanged(reading, minutes) }
+  decreases readings.size
+
+  spec before = readings.filter(reading => not reading.is_since).filter(reading => reading.counts)
+  spec since = readings.filter(reading => reading.is_since)
+  claim 0 <= before.sum(reading => reading.tally.noisy) <= minutes * before.size
+  claim since.sum(reading => reading.tally.noisy) * 5
+    >= minutes * 4 * since.filter(reading => reading.counts).size
+
+  if readings.size > 0 { sums_are_steady(readings[..readings.size - 1], minutes) }
+}
+
+pub proof fn steady_is_most(day: Weekday) {
+  require is_steady(day), day.noisy_times.size == 0 or day.since.counted != 0
+
+  spec (before, since) = (max(1, day.before.counted), max(1, day.since.counted))
+  claim day.since.all_noisy * before * 5 >= day.before.noisy * since * 4
+
+  prove day.before.noisy * since <= day.noisy_times.size * before * since
+  prove day.since.all_noisy * 5 * before >= day.noisy_times.size * 4 * since * before
 }

@@ -5,7 +5,7 @@ import ./averages { Average, Total }
 import ./clock
 import ./nights { Night }
 import ./noisy_times
-import ./periods { Period, Reading, Week, Weekday, does_count }
+import ./periods { Period, Reading, Week, Weekday, does_count, is_steady, is_unchanged }
 import ./survey { Dates, Survey }
 
 pub table Goal   | percent_left: Int | label: Str {
@@ -78,6 +78,12 @@ pub fn Promise.applies_to(self, night: Night) -> Bool { night.number >= @first_n
 
 // Judges the promise on the nights of `dates`. `diary` has the rest of the nights too.
 pub fn compare(diary: Survey, dates: Dates, promise: Promise) -> Comparison {
+  // Once any of its noise has been reported, a yard that makes the same noise every week never
+  // passes, whenever the neighbors are home and whichever dates are judged.
+  claim if noisy_times.repeats_weekly(diary.nights, diary.quiet_hours) and result.verdict == :kept {
+    every night in diary.nights { night.tally.noisy == 0 }
+  }
+
   times = noisy_times.by_weekday(diary, dates, promise.first_night.day_number())
   compare_nights(diary.nights.filter(night => dates.has(night.number)), times, promise)
 }
@@ -105,6 +111,15 @@ fn compare_nights(nights: [Night], times: [List<Int>], promise: Promise) -> Comp
     }
   }
 
+  spec is_same = every night in nights {
+    noisy_times.is_bounded(night, first, times[clock.weekday(night.number)])
+  }
+
+  claim if is_same and result.verdict == :kept {
+    (every night in nights { night.number < first or night.tally.noisy == 0 })
+      and every number in 0..7 { times[number].size == 0 }
+  }
+
   readings = nights.map(night => Reading.of(night, promise.first_night.day_number(), times))
   proof periods.readings_add_up(nights, readings, first, times)
   Comparison.of(readings, times, promise)
@@ -125,11 +140,41 @@ fn Comparison.of(readings: [Reading], times: [List<Int>], promise: Promise) -> C
     }
   }
 
+  spec is_same = every reading in readings {
+    is_unchanged(reading, times[clock.weekday(reading.night)].size)
+  }
+
+  claim if is_same and result.verdict == :kept {
+    (every reading in readings { not reading.is_since or reading.tally.noisy == 0 })
+      and every number in 0..7 { times[number].size == 0 }
+  }
+
   before = Period.of(readings.filter(reading => not reading.is_since))
   since = Period.of(readings.filter(reading => reading.is_since))
   weekdays = List.filled_by(7, number => Weekday.of(number, times[number], readings))
   weeks = periods.weeks_of(readings, promise.first_night.day_number())
   verdict = judge(before, since, weekdays, promise.goal)
+  prove every number in 0..7 { weekdays[number].noisy_times.size == times[number].size }
+  prove if is_same {
+    every number in 0..7 { is_steady(weekdays[number]) }
+  }
+
+  prove if is_same {
+    every day in weekdays { is_steady(day) }
+  }
+
+  prove if is_same and verdict == :kept {
+    every reading in readings { not reading.is_since or reading.tally.noisy == 0 }
+  } by {
+    prove if promise.goal != :stop {
+      every reading in readings { weekdays[clock.weekday(reading.night)].since.all_noisy == 0 }
+    }
+  }
+
+  prove if is_same and verdict == :kept {
+    every number in 0..7 { weekdays[number].since.all_noisy == 0 }
+  }
+
   Comparison { before, since, weekdays, weeks, verdict }
 }
 
@@ -155,6 +200,20 @@ fn judge(before: Period, since: Period, weekdays: [Weekday], goal: Goal) -> Verd
   claim if goal != :stop {
     (result == :kept) == (is_enough and is_met)
       and (result == :broken) == (is_enough and not is_met and not may_be_met)
+  }
+
+  // If no weekday's noise has fallen by more than a fifth, a cut is only kept if there's none.
+  claim if result == :kept and goal != :stop and every day in weekdays { is_steady(day) } {
+    every day in weekdays { day.since.all_noisy == 0 }
+  } by {
+    spec part = most_since(weekdays)
+    spec whole = typical_before(weekdays)
+    prove every at in 0..weekdays.size { averages.is_most_of(part[at], whole[at]) } by {
+      periods.steady_is_most(weekdays[at])
+    }
+
+    averages.small_falls_make_no_cut(part, goal.percent_left, whole)
+    prove every at in 0..weekdays.size { part[at].minutes == weekdays[at].since.all_noisy }
   }
 
   if goal == :stop and since.all_noisy > 0 { return :broken }
