@@ -78,7 +78,6 @@ pub proof fn small_falls_make_no_cut(part: [Average], percent: Int, whole: [Aver
 
   small_falls_add_up(part, whole)
   prove top_of(whole) * bottom_of(part) * percent <= top_of(whole) * bottom_of(part) * 75
-  prove top_of(part) * bottom_of(whole) == 0
 }
 
 proof fn small_falls_add_up(part: [Average], whole: [Average]) {

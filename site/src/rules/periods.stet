@@ -188,7 +188,4 @@ pub proof fn steady_is_most(day: Weekday) {
 
   spec (before, since) = (max(1, day.before.counted), max(1, day.since.counted))
   claim day.since.all_noisy * before * 5 >= day.before.noisy * since * 4
-
-  prove day.before.noisy * since <= day.noisy_times.size * before * since
-  prove day.since.all_noisy * 5 * before >= day.noisy_times.size * 4 * since * before
 }

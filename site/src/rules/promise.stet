@@ -154,25 +154,9 @@ fn Comparison.of(readings: [Reading], times: [List<Int>], promise: Promise) -> C
   weekdays = List.filled_by(7, number => Weekday.of(number, times[number], readings))
   weeks = periods.weeks_of(readings, promise.first_night.day_number())
   verdict = judge(before, since, weekdays, promise.goal)
-  prove every number in 0..7 { weekdays[number].noisy_times.size == times[number].size }
-  prove if is_same {
-    every number in 0..7 { is_steady(weekdays[number]) }
-  }
-
-  prove if is_same {
-    every day in weekdays { is_steady(day) }
-  }
 
   prove if is_same and verdict == :kept {
     every reading in readings { not reading.is_since or reading.tally.noisy == 0 }
-  } by {
-    prove if promise.goal != :stop {
-      every reading in readings { weekdays[clock.weekday(reading.night)].since.all_noisy == 0 }
-    }
-  }
-
-  prove if is_same and verdict == :kept {
-    every number in 0..7 { weekdays[number].since.all_noisy == 0 }
   }
 
   Comparison { before, since, weekdays, weeks, verdict }
@@ -213,7 +197,6 @@ fn judge(before: Period, since: Period, weekdays: [Weekday], goal: Goal) -> Verd
     }
 
     averages.small_falls_make_no_cut(part, goal.percent_left, whole)
-    prove every at in 0..weekdays.size { part[at].minutes == weekdays[at].since.all_noisy }
   }
 
   if goal == :stop and since.all_noisy > 0 { return :broken }
