@@ -1,6 +1,7 @@
 import test_tabs { BrowserTab, css, open_tab }
 import ./mill_lane { mill_lane, open_street, street_of }
-import ./rules/samples { at, home, report }
+import ./rules/promise { Promise }
+import ./rules/samples { at, date, home, report }
 
 with test_tabs
 
@@ -66,6 +67,8 @@ test "two busy years still add up" {
     }
   }
 
+  street.promise = Promise { first_night: date("2026-03-01"), goal: :half, words: "" }
+
   // Three reports of four minutes, each a minute after the last, make six minutes a night.
   tab = open_street(street, "/")
   say_i_was_home(tab)
@@ -73,4 +76,5 @@ test "two busy years still add up" {
   expect tab.texts(css(".totals dd"))[..4]
     == ["73 h", "on 730 nights", "730", "from 2,190 reports, at any hour"]
   expect tab.count(css(".pattern")) == 7
+  expect tab.texts(css(".figure b")) == ["42", "42"]
 }

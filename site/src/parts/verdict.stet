@@ -55,6 +55,12 @@ fn waiting_for(weekdays: [Weekday], opening: Str) -> Text {
   text
 }
 
+pub fn left_out(comparison: Comparison) -> Text? {
+  weekdays = comparison.weekdays.filter(day => day.is_left_out())
+  if weekdays.is_empty() { return none }
+  "{nights_on(weekdays)} are left out of both figures, because none counts from before the promise."
+}
+
 // As in "Monday and Tuesday nights".
 fn nights_on(weekdays: [Weekday]) -> Text {
   "{locale.list(weekdays.map(day => words.weekday(day.number)))} nights"
@@ -75,7 +81,6 @@ fn change(comparison: Comparison, goal: Goal) -> Text {
 
 pub view PromiseFindings(diary: Survey, dates: Dates, promised: Promise) {
   live comparison = promise.compare(diary, dates, promised)
-  live left_out = @comparison.weekdays.filter(day => day.is_left_out())
 
   <div class="findings">
     <div
@@ -95,11 +100,7 @@ pub view PromiseFindings(diary: Survey, dates: Dates, promised: Promise) {
       <PeriodCard title="Before" period={@comparison.before} figure={@comparison.figure_before()}/>
       <PeriodCard title="Since" period={@comparison.since} figure={@comparison.figure_since()}/>
     </div>
-    if not @left_out.is_empty() {
-      <p class="left-out">
-        "{nights_on(@left_out)} are left out of both figures, because none counts from before the promise."
-      </p>
-    }
+    if left_out(@comparison) is some(note) { <p class="left-out">{note}</p> }
     <WeekByWeek weeks={@comparison.weeks} promised={promised} before={@comparison.figure_before()}/>
   </div>
 }

@@ -162,9 +162,11 @@ test "a weekday that wasn't heard before is left out, but its noise can still ca
   })
 
   expect figures(tab) == ["60", "20"] and verdict(tab)[0] == headline
-  expect tab.texts(css(".left-out")) == [
-    "Saturday nights are left out of both figures, because none counts from before the promise.",
-  ]
+  note =
+    "Saturday nights are left out of both figures, because none counts from before the promise."
+  expect tab.texts(css(".left-out")) == [note]
+  tab.click("Nights")
+  expect tab.has_text(css(".lead"), note)
 }
 
 test "with no noise before there's no percentage, and with no nights before there's no figure" {

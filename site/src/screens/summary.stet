@@ -11,6 +11,7 @@ import ../parts/verdict { PromiseFindings }
 import ../rules/clock
 import ../rules/episodes
 import ../rules/nights
+import ../rules/promise { needed_nights }
 import ../rules/survey { Dates, Survey }
 import ../state
 import ../words
@@ -104,7 +105,19 @@ view Method(dates: Dates) {
       "A night is well heard if someone was listening for at least {nights.needed_percent}% of its quiet hours. It's quiet only if it was well heard and no noise was reported in those hours."
     </li>
     <li>
-      "The rates before and since use well-heard nights alone. If noise on other nights could change the verdict on a promised cut, none is given."
+      "A night before the promise counts if it was well heard. A night since also needs someone listening for {nights.needed_percent}% of its weekday's noisy times, which are the minutes of the quiet hours that had noise on any night of that weekday before the promise."
+      if dates != state.dates {
+        " Those come from the whole diary. If all its noise is since the promise and outside these dates, the times of that noise are used."
+      }
+    </li>
+    <li>
+      "The figures before and since are minutes of noise in quiet hours in a typical week: each weekday's average over its nights that count, added up. A weekday with no night that counts before is left out of both. Noise that nobody was home to hear before the promise can't be known."
+    </li>
+    <li>
+      "A verdict takes {needed_nights} nights that count on each side, including one since for each weekday that has noisy times. A promise of no noise needs none before, and any noise in quiet hours breaks it."
+    </li>
+    <li>
+      "Noise that's left out of the figures is tried both ways, first added to its weekday since the promise and then instead before it. A promised cut is kept if the first try meets it, not kept if the second doesn't, and otherwise too close to call. The verdict uses exact figures, a tie keeps the promise, and the percentage is rounded against the yard."
     </li>
     <li>
       "These are residents' own accounts, quoted as they were written, and not sound measurements."

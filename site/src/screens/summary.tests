@@ -86,3 +86,14 @@ test "dates that were heard to be quiet still keep the promise, whatever came la
   tab = open_street(street, "/summary?to=2027-02-22")
   expect tab.texts(css(".verdict h3")) == ["The promise has been kept so far"]
 }
+
+test "the summary says how the promise was judged, and where an extract's noisy times came from" {
+  tab = open_street(mill_lane(), "/summary")
+  for words in ["80% of its weekday's noisy times", "in a typical week", "tried both ways"] {
+    expect tab.has_text(css(".method"), words)
+  }
+
+  expect not tab.has_text(css(".method"), "from the whole diary")
+  tab.visit("/summary?from=2027-02-09")
+  expect tab.has_text(css(".method"), "from the whole diary")
+}
