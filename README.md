@@ -24,7 +24,7 @@ The page opens on a made-up street. **Start your own diary** replaces that.
 
 ## The rules
 
-The brief's three rules come first. The rest, and all the numbers, were decided here.
+The brief's three rules come first.
 
 1. **A minute of noise counts once,** however many people report it. Reports that overlap or touch
    make one episode.
@@ -33,14 +33,40 @@ The brief's three rules come first. The rest, and all the numbers, were decided 
    them either. A report counts as listening for its own minutes.
 3. **Every episode keeps its reports, word for word.** No entry can be edited, even by a
    neighbor's file.
-4. **A promise is judged by minutes of noise per hour listened,** in the quiet hours of well-heard
-   nights. A promised cut takes seven of those on each side, including, since the promise, each
-   weekday that was noisy before. If noise on the other nights could change the answer, it's too
-   close to call. A promise of no noise needs no earlier nights, and any noise in quiet hours breaks
-   it. The percentage that's shown is rounded against the yard, but the verdict uses exact figures.
+4. **A promise is judged by the minutes of noise in a typical week,** as the next section explains.
+   Once any of its noise has been reported, a yard that makes the same noise every week is never
+   said to have kept its promise, so long as you report what you hear. Time when nobody was
+   listening never earns it a pass.
 5. **A pattern** is noise at about the same time on three or more of the same weekday, and on at
    least half of those that were heard at that time.
 6. **Nothing counts before it has happened.** The forms also refuse what's over a year old.
+
+## How a promise is judged
+
+All noise here is in quiet hours.
+
+- A night before the promise *counts* if it's well heard. A night since also needs someone listening
+  for 80% of its weekday's *noisy times*, which are the clock minutes that had noise on any night of
+  that weekday before the promise.
+- Each side's figure is its **minutes of noise in a typical week**: each weekday's average over its
+  nights that count, added up. A weekday with no night that counts before is left out of both. A
+  figure with no nights in it is unknown.
+- It takes seven nights that count on each side. A promise of no noise needs none before, and any
+  noise breaks it.
+- Otherwise, if a weekday has noisy times and no night that counts since, it's too soon to say. The
+  figure since is unknown, and the page says when to listen.
+- Noise that's left out of the figures is tried both ways. First all such noise since is added to
+  its weekday's minutes, and then instead all such noise before. No nights are added, but a weekday
+  with none that count is taken to have one. A cut is kept if the first try meets the goal, not kept
+  if the second doesn't, and otherwise too close to call.
+- The verdict uses exact figures, and a tie keeps the promise. The figures are shown to the nearest
+  minute, and the percentage is rounded against the yard.
+- A week's bar is all of its noise, and the dashed line is the promised share of the figure before.
+  A week with fewer than seven nights that count is incomplete. With none, and no noise, it gets a
+  question mark.
+- A summary of part of the diary takes its figures from its own dates, but its noisy times from
+  every night before the promise. If all the diary's noise is since the promise and outside those
+  dates, the times of that noise are used, so that choosing dates can't hide it.
 
 ## What's proved
 
@@ -56,23 +82,33 @@ The claims are in site/src/rules, and hold for every input on which the code doe
 - Adding, withdrawing and merging never change or lose an entry that's already there. A merge takes
   in every entry whose id is new, and invents none. The entries that are counted are just those that
   have happened and aren't withdrawn. How withdrawals travel between copies is only tested.
-- A promise is called kept just when there are enough well-heard nights, no noisy weekday was
-  missed, and the goal is met with all the noise since counted against the yard. A promise of no
-  noise is called broken just when there has been some. A promised cut is only called broken if the
-  well-heard nights show it. Finding the missed weekdays is only tested.
+- If all that's reported repeats every week for whoever is listening, and some night has noise in
+  quiet hours, the promise is never called kept. That holds for any hours at home, any goal and any
+  dates for a summary.
+- The noisy times, and the nights that count, are just those described above. A promise is only
+  called kept if enough nights count, including one since on each weekday that has noisy times.
+- Given each weekday's averages, a cut is called kept or broken just as the two tries say, with no
+  rounding. A promise of no noise is called broken just when the nights judged have had some since.
+  Which minutes go into each average, and picking out a summary's nights, are only tested.
 - A pattern lists at least three noisy nights, and no fewer than its quiet ones. That's checked on
   every call. Finding the patterns, and their times, is only tested.
 - The Erase button's action only runs after a yes. That claim is in site/src/app.stet.
 
 ## What's only tested
 
-Everything that's drawn or put into words, including the totals, the rates and each episode's
-minutes in quiet hours. Page tests read those back from a small street whose answers were worked out
-by hand. They also try mistakes in the forms, two tabs at once, damaged files, full storage, a
-phone's width, random clicks and two years of entries. The printed layout has only been looked at.
+Everything that's drawn or put into words, including the totals, the rounded figures and percentage,
+the weeks' bars and each episode's minutes in quiet hours. Page tests read those back from small
+streets whose answers were worked out by hand. They also try mistakes in the forms, two tabs at once,
+damaged files, full storage, a phone's width, random clicks and two years of entries. The promise's
+verdict, figures and bars are compared with a slow, plain version of its rules, on random diaries.
+The printed layout has only been looked at.
 
 ## Limits
 
+- Noise that nobody was home to hear before the promise can't be known. It isn't in the figure
+  before, and its times aren't among the noisy times.
+- A night can count with a fifth of its noisy times unheard, and noise can move to a time when
+  nobody listens. So a yard that has changed can look better than it is.
 - The diary trusts its neighbors. Names aren't verified, anyone can withdraw any entry, and a file
   can be edited by hand before you first see it.
 - Times are those on the wall clock, so they read the same on every device. A report can't straddle
