@@ -89,7 +89,7 @@ The claims are in site/src/rules, and hold for every input on which the code doe
   called kept if enough nights count, including one since on each weekday that has noisy times.
 - Given each weekday's averages, a cut is called kept or broken just as the two tries say, with no
   rounding. A promise of no noise is called broken just when the nights judged have had some since.
-  Which minutes go into each average, and picking out a summary's nights, are only tested.
+  Each weekday's totals are proved, but making its averages from them is only tested.
 - A pattern lists at least three noisy nights, and no fewer than its quiet ones. That's checked on
   every call. Finding the patterns, and their times, is only tested.
 - The Erase button's action only runs after a yes. That claim is in site/src/app.stet.

@@ -72,7 +72,10 @@ pub fn Period.average(self, minutes: Int) -> Average {
 pub data Weekday { number: Int, noisy_times: List<Int>, before: Period, since: Period }
 
 pub fn Weekday.of(number: Int, times: [Int], readings: [Reading]) -> Weekday {
+  spec matching = readings.filter(reading => clock.weekday(reading.night) == number)
   claim result.noisy_times == times
+  claim result.before == Period.of(matching.filter(reading => not reading.is_since))
+  claim result.since == Period.of(matching.filter(reading => reading.is_since))
   claim result.since.counted == 0 or any reading in readings {
     clock.weekday(reading.night) == number and reading.is_since and reading.counts
   }
@@ -90,6 +93,10 @@ pub fn Weekday.of(number: Int, times: [Int], readings: [Reading]) -> Weekday {
   own = readings.filter(reading => clock.weekday_of(reading.night) == number)
   before = Period.of(own.filter(reading => not reading.is_since))
   since = Period.of(own.filter(reading => reading.is_since))
+  prove every reading in own.filter(reading => reading.is_since) {
+    readings.has(reading) and clock.weekday(reading.night) == number and reading.is_since
+  }
+
   prove if is_same {
     0 <= before.noisy <= times.size * before.counted
       and since.all_noisy * 5 >= times.size * 4 * since.counted

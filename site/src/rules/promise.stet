@@ -78,6 +78,14 @@ pub fn Promise.applies_to(self, night: Night) -> Bool { night.number >= @first_n
 
 // Judges the promise on the nights of `dates`. `diary` has the rest of the nights too.
 pub fn compare(diary: Survey, dates: Dates, promise: Promise) -> Comparison {
+  spec chosen = diary.nights.filter(night => dates.first <= night.number <= dates.last)
+  claim result.verdict
+    == compare_nights(
+      chosen,
+      noisy_times.by_weekday(diary, dates, promise.first_night.day_number()),
+      promise,
+    ).verdict
+
   // Once any of its noise has been reported, a yard that makes the same noise every week never
   // passes, whenever the neighbors are home and whichever dates are judged.
   claim if noisy_times.repeats_weekly(diary.nights, diary.quiet_hours) and result.verdict == :kept {
@@ -111,6 +119,7 @@ fn compare_nights(nights: [Night], times: [List<Int>], promise: Promise) -> Comp
     }
   }
 
+  // An unchanged yard only passes if it has no noise since, and no noisy times.
   spec is_same = every night in nights {
     noisy_times.is_bounded(night, first, times[clock.weekday(night.number)])
   }
