@@ -91,6 +91,7 @@ pub fn Weekday.of(number: Int, times: [Int], readings: [Reading]) -> Weekday {
   claim if is_same { is_steady(result) }
 
   own = readings.filter(reading => clock.weekday_of(reading.night) == number)
+  prove identical(own, matching)
   before = Period.of(own.filter(reading => not reading.is_since))
   since = Period.of(own.filter(reading => reading.is_since))
   prove every reading in own.filter(reading => reading.is_since) {
