@@ -25,13 +25,20 @@ pub fn weekday_of(night: Int) -> Int { (night + 3).floor_mod(7) }
 // The same for claims, whose numbers have no limit.
 pub spec fn weekday(night: Int) -> Int { (night + 3).floor_mod(7) }
 
+// The minute at which a night begins, for claims.
+pub spec fn noon_on(night: Int) -> Int { night * 1440 + 720 }
+
 pub fn night_of(minute: Int) -> Int {
-  claim whole_night(result).has(minute)
+  claim noon_on(result) <= minute < noon_on(result + 1)
 
   (minute - noon).floor_div(minutes_a_day)
 }
 
-pub fn whole_night(night: Int) -> Span { every_hour.on(night) }
+pub fn whole_night(night: Int) -> Span {
+  claim result.start == noon_on(night) and result.end == noon_on(night + 1)
+
+  every_hour.on(night)
+}
 
 // A part of every night, such as the quiet hours, in minutes after noon.
 pub data Hours { start: Int, end: Int } where 0 <= start < end <= minutes_a_day
@@ -54,6 +61,8 @@ pub fn after_noon(of_day: time.TimeOfDay) -> Int {
 }
 
 pub fn Hours.on(self, night: Int) -> Span {
+  claim result.start == noon_on(night) + @start and result.end == noon_on(night) + @end
+
   begins = night * minutes_a_day + noon
   Span { start: begins + @start, end: begins + @end }
 }

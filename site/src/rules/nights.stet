@@ -1,7 +1,7 @@
 // What's known about each night's quiet hours.
-import ./clock { Hours }
+import ./clock { Hours, noon_on }
 import ./diary { Entry }
-import ./timeline { Span, Timeline, count_minutes, covers }
+import ./timeline { Span, Timeline, covers }
 
 pub spec fn was_noisy(entries: [Entry], minute: Int) -> Bool {
   any entry in entries {
@@ -24,6 +24,10 @@ pub data Tally { minutes: Int, heard: Int, noisy: Int } where heard >= 0 and noi
 pub fn Tally.is_well_heard(self) -> Bool { @heard * 100 >= @minutes * needed_percent }
 
 pub fn Tally.outcome(self) -> Outcome {
+  claim (result == :disturbed) == (@noisy > 0)
+  claim (result == :quiet) == (@noisy == 0 and @heard > 0 and @heard * 5 >= @minutes * 4)
+  claim (result == :unheard) == (@noisy == 0 and @heard == 0)
+
   if @noisy > 0 { return :disturbed }
   if @heard == 0 { return :unheard }
   if @is_well_heard() { :quiet } else { :partly_heard }
@@ -63,21 +67,30 @@ pub fn Record.tally(self, window: Span) -> Tally {
 pub data Night { key number: Int, record: Record, tally: Tally }
 
 fn Night.of(number: Int, whole: Record, quiet_hours: Hours) -> Night {
+  spec minutes = range_list(noon_on(number) + quiet_hours.start, noon_on(number) + quiet_hours.end)
+  claim result.number == number and result.tally.minutes == minutes.size
+  claim result.tally.noisy == minutes.count(minute => covers(whole.noise.spans, minute))
+  claim result.tally.heard == minutes.count(minute => covers(whole.listening.spans, minute))
+  claim every time in 0..1440 {
+    is_noisy(result, time) == covers(whole.noise.spans, noon_on(number) + time)
+      and is_heard(result, time) == covers(whole.listening.spans, noon_on(number) + time)
+  }
+
   claim result.tally.noisy
     == range_list(quiet_hours.start, quiet_hours.end).count(time => is_noisy(result, time))
 
   record = whole.within(clock.whole_night(number))
-  proof count_from_noon(record.noise.spans, number * 1440 + 720, quiet_hours.start, quiet_hours.end)
+  proof count_from_noon(record.noise.spans, noon_on(number), quiet_hours.start, quiet_hours.end)
   Night { number, record, tally: record.tally(quiet_hours.on(number)) }
 }
 
 // Here and below, `time` is in minutes after noon.
 pub spec fn is_noisy(night: Night, time: Int) -> Bool {
-  covers(night.record.noise.spans, night.number * 1440 + 720 + time)
+  covers(night.record.noise.spans, noon_on(night.number) + time)
 }
 
 pub spec fn is_heard(night: Night, time: Int) -> Bool {
-  covers(night.record.listening.spans, night.number * 1440 + 720 + time)
+  covers(night.record.listening.spans, noon_on(night.number) + time)
 }
 
 pub fn Night.had_noise_at(self, time: Int) -> Bool {
@@ -92,49 +105,40 @@ pub fn Night.was_heard_at(self, time: Int) -> Bool {
   @record.listening.has(clock.whole_night(@number).start + time)
 }
 
-// In quiet hours, the night's record says just what the entries do, and agrees with its tally.
+// From noon to noon, the night's record says just what the entries do. It agrees with its tally.
 pub spec fn is_true_to(night: Night, entries: [Entry], hours: Hours) -> Bool {
   night.tally.noisy == range_list(hours.start, hours.end).count(time => is_noisy(night, time))
-    and every time in hours.start..hours.end {
-      is_noisy(night, time) == was_noisy(entries, night.number * 1440 + 720 + time)
-        and is_heard(night, time) == was_heard(entries, night.number * 1440 + 720 + time)
+    and every time in 0..1440 {
+      is_noisy(night, time) == was_noisy(entries, noon_on(night.number) + time)
+        and is_heard(night, time) == was_heard(entries, noon_on(night.number) + time)
     }
+}
+
+// A minute counts once, however many entries cover it.
+pub spec fn counts_each_minute_once(night: Night, entries: [Entry], hours: Hours) -> Bool {
+  spec noon = noon_on(night.number)
+  spec minutes = range_list(noon + hours.start, noon + hours.end)
+  night.tally.minutes == minutes.size
+    and night.tally.noisy == minutes.count(minute => was_noisy(entries, minute))
+    and night.tally.heard == minutes.count(minute => was_heard(entries, minute))
 }
 
 // Every night from `first` to `last`, whether or not anyone wrote about it.
 pub fn nights_of(entries: [Entry], quiet_hours: Hours, first: Int, last: Int) -> List<Night> {
   claim result.map(night => night.number) == range_list(first, last + 1)
-
-  // A minute counts once, however many entries cover it.
-  claim every night in result {
-    spec window = quiet_hours.on(night.number)
-    night.tally.minutes == window.end - window.start
-      and night.tally.noisy == count_minutes(window, minute => was_noisy(entries, minute))
-      and night.tally.heard == count_minutes(window, minute => was_heard(entries, minute))
-  }
-
+  claim every night in result { counts_each_minute_once(night, entries, quiet_hours) }
   claim every night in result { is_true_to(night, entries, quiet_hours) }
 
   whole = Record.of(entries)
   var nights = List<Night>()
-  for number in first..=last { nights.push(Night.of(number, whole, quiet_hours)) }
-  nights
-}
-
-// A night is never called quiet if nobody was listening, or if anybody reported noise.
-pub proof fn quiet_is_earned(entries: [Entry], hours: Hours, first: Int, last: Int, night: Night) {
-  require nights_of(entries, hours, first, last).has(night), night.tally.outcome() == :quiet
-
-  spec window = hours.on(night.number)
-  claim any minute in window.start..window.end { was_heard(entries, minute) }
-  claim count_minutes(window, minute => was_heard(entries, minute)) * 5 >= window.minutes() * 4
-  claim every minute in window.start..window.end { not was_noisy(entries, minute) }
-
-  spec minutes = range_list(window.start, window.end)
-  prove every minute in minutes { not was_noisy(entries, minute) }
-  prove every minute in window.start..window.end {
-    minutes[minute - window.start] == minute and minutes.has(minute)
+  for number in first..=last {
+    night = Night.of(number, whole, quiet_hours)
+    prove counts_each_minute_once(night, entries, quiet_hours)
+    prove is_true_to(night, entries, quiet_hours)
+    nights.push(night)
   }
+
+  nights
 }
 
 proof fn count_from_noon(spans: [Span], noon: Int, from: Int, to: Int) {

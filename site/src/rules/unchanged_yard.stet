@@ -1,9 +1,10 @@
 // What the neighbors can rely on when the yard changes nothing, stated in terms of their entries.
+import ./clock { Hours, noon_on }
 import ./diary { Entry }
-import ./nights { nights_of, was_heard, was_noisy }
+import ./nights { is_noisy, was_heard, was_noisy }
 import ./noisy_times
 import ./promise { Promise, compare }
-import ./survey { Dates, Survey }
+import ./survey { Dates, Survey, dates_so_far }
 
 const minutes_a_week = 7 * 24 * 60
 
@@ -20,13 +21,27 @@ spec fn is_the_same_every_week(entries: [Entry]) -> Bool {
   }
 }
 
-// Such a yard can only be said to have kept its promise if no night of the diary has any noise.
-pub proof fn never_passes(entries: [Entry], whole: Survey, dates: Dates, promised: Promise) {
+// Once a minute of its noise in quiet hours has been reported, such a yard never passes. This takes
+// the screens' own steps from the entries to the verdict, and `dates` are a summary's.
+pub proof fn never_passes(
+  entries: [Entry],
+  hours: Hours,
+  now: Int,
+  dates: Dates,
+  promised: Promise,
+  night: Int,
+  time: Int,
+) {
   require is_the_same_every_week(entries)
-  require whole.nights == nights_of(entries, whole.quiet_hours, whole.dates.first, whole.dates.last)
-  claim if compare(whole, dates, promised) returns found {
-    found.verdict != :kept or every night in whole.nights { night.tally.noisy == 0 }
-  }
+  require hours.start <= time < hours.end, was_noisy(entries, noon_on(night) + time)
+
+  spec whole = Survey.of(entries, hours, dates_so_far(entries, hours, now))
+  claim if compare(whole, dates, promised) returns found { found.verdict != :kept }
 
   prove noisy_times.repeats_weekly(whole.nights, whole.quiet_hours)
+  prove whole.dates.first <= night <= whole.dates.last
+  spec noisy = whole.nights[night - whole.dates.first]
+  prove noisy.number == night and is_noisy(noisy, time)
+  prove range_list(hours.start, hours.end)[time - hours.start] == time
+  prove noisy.tally.noisy > 0
 }
