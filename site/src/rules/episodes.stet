@@ -1,13 +1,15 @@
 // Reports that overlap or touch describe one disturbance, which is called an episode.
 import unicode
 import ./diary { Entry, Kind }
-import ./timeline { Span }
+import ./nights { was_noisy }
+import ./timeline { Span, are_apart, covers }
 
 // An episode lasts for just the minutes that its reports cover, and keeps those reports whole.
 pub type Episode { pub readonly span: Span, pub readonly reports: List<Entry> }
   claim every minute: Int {
     @span.has(minute) == any report in @reports { report.start <= minute < report.end }
   }
+  claim every report in @reports { @span.start <= report.start and report.end <= @span.end }
 
 fn Episode.of(report: Entry) -> Episode { Episode { span: report.span(), reports: [report] } }
 
@@ -52,6 +54,56 @@ pub fn episodes_of(entries: [Entry]) -> List<Episode> {
   }
 
   episodes
+}
+
+// The episodes that reach into the window. Each is whole, even where it runs outside.
+pub fn episodes_in(entries: [Entry], window: Span) -> List<Episode> {
+  claim result == episodes_of(entries)
+    .filter(episode => episode.span.start < window.end and window.start < episode.span.end)
+
+  // No report in the window goes missing, and none is invented.
+  claim every entry in entries {
+    if entry.noise is not none and entry.start < window.end and window.start < entry.end {
+      any episode in result { episode.reports.has(entry) }
+    }
+  }
+
+  claim every episode in result {
+    every report in episode.reports { entries.has(report) and report.noise is not none }
+  }
+
+  // So they cover each of its noisy minutes just once, and none of its others.
+  claim are_apart(result.map(episode => episode.span))
+  claim every minute in window.start..window.end {
+    covers(result.map(episode => episode.span), minute) == was_noisy(entries, minute)
+  }
+
+  all = episodes_of(entries)
+  spec reports = all.flat_map(episode => episode.reports)
+  prove every entry in entries { entry.noise is none or reports.has(entry) }
+  prove every report in reports { entries.has(report) and report.noise is not none }
+  prove every episode in all {
+    every report in episode.reports {
+      reports.has(report) and episode.span.start <= report.start and report.end <= episode.span.end
+    }
+  }
+
+  found = all.filter(episode => episode.span.overlaps(window))
+  prove every entry in entries {
+    if entry.noise is not none and entry.start < window.end and window.start < entry.end {
+      any episode in found { episode.reports.has(entry) }
+    }
+  }
+
+  prove every episode in found {
+    every report in episode.reports { entries.has(report) and report.noise is not none }
+  }
+
+  prove every minute in window.start..window.end {
+    (any episode in found { episode.span.has(minute) }) == was_noisy(entries, minute)
+  }
+
+  found
 }
 
 pub fn Episode.kinds(self) -> List<Kind> {

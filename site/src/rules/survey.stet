@@ -2,9 +2,9 @@
 import time
 import ./clock { Hours, noon_on }
 import ./diary { Entry }
-import ./episodes { Episode }
+import ./episodes { Episode, episodes_of }
 import ./nights { Night, Outcome, counts_each_minute_once, is_true_to, was_heard, was_noisy }
-import ./timeline { Span, count_minutes }
+import ./timeline { Span, are_apart, count_minutes, covers, minutes_shared }
 
 // The nights from `first` to `last`, with both included.
 pub data Dates { first: Int, last: Int } where first <= last
@@ -55,6 +55,10 @@ pub type Survey {
   pub readonly nights: List<Night>,
   pub readonly episodes: List<Episode>,
 }
+  claim @nights.map(night => night.number) == range_list(@dates.first, @dates.last + 1)
+  // The episodes' minutes in quiet hours add up to the nights' total.
+  claim @episodes.sum(episode => quiet_minutes(episode.span, @quiet_hours, @dates))
+    == @nights.sum(night => night.tally.noisy)
 
 pub fn Survey.of(entries: [Entry], quiet_hours: Hours, dates: Dates) -> Survey {
   claim result.dates == dates and result.quiet_hours == quiet_hours
@@ -65,40 +69,131 @@ pub fn Survey.of(entries: [Entry], quiet_hours: Hours, dates: Dates) -> Survey {
     counts_each_minute_once(night, entries, quiet_hours) and is_true_to(night, entries, quiet_hours)
   }
 
-  // An episode in the summary quotes nothing but the diary's own reports.
+  // It has every episode that reaches into the dates, whole and just once, and no other.
+  spec from = noon_on(dates.first)
+  spec to = noon_on(dates.last + 1)
+  claim result.episodes
+    == episodes_of(entries).filter(episode => episode.span.start < to and from < episode.span.end)
+
+  // So no report in those dates goes missing, and an episode quotes nothing but the diary's own.
+  claim every entry in entries {
+    if entry.noise is not none and entry.start < to and from < entry.end {
+      any episode in result.episodes { episode.reports.has(entry) }
+    }
+  }
+
   claim every episode in result.episodes {
     every report in episode.reports { entries.has(report) }
   }
 
-  Survey {
-    dates,
-    quiet_hours,
-    nights: nights.nights_of(entries, quiet_hours, dates.first, dates.last),
-    episodes: episodes.episodes_of(entries).filter(episode => episode.span.overlaps(dates.span())),
-  }
+  each_night = nights.nights_of(entries, quiet_hours, dates.first, dates.last)
+  found = episodes.episodes_in(entries, dates.span())
+  proof episodes_add_up(entries, found, each_night, quiet_hours, dates)
+  Survey { dates, quiet_hours, nights: each_night, episodes: found }
 }
 
 pub fn Survey.count(self, outcome: Outcome) -> Int {
   @nights.count(night => night.tally.outcome() == outcome)
 }
 
-pub fn Survey.noisy_minutes(self) -> Int { @nights.sum(night => night.tally.noisy) }
+pub fn Survey.noisy_minutes(self) -> Int {
+  claim result == @episodes.sum(episode => quiet_minutes(episode.span, @quiet_hours, @dates))
+
+  @nights.sum(night => night.tally.noisy)
+}
 
 pub fn Survey.reports(self) -> List<Entry> { @episodes.flat_map(episode => episode.reports) }
 
 // How many of an episode's minutes are in the quiet hours of these nights.
 pub fn Survey.intrusion(self, episode: Episode) -> Int {
+  claim result == quiet_minutes(episode.span, @quiet_hours, @dates)
+
   span = episode.span
+  first = max(@dates.first, clock.night_of(span.start))
+  last = min(@dates.last, clock.night_of(span.end))
   var total = 0
-  for night in max(@dates.first, clock.night_of(span.start))..=min(
-    @dates.last,
-    clock.night_of(span.end),
-  ) {
+  for night in first..=last {
+    invariant total
+      == range_list(first, night).sum(one => quiet_minutes_on(one, span, @quiet_hours))
+
     quiet = @quiet_hours.on(night)
     total += max(0, min(span.end, quiet.end) - max(span.start, quiet.start))
   }
 
+  proof other_nights_add_nothing(span, @quiet_hours, @dates.first, @dates.last + 1, first, last + 1)
   total
+}
+
+spec fn quiet_minutes(span: Span, hours: Hours, dates: Dates) -> Int {
+  range_list(dates.first, dates.last + 1).sum(night => quiet_minutes_on(night, span, hours))
+}
+
+spec fn quiet_minutes_on(night: Int, span: Span, hours: Hours) -> Int {
+  minutes_shared(span, noon_on(night) + hours.start, noon_on(night) + hours.end)
+}
+
+// Of the nights from `from` up to `to`, only those from `start` up to `end` need to be looked at.
+proof fn other_nights_add_nothing(
+  span: Span,
+  hours: Hours,
+  from: Int,
+  to: Int,
+  start: Int,
+  end: Int,
+) {
+  require from <= to, from <= start, end <= to
+  require every night in from..to {
+    start <= night < end or quiet_minutes_on(night, span, hours) == 0
+  }
+
+  decreases to - from
+  claim range_list(from, to).sum(night => quiet_minutes_on(night, span, hours))
+    == range_list(start, end).sum(night => quiet_minutes_on(night, span, hours))
+
+  if from < to {
+    other_nights_add_nothing(span, hours, from, to - 1, start, min(end, to - 1))
+  }
+}
+
+// Each night's noise is shared out among the episodes, so the two give the same total.
+proof fn episodes_add_up(
+  entries: [Entry],
+  found: [Episode],
+  nights: [Night],
+  hours: Hours,
+  dates: Dates,
+) {
+  require nights.map(night => night.number) == range_list(dates.first, dates.last + 1)
+  require every night in nights { counts_each_minute_once(night, entries, hours) }
+  require are_apart(found.map(episode => episode.span))
+  require every minute in noon_on(dates.first)..noon_on(dates.last + 1) {
+    covers(found.map(episode => episode.span), minute) == was_noisy(entries, minute)
+  }
+
+  claim found.sum(episode => quiet_minutes(episode.span, hours, dates))
+    == nights.sum(night => night.tally.noisy)
+
+  spec spans = found.map(episode => episode.span)
+  prove every night in nights {
+    night.tally.noisy == found.sum(episode => quiet_minutes_on(night.number, episode.span, hours))
+  } by {
+    spec (from, to) = (noon_on(night.number) + hours.start, noon_on(night.number) + hours.end)
+    prove dates.first <= night.number <= dates.last
+    timeline.shares_add_up(spans, from, to)
+    count_same(
+      range_list(from, to),
+      minute => covers(spans, minute),
+      minute => was_noisy(entries, minute),
+    )
+  }
+
+  sum_by_rows_or_columns(
+    found,
+    nights,
+    (episode, night) => quiet_minutes_on(night.number, episode.span, hours),
+    episode => quiet_minutes(episode.span, hours, dates),
+    night => night.tally.noisy,
+  )
 }
 
 // A night is never called quiet if nobody was listening, or if anybody reported noise.

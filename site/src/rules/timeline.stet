@@ -18,7 +18,7 @@ pub spec fn covers(spans: [Span], minute: Int) -> Bool {
   any span in spans { span.start <= minute < span.end }
 }
 
-spec fn are_apart(spans: [Span]) -> Bool {
+pub spec fn are_apart(spans: [Span]) -> Bool {
   every later in 0..spans.size {
     every earlier in 0..later { spans[earlier].end < spans[later].start }
   }
@@ -86,6 +86,24 @@ pub fn Timeline.minutes_in(self, window: Span) -> Int {
   total
 }
 
+// How many of the span's minutes are from `from` up to `to`.
+pub spec fn minutes_shared(span: Span, from: Int, to: Int) -> Int {
+  max(0, min(span.end, to) - max(span.start, from))
+}
+
+// Spans that are apart can be measured one by one, and no minute is lost or counted twice.
+pub proof fn shares_add_up(spans: [Span], from: Int, to: Int) {
+  require are_apart(spans), from <= to
+  decreases spans.size
+  claim spans.sum(span => minutes_shared(span, from, to))
+    == range_list(from, to).count(minute => covers(spans, minute))
+
+  if spans.size > 0 {
+    shares_add_up(spans[..spans.size - 1], from, to)
+    count_next(spans, spans.size - 1, from, to)
+  }
+}
+
 spec fn count_covered(spans: [Span], from: Int, to: Int) -> Int {
   range_list(from, to).count(minute => covers(spans, minute))
 }
@@ -95,8 +113,7 @@ proof fn count_next(spans: [Span], at: Int, from: Int, to: Int) {
   require are_apart(spans), 0 <= at < spans.size, from <= to
   decreases to - from
   claim count_covered(spans[..at + 1], from, to)
-    == count_covered(spans[..at], from, to)
-      + max(0, min(spans[at].end, to) - max(spans[at].start, from))
+    == count_covered(spans[..at], from, to) + minutes_shared(spans[at], from, to)
 
   if from < to { count_next(spans, at, from, to - 1) }
 }
