@@ -44,12 +44,16 @@ pub type Diary {
   turns: Map<Text, u32> = Map(),
 }
   claim every id, entry in @entries { entry.id == id }
+  // This covers any method that's added later too.
+  claim every method {
+    every id, kept in old @entries { @entries.get(id) == kept }
+  }
 
 pub Diary is Json
 
 pub fn Diary.new() -> Diary { Diary {} }
 
-fn Diary.turns_of(self, id: Str) -> u32 { @turns.get(id) else 0 }
+pub fn Diary.turns_of(self, id: Str) -> u32 { @turns.get(id) else 0 }
 
 pub fn Diary.is_withdrawn(self, id: Str) -> Bool { @turns_of(id) % 2 == 1 }
 
@@ -57,6 +61,8 @@ pub fn Diary.is_withdrawn(self, id: Str) -> Bool { @turns_of(id) % 2 == 1 }
 pub fn Diary.add(edit self, entry: Entry) {
   claim every id, kept in old @entries { @entries.get(id) == kept }
   claim (old @entries).has(entry.id) or @entries.get(entry.id) == entry
+  claim every id, _ in @entries { id == entry.id or (old @entries).has(id) }
+  claim identical(@turns, old @turns)
 
   if not @entries.has(entry.id) { @entries[entry.id] = entry }
 }
@@ -64,9 +70,12 @@ pub fn Diary.add(edit self, entry: Entry) {
 pub fn Diary.set_withdrawn(edit self, id: Str, is_withdrawn: Bool) {
   claim identical(@entries, old @entries)
   claim @is_withdrawn(id) == is_withdrawn
-  claim every other, _ in @entries {
-    other == id or @is_withdrawn(other) == old @is_withdrawn(other)
-  }
+  claim every other: Text { other == id or @turns_of(other) == old @turns_of(other) }
+
+  // A change is the next turn. Only a file that was edited by hand can have used up the turns, and
+  // then they start again, so that the entry can still be restored.
+  claim @turns_of(id)
+    == (old @turns_of(id) + Int(old @is_withdrawn(id) != is_withdrawn)) % 0x1_0000_0000
 
   if @is_withdrawn(id) != is_withdrawn { @turns[id] = @turns_of(id) +% 1 }
 }
@@ -76,6 +85,9 @@ pub fn Diary.merge(edit self, theirs: Diary) {
   claim every id, kept in old @entries { @entries.get(id) == kept }
   claim every id, entry in theirs.entries { (old @entries).has(id) or @entries.get(id) == entry }
   claim every id, _ in @entries { (old @entries).has(id) or theirs.entries.has(id) }
+
+  // Each entry is withdrawn or not as it is in the copy that has seen more of its story.
+  claim every id: Text { @turns_of(id) == max(old @turns_of(id), theirs.turns_of(id)) }
 
   for id, entry in theirs.entries {
     if not @entries.has(id) { @entries[id] = entry }

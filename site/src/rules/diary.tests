@@ -69,3 +69,39 @@ test "any wording survives being saved" (words: Text) {
   diary = diary_of([report("Ana", late, 5, words)])
   expect json.try_decode<Diary>(json.encode(diary)) == diary
 }
+
+test "three neighbors agree, whatever they did and in whichever order they pass files on" (
+  steps: List<(u8, Step, u8)>,
+) {
+  var copies = [Diary(), Diary(), Diary()], files: List<Diary> = [Diary()]
+  for (who, step, number) in steps {
+    entry = report("Ana", late + number % 3, 5)
+    edit mine = copies[who % 3]
+    match step {
+      :add => mine.add(entry)
+      :withdraw => mine.set_withdrawn(entry.id, true)
+      :restore => mine.set_withdrawn(entry.id, false)
+      :take_in => mine.merge(files[Int(number) % files.size])
+    }
+
+    files.push(json.decode<Diary>(json.encode(mine)))
+  }
+
+  // A file goes along the street and back, and then someone opens an old one.
+  for (to, from) in [(1, 0), (2, 1), (1, 2), (0, 1)] {
+    file = copy copies[from]
+    copies[to].merge(file)
+  }
+
+  copies[1].merge(files[files.size / 2])
+  expect copies[0] == copies[1] and copies[1] == copies[2]
+}
+
+test "an entry can be restored even if a file was edited to use up its turns" {
+  entry = report("Ana", late, 5)
+  var ours = diary_of([entry])
+  ours.merge(Diary { turns: Map.of([entry], one => (one.id, u32.max_value())) })
+  expect ours.is_withdrawn(entry.id)
+  ours.set_withdrawn(entry.id, false)
+  expect ours.counted(late + 60) == [entry]
+}

@@ -2,6 +2,7 @@
 import json { Json }
 import ./clock { Hours }
 import ./diary { Diary, Entry }
+import ./swapping { is_merge }
 import ./promise { Promise }
 
 // `name` is empty until someone gives one.
@@ -27,6 +28,21 @@ pub data News {
 }
 
 pub fn Street.news_in(self, theirs: Street) -> News {
+  // It warns of each entry that the merge would withdraw, restore or keep in our own words.
+  claim result.withdrawn == @diary.entries.count(
+    (id, _) => theirs.diary.is_withdrawn(id)
+      and not @diary.is_withdrawn(id)
+      and theirs.diary.turns_of(id) > @diary.turns_of(id)
+  )
+  claim result.restored == @diary.entries.count(
+    (id, _) => @diary.is_withdrawn(id)
+      and not theirs.diary.is_withdrawn(id)
+      and theirs.diary.turns_of(id) > @diary.turns_of(id)
+  )
+  claim result.altered == theirs.diary.entries.count(
+    (id, entry) => @diary.entries.has(id) and @diary.entries.get(id) != entry
+  )
+
   var merged = copy @diary
   merged.merge(theirs.diary)
   News {
@@ -46,9 +62,14 @@ pub data Choices { takes_hours: Bool, takes_promise: Bool }
 
 pub fn Street.take_in(edit self, theirs: Street, choices: Choices) {
   claim every id, kept in old @diary.entries { @diary.entries.get(id) == kept }
-  claim every id, _ in theirs.diary.entries { @diary.entries.has(id) }
-  claim choices.takes_hours or @quiet_hours == old @quiet_hours
-  claim choices.takes_promise or @promise == old @promise
+  claim is_merge(@diary, old @diary, theirs.diary)
+  claim @quiet_hours == if choices.takes_hours { theirs.quiet_hours } else { old @quiet_hours }
+  claim @promise
+    == if choices.takes_promise and theirs.promise is not none {
+      theirs.promise
+    } else {
+      old @promise
+    }
 
   @diary.merge(theirs.diary)
   if @name.is_empty() { @name = theirs.name }
