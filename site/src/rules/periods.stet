@@ -44,12 +44,19 @@ pub data Period {
   all_noisy: Int,
 }
 
-pub fn Period.of(readings: [Reading]) -> Period {
+// The period has the totals of just these readings.
+pub spec fn adds_up(period: Period, readings: [Reading]) -> Bool {
   spec counted = readings.filter(reading => reading.counts)
-  claim result.counted == counted.size
-  claim result.heard == counted.sum(reading => reading.tally.heard)
-  claim result.noisy == counted.sum(reading => reading.tally.noisy)
-  claim result.all_noisy == readings.sum(reading => reading.tally.noisy)
+  period.nights == readings.size
+    and period.disturbed == readings.count(reading => reading.tally.noisy > 0)
+    and period.counted == counted.size
+    and period.heard == counted.sum(reading => reading.tally.heard)
+    and period.noisy == counted.sum(reading => reading.tally.noisy)
+    and period.all_noisy == readings.sum(reading => reading.tally.noisy)
+}
+
+pub fn Period.of(readings: [Reading]) -> Period {
+  claim adds_up(result, readings)
   claim (result.all_noisy == 0) == every reading in readings { reading.tally.noisy == 0 }
 
   counting = readings.filter(reading => reading.counts)
@@ -71,11 +78,17 @@ pub fn Period.average(self, minutes: Int) -> Average {
 // One weekday's nights on each side of the promise. `number` is 0 for Monday.
 pub data Weekday { number: Int, noisy_times: List<Int>, before: Period, since: Period }
 
+pub spec fn is_weekday(day: Weekday, number: Int, times: [Int], readings: [Reading]) -> Bool {
+  spec own = readings.filter(reading => clock.weekday(reading.night) == number)
+  day.number == number
+    and day.noisy_times == times
+    and adds_up(day.before, own.filter(reading => not reading.is_since))
+    and adds_up(day.since, own.filter(reading => reading.is_since))
+}
+
 pub fn Weekday.of(number: Int, times: [Int], readings: [Reading]) -> Weekday {
   spec matching = readings.filter(reading => clock.weekday(reading.night) == number)
-  claim result.noisy_times == times
-  claim result.before == Period.of(matching.filter(reading => not reading.is_since))
-  claim result.since == Period.of(matching.filter(reading => reading.is_since))
+  claim is_weekday(result, number, times, readings)
   claim result.since.counted == 0 or any reading in readings {
     clock.weekday(reading.night) == number and reading.is_since and reading.counts
   }
@@ -132,32 +145,6 @@ pub fn weeks_of(readings: [Reading], first_night: Int) -> List<Week> {
   }
 
   weeks.values().map(week => Week { first_night: week[0].night, period: Period.of(week) })
-}
-
-// Adding up the readings is the same as adding up their nights.
-pub proof fn readings_add_up(
-  nights: [Night],
-  readings: [Reading],
-  first_night: Int,
-  times: [List<Int>],
-) {
-  require readings.size == nights.size, times.size == 7
-  require every at, night in nights { reads(readings[at], night, first_night, times) }
-  decreases nights.size
-
-  spec earlier = nights.filter(night => night.number < first_night)
-  spec later = nights.filter(night => night.number >= first_night)
-  spec before = readings.filter(reading => not reading.is_since)
-  spec since = readings.filter(reading => reading.is_since)
-  claim since.sum(reading => reading.tally.noisy) == later.sum(night => night.tally.noisy)
-  claim since.filter(reading => reading.counts).size
-    == later.count(night => does_count(night, first_night, times))
-  claim before.filter(reading => reading.counts).size
-    == earlier.count(night => does_count(night, first_night, times))
-
-  if nights.size > 0 {
-    readings_add_up(nights[..nights.size - 1], readings[..nights.size - 1], first_night, times)
-  }
 }
 
 // What an unchanged yard gives on a night whose weekday has this many noisy minutes.

@@ -3,9 +3,10 @@
 import time
 import ./averages { Average, Total }
 import ./clock
+import ./night_totals { are_sides_of, are_weekdays_of }
 import ./nights { Night }
 import ./noisy_times
-import ./periods { Period, Reading, Week, Weekday, does_count, is_steady, is_unchanged }
+import ./periods { Period, Reading, Week, Weekday, adds_up, does_count, is_steady, is_unchanged }
 import ./survey { Dates, Survey }
 
 pub table Goal   | percent_left: Int | label: Str {
@@ -79,12 +80,16 @@ pub fn Promise.applies_to(self, night: Night) -> Bool { night.number >= @first_n
 // Judges the promise on the nights of `dates`. `diary` has the rest of the nights too.
 pub fn compare(diary: Survey, dates: Dates, promise: Promise) -> Comparison {
   spec chosen = diary.nights.filter(night => dates.first <= night.number <= dates.last)
-  claim result.verdict
-    == compare_nights(
-      chosen,
-      noisy_times.by_weekday(diary, dates, promise.first_night.day_number()),
-      promise,
-    ).verdict
+  spec first = promise.first_night.day_number()
+  spec noisy = noisy_times.by_weekday(diary, dates, first)
+
+  // All that the screens are given is worked out from just the chosen nights.
+  claim are_sides_of(result.before, result.since, chosen, first, noisy)
+  claim are_weekdays_of(result.weekdays, chosen, first, noisy)
+  claim result.verdict == judge(result.before, result.since, result.weekdays, promise.goal)
+
+  // Time when nobody was listening never earns a pass, since the noisy times have to be heard.
+  claim if result.verdict == :kept { were_all_heard(chosen, first, noisy) }
 
   // Once any of its noise has been reported, a yard that makes the same noise every week never
   // passes, whenever the neighbors are home and whichever dates are judged.
@@ -96,28 +101,25 @@ pub fn compare(diary: Survey, dates: Dates, promise: Promise) -> Comparison {
   compare_nights(diary.nights.filter(night => dates.has(night.number)), times, promise)
 }
 
+spec fn were_all_heard(nights: [Night], first_night: Int, times: [List<Int>]) -> Bool {
+  every number in 0..7 {
+    times[number].size == 0 or any night in nights {
+      clock.weekday(night.number) == number
+        and night.number >= first_night
+        and does_count(night, first_night, times)
+    }
+  }
+}
+
 // `times` has each weekday's noisy times.
 fn compare_nights(nights: [Night], times: [List<Int>], promise: Promise) -> Comparison {
   require times.size == 7
 
   spec first = promise.first_night.day_number()
-  spec earlier = nights.filter(night => night.number < first)
-  spec later = nights.filter(night => night.number >= first)
-  claim result.before.counted == earlier.count(night => does_count(night, first, times))
-  claim result.since.counted == later.count(night => does_count(night, first, times))
-  claim result.since.all_noisy == later.sum(night => night.tally.noisy)
+  claim are_sides_of(result.before, result.since, nights, first, times)
+  claim are_weekdays_of(result.weekdays, nights, first, times)
   claim result.verdict == judge(result.before, result.since, result.weekdays, promise.goal)
-
-  // Time when nobody was listening never earns a pass, since the noisy times have to be heard.
-  claim if result.verdict == :kept {
-    every number in 0..7 {
-      times[number].size == 0 or any night in nights {
-        clock.weekday(night.number) == number
-          and night.number >= first
-          and does_count(night, first, times)
-      }
-    }
-  }
+  claim if result.verdict == :kept { were_all_heard(nights, first, times) }
 
   // An unchanged yard only passes if it has no noise since, and no noisy times.
   spec is_same = every night in nights {
@@ -130,15 +132,19 @@ fn compare_nights(nights: [Night], times: [List<Int>], promise: Promise) -> Comp
   }
 
   readings = nights.map(night => Reading.of(night, promise.first_night.day_number(), times))
-  proof periods.readings_add_up(nights, readings, first, times)
-  Comparison.of(readings, times, promise)
+  found = Comparison.of(readings, times, promise)
+  proof night_totals.sides_agree(found.before, found.since, readings, nights, first, times)
+  proof night_totals.weekdays_agree(found.weekdays, readings, nights, first, times)
+  found
 }
 
 fn Comparison.of(readings: [Reading], times: [List<Int>], promise: Promise) -> Comparison {
-  claim result.before == Period.of(readings.filter(reading => not reading.is_since))
-  claim result.since == Period.of(readings.filter(reading => reading.is_since))
+  claim adds_up(result.before, readings.filter(reading => not reading.is_since))
+  claim adds_up(result.since, readings.filter(reading => reading.is_since))
   claim result.weekdays.size == 7
-  claim every number, day in result.weekdays { day == Weekday.of(number, times[number], readings) }
+  claim every number, day in result.weekdays {
+    periods.is_weekday(day, number, times[number], readings)
+  }
 
   claim result.verdict == judge(result.before, result.since, result.weekdays, promise.goal)
   claim if result.verdict == :kept {
