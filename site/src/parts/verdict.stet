@@ -3,9 +3,10 @@ import locale
 import ../rules/averages { Total }
 import ../rules/clock
 import ../rules/noisy_times
-import ../rules/periods { Period, Week, Weekday }
+import ../rules/periods { Period, Weekday }
 import ../rules/promise { Comparison, Goal, Promise, Verdict, needed_nights }
 import ../rules/survey { Dates, Survey }
+import ../rules/weeks { Week }
 import ../words
 
 pub table headline(verdict: Verdict) -> Str {

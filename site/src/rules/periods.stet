@@ -1,4 +1,4 @@
-// Which nights count for a promise, and their totals by side, by weekday and by week.
+// Which nights count for a promise, and their totals by side and by weekday.
 import ./averages { Average }
 import ./clock
 import ./nights { Night, Tally, is_heard }
@@ -125,27 +125,6 @@ pub fn Weekday.of(number: Int, times: [Int], readings: [Reading]) -> Weekday {
 pub fn Weekday.is_left_out(self) -> Bool { @before.counted == 0 }
 
 pub fn Weekday.is_missed(self) -> Bool { not @noisy_times.is_empty() and @since.counted == 0 }
-
-pub data Week { key first_night: Int, period: Period }
-
-pub fn Week.is_incomplete(self) -> Bool { @period.counted < 7 }
-
-// Minutes of noise on all its nights. It's none if there was no noise and no night counts.
-pub fn Week.noise(self) -> Int? {
-  if @period.counted == 0 and @period.all_noisy == 0 { return none }
-  @period.all_noisy
-}
-
-// The nights in sevens, lined up so that no week straddles the start of the promise.
-pub fn weeks_of(readings: [Reading], first_night: Int) -> List<Week> {
-  var weeks = Map<Int, List<Reading>>()
-  for reading in readings {
-    week = (reading.night - first_night).floor_div(7)
-    weeks.get_or_insert(week, []).push(reading)
-  }
-
-  weeks.values().map(week => Week { first_night: week[0].night, period: Period.of(week) })
-}
 
 // What an unchanged yard gives on a night whose weekday has this many noisy minutes.
 pub spec fn is_unchanged(reading: Reading, minutes: Int) -> Bool {

@@ -6,8 +6,9 @@ import ./clock
 import ./night_totals { are_sides_of, are_weekdays_of }
 import ./nights { Night }
 import ./noisy_times
-import ./periods { Period, Reading, Week, Weekday, adds_up, does_count, is_steady, is_unchanged }
+import ./periods { Period, Reading, Weekday, adds_up, does_count, is_steady, is_unchanged }
 import ./survey { Dates, Survey }
+import ./weeks { Week, are_by_date, are_weeks_of, group_readings, weeks_agree, weeks_of }
 
 pub table Goal   | percent_left: Int | label: Str {
   stop           | 0                 | "No noise in quiet hours"
@@ -86,6 +87,7 @@ pub fn compare(diary: Survey, dates: Dates, promise: Promise) -> Comparison {
   // All that the screens are given is worked out from just the chosen nights.
   claim are_sides_of(result.before, result.since, chosen, first, noisy)
   claim are_weekdays_of(result.weekdays, chosen, first, noisy)
+  claim are_weeks_of(result.weeks, chosen, first, noisy)
   claim result.verdict == judge(result.before, result.since, result.weekdays, promise.goal)
 
   // Time when nobody was listening never earns a pass, since the noisy times have to be heard.
@@ -114,10 +116,14 @@ spec fn were_all_heard(nights: [Night], first_night: Int, times: [List<Int>]) ->
 // `times` has each weekday's noisy times.
 fn compare_nights(nights: [Night], times: [List<Int>], promise: Promise) -> Comparison {
   require times.size == 7
+  proved require every later in 0..nights.size {
+    every earlier in 0..later { nights[earlier].number < nights[later].number }
+  }
 
   spec first = promise.first_night.day_number()
   claim are_sides_of(result.before, result.since, nights, first, times)
   claim are_weekdays_of(result.weekdays, nights, first, times)
+  claim are_weeks_of(result.weeks, nights, first, times)
   claim result.verdict == judge(result.before, result.since, result.weekdays, promise.goal)
   claim if result.verdict == :kept { were_all_heard(nights, first, times) }
 
@@ -135,10 +141,13 @@ fn compare_nights(nights: [Night], times: [List<Int>], promise: Promise) -> Comp
   found = Comparison.of(readings, times, promise)
   proof night_totals.sides_agree(found.before, found.since, readings, nights, first, times)
   proof night_totals.weekdays_agree(found.weekdays, readings, nights, first, times)
+  proof weeks_agree(found.weeks, readings, nights, first, times)
   found
 }
 
 fn Comparison.of(readings: [Reading], times: [List<Int>], promise: Promise) -> Comparison {
+  proved require are_by_date(readings)
+  claim group_readings(result.weeks, readings, promise.first_night.day_number())
   claim adds_up(result.before, readings.filter(reading => not reading.is_since))
   claim adds_up(result.since, readings.filter(reading => reading.is_since))
   claim result.weekdays.size == 7
@@ -167,7 +176,7 @@ fn Comparison.of(readings: [Reading], times: [List<Int>], promise: Promise) -> C
   before = Period.of(readings.filter(reading => not reading.is_since))
   since = Period.of(readings.filter(reading => reading.is_since))
   weekdays = List.filled_by(7, number => Weekday.of(number, times[number], readings))
-  weeks = periods.weeks_of(readings, promise.first_night.day_number())
+  weeks = weeks_of(readings, promise.first_night.day_number())
   verdict = judge(before, since, weekdays, promise.goal)
 
   prove if is_same and verdict == :kept {
