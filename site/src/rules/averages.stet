@@ -28,9 +28,14 @@ pub spec fn is_within(part: [Average], percent: Int, whole: [Average]) -> Bool {
 
 // A number of minutes that needn't be whole.
 pub type Total { pub readonly top: Integer, pub readonly bottom: Integer }
+  claim @top.value() >= 0 and @bottom.value() >= 1
+
+pub spec fn is_sum_of(total: Total, averages: [Average]) -> Bool {
+  total.top.value() == top_of(averages) and total.bottom.value() == bottom_of(averages)
+}
 
 pub fn Total.of(averages: [Average]) -> Total {
-  claim result.top.value() == top_of(averages) and result.bottom.value() == bottom_of(averages)
+  claim is_sum_of(result, averages)
 
   var top = Integer.from_int(0), bottom = Integer.from_int(1)
   for at, average in averages {
@@ -52,16 +57,44 @@ pub fn Total.is_within(self, percent: Int, whole: Total) -> Bool {
 
 // It's rounded up, and is none if `whole` is zero.
 pub fn Total.percent_of(self, whole: Total) -> Int? {
+  spec dividend = @top.value() * whole.bottom.value() * 100
+  spec divisor = whole.top.value() * @bottom.value()
+  claim (result is none) == (whole.top.value() == 0)
+  claim if result is some(percent) { (percent - 1) * divisor < dividend <= percent * divisor }
+
   percent = try @top.mul(whole.bottom).mul_int(100).div_rounded(whole.top.mul(@bottom), :ceiling)
   percent.to_int() else panic("a diary's percentages fit in an Int")
 }
 
 pub fn Total.nearest(self) -> Int {
+  // It's within half a minute, and a half goes up.
+  claim -@bottom.value() < 2 * (result * @bottom.value() - @top.value()) <= @bottom.value()
+
   @top.div_rounded(@bottom, :half_up)?.to_int() else panic("a total of Ints over a count")
 }
 
 pub fn Total.to_float(self) -> F64 {
   @top.divide_to_float(@bottom) else panic("a total of Ints over a count")
+}
+
+// Each average of `more` is over the same nights as that of `less`, and has at least its minutes.
+pub spec fn adds_minutes(less: [Average], more: [Average]) -> Bool {
+  less.size == more.size and every at in 0..less.size {
+    less[at].nights == more[at].nights and less[at].minutes <= more[at].minutes
+  }
+}
+
+pub proof fn more_minutes_add_up(less: [Average], more: [Average]) {
+  require adds_minutes(less, more)
+  decreases less.size
+  claim bottom_of(less) == bottom_of(more) and top_of(less) <= top_of(more)
+
+  if less.size > 0 {
+    spec last = less.size - 1
+    more_minutes_add_up(less[..last], more[..last])
+    scaling_keeps_order(top_of(less[..last]), top_of(more[..last]), less[last].nights)
+    scaling_keeps_order(less[last].minutes, more[last].minutes, bottom_of(less[..last]))
+  }
 }
 
 // Whether `part` is at least four fifths of `whole`.

@@ -1,5 +1,4 @@
 // Which nights count for a promise, and their totals by side and by weekday.
-import ./averages { Average }
 import ./clock
 import ./nights { Night, Tally, is_heard }
 import ./noisy_times
@@ -31,18 +30,19 @@ pub fn Reading.of(night: Night, first_night: Int, times: [List<Int>]) -> Reading
   Reading { night: night.number, tally: night.tally, is_since, counts }
 }
 
-pub data Period {
-  nights: Int,
-  disturbed: Int,
-  counted: Int,
+pub type Period {
+  pub readonly nights: Int,
+  pub readonly disturbed: Int,
+  pub readonly counted: Int,
 
   // These two are minutes on the nights that count.
-  heard: Int,
-  noisy: Int,
+  pub readonly heard: Int,
+  pub readonly noisy: Int,
 
   // Minutes of noise on all the nights.
-  all_noisy: Int,
+  pub readonly all_noisy: Int,
 }
+  claim @counted >= 0 and 0 <= @noisy <= @all_noisy and (@counted > 0 or @noisy == 0)
 
 // The period has the totals of just these readings.
 pub spec fn adds_up(period: Period, readings: [Reading]) -> Bool {
@@ -68,11 +68,6 @@ pub fn Period.of(readings: [Reading]) -> Period {
     noisy: counting.sum(reading => reading.tally.noisy),
     all_noisy: readings.sum(reading => reading.tally.noisy),
   }
-}
-
-// Spreads some minutes over the nights that count, or over one night if none does.
-pub fn Period.average(self, minutes: Int) -> Average {
-  Average { minutes, nights: max(1, @counted) }
 }
 
 // One weekday's nights on each side of the promise. `number` is 0 for Monday.

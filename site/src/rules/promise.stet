@@ -1,13 +1,14 @@
 // Whether the yard has kept its promise. The measure is minutes of noise in a typical week, with
 // each weekday averaged by itself, so that it doesn't matter which nights the neighbors were home.
 import time
-import ./averages { Average, Total }
+import ./averages { Average, Total, is_sum_of }
 import ./clock
 import ./night_totals { are_sides_of, are_weekdays_of }
 import ./nights { Night }
 import ./noisy_times
 import ./periods { Period, Reading, Weekday, adds_up, does_count, is_steady, is_unchanged }
 import ./survey { Dates, Survey }
+import ./typical_week { most_before, most_since, typical_before, typical_since }
 import ./weeks { Week, are_by_date, are_weeks_of, group_readings, weeks_agree, weeks_of }
 
 pub table Goal   | percent_left: Int | label: Str {
@@ -21,24 +22,6 @@ pub data Promise { first_night: time.Date, goal: Goal, words: Text }
 
 // How many nights have to count before a period is judged.
 pub const needed_nights = 7
-
-// A typical week on each side, as an average for each weekday.
-fn typical_before(weekdays: [Weekday]) -> List<Average> {
-  weekdays.map(day => day.before.average(day.before.noisy))
-}
-
-fn typical_since(weekdays: [Weekday]) -> List<Average> {
-  weekdays.map(day => day.since.average(if day.is_left_out() { 0 } else { day.since.noisy }))
-}
-
-// The same, with the noise that those leave out put back.
-fn most_before(weekdays: [Weekday]) -> List<Average> {
-  weekdays.map(day => day.before.average(day.before.all_noisy))
-}
-
-fn most_since(weekdays: [Weekday]) -> List<Average> {
-  weekdays.map(day => day.since.average(day.since.all_noisy))
-}
 
 pub type Verdict =
   | kept
@@ -60,19 +43,41 @@ pub data Comparison {
 
 // Minutes of noise in a typical week, or none if that's unknown.
 pub fn Comparison.figure_before(self) -> Total? {
+  claim (result is none) == (@before.counted == 0)
+  claim if result is some(total) { is_sum_of(total, typical_before(@weekdays)) }
+
   if @before.counted == 0 { return none }
   Total.of(typical_before(@weekdays))
 }
 
 pub fn Comparison.figure_since(self) -> Total? {
+  claim (result is not none) == is_known_since(@weekdays)
+  claim if result is some(total) { is_sum_of(total, typical_since(@weekdays)) }
+
   if @weekdays.any(day => day.is_missed()) { return none }
   if @weekdays.all(day => day.is_left_out() or day.since.counted == 0) { return none }
   Total.of(typical_since(@weekdays))
 }
 
+// It takes a night that counts on each weekday with noisy times, and some weekday to compare.
+spec fn is_known_since(weekdays: [Weekday]) -> Bool {
+  (every day in weekdays { day.noisy_times.size == 0 or day.since.counted > 0 })
+    and any day in weekdays { day.before.counted > 0 and day.since.counted > 0 }
+}
+
 // The figure since, as a percentage of the figure before. It's rounded up, so that a near miss is
 // never shown as a hit.
 pub fn Comparison.percent_left(self) -> Int? {
+  spec before = typical_before(@weekdays)
+  spec since = typical_since(@weekdays)
+  claim (result is not none)
+    == (@before.counted > 0 and is_known_since(@weekdays) and averages.top_of(before) > 0)
+
+  // It meets a goal, whatever that is, just when the exact figures do.
+  claim if result is some(left) {
+    every goal: Int { (left <= goal) == averages.is_within(since, goal, before) }
+  }
+
   (try @figure_since()).percent_of(try @figure_before())
 }
 
