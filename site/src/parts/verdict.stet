@@ -1,6 +1,7 @@
 // The verdict on the yard's promise, and the figures behind it.
 import locale
 import ../rules/averages { Total }
+import ../rules/change { change_in }
 import ../rules/clock
 import ../rules/noisy_times
 import ../rules/periods { Period, Weekday }
@@ -31,11 +32,11 @@ pub fn reason(comparison: Comparison, goal: Goal) -> Text {
       weekdays,
       "Each weekday that has had noise needs a night that counts since the promise.",
     )
-    :unclear => "{change(comparison, goal)} But noise that's left out of the figures could tip it the other way."
+    :unclear => "{describe_change(comparison, goal)} But noise that's left out of the figures could tip it the other way."
     :kept if goal == :stop =>
       "No noise has been reported in quiet hours since, and {since.counted} nights count."
     :broken if goal == :stop => "The yard promised no noise in quiet hours. There has been {words.duration(since.all_noisy)} since, on {since.disturbed.with_noun("night", "nights")}."
-    :kept | :broken => change(comparison, goal)
+    :kept | :broken => describe_change(comparison, goal)
   }
 }
 
@@ -67,14 +68,14 @@ fn nights_on(weekdays: [Weekday]) -> Text {
   "{locale.list(weekdays.map(day => words.weekday(day.number)))} nights"
 }
 
-fn change(comparison: Comparison, goal: Goal) -> Text {
-  found = match comparison.percent_left() {
-    none if comparison.figure_since()?.is_zero() == false =>
-      "A typical week had no noise before, and has had some since."
-    none => "A typical week had no noise, before or since."
-    some(100) => "Noise in quiet hours hasn't changed."
-    some(left) if left < 100 => "Noise in quiet hours is down {100 - left}%."
-    some(left) => "Noise in quiet hours is up {left - 100}%."
+fn describe_change(comparison: Comparison, goal: Goal) -> Text {
+  found = match change_in(comparison) {
+    :down(percent) => "Noise in quiet hours is down {percent}%."
+    :same => "Noise in quiet hours hasn't changed."
+    :up(percent) => "Noise in quiet hours is up {percent}%."
+    :still_none => "A typical week had no noise, before or since."
+    :begun => "A typical week had no noise before, and has had some since."
+    :unknown => "No weekday has nights that count on both sides, so the change is unknown."
   }
 
   "{found} The yard promised a cut of {100 - goal.percent_left}%."

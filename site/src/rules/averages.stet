@@ -84,7 +84,24 @@ pub spec fn adds_minutes(less: [Average], more: [Average]) -> Bool {
   }
 }
 
-pub proof fn more_minutes_add_up(less: [Average], more: [Average]) {
+// Adding minutes to a part can't bring it within a goal, and adding them to the whole can't put it
+// outside.
+pub proof fn more_minutes_keep_order(
+  part: [Average],
+  more_part: [Average],
+  percent: Int,
+  whole: [Average],
+  more_whole: [Average],
+) {
+  require percent >= 0, adds_minutes(part, more_part), adds_minutes(whole, more_whole)
+  claim if is_within(more_part, percent, whole) { is_within(part, percent, whole) }
+  claim if is_within(part, percent, whole) { is_within(part, percent, more_whole) }
+
+  more_minutes_add_up(part, more_part)
+  more_minutes_add_up(whole, more_whole)
+}
+
+proof fn more_minutes_add_up(less: [Average], more: [Average]) {
   require adds_minutes(less, more)
   decreases less.size
   claim bottom_of(less) == bottom_of(more) and top_of(less) <= top_of(more)

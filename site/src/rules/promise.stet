@@ -60,7 +60,7 @@ pub fn Comparison.figure_since(self) -> Total? {
 }
 
 // It takes a night that counts on each weekday with noisy times, and some weekday to compare.
-spec fn is_known_since(weekdays: [Weekday]) -> Bool {
+pub spec fn is_known_since(weekdays: [Weekday]) -> Bool {
   (every day in weekdays { day.noisy_times.size == 0 or day.since.counted > 0 })
     and any day in weekdays { day.before.counted > 0 and day.since.counted > 0 }
 }

@@ -1,6 +1,8 @@
 import test_tabs { BrowserTab, css }
 import ../mill_lane { mill_lane, open_street, street_of }
-import ../rules/samples { at, report }
+import ../rules/promise { Promise }
+import ../rules/samples { at, date, home, report }
+import ../rules/street { Street }
 import ../tuesday_yard { Story, tuesday_yard }
 
 with test_tabs
@@ -167,6 +169,26 @@ test "a weekday that wasn't heard before is left out, but its noise can still ca
   expect tab.texts(css(".left-out")) == [note]
   tab.click("Nights")
   expect tab.has_text(css(".lead"), note)
+}
+
+test "a figure that's unknown isn't said to have had no noise" {
+  // Ana hears seven quiet Mondays before the promise, and then seven noisy Tuesdays.
+  var street = Street {
+    ..street_of([]),
+    promise: Promise { first_night: date("2027-01-05"), goal: :half, words: "" },
+  }
+
+  for week in 0..7 {
+    street.diary.add(home("Ana", at("2027-01-04 22:00") - week * 7 * 1440, 540))
+    street.diary.add(report("Ana", at("2027-01-05 22:00") + week * 7 * 1440, 540))
+  }
+
+  tab = open_street(street, "/promise")
+  expect figures(tab) == ["0", "Unknown"]
+  expect verdict(tab) == [
+    "It's too close to call",
+    "No weekday has nights that count on both sides, so the change is unknown. The yard promised a cut of 50%. But noise that's left out of the figures could tip it the other way.",
+  ]
 }
 
 test "with no noise before there's no percentage, and with no nights before there's no figure" {
