@@ -67,6 +67,8 @@ pub fn Hours.on(self, night: Int) -> Span {
   Span { start: begins + @start, end: begins + @end }
 }
 
+pub fn Hours.overlaps(self, other: Hours) -> Bool { @start < other.end and other.start < @end }
+
 // The latest night on which these hours are over.
 pub fn Hours.last_finished(self, now: Int) -> Int {
   tonight = night_of(now)

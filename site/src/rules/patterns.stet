@@ -73,13 +73,47 @@ pub fn patterns_in(nights: [Night]) -> List<Slot> {
 
   var found = List<Slot>()
   for weekday in 0..7 {
-    for hours in recurring_hours(nights, weekday) {
-      slot = Slot.of(nights, weekday, narrowed(nights, weekday, hours))
-      if slot.recurs() { found.push(slot) }
-    }
+    own = nights.filter(night => clock.weekday_of(night.number) == weekday)
+    found.extend(patterns_on(own, weekday))
   }
 
   found.sorted_by(slot => -slot.noisy_nights.size)
+}
+
+// A wide stretch can look quiet on a night when nobody heard its noisy minutes, so the short ones
+// are tried too, wherever no pattern has been found.
+fn patterns_on(nights: [Night], weekday: Int) -> List<Slot> {
+  wide = recurring_hours(nights, weekday).map(hours => narrowed(nights, weekday, hours))
+  var found = List<Slot>()
+  for hours in wide + short_stretches(nights) {
+    if found.any(slot => slot.hours.overlaps(hours)) { continue }
+    slot = Slot.of(nights, weekday, hours)
+    if slot.recurs() { found.push(slot) }
+  }
+
+  found
+}
+
+// Each run of up to four quarters of an hour whose first and last have had noise. The unbroken
+// runs come first, so that a stray noise isn't taken for part of a habit, and then the longest.
+fn short_stretches(nights: [Night]) -> List<Hours> {
+  is_noisy = List.filled_by(
+    96,
+    quarter => nights.any(
+      night => outcome_in(Hours { start: quarter * 15, end: quarter * 15 + 15 }, night)
+        == :disturbed
+    ),
+  )
+  var found = List<Hours>()
+  for length in reverse 1..=4 {
+    for first in 0..=96 - length {
+      if is_noisy[first] and is_noisy[first + length - 1] {
+        found.push(Hours { start: first * 15, end: (first + length) * 15 })
+      }
+    }
+  }
+
+  found.sorted_by(hours => is_noisy[hours.start / 15..hours.end / 15].count(one => not one))
 }
 
 // Tries an hour at every quarter, so that 4:55 one week and 5:05 the next are seen as one habit.

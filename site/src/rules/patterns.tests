@@ -53,6 +53,31 @@ test "a pattern has to show on at least half of the nights that were heard" {
   expect patterns_in(ten_weeks(three_mornings() + quiet_mornings(4))).is_empty()
 }
 
+// Cy is home on four later mornings, but out for these minutes from 5 am.
+fn stepped_out(minutes: Int) -> List<Entry> {
+  List
+    .filled_by(4, later => five_am + (3 + later) * week)
+    .flat_map(start => [home("Cy", start - 120, 120), home("Cy", start + minutes, 120)])
+}
+
+fn times_and_counts(entries: [Entry]) -> List<(Int, Int, Int, Int)> {
+  patterns_in(ten_weeks(entries))
+    .map(slot => (slot.hours.start, slot.hours.end, slot.noisy_nights.size, slot.quiet))
+}
+
+test "weeks when nobody heard the noisy minutes don't hide a pattern" {
+  noise = List.filled_by(3, n => report("Ana", five_am + n * week, 10))
+  expect times_and_counts(noise + stepped_out(10)) == [(1020, 1035, 3, 0)]
+  expect times_and_counts(noise + stepped_out(3)).is_empty()
+}
+
+test "a pattern isn't lost by joining it to stray noise on either side" {
+  noise = List.filled_by(3, n => report("Ana", five_am + n * week, 20))
+  strays = [report("Bo", five_am - 45, 1), report("Bo", five_am + 59, 1)]
+  expect times_and_counts(noise + stepped_out(20)) == [(1020, 1050, 3, 0)]
+  expect times_and_counts(noise + strays + stepped_out(20)) == [(1020, 1050, 3, 0)]
+}
+
 test "two habits on one night are told apart, and the more frequent comes first" {
   evenings = List.filled_by(3, n => report("Ana", five_am - 360 + n * week, 5))
   mornings = List.filled_by(4, n => report("Ana", five_am + n * week, 5))
