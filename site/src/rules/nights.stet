@@ -55,7 +55,7 @@ fn Record.within(self, window: Span) -> Record {
   Record { noise: @noise.within(window), listening: @listening.within(window) }
 }
 
-pub fn Record.tally(self, window: Span) -> Tally {
+fn Record.tally(self, window: Span) -> Tally {
   Tally {
     minutes: window.minutes(),
     heard: @listening.minutes_in(window),
@@ -103,6 +103,26 @@ pub fn Night.was_heard_at(self, time: Int) -> Bool {
   claim result == is_heard(self, time)
 
   @record.listening.has(clock.whole_night(@number).start + time)
+}
+
+// What's known of any part of the night, whether or not that's in quiet hours.
+pub fn Night.outcome_in(self, hours: Hours) -> Outcome {
+  claim (result == :disturbed) == was_disturbed_in(self, hours)
+  claim (result == :quiet) == was_quiet_in(self, hours)
+
+  proof count_from_noon(@record.noise.spans, noon_on(@number), hours.start, hours.end)
+  proof count_from_noon(@record.listening.spans, noon_on(@number), hours.start, hours.end)
+  @record.tally(hours.on(@number)).outcome()
+}
+
+pub spec fn was_disturbed_in(night: Night, hours: Hours) -> Bool {
+  range_list(hours.start, hours.end).count(time => is_noisy(night, time)) > 0
+}
+
+pub spec fn was_quiet_in(night: Night, hours: Hours) -> Bool {
+  spec times = range_list(hours.start, hours.end)
+  not was_disturbed_in(night, hours)
+    and times.count(time => is_heard(night, time)) * 5 >= times.size * 4
 }
 
 // From noon to noon, the night's record says just what the entries do. It agrees with its tally.

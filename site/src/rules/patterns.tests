@@ -86,7 +86,7 @@ test "two habits on one night are told apart, and the more frequent comes first"
 }
 
 test "an hour that nobody heard is unknown, and not quiet" {
-  hours = hour_by_hour(ten_weeks(three_mornings() + quiet_mornings(2)), 1)
+  hours = slots.hour_by_hour(ten_weeks(three_mornings() + quiet_mornings(2)), 1)
   expect hours[14..20].map(slot => (slot.noisy_nights.size, slot.quiet))
     == [(0, 0), (0, 2), (1, 2), (2, 2), (0, 2), (0, 0)]
 }
@@ -100,4 +100,23 @@ test "every pattern's nights have a report in its hours" (drawn: List<(u8, u8)>)
       expect entries.any(entry => entry.span().overlaps(slot.hours.on(number)))
     }
   }
+}
+
+test "a pattern begins and ends with a quarter of an hour that had noise" (drawn: List<(u8, u8)>) {
+  entries = quiet_mornings(2)
+    + drawn.map(((weeks, offset)) => report("Ana", five_am + Int(weeks % 5) * week + offset, 9))
+  for slot in patterns_in(ten_weeks(entries)) {
+    for start in [slot.hours.start, slot.hours.end - 15] {
+      quarter = Hours { start, end: start + 15 }
+      expect entries.any(
+        entry => entry.is_report()
+          and entry.span().overlaps(quarter.on(clock.night_of(entry.start)))
+      )
+    }
+  }
+}
+
+test "a noise that goes on for hours is one pattern" {
+  expect times_and_counts(List.filled_by(3, n => report("Ana", five_am - 200 + n * week, 290)))
+    == [(810, 1110, 3, 0)]
 }

@@ -5,7 +5,7 @@ import ../frame { Frame }
 import ../parts/pattern_list { PatternList }
 import ../parts/track { Axis }
 import ../rules/nights { Night }
-import ../rules/patterns { Slot }
+import ../rules/slots { Slot }
 import ../state
 import ../words
 
@@ -62,7 +62,7 @@ view Findings(nights: List<Night>) {
           "{words.weekday(weekday, short: true)}–{words.weekday(weekday + 1, short: true)}"
         </span>
         <div class="hours" data-weekday={weekday}>
-          for slot in patterns.hour_by_hour(nights, weekday) key slot.hours.start {
+          for slot in slots.hour_by_hour(nights, weekday) key slot.hours.start {
             <Hour slot={slot}/>
           }
         </div>

@@ -1,0 +1,97 @@
+// The same hours of the same weekday, and how often they've had noise.
+import ./clock { Hours }
+import ./diary { Entry, Kind }
+import ./nights { Night, was_disturbed_in, was_quiet_in }
+
+// Twice can be a coincidence.
+pub const needed_repeats = 3
+
+// What happened during some hours of one weekday, week after week.
+pub data Slot {
+  weekday: Int,
+  hours: Hours,
+
+  // The numbers of the nights that had noise in these hours.
+  noisy_nights: List<Int>,
+
+  // How many others were quiet then, and how many weren't heard well enough to say.
+  quiet: Int,
+  unknown: Int,
+}
+
+// The slot says just what happened in its hours on these nights of its weekday.
+pub spec fn is_slot_of(slot: Slot, nights: [Night]) -> Bool {
+  spec own = nights.filter(night => clock.weekday(night.number) == slot.weekday)
+  slot.noisy_nights
+      == own.filter(night => was_disturbed_in(night, slot.hours)).map(night => night.number)
+    and slot.quiet == own.count(night => was_quiet_in(night, slot.hours))
+    and slot.noisy_nights.size + slot.quiet + slot.unknown == own.size
+}
+
+// There was noise then on three or more of the weekday's nights, and on at least half of those
+// that had noise or were heard to be quiet.
+pub spec fn recurs_in(nights: [Night], weekday: Int, hours: Hours) -> Bool {
+  spec own = nights.filter(night => clock.weekday(night.number) == weekday)
+  spec noisy = own.count(night => was_disturbed_in(night, hours))
+  noisy >= 3 and noisy * 2 >= noisy + own.count(night => was_quiet_in(night, hours))
+}
+
+pub fn Slot.of(nights: [Night], weekday: Int, hours: Hours) -> Slot {
+  claim result.weekday == weekday and result.hours == hours and is_slot_of(result, nights)
+  claim result.recurs() == recurs_in(nights, weekday, hours)
+
+  own = nights_on(nights, weekday)
+  var noisy_nights = List<Int>(), quiet = 0, unknown = 0
+  for at, night in own {
+    invariant noisy_nights
+      == own[..at].filter(one => was_disturbed_in(one, hours)).map(one => one.number)
+    invariant quiet == own[..at].count(one => was_quiet_in(one, hours))
+    invariant noisy_nights.size + quiet + unknown == at
+
+    match night.outcome_in(hours) {
+      :disturbed => noisy_nights.push(night.number)
+      :quiet => quiet += 1
+      :partly_heard | :unheard => unknown += 1
+    }
+  }
+
+  Slot { weekday, hours, noisy_nights, quiet, unknown }
+}
+
+pub fn nights_on(nights: [Night], weekday: Int) -> List<Night> {
+  claim identical(result, nights.filter(night => clock.weekday(night.number) == weekday))
+
+  nights.filter(night => clock.weekday_of(night.number) == weekday)
+}
+
+// The nights on which it's known whether there was noise.
+pub fn Slot.known(self) -> Int { @noisy_nights.size + @quiet }
+
+pub fn Slot.recurs(self) -> Bool {
+  @noisy_nights.size >= needed_repeats and @noisy_nights.size >= @quiet
+}
+
+// The kind of noise that was reported on the most nights.
+pub fn Slot.usual_kind(self, entries: [Entry]) -> Kind? {
+  Kind.all.max_by(
+    kind => @noisy_nights.count(
+      night => entries.any(entry => entry.noise == kind and entry.span().overlaps(@hours.on(night)))
+    )
+  )
+}
+
+// The 24 hours of a weekday's night, from noon.
+pub fn hour_by_hour(nights: [Night], weekday: Int) -> List<Slot> {
+  claim result.size == 24
+  claim every hour, slot in result {
+    slot.weekday == weekday
+      and slot.hours.start == hour * 60
+      and slot.hours.end == hour * 60 + 60
+      and is_slot_of(slot, nights)
+  }
+
+  List.filled_by(24, hour => Slot.of(nights, weekday, Hours {
+    start: hour * 60,
+    end: hour * 60 + 60,
+  }))
+}
