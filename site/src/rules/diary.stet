@@ -108,5 +108,8 @@ pub fn Diary.counted(self, now: Int) -> List<Entry> {
     @is_withdrawn(id) or entry.end > now + 1 or result.has(entry)
   }
 
+  // None is there twice.
+  claim result.size == @entries.count((id, entry) => not @is_withdrawn(id) and entry.end <= now + 1)
+
   @entries.values().filter(entry => not @is_withdrawn(entry.id) and has_happened(entry.span(), now))
 }

@@ -22,9 +22,24 @@ pub table Problem | message: Str {
   clocks_changed  | "The clocks changed during that. Enter it as two reports, one on each side of the change."
 }
 
+spec fn minute_of(date: time.Date, of_day: time.TimeOfDay) -> Int {
+  date.day_number() * 1440 + of_day.hour * 60 + of_day.minute
+}
+
+spec fn is_recent(start: Int, end: Int, now: Int) -> Bool {
+  now - 366 * 1440 <= start and end <= now + 1
+}
+
 pub fn noise_span(date: time.Date?, from: time.TimeOfDay?, minutes: Int?, now: Int) -> Span {
-  claim if succeeds {
-    minutes == result.end - result.start and result.end <= now + 1
+  // It's accepted just when it's complete, over and under a year old, and it's kept as it was
+  // typed.
+  claim match (date, from, minutes) {
+    (some(day), some(begins), some(length)) => {
+      spec first = minute_of(day, begins)
+      succeeds == (1 <= length <= 720 and is_recent(first, first + length, now))
+        and if succeeds { result.start == first and result.end == first + length }
+    }
+    else => fails
   }
 
   start = start_of(date, from)
@@ -46,6 +61,23 @@ pub fn home_spans(
   // Nobody can vouch for a night that's still to come.
   claim if succeeds {
     every span in result { span.end <= now + 1 }
+  }
+
+  // Nor for more than they typed, and whatever is complete, over and under a year old is accepted.
+  claim match (date, from, until, nights) {
+    (some(day), some(begins), some(ends), some(total)) => {
+      spec first = minute_of(day, begins)
+      spec stay = minute_of(day, ends)
+        - first
+        + if minute_of(day, ends) <= first { 1440 } else { 0 }
+      succeeds == (1 <= total <= 31 and is_recent(first, first + (total - 1) * 1440 + stay, now))
+        and if succeeds {
+          result.size == total and every at, span in result {
+            span.start == first + at * 1440 and span.end == span.start + stay
+          }
+        }
+    }
+    else => fails
   }
 
   start = start_of(date, from)
