@@ -198,6 +198,15 @@ fn judge(before: Period, since: Period, weekdays: [Weekday], goal: Goal) -> Verd
     and every day in weekdays { day.noisy_times.size == 0 or day.since.counted != 0 }
   claim if result == :kept { is_enough }
 
+  // Whatever the page says that it's waiting for is really missing.
+  claim match result {
+    :too_few_before => goal != :stop and before.counted < 7
+    :too_few_since => since.counted < 7
+    :missed_weekday => any day in weekdays { day.noisy_times.size > 0 and day.since.counted == 0 }
+    :unclear => goal != :stop and is_enough
+    :kept | :broken => true
+  }
+
   // A promise to stop is broken by any noise at all, and by nothing else.
   claim if goal == :stop {
     (result == :broken) == (since.all_noisy > 0)
