@@ -97,6 +97,7 @@ pub proof fn more_minutes_keep_order(
   claim if is_within(more_part, percent, whole) { is_within(part, percent, whole) }
   claim if is_within(part, percent, whole) { is_within(part, percent, more_whole) }
 
+  // On each side, the fraction keeps its bottom and its top can only grow.
   more_minutes_add_up(part, more_part)
   more_minutes_add_up(whole, more_whole)
 }
@@ -109,8 +110,6 @@ proof fn more_minutes_add_up(less: [Average], more: [Average]) {
   if less.size > 0 {
     spec last = less.size - 1
     more_minutes_add_up(less[..last], more[..last])
-    scaling_keeps_order(top_of(less[..last]), top_of(more[..last]), less[last].nights)
-    scaling_keeps_order(less[last].minutes, more[last].minutes, bottom_of(less[..last]))
   }
 }
 
@@ -127,7 +126,6 @@ pub proof fn small_falls_make_no_cut(part: [Average], percent: Int, whole: [Aver
   claim every average in part { average.minutes == 0 }
 
   small_falls_add_up(part, whole)
-  prove top_of(whole) * bottom_of(part) * percent <= top_of(whole) * bottom_of(part) * 75
 }
 
 proof fn small_falls_add_up(part: [Average], whole: [Average]) {

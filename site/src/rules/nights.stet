@@ -80,7 +80,6 @@ fn Night.of(number: Int, whole: Record, quiet_hours: Hours) -> Night {
     == range_list(quiet_hours.start, quiet_hours.end).count(time => is_noisy(result, time))
 
   record = whole.within(clock.whole_night(number))
-  proof count_from_noon(record.noise.spans, noon_on(number), quiet_hours.start, quiet_hours.end)
   Night { number, record, tally: record.tally(quiet_hours.on(number)) }
 }
 

@@ -78,6 +78,11 @@ pub fn patterns_in(nights: [Night]) -> List<Slot> {
     found.extend(patterns_on(nights, weekday))
   }
 
+  // A slot's counts are those of its nights. Without this step, the proof takes a long search.
+  prove every slot in found {
+    slot.noisy_nights.size >= 3 and slot.noisy_nights.size >= slot.quiet
+  }
+
   found.sorted_by(slot => -slot.noisy_nights.size)
 }
 

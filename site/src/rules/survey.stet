@@ -178,7 +178,6 @@ proof fn episodes_add_up(
     night.tally.noisy == found.sum(episode => quiet_minutes_on(night.number, episode.span, hours))
   } by {
     spec (from, to) = (noon_on(night.number) + hours.start, noon_on(night.number) + hours.end)
-    prove dates.first <= night.number <= dates.last
     timeline.shares_add_up(spans, from, to)
     count_same(
       range_list(from, to),

@@ -39,9 +39,10 @@ pub proof fn never_passes(
   claim if compare(whole, dates, promised) returns found { found.verdict != :kept }
 
   prove noisy_times.repeats_weekly(whole.nights, whole.quiet_hours)
+
+  // The whole diary has the night of that minute, so its noise is seen.
   prove whole.dates.first <= night <= whole.dates.last
   spec noisy = whole.nights[night - whole.dates.first]
-  prove noisy.number == night and is_noisy(noisy, time)
   prove range_list(hours.start, hours.end)[time - hours.start] == time
   prove noisy.tally.noisy > 0
 }

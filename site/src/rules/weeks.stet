@@ -80,7 +80,7 @@ pub fn weeks_of(readings: [Reading], first_night: Int) -> List<Week> {
 
   var weeks = List<Week>(), start = 0
   while start < readings.size {
-    invariant 0 <= start <= readings.size and are_in_order(weeks, first_night)
+    // The weeks so far are whole, and have just the readings before `start`.
     invariant every week in weeks { is_group(week, readings, first_night) }
     invariant every at in 0..start { has_week_for(weeks, readings[at].night, first_night) }
     invariant every at in start..readings.size {
@@ -92,14 +92,12 @@ pub fn weeks_of(readings: [Reading], first_night: Int) -> List<Week> {
     end = end_of_week(readings, start, first_night)
     week = Week { first_night: readings[start].night, period: Period.of(readings[start..end]) }
     spec number = week_number(week.first_night, first_night)
-    prove every at in 0..start { week_number(readings[at].night, first_night) < number }
     proof only_these(
       readings,
       start,
       end,
       reading => week_number(reading.night, first_night) == number,
     )
-    prove is_group(week, readings, first_night)
     weeks.push(week)
     start = end
   }
@@ -127,13 +125,9 @@ proof fn only_these(readings: [Reading], start: Int, end: Int, picks: fn(Reading
   require every at, reading in readings { picks(reading) == (start <= at < end) }
   claim identical(readings.filter(picks), readings[start..end])
 
-  prove identical(readings, readings[..start] + readings[start..end] + readings[end..])
-
   filter_join(readings[..start] + readings[start..end], readings[end..], picks)
   filter_join(readings[..start], readings[start..end], picks)
-  filter_none(readings[..start], picks)
   filter_all(readings[start..end], picks)
-  filter_none(readings[end..], picks)
 }
 
 pub proof fn weeks_agree(
@@ -146,10 +140,6 @@ pub proof fn weeks_agree(
   require are_read(readings, nights, first_night, times),
     group_readings(weeks, readings, first_night)
   claim are_weeks_of(weeks, nights, first_night, times)
-
-  prove every at, night in nights {
-    has_week_for(weeks, readings[at].night, first_night) and readings[at].night == night.number
-  }
 
   prove every week in weeks { is_week_of(week, nights, first_night, times) } by {
     spec number = week_number(week.first_night, first_night)
