@@ -1,7 +1,7 @@
 import json
-import test_tabs { css, open_tab, role }
+import test_tabs { css, open_tab, role, wait }
 import ../mill_lane { mill_lane, odd_wording, open_street, street_of }
-import ../rules/samples { at, home }
+import ../rules/samples { at, home, report }
 import ../rules/street { Street }
 
 with test_tabs
@@ -24,6 +24,14 @@ test "the latest entry is first, and one from the future is marked and not count
   expect tab.texts(css(".standing .badge")) == ["In the future", "Counted"]
   tab.click("Nights")
   expect tab.texts(css(".night .outcome")) == ["Quiet"]
+}
+
+test "a report from a clock that's ahead joins the figures once it has happened" {
+  tab = open_street(street_of([report("Bo", at("2027-03-01 09:00"), 5)]), "/summary")
+  wait(3m)
+  expect tab.count(css(".episode")) == 0
+  wait(2m)
+  expect tab.count(css(".episode")) == 1
 }
 
 test "what's typed is saved to the letter" {

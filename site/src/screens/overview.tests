@@ -1,5 +1,8 @@
 import test_tabs { css, open_tab, wait }
-import ../mill_lane { mill_lane, open_street }
+import ../mill_lane { mill_lane, open_street, street_of }
+import ../rules/clock { Hours }
+import ../rules/samples { at, home }
+import ../rules/street { Street }
 
 with test_tabs
 
@@ -74,4 +77,14 @@ test "changing the quiet hours changes every screen's figures" {
     == "left: 45.83%; width: 26.04%;"
   tab.visit("/nights/2027-02-02")
   expect tab.texts(css(".episode .badge")) == ["15 min in quiet hours"]
+}
+
+test "a night isn't listed as unheard while the street's own quiet hours are still going on" {
+  // It's 9 am, and these hours run from 10 pm to 10 am.
+  street = Street {
+    ..street_of([home("Ana", at("2027-02-27 22:00"), 720)]),
+    quiet_hours: Hours { start: 600, end: 1320 },
+  }
+
+  expect open_street(street, "/").texts(css(".night .outcome")) == ["Quiet"]
 }

@@ -64,6 +64,22 @@ test "changing the promise changes the verdict" {
   expect tab.texts(css("q")) == ["We'll halve it."]
 }
 
+test "the reasons quote the nights that count, all the noise, and the cut that was promised" {
+  var street = mill_lane()
+  street.diary.add(report("Bo", at("2027-02-20 23:00"), 4))
+  tab = open_street(street, "/promise")
+  change_promise(tab, "What counts as keeping it", "A quarter of the noise in quiet hours, or less")
+  expect verdict(tab)[1] == "Noise in quiet hours is down 86%. The yard promised a cut of 75%."
+
+  // Nobody was home on February 6, and only Bo's four minutes were heard on February 20.
+  change_promise(tab, "From the night of", "2027-02-08")
+  expect verdict(tab)[1]
+    == "It takes 7 nights that count from before the promise, and these dates have 6."
+  change_promise(tab, "What counts as keeping it", "No noise in quiet hours")
+  expect verdict(tab)[1]
+    == "The yard promised no noise in quiet hours. There has been 49 min since, on 4 nights."
+}
+
 test "a rise is called a rise" {
   var street = mill_lane()
   street.diary.add(report("Bo", at("2027-02-24 23:00"), 80))

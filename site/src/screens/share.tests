@@ -45,8 +45,27 @@ test "a file can withdraw an entry but can't reword one, and says so first" {
     "It has a different version of 1 entry. Yours will be kept.",
   ]
   tab.click("Merge")
+  expect saved(tab).name == "Mill Lane"
   tab.click("Summary")
   expect tab.texts(css("blockquote"))[1..] == ["Beeping", "Cages", "Shorter today"]
+}
+
+test "a withdrawal reaches a neighbor by file, and their old file doesn't undo it" {
+  ana = open_street(mill_lane(), "/entries")
+  ana.type(css("input[type=search]"), "Beeping")
+  ana.click("Withdraw Bo's entry for Wed, Feb 3, 2027, 5:10 AM to 5:40 AM")
+  ana.click("Share")
+  bo = open_street(mill_lane(), "/share", browser: "phone")
+  for tab in [ana, bo] { tab.click("Download the diary") }
+  drop(ana, [bo.downloads()[0].text()])
+  drop(bo, [ana.downloads()[0].text()])
+  for tab in [ana, bo] {
+    tab.click("Merge")
+    tab.click("Nights")
+    expect tab.texts(css(".totals dd"))[0] == "1 h 15 min"
+  }
+
+  expect saved(ana) == saved(bo)
 }
 
 test "their quiet hours are taken only if that's ticked" {

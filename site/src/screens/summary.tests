@@ -53,6 +53,17 @@ test "choosing dates changes every part, and the summary says that it's an extra
   expect tab.count(css(".pattern, .withdrawn")) == 0
 }
 
+test "an episode that runs outside the dates is quoted whole, and adds up to their total" {
+  reports = [
+    report("Ana", at("2027-02-03 06:50"), 600, "All day"),
+    report("Bo", at("2027-02-03 16:00"), 365, "Still going"),
+  ]
+  tab = open_street(street_of(reports), "/summary?to=2027-02-02")
+  expect tab.texts(css("blockquote")) == ["All day", "Still going"]
+  expect tab.texts(css(".episode .badge")) == ["10 min in quiet hours"]
+  expect tab.texts(css(".totals dd"))[0] == "10 min"
+}
+
 test "dates the wrong way round give no summary" {
   tab = open_street(mill_lane(), "/summary?from=2027-02-20&to=2027-02-10")
   expect tab.is_disabled("Print or save as PDF") and tab.count(css(".document")) == 0

@@ -33,6 +33,25 @@ test "the nights can be split at the promise" {
   expect tab.texts(css(".noisy")) == ["1", "1"]
 }
 
+test "the promise's first night is one of those since" {
+  var street = mill_lane()
+  street.diary.add(report("Bo", at("2027-02-15 23:00"), 5))
+  tab = open_street(street, "/patterns")
+  tab.click("Before promise")
+  expect tab.texts(css("[data-weekday='0'] .noisy")).is_empty()
+  tab.click("Since promise")
+  expect tab.texts(css("[data-weekday='0'] .noisy")) == ["1"]
+}
+
+test "each of a night's patterns has its own kind of noise" {
+  reports = ["02", "09", "16"].flat_map(day => [
+    report("Ana", at("2027-02-{day} 20:00"), 5, kind: :forklift),
+    report("Ana", at("2027-02-{day} 23:00"), 5, kind: :alarm),
+  ])
+  expect open_street(street_of(reports), "/patterns").texts(css(".when"))
+    == ["8:00 PM to 8:15 PM · Forklift or cages", "11:00 PM to 11:15 PM · Reversing alarm"]
+}
+
 test "an empty diary has no pattern, and no quiet hour" {
   tab = open_street(street_of([]), "/patterns")
   expect tab.has_text(css(".empty"), "No weekly pattern so far.")
