@@ -38,8 +38,12 @@ The brief's three rules come first.
    said to have kept its promise, so long as you report what you hear. Time when nobody was
    listening never earns it a pass.
 5. **A pattern** is noise at about the same time on three or more of the same weekday, and on at
-   least half of those that were heard at that time.
+   least half of those that were heard at that time. Times go by the quarter of an hour, and
+   "heard" means that someone was listening for 80% of the time, or reported noise in it.
 6. **Nothing counts before it has happened.** The forms also refuse what's over a year old.
+7. **Neighbors who swap files end up with the same entries and withdrawals.** An old copy can't undo
+   a withdrawal or a restoring. If two copies disagree, the one in which that entry has been
+   withdrawn and restored more often stands.
 
 ## How a promise is judged
 
@@ -50,7 +54,7 @@ All noise here is in quiet hours.
   that weekday before the promise.
 - Each side's figure is its **minutes of noise in a typical week**: each weekday's average over its
   nights that count, added up. A weekday with no night that counts before is left out of both. A
-  figure with no nights in it is unknown.
+  figure with no nights in it is unknown, and then so is the change.
 - It takes seven nights that count on each side. A promise of no noise needs none before, and any
   noise breaks it.
 - Otherwise, if a weekday has noisy times and no night that counts since, it's too soon to say. The
@@ -70,38 +74,86 @@ All noise here is in quiet hours.
 
 ## What's proved
 
-The claims are in site/src/rules, and hold for every input on which the code doesn't panic.
+The claims are in site/src/rules, and hold for every input on which the code doesn't panic. They run
+from the diary's entries to the values that a screen is given, and stop there.
 
+**Nights and episodes** (survey.stet)
+
+- The diary's dates take in every entry that's counted, and every night since whose quiet hours are
+  over. A summary has just the nights that were chosen from those, with none skipped.
 - A night's noise is exactly the number of its quiet minutes that some report covers, and its
-  listening the number that some entry covers. No night in the range is skipped.
+  listening the number that some entry covers.
 - A night that's called quiet was heard for at least 80% of its quiet hours, and had no report in
   them.
 - Each report is in exactly one episode, unchanged. An episode lasts just the minutes that its
-  reports cover, and no two episodes touch. Choosing the episodes for a summary's dates is only
-  tested.
-- Adding, withdrawing and merging never change or lose an entry that's already there. A merge takes
-  in every entry whose id is new, and invents none. The entries that are counted are just those that
-  have happened and aren't withdrawn. How withdrawals travel between copies is only tested.
-- If all that's reported repeats every week for whoever is listening, and some night has noise in
-  quiet hours, the promise is never called kept. That holds for any hours at home, any goal and any
-  dates for a summary.
+  reports cover, and no two episodes touch. A summary has every episode that reaches into its dates,
+  whole, and no other.
+- Each episode's minutes in the quiet hours of those dates are exact, and add up to the total.
+
+**The promise** (promise.stet, change.stet, unchanged_yard.stet)
+
+- If all that's reported repeats every week for whoever is listening, and any of it is in quiet
+  hours, the promise is never called kept. That holds for any hours at home, any goal and any dates
+  for a summary.
 - The noisy times, and the nights that count, are just those described above. A promise is only
-  called kept if enough nights count, including one since on each weekday that has noisy times.
-- Given each weekday's averages, a cut is called kept or broken just as the two tries say, with no
-  rounding. A promise of no noise is called broken just when the nights judged have had some since.
-  Each weekday's totals are proved, but making its averages from them is only tested.
-- A pattern lists at least three noisy nights, and no fewer than its quiet ones. That's checked on
-  every call. Finding the patterns, and their times, is only tested.
+  called kept if enough nights count, including one since on each weekday that has noisy times. When
+  it's too soon to say, the reason that's chosen is true.
+- The totals before and since, each weekday's and each week's are those of just their own nights.
+  The weeks are in order, each night is in one, and none straddles the promise. A week in which no
+  night counts is never given a bar of zero.
+- Each weekday's averages come from its totals, and each figure is their exact sum, or unknown, as
+  described above. It's rounded to the nearest minute.
+- A cut is called kept or broken just as the two tries say, with no rounding. A promise of no noise
+  is called broken just when the nights judged have had some since.
+- The percentage meets a goal just when the exact figures do. So a cut that's not kept is never
+  shown as having been reached, however near the miss, and one that's kept is never shown as falling
+  short. That's about the percentage alone: the rounded figures can read 60 and 30 when half was
+  just missed.
+
+**Patterns** (patterns.stet, slots.stet)
+
+- A pattern's noisy nights, and its counts of quiet and unknown ones, are exact. So are those of
+  each hour on the map of the week. No two patterns overlap, and the most frequent comes first.
+- Each pattern meets rule 5. That's checked on every call, using those counts.
+- None is missed. If a stretch of one to four quarters of an hour meets rule 5, and its first and
+  last quarters have had noise, a pattern overlaps it. Just where a pattern begins and ends is only
+  tested, and so is its usual kind of noise.
+
+**Entries and sharing** (diary.stet, street.stet, swapping.stet, drafts.stet)
+
+- No method of a diary changes or loses an entry that's already there. A merge takes in every entry
+  whose id is new, and invents none. The entries that are counted are just those that have happened
+  and aren't withdrawn, once each.
+- A withdrawal or a restoring survives a merge in either direction, unless the other copy has had
+  more changes to that entry. Limits has one exception, for a file that was edited by hand. A merge
+  never changes an entry's standing if both copies agree on it.
+- Two neighbors who swap files, and open the same other ones, end up with the same entries and
+  withdrawals, in whatever order and however often they open them. An entry can only read
+  differently if two of the files already disagreed about it. Passing changes on through a third
+  neighbor is only tested.
+- Before a merge, the counts of entries that it withdraws, restores or finds reworded are exact.
+  Their quiet hours and promise are taken just when that's chosen.
+- A form's times are accepted just when they're complete, of an allowed length, over and no more
+  than 366 days old, and are kept as typed. Refusing a report across a change of the clocks is only
+  tested.
 - The Erase button's action only runs after a yes. That claim is in site/src/app.stet.
 
 ## What's only tested
 
-Everything that's drawn or put into words, including the totals, the rounded figures and percentage,
-the weeks' bars and each episode's minutes in quiet hours. Page tests read those back from small
-streets whose answers were worked out by hand. They also try mistakes in the forms, two tabs at once,
-damaged files, full storage, a phone's width, random clicks and two years of entries. The promise's
-verdict, figures and bars are compared with a slow, plain version of its rules, on random diaries.
-The printed layout has only been looked at.
+- Which entries, dates, hours and time each screen passes to the rules, and the saving and reading
+  of files and storage.
+- Everything that's drawn or put into words, including the heights of the bars, the dashed line,
+  the mark on an incomplete week, and the counts of nights and reports among the totals.
+- That each goal's label matches its percentage, and that two spellings of a name are one neighbor.
+
+Page tests read those back from small streets whose answers were worked out by hand. They also try
+mistakes in the forms, two tabs at once, two browsers that swap files, damaged files, full storage,
+a phone's width, random clicks and two years of entries. The promise's verdict, figures and bars are
+also compared with a slow, plain version of its rules, on random diaries. The printed layout has
+only been looked at.
+
+An entry's dates and length, and the quiet hours, are checked at run time, whenever one is made or
+read from a file.
 
 ## Limits
 
@@ -110,7 +162,9 @@ The printed layout has only been looked at.
 - A night can count with a fifth of its noisy times unheard, and noise can move to a time when
   nobody listens. So a yard that has changed can look better than it is.
 - The diary trusts its neighbors. Names aren't verified, anyone can withdraw any entry, and a file
-  can be edited by hand before you first see it.
+  can be edited by hand before you first see it. If it's edited to say that an entry has been
+  withdrawn and restored some four billion times, you can still restore the entry, but a copy that
+  has that count can undo what you do to it afterward.
 - Times are those on the wall clock, so they read the same on every device. A report can't straddle
   a change of the clocks. On those two nights a year, listening can be out by an hour, and the hour
   that's repeated is treated as one.
