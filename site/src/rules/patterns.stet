@@ -29,7 +29,9 @@ spec fn has_noise_in_quarter(nights: [Night], quarter: Int) -> Bool {
 }
 
 spec fn is_pattern(slot: Slot, nights: [Night]) -> Bool {
-  is_slot_of(slot, nights) and recurs_in(nights, slot.weekday, slot.hours)
+  is_slot_of(slot, nights)
+    and recurs_in(nights, slot.weekday, slot.hours)
+    and slot.noisy_nights.size >= max(3, slot.quiet)
 }
 
 spec fn meets(slot: Slot, weekday: Int, hours: Hours) -> Bool {
@@ -76,11 +78,6 @@ pub fn patterns_in(nights: [Night]) -> List<Slot> {
     invariant every done in 0..weekday { misses_none(found, nights, done) }
 
     found.extend(patterns_on(nights, weekday))
-  }
-
-  // A slot's counts are those of its nights. Without this step, the proof takes a long search.
-  prove every slot in found {
-    slot.noisy_nights.size >= 3 and slot.noisy_nights.size >= slot.quiet
   }
 
   found.sorted_by(slot => -slot.noisy_nights.size)
