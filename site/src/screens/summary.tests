@@ -108,3 +108,14 @@ test "the summary says how the promise was judged, and where an extract's noisy 
   tab.visit("/summary?from=2027-02-09")
   expect tab.has_text(css(".method"), "from the whole diary")
 }
+
+test "dates that leave out a noisy night don't say that there's been no noise since" {
+  extra = [report("Bo", at("2027-02-03 05:00"), 60)]
+  street = tuesday_yard(Story { goal: :stop, minutes_since: 0, extra })
+  tab = open_street(street, "/summary?from=2027-02-08")
+  expect tab.texts(css(".verdict > *, .whole-diary")) == [
+    "The promise was kept on these dates",
+    "On these dates, no noise has been reported in quiet hours since, and 21 nights count.",
+    "That's for these dates alone. For the whole diary: The promise has not been kept. The yard promised no noise in quiet hours. There has been 1 h since, on 1 night.",
+  ]
+}
