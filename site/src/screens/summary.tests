@@ -1,6 +1,10 @@
+import random
 import test_tabs { css, open_tab }
 import ../mill_lane { mill_lane, open_street, street_of }
+import ../rules/clock
+import ../rules/drawn { changing_yard }
 import ../rules/samples { at, report }
+import ../rules/street { Street }
 import ../tuesday_yard { Story, tuesday_yard }
 
 with test_tabs
@@ -118,4 +122,23 @@ test "dates that leave out a noisy night don't say that there's been no noise si
     "On these dates, no noise has been reported in quiet hours since, and 21 nights count.",
     "That's for these dates alone. For the whole diary: The promise has not been kept. The yard promised no noise in quiet hours. There has been 1 h since, on 1 night.",
   ]
+}
+
+test "whatever its dates, a summary tells what the Promise screen does" {
+  var rng = random.new(u64(each(0..24)))
+  yard = changing_yard(edit rng)
+  dates = yard.some_dates(edit rng)
+  street = Street {
+    ..street_of(yard.entries),
+    quiet_hours: yard.quiet_hours,
+    promise: yard.promise,
+  }
+
+  tab = open_street(street, "/promise")
+  whole = tab.texts(css(".verdict > *"))
+  tab.visit("/summary?from={clock.evening_of(dates.first)}&to={clock.evening_of(dates.last)}")
+  for sentence in whole { expect tab.has_text(css(".findings"), sentence) }
+
+  // Only the whole diary can say how things stand "so far".
+  expect whole[0].contains("so far") or not tab.has_text(css(".findings"), "so far")
 }
