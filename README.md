@@ -70,7 +70,8 @@ All noise here is in quiet hours.
   question mark.
 - A summary of part of the diary takes its figures from its own dates, but its noisy times from
   every night before the promise. If all the diary's noise is since the promise and outside those
-  dates, the times of that noise are used, so that choosing dates can't hide it.
+  dates, the times of that noise are used, so that choosing dates can't hide it. Such a summary
+  says that its verdict is for those dates alone, and gives the whole diary's too.
 
 ## What's proved
 

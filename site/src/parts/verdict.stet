@@ -10,14 +10,18 @@ import ../rules/survey { Dates, Survey }
 import ../rules/weeks { Week }
 import ../words
 
-pub table headline(verdict: Verdict) -> Str {
-  :kept    => "The promise has been kept so far"
-  :broken  => "The promise has not been kept"
-  :unclear => "It's too close to call"
-  else     => "It's too soon to say"
+// The nights that were judged. Only the whole diary can say how things stand so far.
+pub type Scope = whole | extract
+
+pub table headline(verdict: Verdict, scope: Scope) -> Str {
+  :kept    | :whole   => "The promise has been kept so far"
+  :kept    | :extract => "The promise was kept on these dates"
+  :broken  | _        => "The promise has not been kept"
+  :unclear | _        => "It's too close to call"
+  _        | _        => "It's too soon to say"
 }
 
-pub fn reason(comparison: Comparison, goal: Goal) -> Text {
+pub fn reason(comparison: Comparison, goal: Goal, scope: Scope) -> Text {
   Comparison { before, since, weekdays, verdict, .. } = comparison
   match verdict {
     :too_few_before => waiting_for(
@@ -33,6 +37,8 @@ pub fn reason(comparison: Comparison, goal: Goal) -> Text {
       "Each weekday that has had noise needs a night that counts since the promise.",
     )
     :unclear => "{describe_change(comparison, goal)} But noise that's left out of the figures could tip it the other way."
+    :kept if goal == :stop and scope == :extract =>
+      "On these dates, no noise has been reported in quiet hours since, and {since.counted} nights count."
     :kept if goal == :stop =>
       "No noise has been reported in quiet hours since, and {since.counted} nights count."
     :broken if goal == :stop => "The yard promised no noise in quiet hours. There has been {words.duration(since.all_noisy)} since, on {since.disturbed.with_noun("night", "nights")}."
@@ -83,6 +89,7 @@ fn describe_change(comparison: Comparison, goal: Goal) -> Text {
 
 pub view PromiseFindings(diary: Survey, dates: Dates, promised: Promise) {
   live comparison = promise.compare(diary, dates, promised)
+  live scope = if dates == diary.dates { Scope.whole } else { :extract }
 
   <div class="findings">
     <div
@@ -90,9 +97,10 @@ pub view PromiseFindings(diary: Survey, dates: Dates, promised: Promise) {
       class.kept={@comparison.verdict == :kept}
       class.broken={@comparison.verdict == :broken}
     >
-      <h3>{headline(@comparison.verdict)}</h3>
-      <p>{reason(@comparison, promised.goal)}</p>
+      <h3>{headline(@comparison.verdict, @scope)}</h3>
+      <p>{reason(@comparison, promised.goal, @scope)}</p>
     </div>
+    if @scope == :extract { <WholeDiary diary={diary} promised={promised}/> }
     <p class="terms">
       "Promised from the night of {locale.date(promised.first_night, :long)}: "
       <b>{promised.goal.label}</b>
@@ -105,6 +113,16 @@ pub view PromiseFindings(diary: Survey, dates: Dates, promised: Promise) {
     if left_out(@comparison) is some(note) { <p class="left-out">{note}</p> }
     <WeekByWeek weeks={@comparison.weeks} promised={promised} before={@comparison.figure_before()}/>
   </div>
+}
+
+view WholeDiary(diary: Survey, promised: Promise) {
+  live comparison = promise.compare(diary, diary.dates, promised)
+
+  <p class="whole-diary">
+    "That's for these dates alone. For the whole diary: "
+    <b>"{headline(@comparison.verdict, :whole)}."</b>
+    " {reason(@comparison, promised.goal, :whole)}"
+  </p>
 }
 
 view PeriodCard(title: Str, period: Period, figure: Total?) {

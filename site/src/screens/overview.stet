@@ -34,8 +34,8 @@ pub view Overview() at "/" in Frame {
 view Lead() {
   if state.shown.promise is some(promised) {
     comparison = promise.compare(state.whole_survey, state.dates, promised)
-    <a href="/promise">"{verdict.headline(comparison.verdict)}."</a>
-    " {verdict.reason(comparison, promised.goal)}"
+    <a href="/promise">"{verdict.headline(comparison.verdict, :whole)}."</a>
+    " {verdict.reason(comparison, promised.goal, :whole)}"
     gives_change = promised.goal != :stop and comparison.verdict is :kept | :broken | :unclear
     if gives_change and verdict.left_out(comparison) is some(note) { " {note}" }
   } else {

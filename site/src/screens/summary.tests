@@ -99,7 +99,7 @@ test "dates that were heard to be quiet still keep the promise, whatever came la
   begins = each("2027-01-04", "2027-02-01")
   street = tuesday_yard(Story { goal: :stop, begins, minutes_since: 0, extra })
   tab = open_street(street, "/summary?to=2027-02-22")
-  expect tab.texts(css(".verdict h3")) == ["The promise has been kept so far"]
+  expect tab.texts(css(".verdict h3")) == ["The promise was kept on these dates"]
 }
 
 test "the summary says how the promise was judged, and where an extract's noisy times came from" {
@@ -109,6 +109,7 @@ test "the summary says how the promise was judged, and where an extract's noisy 
   }
 
   expect not tab.has_text(css(".method"), "from the whole diary")
+  expect tab.count(css(".whole-diary")) == 0
   tab.visit("/summary?from=2027-02-09")
   expect tab.has_text(css(".method"), "from the whole diary")
 }
