@@ -1,6 +1,8 @@
 import test_tabs { css }
 import ../mill_lane { open_street, street_of }
 import ../rules/samples { at, report }
+import ../rules/street { Street }
+import ../words
 
 with test_tabs
 
@@ -10,4 +12,31 @@ test "a noise that began before dawn isn't said to be outside quiet hours once i
     == ["2 h in quiet hours, none of it on these dates"]
   expect open_street(street, "/nights/2027-02-03").texts(css(".episode .badge"))
     == ["2 h in quiet hours, none of it on this night"]
+}
+
+// Ana reports one noise that goes on for this many hours, half a day at a time.
+fn long_noise(start: Int, hours: Int) -> Street {
+  street_of(List.filled_by(hours.ceil_div(12), half => {
+    report("Ana", start + half * 720, min(12, hours - half * 12) * 60)
+  }))
+}
+
+test "wherever an episode is shown, its badge has all of its time in quiet hours" {
+  (from, hours) = (each(0, 6, 8, 11), each(13, 15, 23, 40))
+  street = long_noise(at("2027-02-03 00:00") + from * 60, hours)
+  quiet = List.filled_by(hours, hour => (from + hour) % 24).count(hour => hour >= 22 or hour < 7)
+  expected = if quiet == 0 {
+    "Outside quiet hours"
+  } else {
+    "{words.duration(quiet * 60)} in quiet hours"
+  }
+
+  tab = open_street(street, "/summary")
+  for address in [
+    "/summary", "/summary?to=2027-02-02", "/summary?from=2027-02-03", "/nights/2027-02-02",
+    "/nights/2027-02-03",
+  ] {
+    tab.visit(address)
+    expect (address, tab.texts(css(".episode .badge"))[0].cut(',').0) == (address, expected)
+  }
 }
