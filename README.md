@@ -89,7 +89,8 @@ from the diary's entries to the values that a screen is given, and stop there.
 - Each report is in exactly one episode, unchanged. An episode lasts just the minutes that its
   reports cover, and no two episodes touch. A summary has every episode that reaches into its dates,
   whole, and no other.
-- Each episode's minutes in the quiet hours of those dates are exact, and add up to the total.
+- Each episode's minutes in quiet hours are exact, both in all and on those dates, where they add up
+  to the total.
 
 **The promise** (promise.stet, change.stet, unchanged_yard.stet)
 

@@ -1,5 +1,6 @@
 .episode { padding: 1rem 1.25rem; border: 1px solid var(--border); border-radius: var(--radius); background: var(--card); break-inside: avoid }
 header { margin: 0; display: flex; flex-wrap: wrap; align-items: center; gap: 0.25rem 0.75rem }
+header .badge { white-space: normal }
 h3, p { margin: 0 }
 .facts { max-width: none; margin-top: 0.25rem; color: var(--muted-foreground) }
 

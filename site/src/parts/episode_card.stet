@@ -1,13 +1,23 @@
 // An episode, with the reports that it was made from, word for word.
 import avatar
 import locale
+import ../rules/clock { Hours }
 import ../rules/diary { Entry }
 import ../rules/episodes { Episode }
+import ../rules/survey
 import ../rules/timeline { Span }
 import ../words
 
-// `intrusion` is how many of its minutes were in quiet hours.
-pub view EpisodeCard(episode: Episode, intrusion: Int, children: view()) {
+// An episode can run on outside the nights that are on show. `share` is how many of its minutes
+// were in their quiet hours, and `shown` names them, as in "this night".
+pub view EpisodeCard(
+  episode: Episode,
+  quiet_hours: Hours,
+  share: Int,
+  shown: Str,
+  children: view(),
+) {
+  intrusion = survey.whole_intrusion(episode.span, quiet_hours)
   neighbors = episodes.neighbors_in(episode.reports).size
   reported = episode.reports.sum(report => report.span().minutes())
 
@@ -17,6 +27,9 @@ pub view EpisodeCard(episode: Episode, intrusion: Int, children: view()) {
       <span class="badge" class.danger={intrusion > 0}>
         if intrusion > 0 {
           "{words.duration(intrusion)} in quiet hours"
+          if share < intrusion {
+            ", {if share == 0 { "none" } else { words.duration(share) }} of it on {shown}"
+          }
         } else {
           "Outside quiet hours"
         }

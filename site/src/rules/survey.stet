@@ -9,6 +9,14 @@ import ./timeline { Span, are_apart, count_minutes, covers, minutes_shared }
 // The nights from `first` to `last`, with both included.
 pub data Dates { first: Int, last: Int } where first <= last
 
+// The nights that a span reaches into.
+pub fn Dates.around(span: Span) -> Dates {
+  claim noon_on(result.first) <= span.start < noon_on(result.first + 1)
+  claim noon_on(result.last) < span.end <= noon_on(result.last + 1)
+
+  Dates { first: clock.night_of(span.start), last: clock.night_of(span.end - 1) }
+}
+
 pub fn Dates.has(self, night: Int) -> Bool { @first <= night <= @last }
 
 pub fn Dates.span(self) -> Span {
@@ -108,19 +116,45 @@ pub fn Survey.reports(self) -> List<Entry> { @episodes.flat_map(episode => episo
 pub fn Survey.intrusion(self, episode: Episode) -> Int {
   claim result == quiet_minutes(episode.span, @quiet_hours, @dates)
 
-  span = episode.span
-  first = max(@dates.first, clock.night_of(span.start))
-  last = min(@dates.last, clock.night_of(span.end))
+  intrusion_on(@dates, episode.span, @quiet_hours)
+}
+
+// How many of a span's minutes are in quiet hours, on any night.
+pub fn whole_intrusion(span: Span, hours: Hours) -> Int {
+  claim every dates: Dates {
+    if noon_on(dates.first) <= span.start and span.end <= noon_on(dates.last + 1) {
+      result == quiet_minutes(span, hours, dates)
+    }
+  }
+
+  own = Dates.around(span)
+  prove every dates: Dates {
+    if dates.first <= own.first and own.last <= dates.last {
+      quiet_minutes(span, hours, dates) == quiet_minutes(span, hours, own)
+    }
+  } by {
+    if dates.first <= own.first and own.last <= dates.last {
+      other_nights_add_nothing(span, hours, dates.first, dates.last + 1, own.first, own.last + 1)
+    }
+  }
+
+  intrusion_on(own, span, hours)
+}
+
+fn intrusion_on(dates: Dates, span: Span, hours: Hours) -> Int {
+  claim result == quiet_minutes(span, hours, dates)
+
+  first = max(dates.first, clock.night_of(span.start))
+  last = min(dates.last, clock.night_of(span.end))
   var total = 0
   for night in first..=last {
-    invariant total
-      == range_list(first, night).sum(one => quiet_minutes_on(one, span, @quiet_hours))
+    invariant total == range_list(first, night).sum(one => quiet_minutes_on(one, span, hours))
 
-    quiet = @quiet_hours.on(night)
+    quiet = hours.on(night)
     total += max(0, min(span.end, quiet.end) - max(span.start, quiet.start))
   }
 
-  proof other_nights_add_nothing(span, @quiet_hours, @dates.first, @dates.last + 1, first, last + 1)
+  proof other_nights_add_nothing(span, hours, dates.first, dates.last + 1, first, last + 1)
   total
 }
 

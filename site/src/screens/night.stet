@@ -64,7 +64,12 @@ pub view NightScreen(evening: time.Date) at "/nights/{evening}" in Frame {
   <section>
     <h2>"Episodes"</h2>
     for episode in @found.episodes key episode.span.start {
-      <EpisodeCard episode={episode} intrusion={@found.intrusion(episode)}/>
+      <EpisodeCard
+        episode={episode}
+        quiet_hours={@found.quiet_hours}
+        share={@found.intrusion(episode)}
+        shown="this night"
+      />
     }
     if @found.episodes.is_empty() { <p class="muted">"Nobody reported any noise."</p> }
   </section>

@@ -64,7 +64,12 @@ view Document(dates: Dates) {
     <Calendar nights={@found.nights}/>
     <h2>"Every episode, with its original reports"</h2>
     for index, episode in @found.episodes key episode.span.start {
-      <EpisodeCard episode={episode} intrusion={@found.intrusion(episode)}>
+      <EpisodeCard
+        episode={episode}
+        quiet_hours={@found.quiet_hours}
+        share={@found.intrusion(episode)}
+        shown="these dates"
+      >
         <a href="/nights/{clock.evening_of(clock.night_of(episode.span.start))}">
           "Episode {index + 1}"
         </a>

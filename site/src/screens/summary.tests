@@ -64,7 +64,7 @@ test "an episode that runs outside the dates is quoted whole, and adds up to the
   ]
   tab = open_street(street_of(reports), "/summary?to=2027-02-02")
   expect tab.texts(css("blockquote")) == ["All day", "Still going"]
-  expect tab.texts(css(".episode .badge")) == ["10 min in quiet hours"]
+  expect tab.texts(css(".episode .badge")) == ["15 min in quiet hours, 10 min of it on these dates"]
   expect tab.texts(css(".totals dd"))[0] == "10 min"
 }
 
