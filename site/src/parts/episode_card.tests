@@ -40,3 +40,14 @@ test "wherever an episode is shown, its badge has all of its time in quiet hours
     expect (address, tab.texts(css(".episode .badge"))[0].cut(',').0) == (address, expected)
   }
 }
+
+test "a noise that goes on all weekend says which day it ended, and which day each report is for" {
+  tab = open_street(long_noise(at("2027-02-05 22:00"), 36), "/summary")
+  expect tab.texts(css(".episode h3"))
+    == ["Fri, Feb 5, 2027, 10:00 PM to Sun, Feb 7, 2027, 10:00 AM"]
+  expect tab.texts(css(".source")) == [
+    "Ana · Fri, Feb 5, 2027, 10:00 PM to 10:00 AM · Engine running",
+    "Ana · Sat, Feb 6, 2027, 10:00 AM to 10:00 PM · Engine running",
+    "Ana · Sat, Feb 6, 2027, 10:00 PM to 10:00 AM · Engine running",
+  ]
+}
