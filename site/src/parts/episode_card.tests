@@ -51,3 +51,13 @@ test "a noise that goes on all weekend says which day it ended, and which day ea
     "Ana · Sat, Feb 6, 2027, 10:00 PM to 10:00 AM · Engine running",
   ]
 }
+
+test "different stretches of time never read the same, as episodes or as one's reports" {
+  start = at("2027-02-05 00:00") + each(0, 11, 22) * 60
+  var headings = Set<Text>()
+  for half_days in 1..=5 {
+    tab = open_street(long_noise(start, half_days * 12), "/summary")
+    headings.add(tab.texts(css(".episode h3"))[0])
+    expect (headings.size, Set.of(tab.texts(css(".source"))).size) == (half_days, half_days)
+  }
+}
