@@ -18,6 +18,14 @@ pub fn hours(hours: Hours) -> Text {
 
 pub fn times(span: Span) -> Text { "{time(span.start)} to {time(span.end)}" }
 
+// From a day on, the clock alone doesn't say when something ended.
+pub fn needs_days(span: Span) -> Bool { span.minutes() >= clock.minutes_a_day }
+
+pub fn day_and_times(span: Span) -> Text {
+  if not needs_days(span) { return "{day(span.start)}, {times(span)}" }
+  "{day(span.start)}, {time(span.start)} to {day(span.end)}, {time(span.end)}"
+}
+
 // As in "Tue, Mar 3".
 pub fn night(number: Int) -> Text {
   evening = clock.evening_of(number)

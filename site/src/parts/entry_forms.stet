@@ -175,7 +175,7 @@ view Preview(spans: List<Span>) {
   <p class="preview" role="status">
     if spans.first() is some(first) and spans.last() is some(last) {
       if spans.size == 1 {
-        "{words.day(first.start)}, {words.times(first)} ({words.duration(first.minutes())})"
+        "{words.day_and_times(first)} ({words.duration(first.minutes())})"
       } else {
         "{words.day(first.start)} through {words.day(last.start)}, {words.times(first)} each night"
       }

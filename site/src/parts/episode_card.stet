@@ -23,7 +23,7 @@ pub view EpisodeCard(
 
   <article class="episode">
     <header>
-      <h3>"{words.day(episode.span.start)}, {words.times(episode.span)}"</h3>
+      <h3>{words.day_and_times(episode.span)}</h3>
       <span class="badge" class.danger={intrusion > 0}>
         if intrusion > 0 {
           "{words.duration(intrusion)} in quiet hours"
@@ -52,12 +52,18 @@ pub view EpisodeCard(
 view Report(report: Entry, whole: Span) {
   fn percent(minutes: Int) -> F64 { (F64(minutes * 100) / F64(whole.minutes())).round_to(2) }
 
+  when = if words.needs_days(whole) {
+    words.day_and_times(report.span())
+  } else {
+    words.times(report.span())
+  }
+
   <li class="report">
     <avatar.Avatar name={report.neighbor}/>
     <div>
       <p class="source">
         <b>{report.neighbor}</b>
-        " · {words.times(report.span())} · {report.noise?.label else ""}"
+        " · {when} · {report.noise?.label else ""}"
       </p>
       if not report.words.is_blank() { <blockquote dir="auto">{report.words}</blockquote> }
       <p class="entered">"Entered {words.day(report.entered)}, {words.time(report.entered)}"</p>
