@@ -143,3 +143,12 @@ test "whatever its dates, a summary tells what the Promise screen does" {
   // Only the whole diary can say how things stand "so far".
   expect whole[0].contains("so far") or not tab.has_text(css(".findings"), "so far")
 }
+
+test "the summary owns up to withdrawing the diary's first report" {
+  first = report("Bo", at("2027-01-20 23:00"), 60)
+  var street = mill_lane()
+  street.diary.add(first)
+  street.diary.set_withdrawn(first.id, true)
+  expect open_street(street, "/summary").texts(css(".withdrawn"))
+    == ["2 entries were withdrawn, and left out of every figure."]
+}
