@@ -152,3 +152,20 @@ test "the summary owns up to withdrawing the diary's first report" {
   expect open_street(street, "/summary").texts(css(".withdrawn"))
     == ["2 entries were withdrawn, and left out of every figure."]
 }
+
+test "whichever entries are withdrawn, a summary counts those of the dates that were asked for" {
+  starts = ["2027-02-02 23:00", "2027-02-10 11:55", "2027-02-20 23:00"]
+  reports = starts.map(start => report("Ana", at(start), 10))
+  is_withdrawn = reports.map(_ => each(false, true))
+  var street = street_of(reports)
+  for i, entry in reports { street.diary.set_withdrawn(entry.id, is_withdrawn[i]) }
+
+  // The second report runs past noon, so it's in the nights of February 9 and 10.
+  tab = open_street(street, "/summary")
+  for first, query in ["", "?from=2027-02-10", "?from=2027-02-11"] {
+    tab.visit("/summary{query}")
+    counts =
+      tab.texts(css(".withdrawn")).map(text => text.cut(' ').0.to_int() else panic("a count"))
+    expect (query, counts.sum()) == (query, is_withdrawn[first..].count(one => one))
+  }
+}
