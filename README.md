@@ -18,7 +18,8 @@ The page opens on a made-up street. **Start your own diary** replaces that.
 - **I was home** says when you could have heard something, for up to 31 nights at once.
 - **Nights**, **Patterns** and **Promise** show the findings. **Summary** puts them in a dated
   document, with every original report, to print or save as a PDF.
-- **Entries** is where a mistake is withdrawn. It stays on record, and can be restored.
+- **Entries** is where a mistake is withdrawn. It stays on record, and can be restored. A summary
+  says how many were withdrawn.
 - **Share** downloads the diary as a file, and merges a neighbor's. The diary is kept only in your
   browser, so that file is also your backup.
 

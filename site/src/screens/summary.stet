@@ -19,6 +19,12 @@ import ../words
 pub view Summary(edit from: time.Date? = none, edit to: time.Date? = none) at "/summary" in Frame {
   live chosen = state.dates.between(@from, @to)
 
+  // This goes by the dates that were asked for, since a withdrawal can shorten the diary's own.
+  live withdrawn = state.shown.diary.entries.count(
+    (id, entry) => state.shown.diary.is_withdrawn(id)
+      and Dates.around(entry.span()).between(@from, @to) is not none
+  )
+
   <title>"Noise summary for {state.name}, {clock.date_of(state.now)}"</title>
   <div class="tools screen-only">
     <label>"First night" <input type="date" value={edit @from}/></label>
@@ -29,7 +35,7 @@ pub view Summary(edit from: time.Date? = none, edit to: time.Date? = none) at "/
     </button>
   </div>
   if @chosen is some(dates) {
-    <Document dates={dates}/>
+    <Document dates={dates} withdrawn={@withdrawn}/>
   } else {
     <p class="empty">
       "No nights are between those dates. The diary covers {words.dates(state.dates)}."
@@ -37,7 +43,7 @@ pub view Summary(edit from: time.Date? = none, edit to: time.Date? = none) at "/
   }
 }
 
-view Document(dates: Dates) {
+view Document(dates: Dates, withdrawn: Int) {
   live found = Survey.of(state.entries, state.shown.quiet_hours, dates)
 
   <div class="document">
@@ -76,7 +82,7 @@ view Document(dates: Dates) {
       </EpisodeCard>
     }
     if @found.episodes.is_empty() { <p>"No noise was reported on these nights."</p> }
-    <Method dates={dates}/>
+    <Method dates={dates} withdrawn={withdrawn}/>
   </div>
 }
 
@@ -95,12 +101,7 @@ view Introduction(dates: Dates, nights: Int) {
   </p>
 }
 
-view Method(dates: Dates) {
-  diary = state.shown.diary
-  withdrawn = diary.entries.count(
-    (id, entry) => diary.is_withdrawn(id) and entry.span().overlaps(dates.span())
-  )
-
+view Method(dates: Dates, withdrawn: Int) {
   <h2>"How this was counted"</h2>
   <ul class="method">
     <li>
