@@ -1,5 +1,7 @@
-import test_tabs { css, wait }
+import test_tabs { BrowserTab, css, open_blank_tab, open_tab, wait }
 import ../mill_lane { open_street, street_of }
+import ../rules/drafts { Problem }
+import ../rules/samples { at }
 
 with test_tabs
 
@@ -33,4 +35,29 @@ test "a bang is a minute, and another entry doesn't discard it" {
   expect tab.is_visible("You timed a noise from 9:00 AM to 9:01 AM. It isn't in the diary yet.")
   tab.click("Discard")
   expect tab.count(css(".stopwatch")) == 0 and tab.is_enabled("Time it now")
+}
+
+// Starts the stopwatch in New York, at a minute that's given in UTC.
+fn start_in_new_york(minute: Int) -> BrowserTab {
+  // The page's clock begins with its first tab, and one left open would tick through the months.
+  open_tab("/").close()
+  wait(1m * (minute - at("2027-03-01 09:00")))
+  tab = open_blank_tab()
+  tab.set_time_zone("America/New_York")
+  tab.visit("/")
+  tab.click("Time it now")
+  tab
+}
+
+test "half an hour of noise as the clocks go back is half an hour, to enter as two reports" {
+  tab = start_in_new_york(at("2027-11-07 05:50"))
+  wait(30m)
+  tab.click("It has stopped")
+  wait(1h)
+  tab.click("Write it up")
+  expect (tab.value("Started at"), tab.value("Minutes")) == ("01:50", "30")
+  tab.type("Your name", "Ana")
+  tab.type("Kind of noise", "Engine running")
+  tab.click("Add report")
+  expect tab.texts(css("form [role=alert]")) == [Problem.clocks_changed.message]
 }
