@@ -2,6 +2,7 @@ import test_tabs { BrowserTab, css, open_blank_tab, open_tab, wait }
 import ../mill_lane { open_street, street_of }
 import ../rules/drafts { Problem }
 import ../rules/samples { at }
+import ../words
 
 with test_tabs
 
@@ -60,4 +61,15 @@ test "half an hour of noise as the clocks go back is half an hour, to enter as t
   tab.type("Kind of noise", "Engine running")
   tab.click("Add report")
   expect tab.texts(css("form [role=alert]")) == [Problem.clocks_changed.message]
+}
+
+test "the stopwatch gives the minutes that really passed, whatever the clocks do" {
+  clocks_change = at(each("2027-03-14 07:00", "2027-11-07 06:00"))
+  (from, minutes) = each((-70, 20), (-10, 45), (-50, 75), (10, 30))
+  tab = start_in_new_york(clocks_change + from)
+  wait(1m * minutes + 30s)
+  expect tab.has_text(css(".stopwatch"), ", {words.duration(minutes)} so far.")
+  tab.click("It has stopped")
+  tab.click("Write it up")
+  expect tab.value("Minutes") == "{minutes}"
 }
