@@ -169,7 +169,7 @@ read from a file.
   withdrawn and restored some four billion times, you can still restore the entry, but a copy that
   has that count can undo what you do to it afterward.
 - Times are those on the wall clock, so they read the same on every device. A report can't straddle
-  a change of the clocks. On those two nights a year, listening can be out by an hour, and the hour
+  a change of the clocks, even if it was timed. On those two nights a year, listening can be out by an hour, and the hour
   that's repeated is treated as one.
 - The quiet hours are the same every night, and there's one promise at a time.
 

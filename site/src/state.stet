@@ -11,8 +11,10 @@ import ./rules/survey { Survey, dates_so_far }
 live store = storage.slot("street", Street.blank(), area: :unsent, shows_notice: false)
 live author = storage.slot("author", "", shows_notice: false)
 
-// This follows the clock a little behind, so a handler that needs the time calls `read_clock`.
-pub var now = wall_clock()
+// These follow the clock a little behind, so a handler that needs the time calls `read_clock`.
+// `now` is the minute on the wall clock, which jumps when the clocks change.
+pub var moment = Clock.now()
+pub var now = wall_minute(@moment)
 
 pub live own = @store.value
 pub live has_save_failed = @store.has_failed
@@ -53,20 +55,20 @@ pub fn erase() {
   @author.set("")
 }
 
-fn wall_clock() -> Int {
-  moment = Clock.now()
-  offset = locale.utc_offset(moment) else panic("a browser knows its own time zone")
-  (moment + offset).ms().floor_div(60_000)
+pub fn wall_minute(at: Moment) -> Int {
+  offset = locale.utc_offset(at) else panic("a browser knows its own time zone")
+  (at + offset).ms().floor_div(60_000)
 }
 
 pub fn read_clock() -> Int {
-  @now = wall_clock()
+  @moment = Clock.now()
+  @now = wall_minute(@moment)
   @now
 }
 
 task keep_time {
   loop {
     await sleep(20s)
-    @now = wall_clock()
+    _ = read_clock()
   }
 }

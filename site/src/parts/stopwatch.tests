@@ -33,7 +33,7 @@ test "a bang is a minute, and another entry doesn't discard it" {
   tab.click("I was home")
   tab.type("Your name", "Ana")
   tab.click("Add time at home")
-  expect tab.is_visible("You timed a noise from 9:00 AM to 9:01 AM. It isn't in the diary yet.")
+  expect tab.is_visible("You timed 1 min of noise from 9:00 AM. It isn't in the diary yet.")
   tab.click("Discard")
   expect tab.count(css(".stopwatch")) == 0 and tab.is_enabled("Time it now")
 }
@@ -72,4 +72,11 @@ test "the stopwatch gives the minutes that really passed, whatever the clocks do
   tab.click("It has stopped")
   tab.click("Write it up")
   expect tab.value("Minutes") == "{minutes}"
+}
+
+test "a timing that an earlier version saved goes on" {
+  tab = open_street(street_of([]), "/")
+  tab.store(:unsent, "stopwatch", "\{\"running\":{at("2027-03-01 08:45")}}")
+  tab.click("It has stopped")
+  expect tab.is_visible("You timed 15 min of noise from 8:45 AM. It isn't in the diary yet.")
 }
