@@ -80,3 +80,22 @@ test "a timing that an earlier version saved goes on" {
   tab.click("It has stopped")
   expect tab.is_visible("You timed 15 min of noise from 8:45 AM. It isn't in the diary yet.")
 }
+
+fn open_write_up() -> BrowserTab {
+  tab = open_street(street_of([]), "/")
+  for button in ["Time it now", "It has stopped", "Write it up"] { tab.click(button) }
+  tab.type("Your name", "Ana")
+  tab.type("Kind of noise", "Engine running")
+  tab
+}
+
+test "finishing an old write-up doesn't lose a noise that another tab is timing" {
+  first = open_write_up()
+  second = open_tab("/")
+  second.click("Discard")
+  second.click("Time it now")
+  wait(5m + 30s)
+  first.click("Add report")
+  wait(1s)
+  expect second.is_visible("Timing a noise since 9:00 AM, 5 min so far.")
+}
