@@ -99,3 +99,18 @@ test "finishing an old write-up doesn't lose a noise that another tab is timing"
   wait(1s)
   expect second.is_visible("Timing a noise since 9:00 AM, 5 min so far.")
 }
+
+test "a write-up clears its own timing and no other, even if its tab has been asleep" {
+  (nine, eight) = (at("2027-03-01 09:00"), at("2027-03-01 08:00"))
+  own = Timing.stopped(Span { start: nine, end: nine + 1 })
+  others = [
+    Timing.stopped(Span { start: eight, end: nine }),
+    :started(Moment.from_seconds(eight * 60)),
+  ]
+  latest = each(own, others[0], others[1])
+  tab = open_write_up()
+  tab.store(:unsent, "stopwatch", json.encode(latest), is_heard: each(true, false))
+  tab.click("Add report")
+  tab.reload()
+  expect tab.count(css(".stopwatch")) == if latest == own { 0 } else { 1 }
+}
