@@ -200,7 +200,7 @@ fn save(name: Str, spans: [Span], noise: Kind?, wording: Str) {
   }
 
   state.add_entries(added, neighbor)
-  if @open_form is some(:timed(_)) { stopwatch.reset() }
+  if @open_form is some(:timed(span)) { stopwatch.mark_written_up(span) }
   close()
   if state.has_save_failed { return }
   toasts.show(

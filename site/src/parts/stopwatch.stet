@@ -16,7 +16,10 @@ Timing is Json
 
 live timing = storage.slot("stopwatch", Timing.idle, area: :unsent)
 
-pub fn reset() { @timing.set(:idle) }
+// Another tab may have gone on to time something else, which has to stay.
+pub fn mark_written_up(span: Span) {
+  @timing.change(timing => if timing == :stopped(span) { timing = :idle })
+}
 
 pub view StartButton() {
   <button disabled={@timing.value != :idle} on.click={@timing.set(:started(Clock.now()))}>
@@ -68,6 +71,6 @@ view Notice(text: Str, children: view()) {
     <Icon name={icons.timer}/>
     <span>{text}</span>
     children()
-    <button class="ghost" on.click={reset()}>"Discard"</button>
+    <button class="ghost" on.click={@timing.set(:idle)}>"Discard"</button>
   </div>
 }
