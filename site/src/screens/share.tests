@@ -126,3 +126,14 @@ test "a file can restore an entry, but doesn't replace the promise unasked" {
   tab.click("Merge")
   expect saved(tab) == Street { ..theirs, promise: mill_lane().promise }
 }
+
+test "erasing takes the copy of a damaged diary too" {
+  tab = open_tab("/share")
+  tab.store(:unsent, "street", json.encode(mill_lane()).first_bytes(2000))
+  drop(tab, [json.encode(mill_lane())])
+  tab.click("Merge")
+  expect tab.stored(:unsent, "street.unread") is not none
+  tab.click("Erase this diary")
+  tab.click("Erase")
+  expect tab.stored(:unsent, "street.unread") is none
+}
