@@ -1,4 +1,4 @@
-import test_tabs { BrowserTab, css, open_tab, wait }
+import test_tabs { BrowserTab, TabStorageArea, css, open_tab, wait }
 import ../mill_lane { mill_lane, open_street, street_of }
 import ../rules/clock { Hours }
 import ../rules/promise { Promise }
@@ -136,4 +136,21 @@ test "erasing takes the copy of a damaged diary too" {
   tab.click("Erase this diary")
   tab.click("Erase")
   expect tab.stored(:unsent, "street.unread") is none
+}
+
+test "whatever was saved, erasing leaves no name anywhere in the browser" {
+  good = json.encode(mill_lane())
+  from_a_later_version = good.replace(`"name":`, `"postcode":"N1","name":`)
+  tab = open_tab("/")
+  tab.store(:unsent, "street", [good, good.first_bytes(2000), from_a_later_version][each(0..3)])
+  tab.reload()
+  tab.click("I was home")
+  tab.type("Your name", "Ana")
+  tab.click("Add time at home")
+  for button in ["Share", "Erase this diary", "Erase"] { tab.click(button) }
+  for area in TabStorageArea.all {
+    for key in tab.stored_keys(area) {
+      expect (key, (tab.stored(area, key) else "").contains("Ana")) == (key, false)
+    }
+  }
 }
