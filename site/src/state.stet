@@ -53,6 +53,11 @@ pub fn take_in(theirs: Street, choices: Choices) {
 pub fn erase() {
   @store.set(Street.blank())
   @author.set("")
+
+  // A slot sets aside any text that it couldn't read in full, under keys such as "street.unread".
+  for key in Storage.keys(:unsent) {
+    if key.starts_with("street.") { _ = Storage.set(:unsent, key, none) }
+  }
 }
 
 pub fn wall_minute(at: Moment) -> Int {
