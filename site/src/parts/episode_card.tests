@@ -61,3 +61,9 @@ test "different stretches of time never read the same, as episodes or as one's r
     expect (headings.size, Set.of(tab.texts(css(".source"))).size) == (half_days, half_days)
   }
 }
+
+test "a name that's written from right to left comes before its report's times" {
+  street = street_of([report(each("سارة", "דנה"), at("2027-02-03 05:00"), 30)])
+  tab = open_street(street, "/nights/2027-02-02")
+  expect tab.bounding_box(css(".source b")).x == tab.bounding_box(css(".source")).x
+}
