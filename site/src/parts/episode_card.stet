@@ -62,7 +62,7 @@ view Report(report: Entry, whole: Span) {
     <avatar.Avatar name={report.neighbor}/>
     <div>
       <p class="source">
-        <b>{report.neighbor}</b>
+        <b dir="auto">{report.neighbor}</b>
         " · {when} · {report.noise?.label else ""}"
       </p>
       if not report.words.is_blank() { <blockquote dir="auto">{report.words}</blockquote> }
