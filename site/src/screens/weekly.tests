@@ -1,4 +1,4 @@
-import test_tabs { css }
+import test_tabs { css, role, wait }
 import ../mill_lane { mill_lane, open_street, street_of }
 import ../rules/samples { at, report }
 
@@ -63,4 +63,14 @@ test "a pattern says how many weeks are unknown" {
   tab = open_street(street_of(reports), "/patterns")
   expect tab.texts(css(".pattern h3")) == ["Tuesday nights"]
   expect tab.texts(css(".count")) == ["3 of 3 weeks that were heard, with 1 more unknown"]
+}
+
+test "the keyboard can find out what the pointer can about an hour of the map" {
+  tab = open_street(mill_lane(), "/patterns")
+  tab.focus(css("[data-weekday='0'] .hour:first-child"))
+  tab.press("down")
+  for _ in 0..17 { tab.press("right") }
+  wait(1s)
+  expect tab.texts(role(:tooltip))
+    == ["Wednesday mornings, 5:00 AM to 6:00 AM: noise in 3 of 4 weeks"]
 }
