@@ -48,6 +48,15 @@ test "every screen fits a phone, even with long names and words" {
   }
 }
 
+test "on every screen, whatever has a tip can take the focus" {
+  tab = open_street(mill_lane(), "/")
+  for address in addresses {
+    tab.visit(address)
+    out_of_reach = css(":is([data-tip], [title]):not(a, button, input, [tabindex])")
+    expect (address, tab.count(out_of_reach)) == (address, 0)
+  }
+}
+
 test "clicking and typing at random breaks nothing" {
   set_time_limit(120s)
   tab = open_street(mill_lane(), addresses[each(0..addresses.size)])
