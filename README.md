@@ -178,7 +178,7 @@ read from a file.
 site/src/rules has the rules, with no vars or views. state.stet holds the saved diary, screens/ has
 a file for each address, and parts/ has what those are built from.
 
-The page uses Stet's look, data_table, dialog, toasts, tabs, tooltips, combobox, uploads, avatar and
-icons. The strips, the map of the week and the calendar are drawings, so they don't use data_table.
+The page uses Stet's look, data_table, dialog, toasts, tabs, tooltips, list_keys, combobox, uploads,
+avatar and icons. The strips, the map of the week and the calendar are drawings, so they don't use data_table.
 Nor do the summary's episodes, which have to print whole with their quotes. The list from uploads is
 left out, since no file is sent anywhere.

@@ -1,4 +1,5 @@
 // The noise that comes back every week, and a map of the week's hours.
+import widgets/list_keys
 import widgets/tabs
 import widgets/tooltips
 import ../frame { Frame }
@@ -51,23 +52,10 @@ view Findings(nights: List<Night>) {
     <hgroup>
       <h2>"Hour by hour"</h2>
       <p>
-        "A number says how many weeks had noise in that hour. The stronger its color, the greater their share of the weeks that were heard."
+        "A number says how many weeks had noise in that hour. The stronger its color, the greater their share of the weeks that were heard. Point at an hour, or move to it with the arrow keys, for its details."
       </p>
     </hgroup>
-    <div class="week">
-      <span></span>
-      <Axis/>
-      for weekday in 0..7 {
-        <span>
-          "{words.weekday(weekday, short: true)}–{words.weekday(weekday + 1, short: true)}"
-        </span>
-        <div class="hours" data-weekday={weekday}>
-          for slot in slots.hour_by_hour(nights, weekday) key slot.hours.start {
-            <Hour slot={slot}/>
-          }
-        </div>
-      }
-    </div>
+    <WeekMap nights={nights}/>
     <ul class="legend">
       <li><span class="swatch is-noise"></span>"Noise"</li>
       <li><span class="swatch is-listening"></span>"Quiet whenever it was heard"</li>
@@ -77,27 +65,72 @@ view Findings(nights: List<Night>) {
   </div>
 }
 
-view Hour(slot: Slot) {
-  noisy = slot.noisy_nights.size
-  when = "{words.weekly(slot.weekday, slot.hours)}, {words.hours(slot.hours)}"
+// The map is one stop for Tab, and the arrow keys move around it.
+view WeekMap(nights: List<Night>) {
+  var current = (0, 0)
 
-  if slot.known() == 0 {
-    <span class="hour is-unheard" data-tip="{when}: unknown"></span>
-  } else if noisy == 0 {
-    <span
-      class="hour is-listening"
-      data-tip="{when}: quiet in {slot.quiet.with_noun("week", "weeks")}"
-    ></span>
-  } else {
-    description = "{when}: noise in {noisy} of {slot.known().with_noun("week", "weeks")}"
-    <span
-      class="hour noisy"
-      role="img"
-      aria-label={description}
-      data-tip={description}
-      style.--share="{noisy * 100 / slot.known()}%"
-    >
-      "{noisy}"
-    </span>
+  fn step(event: KeyEvent) {
+    (weekday, hour) = @current
+    if event.alt or event.ctrl or event.meta { return }
+    if list_keys.move_for(event.key, :row) is some(move) {
+      Window.focus(id_of(weekday, moved(move, hour, 24)))
+    } else if list_keys.move_for(event.key, :column) is some(move) {
+      Window.focus(id_of(moved(move, weekday, 7), hour))
+    } else {
+      return
+    }
+
+    event.prevent_default()
   }
+
+  <div class="week" role="group" aria-label="Hour by hour" on.keydown={step(event)}>
+    <span></span>
+    <Axis/>
+    for weekday in 0..7 {
+      <span>"{words.weekday(weekday, short: true)}–{words.weekday(weekday + 1, short: true)}"</span>
+      <div class="hours" data-weekday={weekday}>
+        for hour, slot in slots.hour_by_hour(nights, weekday) key hour {
+          <Hour
+            slot={slot}
+            id={id_of(weekday, hour)}
+            tabindex={if @current == (weekday, hour) { 0 } else { -1 }}
+            on.focus={@current = (weekday, hour)}
+          />
+        }
+      </div>
+    }
+  </div>
+}
+
+fn id_of(weekday: Int, hour: Int) -> HtmlName { "hour-{weekday}-{hour}" }
+
+fn moved(move: list_keys.Move, from: Int, count: Int) -> Int {
+  list_keys.item_after(move, from, count, :stop, _ => true) else panic("every hour can be reached")
+}
+
+view Hour(slot: Slot, ...span) {
+  noisy = slot.noisy_nights.size
+  finding = if slot.known() == 0 {
+    "unknown"
+  } else if noisy == 0 {
+    "quiet in {slot.quiet.with_noun("week", "weeks")}"
+  } else {
+    "noise in {noisy} of {slot.known().with_noun("week", "weeks")}"
+  }
+
+  description = "{words.weekly(slot.weekday, slot.hours)}, {words.hours(slot.hours)}: {finding}"
+
+  <span
+    class="hour"
+    class.is-unheard={slot.known() == 0}
+    class.is-listening={noisy == 0 and slot.quiet > 0}
+    class.noisy={noisy > 0}
+    role="img"
+    aria-label={description}
+    data-tip={description}
+    style.--share="{noisy * 100 / max(1, slot.known())}%"
+    ...
+  >
+    if noisy > 0 { "{noisy}" }
+  </span>
 }

@@ -67,10 +67,11 @@ test "a pattern says how many weeks are unknown" {
 
 test "the keyboard can find out what the pointer can about an hour of the map" {
   tab = open_street(mill_lane(), "/patterns")
-  tab.focus(css("[data-weekday='0'] .hour:first-child"))
-  tab.press("down")
+  tab.focus(css(".hour[tabindex='0']"))
+  for key in ["up", "left", "down"] { tab.press(key) }
   for _ in 0..17 { tab.press("right") }
   wait(1s)
   expect tab.texts(role(:tooltip))
     == ["Wednesday mornings, 5:00 AM to 6:00 AM: noise in 3 of 4 weeks"]
+  expect tab.is_focused(css(".hour[tabindex='0']"))
 }
