@@ -10,6 +10,27 @@ only been tried in Chromium.
     stet prove
     stet release        # writes site/dist, for a host that serves index.html at every address
 
+## Questions for the owner
+
+1. **Should a pass need more listening?** The 80% rule lets unheard time earn one. If a yard cuts
+   its 5:00 to 6:00 noise to 5:20 to 6:00, and the listener now leaves at 5:48, it's "kept, down
+   53%" when the true cut is 33%. It's also "kept, down 100%" if Tuesday's noise moves to Saturday
+   and no Saturday has been heard since. We could count unheard noisy times as noise in the first
+   try, and ask for a night on every weekday. There would be fewer verdicts.
+2. **How wide may a pattern be?** Habits at 3:30 and at 5:00, in different weeks, are listed as one,
+   "6 of 6". And a noise heard at 5:00 in just 3 weeks of 12 becomes "4 of 4, with 9 more unknown"
+   after one stray report at 5:50, if the listener always leaves at 5:20. We could judge each habit
+   on its own quarters of an hour, and list more and shorter patterns.
+3. **Do patterns at midday matter?** A night ends at noon, so a truck that comes at 11:55 in two
+   weeks and at 12:05 in two others isn't found. Finding it would take patterns that span two
+   nights.
+4. **Should the latest withdrawal win?** If Bo withdraws an entry and restores it in January, and
+   Ana withdraws it in March, Bo's January file restores it for her. She's told how many, but not
+   which. Going by the time of each change would mean trusting every device's clock.
+5. **Should tonight be called unknown before it has come?** A report in the afternoon adds tonight
+   to the diary, as "Nobody listening". It could have a label of its own, and be left out of the
+   counts.
+
 ## Using it
 
 The page opens on a made-up street. **Start your own diary** replaces that.
@@ -37,14 +58,14 @@ The brief's three rules come first.
 4. **A promise is judged by the minutes of noise in a typical week,** as the next section explains.
    Once any of its noise has been reported, a yard that makes the same noise every week is never
    said to have kept its promise, so long as you report what you hear. Time when nobody was
-   listening never earns it a pass.
+   listening never earns it a pass, as far as the 80% rule below goes (question 1).
 5. **A pattern** is noise at about the same time on three or more of the same weekday, and on at
    least half of those that were heard at that time. Times go by the quarter of an hour, and
    "heard" means that someone was listening for 80% of the time, or reported noise in it.
 6. **Nothing counts before it has happened.** The forms also refuse what's over a year old.
-7. **Neighbors who swap files end up with the same entries and withdrawals.** An old copy can't undo
-   a withdrawal or a restoring. If two copies disagree, the one in which that entry has been
-   withdrawn and restored more often stands.
+7. **Neighbors who swap files end up with the same entries and withdrawals.** If two copies
+   disagree, the one in which that entry has been withdrawn and restored more often stands, even if
+   it's the older file.
 
 ## How a promise is judged
 
@@ -117,10 +138,11 @@ from the diary's entries to the values that a screen is given, and stop there.
 
 - A pattern's noisy nights, and its counts of quiet and unknown ones, are exact. So are those of
   each hour on the map of the week. No two patterns overlap, and the most frequent comes first.
-- Each pattern meets rule 5. That's checked on every call, using those counts.
-- None is missed. If a stretch of one to four quarters of an hour meets rule 5, and its first and
-  last quarters have had noise, a pattern overlaps it. Just where a pattern begins and ends is only
-  tested, and so is its usual kind of noise.
+- Each pattern has noise in its hours as often as rule 5 asks. That's checked on every call, using
+  those counts. No claim limits how long those hours are.
+- If a stretch of one to four quarters of an hour meets rule 5, doesn't run through noon, and has
+  had noise in its first and last quarters, a pattern overlaps it. Just where a pattern begins and
+  ends is only tested, and so is its usual kind of noise.
 
 **Entries and sharing** (diary.stet, street.stet, swapping.stet, drafts.stet)
 
@@ -146,14 +168,15 @@ from the diary's entries to the values that a screen is given, and stop there.
 - Which entries, dates, hours and time each screen passes to the rules, and the saving and reading
   of files and storage.
 - Everything that's drawn or put into words, including the heights of the bars, the dashed line,
-  the mark on an incomplete week, and the counts of nights and reports among the totals.
+  the mark on an incomplete week, and the counts of nights, reports and withdrawals.
+- The stopwatch, and that erasing leaves no copy behind.
 - That each goal's label matches its percentage, and that two spellings of a name are one neighbor.
 
 Page tests read those back from small streets whose answers were worked out by hand. They also try
 mistakes in the forms, two tabs at once, two browsers that swap files, damaged files, full storage,
-a phone's width, random clicks and two years of entries. The promise's verdict, figures and bars are
-also compared with a slow, plain version of its rules, on random diaries. The printed layout has
-only been looked at.
+changes of the clocks, the map's keys, a phone's width, random clicks and two years of entries. The
+promise's verdict, figures and bars are also compared with a slow, plain version of its rules, on
+random diaries. The printed layout has only been looked at.
 
 An entry's dates and length, and the quiet hours, are checked at run time, whenever one is made or
 read from a file.
@@ -169,8 +192,11 @@ read from a file.
   withdrawn and restored some four billion times, you can still restore the entry, but a copy that
   has that count can undo what you do to it afterward.
 - Times are those on the wall clock, so they read the same on every device. A report can't straddle
-  a change of the clocks, even if it was timed. On those two nights a year, listening can be out by an hour, and the hour
-  that's repeated is treated as one.
+  a change of the clocks, even if it was timed. On those two nights a year, listening can be out by
+  an hour, and the hour that's repeated is treated as one.
+- If the saved diary can't be read, the page warns of that until the next save, and can only get it
+  back from a file. If a save fails, download the diary before reloading.
+- What's typed in a form is lost if it's closed, or the page is reloaded, before it's added.
 - The quiet hours are the same every night, and there's one promise at a time.
 
 ## The code
@@ -179,6 +205,6 @@ site/src/rules has the rules, with no vars or views. state.stet holds the saved 
 a file for each address, and parts/ has what those are built from.
 
 The page uses Stet's look, data_table, dialog, toasts, tabs, tooltips, list_keys, combobox, uploads,
-avatar and icons. The strips, the map of the week and the calendar are drawings, so they don't use data_table.
-Nor do the summary's episodes, which have to print whole with their quotes. The list from uploads is
-left out, since no file is sent anywhere.
+avatar and icons. The strips, the map of the week and the calendar are drawings, so they don't use
+data_table. Nor do the summary's episodes, which have to print whole with their quotes. The list
+from uploads is left out, since no file is sent anywhere.
