@@ -37,8 +37,7 @@ pub fn reason(comparison: Comparison, goal: Goal, scope: Scope) -> Text {
       "Each weekday that has had noise needs a night that counts since the promise.",
     )
     :unclear => "{describe_change(comparison, goal)} But noise that's left out of the figures could tip it the other way."
-    :kept if goal == :stop and scope == :extract =>
-      "On these dates, no noise has been reported in quiet hours since, and {since.counted} nights count."
+    :kept if goal == :stop and scope == :extract => "On these dates, no noise has been reported in quiet hours since, and {since.counted} nights count."
     :kept if goal == :stop =>
       "No noise has been reported in quiet hours since, and {since.counted} nights count."
     :broken if goal == :stop => "The yard promised no noise in quiet hours. There has been {words.duration(since.all_noisy)} since, on {since.disturbed.with_noun("night", "nights")}."
