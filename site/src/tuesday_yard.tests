@@ -13,6 +13,7 @@ pub data Story {
   goal: Goal = :half,
   is_nightly: Bool = false,
   noise_from: Text = "05:00",
+  noise_from_since: Text? = none,
   minutes_since: Int = 60,
 
   // Ana is home from 10 pm to 7 am, but leaves at this time on the noisy nights since the promise.
@@ -31,7 +32,8 @@ pub fn tuesday_yard(story: Story) -> Street {
     leaves = during(number, if is_since and is_noisy { story.leaves_since } else { "07:00" })
     entries.push(home("Ana", arrives, leaves - arrives))
 
-    start = during(number, story.noise_from)
+    moved = if is_since { story.noise_from_since } else { none }
+    start = during(number, moved else story.noise_from)
     heard = min(leaves - start, if is_since { story.minutes_since } else { 60 })
     if is_noisy and heard > 0 { entries.push(report("Ana", start, heard)) }
   }

@@ -283,3 +283,38 @@ test "each missed weekday is named with all of its noisy times that are in quiet
   expect verdict(tab)[1]
     == "Each weekday that has had noise needs a night that counts since the promise. On Tuesday nights, listen from 10:00 PM to 10:15 PM and 5:00 AM to 6:10 AM. On Thursday nights, listen from 11:55 PM to 12:05 AM."
 }
+
+test "noisy times that went unheard are tried as noise, and left out of the figures" {
+  (from, since, down) = each(("05:20", "28", 53), ("05:29", "19", 68))
+  tab = open_story(Story { leaves_since: "05:48", noise_from_since: from })
+  expect figures(tab) == ["60", since]
+  expect verdict(tab) == [
+    "It's too close to call",
+    "Noise in quiet hours is down {down}%. The yard promised a cut of 50%. But part of the noisy times went unheard, and noise then could tip it the other way.",
+  ]
+  expect tab.texts(css(".value"))[4..] == [since, since, since, since]
+}
+
+test "a cut that's met even with the unheard minutes is kept" {
+  tab = open_story(Story { leaves_since: "05:48", noise_from_since: "05:30" })
+  expect figures(tab) == ["60", "18"]
+  expect verdict(tab) == [
+    "The promise has been kept so far",
+    "Noise in quiet hours is down 70%. The yard promised a cut of 50%.",
+  ]
+}
+
+test "for a promise of no noise, a night counts only if all of its noisy times were heard" {
+  story = Story { goal: :stop, minutes_since: 0, leaves_since: "05:59" }
+  expect verdict(open_story(story)) == [
+    "It's too soon to say",
+    "Each weekday that has had noise needs a night that counts since the promise. On Tuesday nights, listen from 5:00 AM to 6:00 AM.",
+  ]
+
+  stayed = open_story(Story { ..story, extra: [home("Ana", at("2027-02-24 05:59"), 1)] })
+  expect verdict(stayed) == [
+    "The promise has been kept so far",
+    "No noise has been reported in quiet hours since, and 25 nights count.",
+  ]
+  expect incomplete_weeks(stayed) == ["Feb 1", "Feb 8", "Feb 15"]
+}
