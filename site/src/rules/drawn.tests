@@ -69,6 +69,37 @@ pub fn changing_yard(edit rng: random.Rng) -> Drawn {
   Drawn { ..yard, entries }
 }
 
+// Four weeks in which the yard cuts its noise at the promise. Ana is home every night, but from then
+// on she may step out for up to the last quarter of the time that the noise used to take.
+pub fn nearly_heard_yard(edit rng: random.Rng) -> Drawn {
+  first = night("2027-01-04") + rng.below(7)
+  (dates, promised) = (Dates { first, last: first + 27 }, first + 14)
+  habits = List.filled_by(7, _ => if rng.below(3) == 0 { some(some_hours(edit rng)) } else { none })
+  goal = Goal.all[rng.below(Goal.all.size)]
+  percent = max(0, goal.percent_left - rng.below(20))
+  var entries = List<Entry>()
+  for number in first..=dates.last {
+    stay = Hours { start: 480, end: 1320 }.on(number)
+    noise = habits[clock.weekday_of(number)]?.on(number) else {
+      entries.push(home("Ana", stay.start, stay.minutes()))
+      continue
+    }
+
+    (minutes, gap) = if number < promised {
+      (noise.minutes(), 0)
+    } else {
+      (noise.minutes() * percent / 100, rng.below(2) * rng.below(noise.minutes() / 4 + 1))
+    }
+
+    if minutes > 0 { entries.push(report("Ana", noise.start, minutes)) }
+    entries.push(home("Ana", stay.start, noise.end - gap - stay.start))
+    entries.push(home("Ana", noise.end, stay.end - noise.end))
+  }
+
+  promise = Promise { first_night: clock.evening_of(promised), goal, words: "" }
+  Drawn { entries, quiet_hours: clock.usual_quiet_hours, dates, promise }
+}
+
 // Up to two hours, which begin between 9 pm and 7 am. Half are near dawn, when people leave.
 fn some_hours(edit rng: random.Rng) -> Hours {
   start = if rng.below(2) == 0 { 1020 + rng.below(120) } else { 540 + rng.below(600) }

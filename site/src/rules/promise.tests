@@ -1,6 +1,6 @@
 import random
 import ./diary { Entry }
-import ./drawn { unchanged_yard }
+import ./drawn { Drawn, nearly_heard_yard, unchanged_yard }
 import ./samples { date, home, night, report }
 
 const promised = night("2026-03-16")
@@ -83,6 +83,38 @@ test "a yard that changes nothing never passes once it's been heard, on any date
     if diary.noisy_minutes() == 0 { continue }
     for dates in [yard.dates, yard.some_dates(edit rng)] {
       expect compare(diary, dates, yard.promise).verdict != :kept
+    }
+  }
+}
+
+// A report for each noisy time that nobody heard, on the nights since that count.
+fn missed_noise(yard: Drawn, dates: Dates) -> List<Entry> {
+  diary = yard.survey()
+  first = yard.promise.first_night.day_number()
+  times = noisy_times.by_weekday(diary, dates, first)
+  var reports = List<Entry>()
+  for one in diary.nights {
+    reading = Reading.of(one, first, times)
+    if not (dates.has(one.number) and reading.is_since and reading.counts) { continue }
+    noon = clock.whole_night(one.number).start
+    for time in times[clock.weekday_of(one.number)] {
+      if not one.was_heard_at(time) { reports.push(report("Bo", noon + time, 1)) }
+    }
+  }
+
+  reports
+}
+
+test "a promise that's kept would still be if the noisy times that were missed had been noise" (
+  seed: u64,
+) {
+  var rng = random.new(seed)
+  for _ in 0..5 {
+    yard = nearly_heard_yard(edit rng)
+    for dates in [yard.dates, yard.some_dates(edit rng)] {
+      if compare(yard.survey(), dates, yard.promise).verdict != :kept { continue }
+      worst = Drawn { ..yard, entries: yard.entries + missed_noise(yard, dates) }
+      expect compare(worst.survey(), dates, yard.promise).verdict == :kept
     }
   }
 }
