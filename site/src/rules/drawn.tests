@@ -69,8 +69,8 @@ pub fn changing_yard(edit rng: random.Rng) -> Drawn {
   Drawn { ..yard, entries }
 }
 
-// Four weeks in which the yard cuts its noise at the promise. Ana is home every night, but from then
-// on she may step out for up to the last quarter of the time that the noise used to take.
+// Four weeks in which the yard cuts its noise at the promise. Ana is home every night, but from
+// then on she may step out for up to the last quarter of the time that the noise used to take.
 pub fn nearly_heard_yard(edit rng: random.Rng) -> Drawn {
   first = night("2027-01-04") + rng.below(7)
   (dates, promised) = (Dates { first, last: first + 27 }, first + 14)

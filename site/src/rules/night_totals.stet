@@ -2,16 +2,11 @@
 // the lemmas here show that it comes to the same.
 import ./clock
 import ./nights { Night }
-import ./periods { Period, Reading, Weekday, adds_up, does_count, is_weekday, reads }
+import ./periods { Period, Reading, Terms, Weekday, adds_up, does_count, is_weekday, reads }
 
 // The period has the totals of just these nights.
-pub spec fn is_total_of(
-  period: Period,
-  nights: [Night],
-  first_night: Int,
-  times: [List<Int>],
-) -> Bool {
-  spec counted = nights.filter(night => does_count(night, first_night, times))
+pub spec fn is_total_of(period: Period, nights: [Night], terms: Terms) -> Bool {
+  spec counted = nights.filter(night => does_count(night, terms))
   period.nights == nights.size
     and period.disturbed == nights.count(night => night.tally.noisy > 0)
     and period.counted == counted.size
@@ -21,75 +16,51 @@ pub spec fn is_total_of(
 }
 
 // The two periods have the totals of the nights before the promise and of those since.
-pub spec fn are_sides_of(
-  before: Period,
-  since: Period,
-  nights: [Night],
-  first_night: Int,
-  times: [List<Int>],
-) -> Bool {
-  is_total_of(before, nights.filter(night => night.number < first_night), first_night, times)
-    and is_total_of(since, nights.filter(night => night.number >= first_night), first_night, times)
+pub spec fn are_sides_of(before: Period, since: Period, nights: [Night], terms: Terms) -> Bool {
+  is_total_of(before, nights.filter(night => night.number < terms.first_night), terms)
+    and is_total_of(since, nights.filter(night => night.number >= terms.first_night), terms)
 }
 
 // Each weekday, from Monday on, has its own noisy times and the totals of its own nights.
-pub spec fn are_weekdays_of(
-  weekdays: [Weekday],
-  nights: [Night],
-  first_night: Int,
-  times: [List<Int>],
-) -> Bool {
+pub spec fn are_weekdays_of(weekdays: [Weekday], nights: [Night], terms: Terms) -> Bool {
   weekdays.size == 7 and every number, day in weekdays {
     spec own = nights.filter(night => clock.weekday(night.number) == number)
     day.number == number
-      and day.noisy_times == times[number]
-      and are_sides_of(day.before, day.since, own, first_night, times)
+      and day.noisy_times == terms.times[number]
+      and are_sides_of(day.before, day.since, own, terms)
   }
 }
 
-pub spec fn are_read(
-  readings: [Reading],
-  nights: [Night],
-  first_night: Int,
-  times: [List<Int>],
-) -> Bool {
-  times.size == 7
-    and readings.size == nights.size
-    and every at, night in nights { reads(readings[at], night, first_night, times) }
+pub spec fn are_read(readings: [Reading], nights: [Night], terms: Terms) -> Bool {
+  readings.size == nights.size and every at, night in nights { reads(readings[at], night, terms) }
 }
 
 // Picking among the readings is the same as picking among their nights.
 pub proof fn picks_agree(
   readings: [Reading],
   nights: [Night],
-  first_night: Int,
-  times: [List<Int>],
+  terms: Terms,
   picks_reading: fn(Reading) -> Bool,
   picks_night: fn(Night) -> Bool,
 ) {
-  require are_read(readings, nights, first_night, times)
+  require are_read(readings, nights, terms)
   require every at, night in nights { picks_reading(readings[at]) == picks_night(night) }
   decreases nights.size
-  claim are_read(readings.filter(picks_reading), nights.filter(picks_night), first_night, times)
+  claim are_read(readings.filter(picks_reading), nights.filter(picks_night), terms)
 
   if nights.size > 0 {
     spec last = nights.size - 1
-    picks_agree(readings[..last], nights[..last], first_night, times, picks_reading, picks_night)
+    picks_agree(readings[..last], nights[..last], terms, picks_reading, picks_night)
   }
 }
 
 // And so is adding them up.
-pub proof fn totals_agree(
-  readings: [Reading],
-  nights: [Night],
-  first_night: Int,
-  times: [List<Int>],
-) {
-  require are_read(readings, nights, first_night, times)
+pub proof fn totals_agree(readings: [Reading], nights: [Night], terms: Terms) {
+  require are_read(readings, nights, terms)
   decreases nights.size
 
   spec counting = readings.filter(reading => reading.counts)
-  spec counted = nights.filter(night => does_count(night, first_night, times))
+  spec counted = nights.filter(night => does_count(night, terms))
   claim readings.count(reading => reading.tally.noisy > 0)
     == nights.count(night => night.tally.noisy > 0)
   claim readings.sum(reading => reading.tally.noisy) == nights.sum(night => night.tally.noisy)
@@ -98,7 +69,7 @@ pub proof fn totals_agree(
   claim counting.sum(reading => reading.tally.noisy) == counted.sum(night => night.tally.noisy)
 
   if nights.size > 0 {
-    totals_agree(readings[..nights.size - 1], nights[..nights.size - 1], first_night, times)
+    totals_agree(readings[..nights.size - 1], nights[..nights.size - 1], terms)
   }
 }
 
@@ -107,41 +78,36 @@ pub proof fn sides_agree(
   since: Period,
   readings: [Reading],
   nights: [Night],
-  first_night: Int,
-  times: [List<Int>],
+  terms: Terms,
 ) {
-  require are_read(readings, nights, first_night, times)
+  require are_read(readings, nights, terms)
   require adds_up(before, readings.filter(reading => not reading.is_since))
   require adds_up(since, readings.filter(reading => reading.is_since))
-  claim are_sides_of(before, since, nights, first_night, times)
+  claim are_sides_of(before, since, nights, terms)
 
   picks_agree(
     readings,
     nights,
-    first_night,
-    times,
+    terms,
     reading => not reading.is_since,
-    night => night.number < first_night,
+    night => night.number < terms.first_night,
   )
   picks_agree(
     readings,
     nights,
-    first_night,
-    times,
+    terms,
     reading => reading.is_since,
-    night => night.number >= first_night,
+    night => night.number >= terms.first_night,
   )
   totals_agree(
     readings.filter(reading => not reading.is_since),
-    nights.filter(night => night.number < first_night),
-    first_night,
-    times,
+    nights.filter(night => night.number < terms.first_night),
+    terms,
   )
   totals_agree(
     readings.filter(reading => reading.is_since),
-    nights.filter(night => night.number >= first_night),
-    first_night,
-    times,
+    nights.filter(night => night.number >= terms.first_night),
+    terms,
   )
 }
 
@@ -149,27 +115,24 @@ pub proof fn weekdays_agree(
   weekdays: [Weekday],
   readings: [Reading],
   nights: [Night],
-  first_night: Int,
-  times: [List<Int>],
+  terms: Terms,
 ) {
-  require are_read(readings, nights, first_night, times), weekdays.size == 7
-  require every number, day in weekdays { is_weekday(day, number, times[number], readings) }
-  claim are_weekdays_of(weekdays, nights, first_night, times)
+  require are_read(readings, nights, terms), weekdays.size == 7
+  require every number, day in weekdays { is_weekday(day, number, terms.times[number], readings) }
+  claim are_weekdays_of(weekdays, nights, terms)
 
   prove every number, day in weekdays {
     are_sides_of(
       day.before,
       day.since,
       nights.filter(night => clock.weekday(night.number) == number),
-      first_night,
-      times,
+      terms,
     )
   } by {
     picks_agree(
       readings,
       nights,
-      first_night,
-      times,
+      terms,
       reading => clock.weekday(reading.night) == number,
       night => clock.weekday(night.number) == number,
     )
@@ -178,8 +141,7 @@ pub proof fn weekdays_agree(
       day.since,
       readings.filter(reading => clock.weekday(reading.night) == number),
       nights.filter(night => clock.weekday(night.number) == number),
-      first_night,
-      times,
+      terms,
     )
   }
 }

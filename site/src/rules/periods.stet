@@ -6,26 +6,29 @@ import ./noisy_times
 // A night as the comparison sees it.
 pub data Reading { night: Int, tally: Tally, is_since: Bool, counts: Bool }
 
-// `first_night` is the promise's, and `times` has each weekday's noisy times.
-pub spec fn does_count(night: Night, first_night: Int, times: [List<Int>]) -> Bool {
-  spec own = times[clock.weekday(night.number)]
+// What decides whether a night counts. `first_night` is the promise's, and `times` has each
+// weekday's noisy times.
+pub data Terms { first_night: Int, times: List<List<Int>> } where times.size == 7
+
+pub spec fn does_count(night: Night, terms: Terms) -> Bool {
+  spec own = terms.times[clock.weekday(night.number)]
   night.tally.heard * 5 >= night.tally.minutes * 4
-    and (night.number < first_night or own.count(time => is_heard(night, time)) * 5 >= own.size * 4)
+    and (night.number < terms.first_night
+      or own.count(time => is_heard(night, time)) * 5 >= own.size * 4)
 }
 
-pub spec fn reads(reading: Reading, night: Night, first_night: Int, times: [List<Int>]) -> Bool {
+pub spec fn reads(reading: Reading, night: Night, terms: Terms) -> Bool {
   reading.night == night.number
     and reading.tally == night.tally
-    and reading.is_since == (night.number >= first_night)
-    and reading.counts == does_count(night, first_night, times)
+    and reading.is_since == (night.number >= terms.first_night)
+    and reading.counts == does_count(night, terms)
 }
 
-pub fn Reading.of(night: Night, first_night: Int, times: [List<Int>]) -> Reading {
-  require times.size == 7
-  claim reads(result, night, first_night, times)
+pub fn Reading.of(night: Night, terms: Terms) -> Reading {
+  claim reads(result, night, terms)
 
-  is_since = night.number >= first_night
-  own = times[clock.weekday_of(night.number)]
+  is_since = night.number >= terms.first_night
+  own = terms.times[clock.weekday_of(night.number)]
   counts = night.tally.is_well_heard() and (not is_since or noisy_times.were_heard(own, night))
   Reading { night: night.number, tally: night.tally, is_since, counts }
 }

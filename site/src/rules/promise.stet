@@ -6,7 +6,7 @@ import ./clock
 import ./night_totals { are_sides_of, are_weekdays_of }
 import ./nights { Night }
 import ./noisy_times
-import ./periods { Period, Reading, Weekday, adds_up, does_count, is_steady, is_unchanged }
+import ./periods { Period, Reading, Terms, Weekday, adds_up, does_count, is_steady, is_unchanged }
 import ./survey { Dates, Survey }
 import ./typical_week { most_before, most_since, typical_before, typical_since }
 import ./weeks { Week, are_by_date, are_weeks_of, group_readings, weeks_agree, weeks_of }
@@ -83,20 +83,24 @@ pub fn Comparison.percent_left(self) -> Int? {
 
 pub fn Promise.applies_to(self, night: Night) -> Bool { night.number >= @first_night.day_number() }
 
+pub fn Promise.terms(self, diary: Survey, dates: Dates) -> Terms {
+  first_night = @first_night.day_number()
+  Terms { first_night, times: noisy_times.by_weekday(diary, dates, first_night) }
+}
+
 // Judges the promise on the nights of `dates`. `diary` has the rest of the nights too.
 pub fn compare(diary: Survey, dates: Dates, promise: Promise) -> Comparison {
   spec chosen = diary.nights.filter(night => dates.first <= night.number <= dates.last)
-  spec first = promise.first_night.day_number()
-  spec noisy = noisy_times.by_weekday(diary, dates, first)
+  spec terms = promise.terms(diary, dates)
 
   // All that the screens are given is worked out from just the chosen nights.
-  claim are_sides_of(result.before, result.since, chosen, first, noisy)
-  claim are_weekdays_of(result.weekdays, chosen, first, noisy)
-  claim are_weeks_of(result.weeks, chosen, first, noisy)
+  claim are_sides_of(result.before, result.since, chosen, terms)
+  claim are_weekdays_of(result.weekdays, chosen, terms)
+  claim are_weeks_of(result.weeks, chosen, terms)
   claim result.verdict == judge(result.before, result.since, result.weekdays, promise.goal)
 
   // Time when nobody was listening never earns a pass, since the noisy times have to be heard.
-  claim if result.verdict == :kept { were_all_heard(chosen, first, noisy) }
+  claim if result.verdict == :kept { were_all_heard(chosen, terms) }
 
   // Once any of its noise has been reported, a yard that makes the same noise every week never
   // passes, whenever the neighbors are home and whichever dates are judged.
@@ -104,85 +108,82 @@ pub fn compare(diary: Survey, dates: Dates, promise: Promise) -> Comparison {
     every night in diary.nights { night.tally.noisy == 0 }
   }
 
-  times = noisy_times.by_weekday(diary, dates, promise.first_night.day_number())
-  compare_nights(diary.nights.filter(night => dates.has(night.number)), times, promise)
+  nights = diary.nights.filter(night => dates.has(night.number))
+  compare_nights(nights, promise.terms(diary, dates), promise.goal)
 }
 
-spec fn were_all_heard(nights: [Night], first_night: Int, times: [List<Int>]) -> Bool {
+spec fn were_all_heard(nights: [Night], terms: Terms) -> Bool {
   every number in 0..7 {
-    times[number].size == 0 or any night in nights {
+    terms.times[number].size == 0 or any night in nights {
       clock.weekday(night.number) == number
-        and night.number >= first_night
-        and does_count(night, first_night, times)
+        and night.number >= terms.first_night
+        and does_count(night, terms)
     }
   }
 }
 
-// `times` has each weekday's noisy times.
-fn compare_nights(nights: [Night], times: [List<Int>], promise: Promise) -> Comparison {
-  require times.size == 7
+fn compare_nights(nights: [Night], terms: Terms, goal: Goal) -> Comparison {
   proved require every later in 0..nights.size {
     every earlier in 0..later { nights[earlier].number < nights[later].number }
   }
 
-  spec first = promise.first_night.day_number()
-  claim are_sides_of(result.before, result.since, nights, first, times)
-  claim are_weekdays_of(result.weekdays, nights, first, times)
-  claim are_weeks_of(result.weeks, nights, first, times)
-  claim result.verdict == judge(result.before, result.since, result.weekdays, promise.goal)
-  claim if result.verdict == :kept { were_all_heard(nights, first, times) }
+  claim are_sides_of(result.before, result.since, nights, terms)
+  claim are_weekdays_of(result.weekdays, nights, terms)
+  claim are_weeks_of(result.weeks, nights, terms)
+  claim result.verdict == judge(result.before, result.since, result.weekdays, goal)
+  claim if result.verdict == :kept { were_all_heard(nights, terms) }
 
   // An unchanged yard only passes if it has no noise since, and no noisy times.
   spec is_same = every night in nights {
-    noisy_times.is_bounded(night, first, times[clock.weekday(night.number)])
+    noisy_times.is_bounded(night, terms.first_night, terms.times[clock.weekday(night.number)])
   }
 
   claim if is_same and result.verdict == :kept {
-    (every night in nights { night.number < first or night.tally.noisy == 0 })
-      and every number in 0..7 { times[number].size == 0 }
+    (every night in nights { night.number < terms.first_night or night.tally.noisy == 0 })
+      and every number in 0..7 { terms.times[number].size == 0 }
   }
 
-  readings = nights.map(night => Reading.of(night, promise.first_night.day_number(), times))
-  found = Comparison.of(readings, times, promise)
-  proof night_totals.sides_agree(found.before, found.since, readings, nights, first, times)
-  proof night_totals.weekdays_agree(found.weekdays, readings, nights, first, times)
-  proof weeks_agree(found.weeks, readings, nights, first, times)
+  readings = nights.map(night => Reading.of(night, terms))
+  found = Comparison.of(readings, terms, goal)
+  proof night_totals.sides_agree(found.before, found.since, readings, nights, terms)
+  proof night_totals.weekdays_agree(found.weekdays, readings, nights, terms)
+  proof weeks_agree(found.weeks, readings, nights, terms)
   found
 }
 
-fn Comparison.of(readings: [Reading], times: [List<Int>], promise: Promise) -> Comparison {
+fn Comparison.of(readings: [Reading], terms: Terms, goal: Goal) -> Comparison {
   proved require are_by_date(readings)
-  claim group_readings(result.weeks, readings, promise.first_night.day_number())
+  claim group_readings(result.weeks, readings, terms.first_night)
   claim adds_up(result.before, readings.filter(reading => not reading.is_since))
   claim adds_up(result.since, readings.filter(reading => reading.is_since))
   claim result.weekdays.size == 7
   claim every number, day in result.weekdays {
-    periods.is_weekday(day, number, times[number], readings)
+    periods.is_weekday(day, number, terms.times[number], readings)
   }
 
-  claim result.verdict == judge(result.before, result.since, result.weekdays, promise.goal)
+  claim result.verdict == judge(result.before, result.since, result.weekdays, goal)
   claim if result.verdict == :kept {
     every number in 0..7 {
-      times[number].size == 0 or any reading in readings {
+      terms.times[number].size == 0 or any reading in readings {
         clock.weekday(reading.night) == number and reading.is_since and reading.counts
       }
     }
   }
 
   spec is_same = every reading in readings {
-    is_unchanged(reading, times[clock.weekday(reading.night)].size)
+    is_unchanged(reading, terms.times[clock.weekday(reading.night)].size)
   }
 
   claim if is_same and result.verdict == :kept {
     (every reading in readings { not reading.is_since or reading.tally.noisy == 0 })
-      and every number in 0..7 { times[number].size == 0 }
+      and every number in 0..7 { terms.times[number].size == 0 }
   }
 
   before = Period.of(readings.filter(reading => not reading.is_since))
   since = Period.of(readings.filter(reading => reading.is_since))
-  weekdays = List.filled_by(7, number => Weekday.of(number, times[number], readings))
-  weeks = weeks_of(readings, promise.first_night.day_number())
-  verdict = judge(before, since, weekdays, promise.goal)
+  weekdays = List.filled_by(7, number => Weekday.of(number, terms.times[number], readings))
+  weeks = weeks_of(readings, terms.first_night)
+  verdict = judge(before, since, weekdays, goal)
 
   prove if is_same and verdict == :kept {
     every reading in readings { not reading.is_since or reading.tally.noisy == 0 }

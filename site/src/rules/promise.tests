@@ -90,14 +90,13 @@ test "a yard that changes nothing never passes once it's been heard, on any date
 // A report for each noisy time that nobody heard, on the nights since that count.
 fn missed_noise(yard: Drawn, dates: Dates) -> List<Entry> {
   diary = yard.survey()
-  first = yard.promise.first_night.day_number()
-  times = noisy_times.by_weekday(diary, dates, first)
+  terms = yard.promise.terms(diary, dates)
   var reports = List<Entry>()
   for one in diary.nights {
-    reading = Reading.of(one, first, times)
+    reading = Reading.of(one, terms)
     if not (dates.has(one.number) and reading.is_since and reading.counts) { continue }
     noon = clock.whole_night(one.number).start
-    for time in times[clock.weekday_of(one.number)] {
+    for time in terms.times[clock.weekday_of(one.number)] {
       if not one.was_heard_at(time) { reports.push(report("Bo", noon + time, 1)) }
     }
   }

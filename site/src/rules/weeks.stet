@@ -1,7 +1,7 @@
 // The nights in sevens, lined up so that no week straddles the start of the promise.
 import ./night_totals { are_read, is_total_of }
 import ./nights { Night }
-import ./periods { Period, Reading, adds_up }
+import ./periods { Period, Reading, Terms, adds_up }
 
 pub data Week { key first_night: Int, period: Period }
 
@@ -21,15 +21,10 @@ pub fn Week.noise(self) -> Int? {
 spec fn week_number(night: Int, first_night: Int) -> Int { (night - first_night).floor_div(7) }
 
 // The weeks are in order, every night is in one, and each has the totals of its own nights.
-pub spec fn are_weeks_of(
-  weeks: [Week],
-  nights: [Night],
-  first_night: Int,
-  times: [List<Int>],
-) -> Bool {
-  are_in_order(weeks, first_night)
-    and (every night in nights { has_week_for(weeks, night.number, first_night) })
-    and every week in weeks { is_week_of(week, nights, first_night, times) }
+pub spec fn are_weeks_of(weeks: [Week], nights: [Night], terms: Terms) -> Bool {
+  are_in_order(weeks, terms.first_night)
+    and (every night in nights { has_week_for(weeks, night.number, terms.first_night) })
+    and every week in weeks { is_week_of(week, nights, terms) }
 }
 
 spec fn are_in_order(weeks: [Week], first_night: Int) -> Bool {
@@ -47,12 +42,10 @@ spec fn has_week_for(weeks: [Week], night: Int, first_night: Int) -> Bool {
   }
 }
 
-spec fn is_week_of(week: Week, nights: [Night], first_night: Int, times: [List<Int>]) -> Bool {
-  spec number = week_number(week.first_night, first_night)
-  spec own = nights.filter(night => week_number(night.number, first_night) == number)
-  own.size > 0
-    and own[0].number == week.first_night
-    and is_total_of(week.period, own, first_night, times)
+spec fn is_week_of(week: Week, nights: [Night], terms: Terms) -> Bool {
+  spec number = week_number(week.first_night, terms.first_night)
+  spec own = nights.filter(night => week_number(night.number, terms.first_night) == number)
+  own.size > 0 and own[0].number == week.first_night and is_total_of(week.period, own, terms)
 }
 
 // The same for readings.
@@ -130,32 +123,23 @@ proof fn only_these(readings: [Reading], start: Int, end: Int, picks: fn(Reading
   filter_all(readings[start..end], picks)
 }
 
-pub proof fn weeks_agree(
-  weeks: [Week],
-  readings: [Reading],
-  nights: [Night],
-  first_night: Int,
-  times: [List<Int>],
-) {
-  require are_read(readings, nights, first_night, times),
-    group_readings(weeks, readings, first_night)
-  claim are_weeks_of(weeks, nights, first_night, times)
+pub proof fn weeks_agree(weeks: [Week], readings: [Reading], nights: [Night], terms: Terms) {
+  require are_read(readings, nights, terms), group_readings(weeks, readings, terms.first_night)
+  claim are_weeks_of(weeks, nights, terms)
 
-  prove every week in weeks { is_week_of(week, nights, first_night, times) } by {
-    spec number = week_number(week.first_night, first_night)
+  prove every week in weeks { is_week_of(week, nights, terms) } by {
+    spec number = week_number(week.first_night, terms.first_night)
     night_totals.picks_agree(
       readings,
       nights,
-      first_night,
-      times,
-      reading => week_number(reading.night, first_night) == number,
-      night => week_number(night.number, first_night) == number,
+      terms,
+      reading => week_number(reading.night, terms.first_night) == number,
+      night => week_number(night.number, terms.first_night) == number,
     )
     night_totals.totals_agree(
-      readings.filter(reading => week_number(reading.night, first_night) == number),
-      nights.filter(night => week_number(night.number, first_night) == number),
-      first_night,
-      times,
+      readings.filter(reading => week_number(reading.night, terms.first_night) == number),
+      nights.filter(night => week_number(night.number, terms.first_night) == number),
+      terms,
     )
   }
 }
