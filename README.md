@@ -73,7 +73,7 @@ All noise here is in quiet hours.
 
 - A night before the promise *counts* if it's well heard. A night since also needs someone listening
   for 80% of its weekday's *noisy times*, which are the clock minutes that had noise on any night of
-  that weekday before the promise.
+  that weekday before the promise. For a promise of no noise, all of them have to be heard.
 - Each side's figure is its **minutes of noise in a typical week**: each weekday's average over its
   nights that count, added up. A weekday with no night that counts before is left out of both. A
   figure with no nights in it is unknown, and then so is the change.
@@ -83,8 +83,11 @@ All noise here is in quiet hours.
   figure since is unknown, and the page says when to listen.
 - Noise that's left out of the figures is tried both ways. First all such noise since is added to
   its weekday's minutes, and then instead all such noise before. No nights are added, but a weekday
-  with none that count is taken to have one. A cut is kept if the first try meets the goal, not kept
-  if the second doesn't, and otherwise too close to call.
+  with none that count is taken to have one. The first try also adds, as noise, each minute of the
+  noisy times that nobody heard on a night since that counts. The figures never include those.
+- A cut is kept if the first try meets the goal, not kept if the second doesn't, and otherwise too
+  close to call. If it would be kept but for the unheard minutes, the page says that part of the
+  noisy times went unheard.
 - The verdict uses exact figures, and a tie keeps the promise. The figures are shown to the nearest
   minute, and the percentage is rounded against the yard.
 - A week's bar is all of its noise, and the dashed line is the promised share of the figure before.
@@ -185,8 +188,7 @@ read from a file.
 
 - Noise that nobody was home to hear before the promise can't be known. It isn't in the figure
   before, and its times aren't among the noisy times.
-- A night can count with a fifth of its noisy times unheard, and noise can move to a time when
-  nobody listens. So a yard that has changed can look better than it is.
+- Noise can move to a time of night when nobody listens, and then the yard looks better than it is.
 - The diary trusts its neighbors. Names aren't verified, anyone can withdraw any entry, and a file
   can be edited by hand before you first see it. If it's edited to say that an entry has been
   withdrawn and restored some four billion times, you can still restore the entry, but a copy that

@@ -17,7 +17,7 @@ pub table headline(verdict: Verdict, scope: Scope) -> Str {
   :kept    | :whole   => "The promise has been kept so far"
   :kept    | :extract => "The promise was kept on these dates"
   :broken  | _        => "The promise has not been kept"
-  :unclear | _        => "It's too close to call"
+  :unclear or :unheard_times | _        => "It's too close to call"
   _        | _        => "It's too soon to say"
 }
 
@@ -37,6 +37,7 @@ pub fn reason(comparison: Comparison, goal: Goal, scope: Scope) -> Text {
       "Each weekday that has had noise needs a night that counts since the promise.",
     )
     :unclear => "{describe_change(comparison, goal)} But noise that's left out of the figures could tip it the other way."
+    :unheard_times => "{describe_change(comparison, goal)} But part of the noisy times went unheard, and noise then could tip it the other way."
     :kept if goal == :stop and scope == :extract => "On these dates, no noise has been reported in quiet hours since, and {since.counted} nights count."
     :kept if goal == :stop =>
       "No noise has been reported in quiet hours since, and {since.counted} nights count."

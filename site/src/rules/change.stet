@@ -2,7 +2,7 @@
 import ./averages { Average, is_within, top_of }
 import ./promise { Comparison, Promise, compare, is_known_since }
 import ./survey { Dates, Survey }
-import ./typical_week { most_before, most_since, typical_before, typical_since }
+import ./typical_week { most_before, typical_before, typical_since, worst_since }
 
 pub type Change =
   | down(percent: Int)
@@ -76,7 +76,7 @@ pub proof fn a_miss_is_never_shown_as_a_hit(
   spec (before, since) = (typical_before(days), typical_since(days))
   averages.more_minutes_keep_order(
     since,
-    most_since(days),
+    worst_since(days),
     promised.goal.percent_left,
     before,
     most_before(days),

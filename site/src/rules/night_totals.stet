@@ -2,7 +2,9 @@
 // the lemmas here show that it comes to the same.
 import ./clock
 import ./nights { Night }
-import ./periods { Period, Reading, Terms, Weekday, adds_up, does_count, is_weekday, reads }
+import ./periods {
+  Period, Reading, Terms, Weekday, adds_up, does_count, is_weekday, reads, unheard_on,
+}
 
 // The period has the totals of just these nights.
 pub spec fn is_total_of(period: Period, nights: [Night], terms: Terms) -> Bool {
@@ -12,6 +14,7 @@ pub spec fn is_total_of(period: Period, nights: [Night], terms: Terms) -> Bool {
     and period.counted == counted.size
     and period.heard == counted.sum(night => night.tally.heard)
     and period.noisy == counted.sum(night => night.tally.noisy)
+    and period.unheard == counted.sum(night => unheard_on(night, terms))
     and period.all_noisy == nights.sum(night => night.tally.noisy)
 }
 
@@ -67,6 +70,7 @@ pub proof fn totals_agree(readings: [Reading], nights: [Night], terms: Terms) {
   claim counting.size == counted.size
   claim counting.sum(reading => reading.tally.heard) == counted.sum(night => night.tally.heard)
   claim counting.sum(reading => reading.tally.noisy) == counted.sum(night => night.tally.noisy)
+  claim counting.sum(reading => reading.unheard) == counted.sum(night => unheard_on(night, terms))
 
   if nights.size > 0 {
     totals_agree(readings[..nights.size - 1], nights[..nights.size - 1], terms)

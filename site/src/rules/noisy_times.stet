@@ -1,7 +1,6 @@
-// The times of night at which a weekday has had noise, and whether anyone was listening at them.
-// A time is a number of minutes after noon.
+// The times of night at which a weekday has had noise. A time is a number of minutes after noon.
 import ./clock { Hours }
-import ./nights { Night, is_heard, is_noisy, needed_percent }
+import ./nights { Night, is_heard, is_noisy }
 import ./survey { Dates, Survey }
 import ./timeline { Span, Timeline }
 
@@ -72,12 +71,6 @@ fn find(nights: [Night], weekday: Int, quiet_hours: Hours) -> List<Int> {
   }
 
   times
-}
-
-pub fn were_heard(times: [Int], night: Night) -> Bool {
-  claim result == (times.count(time => is_heard(night, time)) * 5 >= times.size * 4)
-
-  times.count(time => night.was_heard_at(time)) * 100 >= times.size * needed_percent
 }
 
 // Joins the times into stretches, to tell people when to listen.

@@ -1,20 +1,31 @@
 // Which nights count for a promise, and their totals by side and by weekday.
 import ./clock
-import ./nights { Night, Tally, is_heard }
-import ./noisy_times
+import ./nights { Night, Tally, is_heard, needed_percent }
 
-// A night as the comparison sees it.
-pub data Reading { night: Int, tally: Tally, is_since: Bool, counts: Bool }
+// A night as the comparison sees it. `unheard` is how many of its weekday's noisy times nobody
+// heard.
+pub data Reading { night: Int, tally: Tally, is_since: Bool, counts: Bool, unheard: Size }
 
-// What decides whether a night counts. `first_night` is the promise's, and `times` has each
-// weekday's noisy times.
-pub data Terms { first_night: Int, times: List<List<Int>> } where times.size == 7
+// What decides whether a night counts. `first_night` is the promise's, `times` has each weekday's
+// noisy times, and a night since has to hear all of those if `needs_every_minute` is set.
+pub data Terms { first_night: Int, times: List<List<Int>>, needs_every_minute: Bool }
+  where times.size == 7
+
+pub spec fn unheard_on(night: Night, terms: Terms) -> Int {
+  terms.times[clock.weekday(night.number)].count(time => not is_heard(night, time))
+}
 
 pub spec fn does_count(night: Night, terms: Terms) -> Bool {
   spec own = terms.times[clock.weekday(night.number)]
+  spec heard = own.count(time => is_heard(night, time))
+  spec is_enough = if terms.needs_every_minute {
+    heard == own.size
+  } else {
+    heard * 5 >= own.size * 4
+  }
+
   night.tally.heard * 5 >= night.tally.minutes * 4
-    and (night.number < terms.first_night
-      or own.count(time => is_heard(night, time)) * 5 >= own.size * 4)
+    and (night.number < terms.first_night or is_enough)
 }
 
 pub spec fn reads(reading: Reading, night: Night, terms: Terms) -> Bool {
@@ -22,6 +33,7 @@ pub spec fn reads(reading: Reading, night: Night, terms: Terms) -> Bool {
     and reading.tally == night.tally
     and reading.is_since == (night.number >= terms.first_night)
     and reading.counts == does_count(night, terms)
+    and reading.unheard == unheard_on(night, terms)
 }
 
 pub fn Reading.of(night: Night, terms: Terms) -> Reading {
@@ -29,8 +41,10 @@ pub fn Reading.of(night: Night, terms: Terms) -> Reading {
 
   is_since = night.number >= terms.first_night
   own = terms.times[clock.weekday_of(night.number)]
-  counts = night.tally.is_well_heard() and (not is_since or noisy_times.were_heard(own, night))
-  Reading { night: night.number, tally: night.tally, is_since, counts }
+  heard = own.count(time => night.was_heard_at(time))
+  percent = if terms.needs_every_minute { 100 } else { needed_percent }
+  counts = night.tally.is_well_heard() and (not is_since or heard * 100 >= own.size * percent)
+  Reading { night: night.number, tally: night.tally, is_since, counts, unheard: own.size - heard }
 }
 
 pub type Period {
@@ -38,14 +52,16 @@ pub type Period {
   pub readonly disturbed: Int,
   pub readonly counted: Int,
 
-  // These two are minutes on the nights that count.
+  // These three are minutes on the nights that count. `unheard` is of their noisy times.
   pub readonly heard: Int,
   pub readonly noisy: Int,
+  pub readonly unheard: Int,
 
   // Minutes of noise on all the nights.
   pub readonly all_noisy: Int,
 }
   claim @counted >= 0 and 0 <= @noisy <= @all_noisy and (@counted > 0 or @noisy == 0)
+  claim @unheard >= 0
 
 // The period has the totals of just these readings.
 pub spec fn adds_up(period: Period, readings: [Reading]) -> Bool {
@@ -55,6 +71,7 @@ pub spec fn adds_up(period: Period, readings: [Reading]) -> Bool {
     and period.counted == counted.size
     and period.heard == counted.sum(reading => reading.tally.heard)
     and period.noisy == counted.sum(reading => reading.tally.noisy)
+    and period.unheard == counted.sum(reading => reading.unheard)
     and period.all_noisy == readings.sum(reading => reading.tally.noisy)
 }
 
@@ -69,6 +86,7 @@ pub fn Period.of(readings: [Reading]) -> Period {
     counted: counting.size,
     heard: counting.sum(reading => reading.tally.heard),
     noisy: counting.sum(reading => reading.tally.noisy),
+    unheard: counting.sum(reading => reading.unheard),
     all_noisy: readings.sum(reading => reading.tally.noisy),
   }
 }

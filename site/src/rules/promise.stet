@@ -8,7 +8,7 @@ import ./nights { Night }
 import ./noisy_times
 import ./periods { Period, Reading, Terms, Weekday, adds_up, does_count, is_steady, is_unchanged }
 import ./survey { Dates, Survey }
-import ./typical_week { most_before, most_since, typical_before, typical_since }
+import ./typical_week { most_before, most_since, typical_before, typical_since, worst_since }
 import ./weeks { Week, are_by_date, are_weeks_of, group_readings, weeks_agree, weeks_of }
 
 pub table Goal   | percent_left: Int | label: Str {
@@ -32,6 +32,8 @@ pub type Verdict =
   | missed_weekday
   // The answer turns on noise that's left out of the figures.
   | unclear
+  // A cut would be met, but for the noisy times that nobody heard on nights that count.
+  | unheard_times
 
 pub data Comparison {
   before: Period,
@@ -85,7 +87,8 @@ pub fn Promise.applies_to(self, night: Night) -> Bool { night.number >= @first_n
 
 pub fn Promise.terms(self, diary: Survey, dates: Dates) -> Terms {
   first_night = @first_night.day_number()
-  Terms { first_night, times: noisy_times.by_weekday(diary, dates, first_night) }
+  times = noisy_times.by_weekday(diary, dates, first_night)
+  Terms { first_night, times, needs_every_minute: @goal == :stop }
 }
 
 // Judges the promise on the nights of `dates`. `diary` has the rest of the nights too.
@@ -204,7 +207,7 @@ fn judge(before: Period, since: Period, weekdays: [Weekday], goal: Goal) -> Verd
     :too_few_before => goal != :stop and before.counted < 7
     :too_few_since => since.counted < 7
     :missed_weekday => any day in weekdays { day.noisy_times.size > 0 and day.since.counted == 0 }
-    :unclear => goal != :stop and is_enough
+    :unclear | :unheard_times => goal != :stop and is_enough
     :kept | :broken => true
   }
 
@@ -214,14 +217,17 @@ fn judge(before: Period, since: Period, weekdays: [Weekday], goal: Goal) -> Verd
       and (result == :kept) == (is_enough and since.all_noisy <= 0)
   }
 
-  // A cut is kept just when it's met with every minute since counted against the yard, and broken
-  // just when it's missed even with every minute before counted in its favor.
+  // A cut is kept just when it's met with every minute since counted against the yard, heard or
+  // not, and broken just when it's missed even with every minute before counted in its favor.
   spec is_met =
+    averages.is_within(worst_since(weekdays), goal.percent_left, typical_before(weekdays))
+  spec is_met_as_heard =
     averages.is_within(most_since(weekdays), goal.percent_left, typical_before(weekdays))
   spec may_be_met =
     averages.is_within(typical_since(weekdays), goal.percent_left, most_before(weekdays))
   claim if goal != :stop {
     (result == :kept) == (is_enough and is_met)
+      and (result == :unheard_times) == (is_enough and not is_met and is_met_as_heard)
       and (result == :broken) == (is_enough and not is_met and not may_be_met)
   }
 
@@ -229,7 +235,7 @@ fn judge(before: Period, since: Period, weekdays: [Weekday], goal: Goal) -> Verd
   claim if result == :kept and goal != :stop and every day in weekdays { is_steady(day) } {
     every day in weekdays { day.since.all_noisy == 0 }
   } by {
-    spec part = most_since(weekdays)
+    spec part = worst_since(weekdays)
     spec whole = typical_before(weekdays)
     prove every at in 0..weekdays.size { averages.is_most_of(part[at], whole[at]) } by {
       periods.steady_is_most(weekdays[at])
@@ -244,7 +250,8 @@ fn judge(before: Period, since: Period, weekdays: [Weekday], goal: Goal) -> Verd
   if weekdays.any(day => day.is_missed()) { return :missed_weekday }
   if goal == :stop { return :kept }
 
-  if meets(goal, typical_before(weekdays), most_since(weekdays)) { return :kept }
+  if meets(goal, typical_before(weekdays), worst_since(weekdays)) { return :kept }
+  if meets(goal, typical_before(weekdays), most_since(weekdays)) { return :unheard_times }
   if meets(goal, most_before(weekdays), typical_since(weekdays)) { return :unclear }
   :broken
 }

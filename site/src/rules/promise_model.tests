@@ -1,6 +1,6 @@
 // A slow, plain reading of the rules for the promise, which shares no code with the real one.
 import random
-import ./drawn { Drawn, changing_yard }
+import ./drawn { Drawn, changing_yard, nearly_heard_yard }
 import ./promise { Verdict }
 import ./survey { Dates }
 
@@ -43,7 +43,8 @@ fn plain_findings(yard: Drawn, dates: Dates) -> Findings {
   has_noise_to_go_by = diary.any(night => not night.is_since and night.noise.size > 0)
     or chosen.any(night => night.noise.size > 0)
 
-  var before = 0, since = 0, most_before = 0, most_since = 0, is_compared = false
+  share = yard.promise.goal.percent_left
+  var before = 0, since = 0, most_before = 0, most_since = 0, unheard = 0, is_compared = false
   var counting = List<Int>(), left_out = List<Int>(), to_listen = List<(Int, List<Int>)>()
   for weekday in 0..7 {
     var times = List<Int>()
@@ -55,15 +56,15 @@ fn plain_findings(yard: Drawn, dates: Dates) -> Findings {
     }
 
     // Each has the side before and then the side since.
-    var nights = [0, 0], counted_noise = [0, 0], all_noise = [0, 0]
+    var nights = [0, 0], counted_noise = [0, 0], all_noise = [0, 0], all_missed = 0
     for night in chosen.filter(one => (one.number + 3) % 7 == weekday) {
       side = if night.is_since { 1 } else { 0 }
       all_noise[side] += night.noise.size * parts_a_minute
       if night.heard.size * 5 < (yard.quiet_hours.end - yard.quiet_hours.start) * 4 { continue }
-      if night.is_since and times.count(time => not night.heard.has(time)) * 5 > times.size {
-        continue
-      }
+      missed = if night.is_since { times.count(time => not night.heard.has(time)) } else { 0 }
+      if missed * 5 > times.size or (share == 0 and missed > 0) { continue }
 
+      all_missed += missed * parts_a_minute
       counting.push(night.number)
       nights[side] += 1
       counted_noise[side] += night.noise.size * parts_a_minute
@@ -78,12 +79,12 @@ fn plain_findings(yard: Drawn, dates: Dates) -> Findings {
 
     most_before += all_noise[0] / max(1, nights[0])
     most_since += all_noise[1] / max(1, nights[1])
+    unheard += all_missed / max(1, nights[1])
   }
 
   promised = yard.promise.first_night.day_number()
   counted =
     (counting.count(number => number < promised), counting.count(number => number >= promised))
-  share = yard.promise.goal.percent_left
   verdict = if share == 0 and most_since > 0 {
     Verdict.broken
   } else if share > 0 and counted.0 < 7 {
@@ -92,8 +93,10 @@ fn plain_findings(yard: Drawn, dates: Dates) -> Findings {
     :too_few_since
   } else if to_listen.size > 0 {
     :missed_weekday
-  } else if most_since * 100 <= before * share {
+  } else if (most_since + unheard) * 100 <= before * share {
     :kept
+  } else if most_since * 100 <= before * share {
+    :unheard_times
   } else if since * 100 <= most_before * share {
     :unclear
   } else {
@@ -143,17 +146,19 @@ fn real_findings(yard: Drawn, dates: Dates) -> Findings {
 
 test "the comparison agrees with a plain reading of the rules" (seed: u64) {
   var rng = random.new(seed)
-  yard = changing_yard(edit rng)
-  for dates in [yard.dates, yard.some_dates(edit rng)] {
-    expect real_findings(yard, dates) == plain_findings(yard, dates)
+  for yard in [changing_yard(edit rng), nearly_heard_yard(edit rng)] {
+    for dates in [yard.dates, yard.some_dates(edit rng)] {
+      expect real_findings(yard, dates) == plain_findings(yard, dates)
+    }
   }
 }
 
 test "the drawn yards earn every verdict" {
   var rng = random.new(1), verdicts = Set<Verdict>()
   for _ in 0..200 {
-    yard = changing_yard(edit rng)
-    verdicts.add(real_findings(yard, yard.dates).verdict)
+    for yard in [changing_yard(edit rng), nearly_heard_yard(edit rng)] {
+      verdicts.add(real_findings(yard, yard.dates).verdict)
+    }
   }
 
   expect verdicts.size == Verdict.all.size

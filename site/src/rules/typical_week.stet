@@ -47,3 +47,15 @@ pub fn most_since(weekdays: [Weekday]) -> List<Average> {
 
   weekdays.map(day => spread(day.since.all_noisy, day.since))
 }
+
+// This also takes the noisy times that nobody heard, on the nights that count, to have been noise.
+pub fn worst_since(weekdays: [Weekday]) -> List<Average> {
+  claim result.size == weekdays.size
+  claim every at, day in weekdays {
+    is_spread(result[at], day.since.all_noisy + day.since.unheard, day.since)
+  }
+
+  claim adds_minutes(typical_since(weekdays), result)
+
+  weekdays.map(day => spread(day.since.all_noisy + day.since.unheard, day.since))
+}

@@ -36,7 +36,8 @@ view Lead() {
     comparison = promise.compare(state.whole_survey, state.dates, promised)
     <a href="/promise">"{verdict.headline(comparison.verdict, :whole)}."</a>
     " {verdict.reason(comparison, promised.goal, :whole)}"
-    gives_change = promised.goal != :stop and comparison.verdict is :kept | :broken | :unclear
+    gives_change =
+      promised.goal != :stop and comparison.verdict is :kept | :broken | :unclear | :unheard_times
     if gives_change and verdict.left_out(comparison) is some(note) { " {note}" }
   } else {
     "Write down what you hear, and when you were home to hear it. The diary does the adding up."

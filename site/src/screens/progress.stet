@@ -16,7 +16,7 @@ pub view Progress() at "/promise" in Frame {
     <hgroup>
       <h1>"The yard's promise"</h1>
       <p>
-        "A night counts if someone was listening for {nights.needed_percent}% of its quiet hours or more. Since the promise, they also have to hear {nights.needed_percent}% of the times at which that weekday had noise before."
+        "A night counts if someone was listening for {nights.needed_percent}% of its quiet hours or more. Since the promise, they also have to hear {nights.needed_percent}% of the times at which that weekday had noise before, or all of them for a promise of no noise."
       </p>
     </hgroup>
     if state.own.promise is not none {

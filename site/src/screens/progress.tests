@@ -318,3 +318,16 @@ test "for a promise of no noise, a night counts only if all of its noisy times w
   ]
   expect incomplete_weeks(stayed) == ["Feb 1", "Feb 8", "Feb 15"]
 }
+
+test "unheard times are only blamed if the promise would be kept without them" {
+  // Ana hears 15 minutes and misses 12. Bo's, on a night that doesn't count, add a third of theirs.
+  (minutes, doubt) = each((10, "went unheard"), (45, "went unheard"), (46, "left out"))
+  tab = open_story(Story {
+    leaves_since: "05:48",
+    noise_from_since: "05:33",
+    away: ["2027-02-23"],
+    extra: [report("Bo", at("2027-02-24 05:00"), minutes)],
+  })
+
+  expect verdict(tab)[0] == "It's too close to call" and verdict(tab)[1].contains(doubt)
+}

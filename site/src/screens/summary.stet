@@ -111,7 +111,7 @@ view Method(dates: Dates, withdrawn: Int) {
       "A night is well heard if someone was listening for at least {nights.needed_percent}% of its quiet hours. It's quiet only if it was well heard and no noise was reported in those hours."
     </li>
     <li>
-      "A night before the promise counts if it was well heard. A night since also needs someone listening for {nights.needed_percent}% of its weekday's noisy times, which are the minutes of the quiet hours that had noise on any night of that weekday before the promise."
+      "A night before the promise counts if it was well heard. A night since also needs someone listening for {nights.needed_percent}% of its weekday's noisy times, which are the minutes of the quiet hours that had noise on any night of that weekday before the promise. For a promise of no noise, all of them have to be heard."
       if dates != state.dates {
         " Those come from the whole diary. If all its noise is since the promise and outside these dates, the times of that noise are used."
       }
@@ -123,7 +123,7 @@ view Method(dates: Dates, withdrawn: Int) {
       "A verdict takes {needed_nights} nights that count on each side, including one since for each weekday that has noisy times. A promise of no noise needs none before, and any noise in quiet hours breaks it."
     </li>
     <li>
-      "Noise that's left out of the figures is tried both ways, first added to its weekday since the promise and then instead before it. A promised cut is kept if the first try meets it, not kept if the second doesn't, and otherwise too close to call. The verdict uses exact figures, a tie keeps the promise, and the percentage is rounded against the yard."
+      "Noise that's left out of the figures is tried both ways, first added to its weekday since the promise and then instead before it. The first try also adds, as noise, each minute of the noisy times that nobody heard on a night since that counts. A promised cut is kept if the first try meets it, not kept if the second doesn't, and otherwise too close to call. The verdict uses exact figures, a tie keeps the promise, and the percentage is rounded against the yard."
     </li>
     <li>
       "These are residents' own accounts, quoted as they were written, and not sound measurements."
