@@ -1,6 +1,6 @@
 import test_tabs { BrowserTab, css }
 import ../mill_lane { mill_lane, open_street, street_of }
-import ../rules/promise { Promise }
+import ../rules/promise { Goal, Promise }
 import ../rules/samples { at, date, home, report }
 import ../rules/street { Street }
 import ../tuesday_yard { Story, tuesday_yard }
@@ -330,4 +330,25 @@ test "unheard times are only blamed if the promise would be kept without them" {
   })
 
   expect verdict(tab)[0] == "It's too close to call" and verdict(tab)[1].contains(doubt)
+}
+
+const saturdays: List<Text> = ["2027-02-06", "2027-02-13", "2027-02-20", "2027-02-27"]
+
+test "a promise isn't kept until every weekday has been heard since" {
+  story = Story { goal: each(Goal.half, :stop), minutes_since: 0, away: saturdays }
+  tab = open_story(story)
+  reason = "Every weekday needs a night that counts since the promise, in case the noise has moved. Listen on Saturday nights."
+  expect verdict(tab) == ["It's too soon to say", reason] and figures(tab) == ["60", "Unknown"]
+  tab.click("Nights")
+  expect tab.texts(css(".lead")) == ["It's too soon to say. {reason}"]
+
+  back = open_story(Story { ..story, away: saturdays[..3] })
+  expect verdict(back)[0] == "The promise has been kept so far" and figures(back) == ["60", "0"]
+}
+
+test "other verdicts don't wait for every weekday" {
+  tab = open_story(Story { away: saturdays })
+  expect verdict(tab) == unchanged and figures(tab) == ["60", "60"]
+  close = open_story(Story { away: saturdays, leaves_since: "05:48", noise_from_since: "05:20" })
+  expect verdict(close)[0] == "It's too close to call" and figures(close) == ["60", "28"]
 }
