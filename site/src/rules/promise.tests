@@ -117,3 +117,25 @@ test "a promise that's kept would still be if the noisy times that were missed h
     }
   }
 }
+
+test "a promise is never kept if a weekday's nights since were mostly missed" (seed: u64) {
+  var rng = random.new(seed)
+  yard = nearly_heard_yard(edit rng)
+  for weekday in 0..7 {
+    // Whatever the yard did then, Ana was only there for the first hours of it.
+    var entries = List<Entry>()
+    for entry in yard.entries {
+      number = clock.night_of(entry.start)
+      is_missed =
+        clock.weekday_of(number) == weekday and number >= yard.promise.first_night.day_number()
+      leaves = yard.quiet_hours.on(number).start + rng.below(432)
+      end = if is_missed { min(entry.end, leaves) } else { entry.end }
+      if entry.start < end { entries.push(Entry { ..entry, end }) }
+    }
+
+    diary = Drawn { ..yard, entries }.survey()
+    for dates in [yard.dates, yard.some_dates(edit rng)] {
+      expect compare(diary, dates, yard.promise).verdict != :kept
+    }
+  }
+}
