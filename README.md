@@ -12,11 +12,6 @@ only been tried in Chromium.
 
 ## Questions for the owner
 
-1. **Should a pass need more listening?** The 80% rule lets unheard time earn one. If a yard cuts
-   its 5:00 to 6:00 noise to 5:20 to 6:00, and the listener now leaves at 5:48, it's "kept, down
-   53%" when the true cut is 33%. It's also "kept, down 100%" if Tuesday's noise moves to Saturday
-   and no Saturday has been heard since. We could count unheard noisy times as noise in the first
-   try, and ask for a night on every weekday. There would be fewer verdicts.
 2. **How wide may a pattern be?** Habits at 3:30 and at 5:00, in different weeks, are listed as one,
    "6 of 6". And a noise heard at 5:00 in just 3 weeks of 12 becomes "4 of 4, with 9 more unknown"
    after one stray report at 5:50, if the listener always leaves at 5:20. We could judge each habit
@@ -57,8 +52,9 @@ The brief's three rules come first.
    neighbor's file.
 4. **A promise is judged by the minutes of noise in a typical week,** as the next section explains.
    Once any of its noise has been reported, a yard that makes the same noise every week is never
-   said to have kept its promise, so long as you report what you hear. Time when nobody was
-   listening never earns it a pass, as far as the 80% rule below goes (question 1).
+   said to have kept its promise, so long as you report what you hear. A promise that's called
+   kept would still be kept if the noisy times that were missed, on nights since that count, had all
+   been noise.
 5. **A pattern** is noise at about the same time on three or more of the same weekday, and on at
    least half of those that were heard at that time. Times go by the quarter of an hour, and
    "heard" means that someone was listening for 80% of the time, or reported noise in it.
@@ -88,6 +84,9 @@ All noise here is in quiet hours.
 - A cut is kept if the first try meets the goal, not kept if the second doesn't, and otherwise too
   close to call. If it would be kept but for the unheard minutes, the page says that part of the
   noisy times went unheard.
+- A promise that would be kept is too soon to say until each of the seven weekdays has a night that
+  counts since. The figure since is then unknown, and the page names those weekdays. Other verdicts
+  don't wait for this.
 - The verdict uses exact figures, and a tie keeps the promise. The figures are shown to the nearest
   minute, and the percentage is rounded against the yard.
 - A week's bar is all of its noise, and the dashed line is the promised share of the figure before.

@@ -39,6 +39,13 @@ pub fn mill_lane() -> Street {
   street
 }
 
+// No Saturday since Mill Lane's promise counts, so it takes this for the promise to be kept.
+pub fn mill_lane_with_a_saturday() -> Street {
+  var street = mill_lane()
+  street.diary.add(home("Bo", at("2027-02-28 01:00"), 360))
+  street
+}
+
 pub fn street_of(entries: [Entry]) -> Street {
   var diary = Diary()
   for entry in entries { diary.add(entry) }

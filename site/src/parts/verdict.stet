@@ -14,11 +14,11 @@ import ../words
 pub type Scope = whole | extract
 
 pub table headline(verdict: Verdict, scope: Scope) -> Str {
-  :kept    | :whole   => "The promise has been kept so far"
-  :kept    | :extract => "The promise was kept on these dates"
-  :broken  | _        => "The promise has not been kept"
+  :kept                      | :whole   => "The promise has been kept so far"
+  :kept                      | :extract => "The promise was kept on these dates"
+  :broken                    | _        => "The promise has not been kept"
   :unclear or :unheard_times | _        => "It's too close to call"
-  _        | _        => "It's too soon to say"
+  _                          | _        => "It's too soon to say"
 }
 
 pub fn reason(comparison: Comparison, goal: Goal, scope: Scope) -> Text {
@@ -36,6 +36,7 @@ pub fn reason(comparison: Comparison, goal: Goal, scope: Scope) -> Text {
       weekdays,
       "Each weekday that has had noise needs a night that counts since the promise.",
     )
+    :unheard_weekday => "Every weekday needs a night that counts since the promise, in case the noise has moved. Listen on {nights_on(weekdays.filter(day => day.is_unheard()))}."
     :unclear => "{describe_change(comparison, goal)} But noise that's left out of the figures could tip it the other way."
     :unheard_times => "{describe_change(comparison, goal)} But part of the noisy times went unheard, and noise then could tip it the other way."
     :kept if goal == :stop and scope == :extract => "On these dates, no noise has been reported in quiet hours since, and {since.counted} nights count."

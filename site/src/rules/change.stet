@@ -16,7 +16,7 @@ pub type Change =
 pub fn change_in(found: Comparison) -> Change {
   spec before = typical_before(found.weekdays)
   spec since = typical_since(found.weekdays)
-  spec is_known = found.before.counted > 0 and is_known_since(found.weekdays)
+  spec is_known = found.before.counted > 0 and is_known_since(found)
   claim (result == :unknown) == not is_known
   claim (result == :still_none) == (is_known and top_of(before) == 0 and top_of(since) == 0)
   claim (result == :begun) == (is_known and top_of(before) == 0 and top_of(since) > 0)
@@ -92,6 +92,6 @@ pub proof fn a_miss_is_never_shown_as_a_hit(
     since[at].minutes == 0 or (day.before.counted > 0 and day.since.counted > 0)
   }
 
-  prove if found.verdict == :broken { found.before.counted > 0 and is_known_since(days) }
+  prove if found.verdict == :broken { found.before.counted > 0 and is_known_since(found) }
   prove if found.verdict == :kept and top_of(before) == 0 { top_of(since) == 0 }
 }

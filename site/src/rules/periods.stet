@@ -140,7 +140,9 @@ pub fn Weekday.of(number: Int, times: [Int], readings: [Reading]) -> Weekday {
 // With nothing to compare it with, it's in neither side's figure.
 pub fn Weekday.is_left_out(self) -> Bool { @before.counted == 0 }
 
-pub fn Weekday.is_missed(self) -> Bool { not @noisy_times.is_empty() and @since.counted == 0 }
+pub fn Weekday.is_unheard(self) -> Bool { @since.counted == 0 }
+
+pub fn Weekday.is_missed(self) -> Bool { not @noisy_times.is_empty() and @is_unheard() }
 
 // What an unchanged yard gives on a night whose weekday has this many noisy minutes.
 pub spec fn is_unchanged(reading: Reading, minutes: Int) -> Bool {

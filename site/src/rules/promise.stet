@@ -30,6 +30,8 @@ pub type Verdict =
   | too_few_since
   // A weekday that has had noise has no night that counts since the promise.
   | missed_weekday
+  // It would be kept, but some other weekday has none, and the noise may have moved there.
+  | unheard_weekday
   // The answer turns on noise that's left out of the figures.
   | unclear
   // A cut would be met, but for the noisy times that nobody heard on nights that count.
@@ -53,18 +55,20 @@ pub fn Comparison.figure_before(self) -> Total? {
 }
 
 pub fn Comparison.figure_since(self) -> Total? {
-  claim (result is not none) == is_known_since(@weekdays)
+  claim (result is not none) == is_known_since(self)
   claim if result is some(total) { is_sum_of(total, typical_since(@weekdays)) }
 
-  if @weekdays.any(day => day.is_missed()) { return none }
+  if @verdict == :unheard_weekday or @weekdays.any(day => day.is_missed()) { return none }
   if @weekdays.all(day => day.is_left_out() or day.since.counted == 0) { return none }
   Total.of(typical_since(@weekdays))
 }
 
-// It takes a night that counts on each weekday with noisy times, and some weekday to compare.
-pub spec fn is_known_since(weekdays: [Weekday]) -> Bool {
-  (every day in weekdays { day.noisy_times.size == 0 or day.since.counted > 0 })
-    and any day in weekdays { day.before.counted > 0 and day.since.counted > 0 }
+// It takes a night that counts on each weekday with noisy times, or on all seven if the promise
+// would be kept, and some weekday to compare.
+pub spec fn is_known_since(found: Comparison) -> Bool {
+  found.verdict != :unheard_weekday
+    and (every day in found.weekdays { day.noisy_times.size == 0 or day.since.counted > 0 })
+    and any day in found.weekdays { day.before.counted > 0 and day.since.counted > 0 }
 }
 
 // The figure since, as a percentage of the figure before. It's rounded up, so that a near miss is
@@ -73,7 +77,7 @@ pub fn Comparison.percent_left(self) -> Int? {
   spec before = typical_before(@weekdays)
   spec since = typical_since(@weekdays)
   claim (result is not none)
-    == (@before.counted > 0 and is_known_since(@weekdays) and averages.top_of(before) > 0)
+    == (@before.counted > 0 and is_known_since(self) and averages.top_of(before) > 0)
 
   // It meets a goal, whatever that is, just when the exact figures do.
   claim if result is some(left) {
@@ -102,7 +106,7 @@ pub fn compare(diary: Survey, dates: Dates, promise: Promise) -> Comparison {
   claim are_weeks_of(result.weeks, chosen, terms)
   claim result.verdict == judge(result.before, result.since, result.weekdays, promise.goal)
 
-  // Time when nobody was listening never earns a pass, since the noisy times have to be heard.
+  // Time when nobody was listening never earns a pass, since every weekday has to be heard.
   claim if result.verdict == :kept { were_all_heard(chosen, terms) }
 
   // Once any of its noise has been reported, a yard that makes the same noise every week never
@@ -117,7 +121,7 @@ pub fn compare(diary: Survey, dates: Dates, promise: Promise) -> Comparison {
 
 spec fn were_all_heard(nights: [Night], terms: Terms) -> Bool {
   every number in 0..7 {
-    terms.times[number].size == 0 or any night in nights {
+    any night in nights {
       clock.weekday(night.number) == number
         and night.number >= terms.first_night
         and does_count(night, terms)
@@ -167,7 +171,7 @@ fn Comparison.of(readings: [Reading], terms: Terms, goal: Goal) -> Comparison {
   claim result.verdict == judge(result.before, result.since, result.weekdays, goal)
   claim if result.verdict == :kept {
     every number in 0..7 {
-      terms.times[number].size == 0 or any reading in readings {
+      any reading in readings {
         clock.weekday(reading.night) == number and reading.is_since and reading.counts
       }
     }
@@ -200,21 +204,26 @@ fn judge(before: Period, since: Period, weekdays: [Weekday], goal: Goal) -> Verd
   spec is_enough = since.counted >= 7
     and (goal == :stop or before.counted >= 7)
     and every day in weekdays { day.noisy_times.size == 0 or day.since.counted != 0 }
-  claim if result == :kept { is_enough }
+  spec is_whole_week = every day in weekdays { day.since.counted != 0 }
+  claim if result == :kept { is_enough and is_whole_week }
 
   // Whatever the page says that it's waiting for is really missing.
   claim match result {
     :too_few_before => goal != :stop and before.counted < 7
     :too_few_since => since.counted < 7
     :missed_weekday => any day in weekdays { day.noisy_times.size > 0 and day.since.counted == 0 }
+    :unheard_weekday => not is_whole_week
     :unclear | :unheard_times => goal != :stop and is_enough
     :kept | :broken => true
   }
 
+  // Only a promise that would be kept waits for the whole week.
+  spec would_pass = result == :kept or result == :unheard_weekday
+
   // A promise to stop is broken by any noise at all, and by nothing else.
   claim if goal == :stop {
     (result == :broken) == (since.all_noisy > 0)
-      and (result == :kept) == (is_enough and since.all_noisy <= 0)
+      and would_pass == (is_enough and since.all_noisy <= 0)
   }
 
   // A cut is kept just when it's met with every minute since counted against the yard, heard or
@@ -226,7 +235,7 @@ fn judge(before: Period, since: Period, weekdays: [Weekday], goal: Goal) -> Verd
   spec may_be_met =
     averages.is_within(typical_since(weekdays), goal.percent_left, most_before(weekdays))
   claim if goal != :stop {
-    (result == :kept) == (is_enough and is_met)
+    would_pass == (is_enough and is_met)
       and (result == :unheard_times) == (is_enough and not is_met and is_met_as_heard)
       and (result == :broken) == (is_enough and not is_met and not may_be_met)
   }
@@ -248,9 +257,10 @@ fn judge(before: Period, since: Period, weekdays: [Weekday], goal: Goal) -> Verd
   if goal != :stop and before.counted < needed_nights { return :too_few_before }
   if since.counted < needed_nights { return :too_few_since }
   if weekdays.any(day => day.is_missed()) { return :missed_weekday }
-  if goal == :stop { return :kept }
+  if goal == :stop or meets(goal, typical_before(weekdays), worst_since(weekdays)) {
+    return if weekdays.any(day => day.is_unheard()) { :unheard_weekday } else { :kept }
+  }
 
-  if meets(goal, typical_before(weekdays), worst_since(weekdays)) { return :kept }
   if meets(goal, typical_before(weekdays), most_since(weekdays)) { return :unheard_times }
   if meets(goal, most_before(weekdays), typical_since(weekdays)) { return :unclear }
   :broken

@@ -85,6 +85,7 @@ fn plain_findings(yard: Drawn, dates: Dates) -> Findings {
   promised = yard.promise.first_night.day_number()
   counted =
     (counting.count(number => number < promised), counting.count(number => number >= promised))
+  weekdays_since = Set.of(counting.filter(number => number >= promised).map(number => number % 7))
   verdict = if share == 0 and most_since > 0 {
     Verdict.broken
   } else if share > 0 and counted.0 < 7 {
@@ -94,7 +95,7 @@ fn plain_findings(yard: Drawn, dates: Dates) -> Findings {
   } else if to_listen.size > 0 {
     :missed_weekday
   } else if (most_since + unheard) * 100 <= before * share {
-    :kept
+    if weekdays_since.size < 7 { :unheard_weekday } else { :kept }
   } else if most_since * 100 <= before * share {
     :unheard_times
   } else if since * 100 <= most_before * share {
@@ -113,7 +114,7 @@ fn plain_findings(yard: Drawn, dates: Dates) -> Findings {
     }
   }
 
-  is_known = is_compared and to_listen.size == 0
+  is_known = is_compared and to_listen.size == 0 and verdict != :unheard_weekday
   Findings {
     verdict,
     figures: (shown(before, counted.0 > 0), shown(since, is_known)),

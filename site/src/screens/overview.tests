@@ -1,5 +1,5 @@
 import test_tabs { css, open_tab, wait }
-import ../mill_lane { mill_lane, open_street, street_of }
+import ../mill_lane { mill_lane, mill_lane_with_a_saturday, open_street, street_of }
 import ../rules/clock { Hours }
 import ../rules/samples { at, home }
 import ../rules/street { Street }
@@ -55,7 +55,7 @@ test "a page that's left open gains a night that nobody heard" {
 }
 
 test "the verdict leads the page, and a line marks where the promise began" {
-  tab = open_street(mill_lane(), "/")
+  tab = open_street(mill_lane_with_a_saturday(), "/")
   expect tab.texts(css(".lead")) == [
     "The promise has been kept so far. Noise in quiet hours is down 86%. The yard promised a cut of 50%.",
   ]

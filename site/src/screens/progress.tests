@@ -1,5 +1,5 @@
 import test_tabs { BrowserTab, css }
-import ../mill_lane { mill_lane, open_street, street_of }
+import ../mill_lane { mill_lane, mill_lane_with_a_saturday, open_street, street_of }
 import ../rules/promise { Goal, Promise }
 import ../rules/samples { at, date, home, report }
 import ../rules/street { Street }
@@ -26,7 +26,7 @@ fn change_promise(tab: BrowserTab, field: Str, text: Str) {
 }
 
 test "the comparison has the figures for the nights that count on each side" {
-  tab = open_street(mill_lane(), "/promise")
+  tab = open_street(mill_lane_with_a_saturday(), "/promise")
 
   // Tuesdays averaged 30 minutes and Thursdays 7.5. Since then Tuesdays average 5, which is 13.3%.
   expect verdict(tab) == [
@@ -35,7 +35,11 @@ test "the comparison has the figures for the nights that count on each side" {
   ]
   expect figures(tab) == ["38", "5"]
   expect tab.texts(css(".period dd"))
-    == ["13 of 14", "117 h", "1 h 15 min", "0 min", "12 of 14", "108 h", "10 min", "0 min"]
+    == ["13 of 14", "117 h", "1 h 15 min", "0 min", "13 of 14", "117 h", "10 min", "0 min"]
+
+  without = open_street(mill_lane(), "/promise")
+  expect verdict(without)[0] == "It's too soon to say" and figures(without) == ["38", "Unknown"]
+  expect without.texts(css(".period dd"))[4..] == ["12 of 14", "108 h", "10 min", "0 min"]
 }
 
 test "each week's bar and the promised level are drawn to one scale" {
@@ -65,7 +69,7 @@ test "changing the promise changes the verdict" {
 }
 
 test "the reasons quote the nights that count, all the noise, and the cut that was promised" {
-  var street = mill_lane()
+  var street = mill_lane_with_a_saturday()
   street.diary.add(report("Bo", at("2027-02-20 23:00"), 4))
   tab = open_street(street, "/promise")
   change_promise(tab, "What counts as keeping it", "A quarter of the noise in quiet hours, or less")

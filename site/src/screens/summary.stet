@@ -120,7 +120,7 @@ view Method(dates: Dates, withdrawn: Int) {
       "The figures before and since are minutes of noise in quiet hours in a typical week: each weekday's average over its nights that count, added up. A weekday with no night that counts before is left out of both. Noise that nobody was home to hear before the promise can't be known."
     </li>
     <li>
-      "A verdict takes {needed_nights} nights that count on each side, including one since for each weekday that has noisy times. A promise of no noise needs none before, and any noise in quiet hours breaks it."
+      "A verdict takes {needed_nights} nights that count on each side, including one since for each weekday that has noisy times. A promise of no noise needs none before, and any noise in quiet hours breaks it. No promise is called kept until each of the seven weekdays has a night that counts since. Noise can still move to a time of night when nobody listens."
     </li>
     <li>
       "Noise that's left out of the figures is tried both ways, first added to its weekday since the promise and then instead before it. The first try also adds, as noise, each minute of the noisy times that nobody heard on a night since that counts. A promised cut is kept if the first try meets it, not kept if the second doesn't, and otherwise too close to call. The verdict uses exact figures, a tie keeps the promise, and the percentage is rounded against the yard."

@@ -1,6 +1,6 @@
 import random
 import test_tabs { css, open_tab }
-import ../mill_lane { mill_lane, open_street, street_of }
+import ../mill_lane { mill_lane, mill_lane_with_a_saturday, open_street, street_of }
 import ../rules/clock
 import ../rules/drawn { changing_yard }
 import ../rules/samples { at, report }
@@ -10,7 +10,7 @@ import ../tuesday_yard { Story, tuesday_yard }
 with test_tabs
 
 test "the summary is dated, and says what it covers" {
-  tab = open_street(mill_lane(), "/summary")
+  tab = open_street(mill_lane_with_a_saturday(), "/summary")
   expect tab.texts(css(".dated")) == ["Prepared on March 1, 2027, at 9:00 AM"]
   expect tab.texts(css(".introduction")) == [
     "This summary covers 28 nights, Feb 1, 2027 to Feb 28, 2027. Quiet hours are 10:00 PM to 7:00 AM. The entries are by Ana, Bo, and Cy.",
