@@ -356,3 +356,21 @@ test "other verdicts don't wait for every weekday" {
   close = open_story(Story { away: saturdays, leaves_since: "05:48", noise_from_since: "05:20" })
   expect verdict(close)[0] == "It's too close to call" and figures(close) == ["60", "28"]
 }
+
+test "a weekday has one stretch to listen in, and the first screen names just the weekday" {
+  tab = open_story(Story {
+    away: ["2027-02-02", "2027-02-09", "2027-02-16", "2027-02-23"],
+    extra: ["05", "12", "19", "26"].map(day => report("Ana", at("2027-01-{day} 23:10"), 10)),
+  })
+
+  opening = "Each weekday that has had noise needs a night that counts since the promise."
+  for screen in ["Promise", "Summary"] {
+    tab.click(screen)
+    expect figures(tab) == ["70", "Unknown"]
+    expect verdict(tab)
+      == ["It's too soon to say", "{opening} On Tuesday nights, listen from 11:10 PM to 6:00 AM."]
+  }
+
+  tab.click("Nights")
+  expect tab.texts(css(".lead")) == ["It's too soon to say. {opening} Listen on Tuesday nights."]
+}
