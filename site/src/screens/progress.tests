@@ -1,7 +1,10 @@
+import random
 import test_tabs { BrowserTab, css }
 import ../mill_lane { mill_lane, mill_lane_with_a_saturday, open_street, street_of }
+import ../rules/clock { Hours }
+import ../rules/diary { Entry }
 import ../rules/promise { Goal, Promise }
-import ../rules/samples { at, date, home, report }
+import ../rules/samples { at, date, home, night, report }
 import ../rules/street { Street }
 import ../tuesday_yard { Story, tuesday_yard }
 
@@ -373,4 +376,39 @@ test "a weekday has one stretch to listen in, and the first screen names just th
 
   tab.click("Nights")
   expect tab.texts(css(".lead")) == ["It's too soon to say. {opening} Listen on Tuesday nights."]
+}
+
+fn on_the_clock(after_noon: Int) -> Text {
+  hour = (after_noon / 60 + 11) % 12 + 1
+  "{hour}:{(after_noon % 60).zero_pad(2)} {if after_noon < 720 { "PM" } else { "AM" }}"
+}
+
+test "however scattered the noise, each weekday's stretch runs from the first of it to the last" {
+  var rng = random.new(u64(each(0..6)))
+  var reports = List<Entry>(), stretches = Map<Int, Hours>()
+  for _ in 0..1 + rng.below(60) {
+    number = night("2027-01-04") + rng.below(42)
+    start = 600 + rng.below(530)
+    noise = Hours { start, end: start + 1 + rng.below(10) }
+    reports.push(report("Bo", noise.on(number).start, noise.end - start))
+    edit known = stretches.get_or_insert(clock.weekday_of(number), noise)
+    known = Hours { start: min(known.start, start), end: max(known.end, noise.end) }
+  }
+
+  promise = Promise { first_night: date("2027-02-15"), goal: :half, words: "" }
+  tab = open_street(Street { ..street_of(reports), promise }, "/")
+  lead = tab.texts(css(".lead"))[0]
+  tab.click("Promise")
+  sentences = verdict(tab)[1].split_text(". ").list()
+  names = ["Monday", "Tuesday", "Wednesday", "Thursday", "Friday", "Saturday", "Sunday"]
+  for weekday, name in names {
+    told = sentences.filter(one => one.contains(name))
+    expect told.size == Int(stretches.has(weekday))
+      and lead.contains(name) == stretches.has(weekday)
+    hours = stretches.get(weekday) else continue
+    expect told[0].replace(".", "").cut_text("from ").1
+      == "{on_the_clock(hours.start)} to {on_the_clock(hours.end)}"
+  }
+
+  expect not lead.contains(":")
 }
