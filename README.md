@@ -76,7 +76,8 @@ All noise here is in quiet hours.
 - It takes seven nights that count on each side. A promise of no noise needs none before, and any
   noise breaks it.
 - Otherwise, if a weekday has noisy times and no night that counts since, it's too soon to say. The
-  figure since is unknown, and the page says when to listen.
+  figure since is unknown, and the page says when to listen: one stretch for each such weekday, from
+  the start of its noisy times to their end. The first screen names just the weekdays.
 - Noise that's left out of the figures is tried both ways. First all such noise since is added to
   its weekday's minutes, and then instead all such noise before. No nights are added, but a weekday
   with none that count is taken to have one. The first try also adds, as noise, each minute of the

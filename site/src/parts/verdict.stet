@@ -2,7 +2,7 @@
 import locale
 import ../rules/averages { Total }
 import ../rules/change { change_in }
-import ../rules/clock
+import ../rules/clock { Hours }
 import ../rules/noisy_times
 import ../rules/periods { Period, Weekday }
 import ../rules/promise { Comparison, Goal, Promise, Verdict, needed_nights }
@@ -21,22 +21,16 @@ pub table headline(verdict: Verdict, scope: Scope) -> Str {
   _                          | _        => "It's too soon to say"
 }
 
-pub fn reason(comparison: Comparison, goal: Goal, scope: Scope) -> Text {
+// The first screen leaves out the times to listen at, and names just the weekdays.
+pub fn reason(comparison: Comparison, goal: Goal, scope: Scope, gives_times: Bool = true) -> Text {
   Comparison { before, since, weekdays, verdict, .. } = comparison
+  missed = weekdays.filter(day => day.is_missed())
+  advice = if gives_times { listen_at(missed) } else { listen_on(missed) }
   match verdict {
-    :too_few_before => waiting_for(
-      weekdays,
-      "It takes {needed_nights} nights that count from before the promise, and these dates have {before.counted}.",
-    )
-    :too_few_since => waiting_for(
-      weekdays,
-      "It takes {needed_nights} nights that count since the promise, and these dates have {since.counted}.",
-    )
-    :missed_weekday => waiting_for(
-      weekdays,
-      "Each weekday that has had noise needs a night that counts since the promise.",
-    )
-    :unheard_weekday => "Every weekday needs a night that counts since the promise, in case the noise has moved. Listen on {nights_on(weekdays.filter(day => day.is_unheard()))}."
+    :too_few_before => "It takes {needed_nights} nights that count from before the promise, and these dates have {before.counted}.{advice}"
+    :too_few_since => "It takes {needed_nights} nights that count since the promise, and these dates have {since.counted}.{advice}"
+    :missed_weekday => "Each weekday that has had noise needs a night that counts since the promise.{advice}"
+    :unheard_weekday => "Every weekday needs a night that counts since the promise, in case the noise has moved.{listen_on(weekdays.filter(day => day.is_unheard()))}"
     :unclear => "{describe_change(comparison, goal)} But noise that's left out of the figures could tip it the other way."
     :unheard_times => "{describe_change(comparison, goal)} But part of the noisy times went unheard, and noise then could tip it the other way."
     :kept if goal == :stop and scope == :extract => "On these dates, no noise has been reported in quiet hours since, and {since.counted} nights count."
@@ -47,18 +41,22 @@ pub fn reason(comparison: Comparison, goal: Goal, scope: Scope) -> Text {
   }
 }
 
-// Goes on to say when to listen on the weekdays that were missed, naming together those that have
-// the same noisy times.
-fn waiting_for(weekdays: [Weekday], opening: Str) -> Text {
-  var missed = Map<List<Int>, List<Weekday>>()
+// These two go on from another sentence, so they begin with a space.
+fn listen_on(weekdays: [Weekday]) -> Text {
+  if weekdays.is_empty() { "" } else { " Listen on {nights_on(weekdays)}." }
+}
+
+// Weekdays that have the same hours are named together.
+fn listen_at(weekdays: [Weekday]) -> Text {
+  var by_hours = Map<Hours, List<Weekday>>()
   for day in weekdays {
-    if day.is_missed() { missed.get_or_insert(day.noisy_times, []).push(day) }
+    hours = noisy_times.hours_around(day.noisy_times) else panic("a missed weekday has noisy times")
+    by_hours.get_or_insert(hours, []).push(day)
   }
 
-  var text: Text = opening
-  for times, days in missed {
-    hours = noisy_times.stretches(times).map(words.hours)
-    text.add(" On {nights_on(days)}, listen from {locale.list(hours)}.")
+  var text = ""
+  for hours, days in by_hours {
+    text.add(" On {nights_on(days)}, listen from {words.hours(hours)}.")
   }
 
   text

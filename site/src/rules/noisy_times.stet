@@ -2,7 +2,6 @@
 import ./clock { Hours }
 import ./nights { Night, is_heard, is_noisy }
 import ./survey { Dates, Survey }
-import ./timeline { Span, Timeline }
 
 pub spec fn times_in(nights: [Night], weekday: Int, hours: Hours) -> [Int] {
   range_list(hours.start, hours.end).filter(time => is_noisy_time(nights, weekday, time))
@@ -73,10 +72,16 @@ fn find(nights: [Night], weekday: Int, quiet_hours: Hours) -> List<Int> {
   times
 }
 
-// Joins the times into stretches, to tell people when to listen.
-pub fn stretches(times: [Int]) -> List<Hours> {
-  joined = Timeline.of(times.map(time => Span { start: time, end: time + 1 }))
-  joined.spans.map(span => Hours { start: span.start, end: span.end })
+// From the start of the times to their end, to tell people when to listen.
+pub fn hours_around(times: [Int]) -> Hours? {
+  claim (result is none) == times.is_empty()
+  claim if result is some(hours) {
+    times.has(hours.start)
+      and times.has(hours.end - 1)
+      and every time in times { hours.start <= time < hours.end }
+  }
+
+  Hours { start: try times.min(), end: (try times.max()) + 1 }
 }
 
 // Noise that was reported on one night was reported at the same time on each other night of that

@@ -35,7 +35,7 @@ view Lead() {
   if state.shown.promise is some(promised) {
     comparison = promise.compare(state.whole_survey, state.dates, promised)
     <a href="/promise">"{verdict.headline(comparison.verdict, :whole)}."</a>
-    " {verdict.reason(comparison, promised.goal, :whole)}"
+    " {verdict.reason(comparison, promised.goal, :whole, gives_times: false)}"
     gives_change =
       promised.goal != :stop and comparison.verdict is :kept | :broken | :unclear | :unheard_times
     if gives_change and verdict.left_out(comparison) is some(note) { " {note}" }

@@ -251,11 +251,12 @@ test "leaving before the noise starts is no improvement" {
   goal = each(Goal.half, :stop)
   tab = open_story(Story { goal, is_nightly: true, noise_from: "05:30", leaves_since: "05:15" })
   expect verdict(tab)[0] == "It's too soon to say" and figures(tab) == ["420", "Unknown"]
-  reason = "It takes 7 nights that count since the promise, and these dates have 0. On Monday, Tuesday, Wednesday, Thursday, Friday, Saturday, and Sunday nights, listen from 5:30 AM to 6:30 AM."
-  expect verdict(tab)[1] == reason
+  opening = "It takes 7 nights that count since the promise, and these dates have 0."
+  nights = "Monday, Tuesday, Wednesday, Thursday, Friday, Saturday, and Sunday nights"
+  expect verdict(tab)[1] == "{opening} On {nights}, listen from 5:30 AM to 6:30 AM."
   expect tab.texts(css(".value")) == ["420", "420", "420", "420", "?", "?", "?", "?"]
   tab.click("Nights")
-  expect tab.texts(css(".lead")) == ["It's too soon to say. {reason}"]
+  expect tab.texts(css(".lead")) == ["It's too soon to say. {opening} Listen on {nights}."]
   expect tab.count(css("[data-outcome=quiet]")) == 28
 }
 
@@ -276,7 +277,7 @@ test "a night since counts if four fifths of its noisy times were heard, and not
   ]
 }
 
-test "each missed weekday is named with all of its noisy times that are in quiet hours" {
+test "each missed weekday is named with a stretch around its noisy times that are in quiet hours" {
   tab = open_story(Story {
     promised: "2027-02-20",
     away: ["2027-01-12", "2027-02-23", "2027-02-25"],
@@ -288,7 +289,7 @@ test "each missed weekday is named with all of its noisy times that are in quiet
   })
 
   expect verdict(tab)[1]
-    == "Each weekday that has had noise needs a night that counts since the promise. On Tuesday nights, listen from 10:00 PM to 10:15 PM and 5:00 AM to 6:10 AM. On Thursday nights, listen from 11:55 PM to 12:05 AM."
+    == "Each weekday that has had noise needs a night that counts since the promise. On Tuesday nights, listen from 10:00 PM to 6:10 AM. On Thursday nights, listen from 11:55 PM to 12:05 AM."
 }
 
 test "noisy times that went unheard are tried as noise, and left out of the figures" {
