@@ -1,6 +1,7 @@
-import test_tabs { css, role, wait }
+import test_tabs { BrowserTab, css, role, wait }
 import ../mill_lane { mill_lane, open_street, street_of }
-import ../rules/samples { at, report }
+import ../rules/diary { Entry }
+import ../rules/samples { at, home, night, report }
 
 with test_tabs
 
@@ -74,4 +75,37 @@ test "the keyboard can find out what the pointer can about an hour of the map" {
   expect tab.texts(role(:tooltip))
     == ["Wednesday mornings, 5:00 AM to 6:00 AM: noise in 3 of 4 weeks"]
   expect tab.is_focused(css(".hour[tabindex='0']"))
+}
+
+// Ana is home from 10 pm for this many minutes, on every night up to February 28.
+fn every_night(from: Str, minutes: Int) -> List<Entry> {
+  nights = night("2027-03-01") - night(from)
+  List.filled_by(nights, n => home("Ana", at("{from} 22:00") + n * 1440, minutes))
+}
+
+fn patterns_shown(tab: BrowserTab) -> List<Text> { tab.texts(css(".pattern > :not(.evidence)")) }
+
+const week = 7 * 1440
+
+test "habits at 3:30 and at 5:00, in alternate weeks, are two patterns" {
+  noise = List.filled_by(6, n => report("Ana", at("2027-01-20 03:30") + n * week + n % 2 * 90, 10))
+  tab = open_street(street_of(every_night("2027-01-18", 540) + noise), "/patterns")
+  expect patterns_shown(tab) == [
+    "Wednesday mornings", "3:30 AM to 3:45 AM · Engine running", "3 of 6 weeks that were heard",
+    "Wednesday mornings", "5:00 AM to 5:15 AM · Engine running", "3 of 6 weeks that were heard",
+  ]
+}
+
+test "noise at 4:50 and at 5:05, in alternate weeks, is one pattern" {
+  noise = List.filled_by(4, n => report("Ana", at("2027-02-03 04:50") + n * week + n % 2 * 15, 5))
+  tab = open_street(street_of(every_night("2027-02-01", 540) + noise), "/patterns")
+  expect patterns_shown(tab)
+    == ["Wednesday mornings", "4:45 AM to 5:15 AM · Engine running", "4 of 4 weeks that were heard"]
+}
+
+test "a stray report doesn't make a pattern of three weeks in thirteen" {
+  noise = List.filled_by(3, n => report("Ana", at("2026-12-02 05:00") + n * week, 10))
+  stray = report("Bo", at("2027-02-24 {each("05:50", "05:25")}"), 5)
+  tab = open_street(street_of(every_night("2026-11-30", 440) + noise + [stray]), "/patterns")
+  expect patterns_shown(tab).is_empty() and tab.has_text(css(".empty"), "No weekly pattern so far.")
 }
