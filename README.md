@@ -12,13 +12,6 @@ only been tried in Chromium.
 
 ## Questions for the owner
 
-2. **How wide may a pattern be?** Habits at 3:30 and at 5:00, in different weeks, are listed as one,
-   "6 of 6". And a noise heard at 5:00 in just 3 weeks of 12 becomes "4 of 4, with 9 more unknown"
-   after one stray report at 5:50, if the listener always leaves at 5:20. We could judge each habit
-   on its own quarters of an hour, and list more and shorter patterns.
-3. **Do patterns at midday matter?** A night ends at noon, so a truck that comes at 11:55 in two
-   weeks and at 12:05 in two others isn't found. Finding it would take patterns that span two
-   nights.
 4. **Should the latest withdrawal win?** If Bo withdraws an entry and restores it in January, and
    Ana withdraws it in March, Bo's January file restores it for her. She's told how many, but not
    which. Going by the time of each change would mean trusting every device's clock.
@@ -55,9 +48,9 @@ The brief's three rules come first.
    said to have kept its promise, so long as you report what you hear. A promise that's called
    kept would still be kept if the noisy times that were missed, on nights since that count, had all
    been noise.
-5. **A pattern** is noise at about the same time on three or more of the same weekday, and on at
-   least half of those that were heard at that time. Times go by the quarter of an hour, and
-   "heard" means that someone was listening for 80% of the time, or reported noise in it.
+5. **A pattern is noise that comes back at the same time on the same weekday,** as "How patterns are
+   found" explains. Whether a quarter of an hour is in one never depends on reports more than half
+   an hour from it.
 6. **Nothing counts before it has happened.** The forms also refuse what's over a year old.
 7. **Neighbors who swap files end up with the same entries and withdrawals.** If two copies
    disagree, the one in which that entry has been withdrawn and restored more often stands, even if
@@ -97,6 +90,18 @@ All noise here is in quiet hours.
   every night before the promise. If all the diary's noise is since the promise and outside those
   dates, the times of that noise are used, so that choosing dates can't hide it. Such a summary
   says that its verdict is for those dates alone, and gives the whole diary's too.
+
+## How patterns are found
+
+- A *stretch* is one quarter of an hour, or two in a row within a night, each of which has had noise
+  on that weekday. Each stretch is judged alone.
+- A week without noise in it counts against it if someone listened for 80% of any one of its
+  quarters. It *recurs* if at least three weeks had noise in it, and no more count against it than
+  had noise.
+- Stretches that recur and overlap make one pattern, and nothing else does. Two that only touch are
+  listed apart.
+- The counts beside a pattern are for its whole time. A week was *heard* if it had noise in that
+  time, or someone was listening for 80% of it. The other weeks are unknown.
 
 ## What's proved
 
@@ -189,6 +194,8 @@ read from a file.
 - Noise that nobody was home to hear before the promise can't be known. It isn't in the figure
   before, and its times aren't among the noisy times.
 - Noise can move to a time of night when nobody listens, and then the yard looks better than it is.
+- A habit that wanders by over half an hour, or across noon, can be missed. Scattered noise can look
+  like a pattern by chance.
 - The diary trusts its neighbors. Names aren't verified, anyone can withdraw any entry, and a file
   can be edited by hand before you first see it. If it's edited to say that an entry has been
   withdrawn and restored some four billion times, you can still restore the entry, but a copy that

@@ -11,7 +11,7 @@ pub view PatternList(nights: List<Night>) {
 
   if @found.is_empty() {
     <p class="empty">
-      "No weekly pattern so far. That takes noise at about the same time on {slots.needed_repeats} of the same weekday, and on at least half of those that someone heard."
+      "No weekly pattern so far. That takes noise within the same half hour on {patterns.needed_repeats} of the same weekday, and on at least half of those that someone heard."
     </p>
   } else {
     <ul class="patterns">

@@ -1,37 +1,57 @@
 // Looks for noise that comes back on the same weekday, at about the same time.
 import ./clock { Hours, noon_on }
 import ./diary { Entry }
-import ./nights {
-  Night, is_noisy, is_true_to, was_disturbed_in, was_heard, was_noisy, was_quiet_in,
-}
-import ./slots { Slot, is_slot_of, nights_on, recurs_in }
+import ./nights { Night, Outcome, is_heard, is_noisy, is_true_to, was_heard, was_noisy }
+import ./slots { Slot, is_slot_of, nights_on }
 import ./survey { Dates, Survey }
 
-// What "about the same time" means: up to four quarters of an hour, of which the first and the last
-// have had noise on that weekday.
-spec fn is_short_stretch(nights: [Night], weekday: Int, hours: Hours) -> Bool {
-  spec own = nights.filter(night => clock.weekday(night.number) == weekday)
-  is_trimmed(own, hours)
+// Twice can be a coincidence.
+pub const needed_repeats = 3
+
+// A night's quarters of an hour are numbered from 0, which begins at noon.
+const quarters_a_night = 96
+
+spec fn is_noisy_quarter(night: Night, quarter: Int) -> Bool {
+  range_list(quarter * 15, quarter * 15 + 15).count(time => is_noisy(night, time)) > 0
 }
 
-spec fn is_trimmed(nights: [Night], hours: Hours) -> Bool {
+spec fn is_heard_quarter(night: Night, quarter: Int) -> Bool {
+  range_list(quarter * 15, quarter * 15 + 15).count(time => is_heard(night, time)) >= 12
+}
+
+// Whether the quarters from `first` to `last` are a stretch that recurs on these nights, which are
+// one weekday's. A stretch is one quarter, or two in a row, each of which has had noise.
+spec fn recurs(nights: [Night], first: Int, last: Int) -> Bool {
+  spec noisy =
+    nights.count(night => is_noisy_quarter(night, first) or is_noisy_quarter(night, last))
+  spec against = nights.count(
+    night => not (is_noisy_quarter(night, first) or is_noisy_quarter(night, last))
+      and (is_heard_quarter(night, first) or is_heard_quarter(night, last))
+  )
+
+  0 <= first <= last <= min(first + 1, 95)
+    and (any night in nights { is_noisy_quarter(night, first) })
+    and (any night in nights { is_noisy_quarter(night, last) })
+    and noisy >= 3
+    and against <= noisy
+}
+
+// The hours are one stretch that recurs, or a chain of them in which each overlaps the next.
+spec fn is_chain(nights: [Night], hours: Hours) -> Bool {
+  spec (first, last) = (hours.start / 15, hours.end / 15 - 1)
   hours.start % 15 == 0
     and hours.end % 15 == 0
-    and hours.end - hours.start <= 60
-    and has_noise_in_quarter(nights, hours.start / 15)
-    and has_noise_in_quarter(nights, hours.end / 15 - 1)
+    and (first < last or recurs(nights, first, first))
+    and every quarter in first..last { recurs(nights, quarter, quarter + 1) }
 }
 
-spec fn has_noise_in_quarter(nights: [Night], quarter: Int) -> Bool {
-  any night in nights {
-    range_list(quarter * 15, quarter * 15 + 15).count(time => is_noisy(night, time)) > 0
-  }
+spec fn takes_in(hours: Hours, first: Int, last: Int) -> Bool {
+  hours.start <= first * 15 and last * 15 + 15 <= hours.end
 }
 
 spec fn is_pattern(slot: Slot, nights: [Night]) -> Bool {
   is_slot_of(slot, nights)
-    and recurs_in(nights, slot.weekday, slot.hours)
-    and slot.noisy_nights.size >= max(3, slot.quiet)
+    and is_chain(nights.filter(night => clock.weekday(night.number) == slot.weekday), slot.hours)
 }
 
 spec fn meets(slot: Slot, weekday: Int, hours: Hours) -> Bool {
@@ -46,20 +66,23 @@ spec fn are_apart(slots: [Slot]) -> Bool {
   }
 }
 
-// Wherever noise recurs at about the same time, there's a pattern at that time.
+// Each stretch that recurs is wholly in a pattern.
 spec fn misses_none(slots: [Slot], nights: [Night], weekday: Int) -> Bool {
-  every hours: Hours {
-    if is_short_stretch(nights, weekday, hours) and recurs_in(nights, weekday, hours) {
-      any slot in slots { meets(slot, weekday, hours) }
+  spec own = nights.filter(night => clock.weekday(night.number) == weekday)
+  every first: Int {
+    every last: Int {
+      if recurs(own, first, last) {
+        any slot in slots {
+          slot.weekday == weekday and takes_in(slot.hours, first, last)
+        }
+      }
     }
   }
 }
 
-// The slots that recur, with the most frequent first.
+// The patterns, with the most frequent first.
 pub fn patterns_in(nights: [Night]) -> List<Slot> {
-  claim every slot in result {
-    slot.noisy_nights.size >= 3 and slot.noisy_nights.size * 2 >= slot.known()
-  }
+  claim every slot in result { slot.noisy_nights.size >= 3 }
 
   // Each is true to the nights, and no time of the week is in two.
   claim every slot in result { is_pattern(slot, nights) }
@@ -83,107 +106,57 @@ pub fn patterns_in(nights: [Night]) -> List<Slot> {
   found.sorted_by(slot => -slot.noisy_nights.size)
 }
 
-// A wide stretch can look quiet on a night when nobody heard its noisy minutes, so the short ones
-// are tried too, wherever no pattern has been found.
 fn patterns_on(nights: [Night], weekday: Int) -> List<Slot> {
   claim every slot in result { slot.weekday == weekday and is_pattern(slot, nights) }
   claim are_apart(result)
   claim misses_none(result, nights, weekday)
 
-  own = nights_on(nights, weekday)
-  proof filter_all(own, night => clock.weekday(night.number) == weekday)
-  wide = recurring_hours(own, weekday).map(hours => narrowed(own, weekday, hours))
-  first_to_recur(own, weekday, wide + short_stretches(own))
+  chains_in(nights_on(nights, weekday)).map(hours => Slot.of(nights, weekday, hours))
 }
 
-// Takes each of the hours that recurs, unless it overlaps one that's been taken.
-fn first_to_recur(nights: [Night], weekday: Int, tried: [Hours]) -> List<Slot> {
-  claim every slot in result { slot.weekday == weekday and is_pattern(slot, nights) }
-  claim are_apart(result)
-  claim every hours in tried {
-    not recurs_in(nights, weekday, hours) or any slot in result { meets(slot, weekday, hours) }
-  }
-
-  var found = List<Slot>()
-  for at, hours in tried {
-    invariant are_apart(found)
-    invariant every slot in found { slot.weekday == weekday and is_pattern(slot, nights) }
-    invariant every done in tried[..at] {
-      not recurs_in(nights, weekday, done) or any slot in found { meets(slot, weekday, done) }
+// Two stretches overlap only by sharing a quarter, so a pattern runs on for as long as each quarter
+// recurs together with the next.
+fn chains_in(nights: [Night]) -> List<Hours> {
+  var found = List<Hours>(), first = 0
+  for last in 0..quarters_a_night {
+    if last + 1 < quarters_a_night and stretch_recurs(nights, last, last + 1) { continue }
+    if first < last or stretch_recurs(nights, last, last) {
+      found.push(Hours { start: first * 15, end: last * 15 + 15 })
     }
 
-    if found.any(slot => slot.hours.overlaps(hours)) { continue }
-    slot = Slot.of(nights, weekday, hours)
-    if slot.recurs() { found.push(slot) }
+    first = last + 1
   }
 
   found
 }
 
-// Each run of up to four quarters of an hour whose first and last have had noise. The unbroken
-// runs come first, so that a stray noise isn't taken for part of a habit, and then the longest.
-fn short_stretches(nights: [Night]) -> List<Hours> {
-  claim every hours: Hours {
-    if is_trimmed(nights, hours) { result.has(hours) }
-  }
+fn stretch_recurs(nights: [Night], first: Int, last: Int) -> Bool {
+  require 0 <= first <= last <= first + 1, last < quarters_a_night
+  claim result == recurs(nights, first, last)
 
-  had_noise = List.filled_by(96, quarter => has_noise(nights, quarter))
-  var found = List<Hours>()
-  for length in reverse 1..=4 {
-    invariant every hours: Hours {
-      if is_trimmed(nights, hours) and hours.end - hours.start > length * 15 { found.has(hours) }
-    }
-
-    for first in 0..=96 - length {
-      invariant every hours: Hours {
-        if is_trimmed(nights, hours)
-            and (hours.end - hours.start > length * 15
-              or (hours.end - hours.start == length * 15 and hours.start < first * 15)) {
-          found.has(hours)
-        }
-      }
-
-      if had_noise[first] and had_noise[first + length - 1] {
-        found.push(Hours { start: first * 15, end: (first + length) * 15 })
-      }
+  if not (has_had_noise(nights, first) and has_had_noise(nights, last)) { return false }
+  var noisy = 0, against = 0
+  for night in nights {
+    match (outcome_of(night, first), outcome_of(night, last)) {
+      (:disturbed, _) | (_, :disturbed) => noisy += 1
+      (:quiet, _) | (_, :quiet) => against += 1
+      else => {}
     }
   }
 
-  found.sorted_by(hours => had_noise[hours.start / 15..hours.end / 15].count(one => not one))
+  noisy >= needed_repeats and against <= noisy
 }
 
-fn has_noise(nights: [Night], quarter: Int) -> Bool {
-  claim result == has_noise_in_quarter(nights, quarter)
-
-  hours = Hours { start: quarter * 15, end: quarter * 15 + 15 }
-  nights.any(night => night.outcome_in(hours) == :disturbed)
+fn has_had_noise(nights: [Night], quarter: Int) -> Bool {
+  nights.any(night => outcome_of(night, quarter) == :disturbed)
 }
 
-// Tries an hour at every quarter, so that 4:55 one week and 5:05 the next are seen as one habit.
-fn recurring_hours(nights: [Night], weekday: Int) -> List<Hours> {
-  var found = List<Hours>()
-  for start in 0..=clock.minutes_a_day - 60 by 15 {
-    hour = Hours { start, end: start + 60 }
-    if not Slot.of(nights, weekday, hour).recurs() { continue }
-    if found.last() is some(last) and start < last.end {
-      found[found.size - 1] = Hours { start: last.start, end: hour.end }
-    } else {
-      found.push(hour)
-    }
-  }
+fn outcome_of(night: Night, quarter: Int) -> Outcome {
+  claim (result == :disturbed) == is_noisy_quarter(night, quarter)
+  claim (result == :quiet)
+    == (not is_noisy_quarter(night, quarter) and is_heard_quarter(night, quarter))
 
-  found
-}
-
-// Trims the hours to the quarters in which there was noise.
-fn narrowed(nights: [Night], weekday: Int, hours: Hours) -> Hours {
-  var noisy = List<Hours>()
-  for start in hours.start..hours.end by 15 {
-    quarter = Hours { start, end: start + 15 }
-    if not Slot.of(nights, weekday, quarter).noisy_nights.is_empty() { noisy.push(quarter) }
-  }
-
-  Hours { start: noisy[0].start, end: noisy[noisy.size - 1].end }
+  night.outcome_in(Hours { start: quarter * 15, end: quarter * 15 + 15 })
 }
 
 // In terms of the entries: a noise that's reported at one minute on three of a weekday's
@@ -214,17 +187,6 @@ pub proof fn a_weekly_noise_is_found(
   spec times = range_list(quarter.start, quarter.end)
   prove times[time - quarter.start] == time and times.has(time)
   prove every night in own { is_true_to(night, entries, quiet_hours) }
-  prove every night in own {
-    if was_noisy(entries, noon_on(night.number) + time) { was_disturbed_in(night, quarter) }
-  }
-
-  prove every night in own {
-    if was_quiet_in(night, quarter) { listened_without_noise(entries, night.number, quarter, time) }
-  }
-
-  prove reported <= own.count(night => was_disturbed_in(night, quarter))
-  prove not_reported >= own.count(night => was_quiet_in(night, quarter))
-  prove if reported >= 3 { is_short_stretch(survey.nights, weekday, quarter) }
 }
 
 spec fn listened_without_noise(entries: [Entry], night: Int, quarter: Hours, time: Int) -> Bool {

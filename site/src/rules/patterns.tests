@@ -16,7 +16,7 @@ fn three_mornings() -> List<Entry> {
   [
     report("Ana", five_am - 8, 3),
     report("Bo", five_am + week + 5, 3),
-    report("Ana", five_am + 2 * week + 20, 4),
+    report("Ana", five_am + 2 * week + 10, 4),
   ]
 }
 
@@ -28,7 +28,7 @@ test "noise on either side of the hour is one pattern" {
   expect patterns_in(ten_weeks(three_mornings() + quiet_mornings(1))) == [
     Slot {
       weekday: 1,
-      hours: Hours { start: 1005, end: 1050 },
+      hours: Hours { start: 1005, end: 1035 },
       noisy_nights: [first_monday + 1, first_monday + 8, first_monday + 15],
       quiet: 1,
       unknown: 6,
@@ -119,4 +119,27 @@ test "a pattern begins and ends with a quarter of an hour that had noise" (drawn
 test "a noise that goes on for hours is one pattern" {
   expect times_and_counts(List.filled_by(3, n => report("Ana", five_am - 200 + n * week, 290)))
     == [(810, 1110, 3, 0)]
+}
+
+test "three weeks of noise, spread over three quarters of an hour, are no pattern" {
+  entries = three_mornings()[..2] + [report("Ana", five_am + 2 * week + 20, 4)]
+  expect times_and_counts(entries + quiet_mornings(1)).is_empty()
+}
+
+test "a week counts against a stretch if four fifths of either quarter was heard" {
+  (start, minutes) = (each(five_am - 15, five_am), each(11, 12))
+  stays = List.filled_by(4, later => home("Cy", start + (3 + later) * week, minutes))
+  expect times_and_counts(three_mornings() + stays).size == Int(minutes == 11)
+}
+
+test "stretches that touch, but don't overlap, are two patterns" {
+  // Each quarter has three weeks against it, and the two together have six.
+  noise = List.filled_by(3, n => report("Ana", five_am + n * week, 30))
+  stays = List.filled_by(6, later => home("Cy", five_am + (3 + later) * week + later % 2 * 15, 15))
+  expect times_and_counts(noise + stays) == [(1020, 1035, 3, 3), (1035, 1050, 3, 3)]
+}
+
+test "noise through noon makes a pattern on each side of it" {
+  noise = List.filled_by(3, n => report("Ana", at("2026-03-04 11:55") + n * week, 10))
+  expect times_and_counts(noise) == [(1425, 1440, 3, 0), (0, 15, 3, 0)]
 }

@@ -3,9 +3,6 @@ import ./clock { Hours }
 import ./diary { Entry, Kind }
 import ./nights { Night, was_disturbed_in, was_quiet_in }
 
-// Twice can be a coincidence.
-pub const needed_repeats = 3
-
 // What happened during some hours of one weekday, week after week.
 pub data Slot {
   weekday: Int,
@@ -28,17 +25,8 @@ pub spec fn is_slot_of(slot: Slot, nights: [Night]) -> Bool {
     and slot.noisy_nights.size + slot.quiet + slot.unknown == own.size
 }
 
-// There was noise then on three or more of the weekday's nights, and on at least half of those
-// that had noise or were heard to be quiet.
-pub spec fn recurs_in(nights: [Night], weekday: Int, hours: Hours) -> Bool {
-  spec own = nights.filter(night => clock.weekday(night.number) == weekday)
-  spec noisy = own.count(night => was_disturbed_in(night, hours))
-  noisy >= 3 and noisy * 2 >= noisy + own.count(night => was_quiet_in(night, hours))
-}
-
 pub fn Slot.of(nights: [Night], weekday: Int, hours: Hours) -> Slot {
   claim result.weekday == weekday and result.hours == hours and is_slot_of(result, nights)
-  claim result.recurs() == recurs_in(nights, weekday, hours)
 
   own = nights_on(nights, weekday)
   var noisy_nights = List<Int>(), quiet = 0, unknown = 0
@@ -66,10 +54,6 @@ pub fn nights_on(nights: [Night], weekday: Int) -> List<Night> {
 
 // The nights on which it's known whether there was noise.
 pub fn Slot.known(self) -> Int { @noisy_nights.size + @quiet }
-
-pub fn Slot.recurs(self) -> Bool {
-  @noisy_nights.size >= needed_repeats and @noisy_nights.size >= @quiet
-}
 
 // The kind of noise that was reported on the most nights.
 pub fn Slot.usual_kind(self, entries: [Entry]) -> Kind? {

@@ -11,6 +11,7 @@ import ../parts/verdict { PromiseFindings }
 import ../rules/clock
 import ../rules/episodes
 import ../rules/nights
+import ../rules/patterns { needed_repeats }
 import ../rules/promise { needed_nights }
 import ../rules/survey { Dates, Survey }
 import ../state
@@ -124,6 +125,12 @@ view Method(dates: Dates, withdrawn: Int) {
     </li>
     <li>
       "Noise that's left out of the figures is tried both ways, first added to its weekday since the promise and then instead before it. The first try also adds, as noise, each minute of the noisy times that nobody heard on a night since that counts. A promised cut is kept if the first try meets it, not kept if the second doesn't, and otherwise too close to call. The verdict uses exact figures, a tie keeps the promise, and the percentage is rounded against the yard."
+    </li>
+    <li>
+      "Patterns are found from stretches: one quarter of an hour, or two in a row within a night, each of which has had noise on that weekday. A week without noise in a stretch counts against it if someone listened for {nights.needed_percent}% of any one of its quarters. It recurs if at least {needed_repeats} weeks had noise in it, and no more count against it than had noise. Stretches that recur and overlap make one pattern, whose counts are for its whole time."
+    </li>
+    <li>
+      "A habit that wanders by over half an hour, or across noon, can be missed, and scattered noise can look like a pattern by chance."
     </li>
     <li>
       "These are residents' own accounts, quoted as they were written, and not sound measurements."

@@ -114,6 +114,13 @@ test "the summary says how the promise was judged, and where an extract's noisy 
   expect tab.has_text(css(".method"), "from the whole diary")
 }
 
+test "the summary says how patterns were found, and what that can get wrong" {
+  tab = open_street(mill_lane(), "/summary")
+  for words in ["80% of any one of its quarters", "across noon", "by chance"] {
+    expect tab.has_text(css(".method"), words)
+  }
+}
+
 test "dates that leave out a noisy night don't say that there's been no noise since" {
   extra = [report("Bo", at("2027-02-03 05:00"), 60)]
   street = tuesday_yard(Story { goal: :stop, minutes_since: 0, extra })

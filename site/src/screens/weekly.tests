@@ -8,7 +8,7 @@ with test_tabs
 test "the Wednesday habit is found, and each of its dates leads to that night" {
   tab = open_street(mill_lane(), "/patterns")
   expect tab.texts(css(".pattern h3")) == ["Wednesday mornings"]
-  expect tab.texts(css(".when")) == ["5:00 AM to 5:45 AM · Engine running"]
+  expect tab.texts(css(".when")) == ["5:00 AM to 5:30 AM · Engine running"]
   expect tab.texts(css(".count")) == ["3 of 4 weeks that were heard"]
   expect tab.texts(css(".evidence a")) == ["Feb 3", "Feb 10", "Feb 17"]
   tab.click("Feb 10")
