@@ -1,7 +1,10 @@
 // A night that an entry has begun, but whose quiet hours are still to come.
 import test_tabs { BrowserTab, css, wait }
 import ./mill_lane { open_street }
-import ./rules/samples { at, report }
+import ./rules/clock { Hours }
+import ./rules/diary { Entry }
+import ./rules/samples { at, home, report }
+import ./rules/street { Street }
 import ./tuesday_yard { Story, tuesday_yard }
 
 with test_tabs
@@ -40,4 +43,50 @@ test "once its quiet hours are over, a night that nobody heard is unknown" {
   expect tab.texts(css(".totals dd"))[6] == "1"
   tab.click("Promise")
   expect tab.texts(css(".period dd:first-of-type")) == ["28 of 28", "28 of 29"]
+}
+
+// It's 9 am, and these quiet hours run until 10, so the night of February 28 isn't over.
+fn open_with_last_night(extra: [Entry], promised: Str) -> BrowserTab {
+  street = tuesday_yard(Story { begins: "2027-02-15", promised, away: ["2027-02-28"], extra })
+  open_street(Street { ..street, quiet_hours: Hours { start: 600, end: 1320 } }, "/")
+}
+
+fn counts_of_nights(tab: BrowserTab) -> List<Text> {
+  counts = tab.texts(css(".totals dd"))[4..].map(text => text)
+  tab.click("Promise")
+  counts + tab.texts(css(".findings"))
+}
+
+test "whatever is entered before a night's quiet hours, no count has that night until they end" {
+  promised = each("2027-02-22", "2027-03-01")
+  entry = each(
+    report("Bo", at("2027-02-28 21:55"), 5),
+    home("Bo", at("2027-02-28 18:00"), 240),
+    home("Bo", at("2027-02-28 11:00"), 61),
+  )
+
+  expected = counts_of_nights(open_with_last_night([], promised))
+  tab = open_with_last_night([entry], promised)
+  expect tab.texts(css(".night .outcome"))[0] == "Still to come"
+  expect counts_of_nights(tab) == expected
+}
+
+test "a night has come as soon as any entry reaches into its quiet hours" {
+  (entry, label) = each(
+    (report("Bo", at("2027-02-28 21:55"), 6), "1 min of noise"),
+    (home("Bo", at("2027-02-28 18:00"), 241), "Partly heard"),
+  )
+
+  tab = open_with_last_night([entry], "2027-02-22")
+  expect tab.texts(css(".night .outcome"))[0] == label
+  tab.click("Promise")
+  expect tab.texts(css(".period dd:first-of-type"))[1].ends_with("of 7")
+}
+
+test "nor does a night's own screen say that nobody listened, before that's known" {
+  tab = open_with_last_night([], "2027-02-22")
+  for evening in ["2027-02-28", "2027-03-01", "2030-01-01"] {
+    tab.visit("/nights/{evening}")
+    expect tab.has_text(css(".finding"), "Still to come")
+  }
 }
