@@ -15,9 +15,6 @@ only been tried in Chromium.
 4. **Should the latest withdrawal win?** If Bo withdraws an entry and restores it in January, and
    Ana withdraws it in March, Bo's January file restores it for her. She's told how many, but not
    which. Going by the time of each change would mean trusting every device's clock.
-5. **Should tonight be called unknown before it has come?** A report in the afternoon adds tonight
-   to the diary, as "Nobody listening". It could have a label of its own, and be left out of the
-   counts.
 
 ## Using it
 
@@ -51,7 +48,10 @@ The brief's three rules come first.
 5. **A pattern is noise that comes back at the same time on the same weekday,** as "How patterns are
    found" explains. Whether a quarter of an hour is in one never depends on reports more than half
    an hour from it.
-6. **Nothing counts before it has happened.** The forms also refuse what's over a year old.
+6. **Nothing counts before it has happened.** The forms also refuse what's over a year old. A night
+   is "Still to come" until its quiet hours are over, or an entry reaches into them. It's left out of
+   the unknown nights, a pattern's unknown weeks, and the promise's nights and weeks. Its episodes
+   still show, and can be part of a pattern.
 7. **Neighbors who swap files end up with the same entries and withdrawals.** If two copies
    disagree, the one in which that entry has been withdrawn and restored more often stands, even if
    it's the older file.

@@ -30,6 +30,9 @@ main.flow { max-width: 68rem; overflow-wrap: break-word }
 .is-listening { background: var(--listening) }
 .is-unheard { background: var(--unheard); box-shadow: inset 0 0 0 1px var(--hatch) }
 
+/* Hatching means that nobody was listening, which it's too soon to say of this night. */
+[data-outcome=to_come] { --unheard: none }
+
 @media print {
   :root { color-scheme: light; --background: white; font-size: 13px; --font-size: 13px }
   * { print-color-adjust: exact }

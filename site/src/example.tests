@@ -6,7 +6,7 @@ test "the example tells the same story on whichever weekday it's opened" {
   last = night("2026-03-02") + each(0..7)
   street = example_street(last)
   entries = street.diary.entries.values()
-  found = Survey.of(entries, street.quiet_hours, Dates { first: last - 62, last })
+  found = Survey.of(entries, street.quiet_hours, Dates { first: last - 62, last }, last)
   promised = street.promise else panic("the example has a promise")
   expect promise.compare(found, found.dates, promised).verdict == :broken
   expect patterns.patterns_in(found.nights).map(slot => slot.weekday).sorted() == [1, 3, 4]

@@ -29,7 +29,8 @@ pub live shown = if @is_example { example.example_street(@last_example_night) } 
 pub live name: Text = if @shown.name.is_empty() { "Our street" } else { @shown.name }
 pub live entries = @shown.diary.counted(@now)
 pub live dates = dates_so_far(@entries, @shown.quiet_hours, @now)
-pub live whole_survey = Survey.of(@entries, @shown.quiet_hours, @dates)
+pub live last_over = @shown.quiet_hours.last_finished(@now)
+pub live whole_survey = Survey.of(@entries, @shown.quiet_hours, @dates, @last_over)
 
 pub fn add_entries(added: [Entry], by_name: Str) {
   @author.set(by_name)

@@ -1,6 +1,6 @@
 // A night that an entry has begun, but whose quiet hours are still to come.
 import test_tabs { BrowserTab, css, wait }
-import ./mill_lane { open_street }
+import ./mill_lane { open_street, street_of }
 import ./rules/clock { Hours }
 import ./rules/diary { Entry }
 import ./rules/samples { at, home, report }
@@ -46,9 +46,11 @@ test "once its quiet hours are over, a night that nobody heard is unknown" {
 }
 
 // It's 9 am, and these quiet hours run until 10, so the night of February 28 isn't over.
+const until_ten = Hours { start: 600, end: 1320 }
+
 fn open_with_last_night(extra: [Entry], promised: Str) -> BrowserTab {
   street = tuesday_yard(Story { begins: "2027-02-15", promised, away: ["2027-02-28"], extra })
-  open_street(Street { ..street, quiet_hours: Hours { start: 600, end: 1320 } }, "/")
+  open_street(Street { ..street, quiet_hours: until_ten }, "/")
 }
 
 fn counts_of_nights(tab: BrowserTab) -> List<Text> {
@@ -89,4 +91,26 @@ test "nor does a night's own screen say that nobody listened, before that's know
     tab.visit("/nights/{evening}")
     expect tab.has_text(css(".finding"), "Still to come")
   }
+}
+
+test "a night that's still to come adds its noise to a pattern, but isn't an unknown week" {
+  evenings = ["07", "14", "21"].map(day => report("Ana", at("2027-02-{day} 23:00"), 5))
+  afternoons = ["14", "21", "28"].map(day => report("Ana", at("2027-02-{day} 14:00"), 5))
+  street = Street { ..street_of(evenings + afternoons), quiet_hours: until_ten }
+  expect open_street(street, "/patterns").texts(css(".count"))
+    == ["3 of 3 weeks that were heard, with 1 more unknown", "3 of 3 weeks that were heard"]
+}
+
+test "a diary that has only a night to come has no nights to judge" {
+  street = Street {
+    ..tuesday_yard(Story {
+      begins: "2027-03-01",
+      extra: [report("Bo", at("2027-02-28 14:00"), 5)],
+    }),
+    quiet_hours: until_ten,
+  }
+
+  tab = open_street(street, "/summary")
+  expect tab.texts(css(".period dd:first-of-type")) == ["0 of 0", "0 of 0"]
+  expect tab.count(css(".weeks li")) == 0 and tab.count(css(".episode")) == 1
 }

@@ -1,7 +1,7 @@
 // How the page puts times and findings into words.
 import locale
 import ./rules/clock { Hours }
-import ./rules/nights { Tally }
+import ./rules/nights { Night }
 import ./rules/survey { Dates }
 import ./rules/timeline { Span }
 
@@ -59,12 +59,13 @@ pub fn dates(dates: Dates) -> Text {
   if dates.first == dates.last { first } else { "{first} to {last}" }
 }
 
-pub fn outcome(tally: Tally) -> Text {
-  match tally.outcome() {
-    :disturbed => "{duration(tally.noisy)} of noise"
+pub fn outcome(of_night: Night) -> Text {
+  match of_night.outcome() {
+    :disturbed => "{duration(of_night.tally.noisy)} of noise"
     :quiet => "Quiet"
     :partly_heard => "Partly heard"
     :unheard => "Nobody listening"
+    :to_come => "Still to come"
   }
 }
 

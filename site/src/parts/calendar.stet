@@ -13,8 +13,8 @@ pub view Calendar(nights: List<Night>) {
       evening = clock.evening_of(night.number)
       <a
         href="/nights/{evening}"
-        aria-label="{words.night(night.number)}: {words.outcome(night.tally)}"
-        data-outcome={night.tally.outcome()}
+        aria-label="{words.night(night.number)}: {words.outcome(night)}"
+        data-outcome={night.outcome()}
         style.grid-column="{evening.weekday()}"
       >
         <span>{locale.date(evening, :month_and_day)}</span>
@@ -25,9 +25,10 @@ pub view Calendar(nights: List<Night>) {
 }
 
 fn short_outcome(night: Night) -> Text {
-  match night.tally.outcome() {
+  match night.outcome() {
     :disturbed => "{night.tally.noisy} min"
     :quiet => "quiet"
     :partly_heard | :unheard => "?"
+    :to_come => words.outcome(night)
   }
 }

@@ -29,7 +29,8 @@ pub fn reason(comparison: Comparison, goal: Goal, scope: Scope, gives_times: Boo
   match verdict {
     :too_few_before => "It takes {needed_nights} nights that count from before the promise, and these dates have {before.counted}.{advice}"
     :too_few_since => "It takes {needed_nights} nights that count since the promise, and these dates have {since.counted}.{advice}"
-    :missed_weekday => "Each weekday that has had noise needs a night that counts since the promise.{advice}"
+    :missed_weekday =>
+      "Each weekday that has had noise needs a night that counts since the promise.{advice}"
     :unheard_weekday => "Every weekday needs a night that counts since the promise, in case the noise has moved.{listen_on(weekdays.filter(day => day.is_unheard()))}"
     :unclear => "{describe_change(comparison, goal)} But noise that's left out of the figures could tip it the other way."
     :unheard_times => "{describe_change(comparison, goal)} But part of the noisy times went unheard, and noise then could tip it the other way."

@@ -71,6 +71,8 @@ pub fn Hours.overlaps(self, other: Hours) -> Bool { @start < other.end and other
 
 // The latest night on which these hours are over.
 pub fn Hours.last_finished(self, now: Int) -> Int {
+  claim noon_on(result) + @end <= now < noon_on(result + 1) + @end
+
   tonight = night_of(now)
   if @on(tonight).end <= now { tonight } else { tonight - 1 }
 }

@@ -8,7 +8,7 @@ import ./survey { Dates, Survey }
 
 pub data Drawn { entries: List<Entry>, quiet_hours: Hours, dates: Dates, promise: Promise }
 
-pub fn Drawn.survey(self) -> Survey { Survey.of(@entries, @quiet_hours, @dates) }
+pub fn Drawn.survey(self) -> Survey { Survey.of(@entries, @quiet_hours, @dates, @dates.last) }
 
 // Dates that someone might choose for a summary.
 pub fn Drawn.some_dates(self, edit rng: random.Rng) -> Dates {

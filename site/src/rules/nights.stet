@@ -16,17 +16,19 @@ pub spec fn was_heard(entries: [Entry], minute: Int) -> Bool {
 // A stretch of time can only be called quiet if someone was listening for this much of it.
 pub const needed_percent = 80
 
-pub type Outcome = disturbed | quiet | partly_heard | unheard
+pub type Outcome = disturbed | quiet | partly_heard | unheard | to_come
 
 // Of a window's minutes, how many someone was listening for, and how many were noisy.
 pub data Tally { minutes: Int, heard: Int, noisy: Int } where heard >= 0 and noisy >= 0
 
 pub fn Tally.is_well_heard(self) -> Bool { @heard * 100 >= @minutes * needed_percent }
 
-pub fn Tally.outcome(self) -> Outcome {
+// A tally doesn't know the time, so screens have to ask the night.
+fn Tally.outcome(self) -> Outcome {
   claim (result == :disturbed) == (@noisy > 0)
   claim (result == :quiet) == (@noisy == 0 and @heard > 0 and @heard * 5 >= @minutes * 4)
   claim (result == :unheard) == (@noisy == 0 and @heard == 0)
+  claim result != :to_come
 
   if @noisy > 0 { return :disturbed }
   if @heard == 0 { return :unheard }
@@ -63,12 +65,28 @@ fn Record.tally(self, window: Span) -> Tally {
   }
 }
 
-// `record` is for the whole night, from noon to noon, and `tally` for its quiet hours.
-pub data Night { key number: Int, record: Record, tally: Tally }
+// `record` is for the whole night, from noon to noon. `tally` is for its quiet hours, and `is_over`
+// says whether those have ended.
+pub data Night { key number: Int, record: Record, tally: Tally, is_over: Bool }
 
-fn Night.of(number: Int, whole: Record, quiet_hours: Hours) -> Night {
+// Its quiet hours aren't over, and no entry reaches into them.
+pub fn Night.is_to_come(self) -> Bool { not @is_over and @tally.heard == 0 and @tally.noisy == 0 }
+
+pub fn Night.outcome(self) -> Outcome {
+  claim (result == :to_come) == @is_to_come()
+  claim @is_to_come() or result == @tally.outcome()
+
+  // Nobody is said to have missed a night that they could still hear.
+  claim if result == :unheard { @is_over }
+
+  if @is_to_come() { :to_come } else { @tally.outcome() }
+}
+
+fn Night.of(number: Int, whole: Record, quiet_hours: Hours, is_over: Bool) -> Night {
   spec minutes = range_list(noon_on(number) + quiet_hours.start, noon_on(number) + quiet_hours.end)
-  claim result.number == number and result.tally.minutes == minutes.size
+  claim result.number == number
+    and result.tally.minutes == minutes.size
+    and result.is_over == is_over
   claim result.tally.noisy == minutes.count(minute => covers(whole.noise.spans, minute))
   claim result.tally.heard == minutes.count(minute => covers(whole.listening.spans, minute))
   claim every time in 0..1440 {
@@ -80,7 +98,7 @@ fn Night.of(number: Int, whole: Record, quiet_hours: Hours) -> Night {
     == range_list(quiet_hours.start, quiet_hours.end).count(time => is_noisy(result, time))
 
   record = whole.within(clock.whole_night(number))
-  Night { number, record, tally: record.tally(quiet_hours.on(number)) }
+  Night { number, record, tally: record.tally(quiet_hours.on(number)), is_over }
 }
 
 // Here and below, `time` is in minutes after noon.
@@ -142,16 +160,24 @@ pub spec fn counts_each_minute_once(night: Night, entries: [Entry], hours: Hours
     and night.tally.heard == minutes.count(minute => was_heard(entries, minute))
 }
 
-// Every night from `first` to `last`, whether or not anyone wrote about it.
-pub fn nights_of(entries: [Entry], quiet_hours: Hours, first: Int, last: Int) -> List<Night> {
+// Every night from `first` to `last`, whether or not anyone wrote about it. `last_over` is the
+// latest night whose quiet hours have ended.
+pub fn nights_of(
+  entries: [Entry],
+  quiet_hours: Hours,
+  first: Int,
+  last: Int,
+  last_over: Int,
+) -> List<Night> {
   claim result.map(night => night.number) == range_list(first, last + 1)
   claim every night in result { counts_each_minute_once(night, entries, quiet_hours) }
   claim every night in result { is_true_to(night, entries, quiet_hours) }
+  claim every night in result { night.is_over == (night.number <= last_over) }
 
   whole = Record.of(entries)
   var nights = List<Night>()
   for number in first..=last {
-    night = Night.of(number, whole, quiet_hours)
+    night = Night.of(number, whole, quiet_hours, number <= last_over)
     prove counts_each_minute_once(night, entries, quiet_hours)
     prove is_true_to(night, entries, quiet_hours)
     nights.push(night)

@@ -4,7 +4,7 @@ const monday = night("2026-03-02")
 const ten_pm = at("2026-03-02 22:00")
 
 fn tally_of(entries: [Entry]) -> Tally {
-  nights_of(entries, clock.usual_quiet_hours, monday, monday)[0].tally
+  nights_of(entries, clock.usual_quiet_hours, monday, monday, monday)[0].tally
 }
 
 test "three neighbors who report the same minute add one minute" {
@@ -32,6 +32,6 @@ test "neighbors can cover a night in turns, but not by listening at the same tim
 
 test "the nights between entries are listed too" {
   entries = [home("Ana", ten_pm, 540), report("Bo", at("2026-03-05 04:00"), 5)]
-  nights = nights_of(entries, clock.usual_quiet_hours, monday, monday + 2)
-  expect nights.map(one => one.tally.outcome()) == [Outcome.quiet, :unheard, :disturbed]
+  nights = nights_of(entries, clock.usual_quiet_hours, monday, monday + 2, monday + 2)
+  expect nights.map(one => one.outcome()) == [Outcome.quiet, :unheard, :disturbed]
 }

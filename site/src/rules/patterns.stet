@@ -166,12 +166,13 @@ pub proof fn a_weekly_noise_is_found(
   entries: [Entry],
   quiet_hours: Hours,
   dates: Dates,
+  last_over: Int,
   survey: Survey,
   weekday: Int,
   quarter: Hours,
   time: Int,
 ) {
-  require identical(survey, Survey.of(entries, quiet_hours, dates)), 0 <= weekday < 7
+  require identical(survey, Survey.of(entries, quiet_hours, dates, last_over)), 0 <= weekday < 7
   require quarter.start % 15 == 0,
     quarter.end == quarter.start + 15,
     quarter.start <= time < quarter.end

@@ -9,7 +9,8 @@ const first_monday = night("2026-03-02")
 const five_am = at("2026-03-04 05:00")
 
 fn ten_weeks(entries: [Entry]) -> List<Night> {
-  nights_of(entries, clock.usual_quiet_hours, first_monday, first_monday + 69)
+  last = first_monday + 69
+  nights_of(entries, clock.usual_quiet_hours, first_monday, last, last)
 }
 
 fn three_mornings() -> List<Entry> {

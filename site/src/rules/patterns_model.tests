@@ -34,7 +34,8 @@ fn some_entries(edit rng: random.Rng, window: Int) -> List<Entry> {
 // Tuesday's patterns, as the page finds them.
 fn real_patterns(entries: [Entry]) -> List<Slot> {
   hours = clock.usual_quiet_hours
-  diary = Survey.of(entries, hours, dates_so_far(entries, hours, minute_in(weeks, 0)))
+  dates = dates_so_far(entries, hours, minute_in(weeks, 0))
+  diary = Survey.of(entries, hours, dates, dates.last)
   patterns_in(diary.nights).filter(slot => slot.weekday == 1)
 }
 

@@ -95,9 +95,12 @@ pub fn Promise.terms(self, diary: Survey, dates: Dates) -> Terms {
   Terms { first_night, times, needs_every_minute: @goal == :stop }
 }
 
-// Judges the promise on the nights of `dates`. `diary` has the rest of the nights too.
+// Judges the promise on the nights of `dates` that have come. `diary` has the rest of the nights
+// too.
 pub fn compare(diary: Survey, dates: Dates, promise: Promise) -> Comparison {
-  spec chosen = diary.nights.filter(night => dates.first <= night.number <= dates.last)
+  spec chosen = diary.nights.filter(
+    night => dates.first <= night.number <= dates.last and not night.is_to_come()
+  )
   spec terms = promise.terms(diary, dates)
 
   // All that the screens are given is worked out from just the chosen nights.
@@ -115,7 +118,7 @@ pub fn compare(diary: Survey, dates: Dates, promise: Promise) -> Comparison {
     every night in diary.nights { night.tally.noisy == 0 }
   }
 
-  nights = diary.nights.filter(night => dates.has(night.number))
+  nights = diary.nights.filter(night => dates.has(night.number) and not night.is_to_come())
   compare_nights(nights, promise.terms(diary, dates), promise.goal)
 }
 

@@ -21,7 +21,7 @@ fn listened(from: Int, to: Int, noisy: Int) -> List<Entry> {
 fn month_of(goal: Goal, entries: [Entry]) -> Comparison {
   dates = Dates { first: promised - 10, last: promised + 20 }
   promise = Promise { first_night: date("2026-03-16"), goal, words: "" }
-  compare(Survey.of(entries, clock.usual_quiet_hours, dates), dates, promise)
+  compare(Survey.of(entries, clock.usual_quiet_hours, dates, dates.last), dates, promise)
 }
 
 fn verdict_on(goal: Goal, entries: [Entry]) -> Verdict { month_of(goal, entries).verdict }

@@ -11,7 +11,8 @@ pub data Slot {
   // The numbers of the nights that had noise in these hours.
   noisy_nights: List<Int>,
 
-  // How many others were quiet then, and how many weren't heard well enough to say.
+  // How many others were quiet then, and how many weren't heard well enough to say. A night that's
+  // still to come isn't one of the unknown.
   quiet: Int,
   unknown: Int,
 }
@@ -22,7 +23,11 @@ pub spec fn is_slot_of(slot: Slot, nights: [Night]) -> Bool {
   slot.noisy_nights
       == own.filter(night => was_disturbed_in(night, slot.hours)).map(night => night.number)
     and slot.quiet == own.count(night => was_quiet_in(night, slot.hours))
-    and slot.noisy_nights.size + slot.quiet + slot.unknown == own.size
+    and slot.unknown == own.count(night => is_unknown_in(night, slot.hours))
+}
+
+spec fn is_unknown_in(night: Night, hours: Hours) -> Bool {
+  not (was_disturbed_in(night, hours) or was_quiet_in(night, hours) or night.is_to_come())
 }
 
 pub fn Slot.of(nights: [Night], weekday: Int, hours: Hours) -> Slot {
@@ -34,12 +39,12 @@ pub fn Slot.of(nights: [Night], weekday: Int, hours: Hours) -> Slot {
     invariant noisy_nights
       == own[..at].filter(one => was_disturbed_in(one, hours)).map(one => one.number)
     invariant quiet == own[..at].count(one => was_quiet_in(one, hours))
-    invariant noisy_nights.size + quiet + unknown == at
+    invariant unknown == own[..at].count(one => is_unknown_in(one, hours))
 
     match night.outcome_in(hours) {
       :disturbed => noisy_nights.push(night.number)
       :quiet => quiet += 1
-      :partly_heard | :unheard => unknown += 1
+      else => if not night.is_to_come() { unknown += 1 }
     }
   }
 

@@ -39,7 +39,7 @@ pub fn Dates.between(self, from: time.Date?, to: time.Date?) -> Dates? {
 }
 
 // From the first entry until now. Tonight is left out until its quiet hours are over or someone has
-// written about it, since it's too soon to say that nobody was listening.
+// written about it.
 pub fn dates_so_far(entries: [Entry], quiet_hours: Hours, now: Int) -> Dates {
   claim every entry in entries {
     noon_on(result.first) <= entry.start and entry.end <= noon_on(result.last + 1)
@@ -68,7 +68,8 @@ pub type Survey {
   claim @episodes.sum(episode => quiet_minutes(episode.span, @quiet_hours, @dates))
     == @nights.sum(night => night.tally.noisy)
 
-pub fn Survey.of(entries: [Entry], quiet_hours: Hours, dates: Dates) -> Survey {
+// `last_over` is the latest night whose quiet hours have ended.
+pub fn Survey.of(entries: [Entry], quiet_hours: Hours, dates: Dates, last_over: Int) -> Survey {
   claim result.dates == dates and result.quiet_hours == quiet_hours
 
   // It has each night of the dates, in order, and each says just what the entries do.
@@ -76,6 +77,8 @@ pub fn Survey.of(entries: [Entry], quiet_hours: Hours, dates: Dates) -> Survey {
   claim every night in result.nights {
     counts_each_minute_once(night, entries, quiet_hours) and is_true_to(night, entries, quiet_hours)
   }
+
+  claim every night in result.nights { night.is_over == (night.number <= last_over) }
 
   // It has every episode that reaches into the dates, whole and just once, and no other.
   spec from = noon_on(dates.first)
@@ -94,14 +97,14 @@ pub fn Survey.of(entries: [Entry], quiet_hours: Hours, dates: Dates) -> Survey {
     every report in episode.reports { entries.has(report) }
   }
 
-  each_night = nights.nights_of(entries, quiet_hours, dates.first, dates.last)
+  each_night = nights.nights_of(entries, quiet_hours, dates.first, dates.last, last_over)
   found = episodes.episodes_in(entries, dates.span())
   proof episodes_add_up(entries, found, each_night, quiet_hours, dates)
   Survey { dates, quiet_hours, nights: each_night, episodes: found }
 }
 
 pub fn Survey.count(self, outcome: Outcome) -> Int {
-  @nights.count(night => night.tally.outcome() == outcome)
+  @nights.count(night => night.outcome() == outcome)
 }
 
 pub fn Survey.noisy_minutes(self) -> Int {
@@ -230,8 +233,14 @@ proof fn episodes_add_up(
 }
 
 // A night is never called quiet if nobody was listening, or if anybody reported noise.
-pub proof fn quiet_is_earned(entries: [Entry], hours: Hours, dates: Dates, night: Night) {
-  require Survey.of(entries, hours, dates).nights.has(night), night.tally.outcome() == :quiet
+pub proof fn quiet_is_earned(
+  entries: [Entry],
+  hours: Hours,
+  dates: Dates,
+  last_over: Int,
+  night: Night,
+) {
+  require Survey.of(entries, hours, dates, last_over).nights.has(night), night.outcome() == :quiet
 
   spec window = hours.on(night.number)
   claim any minute in window.start..window.end { was_heard(entries, minute) }

@@ -15,10 +15,10 @@ test "tonight joins the diary when its quiet hours end, or when someone writes a
 
 test "an episode that runs through noon is listed whole, but measured only on the chosen nights" {
   entries = [report("Ana", at("2026-03-03 06:50"), 600), report("Bo", at("2026-03-03 16:00"), 365)]
-  first_night = Survey.of(entries, usual, Dates { first: monday, last: monday })
+  first_night = Survey.of(entries, usual, Dates { first: monday, last: monday }, monday + 1)
   expect first_night.reports() == entries
   expect first_night.intrusion(first_night.episodes[0]) == 10
-  both = Survey.of(entries, usual, Dates { first: monday, last: monday + 1 })
+  both = Survey.of(entries, usual, Dates { first: monday, last: monday + 1 }, monday + 1)
   expect both.intrusion(both.episodes[0]) == 15
 }
 
@@ -30,6 +30,6 @@ test "the episodes add up to the nights' total" (drawn: List<(u16, u8)>) {
       Int(extra) * 3 + 1,
     )
   )
-  survey = Survey.of(entries, usual, Dates { first: monday, last: monday + 1 })
+  survey = Survey.of(entries, usual, Dates { first: monday, last: monday + 1 }, monday + 1)
   expect survey.episodes.sum(episode => survey.intrusion(episode)) == survey.noisy_minutes()
 }

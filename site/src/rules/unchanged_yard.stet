@@ -35,7 +35,8 @@ pub proof fn never_passes(
   require is_the_same_every_week(entries)
   require hours.start <= time < hours.end, was_noisy(entries, noon_on(night) + time)
 
-  spec whole = Survey.of(entries, hours, dates_so_far(entries, hours, now))
+  spec whole =
+    Survey.of(entries, hours, dates_so_far(entries, hours, now), hours.last_finished(now))
   claim if compare(whole, dates, promised) returns found { found.verdict != :kept }
 
   prove noisy_times.repeats_weekly(whole.nights, whole.quiet_hours)

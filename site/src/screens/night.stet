@@ -9,22 +9,26 @@ import ../parts/track { Axis, Legend, Track }
 import ../rules/clock
 import ../rules/diary { Entry }
 import ../rules/episodes
-import ../rules/nights { Tally }
+import ../rules/nights { Night }
 import ../rules/survey { Dates, Survey }
 import ../state
 import ../words
 
 pub view NightScreen(evening: time.Date) at "/nights/{evening}" in Frame {
   live number = evening.day_number()
-  live found =
-    Survey.of(state.entries, state.shown.quiet_hours, Dates { first: @number, last: @number })
+  live found = Survey.of(
+    state.entries,
+    state.shown.quiet_hours,
+    Dates { first: @number, last: @number },
+    state.last_over,
+  )
   live entries = state.entries.filter(entry => entry.span().overlaps(clock.whole_night(@number)))
 
   <title>"{words.night(@number)} · Noise Diary"</title>
   <header>
     <hgroup>
       <h1>"Night of {locale.date(evening, :full)}"</h1>
-      <p class="finding">{finding(@found.nights[0].tally)}</p>
+      <p class="finding">{finding(@found.nights[0])}</p>
     </hgroup>
     <div class="row">
       if @number > state.dates.first {
@@ -51,7 +55,7 @@ pub view NightScreen(evening: time.Date) at "/nights/{evening}" in Frame {
   <section>
     <h2>"Who was listening"</h2>
     <Legend/>
-    <div class="lanes">
+    <div class="lanes" data-outcome={@found.nights[0].outcome()}>
       <span></span>
       <Axis/>
       for name in episodes.neighbors_in(@entries) {
@@ -77,18 +81,22 @@ pub view NightScreen(evening: time.Date) at "/nights/{evening}" in Frame {
 
 view Lane(name: Str, entries: List<Entry>, number: Int) {
   hours = state.shown.quiet_hours
+  own = nights.nights_of(entries, hours, number, number, state.last_over)[0]
 
   <span class="name">{name}</span>
-  <Track night={nights.nights_of(entries, hours, number, number)[0]} quiet_hours={hours}/>
+  <Track night={own} quiet_hours={hours}/>
 }
 
-fn finding(tally: Tally) -> Text {
+fn finding(night: Night) -> Text {
+  tally = night.tally
   heard =
     "Someone was listening for {words.duration(tally.heard)} of the {words.duration(tally.minutes)}"
-  match tally.outcome() {
+  match night.outcome() {
     :disturbed => "There was {words.duration(tally.noisy)} of noise in quiet hours. {heard}."
     :quiet => "The quiet hours were quiet. {heard}."
     :partly_heard => "{heard} of quiet hours, which is too little to call the night quiet."
     :unheard => "Nobody was listening in quiet hours, so this night doesn't count as quiet."
+    :to_come =>
+      "Still to come. This night's quiet hours aren't over, and no entry reaches into them."
   }
 }

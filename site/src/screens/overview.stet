@@ -89,13 +89,9 @@ view NightByNight() {
 }
 
 view NightRow(night: Night) {
-  <a
-    class="night"
-    href="/nights/{clock.evening_of(night.number)}"
-    data-outcome={night.tally.outcome()}
-  >
+  <a class="night" href="/nights/{clock.evening_of(night.number)}" data-outcome={night.outcome()}>
     <span class="date">{words.night(night.number)}</span>
     <Track night={night} quiet_hours={state.shown.quiet_hours}/>
-    <span class="outcome">{words.outcome(night.tally)}</span>
+    <span class="outcome">{words.outcome(night)}</span>
   </a>
 }

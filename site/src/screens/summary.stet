@@ -45,7 +45,7 @@ pub view Summary(edit from: time.Date? = none, edit to: time.Date? = none) at "/
 }
 
 view Document(dates: Dates, withdrawn: Int) {
-  live found = Survey.of(state.entries, state.shown.quiet_hours, dates)
+  live found = Survey.of(state.entries, state.shown.quiet_hours, dates, state.last_over)
 
   <div class="document">
     <hgroup>
@@ -110,6 +110,9 @@ view Method(dates: Dates, withdrawn: Int) {
     </li>
     <li>
       "A night is well heard if someone was listening for at least {nights.needed_percent}% of its quiet hours. It's quiet only if it was well heard and no noise was reported in those hours."
+    </li>
+    <li>
+      "A night is still to come until its quiet hours are over, or an entry reaches into them. Its episodes are listed, but it's left out of the unknown nights, and of the promise's nights and weeks."
     </li>
     <li>
       "A night before the promise counts if it was well heard. A night since also needs someone listening for {nights.needed_percent}% of its weekday's noisy times, which are the minutes of the quiet hours that had noise on any night of that weekday before the promise. For a promise of no noise, all of them have to be heard."
