@@ -154,3 +154,32 @@ test "whatever was saved, erasing leaves no name anywhere in the browser" {
     }
   }
 }
+
+const alarm = report("Bo", at("2027-01-06 05:00"), 60, "Reversing alarm again")
+const alarm_listed = "Bo · Wed, Jan 6, 2027, 5:00 AM to 6:00 AM · Engine running"
+
+// A copy in which Bo's report has been withdrawn or restored this many times.
+fn after_changes(count: Int) -> Street {
+  var street = street_of([alarm])
+  for turn in 0..count { street.diary.set_withdrawn(alarm.id, turn % 2 == 0) }
+  street
+}
+
+test "a file that would restore a report says which, and only does so if it's merged" {
+  tab = open_street(after_changes(1), "/share")
+  for (button, is_withdrawn) in [("Cancel", true), ("Merge", false)] {
+    drop(tab, [json.encode(after_changes(2))])
+    expect tab.texts(css(".restores p, .restores blockquote"))
+      == ["It restores 1 that you have as withdrawn:", alarm_listed, "Reversing alarm again"]
+    expect tab.count(css(".withdraws")) == 0
+    tab.click(button)
+    expect saved(tab).diary.is_withdrawn(alarm.id) == is_withdrawn
+  }
+}
+
+test "a file that would withdraw a report says which" {
+  tab = open_street(after_changes(0), "/share")
+  drop(tab, [json.encode(after_changes(1))])
+  expect tab.texts(css(".withdraws p, .withdraws blockquote"))
+    == ["It withdraws 1 of the entries that you have:", alarm_listed, "Reversing alarm again"]
+}
