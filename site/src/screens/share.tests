@@ -1,8 +1,10 @@
+import random
 import test_tabs { BrowserTab, TabStorageArea, css, open_tab, wait }
 import ../mill_lane { mill_lane, open_street, street_of }
 import ../rules/clock { Hours }
+import ../rules/diary { Entry }
 import ../rules/promise { Promise }
-import ../rules/samples { at, date, report }
+import ../rules/samples { at, date, home, report }
 
 with test_tabs
 
@@ -182,4 +184,38 @@ test "a file that would withdraw a report says which" {
   drop(tab, [json.encode(after_changes(1))])
   expect tab.texts(css(".withdraws p, .withdraws blockquote"))
     == ["It withdraws 1 of the entries that you have:", alarm_listed, "Reversing alarm again"]
+}
+
+test "whatever two copies have been through, the entries listed are those that the merge changes" {
+  var rng = random.new(u64(each(0..3)))
+  var ours = street_of([]), theirs = street_of([]), entries = List<Entry>()
+  for n in 0..30 {
+    start = at("2027-02-01 23:00") + n * 60
+    base = if n % 3 == 0 { home("Ana", start, 5) } else { report("Bo", start, 5) }
+    entries.push(Entry { ..base, words: "Entry {n}" })
+  }
+
+  // They came in out of order. Their copy lacks some, and has others in different words.
+  var shuffled = copy entries
+  rng.shuffle(edit shuffled)
+  for entry in shuffled {
+    ours.diary.add(entry)
+    for turn in 0..rng.below(4) { ours.diary.set_withdrawn(entry.id, turn % 2 == 0) }
+    if rng.below(6) == 0 { continue }
+    theirs.diary.add(if rng.below(4) == 0 { Entry { ..entry, words: "Reworded" } } else { entry })
+    for turn in 0..rng.below(4) { theirs.diary.set_withdrawn(entry.id, turn % 2 == 0) }
+  }
+
+  tab = open_street(ours, "/share")
+  drop(tab, [json.encode(theirs)])
+  listed = (tab.texts(css(".withdraws blockquote")), tab.texts(css(".restores blockquote")))
+  tab.click("Merge")
+  merged = saved(tab).diary
+  changed =
+    entries.filter(entry => merged.is_withdrawn(entry.id) != ours.diary.is_withdrawn(entry.id))
+  expect listed
+    == (
+      changed.filter(entry => merged.is_withdrawn(entry.id)).map(entry => entry.words),
+      changed.filter(entry => not merged.is_withdrawn(entry.id)).map(entry => entry.words),
+    )
 }
