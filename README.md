@@ -10,12 +10,6 @@ only been tried in Chromium.
     stet prove
     stet release        # writes site/dist, for a host that serves index.html at every address
 
-## Questions for the owner
-
-4. **Should the latest withdrawal win?** If Bo withdraws an entry and restores it in January, and
-   Ana withdraws it in March, Bo's January file restores it for her. She's told how many, but not
-   which. Going by the time of each change would mean trusting every device's clock.
-
 ## Using it
 
 The page opens on a made-up street. **Start your own diary** replaces that.
@@ -54,7 +48,8 @@ The brief's three rules come first.
    still show, and can be part of a pattern.
 7. **Neighbors who swap files end up with the same entries and withdrawals.** If two copies
    disagree, the one in which that entry has been withdrawn and restored more often stands, even if
-   it's the older file.
+   it's the older file. So before merging, the page lists each of your entries that would be
+   withdrawn or restored, with its neighbor, date, times and words.
 
 ## How a promise is judged
 
@@ -215,5 +210,6 @@ a file for each address, and parts/ has what those are built from.
 
 The page uses Stet's look, data_table, dialog, toasts, tabs, tooltips, list_keys, combobox, uploads,
 avatar and icons. The strips, the map of the week and the calendar are drawings, so they don't use
-data_table. Nor do the summary's episodes, which have to print whole with their quotes. The list
-from uploads is left out, since no file is sent anywhere.
+data_table. Nor do the summary's episodes, which have to print whole with their quotes, or the
+entries that a merge would change, which are quotes to read in a dialog. The list from uploads is
+left out, since no file is sent anywhere.

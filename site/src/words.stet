@@ -1,6 +1,7 @@
 // How the page puts times and findings into words.
 import locale
 import ./rules/clock { Hours }
+import ./rules/diary { Entry }
 import ./rules/nights { Night }
 import ./rules/survey { Dates }
 import ./rules/timeline { Span }
@@ -58,6 +59,8 @@ pub fn dates(dates: Dates) -> Text {
     (locale.date(clock.evening_of(dates.first)), locale.date(clock.evening_of(dates.last)))
   if dates.first == dates.last { first } else { "{first} to {last}" }
 }
+
+pub fn what(entry: Entry) -> Text { entry.noise?.label else "At home" }
 
 pub fn outcome(of_night: Night) -> Text {
   match of_night.outcome() {

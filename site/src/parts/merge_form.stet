@@ -2,6 +2,7 @@
 import locale
 import widgets/dialog
 import widgets/toasts
+import ../rules/diary { Entry }
 import ../rules/episodes
 import ../rules/street { Choices, News, Street }
 import ../state
@@ -11,6 +12,7 @@ pub view MergeForm(theirs: Street, on.close) {
   // A newcomer takes the street's terms. Anyone else keeps their own, unless they say otherwise.
   var takes_hours = state.own.diary.entries.size == 0
   var takes_promise = state.own.promise is none
+  live news = state.own.news_in(theirs)
 
   fn submit() {
     state.take_in(theirs, Choices { takes_hours: @takes_hours, takes_promise: @takes_promise })
@@ -29,8 +31,18 @@ pub view MergeForm(theirs: Street, on.close) {
         </p>
       }
       <ul class="news">
-        for line in describe(state.own.news_in(theirs)) { <li>{line}</li> }
+        for line in describe(@news) { <li>{line}</li> }
       </ul>
+      <Changes
+        class="withdraws"
+        title="It withdraws {@news.withdrawn.size} of the entries that you have"
+        entries={@news.withdrawn}
+      />
+      <Changes
+        class="restores"
+        title="It restores {@news.restored.size} that you have as withdrawn"
+        entries={@news.restored}
+      />
       if theirs.quiet_hours != state.own.quiet_hours {
         <label>
           <input type="checkbox" checked={edit @takes_hours}/>
@@ -51,6 +63,26 @@ pub view MergeForm(theirs: Street, on.close) {
   </dialog.Dialog>
 }
 
+// A long list scrolls by itself, so that the buttons stay in reach.
+view Changes(title: Str, entries: List<Entry>, ...div) {
+  if not entries.is_empty() {
+    <div ...>
+      <p>"{title}:"</p>
+      <ul class="changes" aria-label={title} tabindex="0">
+        for entry in entries {
+          <li>
+            <p>
+              <b dir="auto">{entry.neighbor}</b>
+              " · {words.day_and_times(entry.span())} · {words.what(entry)}"
+            </p>
+            if not entry.words.is_blank() { <blockquote dir="auto">{entry.words}</blockquote> }
+          </li>
+        }
+      </ul>
+    </div>
+  }
+}
+
 fn describe(news: News) -> List<Text> {
   var lines = List<Text>()
   if news.added.is_empty() {
@@ -58,14 +90,6 @@ fn describe(news: News) -> List<Text> {
   } else {
     names = locale.list(episodes.neighbors_in(news.added))
     lines.push("It has {news.added.size.with_noun("new entry", "new entries")}, by {names}.")
-  }
-
-  if news.withdrawn > 0 {
-    lines.push("It withdraws {news.withdrawn} of the entries that you have.")
-  }
-
-  if news.restored > 0 {
-    lines.push("It restores {news.restored} that you have as withdrawn.")
   }
 
   if news.altered > 0 {

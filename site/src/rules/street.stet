@@ -20,8 +20,10 @@ pub fn Street.is_blank(self) -> Bool {
 // What a neighbor's copy would change, so that it can be looked over first.
 pub data News {
   added: List<Entry>,
-  withdrawn: Int,
-  restored: Int,
+
+  // Those of our entries that it would withdraw or restore, with the earliest first.
+  withdrawn: List<Entry>,
+  restored: List<Entry>,
 
   // How many of our entries say something else in their copy.
   altered: Int,
@@ -29,30 +31,23 @@ pub data News {
 
 pub fn Street.news_in(self, theirs: Street) -> News {
   // It warns of each entry that the merge would withdraw, restore or keep in our own words.
-  claim result.withdrawn == @diary.entries.count(
-    (id, _) => theirs.diary.is_withdrawn(id)
-      and not @diary.is_withdrawn(id)
-      and theirs.diary.turns_of(id) > @diary.turns_of(id)
+  spec overruled = @diary.entries.values().filter(
+    entry => theirs.diary.is_withdrawn(entry.id) != @diary.is_withdrawn(entry.id)
+      and theirs.diary.turns_of(entry.id) > @diary.turns_of(entry.id)
   )
-  claim result.restored == @diary.entries.count(
-    (id, _) => @diary.is_withdrawn(id)
-      and not theirs.diary.is_withdrawn(id)
-      and theirs.diary.turns_of(id) > @diary.turns_of(id)
-  )
+  claim is_permutation(result.withdrawn, overruled.filter(entry => not @diary.is_withdrawn(entry.id)))
+  claim is_permutation(result.restored, overruled.filter(entry => @diary.is_withdrawn(entry.id)))
   claim result.altered == theirs.diary.entries.count(
     (id, entry) => @diary.entries.has(id) and @diary.entries.get(id) != entry
   )
 
   var merged = copy @diary
   merged.merge(theirs.diary)
+  changed = @diary.entries.values().filter(entry => merged.is_withdrawn(entry.id) != @diary.is_withdrawn(entry.id))
   News {
     added: theirs.diary.entries.values().filter(entry => not @diary.entries.has(entry.id)),
-    withdrawn: @diary.entries.count(
-      (id, _) => merged.is_withdrawn(id) and not @diary.is_withdrawn(id)
-    ),
-    restored: @diary.entries.count(
-      (id, _) => @diary.is_withdrawn(id) and not merged.is_withdrawn(id)
-    ),
+    withdrawn: changed.filter(entry => not @diary.is_withdrawn(entry.id)).sorted_by(entry => entry.start),
+    restored: changed.filter(entry => @diary.is_withdrawn(entry.id)).sorted_by(entry => entry.start),
     altered: theirs.diary.entries.count((id, entry) => merged.entries.get(id) != entry),
   }
 }

@@ -31,7 +31,7 @@ fn row_of(entry: Entry) -> Row {
     day: words.day(entry.start),
     times: words.times(entry.span()),
     neighbor: entry.neighbor,
-    what: entry.noise?.label else "At home",
+    what: words.what(entry),
     wording: entry.words,
     status: status_of(entry).label,
   }

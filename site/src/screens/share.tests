@@ -41,11 +41,10 @@ test "a file can withdraw an entry but can't reword one, and says so first" {
   tab = open_street(mill_lane(), "/share")
   drop(tab, [json.encode(theirs)])
   expect tab.is_visible("This file is for Elm Court, and your diary is for Mill Lane.")
-  expect tab.texts(css(".news li")) == [
-    "It has no new entries.",
-    "It withdraws 1 of the entries that you have.",
-    "It has a different version of 1 entry. Yours will be kept.",
-  ]
+  expect tab.texts(css(".news li"))
+    == ["It has no new entries.", "It has a different version of 1 entry. Yours will be kept."]
+  expect tab.texts(css(".withdraws > p, .withdraws blockquote"))
+    == ["It withdraws 1 of the entries that you have:", "Idling"]
   tab.click("Merge")
   expect saved(tab).name == "Mill Lane"
   tab.click("Summary")
@@ -124,7 +123,8 @@ test "a file can restore an entry, but doesn't replace the promise unasked" {
   theirs.promise = Promise { first_night: date("2027-02-20"), goal: :stop, words: "" }
   tab = open_street(mill_lane(), "/share")
   drop(tab, [json.encode(theirs)])
-  expect tab.texts(css(".news li"))[1..] == ["It restores 1 that you have as withdrawn."]
+  expect tab.texts(css(".restores > p, .restores blockquote"))
+    == ["It restores 1 that you have as withdrawn:", "Wrong yard"]
   tab.click("Merge")
   expect saved(tab) == Street { ..theirs, promise: mill_lane().promise }
 }
