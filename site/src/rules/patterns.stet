@@ -1,7 +1,9 @@
 // Looks for noise that comes back on the same weekday, at about the same time.
 import ./clock { Hours, noon_on }
 import ./diary { Entry }
-import ./nights { Night, Outcome, is_heard, is_noisy, is_true_to, was_heard, was_noisy }
+import ./nights {
+  Night, Outcome, is_heard, is_noisy, is_true_to, was_disturbed_in, was_heard, was_noisy,
+}
 import ./slots { Slot, is_slot_of, nights_on }
 import ./survey { Dates, Survey }
 
@@ -51,6 +53,7 @@ spec fn takes_in(hours: Hours, first: Int, last: Int) -> Bool {
 
 spec fn is_pattern(slot: Slot, nights: [Night]) -> Bool {
   is_slot_of(slot, nights)
+    and slot.noisy_nights.size >= 3
     and is_chain(nights.filter(night => clock.weekday(night.number) == slot.weekday), slot.hours)
 }
 
@@ -111,14 +114,31 @@ fn patterns_on(nights: [Night], weekday: Int) -> List<Slot> {
   claim are_apart(result)
   claim misses_none(result, nights, weekday)
 
-  chains_in(nights_on(nights, weekday)).map(hours => Slot.of(nights, weekday, hours))
+  own = nights_on(nights, weekday)
+  chains = chains_in(own)
+  prove every hours in chains { own.count(night => was_disturbed_in(night, hours)) >= 3 } by {
+    chains_have_noise(own, hours)
+  }
+
+  found = chains.map(hours => Slot.of(nights, weekday, hours))
+  prove every at, hours in chains { found[at].weekday == weekday and found[at].hours == hours }
+  found
 }
 
 // Two stretches overlap only by sharing a quarter, so a pattern runs on for as long as each quarter
 // recurs together with the next.
 fn chains_in(nights: [Night]) -> List<Hours> {
+  claim every hours in result { is_chain(nights, hours) }
+  claim are_in_order(result)
+  claim are_taken_in(nights, result, 96)
+
   var found = List<Hours>(), first = 0
   for last in 0..quarters_a_night {
+    invariant 0 <= first <= last and (first < 96 or last == 96) and (last < 96 or first == 96)
+    invariant every quarter in first..last { recurs(nights, quarter, quarter + 1) }
+    invariant every hours in found { is_chain(nights, hours) and hours.end <= first * 15 }
+    invariant are_in_order(found) and are_taken_in(nights, found, first)
+
     if last + 1 < quarters_a_night and stretch_recurs(nights, last, last + 1) { continue }
     if first < last or stretch_recurs(nights, last, last) {
       found.push(Hours { start: first * 15, end: last * 15 + 15 })
@@ -128,6 +148,36 @@ fn chains_in(nights: [Night]) -> List<Hours> {
   }
 
   found
+}
+
+spec fn are_in_order(chains: [Hours]) -> Bool {
+  every later in 0..chains.size {
+    every earlier in 0..later { chains[earlier].end <= chains[later].start }
+  }
+}
+
+// The chains have each stretch that recurs and begins before the quarter `end`.
+spec fn are_taken_in(nights: [Night], chains: [Hours], end: Int) -> Bool {
+  every first in 0..end {
+    every last in first..=first + 1 {
+      not recurs(nights, first, last) or any hours in chains { takes_in(hours, first, last) }
+    }
+  }
+}
+
+// A chain has all the noisy weeks of its first stretch.
+proof fn chains_have_noise(nights: [Night], hours: Hours) {
+  require is_chain(nights, hours)
+  claim nights.count(night => was_disturbed_in(night, hours)) >= 3
+
+  spec first = hours.start / 15
+  spec last = min(first + 1, hours.end / 15 - 1)
+  prove recurs(nights, first, last)
+  prove every night in nights {
+    if is_noisy_quarter(night, first) or is_noisy_quarter(night, last) {
+      was_disturbed_in(night, hours)
+    }
+  }
 }
 
 fn stretch_recurs(nights: [Night], first: Int, last: Int) -> Bool {
@@ -188,6 +238,18 @@ pub proof fn a_weekly_noise_is_found(
   spec times = range_list(quarter.start, quarter.end)
   prove times[time - quarter.start] == time and times.has(time)
   prove every night in own { is_true_to(night, entries, quiet_hours) }
+  spec number = quarter.start / 15
+  prove every night in own {
+    if was_noisy(entries, noon_on(night.number) + time) { is_noisy_quarter(night, number) }
+  }
+
+  prove every night in own {
+    if is_heard_quarter(night, number) and not is_noisy_quarter(night, number) {
+      listened_without_noise(entries, night.number, quarter, time)
+    }
+  }
+
+  prove if reported >= 3 and reported >= not_reported { recurs(own, number, number) }
 }
 
 spec fn listened_without_noise(entries: [Entry], night: Int, quarter: Hours, time: Int) -> Bool {

@@ -264,6 +264,13 @@ fn judge(before: Period, since: Period, weekdays: [Weekday], goal: Goal) -> Verd
     return if weekdays.any(day => day.is_unheard()) { :unheard_weekday } else { :kept }
   }
 
+  proof averages.more_minutes_keep_order(
+    typical_since(weekdays),
+    most_since(weekdays),
+    goal.percent_left,
+    typical_before(weekdays),
+    most_before(weekdays),
+  )
   if meets(goal, typical_before(weekdays), most_since(weekdays)) { return :unheard_times }
   if meets(goal, most_before(weekdays), typical_since(weekdays)) { return :unclear }
   :broken

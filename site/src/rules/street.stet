@@ -35,7 +35,10 @@ pub fn Street.news_in(self, theirs: Street) -> News {
     entry => theirs.diary.is_withdrawn(entry.id) != @diary.is_withdrawn(entry.id)
       and theirs.diary.turns_of(entry.id) > @diary.turns_of(entry.id)
   )
-  claim is_permutation(result.withdrawn, overruled.filter(entry => not @diary.is_withdrawn(entry.id)))
+  claim is_permutation(
+    result.withdrawn,
+    overruled.filter(entry => not @diary.is_withdrawn(entry.id)),
+  )
   claim is_permutation(result.restored, overruled.filter(entry => @diary.is_withdrawn(entry.id)))
   claim result.altered == theirs.diary.entries.count(
     (id, entry) => @diary.entries.has(id) and @diary.entries.get(id) != entry
@@ -43,11 +46,16 @@ pub fn Street.news_in(self, theirs: Street) -> News {
 
   var merged = copy @diary
   merged.merge(theirs.diary)
-  changed = @diary.entries.values().filter(entry => merged.is_withdrawn(entry.id) != @diary.is_withdrawn(entry.id))
+  changed = @diary.entries.values()
+    .filter(entry => merged.is_withdrawn(entry.id) != @diary.is_withdrawn(entry.id))
   News {
     added: theirs.diary.entries.values().filter(entry => not @diary.entries.has(entry.id)),
-    withdrawn: changed.filter(entry => not @diary.is_withdrawn(entry.id)).sorted_by(entry => entry.start),
-    restored: changed.filter(entry => @diary.is_withdrawn(entry.id)).sorted_by(entry => entry.start),
+    withdrawn: changed
+      .filter(entry => not @diary.is_withdrawn(entry.id))
+      .sorted_by(entry => entry.start),
+    restored: changed
+      .filter(entry => @diary.is_withdrawn(entry.id))
+      .sorted_by(entry => entry.start),
     altered: theirs.diary.entries.count((id, entry) => merged.entries.get(id) != entry),
   }
 }
