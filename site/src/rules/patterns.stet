@@ -13,17 +13,17 @@ pub const needed_repeats = 3
 // A night's quarters of an hour are numbered from 0, which begins at noon.
 const quarters_a_night = 96
 
-spec fn is_noisy_quarter(night: Night, quarter: Int) -> Bool {
+pub spec fn is_noisy_quarter(night: Night, quarter: Int) -> Bool {
   range_list(quarter * 15, quarter * 15 + 15).count(time => is_noisy(night, time)) > 0
 }
 
-spec fn is_heard_quarter(night: Night, quarter: Int) -> Bool {
+pub spec fn is_heard_quarter(night: Night, quarter: Int) -> Bool {
   range_list(quarter * 15, quarter * 15 + 15).count(time => is_heard(night, time)) >= 12
 }
 
 // Whether the quarters from `first` to `last` are a stretch that recurs on these nights, which are
 // one weekday's. A stretch is one quarter, or two in a row, each of which has had noise.
-spec fn recurs(nights: [Night], first: Int, last: Int) -> Bool {
+pub spec fn recurs(nights: [Night], first: Int, last: Int) -> Bool {
   spec noisy =
     nights.count(night => is_noisy_quarter(night, first) or is_noisy_quarter(night, last))
   spec against = nights.count(
