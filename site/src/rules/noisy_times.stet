@@ -127,3 +127,49 @@ pub spec fn is_bounded(night: Night, first_night: Int, times: [Int]) -> Bool {
   times.count(time => is_heard(night, time)) <= night.tally.noisy
     and (night.number >= first_night or night.tally.noisy <= times.size)
 }
+
+// The times are minutes of the quiet hours, in order, and none is there twice.
+pub spec fn are_quiet_times(times: [Int], hours: Hours) -> Bool {
+  times == range_list(hours.start, hours.end).filter(time => times.has(time))
+}
+
+pub proof fn times_are_quiet(nights: [Night], weekday: Int, hours: Hours) {
+  spec times = times_in(nights, weekday, hours)
+  claim are_quiet_times(times, hours)
+
+  filter_same(
+    range_list(hours.start, hours.end),
+    time => is_noisy_time(nights, weekday, time),
+    time => times.has(time),
+  )
+}
+
+pub spec fn has_same_noise(one: Night, other: Night, hours: Hours) -> Bool {
+  one.number == other.number
+    and one.tally.noisy == other.tally.noisy
+    and every time in hours.start..hours.end { is_noisy(one, time) == is_noisy(other, time) }
+}
+
+pub proof fn same_noise_same_times(others: [Night], nights: [Night], hours: Hours) {
+  require every night in nights {
+    any other in others { has_same_noise(other, night, hours) }
+  }
+
+  require every other in others {
+    any night in nights { has_same_noise(other, night, hours) }
+  }
+
+  claim every weekday in 0..7 {
+    times_in(others, weekday, hours) == times_in(nights, weekday, hours)
+  }
+
+  prove every weekday in 0..7 {
+    times_in(others, weekday, hours) == times_in(nights, weekday, hours)
+  } by {
+    filter_same(
+      range_list(hours.start, hours.end),
+      time => is_noisy_time(others, weekday, time),
+      time => is_noisy_time(nights, weekday, time),
+    )
+  }
+}

@@ -243,6 +243,11 @@ fn judge(before: Period, since: Period, weekdays: [Weekday], goal: Goal) -> Verd
       and (result == :broken) == (is_enough and not is_met and not may_be_met)
   }
 
+  // With no noise before, there's no minute to spare.
+  claim if result == :kept and goal != :stop and every day in weekdays { day.before.noisy == 0 } {
+    every day in weekdays { day.since.unheard == 0 }
+  }
+
   // If no weekday's noise has fallen by more than a fifth, a cut is only kept if there's none.
   claim if result == :kept and goal != :stop and every day in weekdays { is_steady(day) } {
     every day in weekdays { day.since.all_noisy == 0 }
