@@ -46,19 +46,21 @@ pub fn Street.news_in(self, theirs: Street) -> News {
 
   var merged = copy @diary
   merged.merge(theirs.diary)
+  altered = theirs.diary.entries.count((id, entry) => merged.entries.get(id) != entry)
+  prove altered == theirs.diary.entries.count(
+    (id, entry) => @diary.entries.has(id) and @diary.entries.get(id) != entry
+  )
   changed = @diary.entries.values()
     .filter(entry => merged.is_withdrawn(entry.id) != @diary.is_withdrawn(entry.id))
   News {
     added: theirs.diary.entries.values().filter(entry => not @diary.entries.has(entry.id)),
-    withdrawn: changed
-      .filter(entry => not @diary.is_withdrawn(entry.id))
-      .sorted_by(entry => entry.start),
-    restored: changed
-      .filter(entry => @diary.is_withdrawn(entry.id))
-      .sorted_by(entry => entry.start),
-    altered: theirs.diary.entries.count((id, entry) => merged.entries.get(id) != entry),
+    withdrawn: in_order(changed.filter(entry => not @diary.is_withdrawn(entry.id))),
+    restored: in_order(changed.filter(entry => @diary.is_withdrawn(entry.id))),
+    altered,
   }
 }
+
+fn in_order(entries: [Entry]) -> List<Entry> { entries.sorted_by(entry => entry.start) }
 
 // The quiet hours and the promise change every figure, so theirs are only taken if that's chosen.
 pub data Choices { takes_hours: Bool, takes_promise: Bool }
