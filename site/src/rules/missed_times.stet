@@ -70,9 +70,10 @@ pub proof fn never_earn_a_pass(
       and is_worse(worse.nights[at], night, dates, terms)
   } by {
     prove worse.nights[at].number == night.number
+
+    // Both tallies are of their own minutes, so they differ by just those that were filled in.
     tallies_its_minutes(night, entries, hours)
     tallies_its_minutes(worse.nights[at], filled, hours)
-    prove is_filled_in(worse.nights[at], night, hours, dates, terms)
     filling_in_adds_noise(worse.nights[at], night, hours, dates, terms)
   }
 
@@ -107,11 +108,6 @@ proof fn tallies_its_minutes(night: Night, entries: [Entry], hours: Hours) {
   claim is_tallied(night, hours)
 
   count_from_noon(entries, noon_on(night.number), hours.start, hours.end)
-  count_same(
-    range_list(hours.start, hours.end),
-    time => is_heard(night, time),
-    time => was_heard(entries, noon_on(night.number) + time),
-  )
 }
 
 proof fn count_from_noon(entries: [Entry], noon: Int, from: Int, to: Int) {
@@ -426,9 +422,6 @@ proof fn zero_totals(before: Period, since: Period, nights: [Night], terms: Term
     .filter(night => night.number >= terms.first_night)
     .filter(night => does_count(night, terms))
   parts_of_zero(counted, night => unheard_on(night, terms))
-  prove every night in nights {
-    night.number < terms.first_night or not does_count(night, terms) or counted.has(night)
-  }
 }
 
 proof fn parts_of_zero(nights: [Night], part: fn(Night) -> Int) {

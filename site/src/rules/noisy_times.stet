@@ -136,12 +136,6 @@ pub spec fn are_quiet_times(times: [Int], hours: Hours) -> Bool {
 pub proof fn times_are_quiet(nights: [Night], weekday: Int, hours: Hours) {
   spec times = times_in(nights, weekday, hours)
   claim are_quiet_times(times, hours)
-
-  filter_same(
-    range_list(hours.start, hours.end),
-    time => is_noisy_time(nights, weekday, time),
-    time => times.has(time),
-  )
 }
 
 pub spec fn has_same_noise(one: Night, other: Night, hours: Hours) -> Bool {

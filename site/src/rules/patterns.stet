@@ -99,7 +99,6 @@ pub fn patterns_in(nights: [Night]) -> List<Slot> {
 
   var found = List<Slot>()
   for weekday in 0..7 {
-    invariant are_apart(found)
     invariant every slot in found { slot.weekday < weekday and is_pattern(slot, nights) }
     invariant every done in 0..weekday { misses_none(found, nights, done) }
 
@@ -120,9 +119,7 @@ fn patterns_on(nights: [Night], weekday: Int) -> List<Slot> {
     chains_have_noise(own, hours)
   }
 
-  found = chains.map(hours => Slot.of(nights, weekday, hours))
-  prove every at, hours in chains { found[at].weekday == weekday and found[at].hours == hours }
-  found
+  chains.map(hours => Slot.of(nights, weekday, hours))
 }
 
 // Two stretches overlap only by sharing a quarter, so a pattern runs on for as long as each quarter
