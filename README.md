@@ -43,9 +43,9 @@ The brief's three rules come first.
    found" explains. Whether a quarter of an hour is in one never depends on reports more than half
    an hour from it.
 6. **Nothing counts before it has happened.** The forms also refuse what's over a year old. A night
-   is "Still to come" until its quiet hours are over, or an entry reaches into them. It's left out of
-   the unknown nights, a pattern's unknown weeks, and the promise's nights and weeks. Its episodes
-   still show, and can be part of a pattern.
+   is "Still to come" until its quiet hours are over, or an entry reaches into them. It's left out
+   of the unknown nights, a pattern's unknown weeks, and the promise's nights and weeks. Its
+   episodes still show, and can be part of a pattern.
 7. **Neighbors who swap files end up with the same entries and withdrawals.** If two copies
    disagree, the one in which that entry has been withdrawn and restored more often stands, even if
    it's the older file. So before merging, the page lists each of your entries that would be
@@ -71,8 +71,8 @@ All noise here is in quiet hours.
   with none that count is taken to have one. The first try also adds, as noise, each minute of the
   noisy times that nobody heard on a night since that counts. The figures never include those.
 - A cut is kept if the first try meets the goal, not kept if the second doesn't, and otherwise too
-  close to call. If it would be kept but for the unheard minutes, the page says that part of the
-  noisy times went unheard.
+  close to call. If only the unheard minutes stop the first try from meeting it, the page says that
+  part of the noisy times went unheard.
 - A promise that would be kept is too soon to say until each of the seven weekdays has a night that
   counts since. The figure since is then unknown, and the page names those weekdays. Other verdicts
   don't wait for this.
@@ -111,41 +111,50 @@ from the diary's entries to the values that a screen is given, and stop there.
   listening the number that some entry covers.
 - A night that's called quiet was heard for at least 80% of its quiet hours, and had no report in
   them.
+- A night is called "Still to come" just when its quiet hours aren't over and no entry reaches into
+  them, and "Nobody listening" only once they're over.
 - Each report is in exactly one episode, unchanged. An episode lasts just the minutes that its
   reports cover, and no two episodes touch. A summary has every episode that reaches into its dates,
   whole, and no other.
 - Each episode's minutes in quiet hours are exact, both in all and on those dates, where they add up
   to the total.
 
-**The promise** (promise.stet, change.stet, unchanged_yard.stet)
+**The promise** (promise.stet, change.stet, missed_times.stet, unchanged_yard.stet)
 
+- A promise that's called kept would still be kept if noise had been reported at every noisy time
+  that was missed, on the nights since that count. That holds for any goal and any dates for a
+  summary.
 - If all that's reported repeats every week for whoever is listening, and any of it is in quiet
   hours, the promise is never called kept. That holds for any hours at home, any goal and any dates
   for a summary.
 - The noisy times, and the nights that count, are just those described above. A promise is only
-  called kept if enough nights count, including one since on each weekday that has noisy times. When
-  it's too soon to say, the reason that's chosen is true.
+  called kept if enough nights count, including one since on each of the seven weekdays, and only
+  one that would be kept waits for a weekday without noisy times. When it's too soon to say, the
+  reason that's chosen is true. A weekday's stretch to listen in runs from the first of its noisy
+  times to the last.
 - The totals before and since, each weekday's and each week's are those of just their own nights.
-  The weeks are in order, each night is in one, and none straddles the promise. A week in which no
-  night counts is never given a bar of zero.
+  The weeks are in order, each night that has come is in one, and none straddles the promise. A week
+  in which no night counts is never given a bar of zero.
 - Each weekday's averages come from its totals, and each figure is their exact sum, or unknown, as
   described above. It's rounded to the nearest minute.
-- A cut is called kept or broken just as the two tries say, with no rounding. A promise of no noise
-  is called broken just when the nights judged have had some since.
+- A cut is called kept or broken just as the two tries say, with no rounding, and unheard times are
+  blamed just when the first try would meet the goal without them. A promise of no noise is called
+  broken just when the nights judged have had some since.
 - The percentage meets a goal just when the exact figures do. So a cut that's not kept is never
   shown as having been reached, however near the miss, and one that's kept is never shown as falling
   short. That's about the percentage alone: the rounded figures can read 60 and 30 when half was
   just missed.
 
-**Patterns** (patterns.stet, slots.stet)
+**Patterns** (patterns.stet, slots.stet, far_reports.stet)
 
 - A pattern's noisy nights, and its counts of quiet and unknown ones, are exact. So are those of
   each hour on the map of the week. No two patterns overlap, and the most frequent comes first.
-- Each pattern has noise in its hours as often as rule 5 asks. That's checked on every call, using
-  those counts. No claim limits how long those hours are.
-- If a stretch of one to four quarters of an hour meets rule 5, doesn't run through noon, and has
-  had noise in its first and last quarters, a pattern overlaps it. Just where a pattern begins and
-  ends is only tested, and so is its usual kind of noise.
+- Each pattern is one stretch that recurs, or a chain of them that overlap, and every stretch that
+  recurs is wholly in a pattern. So each begins and ends just where the rules say. Its usual kind of
+  noise is only tested.
+- If two diaries agree about the noise and the listening in a quarter of an hour, and for half an
+  hour on each side, on every night of a weekday, it's in a pattern in both or in neither. That
+  holds for a summary's dates too.
 
 **Entries and sharing** (diary.stet, street.stet, swapping.stet, drafts.stet)
 
@@ -159,8 +168,9 @@ from the diary's entries to the values that a screen is given, and stop there.
   withdrawals, in whatever order and however often they open them. An entry can only read
   differently if two of the files already disagreed about it. Passing changes on through a third
   neighbor is only tested.
-- Before a merge, the counts of entries that it withdraws, restores or finds reworded are exact.
-  Their quiet hours and promise are taken just when that's chosen.
+- Before a merge, the lists of your entries that it withdraws and restores are exact, and so is the
+  count of those that it finds reworded. The order of the lists is only tested. Their quiet hours
+  and promise are taken just when that's chosen.
 - A form's times are accepted just when they're complete, of an allowed length, over and no more
   than 366 days old, and are kept as typed. Refusing a report across a change of the clocks is only
   tested.
@@ -178,8 +188,8 @@ from the diary's entries to the values that a screen is given, and stop there.
 Page tests read those back from small streets whose answers were worked out by hand. They also try
 mistakes in the forms, two tabs at once, two browsers that swap files, damaged files, full storage,
 changes of the clocks, the map's keys, a phone's width, random clicks and two years of entries. The
-promise's verdict, figures and bars are also compared with a slow, plain version of its rules, on
-random diaries. The printed layout has only been looked at.
+promise's verdict, figures and bars, and the patterns, are also compared with slow, plain versions
+of their rules, on random diaries. The printed layout has only been looked at.
 
 An entry's dates and length, and the quiet hours, are checked at run time, whenever one is made or
 read from a file.
@@ -191,6 +201,8 @@ read from a file.
 - Noise can move to a time of night when nobody listens, and then the yard looks better than it is.
 - A habit that wanders by over half an hour, or across noon, can be missed. Scattered noise can look
   like a pattern by chance.
+- A pattern is found from its stretches, but counted over its whole time. So a long one can show
+  noise in fewer than half of the weeks that were heard, if different parts were heard in each.
 - The diary trusts its neighbors. Names aren't verified, anyone can withdraw any entry, and a file
   can be edited by hand before you first see it. If it's edited to say that an entry has been
   withdrawn and restored some four billion times, you can still restore the entry, but a copy that

@@ -90,6 +90,10 @@ pub fn Comparison.percent_left(self) -> Int? {
 pub fn Promise.applies_to(self, night: Night) -> Bool { night.number >= @first_night.day_number() }
 
 pub fn Promise.terms(self, diary: Survey, dates: Dates) -> Terms {
+  claim result.first_night == @first_night.day_number()
+  claim result.times == noisy_times.by_weekday(diary, dates, result.first_night)
+  claim result.needs_every_minute == (@goal.percent_left == 0)
+
   first_night = @first_night.day_number()
   times = noisy_times.by_weekday(diary, dates, first_night)
   Terms { first_night, times, needs_every_minute: @goal == :stop }
