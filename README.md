@@ -1,7 +1,7 @@
 # Neighborhood Noise Diary
 
 A diary for people who live beside a loading yard. It merges their reports into episodes, measures
-the noise in quiet hours, finds its weekly pattern, and says whether the yard has kept a promise.
+the noise in quiet hours, finds its weekly pattern, and says whether the yard has kept its promises.
 It's a web page with no server, written in Stet. Stet's pages are experimental, and this one has
 only been tried in Chromium.
 
@@ -34,26 +34,58 @@ The brief's three rules come first.
    them either. A report counts as listening for its own minutes.
 3. **Every episode keeps its reports, word for word.** No entry can be edited, even by a
    neighbor's file.
-4. **A promise is judged by the minutes of noise in a typical week,** as the next section explains.
-   Once any of its noise has been reported, a yard that makes the same noise every week is never
-   said to have kept its promise, so long as you report what you hear. A promise that's called
-   kept would still be kept if the noisy times that were missed, on nights since that count, had all
-   been noise.
+4. **Each promise is judged alone, by the minutes of noise that it covers in a typical week,** as
+   the next sections explain. Its verdict and figures never depend on another promise, or on noise
+   that it doesn't cover, except that whoever reported that was listening. Once any of the noise
+   that it covers has been reported, a yard that makes the same noise every week is never said to
+   have kept it, so long as you report what you hear. A promise that's called kept would still be
+   kept if the noisy times that were missed, on nights since that count, had all been noise.
 5. **A pattern is noise that comes back at the same time on the same weekday,** as "How patterns are
    found" explains. Whether a quarter of an hour is in one never depends on reports more than half
    an hour from it.
 6. **Nothing counts before it has happened.** The forms also refuse what's over a year old. A night
    is "Still to come" until its quiet hours are over, or an entry reaches into them. It's left out
-   of the unknown nights, a pattern's unknown weeks, and the promise's nights and weeks. Its
-   episodes still show, and can be part of a pattern.
+   of the unknown nights, a pattern's unknown weeks, and a promise's nights and weeks, where
+   that promise's hours decide it. Its episodes still show, and can be part of a pattern.
 7. **Neighbors who swap files end up with the same entries and withdrawals.** If two copies
    disagree, the one in which that entry has been withdrawn and restored more often stands, even if
    it's the older file. So before merging, the page lists each of your entries that would be
    withdrawn or restored, with its neighbor, date, times and words.
+8. **A merge never changes or removes one of your promises.** It offers each of the file's that
+   differs from all of yours in some detail, and adds those that you tick. They start ticked only if
+   you have no promise. One that's in the file twice is offered once.
+
+## What a promise covers
+
+A diary can have any number of promises. Each has a first night, a goal and the yard's words, and
+covers:
+
+- **One or more kinds of noise.** A report of another kind is only listening. A minute with a report
+  of any covered kind counts once.
+- **The nights of one or more weekdays.** Sunday morning belongs to Saturday night. Only the diary's
+  nights of those weekdays are judged, counted or asked for.
+- **The quiet hours, or hours of its own.** The first follow any change to the quiet hours. Its own
+  may lie outside them, but can't run through noon.
+
+By default it covers all noise in quiet hours on every night, and so does the promise in a diary or
+a file from before there could be several. The totals, the nights' labels, the episodes and the
+patterns always go by all noise and the quiet hours.
+
+Promises are shown in order of first night, and then as they were recorded. Each one's findings also
+give:
+
+- **The noise that it doesn't cover,** if there's any. That's each noisy minute of the quiet hours,
+  from its first night on, that isn't a minute of noise for this promise.
+- **Its breaches,** if it's a promise of no noise and is broken. They're the episodes with covered
+  minutes since, earliest first, and those minutes add up to the verdict's total. Each leads to the
+  whole episode, and in a summary it gives the episode's number, for a reader on paper.
+
+A summary of some dates takes both from its own dates.
 
 ## How a promise is judged
 
-All noise here is in quiet hours.
+All noise here is noise that the promise covers, and the weekdays are its own. Its hours stand in
+for the quiet hours, also in whether a night is well heard or still to come.
 
 - A night before the promise *counts* if it's well heard. A night since also needs someone listening
   for 80% of its weekday's *noisy times*, which are the clock minutes that had noise on any night of
@@ -61,8 +93,8 @@ All noise here is in quiet hours.
 - Each side's figure is its **minutes of noise in a typical week**: each weekday's average over its
   nights that count, added up. A weekday with no night that counts before is left out of both. A
   figure with no nights in it is unknown, and then so is the change.
-- It takes seven nights that count on each side. A promise of no noise needs none before, and any
-  noise breaks it.
+- It takes as many nights that count on each side as it has weekdays, but at least three. A promise
+  of no noise needs none before, and any noise breaks it.
 - Otherwise, if a weekday has noisy times and no night that counts since, it's too soon to say. The
   figure since is unknown, and the page says when to listen: one stretch for each such weekday, from
   the start of its noisy times to their end. The first screen names just the weekdays.
@@ -73,14 +105,14 @@ All noise here is in quiet hours.
 - A cut is kept if the first try meets the goal, not kept if the second doesn't, and otherwise too
   close to call. If only the unheard minutes stop the first try from meeting it, the page says that
   part of the noisy times went unheard.
-- A promise that would be kept is too soon to say until each of the seven weekdays has a night that
+- A promise that would be kept is too soon to say until each of its weekdays has a night that
   counts since. The figure since is then unknown, and the page names those weekdays. Other verdicts
   don't wait for this.
 - The verdict uses exact figures, and a tie keeps the promise. The figures are shown to the nearest
   minute, and the percentage is rounded against the yard.
 - A week's bar is all of its noise, and the dashed line is the promised share of the figure before.
-  A week with fewer than seven nights that count is incomplete. With none, and no noise, it gets a
-  question mark.
+  A week is incomplete if fewer nights count than the promise has weekdays. With none, and no noise,
+  it gets a question mark.
 - A summary of part of the diary takes its figures from its own dates, but its noisy times from
   every night before the promise. If all the diary's noise is since the promise and outside those
   dates, the times of that noise are used, so that choosing dates can't hide it. Such a summary
@@ -213,7 +245,9 @@ read from a file.
 - If the saved diary can't be read, the page warns of that until the next save, and can only get it
   back from a file. If a save fails, download the diary before reloading.
 - What's typed in a form is lost if it's closed, or the page is reloaded, before it's added.
-- The quiet hours are the same every night, and there's one promise at a time.
+- A report has one kind, so neighbors have to report each kind that they hear. An alarm that's heard
+  over an engine, and reported only as the engine, doesn't count against a promise about alarms.
+- The quiet hours are the same every night, and a promise's hours are the same on each of its nights.
 
 ## The code
 
