@@ -1,3 +1,4 @@
+import ./rules/cover { Covered }
 import ./rules/patterns
 import ./rules/samples { night }
 import ./rules/survey { Dates, Survey }
@@ -8,6 +9,8 @@ test "the example tells the same story on whichever weekday it's opened" {
   entries = street.diary.entries.values()
   found = Survey.of(entries, street.quiet_hours, Dates { first: last - 62, last }, last)
   promised = street.promise else panic("the example has a promise")
-  expect promise.compare(found, found.dates, promised).verdict == :broken
+  now = clock.whole_night(last).end
+  covered = Covered.of(entries, promised.cover, street.quiet_hours, found.dates, now)
+  expect promise.compare(covered, found.dates, promised).verdict == :broken
   expect patterns.patterns_in(found.nights).map(slot => slot.weekday).sorted() == [1, 3, 4]
 }

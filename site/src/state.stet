@@ -3,6 +3,7 @@ import locale
 import storage
 import ./example
 import ./rules/clock { Hours }
+import ./rules/cover { Covered }
 import ./rules/diary { Entry }
 import ./rules/promise { Promise }
 import ./rules/street { Choices, Street }
@@ -31,6 +32,10 @@ pub live entries = @shown.diary.counted(@now)
 pub live dates = dates_so_far(@entries, @shown.quiet_hours, @now)
 pub live last_over = @shown.quiet_hours.last_finished(@now)
 pub live whole_survey = Survey.of(@entries, @shown.quiet_hours, @dates, @last_over)
+
+pub fn covered_by(promised: Promise) -> Covered {
+  Covered.of(@entries, promised.cover, @shown.quiet_hours, @dates, @now)
+}
 
 pub fn add_entries(added: [Entry], by_name: Str) {
   @author.set(by_name)

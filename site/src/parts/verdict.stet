@@ -3,11 +3,13 @@ import locale
 import ../rules/averages { Total }
 import ../rules/change { change_in }
 import ../rules/clock { Hours }
+import ../rules/cover { Covered }
 import ../rules/noisy_times
 import ../rules/periods { Period, Weekday }
 import ../rules/promise { Comparison, Goal, Promise, Verdict, needed_nights }
-import ../rules/survey { Dates, Survey }
+import ../rules/survey { Dates }
 import ../rules/weeks { Week }
+import ../state
 import ../words
 
 // The nights that were judged. Only the whole diary can say how things stand so far.
@@ -24,11 +26,12 @@ pub table headline(verdict: Verdict, scope: Scope) -> Str {
 // The first screen leaves out the times to listen at, and names just the weekdays.
 pub fn reason(comparison: Comparison, goal: Goal, scope: Scope, gives_times: Bool = true) -> Text {
   Comparison { before, since, weekdays, verdict, .. } = comparison
+  needed = needed_nights(weekdays.size)
   missed = weekdays.filter(day => day.is_missed())
   advice = if gives_times { listen_at(missed) } else { listen_on(missed) }
   match verdict {
-    :too_few_before => "It takes {needed_nights} nights that count from before the promise, and these dates have {before.counted}.{advice}"
-    :too_few_since => "It takes {needed_nights} nights that count since the promise, and these dates have {since.counted}.{advice}"
+    :too_few_before => "It takes {needed} nights that count from before the promise, and these dates have {before.counted}.{advice}"
+    :too_few_since => "It takes {needed} nights that count since the promise, and these dates have {since.counted}.{advice}"
     :missed_weekday =>
       "Each weekday that has had noise needs a night that counts since the promise.{advice}"
     :unheard_weekday => "Every weekday needs a night that counts since the promise, in case the noise has moved.{listen_on(weekdays.filter(day => day.is_unheard()))}"
@@ -87,9 +90,10 @@ fn describe_change(comparison: Comparison, goal: Goal) -> Text {
   "{found} The yard promised a cut of {100 - goal.percent_left}%."
 }
 
-pub view PromiseFindings(diary: Survey, dates: Dates, promised: Promise) {
-  live comparison = promise.compare(diary, dates, promised)
-  live scope = if dates == diary.dates { Scope.whole } else { :extract }
+pub view PromiseFindings(dates: Dates, promised: Promise) {
+  live covered = state.covered_by(promised)
+  live comparison = promise.compare(@covered, dates, promised)
+  live scope = if dates == state.dates { Scope.whole } else { :extract }
 
   <div class="findings">
     <div
@@ -100,7 +104,7 @@ pub view PromiseFindings(diary: Survey, dates: Dates, promised: Promise) {
       <h3>{headline(@comparison.verdict, @scope)}</h3>
       <p>{reason(@comparison, promised.goal, @scope)}</p>
     </div>
-    if @scope == :extract { <WholeDiary diary={diary} promised={promised}/> }
+    if @scope == :extract { <WholeDiary covered={@covered} promised={promised}/> }
     <p class="terms">
       "Promised from the night of {locale.date(promised.first_night, :long)}: "
       <b>{promised.goal.label}</b>
@@ -115,8 +119,8 @@ pub view PromiseFindings(diary: Survey, dates: Dates, promised: Promise) {
   </div>
 }
 
-view WholeDiary(diary: Survey, promised: Promise) {
-  live comparison = promise.compare(diary, diary.dates, promised)
+view WholeDiary(covered: Covered, promised: Promise) {
+  live comparison = promise.compare(covered, state.dates, promised)
 
   <p class="whole-diary">
     "That's for these dates alone. For the whole diary: "
@@ -153,6 +157,7 @@ view PeriodCard(title: Str, period: Period, figure: Total?) {
 // An average can hide a relapse, so each week gets its own bar.
 view WeekByWeek(weeks: List<Week>, promised: Promise, before: Total?) {
   live goal = before.map(total => total.to_float() * F64(promised.goal.percent_left) / 100.0)
+  live weekdays = promised.cover.weekdays.size
   live tallest = weeks.filter_map(week => week.noise()).max() else 0
 
   // If no week was heard in full, the promised level can be above every bar.
@@ -166,14 +171,14 @@ view WeekByWeek(weeks: List<Week>, promised: Promise, before: Total?) {
     <figcaption>
       "Minutes of noise in quiet hours, week by week."
       if @goal is not none { " The dashed line is the level that was promised." }
-      if weeks.any(week => week.is_incomplete()) {
+      if weeks.any(week => week.is_incomplete(@weekdays)) {
         " A week is incomplete if fewer than seven of its nights count."
       }
     </figcaption>
     <ol class="weeks">
       for week in weeks {
         is_since = week.first_night >= promised.first_night.day_number()
-        <li class.since={is_since} class.is-incomplete={week.is_incomplete()}>
+        <li class.since={is_since} class.is-incomplete={week.is_incomplete(@weekdays)}>
           <div class="plot">
             if week.noise() is some(minutes) {
               <span class="bar" style.height="{percent(F64(minutes))}%">
@@ -189,7 +194,7 @@ view WeekByWeek(weeks: List<Week>, promised: Promise, before: Total?) {
           <span class="week">
             {locale.date(clock.evening_of(week.first_night), :month_and_day)}
           </span>
-          if week.is_incomplete() { <span class="incomplete">"incomplete"</span> }
+          if week.is_incomplete(@weekdays) { <span class="incomplete">"incomplete"</span> }
         </li>
       }
     </ol>

@@ -1,7 +1,8 @@
 // How the noise has changed, as the page puts it beside the verdict.
 import ./averages { Average, is_within, top_of }
+import ./cover { Covered }
 import ./promise { Comparison, Promise, compare, is_known_since }
-import ./survey { Dates, Survey }
+import ./survey { Dates }
 import ./typical_week { most_before, typical_before, typical_since, worst_since }
 
 pub type Change =
@@ -46,7 +47,7 @@ spec fn is_rounded_up(part: [Average], percent: Int, whole: [Average]) -> Bool {
 // The change that's shown never contradicts the verdict on a promised cut. One that's not kept is
 // shown as falling short, however near the miss, and one that's kept is never shown so.
 pub proof fn a_miss_is_never_shown_as_a_hit(
-  diary: Survey,
+  diary: Covered,
   dates: Dates,
   promised: Promise,
   found: Comparison,

@@ -1,14 +1,43 @@
 // Diaries that are drawn at random, for tests of the promise.
 import random
 import ./clock { Hours }
-import ./diary { Entry }
+import ./cover { Cover, Covered }
+import ./diary { Entry, Kind }
 import ./promise { Goal, Promise }
 import ./samples { home, night, report }
-import ./survey { Dates, Survey }
+import ./survey { Dates }
 
 pub data Drawn { entries: List<Entry>, quiet_hours: Hours, dates: Dates, promise: Promise }
 
-pub fn Drawn.survey(self) -> Survey { Survey.of(@entries, @quiet_hours, @dates, @dates.last) }
+pub fn Drawn.covered(self) -> Covered {
+  Covered.of(@entries, @promise.cover, @quiet_hours, @dates, clock.whole_night(@dates.last).end)
+}
+
+// The same yard, with a promise that may cover only some kinds, nights and hours. Its habits are
+// all an engine's, and Cy reports some other noise too, which keeps to no timetable.
+pub fn Drawn.narrowed(self, edit rng: random.Rng) -> Drawn {
+  var entries = copy @entries
+  for _ in 0..rng.below(12) {
+    stray = some_hours(edit rng).on(@dates.first + rng.below(@dates.last - @dates.first))
+    kind = [Kind.alarm, :banging][rng.below(2)]
+    entries.push(report("Cy", stray.start, stray.minutes(), kind: kind))
+  }
+
+  kinds: List<Kind> = match rng.below(4) {
+    0 => [:alarm]
+    1 => [:engine, :alarm]
+    else => [:engine]
+  }
+
+  (certain, odds) = (rng.below(7), rng.below(4))
+  weekdays = @promise.cover.weekdays.filter(number => number == certain or rng.below(3) < odds)
+  hours = if rng.below(2) == 0 { some(some_stay(edit rng)) } else { none }
+  Drawn {
+    ..self,
+    entries,
+    promise: Promise { ..@promise, cover: Cover { kinds, weekdays, hours } },
+  }
+}
 
 // Dates that someone might choose for a summary.
 pub fn Drawn.some_dates(self, edit rng: random.Rng) -> Dates {

@@ -1,15 +1,14 @@
 // A promise that's called kept would still be kept if the noisy times that were missed, on nights
 // since that count, had all been noise.
 import ./clock { Hours, noon_on }
+import ./cover { Covered, is_tallied, was_reported }
 import ./diary { Entry }
 import ./night_totals { are_sides_of }
-import ./nights {
-  Night, counts_each_minute_once, is_heard, is_noisy, is_true_to, was_heard, was_noisy,
-}
-import ./noisy_times { are_quiet_times, has_same_noise, same_noise_same_times }
+import ./nights { Night, is_heard, is_noisy, was_heard }
+import ./noisy_times { are_times_in, has_same_noise, same_noise_same_times }
 import ./periods { Period, Terms, does_count, unheard_on }
 import ./promise { Comparison, Promise, compare }
-import ./survey { Dates, Survey }
+import ./survey { Dates }
 import ./typical_week { typical_before, worst_since }
 
 spec fn is_judged_since(night: Night, dates: Dates, terms: Terms) -> Bool {
@@ -24,40 +23,45 @@ spec fn was_missed(night: Night, time: Int, dates: Dates, terms: Terms) -> Bool 
     and not is_heard(night, time)
 }
 
-// In quiet hours, `filled` has what `entries` do, and also a report of each time that was missed.
-// `dates` are a summary's, or the diary's own.
+// In what the promise covers, `filled` has what `entries` do, and also a report of each time that
+// was missed. `all_dates` are the diary's, and `dates` are the same or a summary's.
 pub proof fn never_earn_a_pass(
   entries: [Entry],
   filled: [Entry],
-  hours: Hours,
-  last_over: Int,
-  diary: Survey,
-  worse: Survey,
+  quiet_hours: Hours,
+  all_dates: Dates,
+  now: Int,
+  diary: Covered,
+  worse: Covered,
   dates: Dates,
   promised: Promise,
   terms: Terms,
   found: Comparison,
   worst: Comparison,
 ) {
-  require identical(diary, Survey.of(entries, hours, diary.dates, last_over))
-  require identical(worse, Survey.of(filled, hours, diary.dates, last_over))
+  spec hours = diary.hours
+  spec kinds = promised.cover.kinds
+
+  require identical(diary, Covered.of(entries, promised.cover, quiet_hours, all_dates, now))
+  require identical(worse, Covered.of(filled, promised.cover, quiet_hours, all_dates, now))
   require identical(terms, promised.terms(diary, dates))
   require every night in diary.nights {
     every time in hours.start..hours.end {
       spec minute = noon_on(night.number) + time
       spec is_added = was_missed(night, time, dates, terms)
-      was_noisy(filled, minute) == (was_noisy(entries, minute) or is_added)
+      was_reported(filled, kinds, minute) == (was_reported(entries, kinds, minute) or is_added)
         and was_heard(filled, minute) == (was_heard(entries, minute) or is_added)
     }
   }
 
   require identical(found, compare(diary, dates, promised)),
     identical(worst, compare(worse, dates, promised))
+
   claim if found.verdict == :kept { worst.verdict == :kept }
 
-  prove every number in 0..7 { are_quiet_times(terms.times[number], hours) } by {
-    noisy_times.times_are_quiet(diary.nights, number, hours)
-    noisy_times.times_are_quiet(
+  prove every number in 0..7 { are_times_in(terms.times[number], hours) } by {
+    noisy_times.times_are_in_hours(diary.nights, number, hours)
+    noisy_times.times_are_in_hours(
       diary.nights.filter(night => night.number < terms.first_night),
       number,
       hours,
@@ -72,8 +76,6 @@ pub proof fn never_earn_a_pass(
     prove worse.nights[at].number == night.number
 
     // Both tallies are of their own minutes, so they differ by just those that were filled in.
-    tallies_its_minutes(night, entries, hours)
-    tallies_its_minutes(worse.nights[at], filled, hours)
     filling_in_adds_noise(worse.nights[at], night, hours, dates, terms)
   }
 
@@ -92,31 +94,6 @@ spec fn is_filled_in(worse: Night, night: Night, hours: Hours, dates: Dates, ter
         and is_heard(worse, time)
           == (is_heard(night, time) or was_missed(night, time, dates, terms))
     }
-}
-
-// The night's tally is of its own minutes, and whoever reported noise was listening.
-spec fn is_tallied(night: Night, hours: Hours) -> Bool {
-  spec minutes = range_list(hours.start, hours.end)
-  night.tally.minutes == minutes.size
-    and night.tally.noisy == minutes.count(time => is_noisy(night, time))
-    and night.tally.heard == minutes.count(time => is_heard(night, time))
-    and every time in hours.start..hours.end { not is_noisy(night, time) or is_heard(night, time) }
-}
-
-proof fn tallies_its_minutes(night: Night, entries: [Entry], hours: Hours) {
-  require counts_each_minute_once(night, entries, hours), is_true_to(night, entries, hours)
-  claim is_tallied(night, hours)
-
-  count_from_noon(entries, noon_on(night.number), hours.start, hours.end)
-}
-
-proof fn count_from_noon(entries: [Entry], noon: Int, from: Int, to: Int) {
-  require from <= to
-  decreases to - from
-  claim range_list(noon + from, noon + to).count(minute => was_heard(entries, minute))
-    == range_list(from, to).count(time => was_heard(entries, noon + time))
-
-  if from < to { count_from_noon(entries, noon, from, to - 1) }
 }
 
 // What that does to the numbers that the comparison goes by.
@@ -144,7 +121,7 @@ proof fn filling_in_adds_noise(
   require is_filled_in(worse, night, hours, dates, terms),
     is_tallied(worse, hours),
     is_tallied(night, hours)
-  require are_quiet_times(terms.times[clock.weekday(night.number)], hours)
+  require are_times_in(terms.times[clock.weekday(night.number)], hours)
   claim is_worse(worse, night, dates, terms)
 
   spec minutes = range_list(hours.start, hours.end)
@@ -306,8 +283,8 @@ proof fn totals_since(worse: [Night], nights: [Night], dates: Dates, terms: Term
 // The noisy times come from nights before the promise, which haven't changed. They only come from
 // later ones if there was no noise before, and then a promise is only kept if none was missed.
 proof fn the_times_stand(
-  diary: Survey,
-  worse: Survey,
+  diary: Covered,
+  worse: Covered,
   dates: Dates,
   promised: Promise,
   terms: Terms,
@@ -315,15 +292,15 @@ proof fn the_times_stand(
 ) {
   require identical(terms, promised.terms(diary, dates)),
     identical(found, compare(diary, dates, promised))
-  require found.verdict == :kept, worse.quiet_hours == diary.quiet_hours
+  require found.verdict == :kept, worse.hours == diary.hours, worse.weekdays == diary.weekdays
   require are_worse(worse.nights, diary.nights, dates, terms)
   require every at, night in diary.nights {
-    is_filled_in(worse.nights[at], night, diary.quiet_hours, dates, terms)
+    is_filled_in(worse.nights[at], night, diary.hours, dates, terms)
   }
 
   claim if promised.terms(worse, dates) returns same { same == terms }
 
-  spec hours = diary.quiet_hours
+  spec hours = diary.hours
   spec first = terms.first_night
   spec is_hidden = every night in diary.nights {
     night.tally.noisy == 0
@@ -358,7 +335,7 @@ proof fn the_times_stand(
 }
 
 proof fn none_was_missed(
-  diary: Survey,
+  diary: Covered,
   dates: Dates,
   promised: Promise,
   terms: Terms,
@@ -381,7 +358,8 @@ proof fn none_was_missed(
     spec chosen = diary.nights.filter(
       night => dates.first <= night.number <= dates.last and not night.is_to_come()
     )
-    prove every number, day in found.weekdays { day.before.noisy == 0 } by {
+    prove every at, day in found.weekdays { day.before.noisy == 0 } by {
+      spec number = terms.weekdays[at]
       zero_totals(
         day.before,
         day.since,
@@ -394,12 +372,14 @@ proof fn none_was_missed(
     prove every night in chosen {
       not is_judged_since(night, dates, terms) or unheard_on(night, terms) == 0
     } by {
-      spec number = clock.weekday(night.number)
-      spec day = found.weekdays[number]
-      spec own = chosen.filter(one => clock.weekday(one.number) == number)
-      prove 0 <= number < 7 and day.since.unheard == 0
-      prove own.has(night)
-      zero_totals(day.before, day.since, own, terms)
+      prove terms.weekdays.has(clock.weekday(night.number))
+      if terms.weekdays.find(clock.weekday_of(night.number)) is some(at) {
+        spec (number, day) = (terms.weekdays[at], found.weekdays[at])
+        spec own = chosen.filter(one => clock.weekday(one.number) == number)
+        prove day.since.unheard == 0
+        prove own.has(night)
+        zero_totals(day.before, day.since, own, terms)
+      }
     }
   }
 }
@@ -431,8 +411,8 @@ proof fn parts_of_zero(nights: [Night], part: fn(Night) -> Int) {
 
 // With the same noisy times, the first try comes to just what it did.
 proof fn the_verdict_stands(
-  diary: Survey,
-  worse: Survey,
+  diary: Covered,
+  worse: Covered,
   dates: Dates,
   promised: Promise,
   terms: Terms,
@@ -462,10 +442,11 @@ proof fn the_verdict_stands(
   totals_are_alike(
     worse_chosen, chosen, dates, terms, found.before, found.since, worst.before, worst.since,
   )
-  prove every number in 0..7 {
-    spec (day, worse_day) = (found.weekdays[number], worst.weekdays[number])
+  prove every at in 0..terms.weekdays.size {
+    spec (day, worse_day) = (found.weekdays[at], worst.weekdays[at])
     are_sides_alike(day.before, day.since, worse_day.before, worse_day.since)
   } by {
+    spec number = terms.weekdays[at]
     picks_stay_worse(
       worse_chosen,
       chosen,
@@ -478,16 +459,16 @@ proof fn the_verdict_stands(
       chosen.filter(night => clock.weekday(night.number) == number),
       dates,
       terms,
-      found.weekdays[number].before,
-      found.weekdays[number].since,
-      worst.weekdays[number].before,
-      worst.weekdays[number].since,
+      found.weekdays[at].before,
+      found.weekdays[at].since,
+      worst.weekdays[at].before,
+      worst.weekdays[at].since,
     )
   }
 
   prove every day in found.weekdays { day.since.counted != 0 }
   prove every day in worst.weekdays { day.since.counted != 0 }
-  prove worst.since.counted >= 7
+  prove worst.since.counted >= max(3, worst.weekdays.size)
   prove identical(typical_before(worst.weekdays), typical_before(found.weekdays))
   prove identical(worst_since(worst.weekdays), worst_since(found.weekdays))
 }

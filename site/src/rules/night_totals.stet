@@ -24,9 +24,10 @@ pub spec fn are_sides_of(before: Period, since: Period, nights: [Night], terms: 
     and is_total_of(since, nights.filter(night => night.number >= terms.first_night), terms)
 }
 
-// Each weekday, from Monday on, has its own noisy times and the totals of its own nights.
+// Each of the promise's weekdays has its own noisy times and the totals of its own nights.
 pub spec fn are_weekdays_of(weekdays: [Weekday], nights: [Night], terms: Terms) -> Bool {
-  weekdays.size == 7 and every number, day in weekdays {
+  weekdays.size == terms.weekdays.size and every at, day in weekdays {
+    spec number = terms.weekdays[at]
     spec own = nights.filter(night => clock.weekday(night.number) == number)
     day.number == number
       and day.noisy_times == terms.times[number]
@@ -121,11 +122,15 @@ pub proof fn weekdays_agree(
   nights: [Night],
   terms: Terms,
 ) {
-  require are_read(readings, nights, terms), weekdays.size == 7
-  require every number, day in weekdays { is_weekday(day, number, terms.times[number], readings) }
+  require are_read(readings, nights, terms), weekdays.size == terms.weekdays.size
+  require every at, day in weekdays {
+    is_weekday(day, terms.weekdays[at], terms.times[terms.weekdays[at]], readings)
+  }
+
   claim are_weekdays_of(weekdays, nights, terms)
 
-  prove every number, day in weekdays {
+  prove every at, day in weekdays {
+    spec number = terms.weekdays[at]
     are_sides_of(
       day.before,
       day.since,
@@ -133,6 +138,7 @@ pub proof fn weekdays_agree(
       terms,
     )
   } by {
+    spec number = terms.weekdays[at]
     picks_agree(
       readings,
       nights,

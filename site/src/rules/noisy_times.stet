@@ -1,7 +1,8 @@
 // The times of night at which a weekday has had noise. A time is a number of minutes after noon.
 import ./clock { Hours }
+import ./cover { Covered }
 import ./nights { Night, is_heard, is_noisy }
-import ./survey { Dates, Survey }
+import ./survey { Dates }
 
 pub spec fn times_in(nights: [Night], weekday: Int, hours: Hours) -> [Int] {
   range_list(hours.start, hours.end).filter(time => is_noisy_time(nights, weekday, time))
@@ -16,7 +17,7 @@ spec fn is_noisy_time(nights: [Night], weekday: Int, time: Int) -> Bool {
 // Each weekday's noisy times, for judging `dates` by a promise that began on `first_night`. They
 // come from every night before it, whichever dates are chosen. If all the noise is later and
 // outside those dates, they come from that, or the dates could hide it.
-pub fn by_weekday(diary: Survey, dates: Dates, first_night: Int) -> List<List<Int>> {
+pub fn by_weekday(diary: Covered, dates: Dates, first_night: Int) -> List<List<Int>> {
   spec earlier = diary.nights.filter(night => night.number < first_night)
   spec is_hidden = every night in diary.nights {
     night.tally.noisy == 0
@@ -26,12 +27,12 @@ pub fn by_weekday(diary: Survey, dates: Dates, first_night: Int) -> List<List<In
   claim result.size == 7
   claim every weekday in 0..7 {
     result[weekday]
-      == times_in(if is_hidden { diary.nights } else { earlier }, weekday, diary.quiet_hours)
+      == times_in(if is_hidden { diary.nights } else { earlier }, weekday, diary.hours)
   }
 
   // If the yard never changes, no night has more or less noise than its noisy times allow, and no
   // choice of dates can leave its noise with none.
-  claim if repeats_weekly(diary.nights, diary.quiet_hours) {
+  claim if repeats_weekly(diary.nights, diary.hours) {
     every night in diary.nights {
       spec times = result[clock.weekday(night.number)]
       is_bounded(night, first_night, times) and (not is_hidden or night.tally.noisy <= times.size)
@@ -43,29 +44,27 @@ pub fn by_weekday(diary: Survey, dates: Dates, first_night: Int) -> List<List<In
   )
 
   known = diary.nights.filter(night => night.number < first_night or not is_seen)
-  spec is_same = repeats_weekly(diary.nights, diary.quiet_hours)
+  spec is_same = repeats_weekly(diary.nights, diary.hours)
   prove every night in diary.nights {
-    spec times = times_in(known, clock.weekday(night.number), diary.quiet_hours)
+    spec times = times_in(known, clock.weekday(night.number), diary.hours)
     if is_same {
       is_bounded(night, first_night, times) and (is_seen or night.tally.noisy <= times.size)
     }
   } by {
-    if is_same {
-      bound_the_noise(diary.nights, known, diary.quiet_hours, night)
-    }
+    if is_same { bound_the_noise(diary.nights, known, diary.hours, night) }
   }
 
-  List.filled_by(7, weekday => find(known, weekday, diary.quiet_hours))
+  List.filled_by(7, weekday => find(known, weekday, diary.hours))
 }
 
-// The minutes of the quiet hours that had noise on any of these nights of the weekday, in order.
-fn find(nights: [Night], weekday: Int, quiet_hours: Hours) -> List<Int> {
-  claim result == times_in(nights, weekday, quiet_hours)
+// The minutes of the hours that had noise on any of these nights of the weekday, in order.
+fn find(nights: [Night], weekday: Int, hours: Hours) -> List<Int> {
+  claim result == times_in(nights, weekday, hours)
 
   noisy =
     nights.filter(night => clock.weekday_of(night.number) == weekday and night.tally.noisy > 0)
   var times = List<Int>()
-  for time in quiet_hours.start..quiet_hours.end {
+  for time in hours.start..hours.end {
     if noisy.any(night => night.had_noise_at(time)) { times.push(time) }
   }
 
@@ -128,14 +127,14 @@ pub spec fn is_bounded(night: Night, first_night: Int, times: [Int]) -> Bool {
     and (night.number >= first_night or night.tally.noisy <= times.size)
 }
 
-// The times are minutes of the quiet hours, in order, and none is there twice.
-pub spec fn are_quiet_times(times: [Int], hours: Hours) -> Bool {
+// The times are minutes of the hours, in order, and none is there twice.
+pub spec fn are_times_in(times: [Int], hours: Hours) -> Bool {
   times == range_list(hours.start, hours.end).filter(time => times.has(time))
 }
 
-pub proof fn times_are_quiet(nights: [Night], weekday: Int, hours: Hours) {
+pub proof fn times_are_in_hours(nights: [Night], weekday: Int, hours: Hours) {
   spec times = times_in(nights, weekday, hours)
-  claim are_quiet_times(times, hours)
+  claim are_times_in(times, hours)
 }
 
 pub spec fn has_same_noise(one: Night, other: Night, hours: Hours) -> Bool {

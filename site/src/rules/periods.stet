@@ -6,10 +6,15 @@ import ./nights { Night, Tally, is_heard, needed_percent }
 // heard.
 pub data Reading { night: Int, tally: Tally, is_since: Bool, counts: Bool, unheard: Size }
 
-// What decides whether a night counts. `first_night` is the promise's, `times` has each weekday's
-// noisy times, and a night since has to hear all of those if `needs_every_minute` is set.
-pub data Terms { first_night: Int, times: List<List<Int>>, needs_every_minute: Bool }
-  where times.size == 7
+// What decides whether a night counts. `first_night` and `weekdays` are the promise's. `times` has
+// the noisy times of all seven weekdays, and a night since has to hear every one of its own if
+// `needs_every_minute` is set.
+pub data Terms {
+  first_night: Int,
+  weekdays: List<Int>,
+  times: List<List<Int>>,
+  needs_every_minute: Bool,
+} where times.size == 7 and weekdays.all(number => 0 <= number < 7)
 
 pub spec fn unheard_on(night: Night, terms: Terms) -> Int {
   terms.times[clock.weekday(night.number)].count(time => not is_heard(night, time))

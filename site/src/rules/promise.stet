@@ -1,13 +1,15 @@
-// Whether the yard has kept its promise. The measure is minutes of noise in a typical week, with
-// each weekday averaged by itself, so that it doesn't matter which nights the neighbors were home.
+// Whether the yard has kept a promise. The measure is minutes of the noise that it covers in a
+// typical week, with each weekday averaged by itself, so that it doesn't matter which nights the
+// neighbors were home.
 import time
 import ./averages { Average, Total, is_sum_of }
 import ./clock
+import ./cover { Cover, Covered, usual_cover }
 import ./night_totals { are_sides_of, are_weekdays_of }
 import ./nights { Night }
 import ./noisy_times
 import ./periods { Period, Reading, Terms, Weekday, adds_up, does_count, is_steady, is_unchanged }
-import ./survey { Dates, Survey }
+import ./survey { Dates }
 import ./typical_week { most_before, most_since, typical_before, typical_since, worst_since }
 import ./weeks { Week, are_by_date, are_weeks_of, group_readings, weeks_agree, weeks_of }
 
@@ -18,10 +20,12 @@ pub table Goal   | percent_left: Int | label: Str {
   three_quarters | 75                | "Three quarters of the noise in quiet hours, or less"
 }
 
-pub data Promise { first_night: time.Date, goal: Goal, words: Text }
+pub data Promise { first_night: time.Date, goal: Goal, words: Text, cover: Cover = usual_cover }
 
-// How many nights have to count before a period is judged.
-pub const needed_nights = 7
+pub const fewest_nights = 3
+
+// How many nights have to count before a side is judged, for a promise with this many weekdays.
+pub fn needed_nights(weekdays: Int) -> Int { max(fewest_nights, weekdays) }
 
 pub type Verdict =
   | kept
@@ -40,6 +44,8 @@ pub type Verdict =
 pub data Comparison {
   before: Period,
   since: Period,
+
+  // Just those that the promise covers.
   weekdays: List<Weekday>,
   weeks: List<Week>,
   verdict: Verdict,
@@ -63,7 +69,7 @@ pub fn Comparison.figure_since(self) -> Total? {
   Total.of(typical_since(@weekdays))
 }
 
-// It takes a night that counts on each weekday with noisy times, or on all seven if the promise
+// It takes a night that counts on each weekday with noisy times, or on all of them if the promise
 // would be kept, and some weekday to compare.
 pub spec fn is_known_since(found: Comparison) -> Bool {
   found.verdict != :unheard_weekday
@@ -89,19 +95,19 @@ pub fn Comparison.percent_left(self) -> Int? {
 
 pub fn Promise.applies_to(self, night: Night) -> Bool { night.number >= @first_night.day_number() }
 
-pub fn Promise.terms(self, diary: Survey, dates: Dates) -> Terms {
-  claim result.first_night == @first_night.day_number()
+pub fn Promise.terms(self, diary: Covered, dates: Dates) -> Terms {
+  claim result.first_night == @first_night.day_number() and result.weekdays == diary.weekdays
   claim result.times == noisy_times.by_weekday(diary, dates, result.first_night)
   claim result.needs_every_minute == (@goal.percent_left == 0)
 
   first_night = @first_night.day_number()
   times = noisy_times.by_weekday(diary, dates, first_night)
-  Terms { first_night, times, needs_every_minute: @goal == :stop }
+  Terms { first_night, weekdays: diary.weekdays, times, needs_every_minute: @goal == :stop }
 }
 
-// Judges the promise on the nights of `dates` that have come. `diary` has the rest of the nights
-// too.
-pub fn compare(diary: Survey, dates: Dates, promise: Promise) -> Comparison {
+// Judges the promise on the nights of `dates` that have come. `diary` is what it covers, and has
+// the rest of its nights too.
+pub fn compare(diary: Covered, dates: Dates, promise: Promise) -> Comparison {
   spec chosen = diary.nights.filter(
     night => dates.first <= night.number <= dates.last and not night.is_to_come()
   )
@@ -113,12 +119,12 @@ pub fn compare(diary: Survey, dates: Dates, promise: Promise) -> Comparison {
   claim are_weeks_of(result.weeks, chosen, terms)
   claim result.verdict == judge(result.before, result.since, result.weekdays, promise.goal)
 
-  // Time when nobody was listening never earns a pass, since every weekday has to be heard.
+  // Time when nobody was listening never earns a pass, since each of its weekdays has to be heard.
   claim if result.verdict == :kept { were_all_heard(chosen, terms) }
 
   // Once any of its noise has been reported, a yard that makes the same noise every week never
   // passes, whenever the neighbors are home and whichever dates are judged.
-  claim if noisy_times.repeats_weekly(diary.nights, diary.quiet_hours) and result.verdict == :kept {
+  claim if noisy_times.repeats_weekly(diary.nights, diary.hours) and result.verdict == :kept {
     every night in diary.nights { night.tally.noisy == 0 }
   }
 
@@ -127,7 +133,7 @@ pub fn compare(diary: Survey, dates: Dates, promise: Promise) -> Comparison {
 }
 
 spec fn were_all_heard(nights: [Night], terms: Terms) -> Bool {
-  every number in 0..7 {
+  every number in terms.weekdays {
     any night in nights {
       clock.weekday(night.number) == number
         and night.number >= terms.first_night
@@ -141,6 +147,7 @@ fn compare_nights(nights: [Night], terms: Terms, goal: Goal) -> Comparison {
     every earlier in 0..later { nights[earlier].number < nights[later].number }
   }
 
+  proved require every night in nights { terms.weekdays.has(clock.weekday(night.number)) }
   claim are_sides_of(result.before, result.since, nights, terms)
   claim are_weekdays_of(result.weekdays, nights, terms)
   claim are_weeks_of(result.weeks, nights, terms)
@@ -154,7 +161,7 @@ fn compare_nights(nights: [Night], terms: Terms, goal: Goal) -> Comparison {
 
   claim if is_same and result.verdict == :kept {
     (every night in nights { night.number < terms.first_night or night.tally.noisy == 0 })
-      and every number in 0..7 { terms.times[number].size == 0 }
+      and every number in terms.weekdays { terms.times[number].size == 0 }
   }
 
   readings = nights.map(night => Reading.of(night, terms))
@@ -167,17 +174,18 @@ fn compare_nights(nights: [Night], terms: Terms, goal: Goal) -> Comparison {
 
 fn Comparison.of(readings: [Reading], terms: Terms, goal: Goal) -> Comparison {
   proved require are_by_date(readings)
+  proved require every reading in readings { terms.weekdays.has(clock.weekday(reading.night)) }
   claim group_readings(result.weeks, readings, terms.first_night)
   claim adds_up(result.before, readings.filter(reading => not reading.is_since))
   claim adds_up(result.since, readings.filter(reading => reading.is_since))
-  claim result.weekdays.size == 7
-  claim every number, day in result.weekdays {
-    periods.is_weekday(day, number, terms.times[number], readings)
+  claim result.weekdays.size == terms.weekdays.size
+  claim every at, day in result.weekdays {
+    periods.is_weekday(day, terms.weekdays[at], terms.times[terms.weekdays[at]], readings)
   }
 
   claim result.verdict == judge(result.before, result.since, result.weekdays, goal)
   claim if result.verdict == :kept {
-    every number in 0..7 {
+    every number in terms.weekdays {
       any reading in readings {
         clock.weekday(reading.night) == number and reading.is_since and reading.counts
       }
@@ -190,12 +198,12 @@ fn Comparison.of(readings: [Reading], terms: Terms, goal: Goal) -> Comparison {
 
   claim if is_same and result.verdict == :kept {
     (every reading in readings { not reading.is_since or reading.tally.noisy == 0 })
-      and every number in 0..7 { terms.times[number].size == 0 }
+      and every number in terms.weekdays { terms.times[number].size == 0 }
   }
 
   before = Period.of(readings.filter(reading => not reading.is_since))
   since = Period.of(readings.filter(reading => reading.is_since))
-  weekdays = List.filled_by(7, number => Weekday.of(number, terms.times[number], readings))
+  weekdays = terms.weekdays.map(number => Weekday.of(number, terms.times[number], readings))
   weeks = weeks_of(readings, terms.first_night)
   verdict = judge(before, since, weekdays, goal)
 
@@ -208,16 +216,18 @@ fn Comparison.of(readings: [Reading], terms: Terms, goal: Goal) -> Comparison {
 
 fn judge(before: Period, since: Period, weekdays: [Weekday], goal: Goal) -> Verdict {
   // Silence that nobody heard never earns the yard a pass.
-  spec is_enough = since.counted >= 7
-    and (goal == :stop or before.counted >= 7)
+  spec has_before = before.counted >= 3 and before.counted >= weekdays.size
+  spec has_since = since.counted >= 3 and since.counted >= weekdays.size
+  spec is_enough = has_since
+    and (goal == :stop or has_before)
     and every day in weekdays { day.noisy_times.size == 0 or day.since.counted != 0 }
   spec is_whole_week = every day in weekdays { day.since.counted != 0 }
   claim if result == :kept { is_enough and is_whole_week }
 
   // Whatever the page says that it's waiting for is really missing.
   claim match result {
-    :too_few_before => goal != :stop and before.counted < 7
-    :too_few_since => since.counted < 7
+    :too_few_before => goal != :stop and not has_before
+    :too_few_since => not has_since
     :missed_weekday => any day in weekdays { day.noisy_times.size > 0 and day.since.counted == 0 }
     :unheard_weekday => not is_whole_week
     :unclear | :unheard_times => goal != :stop and is_enough
@@ -265,9 +275,10 @@ fn judge(before: Period, since: Period, weekdays: [Weekday], goal: Goal) -> Verd
     averages.small_falls_make_no_cut(part, goal.percent_left, whole)
   }
 
+  needed = needed_nights(weekdays.size)
   if goal == :stop and since.all_noisy > 0 { return :broken }
-  if goal != :stop and before.counted < needed_nights { return :too_few_before }
-  if since.counted < needed_nights { return :too_few_since }
+  if goal != :stop and before.counted < needed { return :too_few_before }
+  if since.counted < needed { return :too_few_since }
   if weekdays.any(day => day.is_missed()) { return :missed_weekday }
   if goal == :stop or meets(goal, typical_before(weekdays), worst_since(weekdays)) {
     return if weekdays.any(day => day.is_unheard()) { :unheard_weekday } else { :kept }

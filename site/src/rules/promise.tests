@@ -18,10 +18,11 @@ fn listened(from: Int, to: Int, noisy: Int) -> List<Entry> {
   entries
 }
 
-fn month_of(goal: Goal, entries: [Entry]) -> Comparison {
+fn month_of(goal: Goal, entries: [Entry], cover: Cover = usual_cover) -> Comparison {
   dates = Dates { first: promised - 10, last: promised + 20 }
-  promise = Promise { first_night: date("2026-03-16"), goal, words: "" }
-  compare(Survey.of(entries, clock.usual_quiet_hours, dates, dates.last), dates, promise)
+  promise = Promise { first_night: date("2026-03-16"), goal, words: "", cover }
+  yard = Drawn { entries, quiet_hours: clock.usual_quiet_hours, dates, promise }
+  compare(yard.covered(), dates, promise)
 }
 
 fn verdict_on(goal: Goal, entries: [Entry]) -> Verdict { month_of(goal, entries).verdict }
@@ -48,6 +49,21 @@ test "it takes seven well-heard nights on each side" {
   expect verdict_on(:half, []) == :too_few_before
 }
 
+test "a promise about fewer weekdays takes as many nights as it has, but at least three" {
+  // It covers the week's last nights, and begins on a Monday. Listening for this many nights on
+  // each side takes in just enough of them.
+  (count, before, since) = each((2, 8, 13), (3, 3, 7), (5, 5, 7))
+  cover = Cover { ..usual_cover, weekdays: List.filled_by(count, n => 7 - count + n) }
+  verdicts = [(before, since), (before - 1, since), (before, since - 1)].map(
+    ((earlier, later)) => month_of(
+      :half,
+      listened(-earlier, 0, 40) + listened(0, later, 0),
+      cover: cover,
+    ).verdict
+  )
+  expect verdicts == [:kept, :too_few_before, :too_few_since]
+}
+
 test "a promise to stop needs no earlier nights, and one report breaks it" {
   expect verdict_on(:stop, listened(0, 7, 0)) == :kept
   expect verdict_on(:stop, [report("Bo", ten_pm(0), 1)]) == :broken
@@ -72,24 +88,47 @@ test "weeks line up with the promise, and one that nobody heard has no figure" {
   weeks = month_of(:half, listened(-7, 0, 18) + listened(0, 3, 9)).weeks
   expect weeks.map(week => week.first_night - promised) == [-10, -7, 0, 7, 14]
   expect weeks.map(week => week.noise()) == [none, some(126), some(27), none, none]
-  expect weeks.map(week => week.is_incomplete()) == [true, false, true, true, true]
+  expect weeks.map(week => week.is_incomplete(7)) == [true, false, true, true, true]
+}
+
+// Cy's noise keeps to no timetable, so this leaves just what the promise doesn't cover. He reports
+// only one kind of what he hears, so it also leaves just the times when Ana was there for the rest.
+fn with_steady_noise(yard: Drawn) -> Drawn {
+  anas = yard.entries.filter(entry => entry.neighbor == "Ana")
+  entries = yard.entries.filter(
+    entry => entry.neighbor == "Ana"
+      or (not yard.promise.cover.kinds.any(kind => entry.noise == kind)
+        and anas.any(stay => stay.start <= entry.start and entry.end <= stay.end))
+  )
+
+  Drawn { ..yard, entries }
+}
+
+test "a report of another kind is listening, so each kind that's heard has to be reported" {
+  cover = Cover { ..usual_cover, kinds: [:alarm] }
+  engines = List.filled_by(7, offset => report("Cy", ten_pm(offset), 540))
+  expect month_of(:stop, engines, cover: cover).verdict == :kept
+  alarm = report("Cy", ten_pm(3), 1, kind: :alarm)
+  expect month_of(:stop, engines + [alarm], cover: cover).verdict == :broken
 }
 
 test "a yard that changes nothing never passes once it's been heard, on any dates" (seed: u64) {
   var rng = random.new(seed)
   for _ in 0..10 {
-    yard = unchanged_yard(edit rng)
-    diary = yard.survey()
-    if diary.noisy_minutes() == 0 { continue }
-    for dates in [yard.dates, yard.some_dates(edit rng)] {
-      expect compare(diary, dates, yard.promise).verdict != :kept
+    whole = unchanged_yard(edit rng)
+    for yard in [whole, with_steady_noise(whole.narrowed(edit rng))] {
+      diary = yard.covered()
+      if diary.nights.all(one => one.tally.noisy == 0) { continue }
+      for dates in [yard.dates, yard.some_dates(edit rng)] {
+        expect compare(diary, dates, yard.promise).verdict != :kept
+      }
     }
   }
 }
 
 // A report for each noisy time that nobody heard, on the nights since that count.
 fn missed_noise(yard: Drawn, dates: Dates) -> List<Entry> {
-  diary = yard.survey()
+  diary = yard.covered()
   terms = yard.promise.terms(diary, dates)
   var reports = List<Entry>()
   for one in diary.nights {
@@ -97,7 +136,9 @@ fn missed_noise(yard: Drawn, dates: Dates) -> List<Entry> {
     if not (dates.has(one.number) and reading.is_since and reading.counts) { continue }
     noon = clock.whole_night(one.number).start
     for time in terms.times[clock.weekday_of(one.number)] {
-      if not one.was_heard_at(time) { reports.push(report("Bo", noon + time, 1)) }
+      if not one.was_heard_at(time) {
+        reports.push(report("Bo", noon + time, 1, kind: yard.promise.cover.kinds[0]))
+      }
     }
   }
 
@@ -109,11 +150,13 @@ test "a promise that's kept would still be if the noisy times that were missed h
 ) {
   var rng = random.new(seed)
   for _ in 0..5 {
-    yard = nearly_heard_yard(edit rng)
-    for dates in [yard.dates, yard.some_dates(edit rng)] {
-      if compare(yard.survey(), dates, yard.promise).verdict != :kept { continue }
-      worst = Drawn { ..yard, entries: yard.entries + missed_noise(yard, dates) }
-      expect compare(worst.survey(), dates, yard.promise).verdict == :kept
+    whole = nearly_heard_yard(edit rng)
+    for yard in [whole, whole.narrowed(edit rng)] {
+      for dates in [yard.dates, yard.some_dates(edit rng)] {
+        if compare(yard.covered(), dates, yard.promise).verdict != :kept { continue }
+        worst = Drawn { ..yard, entries: yard.entries + missed_noise(yard, dates) }
+        expect compare(worst.covered(), dates, yard.promise).verdict == :kept
+      }
     }
   }
 }
@@ -133,7 +176,7 @@ test "a promise is never kept if a weekday's nights since were mostly missed" (s
       if entry.start < end { entries.push(Entry { ..entry, end }) }
     }
 
-    diary = Drawn { ..yard, entries }.survey()
+    diary = Drawn { ..yard, entries }.covered()
     for dates in [yard.dates, yard.some_dates(edit rng)] {
       expect compare(diary, dates, yard.promise).verdict != :kept
     }

@@ -7,7 +7,7 @@ import ./survey { Dates }
 // No weekday has over eight nights on a side, so every average is a whole number of these parts.
 const parts_a_minute = 840
 
-// `noise` and `heard` are the minutes of its quiet hours, counted from noon.
+// `noise` and `heard` are the minutes of the promise's hours, counted from noon.
 data PlainNight { number: Int, is_since: Bool, noise: Set<Int>, heard: Set<Int> }
 
 data Findings {
@@ -23,11 +23,11 @@ data Findings {
 fn plain_night(yard: Drawn, number: Int) -> PlainNight {
   var noise = Set<Int>(), heard = Set<Int>()
   noon = number * 1440 + 720
+  hours = yard.promise.cover.hours else yard.quiet_hours
   for entry in yard.entries {
-    from = max(entry.start - noon, yard.quiet_hours.start)
-    for time in from..min(entry.end - noon, yard.quiet_hours.end) {
+    for time in max(entry.start - noon, hours.start)..min(entry.end - noon, hours.end) {
       heard.add(time)
-      if entry.noise is not none { noise.add(time) }
+      if yard.promise.cover.kinds.any(kind => entry.noise == kind) { noise.add(time) }
     }
   }
 
@@ -35,10 +35,10 @@ fn plain_night(yard: Drawn, number: Int) -> PlainNight {
 }
 
 fn plain_findings(yard: Drawn, dates: Dates) -> Findings {
-  diary = List.filled_by(
-    yard.dates.last - yard.dates.first + 1,
-    n => plain_night(yard, yard.dates.first + n),
-  )
+  (weekdays, hours) = (yard.promise.cover.weekdays, yard.promise.cover.hours else yard.quiet_hours)
+  diary = List
+    .filled_by(yard.dates.last - yard.dates.first + 1, n => plain_night(yard, yard.dates.first + n))
+    .filter(night => weekdays.has((night.number + 3) % 7))
   chosen = diary.filter(night => dates.first <= night.number <= dates.last)
   has_noise_to_go_by = diary.any(night => not night.is_since and night.noise.size > 0)
     or chosen.any(night => night.noise.size > 0)
@@ -46,7 +46,7 @@ fn plain_findings(yard: Drawn, dates: Dates) -> Findings {
   share = yard.promise.goal.percent_left
   var before = 0, since = 0, most_before = 0, most_since = 0, unheard = 0, is_compared = false
   var counting = List<Int>(), left_out = List<Int>(), to_listen = List<(Int, List<Int>)>()
-  for weekday in 0..7 {
+  for weekday in weekdays {
     var times = List<Int>()
     for night in diary {
       if (night.number + 3) % 7 != weekday or (night.is_since and has_noise_to_go_by) { continue }
@@ -60,7 +60,7 @@ fn plain_findings(yard: Drawn, dates: Dates) -> Findings {
     for night in chosen.filter(one => (one.number + 3) % 7 == weekday) {
       side = if night.is_since { 1 } else { 0 }
       all_noise[side] += night.noise.size * parts_a_minute
-      if night.heard.size * 5 < (yard.quiet_hours.end - yard.quiet_hours.start) * 4 { continue }
+      if night.heard.size * 5 < (hours.end - hours.start) * 4 { continue }
       missed = if night.is_since { times.count(time => not night.heard.has(time)) } else { 0 }
       if missed * 5 > times.size or (share == 0 and missed > 0) { continue }
 
@@ -86,16 +86,17 @@ fn plain_findings(yard: Drawn, dates: Dates) -> Findings {
   counted =
     (counting.count(number => number < promised), counting.count(number => number >= promised))
   weekdays_since = Set.of(counting.filter(number => number >= promised).map(number => number % 7))
+  needed = if weekdays.size < 3 { 3 } else { weekdays.size }
   verdict = if share == 0 and most_since > 0 {
     Verdict.broken
-  } else if share > 0 and counted.0 < 7 {
+  } else if share > 0 and counted.0 < needed {
     :too_few_before
-  } else if counted.1 < 7 {
+  } else if counted.1 < needed {
     :too_few_since
   } else if to_listen.size > 0 {
     :missed_weekday
   } else if (most_since + unheard) * 100 <= before * share {
-    if weekdays_since.size < 7 { :unheard_weekday } else { :kept }
+    if weekdays_since.size < weekdays.size { :unheard_weekday } else { :kept }
   } else if most_since * 100 <= before * share {
     :unheard_times
   } else if since * 100 <= most_before * share {
@@ -110,7 +111,7 @@ fn plain_findings(yard: Drawn, dates: Dates) -> Findings {
     (noise, nights) =
       (week.sum(night => night.noise.size), week.count(night => counting.has(night.number)))
     if week.size > 0 {
-      bars.push((if noise + nights > 0 { noise } else { none }, nights < 7))
+      bars.push((if noise + nights > 0 { noise } else { none }, nights < weekdays.size))
     }
   }
 
@@ -131,7 +132,7 @@ fn shown(parts: Int, is_known: Bool) -> Int? {
 }
 
 fn real_findings(yard: Drawn, dates: Dates) -> Findings {
-  found = promise.compare(yard.survey(), dates, yard.promise)
+  found = promise.compare(yard.covered(), dates, yard.promise)
   Findings {
     verdict: found.verdict,
     figures: (found.figure_before()?.nearest(), found.figure_since()?.nearest()),
@@ -141,23 +142,27 @@ fn real_findings(yard: Drawn, dates: Dates) -> Findings {
     to_listen: found.weekdays
       .filter(day => day.is_missed())
       .map(day => (day.number, day.noisy_times)),
-    bars: found.weeks.map(week => (week.noise(), week.is_incomplete())),
+    bars: found.weeks.map(week => (week.noise(), week.is_incomplete(found.weekdays.size))),
   }
 }
 
 test "the comparison agrees with a plain reading of the rules" (seed: u64) {
   var rng = random.new(seed)
-  for yard in [changing_yard(edit rng), nearly_heard_yard(edit rng)] {
-    for dates in [yard.dates, yard.some_dates(edit rng)] {
-      expect real_findings(yard, dates) == plain_findings(yard, dates)
+  for whole in [changing_yard(edit rng), nearly_heard_yard(edit rng)] {
+    for yard in [whole, whole.narrowed(edit rng)] {
+      for dates in [yard.dates, yard.some_dates(edit rng)] {
+        expect real_findings(yard, dates) == plain_findings(yard, dates)
+      }
     }
   }
 }
 
 test "the drawn yards earn every verdict" {
+  is_narrowed = each(false, true)
   var rng = random.new(1), verdicts = Set<Verdict>()
   for _ in 0..200 {
-    for yard in [changing_yard(edit rng), nearly_heard_yard(edit rng)] {
+    for whole in [changing_yard(edit rng), nearly_heard_yard(edit rng)] {
+      yard = if is_narrowed { whole.narrowed(edit rng) } else { whole }
       verdicts.add(real_findings(yard, yard.dates).verdict)
     }
   }

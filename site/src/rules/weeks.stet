@@ -5,7 +5,8 @@ import ./periods { Period, Reading, Terms, adds_up }
 
 pub data Week { key first_night: Int, period: Period }
 
-pub fn Week.is_incomplete(self) -> Bool { @period.counted < 7 }
+// `weekdays` is how many the promise covers.
+pub fn Week.is_incomplete(self, weekdays: Int) -> Bool { @period.counted < weekdays }
 
 // Minutes of noise on all its nights. It's none if there was no noise and no night counts.
 pub fn Week.noise(self) -> Int? {

@@ -33,7 +33,7 @@ pub view Overview() at "/" in Frame {
 
 view Lead() {
   if state.shown.promise is some(promised) {
-    comparison = promise.compare(state.whole_survey, state.dates, promised)
+    comparison = promise.compare(state.covered_by(promised), state.dates, promised)
     <a href="/promise">"{verdict.headline(comparison.verdict, :whole)}."</a>
     " {verdict.reason(comparison, promised.goal, :whole, gives_times: false)}"
     gives_change =

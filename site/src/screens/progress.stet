@@ -24,7 +24,7 @@ pub view Progress() at "/promise" in Frame {
     }
   </header>
   if state.shown.promise is some(promised) {
-    <PromiseFindings diary={state.whole_survey} dates={state.dates} promised={promised}/>
+    <PromiseFindings dates={state.dates} promised={promised}/>
   } else {
     <div class="empty">
       <p>

@@ -12,7 +12,7 @@ import ../rules/clock
 import ../rules/episodes
 import ../rules/nights
 import ../rules/patterns { needed_repeats }
-import ../rules/promise { needed_nights }
+import ../rules/promise { fewest_nights }
 import ../rules/survey { Dates, Survey }
 import ../state
 import ../words
@@ -58,7 +58,7 @@ view Document(dates: Dates, withdrawn: Int) {
     <Totals survey={@found}/>
     <h2>"Before and since the yard's promise"</h2>
     if state.shown.promise is some(promised) {
-      <PromiseFindings diary={state.whole_survey} dates={dates} promised={promised}/>
+      <PromiseFindings dates={dates} promised={promised}/>
     } else {
       <p>"No promise has been recorded."</p>
     }
@@ -124,7 +124,7 @@ view Method(dates: Dates, withdrawn: Int) {
       "The figures before and since are minutes of noise in quiet hours in a typical week: each weekday's average over its nights that count, added up. A weekday with no night that counts before is left out of both. Noise that nobody was home to hear before the promise can't be known."
     </li>
     <li>
-      "A verdict takes {needed_nights} nights that count on each side, including one since for each weekday that has noisy times. A promise of no noise needs none before, and any noise in quiet hours breaks it. No promise is called kept until each of the seven weekdays has a night that counts since. Noise can still move to a time of night when nobody listens."
+      "A verdict takes as many nights that count on each side as the promise has weekdays, and at least {fewest_nights}, including one since for each weekday that has noisy times. A promise of no noise needs none before, and any noise in quiet hours breaks it. No promise is called kept until each of its weekdays has a night that counts since. Noise can still move to a time of night when nobody listens."
     </li>
     <li>
       "Noise that's left out of the figures is tried both ways, first added to its weekday since the promise and then instead before it. The first try also adds, as noise, each minute of the noisy times that nobody heard on a night since that counts. A promised cut is kept if the first try meets it, not kept if the second doesn't, and otherwise too close to call. The verdict uses exact figures, a tie keeps the promise, and the percentage is rounded against the yard."
