@@ -1,10 +1,11 @@
 // A yard that makes an hour of noise every Tuesday night, and Ana, who reports as much of it as
 // she's home for. The diary runs to February 28, 2027, the night before a page test begins.
 import ./mill_lane { street_of }
-import ./rules/clock
+import ./rules/clock { Hours }
+import ./rules/cover { Cover, usual_cover }
 import ./rules/diary { Entry }
 import ./rules/promise { Goal, Promise }
-import ./rules/samples { date, home, night, report, time_of_day }
+import ./rules/samples { at, date, home, night, report, time_of_day }
 import ./rules/street { Street }
 
 pub data Story {
@@ -44,4 +45,32 @@ pub fn tuesday_yard(story: Story) -> Street {
 
 fn during(number: Int, of_day: Str) -> Int {
   clock.whole_night(number).start + clock.after_noon(time_of_day(of_day))
+}
+
+// In January, Bo also reports ten minutes of a reversing alarm during each of those hours.
+pub fn yard_with_alarms(story: Story, promise: Promise) -> Street {
+  alarms = ["06", "13", "20", "27"].map(day => alarm("Bo", "2027-01-{day} 05:10"))
+  Street { ..tuesday_yard(Story { ..story, extra: story.extra + alarms }), promise }
+}
+
+pub fn alarm(neighbor: Str, start: Str) -> Entry { report(neighbor, at(start), 10, kind: :alarm) }
+
+pub const half_the_noise = Promise { first_night: date("2027-02-01"), goal: :half, words: "" }
+
+pub const no_alarms = Promise {
+  ..half_the_noise,
+  goal: :stop,
+  cover: Cover { ..usual_cover, kinds: [:alarm] },
+}
+
+// From 10 pm to 6 am.
+pub const nothing_before_six = Promise {
+  ..no_alarms,
+  cover: Cover { ..usual_cover, hours: Hours { start: 600, end: 1080 } },
+}
+
+// From 7 to 10 am, at the end of Saturday night.
+pub const quiet_sunday_mornings = Promise {
+  ..no_alarms,
+  cover: Cover { ..usual_cover, weekdays: [5], hours: Hours { start: 1140, end: 1320 } },
 }

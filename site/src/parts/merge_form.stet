@@ -5,6 +5,7 @@ import widgets/toasts
 import ../rules/diary { Entry }
 import ../rules/episodes
 import ../rules/street { Choices, News, Street }
+import ../promise_words
 import ../state
 import ../words
 
@@ -52,7 +53,7 @@ pub view MergeForm(theirs: Street, on.close) {
       if theirs.promise is some(promised) and theirs.promise != state.own.promise {
         <label>
           <input type="checkbox" checked={edit @takes_promise}/>
-          "Use their record of the promise, from {locale.date(promised.first_night)}: {promised.goal.label}"
+          "Use their record of the promise, from {locale.date(promised.first_night)}: {promise_words.terms(promised)}"
         </label>
       }
       <footer>

@@ -3,12 +3,13 @@ import locale
 import ../rules/averages { Total }
 import ../rules/change { change_in }
 import ../rules/clock { Hours }
-import ../rules/cover { Covered }
+import ../rules/cover { Cover, Covered, usual_cover }
 import ../rules/noisy_times
 import ../rules/periods { Period, Weekday }
-import ../rules/promise { Comparison, Goal, Promise, Verdict, needed_nights }
+import ../rules/promise { Comparison, Promise, Verdict, needed_nights }
 import ../rules/survey { Dates }
 import ../rules/weeks { Week }
+import ../promise_words
 import ../state
 import ../words
 
@@ -24,24 +25,26 @@ pub table headline(verdict: Verdict, scope: Scope) -> Str {
 }
 
 // The first screen leaves out the times to listen at, and names just the weekdays.
-pub fn reason(comparison: Comparison, goal: Goal, scope: Scope, gives_times: Bool = true) -> Text {
+pub fn reason(comparison: Comparison, promised: Promise, scope: Scope, gives_times: Bool = true) -> Text {
   Comparison { before, since, weekdays, verdict, .. } = comparison
+  Promise { goal, cover, .. } = promised
   needed = needed_nights(weekdays.size)
   missed = weekdays.filter(day => day.is_missed())
   advice = if gives_times { listen_at(missed) } else { listen_on(missed) }
+  none_since = "noise {promise_words.kinds(cover)}has been reported {promise_words.times(cover)} since, and {since.counted} nights count."
   match verdict {
     :too_few_before => "It takes {needed} nights that count from before the promise, and these dates have {before.counted}.{advice}"
     :too_few_since => "It takes {needed} nights that count since the promise, and these dates have {since.counted}.{advice}"
     :missed_weekday =>
-      "Each weekday that has had noise needs a night that counts since the promise.{advice}"
-    :unheard_weekday => "Every weekday needs a night that counts since the promise, in case the noise has moved.{listen_on(weekdays.filter(day => day.is_unheard()))}"
-    :unclear => "{describe_change(comparison, goal)} But noise that's left out of the figures could tip it the other way."
-    :unheard_times => "{describe_change(comparison, goal)} But part of the noisy times went unheard, and noise then could tip it the other way."
-    :kept if goal == :stop and scope == :extract => "On these dates, no noise has been reported in quiet hours since, and {since.counted} nights count."
+      "Each weekday that has had {promise_words.noise(cover)} needs a night that counts since the promise.{advice}"
+    :unheard_weekday => "Every weekday {if cover.has_every_night() { "" } else { "that it covers " }}needs a night that counts since the promise, in case the noise has moved.{listen_on(weekdays.filter(day => day.is_unheard()))}"
+    :unclear => "{describe_change(comparison, promised)} But noise that's left out of the figures could tip it the other way."
+    :unheard_times => "{describe_change(comparison, promised)} But part of the noisy times went unheard, and noise then could tip it the other way."
+    :kept if goal == :stop and scope == :extract => "On these dates, no {none_since}"
     :kept if goal == :stop =>
-      "No noise has been reported in quiet hours since, and {since.counted} nights count."
-    :broken if goal == :stop => "The yard promised no noise in quiet hours. There has been {words.duration(since.all_noisy)} since, on {since.disturbed.with_noun("night", "nights")}."
-    :kept | :broken => describe_change(comparison, goal)
+      "No {none_since}"
+    :broken if goal == :stop => "The yard promised no noise {promise_words.limits(cover)}. There has been {words.duration(since.all_noisy)} since, on {since.disturbed.with_noun("night", "nights")}."
+    :kept | :broken => describe_change(comparison, promised)
   }
 }
 
@@ -72,22 +75,20 @@ pub fn left_out(comparison: Comparison) -> Text? {
   "{nights_on(weekdays)} are left out of both figures, because none counts from before the promise."
 }
 
-// As in "Monday and Tuesday nights".
-fn nights_on(weekdays: [Weekday]) -> Text {
-  "{locale.list(weekdays.map(day => words.weekday(day.number)))} nights"
-}
+fn nights_on(weekdays: [Weekday]) -> Text { promise_words.nights(weekdays.map(day => day.number)) }
 
-fn describe_change(comparison: Comparison, goal: Goal) -> Text {
+fn describe_change(comparison: Comparison, promised: Promise) -> Text {
+  (limits, noise) = (promise_words.limits(promised.cover), promise_words.noise(promised.cover))
   found = match change_in(comparison) {
-    :down(percent) => "Noise in quiet hours is down {percent}%."
-    :same => "Noise in quiet hours hasn't changed."
-    :up(percent) => "Noise in quiet hours is up {percent}%."
-    :still_none => "A typical week had no noise, before or since."
-    :begun => "A typical week had no noise before, and has had some since."
+    :down(percent) => "Noise {limits} is down {percent}%."
+    :same => "Noise {limits} hasn't changed."
+    :up(percent) => "Noise {limits} is up {percent}%."
+    :still_none => "A typical week had no {noise}, before or since."
+    :begun => "A typical week had no {noise} before, and has had some since."
     :unknown => "No weekday has nights that count on both sides, so the change is unknown."
   }
 
-  "{found} The yard promised a cut of {100 - goal.percent_left}%."
+  "{found} The yard promised a cut of {100 - promised.goal.percent_left}%."
 }
 
 pub view PromiseFindings(dates: Dates, promised: Promise) {
@@ -96,23 +97,23 @@ pub view PromiseFindings(dates: Dates, promised: Promise) {
   live scope = if dates == state.dates { Scope.whole } else { :extract }
 
   <div class="findings">
+    <p class="terms">
+      "Promised from the night of {locale.date(promised.first_night, :long)}: "
+      <b>{promise_words.terms(promised)}</b>
+      if not promised.words.is_blank() { <q dir="auto">{promised.words}</q> }
+    </p>
     <div
       class="verdict"
       class.kept={@comparison.verdict == :kept}
       class.broken={@comparison.verdict == :broken}
     >
       <h3>{headline(@comparison.verdict, @scope)}</h3>
-      <p>{reason(@comparison, promised.goal, @scope)}</p>
+      <p>{reason(@comparison, promised, @scope)}</p>
     </div>
     if @scope == :extract { <WholeDiary covered={@covered} promised={promised}/> }
-    <p class="terms">
-      "Promised from the night of {locale.date(promised.first_night, :long)}: "
-      <b>{promised.goal.label}</b>
-      if not promised.words.is_blank() { <q dir="auto">{promised.words}</q> }
-    </p>
     <div class="periods">
-      <PeriodCard title="Before" period={@comparison.before} figure={@comparison.figure_before()}/>
-      <PeriodCard title="Since" period={@comparison.since} figure={@comparison.figure_since()}/>
+      <PeriodCard title="Before" cover={promised.cover} period={@comparison.before} figure={@comparison.figure_before()}/>
+      <PeriodCard title="Since" cover={promised.cover} period={@comparison.since} figure={@comparison.figure_since()}/>
     </div>
     if left_out(@comparison) is some(note) { <p class="left-out">{note}</p> }
     <WeekByWeek weeks={@comparison.weeks} promised={promised} before={@comparison.figure_before()}/>
@@ -125,18 +126,20 @@ view WholeDiary(covered: Covered, promised: Promise) {
   <p class="whole-diary">
     "That's for these dates alone. For the whole diary: "
     <b>"{headline(@comparison.verdict, :whole)}."</b>
-    " {reason(@comparison, promised.goal, :whole)}"
+    " {reason(@comparison, promised, :whole)}"
   </p>
 }
 
-view PeriodCard(title: Str, period: Period, figure: Total?) {
+view PeriodCard(title: Str, cover: Cover, period: Period, figure: Total?) {
+  noise = if cover == usual_cover { "Noise" } else { "Covered noise" }
+
   <div class="period">
     <h4>{title}</h4>
     <p class="figure">
       if figure is some(total) {
         minutes = total.nearest()
         <b>"{minutes}"</b>
-        " {if minutes == 1 { "minute" } else { "minutes" }} of noise in a typical week"
+        " {if minutes == 1 { "minute" } else { "minutes" }} of {promise_words.noise(cover)} in a typical week"
       } else {
         <b>"Unknown"</b>
       }
@@ -146,9 +149,9 @@ view PeriodCard(title: Str, period: Period, figure: Total?) {
       <dd>"{period.counted} of {period.nights}"</dd>
       <dt>"Listening on those nights"</dt>
       <dd>{words.duration(period.heard)}</dd>
-      <dt>"Noise on those nights"</dt>
+      <dt>"{noise} on those nights"</dt>
       <dd>{words.duration(period.noisy)}</dd>
-      <dt>"Noise on the other nights"</dt>
+      <dt>"{noise} on the other nights"</dt>
       <dd>{words.duration(period.all_noisy - period.noisy)}</dd>
     </dl>
   </div>
@@ -169,10 +172,10 @@ view WeekByWeek(weeks: List<Week>, promised: Promise, before: Total?) {
 
   <figure>
     <figcaption>
-      "Minutes of noise in quiet hours, week by week."
+      "Minutes of noise {promise_words.limits(promised.cover)}, week by week."
       if @goal is not none { " The dashed line is the level that was promised." }
       if weeks.any(week => week.is_incomplete(@weekdays)) {
-        " A week is incomplete if fewer than seven of its nights count."
+        " A week is incomplete if {if @weekdays == 1 { "its night doesn't" } else { "fewer than {@weekdays} of its nights" }} count."
       }
     </figcaption>
     <ol class="weeks">

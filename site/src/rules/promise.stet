@@ -13,11 +13,11 @@ import ./survey { Dates }
 import ./typical_week { most_before, most_since, typical_before, typical_since, worst_since }
 import ./weeks { Week, are_by_date, are_weeks_of, group_readings, weeks_agree, weeks_of }
 
-pub table Goal   | percent_left: Int | label: Str {
-  stop           | 0                 | "No noise in quiet hours"
-  quarter        | 25                | "A quarter of the noise in quiet hours, or less"
-  half           | 50                | "Half the noise in quiet hours, or less"
-  three_quarters | 75                | "Three quarters of the noise in quiet hours, or less"
+pub table Goal   | percent_left: Int | amount: Str {
+  stop           | 0                 | "No"
+  quarter        | 25                | "A quarter of the"
+  half           | 50                | "Half the"
+  three_quarters | 75                | "Three quarters of the"
 }
 
 pub data Promise { first_night: time.Date, goal: Goal, words: Text, cover: Cover = usual_cover }

@@ -12,6 +12,7 @@
 
 .words { display: grid; gap: 0.9rem; padding-block: 2rem }
 .hero h1 { margin: 0; font-size: 2.6rem; line-height: 1.1; overflow-wrap: anywhere }
+.terms { margin: 0; font-size: 0.9rem }
 .lead { margin: 0; font-size: 1.08rem; color: #cdd4f0 }
 .lead a { color: #ffc861; font-weight: 600 }
 .hero :global(button) { color: #f2f4fc; background: #ffffff24 }

@@ -1,13 +1,15 @@
 // The first screen, with the totals and a strip for each night.
+import locale
 import ../frame { Frame }
 import ../parts/entry_forms { EntryButtons }
 import ../parts/scene { Scene }
 import ../parts/verdict
-import ../rules/promise
 import ../parts/totals { Totals }
 import ../parts/track { Axis, Legend, Track }
+import ../promise_words
 import ../rules/clock
 import ../rules/nights { Night }
+import ../rules/promise { Promise }
 import ../state
 import ../words
 
@@ -18,7 +20,13 @@ pub view Overview() at "/" in Frame {
   <div class="hero dark">
     <div class="words">
       <h1>{state.name}</h1>
-      <p class="lead"><Lead/></p>
+      if state.shown.promise is some(promised) {
+        <Brief promised={promised}/>
+      } else {
+        <p class="lead">
+          "Write down what you hear, and when you were home to hear it. The diary does the adding up."
+        </p>
+      }
       <EntryButtons/>
     </div>
     <Scene/>
@@ -31,17 +39,21 @@ pub view Overview() at "/" in Frame {
   }
 }
 
-view Lead() {
-  if state.shown.promise is some(promised) {
-    comparison = promise.compare(state.covered_by(promised), state.dates, promised)
-    <a href="/promise">"{verdict.headline(comparison.verdict, :whole)}."</a>
-    " {verdict.reason(comparison, promised.goal, :whole, gives_times: false)}"
-    gives_change =
-      promised.goal != :stop and comparison.verdict is :kept | :broken | :unclear | :unheard_times
-    if gives_change and verdict.left_out(comparison) is some(note) { " {note}" }
-  } else {
-    "Write down what you hear, and when you were home to hear it. The diary does the adding up."
-  }
+view Brief(promised: Promise) {
+  live comparison = promise.compare(state.covered_by(promised), state.dates, promised)
+  live gives_change =
+    promised.goal != :stop and @comparison.verdict is :kept | :broken | :unclear | :unheard_times
+
+  <div class="brief">
+    <p class="terms">
+      <b>{promise_words.terms(promised)}</b> " · from {locale.date(promised.first_night)}"
+    </p>
+    <p class="lead">
+      <a href="/promise">"{verdict.headline(@comparison.verdict, :whole)}."</a>
+      " {verdict.reason(@comparison, promised, :whole, gives_times: false)}"
+      if @gives_change and verdict.left_out(@comparison) is some(note) { " {note}" }
+    </p>
+  </div>
 }
 
 view FirstSteps() {
@@ -77,8 +89,9 @@ view NightByNight() {
       <div class="scale"><span></span><Axis/></div>
       for night in @nights[..min(@limit, @nights.size)] {
         <NightRow night={night}/>
-        if state.shown.promise?.first_night == clock.evening_of(night.number) {
-          <p class="promise-line">"↑ Since the promise"</p>
+        if state.shown.promise is some(promised)
+            and promised.first_night.day_number() == night.number {
+          <p class="promise-line">"↑ Since the promise: {promise_words.terms(promised)}"</p>
         }
       }
     </div>

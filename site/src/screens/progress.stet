@@ -6,6 +6,7 @@ import ../parts/verdict { PromiseFindings }
 import ../rules/clock
 import ../rules/nights
 import ../rules/promise { Goal, Promise }
+import ../promise_words
 import ../state
 
 pub view Progress() at "/promise" in Frame {
@@ -16,7 +17,7 @@ pub view Progress() at "/promise" in Frame {
     <hgroup>
       <h1>"The yard's promise"</h1>
       <p>
-        "A night counts if someone was listening for {nights.needed_percent}% of its quiet hours or more. Since the promise, they also have to hear {nights.needed_percent}% of the times at which that weekday had noise before, or all of them for a promise of no noise."
+        "A night counts if someone was listening for {nights.needed_percent}% or more of the hours that the promise covers. Since the promise, they also have to hear {nights.needed_percent}% of the times at which that weekday had such noise before, or all of them for a promise of no noise."
       </p>
     </hgroup>
     if state.own.promise is not none {
@@ -61,7 +62,9 @@ view PromiseForm(saved: Promise?, on.close) {
       <label>
         "What counts as keeping it"
         <select value={edit @goal}>
-          for choice in Goal.all { <option value={choice.name}>{choice.label}</option> }
+          for choice in Goal.all {
+            <option value={choice.name}>{promise_words.goal(choice, "noise")}</option>
+          }
         </select>
       </label>
       <label>"In their words" <textarea rows="3" value={edit @wording}></textarea></label>

@@ -63,7 +63,7 @@ test "changing the promise changes the verdict" {
     "It takes 7 nights that count since the promise, and these dates have 5.",
   ]
   change_promise(tab, "From the night of", "2027-02-16")
-  change_promise(tab, "What counts as keeping it", "No noise in quiet hours")
+  change_promise(tab, "What counts as keeping it", "No noise")
   expect verdict(tab) == [
     "The promise has not been kept",
     "The yard promised no noise in quiet hours. There has been 10 min since, on 1 night.",
@@ -75,14 +75,14 @@ test "the reasons quote the nights that count, all the noise, and the cut that w
   var street = mill_lane_with_a_saturday()
   street.diary.add(report("Bo", at("2027-02-20 23:00"), 4))
   tab = open_street(street, "/promise")
-  change_promise(tab, "What counts as keeping it", "A quarter of the noise in quiet hours, or less")
+  change_promise(tab, "What counts as keeping it", "A quarter of the noise, or less")
   expect verdict(tab)[1] == "Noise in quiet hours is down 86%. The yard promised a cut of 75%."
 
   // Nobody was home on February 6, and only Bo's four minutes were heard on February 20.
   change_promise(tab, "From the night of", "2027-02-08")
   expect verdict(tab)[1]
     == "It takes 7 nights that count from before the promise, and these dates have 6."
-  change_promise(tab, "What counts as keeping it", "No noise in quiet hours")
+  change_promise(tab, "What counts as keeping it", "No noise")
   expect verdict(tab)[1]
     == "The yard promised no noise in quiet hours. There has been 49 min since, on 4 nights."
 }

@@ -1,0 +1,165 @@
+// Promises that cover only some kinds of noise, some nights or some hours.
+import test_tabs { BrowserTab, css, wait }
+import ./mill_lane { open_street }
+import ./rules/clock { Hours }
+import ./rules/cover { Cover, usual_cover }
+import ./rules/diary { Entry }
+import ./rules/promise { Promise }
+import ./rules/samples { at, home, report }
+import ./tuesday_yard {
+  Story, alarm, half_the_noise, no_alarms, nothing_before_six, quiet_sunday_mornings,
+  yard_with_alarms,
+}
+
+with test_tabs
+
+const kept = "The promise has been kept so far"
+const not_kept = "The promise has not been kept"
+const too_soon = "It's too soon to say"
+
+fn open(story: Story, promised: Promise, address: Str = "/promise") -> BrowserTab {
+  open_street(yard_with_alarms(story, promised), address)
+}
+
+// The verdict's headline, and then the figures before and since.
+fn outcome(tab: BrowserTab) -> List<Text> { tab.texts(css(".verdict h3, .figure b")) }
+
+fn reason(tab: BrowserTab) -> Text { tab.texts(css(".verdict p"))[0] }
+
+fn counted_since(tab: BrowserTab) -> Text { tab.texts(css(".period dd:first-of-type"))[1] }
+
+test "an engine doesn't break a promise about alarms" {
+  tab = open(Story {}, no_alarms)
+  expect outcome(tab) == [kept, "10", "0"]
+  expect tab.texts(css(".terms b")) == ["No noise from reversing alarms in quiet hours"]
+  expect reason(tab)
+    == "No noise from reversing alarms has been reported in quiet hours since, and 28 nights count."
+  expect tab.texts(css(".figure"))[1] == "0 minutes of covered noise in a typical week"
+}
+
+const two_alarms: List<Entry> = [alarm("Bo", "2027-02-10 05:10"), alarm("Cy", "2027-02-10 05:15")]
+
+test "alarms that overlap count once, and not at all when they're withdrawn" {
+  var street = yard_with_alarms(Story { extra: two_alarms }, no_alarms)
+  tab = open_street(street, "/promise")
+  expect outcome(tab) == [not_kept, "10", "4"]
+  expect reason(tab)
+    == "The yard promised no noise from reversing alarms in quiet hours. There has been 15 min since, on 1 night."
+
+  for entry in two_alarms { street.diary.set_withdrawn(entry.id, true) }
+  expect outcome(open_street(street, "/promise")) == [kept, "10", "0"]
+}
+
+const after_six = Story { noise_from_since: "06:00" }
+const five_minutes_early = Story { ..after_six, extra: [report("Ana", at("2027-02-10 05:55"), 65)] }
+
+fn shorten_quiet_hours(tab: BrowserTab) {
+  for button in ["Share", "Change the name or the hours"] { tab.click(button) }
+  tab.type("Quiet hours from", "23:00")
+  tab.type("Until", "05:00")
+  for button in ["Save", "Promise"] { tab.click(button) }
+}
+
+test "a promise with its own hours goes by those, whatever the quiet hours are" {
+  expect outcome(open(after_six, nothing_before_six)) == [kept, "60", "0"]
+  tab = open(five_minutes_early, nothing_before_six)
+  expect outcome(tab) == [not_kept, "60", "1"]
+  shorten_quiet_hours(tab)
+  expect outcome(tab) == [not_kept, "60", "1"]
+  expect reason(tab)
+    == "The yard promised no noise between 10:00 PM and 6:00 AM. There has been 5 min since, on 1 night."
+}
+
+test "a promise without its own hours follows the quiet hours" {
+  tab = open(Story { extra: two_alarms }, no_alarms)
+  shorten_quiet_hours(tab)
+  expect outcome(tab) == [kept, "0", "0"]
+}
+
+// Ana stays in until 10 am on two Sundays, and for this long after 7 on the third.
+fn sunday_mornings(minutes: Int) -> List<Entry> {
+  [("07", 180), ("14", 180), ("21", minutes)].map(
+    ((day, stay)) => home("Ana", at("2027-02-{day} 07:00"), stay)
+  )
+}
+
+test "a promise about Sunday mornings needs three of them to be well heard" {
+  unheard = open(Story {}, quiet_sunday_mornings)
+  expect outcome(unheard)[0] == too_soon and counted_since(unheard) == "0 of 4"
+  expect reason(unheard)
+    == "It takes 3 nights that count since the promise, and these dates have 0."
+  expect unheard.texts(css(".terms b"))
+    == ["No noise between 7:00 AM and 10:00 AM on Saturday nights (Sunday mornings)"]
+
+  (minutes, verdict, counted) = each((143, too_soon, "2 of 4"), (144, kept, "3 of 4"))
+  tab = open(Story { extra: sunday_mornings(minutes) }, quiet_sunday_mornings)
+  expect outcome(tab)[0] == verdict and counted_since(tab) == counted
+}
+
+test "a night is still to come for a promise until that promise's hours are over" {
+  cover = Cover { ..quiet_sunday_mornings.cover, weekdays: usual_cover.weekdays }
+  tab = open(Story {}, Promise { ..quiet_sunday_mornings, cover })
+  wait(59m)
+  expect counted_since(tab) == "0 of 27"
+  wait(90s)
+  expect counted_since(tab) == "0 of 28"
+}
+
+const sunday_banging = report("Bo", at("2027-02-28 08:00"), 10, kind: :banging)
+
+test "noise outside quiet hours can break a promise, and changes no label or total" {
+  tab = open(Story { extra: sunday_mornings(144) + [sunday_banging] }, quiet_sunday_mornings)
+  expect outcome(tab)[0] == not_kept and reason(tab).contains("There has been 10 min since")
+  tab.click("Nights")
+  expect tab.texts(css(".night:nth-of-type(2) :is(.date, .outcome)")) == ["Sat, Feb 27", "Quiet"]
+  expect tab.texts(css(".totals dd"))[0] == "8 h"
+}
+
+const half_midweek = Promise { ..half_the_noise, cover: Cover { ..usual_cover, weekdays: [1, 2] } }
+
+const noisy_fridays = Story {
+  minutes_since: 30,
+  away: ["2027-02-06", "2027-02-13", "2027-02-20", "2027-02-27"],
+  extra: ["06", "13", "20", "27"].map(day => report("Ana", at("2027-02-{day} 05:00"), 60)),
+}
+
+test "only a promise's own weekdays are judged, counted or asked for" {
+  tab = open(noisy_fridays, half_midweek)
+  expect outcome(tab) == [kept, "60", "30"] and counted_since(tab) == "8 of 8"
+  expect tab.count(css(".incomplete, .left-out")) == 0
+  expect tab.texts(css(".value")) == ["60", "60", "60", "60", "30", "30", "30", "30"]
+  expect reason(tab)
+    == "Noise in quiet hours on Tuesday and Wednesday nights is down 50%. The yard promised a cut of 50%."
+
+  away = noisy_fridays.away + ["03", "10", "17", "24"].map(day => "2027-02-{day}")
+  later = open(Story { ..noisy_fridays, away }, half_midweek)
+  expect outcome(later)[0] == too_soon and later.count(css(".incomplete")) == 4
+  expect reason(later)
+    == "Every weekday that it covers needs a night that counts since the promise, in case the noise has moved. Listen on Wednesday nights."
+}
+
+test "noise on another weekday doesn't let a summary's dates hide the noise that's covered" {
+  // The only noise on a Saturday night is after the summary's dates, when Ana had already left.
+  extra = [report("Bo", at("2027-02-28 07:00"), 30)]
+  cover = Cover { ..usual_cover, weekdays: [5], hours: Hours { start: 600, end: 1170 } }
+  tab = open(Story { extra }, Promise { ..no_alarms, cover }, address: "/summary?to=2027-02-26")
+  expect outcome(tab)[0] == too_soon and reason(tab).contains("listen from 7:00 AM to 7:30 AM")
+}
+
+test "wherever a promise with its own hours is stated, so are they, and never as quiet hours" {
+  story = each(after_six, five_minutes_early, Story { begins: "2027-01-30" })
+  goal = each(promise.Goal.stop, :half)
+  tab = open(story, Promise { ..nothing_before_six, goal })
+  for address in ["/promise", "/summary?from=2027-01-05", "/"] {
+    tab.visit(address)
+    for text in tab.texts(css(".terms, .promise-line, figcaption")) {
+      expect text.contains("between 10:00 PM and 6:00 AM")
+    }
+
+    for text in tab.texts(css(".terms, .verdict, .whole-diary, .period, figure, .lead")) {
+      expect not text.contains("quiet hours")
+    }
+
+    expect tab.count(css(".terms")) == 1
+  }
+}
