@@ -2,11 +2,11 @@
 import locale
 import ./rules/cover { Cover, usual_cover }
 import ./rules/diary { Kind }
-import ./rules/promise { Goal, Promise }
+import ./rules/promise { Goal }
 import ./words
 
 // As in "Half the noise from engines in quiet hours on Friday nights, or less".
-pub fn terms(promised: Promise) -> Text { goal(promised.goal, "noise {limits(promised.cover)}") }
+pub fn terms(promised: Goal, cover: Cover) -> Text { goal(promised, "noise {limits(cover)}") }
 
 pub fn goal(promised: Goal, noise: Str) -> Text {
   "{promised.amount} {noise}{if promised == :stop { "" } else { ", or less" }}"

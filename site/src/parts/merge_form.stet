@@ -53,7 +53,7 @@ pub view MergeForm(theirs: Street, on.close) {
       if theirs.promise is some(promised) and theirs.promise != state.own.promise {
         <label>
           <input type="checkbox" checked={edit @takes_promise}/>
-          "Use their record of the promise, from {locale.date(promised.first_night)}: {promise_words.terms(promised)}"
+          "Use their record of the promise, from {locale.date(promised.first_night)}: {promise_words.terms(promised.goal, promised.cover)}"
         </label>
       }
       <footer>

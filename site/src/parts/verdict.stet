@@ -99,7 +99,7 @@ pub view PromiseFindings(dates: Dates, promised: Promise) {
   <div class="findings">
     <p class="terms">
       "Promised from the night of {locale.date(promised.first_night, :long)}: "
-      <b>{promise_words.terms(promised)}</b>
+      <b>{promise_words.terms(promised.goal, promised.cover)}</b>
       if not promised.words.is_blank() { <q dir="auto">{promised.words}</q> }
     </p>
     <div

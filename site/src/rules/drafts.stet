@@ -1,7 +1,9 @@
-// Turns what's typed in a form into the times of new entries, or says what's wrong with it.
+// Turns what's typed in a form into the times of new entries, or into what a promise covers, or
+// says what's wrong with it.
 import time
-import ./clock
-import ./diary
+import ./clock { Hours }
+import ./cover { Cover, usual_cover }
+import ./diary { Kind }
 import ./timeline { Span }
 
 pub const longest_report = 12 * 60
@@ -20,6 +22,9 @@ pub table Problem | message: Str {
   not_over        | "That isn't over yet. Enter just the part that has already happened."
   too_old         | "That's more than a year ago. Check the year."
   clocks_changed  | "The clocks changed during that. Enter it as two reports, one on each side of the change."
+  no_kinds        | "Tick at least one kind of noise."
+  no_nights       | "Tick at least one night."
+  odd_hours       | "Its hours need a start and a later end, and can't run through noon."
 }
 
 spec fn minute_of(date: time.Date, of_day: time.TimeOfDay) -> Int {
@@ -95,6 +100,32 @@ pub fn home_spans(
   }
 
   spans
+}
+
+// `own_hours` is none for a promise that follows the quiet hours.
+pub fn cover_of(
+  kinds: [Kind],
+  weekdays: [Int],
+  own_hours: (time.TimeOfDay?, time.TimeOfDay?)?,
+) -> Cover {
+  // It covers just what was ticked.
+  claim if succeeds {
+    (every kind: Kind { result.kinds.has(kind) == kinds.has(kind) })
+      and (every number in 0..7 { result.weekdays.has(number) == weekdays.has(number) })
+      and (result.hours is none) == (own_hours is none)
+  }
+
+  ticked_kinds = Kind.all.filter(kind => kinds.has(kind))
+  ticked_nights = usual_cover.weekdays.filter(number => weekdays.has(number))
+  if ticked_kinds.is_empty() { fail Problem.no_kinds }
+  if ticked_nights.is_empty() { fail Problem.no_nights }
+  hours: Hours? = match own_hours {
+    none => none
+    some((some(from), some(until))) => some(Hours.between(from, until) else fail Problem.odd_hours)
+    else => fail Problem.odd_hours
+  }
+
+  Cover { kinds: ticked_kinds, weekdays: ticked_nights, hours }
 }
 
 fn start_of(date: time.Date?, of_day: time.TimeOfDay?) -> Int {

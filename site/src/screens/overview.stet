@@ -46,7 +46,7 @@ view Brief(promised: Promise) {
 
   <div class="brief">
     <p class="terms">
-      <b>{promise_words.terms(promised)}</b> " · from {locale.date(promised.first_night)}"
+      <b>{promise_words.terms(promised.goal, promised.cover)}</b> " · from {locale.date(promised.first_night)}"
     </p>
     <p class="lead">
       <a href="/promise">"{verdict.headline(@comparison.verdict, :whole)}."</a>
@@ -91,7 +91,7 @@ view NightByNight() {
         <NightRow night={night}/>
         if state.shown.promise is some(promised)
             and promised.first_night.day_number() == night.number {
-          <p class="promise-line">"↑ Since the promise: {promise_words.terms(promised)}"</p>
+          <p class="promise-line">"↑ Since the promise: {promise_words.terms(promised.goal, promised.cover)}"</p>
         }
       }
     </div>

@@ -1,12 +1,8 @@
 // Where the yard's promise is recorded and judged.
-import time
-import widgets/dialog
 import ../frame { Frame }
+import ../parts/promise_form { PromiseForm }
 import ../parts/verdict { PromiseFindings }
-import ../rules/clock
 import ../rules/nights
-import ../rules/promise { Goal, Promise }
-import ../promise_words
 import ../state
 
 pub view Progress() at "/promise" in Frame {
@@ -37,44 +33,4 @@ pub view Progress() at "/promise" in Frame {
   if @is_editing {
     <PromiseForm saved={state.own.promise} on.close={@is_editing = false}/>
   }
-}
-
-view PromiseForm(saved: Promise?, on.close) {
-  var first_night: time.Date? = saved?.first_night else clock.date_of(state.now)
-  var goal = saved?.goal else Goal.stop
-  var wording: Text = saved?.words else ""
-
-  fn save(promised: Promise?) {
-    state.set_promise(promised)
-    on.close()
-  }
-
-  fn submit() {
-    save(Promise { first_night: @first_night else return, goal: @goal, words: @wording })
-  }
-
-  <dialog.AlertDialog aria-label="The promise" on.close={on.close()}>
-    <form on.submit={submit()}>
-      <h2>"What did the yard promise?"</h2>
-      <label>
-        "From the night of" <input type="date" required min="2000-01-01" value={edit @first_night}/>
-      </label>
-      <label>
-        "What counts as keeping it"
-        <select value={edit @goal}>
-          for choice in Goal.all {
-            <option value={choice.name}>{promise_words.goal(choice, "noise")}</option>
-          }
-        </select>
-      </label>
-      <label>"In their words" <textarea rows="3" value={edit @wording}></textarea></label>
-      <footer>
-        if saved is not none {
-          <button type="button" class="ghost danger" on.click={save(none)}>"Remove it"</button>
-        }
-        <button type="button" on.click={on.close()}>"Cancel"</button>
-        <button class="primary">"Save the promise"</button>
-      </footer>
-    </form>
-  </dialog.AlertDialog>
 }
