@@ -76,7 +76,7 @@ test "two busy years still add up" {
     }
   }
 
-  street.promise = Promise { first_night: date("2026-03-01"), goal: :half, words: "" }
+  street.promises = [Promise { first_night: date("2026-03-01"), goal: :half, words: "" }]
 
   // Three reports of four minutes, each a minute after the last, make six minutes a night.
   tab = open_street(street, "/")

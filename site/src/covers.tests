@@ -18,7 +18,7 @@ const not_kept = "The promise has not been kept"
 const too_soon = "It's too soon to say"
 
 fn open(story: Story, promised: Promise, address: Str = "/promise") -> BrowserTab {
-  open_street(yard_with_alarms(story, promised), address)
+  open_street(yard_with_alarms(story, [promised]), address)
 }
 
 // The verdict's headline, and then the figures before and since.
@@ -40,7 +40,7 @@ test "an engine doesn't break a promise about alarms" {
 const two_alarms: List<Entry> = [alarm("Bo", "2027-02-10 05:10"), alarm("Cy", "2027-02-10 05:15")]
 
 test "alarms that overlap count once, and not at all when they're withdrawn" {
-  var street = yard_with_alarms(Story { extra: two_alarms }, no_alarms)
+  var street = yard_with_alarms(Story { extra: two_alarms }, [no_alarms])
   tab = open_street(street, "/promise")
   expect outcome(tab) == [not_kept, "10", "4"]
   expect reason(tab)

@@ -81,7 +81,7 @@ pub fn example_street(last_night: Int) -> Street {
     words: "We're rescheduling our deliveries, and you can expect night-time noise to be cut in half.",
   }
 
-  Street { name: "Tanner's Lane", quiet_hours: clock.usual_quiet_hours, promise, diary }
+  Street { name: "Tanner's Lane", quiet_hours: clock.usual_quiet_hours, promises: [promise], diary }
 }
 
 fn entries_on(night: Int, age: Int) -> List<Entry> {

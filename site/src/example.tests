@@ -8,7 +8,7 @@ test "the example tells the same story on whichever weekday it's opened" {
   street = example_street(last)
   entries = street.diary.entries.values()
   found = Survey.of(entries, street.quiet_hours, Dates { first: last - 62, last }, last)
-  promised = street.promise else panic("the example has a promise")
+  promised = street.promises[0]
   now = clock.whole_night(last).end
   covered = Covered.of(entries, promised.cover, street.quiet_hours, found.dates, now)
   expect promise.compare(covered, found.dates, promised).verdict == :broken

@@ -30,11 +30,9 @@ pub fn mill_lane() -> Street {
   }
 
   street.diary.set_withdrawn(withdrawn.id, true)
-  street.promise = Promise {
-    first_night: date("2027-02-15"),
-    goal: :half,
-    words: "We'll halve it.",
-  }
+  street.promises = [
+    Promise { first_night: date("2027-02-15"), goal: :half, words: "We'll halve it." },
+  ]
 
   street
 }
@@ -49,7 +47,7 @@ pub fn mill_lane_with_a_saturday() -> Street {
 pub fn street_of(entries: [Entry]) -> Street {
   var diary = Diary()
   for entry in entries { diary.add(entry) }
-  Street { name: "Mill Lane", quiet_hours: clock.usual_quiet_hours, promise: none, diary }
+  Street { name: "Mill Lane", quiet_hours: clock.usual_quiet_hours, promises: [], diary }
 }
 
 pub fn open_street(street: Street, address: Str, browser: Str = "tab") -> BrowserTab {

@@ -45,7 +45,8 @@ pub fn times(cover: Cover) -> Text {
 // As in "Monday and Tuesday nights".
 pub fn nights(weekdays: [Int]) -> Text { "{names(weekdays)} nights" }
 
-// Nobody thinks of 8 am on Sunday as Saturday night, so hours after midnight name their own day too.
+// Nobody thinks of 8 am on Sunday as Saturday night, so hours after midnight name their own day
+// too.
 fn mornings(cover: Cover) -> Text {
   hours = cover.hours else return ""
   if hours.from().hour >= 12 { return "" }
@@ -55,4 +56,6 @@ fn mornings(cover: Cover) -> Text {
 fn names(weekdays: [Int]) -> Text { locale.list(weekdays.map(number => words.weekday(number))) }
 
 // For a figure that stands near the terms, and mustn't be taken for all the noise.
-pub fn noise(cover: Cover) -> Str { if cover == usual_cover { "noise" } else { "covered noise" } }
+pub fn noise(cover: Cover) -> Str {
+  if cover == usual_cover { "noise" } else { "covered noise" }
+}

@@ -6,7 +6,7 @@ import ./rules/clock { Hours }
 import ./rules/cover { Covered }
 import ./rules/diary { Entry }
 import ./rules/promise { Promise }
-import ./rules/street { Choices, Street }
+import ./rules/street { Choices, Recorded, Street }
 import ./rules/survey { Survey, dates_so_far }
 
 live store = storage.slot("street", Street.blank(), area: :unsent, shows_notice: false)
@@ -28,6 +28,7 @@ live last_example_night = clock.night_of(@now - 20 * 60)
 
 pub live shown = if @is_example { example.example_street(@last_example_night) } else { @own }
 pub live name: Text = if @shown.name.is_empty() { "Our street" } else { @shown.name }
+pub live promises = @shown.promises_in_order()
 pub live entries = @shown.diary.counted(@now)
 pub live dates = dates_so_far(@entries, @shown.quiet_hours, @now)
 pub live last_over = @shown.quiet_hours.last_finished(@now)
@@ -50,7 +51,11 @@ pub fn set_street(name: Str, quiet_hours: Hours) {
   @store.change(street => (street.name, street.quiet_hours) = (name, quiet_hours))
 }
 
-pub fn set_promise(promise: Promise?) { @store.change(street => street.promise = promise) }
+pub fn record_promise(promise: Promise, shown: Recorded?) {
+  @store.change(street => street.record(promise, shown))
+}
+
+pub fn remove_promise(shown: Recorded) { @store.change(street => street.remove(shown)) }
 
 pub fn take_in(theirs: Street, choices: Choices) {
   @store.change(street => street.take_in(theirs, choices))

@@ -1,5 +1,6 @@
 // A yard that makes an hour of noise every Tuesday night, and Ana, who reports as much of it as
 // she's home for. The diary runs to February 28, 2027, the night before a page test begins.
+import json
 import ./mill_lane { street_of }
 import ./rules/clock { Hours }
 import ./rules/cover { Cover, usual_cover }
@@ -40,7 +41,7 @@ pub fn tuesday_yard(story: Story) -> Street {
   }
 
   promise = Promise { first_night: date(story.promised), goal: story.goal, words: "" }
-  Street { ..street_of(entries), promise }
+  Street { ..street_of(entries), promises: [promise] }
 }
 
 fn during(number: Int, of_day: Str) -> Int {
@@ -48,9 +49,9 @@ fn during(number: Int, of_day: Str) -> Int {
 }
 
 // In January, Bo also reports ten minutes of a reversing alarm during each of those hours.
-pub fn yard_with_alarms(story: Story, promise: Promise) -> Street {
+pub fn yard_with_alarms(story: Story, promises: [Promise]) -> Street {
   alarms = ["06", "13", "20", "27"].map(day => alarm("Bo", "2027-01-{day} 05:10"))
-  Street { ..tuesday_yard(Story { ..story, extra: story.extra + alarms }), promise }
+  Street { ..tuesday_yard(Story { ..story, extra: story.extra + alarms }), promises }
 }
 
 pub fn alarm(neighbor: Str, start: Str) -> Entry { report(neighbor, at(start), 10, kind: :alarm) }
@@ -73,4 +74,14 @@ pub const nothing_before_six = Promise {
 pub const quiet_sunday_mornings = Promise {
   ..no_alarms,
   cover: Cover { ..usual_cover, weekdays: [5], hours: Hours { start: 1140, end: 1320 } },
+}
+
+// That diary, with `half_the_noise`, as it was saved and shared before there could be several.
+pub fn saved_with_one_promise() -> Text {
+  concat([
+    `{"name":"Mill Lane","quiet_hours":{"start":600,"end":1140},`,
+    `"promise":{"first_night":"2027-02-01","goal":"half","words":""},"diary":`,
+    json.encode(yard_with_alarms(Story {}, []).diary),
+    "}",
+  ]).utf8_lossy()
 }

@@ -5,18 +5,19 @@ import widgets/toasts
 import ../rules/diary { Entry }
 import ../rules/episodes
 import ../rules/street { Choices, News, Street }
-import ../promise_words
 import ../state
 import ../words
 
 pub view MergeForm(theirs: Street, on.close) {
   // A newcomer takes the street's terms. Anyone else keeps their own, unless they say otherwise.
   var takes_hours = state.own.diary.entries.size == 0
-  var takes_promise = state.own.promise is none
+  var takes_promises = state.own.promises.is_empty()
+  live offered = state.own.promises_new_in(theirs)
   live news = state.own.news_in(theirs)
 
   fn submit() {
-    state.take_in(theirs, Choices { takes_hours: @takes_hours, takes_promise: @takes_promise })
+    promises = @offered.filter(_ => @takes_promises)
+    state.take_in(theirs, Choices { takes_hours: @takes_hours, promises })
     if not state.has_save_failed { toasts.show("The diaries are merged.", kind: :success) }
     on.close()
   }
@@ -50,11 +51,8 @@ pub view MergeForm(theirs: Street, on.close) {
           "Use their quiet hours, {words.hours(theirs.quiet_hours)}"
         </label>
       }
-      if theirs.promise is some(promised) and theirs.promise != state.own.promise {
-        <label>
-          <input type="checkbox" checked={edit @takes_promise}/>
-          "Use their record of the promise, from {locale.date(promised.first_night)}: {promise_words.terms(promised.goal, promised.cover)}"
-        </label>
+      if not @offered.is_empty() {
+        <label><input type="checkbox" checked={edit @takes_promises}/>"Add their promises"</label>
       }
       <footer>
         <button type="button" on.click={on.close()}>"Cancel"</button>

@@ -7,32 +7,41 @@ import ../rules/cover { Cover, usual_cover }
 import ../rules/diary { Kind }
 import ../rules/drafts { Problem }
 import ../rules/promise { Goal, Promise }
+import ../rules/street { Recorded }
 import ../state
 import ../words
 
-pub view PromiseForm(saved: Promise?, on.close) {
-  var first_night: time.Date? = saved?.first_night else clock.date_of(state.now)
-  var goal = saved?.goal else Goal.stop
-  var wording: Text = saved?.words else ""
-  var kinds = (saved?.cover else usual_cover).kinds
-  var weekdays = (saved?.cover else usual_cover).weekdays
-  var has_own_hours = saved?.cover.hours is not none
-  var from: time.TimeOfDay? = (saved?.cover.hours else state.own.quiet_hours).from()
-  var until: time.TimeOfDay? = (saved?.cover.hours else state.own.quiet_hours).until()
+pub view PromiseForm(shown: Recorded?, on.close) {
+  var first_night: time.Date? = shown?.promise.first_night else clock.date_of(state.now)
+  var goal = shown?.promise.goal else Goal.stop
+  var wording: Text = shown?.promise.words else ""
+  var kinds = (shown?.promise.cover else usual_cover).kinds
+  var weekdays = (shown?.promise.cover else usual_cover).weekdays
+  var has_own_hours = shown?.promise.cover.hours is not none
+  var from: time.TimeOfDay? = (shown?.promise.cover.hours else state.own.quiet_hours).from()
+  var until: time.TimeOfDay? = (shown?.promise.cover.hours else state.own.quiet_hours).until()
   var problem: Problem? = none
 
   fn typed_cover() -> Cover {
     drafts.cover_of(@kinds, @weekdays, if @has_own_hours { (@from, @until) } else { none })
   }
 
-  fn save(promised: Promise?) {
-    state.set_promise(promised)
+  fn submit() {
+    cover = typed_cover()
+    promised = Promise {
+      first_night: @first_night else return,
+      goal: @goal,
+      words: @wording,
+      cover,
+    }
+
+    state.record_promise(promised, shown)
     on.close()
   }
 
-  fn submit() {
-    cover = typed_cover()
-    save(Promise { first_night: @first_night else return, goal: @goal, words: @wording, cover })
+  fn remove(recorded: Recorded) {
+    state.remove_promise(recorded)
+    on.close()
   }
 
   <dialog.AlertDialog aria-label="The promise" on.close={on.close()}>
@@ -97,8 +106,10 @@ pub view PromiseForm(saved: Promise?, on.close) {
       </p>
       if @problem is some(problem) { <p class="alert danger" role="alert">{problem.message}</p> }
       <footer>
-        if saved is not none {
-          <button type="button" class="ghost danger" on.click={save(none)}>"Remove it"</button>
+        if shown is some(recorded) {
+          <button type="button" class="ghost danger" on.click={remove(recorded)}>
+            "Remove it"
+          </button>
         }
         <button type="button" on.click={on.close()}>"Cancel"</button>
         <button class="primary">"Save the promise"</button>

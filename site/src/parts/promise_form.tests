@@ -14,7 +14,7 @@ fn open_form() -> BrowserTab {
 }
 
 fn saved(tab: BrowserTab) -> Promise? {
-  json.decode<Street>(tab.stored(:unsent, "street") else "").promise
+  json.decode<Street>(tab.stored(:unsent, "street") else "").promises.first()
 }
 
 fn choose_hours(tab: BrowserTab, from: Str, until: Str) {

@@ -7,7 +7,8 @@ h3, h4, p, dl, dd, figure { margin: 0; max-width: none }
 .broken h3 { color: var(--destructive) }
 .kept { background: var(--success-soft) }
 .kept h3 { color: var(--success) }
-.terms { break-inside: avoid; break-after: avoid }
+header { display: flex; flex-wrap: wrap; align-items: start; gap: 0.5rem 1rem; margin: 0; break-inside: avoid; break-after: avoid }
+.terms { flex: 1 1 18rem; min-width: 0 }
 .terms b { display: block; font: 600 1.3rem/1.3 var(--font-heading) }
 q { display: block; margin-top: 0.25rem; font: italic 1.15rem/1.35 var(--font-heading); white-space: pre-wrap; overflow-wrap: anywhere }
 

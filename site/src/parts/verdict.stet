@@ -25,7 +25,12 @@ pub table headline(verdict: Verdict, scope: Scope) -> Str {
 }
 
 // The first screen leaves out the times to listen at, and names just the weekdays.
-pub fn reason(comparison: Comparison, promised: Promise, scope: Scope, gives_times: Bool = true) -> Text {
+pub fn reason(
+  comparison: Comparison,
+  promised: Promise,
+  scope: Scope,
+  gives_times: Bool = true,
+) -> Text {
   Comparison { before, since, weekdays, verdict, .. } = comparison
   Promise { goal, cover, .. } = promised
   needed = needed_nights(weekdays.size)
@@ -35,14 +40,12 @@ pub fn reason(comparison: Comparison, promised: Promise, scope: Scope, gives_tim
   match verdict {
     :too_few_before => "It takes {needed} nights that count from before the promise, and these dates have {before.counted}.{advice}"
     :too_few_since => "It takes {needed} nights that count since the promise, and these dates have {since.counted}.{advice}"
-    :missed_weekday =>
-      "Each weekday that has had {promise_words.noise(cover)} needs a night that counts since the promise.{advice}"
+    :missed_weekday => "Each weekday that has had {promise_words.noise(cover)} needs a night that counts since the promise.{advice}"
     :unheard_weekday => "Every weekday {if cover.has_every_night() { "" } else { "that it covers " }}needs a night that counts since the promise, in case the noise has moved.{listen_on(weekdays.filter(day => day.is_unheard()))}"
     :unclear => "{describe_change(comparison, promised)} But noise that's left out of the figures could tip it the other way."
     :unheard_times => "{describe_change(comparison, promised)} But part of the noisy times went unheard, and noise then could tip it the other way."
     :kept if goal == :stop and scope == :extract => "On these dates, no {none_since}"
-    :kept if goal == :stop =>
-      "No {none_since}"
+    :kept if goal == :stop => "No {none_since}"
     :broken if goal == :stop => "The yard promised no noise {promise_words.limits(cover)}. There has been {words.duration(since.all_noisy)} since, on {since.disturbed.with_noun("night", "nights")}."
     :kept | :broken => describe_change(comparison, promised)
   }
@@ -91,17 +94,20 @@ fn describe_change(comparison: Comparison, promised: Promise) -> Text {
   "{found} The yard promised a cut of {100 - promised.goal.percent_left}%."
 }
 
-pub view PromiseFindings(dates: Dates, promised: Promise) {
+pub view PromiseFindings(dates: Dates, promised: Promise, children: view()) {
   live covered = state.covered_by(promised)
   live comparison = promise.compare(@covered, dates, promised)
   live scope = if dates == state.dates { Scope.whole } else { :extract }
 
-  <div class="findings">
-    <p class="terms">
-      "Promised from the night of {locale.date(promised.first_night, :long)}: "
-      <b>{promise_words.terms(promised.goal, promised.cover)}</b>
-      if not promised.words.is_blank() { <q dir="auto">{promised.words}</q> }
-    </p>
+  <section class="findings" aria-label={promise_words.terms(promised.goal, promised.cover)}>
+    <header>
+      <p class="terms">
+        "Promised from the night of {locale.date(promised.first_night, :long)}: "
+        <b>{promise_words.terms(promised.goal, promised.cover)}</b>
+        if not promised.words.is_blank() { <q dir="auto">{promised.words}</q> }
+      </p>
+      children()
+    </header>
     <div
       class="verdict"
       class.kept={@comparison.verdict == :kept}
@@ -112,12 +118,22 @@ pub view PromiseFindings(dates: Dates, promised: Promise) {
     </div>
     if @scope == :extract { <WholeDiary covered={@covered} promised={promised}/> }
     <div class="periods">
-      <PeriodCard title="Before" cover={promised.cover} period={@comparison.before} figure={@comparison.figure_before()}/>
-      <PeriodCard title="Since" cover={promised.cover} period={@comparison.since} figure={@comparison.figure_since()}/>
+      <PeriodCard
+        title="Before"
+        cover={promised.cover}
+        period={@comparison.before}
+        figure={@comparison.figure_before()}
+      />
+      <PeriodCard
+        title="Since"
+        cover={promised.cover}
+        period={@comparison.since}
+        figure={@comparison.figure_since()}
+      />
     </div>
     if left_out(@comparison) is some(note) { <p class="left-out">{note}</p> }
     <WeekByWeek weeks={@comparison.weeks} promised={promised} before={@comparison.figure_before()}/>
-  </div>
+  </section>
 }
 
 view WholeDiary(covered: Covered, promised: Promise) {

@@ -93,8 +93,6 @@ pub fn Comparison.percent_left(self) -> Int? {
   (try @figure_since()).percent_of(try @figure_before())
 }
 
-pub fn Promise.applies_to(self, night: Night) -> Bool { night.number >= @first_night.day_number() }
-
 pub fn Promise.terms(self, diary: Covered, dates: Dates) -> Terms {
   claim result.first_night == @first_night.day_number() and result.weekdays == diary.weekdays
   claim result.times == noisy_times.by_weekday(diary, dates, result.first_night)

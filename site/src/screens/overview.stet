@@ -20,9 +20,8 @@ pub view Overview() at "/" in Frame {
   <div class="hero dark">
     <div class="words">
       <h1>{state.name}</h1>
-      if state.shown.promise is some(promised) {
-        <Brief promised={promised}/>
-      } else {
+      for recorded in state.promises { <Brief promised={recorded.promise}/> }
+      if state.promises.is_empty() {
         <p class="lead">
           "Write down what you hear, and when you were home to hear it. The diary does the adding up."
         </p>
@@ -46,7 +45,8 @@ view Brief(promised: Promise) {
 
   <div class="brief">
     <p class="terms">
-      <b>{promise_words.terms(promised.goal, promised.cover)}</b> " · from {locale.date(promised.first_night)}"
+      <b>{promise_words.terms(promised.goal, promised.cover)}</b>
+      " · from {locale.date(promised.first_night)}"
     </p>
     <p class="lead">
       <a href="/promise">"{verdict.headline(@comparison.verdict, :whole)}."</a>
@@ -89,9 +89,10 @@ view NightByNight() {
       <div class="scale"><span></span><Axis/></div>
       for night in @nights[..min(@limit, @nights.size)] {
         <NightRow night={night}/>
-        if state.shown.promise is some(promised)
-            and promised.first_night.day_number() == night.number {
-          <p class="promise-line">"↑ Since the promise: {promise_words.terms(promised.goal, promised.cover)}"</p>
+        for recorded in state.promises
+            if recorded.promise.first_night.day_number() == night.number {
+          terms = promise_words.terms(recorded.promise.goal, recorded.promise.cover)
+          <p class="promise-line">"↑ Since the promise: {terms}"</p>
         }
       }
     </div>

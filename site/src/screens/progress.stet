@@ -1,36 +1,52 @@
-// Where the yard's promise is recorded and judged.
+// Where the yard's promises are recorded and judged.
 import ../frame { Frame }
 import ../parts/promise_form { PromiseForm }
 import ../parts/verdict { PromiseFindings }
 import ../rules/nights
+import ../rules/street { Recorded }
 import ../state
 
+type Form = closed | add | change(Recorded)
+
 pub view Progress() at "/promise" in Frame {
-  var is_editing = false
+  var form = Form.closed
 
   <title>"Promise · Noise Diary"</title>
   <header>
     <hgroup>
-      <h1>"The yard's promise"</h1>
+      <h1>"The yard's {if state.promises.size > 1 { "promises" } else { "promise" }}"</h1>
       <p>
         "A night counts if someone was listening for {nights.needed_percent}% or more of the hours that the promise covers. Since the promise, they also have to hear {nights.needed_percent}% of the times at which that weekday had such noise before, or all of them for a promise of no noise."
       </p>
     </hgroup>
-    if state.own.promise is not none {
-      <button on.click={@is_editing = true}>"Change the promise"</button>
+    if not state.own.promises.is_empty() {
+      <button class="screen-only" on.click={@form = :add}>"Record another promise"</button>
     }
   </header>
-  if state.shown.promise is some(promised) {
-    <PromiseFindings dates={state.dates} promised={promised}/>
-  } else {
+  for recorded in state.promises {
+    <PromiseFindings dates={state.dates} promised={recorded.promise}>
+      if not state.is_example {
+        <button class="screen-only" on.click={@form = :change(recorded)}>
+          "Change the promise"
+        </button>
+      }
+    </PromiseFindings>
+  }
+  if state.promises.is_empty() {
     <div class="empty">
       <p>
         "When the yard promises to improve, record it here, and the diary will compare the nights before and since."
       </p>
-      <button class="primary" on.click={@is_editing = true}>"Record a promise"</button>
+      <button class="primary" on.click={@form = :add}>"Record a promise"</button>
     </div>
   }
-  if @is_editing {
-    <PromiseForm saved={state.own.promise} on.close={@is_editing = false}/>
+  match @form {
+    :closed => {}
+    :add => <PromiseForm key="new" shown={none} on.close={@form = :closed}/>
+    :change(recorded) => <PromiseForm
+      key={recorded.at}
+      shown={recorded}
+      on.close={@form = :closed}
+    />
   }
 }

@@ -198,7 +198,7 @@ test "a figure that's unknown isn't said to have had no noise" {
   // Ana hears seven quiet Mondays before the promise, and then seven noisy Tuesdays.
   var street = Street {
     ..street_of([]),
-    promise: Promise { first_night: date("2027-01-05"), goal: :half, words: "" },
+    promises: [Promise { first_night: date("2027-01-05"), goal: :half, words: "" }],
   }
 
   for week in 0..7 {
@@ -397,7 +397,7 @@ test "however scattered the noise, each weekday's stretch runs from the first of
   }
 
   promise = Promise { first_night: date("2027-02-15"), goal: :half, words: "" }
-  tab = open_street(Street { ..street_of(reports), promise }, "/")
+  tab = open_street(Street { ..street_of(reports), promises: [promise] }, "/")
   lead = tab.texts(css(".lead"))[0]
   tab.click("Promise")
   sentences = verdict(tab)[1].split_text(". ").list()

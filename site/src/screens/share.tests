@@ -120,13 +120,13 @@ test "erasing asks first, and brings back the example" {
 test "a file can restore an entry, but doesn't replace the promise unasked" {
   var theirs = mill_lane()
   theirs.diary.set_withdrawn(report("Bo", at("2027-02-23 23:00"), 50).id, false)
-  theirs.promise = Promise { first_night: date("2027-02-20"), goal: :stop, words: "" }
+  theirs.promises = [Promise { first_night: date("2027-02-20"), goal: :stop, words: "" }]
   tab = open_street(mill_lane(), "/share")
   drop(tab, [json.encode(theirs)])
   expect tab.texts(css(".restores > p, .restores blockquote"))
     == ["It restores 1 that you have as withdrawn:", "Wrong yard"]
   tab.click("Merge")
-  expect saved(tab) == Street { ..theirs, promise: mill_lane().promise }
+  expect saved(tab) == Street { ..theirs, promises: mill_lane().promises }
 }
 
 test "erasing takes the copy of a damaged diary too" {

@@ -56,12 +56,13 @@ view Document(dates: Dates, withdrawn: Int) {
     </hgroup>
     <Introduction dates={dates} nights={@found.nights.size}/>
     <Totals survey={@found}/>
-    <h2>"Before and since the yard's promise"</h2>
-    if state.shown.promise is some(promised) {
-      <PromiseFindings dates={dates} promised={promised}/>
-    } else {
-      <p>"No promise has been recorded."</p>
+    <h2>
+      "Before and since the yard's {if state.promises.size > 1 { "promises" } else { "promise" }}"
+    </h2>
+    for recorded in state.promises {
+      <PromiseFindings dates={dates} promised={recorded.promise}/>
     }
+    if state.promises.is_empty() { <p>"No promise has been recorded."</p> }
     <h2>"Weekly patterns"</h2>
     <PatternList nights={@found.nights}/>
     <h2>"The quiet hours, night by night"</h2>

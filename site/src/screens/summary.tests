@@ -139,7 +139,7 @@ test "whatever its dates, a summary tells what the Promise screen does" {
   street = Street {
     ..street_of(yard.entries),
     quiet_hours: yard.quiet_hours,
-    promise: yard.promise,
+    promises: [yard.promise],
   }
 
   tab = open_street(street, "/promise")

@@ -1,3 +1,5 @@
+.split-at { display: flex; flex-wrap: wrap; align-items: center; gap: 0.25rem 0.75rem }
+.split-at select { width: auto }
 .findings { display: grid; grid-template-columns: minmax(0, 1fr); gap: 1rem }
 .findings hgroup { margin-top: 1.25rem }
 .week { display: grid; grid-template-columns: auto minmax(0, 1fr); gap: 3px 0.75rem; align-items: center; font-size: 0.85rem }

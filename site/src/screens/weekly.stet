@@ -1,4 +1,5 @@
 // The noise that comes back every week, and a map of the week's hours.
+import locale
 import widgets/list_keys
 import widgets/tabs
 import widgets/tooltips
@@ -19,12 +20,26 @@ table Part | label: Str {
 pub view Weekly() at "/patterns" in Frame {
   var part = Part.whole
 
+  // The nights are split where a promise begins. That's the earliest, unless another is chosen.
+  var chosen = 0
+  live first_nights = Set.of(state.promises.map(one => one.promise.first_night)).into_list()
+
   <title>"Patterns · Noise Diary"</title>
   <hgroup>
     <h1>"Weekly patterns"</h1>
     <p>"Noise that keeps to a timetable is noise that can be rescheduled."</p>
   </hgroup>
-  if state.shown.promise is some(promise) {
+  if (@first_nights.get(@chosen) else @first_nights.first()) is some(first_night) {
+    if @first_nights.size > 1 {
+      <label class="split-at">
+        "Split at the promise from the night of"
+        <select value={edit @chosen}>
+          for at, evening in @first_nights key at {
+            <option value="{at}">{locale.date(evening)}</option>
+          }
+        </select>
+      </label>
+    }
     <tabs.Tabs
       id="part"
       aria-label="Nights"
@@ -37,7 +52,8 @@ pub view Weekly() at "/patterns" in Frame {
     <tabs.Panel id="part">
       <Findings
         nights={state.whole_survey.nights.filter(
-          night => @part == :whole or promise.applies_to(night) == (@part == :since)
+          night => @part == :whole
+            or (night.number >= first_night.day_number()) == (@part == :since)
         )}
       />
     </tabs.Panel>
