@@ -2,8 +2,10 @@
 import locale
 import widgets/dialog
 import widgets/toasts
+import ../promise_words
 import ../rules/diary { Entry }
 import ../rules/episodes
+import ../rules/promise { Promise }
 import ../rules/street { Choices, News, Street }
 import ../state
 import ../words
@@ -11,13 +13,17 @@ import ../words
 pub view MergeForm(theirs: Street, on.close) {
   // A newcomer takes the street's terms. Anyone else keeps their own, unless they say otherwise.
   var takes_hours = state.own.diary.entries.size == 0
-  var takes_promises = state.own.promises.is_empty()
+  var ticked = theirs.promises.filter(_ => state.own.promises.is_empty())
   live offered = state.own.promises_new_in(theirs)
   live news = state.own.news_in(theirs)
 
+  fn tick(promised: Promise, is_ticked: Bool) {
+    @ticked.retain(other => other != promised)
+    if is_ticked { @ticked.push(promised) }
+  }
+
   fn submit() {
-    promises = @offered.filter(_ => @takes_promises)
-    state.take_in(theirs, Choices { takes_hours: @takes_hours, promises })
+    state.take_in(theirs, Choices { takes_hours: @takes_hours, promises: @ticked })
     if not state.has_save_failed { toasts.show("The diaries are merged.", kind: :success) }
     on.close()
   }
@@ -52,7 +58,16 @@ pub view MergeForm(theirs: Street, on.close) {
         </label>
       }
       if not @offered.is_empty() {
-        <label><input type="checkbox" checked={edit @takes_promises}/>"Add their promises"</label>
+        <fieldset>
+          <legend>"Their promises, to add to yours"</legend>
+          for promised in @offered key promised {
+            <Offer
+              promised={promised}
+              is_ticked={@ticked.has(promised)}
+              on.change={tick(promised, value)}
+            />
+          }
+        </fieldset>
       }
       <footer>
         <button type="button" on.click={on.close()}>"Cancel"</button>
@@ -60,6 +75,17 @@ pub view MergeForm(theirs: Street, on.close) {
       </footer>
     </form>
   </dialog.Dialog>
+}
+
+view Offer(promised: Promise, is_ticked: Bool, on.change: Bool) {
+  <label class="offer">
+    <input type="checkbox" checked={is_ticked} on.change={on.change(checked)}/>
+    <span>
+      <b>{promise_words.terms(promised.goal, promised.cover)}</b>
+      " · from the night of {locale.date(promised.first_night)}"
+      if not promised.words.is_blank() { <q dir="auto">{promised.words}</q> }
+    </span>
+  </label>
 }
 
 // A long list scrolls by itself, so that the buttons stay in reach.

@@ -2,9 +2,13 @@ import random
 import test_tabs { BrowserTab, TabStorageArea, css, open_tab, wait }
 import ../mill_lane { mill_lane, open_street, street_of }
 import ../rules/clock { Hours }
+import ../rules/cover { Cover }
 import ../rules/diary { Entry }
 import ../rules/promise { Promise }
 import ../rules/samples { at, date, home, report }
+import ../tuesday_yard {
+  Story, half_the_noise, no_alarms, quiet_sunday_mornings, saved_with_one_promise, yard_with_alarms,
+}
 
 with test_tabs
 
@@ -218,4 +222,100 @@ test "whatever two copies have been through, the entries listed are those that t
       changed.filter(entry => merged.is_withdrawn(entry.id)).map(entry => entry.words),
       changed.filter(entry => not merged.is_withdrawn(entry.id)).map(entry => entry.words),
     )
+}
+
+const in_other_words = Promise { ..half_the_noise, words: "We'll halve it." }
+const bos_promises: List<Promise> = [half_the_noise, no_alarms, in_other_words]
+
+fn file_with(promises: [Promise]) -> Text { json.encode(Street { ..street_of([]), promises }) }
+
+fn open_with(promises: [Promise]) -> BrowserTab {
+  open_street(Street { ..street_of([]), promises }, "/share")
+}
+
+fn tick_box(number: Int) -> Text { css(".offer:nth-of-type({number}) input") }
+
+fn ticks(tab: BrowserTab) -> List<Bool> {
+  List.filled_by(tab.count(css(".offer")), at => tab.is_checked(tick_box(at + 1)))
+}
+
+test "each promise that we don't have is offered with its own tick, and added only if it's ticked" {
+  ana = open_with([half_the_noise])
+  drop(ana, [file_with(bos_promises)])
+  expect ticks(ana) == [false, false]
+  expect ana.texts(css(".offer :is(b, q)")) == [
+    "No noise from reversing alarms in quiet hours",
+    "Half the noise in quiet hours, or less",
+    "We'll halve it.",
+  ]
+  expect ana.has_text(css(".offer:nth-of-type(1)"), "from the night of Feb 1, 2027")
+  ana.click(tick_box(1))
+  ana.click("Merge")
+  expect saved(ana).promises == [half_the_noise, no_alarms]
+
+  drop(ana, [file_with(bos_promises)])
+  expect ticks(ana) == [false] and ana.texts(css(".offer q")) == ["We'll halve it."]
+}
+
+test "someone with no promise is offered them all, ticked, and can leave one out" {
+  newcomer = open_tab("/share")
+  drop(newcomer, [file_with(bos_promises + [no_alarms])])
+  expect ticks(newcomer) == [true, true, true]
+  newcomer.click(tick_box(1))
+  newcomer.click("Merge")
+  expect saved(newcomer).promises == [no_alarms, in_other_words]
+}
+
+test "a promise that differs in any one detail is offered" {
+  cover = no_alarms.cover
+  tab = open_with([no_alarms])
+  drop(tab, [
+    file_with([
+      no_alarms,
+      Promise { ..no_alarms, first_night: date("2027-02-02") },
+      Promise { ..no_alarms, goal: :quarter },
+      Promise { ..no_alarms, cover: Cover { ..cover, kinds: [:alarm, :other] } },
+      Promise { ..no_alarms, cover: Cover { ..cover, weekdays: [0] } },
+      Promise { ..no_alarms, cover: Cover { ..cover, hours: saved(tab).quiet_hours } },
+    ]),
+  ])
+  expect ticks(tab) == [false, false, false, false, false]
+}
+
+test "a merge keeps a promise that another tab records meanwhile, and doesn't add it twice" {
+  tab = open_with([])
+  drop(tab, [file_with(bos_promises)])
+  other = open_tab("/share")
+  drop(other, [file_with([quiet_sunday_mornings, no_alarms])])
+  other.click("Merge")
+  tab.click("Merge")
+  expect saved(tab).promises == [quiet_sunday_mornings, no_alarms, half_the_noise, in_other_words]
+}
+
+test "a file from before there could be several offers its promise to whoever hasn't got that one" {
+  newcomer = open_tab("/share", browser: "phone")
+  drop(newcomer, [saved_with_one_promise()])
+  expect ticks(newcomer) == [true]
+  newcomer.click("Merge")
+  expect saved(newcomer) == yard_with_alarms(Story {}, [half_the_noise])
+
+  ana = open_street(street_of([]), "/promise")
+  ana.click("Record a promise")
+  ana.type("From the night of", "2027-02-01")
+  ana.type("What counts as keeping it", "Half the noise, or less")
+  for step in ["Save the promise", "Share"] { ana.click(step) }
+  drop(ana, [saved_with_one_promise()])
+  expect ticks(ana).is_empty() and ana.is_visible("Merge")
+}
+
+test "a file whose promise covers nothing, or nights that don't exist, is refused" {
+  good = file_with([quiet_sunday_mornings, no_alarms])
+  tab = open_with([])
+  drop(tab, [
+    good.replace(`["alarm"]`, "[]"),
+    good.replace("[5]", "[]"),
+    good.replace("[5]", "[7]"),
+    good.replace("[5]", "[5,5]"),
+  ])
+  expect tab.count(css(".card [role=alert]")) == 4 and tab.count(css("form")) == 0
 }
