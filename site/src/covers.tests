@@ -26,11 +26,16 @@ fn outcome(tab: BrowserTab) -> List<Text> { tab.texts(css(".verdict h3, .figure 
 
 fn reason(tab: BrowserTab) -> Text { tab.texts(css(".verdict p"))[0] }
 
+fn uncovered(tab: BrowserTab) -> List<Text> { tab.texts(css(".uncovered b")) }
+
 fn counted_since(tab: BrowserTab) -> Text { tab.texts(css(".period dd:first-of-type"))[1] }
 
 test "an engine doesn't break a promise about alarms" {
   tab = open(Story {}, no_alarms)
   expect outcome(tab) == [kept, "10", "0"]
+  expect tab.texts(css(".uncovered")) == [
+    "Since this promise began, there has been 4 h of noise in quiet hours that it doesn't cover.",
+  ]
   expect tab.texts(css(".terms b")) == ["No noise from reversing alarms in quiet hours"]
   expect reason(tab)
     == "No noise from reversing alarms has been reported in quiet hours since, and 28 nights count."
@@ -42,7 +47,7 @@ const two_alarms: List<Entry> = [alarm("Bo", "2027-02-10 05:10"), alarm("Cy", "2
 test "alarms that overlap count once, and not at all when they're withdrawn" {
   var street = yard_with_alarms(Story { extra: two_alarms }, [no_alarms])
   tab = open_street(street, "/promise")
-  expect outcome(tab) == [not_kept, "10", "4"]
+  expect outcome(tab) == [not_kept, "10", "4"] and uncovered(tab) == ["3 h 45 min"]
   expect reason(tab)
     == "The yard promised no noise from reversing alarms in quiet hours. There has been 15 min since, on 1 night."
 
@@ -61,11 +66,12 @@ fn shorten_quiet_hours(tab: BrowserTab) {
 }
 
 test "a promise with its own hours goes by those, whatever the quiet hours are" {
-  expect outcome(open(after_six, nothing_before_six)) == [kept, "60", "0"]
+  later = open(after_six, nothing_before_six)
+  expect outcome(later) == [kept, "60", "0"] and uncovered(later) == ["4 h"]
   tab = open(five_minutes_early, nothing_before_six)
-  expect outcome(tab) == [not_kept, "60", "1"]
+  expect outcome(tab) == [not_kept, "60", "1"] and uncovered(tab) == ["4 h"]
   shorten_quiet_hours(tab)
-  expect outcome(tab) == [not_kept, "60", "1"]
+  expect outcome(tab) == [not_kept, "60", "1"] and uncovered(tab).is_empty()
   expect reason(tab)
     == "The yard promised no noise between 10:00 PM and 6:00 AM. There has been 5 min since, on 1 night."
 }
@@ -125,7 +131,9 @@ const noisy_fridays = Story {
 
 test "only a promise's own weekdays are judged, counted or asked for" {
   tab = open(noisy_fridays, half_midweek)
-  expect outcome(tab) == [kept, "60", "30"] and counted_since(tab) == "8 of 8"
+  expect outcome(tab) == [kept, "60", "30"]
+    and counted_since(tab) == "8 of 8"
+    and uncovered(tab) == ["4 h"]
   expect tab.count(css(".incomplete, .left-out")) == 0
   expect tab.texts(css(".value")) == ["60", "60", "60", "60", "30", "30", "30", "30"]
   expect reason(tab)
@@ -144,6 +152,19 @@ test "noise on another weekday doesn't let a summary's dates hide the noise that
   cover = Cover { ..usual_cover, weekdays: [5], hours: Hours { start: 600, end: 1170 } }
   tab = open(Story { extra }, Promise { ..no_alarms, cover }, address: "/summary?to=2027-02-26")
   expect outcome(tab)[0] == too_soon and reason(tab).contains("listen from 7:00 AM to 7:30 AM")
+}
+
+test "a summary takes the noise that isn't covered from its own dates, and only since the promise" {
+  tab = open(Story { extra: two_alarms }, no_alarms, address: "/summary?to=2027-02-09")
+  expect tab.texts(css(".uncovered")) == [
+    "Since this promise began, these dates have had 1 h 45 min of noise in quiet hours that it doesn't cover.",
+  ]
+  for (dates, minutes) in [("from=2027-02-10", "2 h"), ("to=2027-01-31", "")] {
+    tab.visit("/summary?{dates}")
+    expect uncovered(tab).join("") == minutes
+  }
+
+  expect uncovered(open(Story {}, half_the_noise)).is_empty()
 }
 
 test "wherever a promise with its own hours is stated, so are they, and never as quiet hours" {

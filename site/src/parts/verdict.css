@@ -11,6 +11,7 @@ header { display: flex; flex-wrap: wrap; align-items: start; gap: 0.5rem 1rem; m
 .terms { flex: 1 1 18rem; min-width: 0 }
 .terms b { display: block; font: 600 1.3rem/1.3 var(--font-heading) }
 q { display: block; margin-top: 0.25rem; font: italic 1.15rem/1.35 var(--font-heading); white-space: pre-wrap; overflow-wrap: anywhere }
+.uncovered { padding: 0.6rem 1rem; border-inline-start: 4px solid var(--noise); break-inside: avoid }
 
 .periods { display: grid; grid-template-columns: repeat(auto-fit, minmax(min(17rem, 100%), 1fr)); gap: 1rem }
 .period { padding: 1rem 1.25rem; border: 1px solid var(--border); border-radius: var(--radius); background: var(--card); break-inside: avoid }

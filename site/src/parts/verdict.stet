@@ -8,6 +8,7 @@ import ../rules/noisy_times
 import ../rules/periods { Period, Weekday }
 import ../rules/promise { Comparison, Promise, Verdict, needed_nights }
 import ../rules/survey { Dates }
+import ../rules/uncovered { uncovered_minutes }
 import ../rules/weeks { Week }
 import ../promise_words
 import ../state
@@ -97,6 +98,7 @@ fn describe_change(comparison: Comparison, promised: Promise) -> Text {
 pub view PromiseFindings(dates: Dates, promised: Promise, children: view()) {
   live covered = state.covered_by(promised)
   live comparison = promise.compare(@covered, dates, promised)
+  live uncovered = uncovered_minutes(state.entries, promised, state.shown.quiet_hours, dates)
   live scope = if dates == state.dates { Scope.whole } else { :extract }
 
   <section class="findings" aria-label={promise_words.terms(promised.goal, promised.cover)}>
@@ -117,6 +119,13 @@ pub view PromiseFindings(dates: Dates, promised: Promise, children: view()) {
       <p>{reason(@comparison, promised, @scope)}</p>
     </div>
     if @scope == :extract { <WholeDiary covered={@covered} promised={promised}/> }
+    if @uncovered > 0 {
+      <p class="uncovered">
+        "Since this promise began, {if @scope == :extract { "these dates have had" } else { "there has been" }} "
+        <b>{words.duration(@uncovered)}</b>
+        " of noise in quiet hours that it doesn't cover."
+      </p>
+    }
     <div class="periods">
       <PeriodCard
         title="Before"

@@ -69,6 +69,11 @@ pub fn Hours.on(self, night: Int) -> Span {
 
 pub fn Hours.overlaps(self, other: Hours) -> Bool { @start < other.end and other.start < @end }
 
+pub fn Hours.shared_with(self, other: Hours) -> Hours? {
+  if not @overlaps(other) { return none }
+  Hours { start: max(@start, other.start), end: min(@end, other.end) }
+}
+
 // The latest night on which these hours are over.
 pub fn Hours.last_finished(self, now: Int) -> Int {
   claim noon_on(result) + @end <= now < noon_on(result + 1) + @end

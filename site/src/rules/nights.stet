@@ -48,9 +48,15 @@ pub fn Record.of(entries: [Entry]) -> Record {
   }
 
   Record {
-    noise: Timeline.of(entries.filter(entry => entry.is_report()).map(entry => entry.span())),
+    noise: noise_in(entries),
     listening: Timeline.of(entries.map(entry => entry.span())),
   }
+}
+
+pub fn noise_in(entries: [Entry]) -> Timeline {
+  claim every minute: Int { covers(result.spans, minute) == was_noisy(entries, minute) }
+
+  Timeline.of(entries.filter(entry => entry.is_report()).map(entry => entry.span()))
 }
 
 fn Record.within(self, window: Span) -> Record {

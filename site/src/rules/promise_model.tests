@@ -1,8 +1,10 @@
 // A slow, plain reading of the rules for the promise, which shares no code with the real one.
 import random
+import ./cover { usual_cover }
 import ./drawn { Drawn, changing_yard, nearly_heard_yard }
-import ./promise { Verdict }
+import ./promise { Promise, Verdict }
 import ./survey { Dates }
+import ./uncovered { uncovered_minutes }
 
 // No weekday has over eight nights on a side, so every average is a whole number of these parts.
 const parts_a_minute = 840
@@ -168,4 +170,23 @@ test "the drawn yards earn every verdict" {
   }
 
   expect verdicts.size == Verdict.all.size
+}
+
+test "the noise that isn't covered is each noisy minute of quiet hours that isn't the promise's" (
+  seed: u64,
+) {
+  var rng = random.new(seed)
+  yard = changing_yard(edit rng).narrowed(edit rng)
+  everything = Drawn { ..yard, promise: Promise { ..yard.promise, cover: usual_cover } }
+  dates = yard.some_dates(edit rng)
+  var minutes = 0
+  for number in dates.first..=dates.last {
+    own = plain_night(yard, number)
+    if not own.is_since { continue }
+    is_its_night = yard.promise.cover.weekdays.has((number + 3) % 7)
+    minutes += plain_night(everything, number).noise
+      .count(time => not (is_its_night and own.noise.has(time)))
+  }
+
+  expect uncovered_minutes(yard.entries, yard.promise, yard.quiet_hours, dates) == minutes
 }
