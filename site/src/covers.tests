@@ -28,6 +28,8 @@ fn reason(tab: BrowserTab) -> Text { tab.texts(css(".verdict p"))[0] }
 
 fn uncovered(tab: BrowserTab) -> List<Text> { tab.texts(css(".uncovered b")) }
 
+fn breaches(tab: BrowserTab) -> List<Text> { tab.texts(css(".breaches :is(a, b)")) }
+
 fn counted_since(tab: BrowserTab) -> Text { tab.texts(css(".period dd:first-of-type"))[1] }
 
 test "an engine doesn't break a promise about alarms" {
@@ -55,6 +57,45 @@ test "alarms that overlap count once, and not at all when they're withdrawn" {
   expect outcome(open_street(street, "/promise")) == [kept, "10", "0"]
 }
 
+test "a breach leads to its whole episode, which a summary also names for a reader on paper" {
+  tab = open(Story { extra: two_alarms }, no_alarms)
+  episode = "Wed, Feb 10, 2027, 5:00 AM to 6:00 AM"
+  expect breaches(tab) == [episode, "15 min"]
+  for (address, label) in [
+    ("/promise", "Episode 6 in the full summary"),
+    ("/summary?from=2027-02-01", "Episode 2 below"),
+  ] {
+    tab.visit(address)
+    expect tab.texts(css(".breaches small")) == [label]
+    tab.click(css(".breaches a"))
+    card = "#{tab.address().cut('#').1 else ""}"
+    expect tab.texts(css("{card} :is(h3, .source b)")) == [episode, "Ana", "Bo", "Cy"]
+  }
+
+  expect tab.address().starts_with("/summary?from=2027-02-01#")
+  expect tab.texts(css(".episode:has(li:nth-child(3)) header a")) == ["Episode 2"]
+}
+
+test "breaches have just their minutes since the promise, and a summary's just those on its dates" {
+  // The first runs through the noon at which the promise begins, and the second through another.
+  extra = [alarm("Bo", "2027-02-20 11:57"), alarm("Bo", "2027-02-01 11:54")]
+  all_day = Cover { ..no_alarms.cover, hours: Hours { start: 0, end: 1440 } }
+  tab = open(Story { extra }, Promise { ..no_alarms, cover: all_day })
+  (first, second) =
+    ("Mon, Feb 1, 2027, 11:54 AM to 12:04 PM", "Sat, Feb 20, 2027, 11:57 AM to 12:07 PM")
+  expect breaches(tab) == [first, "4 min", second, "10 min"]
+    and reason(tab).contains("14 min since")
+  tab.visit("/summary?from=2027-02-20")
+  expect breaches(tab) == [second, "7 min"] and reason(tab).contains("7 min since")
+  tab.visit("/summary?from=2027-02-21")
+  expect breaches(tab).is_empty() and tab.has_text(css(".whole-diary"), "14 min since")
+}
+
+test "a cut that's missed has no breaches" {
+  tab = open(Story {}, half_the_noise)
+  expect outcome(tab)[0] == not_kept and tab.count(css(".breaches")) == 0
+}
+
 const after_six = Story { noise_from_since: "06:00" }
 const five_minutes_early = Story { ..after_six, extra: [report("Ana", at("2027-02-10 05:55"), 65)] }
 
@@ -70,8 +111,10 @@ test "a promise with its own hours goes by those, whatever the quiet hours are" 
   expect outcome(later) == [kept, "60", "0"] and uncovered(later) == ["4 h"]
   tab = open(five_minutes_early, nothing_before_six)
   expect outcome(tab) == [not_kept, "60", "1"] and uncovered(tab) == ["4 h"]
+  expect breaches(tab) == ["Wed, Feb 10, 2027, 5:55 AM to 7:00 AM", "5 min"]
   shorten_quiet_hours(tab)
   expect outcome(tab) == [not_kept, "60", "1"] and uncovered(tab).is_empty()
+  expect breaches(tab) == ["Wed, Feb 10, 2027, 5:55 AM to 7:00 AM", "5 min"]
   expect reason(tab)
     == "The yard promised no noise between 10:00 PM and 6:00 AM. There has been 5 min since, on 1 night."
 }
@@ -116,6 +159,7 @@ const sunday_banging = report("Bo", at("2027-02-28 08:00"), 10, kind: :banging)
 test "noise outside quiet hours can break a promise, and changes no label or total" {
   tab = open(Story { extra: sunday_mornings(144) + [sunday_banging] }, quiet_sunday_mornings)
   expect outcome(tab)[0] == not_kept and reason(tab).contains("There has been 10 min since")
+  expect breaches(tab) == ["Sun, Feb 28, 2027, 8:00 AM to 8:10 AM", "10 min"]
   tab.click("Nights")
   expect tab.texts(css(".night:nth-of-type(2) :is(.date, .outcome)")) == ["Sat, Feb 27", "Quiet"]
   expect tab.texts(css(".totals dd"))[0] == "8 h"

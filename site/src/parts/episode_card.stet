@@ -8,6 +8,9 @@ import ../rules/survey
 import ../rules/timeline { Span }
 import ../words
 
+// No two episodes begin in the same minute.
+pub fn anchor(span: Span) -> HtmlName { "episode-{span.start}" }
+
 // An episode can run on outside the nights that are on show. `share` is how many of its minutes
 // were in their quiet hours, and `shown` names them, as in "this night".
 pub view EpisodeCard(
@@ -21,7 +24,7 @@ pub view EpisodeCard(
   neighbors = episodes.neighbors_in(episode.reports).size
   reported = episode.reports.sum(report => report.span().minutes())
 
-  <article class="episode">
+  <article class="episode" id={anchor(episode.span)}>
     <header>
       <h3>{words.day_and_times(episode.span)}</h3>
       <span class="badge" class.danger={intrusion > 0}>

@@ -1,18 +1,20 @@
 // The verdict on the yard's promise, and the figures behind it.
 import locale
 import ../rules/averages { Total }
+import ../rules/breaches { breaches_in }
 import ../rules/change { change_in }
 import ../rules/clock { Hours }
 import ../rules/cover { Cover, Covered, usual_cover }
 import ../rules/noisy_times
 import ../rules/periods { Period, Weekday }
 import ../rules/promise { Comparison, Promise, Verdict, needed_nights }
-import ../rules/survey { Dates }
+import ../rules/survey { Survey }
 import ../rules/uncovered { uncovered_minutes }
 import ../rules/weeks { Week }
 import ../promise_words
 import ../state
 import ../words
+import ./breach_list { BreachList }
 
 // The nights that were judged. Only the whole diary can say how things stand so far.
 pub type Scope = whole | extract
@@ -95,11 +97,18 @@ fn describe_change(comparison: Comparison, promised: Promise) -> Text {
   "{found} The yard promised a cut of {100 - promised.goal.percent_left}%."
 }
 
-pub view PromiseFindings(dates: Dates, promised: Promise, children: view()) {
+// `found` is a survey of the nights to judge.
+pub view PromiseFindings(
+  found: Survey,
+  promised: Promise,
+  is_in_summary: Bool = false,
+  children: view(),
+) {
+  live dates = found.dates
   live covered = state.covered_by(promised)
-  live comparison = promise.compare(@covered, dates, promised)
-  live uncovered = uncovered_minutes(state.entries, promised, state.shown.quiet_hours, dates)
-  live scope = if dates == state.dates { Scope.whole } else { :extract }
+  live comparison = promise.compare(@covered, @dates, promised)
+  live uncovered = uncovered_minutes(state.entries, promised, state.shown.quiet_hours, @dates)
+  live scope = if @dates == state.dates { Scope.whole } else { :extract }
 
   <section class="findings" aria-label={promise_words.terms(promised.goal, promised.cover)}>
     <header>
@@ -125,6 +134,9 @@ pub view PromiseFindings(dates: Dates, promised: Promise, children: view()) {
         <b>{words.duration(@uncovered)}</b>
         " of noise in quiet hours that it doesn't cover."
       </p>
+    }
+    if promised.goal == :stop and @comparison.verdict == :broken {
+      <BreachList breaches={breaches_in(found, @covered, promised)} is_in_summary={is_in_summary}/>
     }
     <div class="periods">
       <PeriodCard

@@ -47,10 +47,7 @@ pub fn Record.of(entries: [Entry]) -> Record {
     covers(result.listening.spans, minute) == was_heard(entries, minute)
   }
 
-  Record {
-    noise: noise_in(entries),
-    listening: Timeline.of(entries.map(entry => entry.span())),
-  }
+  Record { noise: noise_in(entries), listening: Timeline.of(entries.map(entry => entry.span())) }
 }
 
 pub fn noise_in(entries: [Entry]) -> Timeline {

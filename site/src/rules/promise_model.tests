@@ -1,9 +1,10 @@
 // A slow, plain reading of the rules for the promise, which shares no code with the real one.
 import random
+import ./breaches { breaches_in }
 import ./cover { usual_cover }
 import ./drawn { Drawn, changing_yard, nearly_heard_yard }
 import ./promise { Promise, Verdict }
-import ./survey { Dates }
+import ./survey { Dates, Survey }
 import ./uncovered { uncovered_minutes }
 
 // No weekday has over eight nights on a side, so every average is a whole number of these parts.
@@ -189,4 +190,27 @@ test "the noise that isn't covered is each noisy minute of quiet hours that isn'
   }
 
   expect uncovered_minutes(yard.entries, yard.promise, yard.quiet_hours, dates) == minutes
+}
+
+test "the breaches are the episodes that have a covered minute since, and add up to the total" (
+  seed: u64,
+) {
+  var rng = random.new(seed)
+  yard = changing_yard(edit rng).narrowed(edit rng)
+  dates = yard.some_dates(edit rng)
+  var minutes = List<Int>()
+  for number in dates.first..=dates.last {
+    own = plain_night(yard, number)
+    if not (own.is_since and yard.promise.cover.weekdays.has((number + 3) % 7)) { continue }
+    for time in own.noise { minutes.push(number * 1440 + 720 + time) }
+  }
+
+  found = Survey.of(yard.entries, yard.quiet_hours, dates, yard.dates.last)
+  listed = breaches_in(found, yard.covered(), yard.promise)
+  expect listed.map(breach => (breach.span, breach.minutes))
+    == found.episodes
+      .map(episode => (episode.span, minutes.count(minute => episode.span.has(minute))))
+      .filter(((_, count)) => count > 0)
+  expect listed.sum(breach => breach.minutes)
+    == promise.compare(yard.covered(), dates, yard.promise).since.all_noisy
 }

@@ -29,7 +29,12 @@ spec fn uncovered_on(night: Int, entries: [Entry], cover: Cover, quiet_hours: Ho
 
 // Minutes of noise in quiet hours that the promise doesn't cover, on the nights of `dates` from its
 // first on. A minute that it covers isn't one of them, whatever else was heard then.
-pub fn uncovered_minutes(entries: [Entry], promised: Promise, quiet_hours: Hours, dates: Dates) -> Int {
+pub fn uncovered_minutes(
+  entries: [Entry],
+  promised: Promise,
+  quiet_hours: Hours,
+  dates: Dates,
+) -> Int {
   claim result
     == range_list(max(dates.first, promised.first_night.day_number()), dates.last + 1)
       .sum(night => uncovered_on(night, entries, promised.cover, quiet_hours))

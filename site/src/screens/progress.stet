@@ -24,7 +24,7 @@ pub view Progress() at "/promise" in Frame {
     }
   </header>
   for recorded in state.promises {
-    <PromiseFindings dates={state.dates} promised={recorded.promise}>
+    <PromiseFindings found={state.whole_survey} promised={recorded.promise}>
       if not state.is_example {
         <button class="screen-only" on.click={@form = :change(recorded)}>
           "Change the promise"

@@ -60,7 +60,7 @@ view Document(dates: Dates, withdrawn: Int) {
       "Before and since the yard's {if state.promises.size > 1 { "promises" } else { "promise" }}"
     </h2>
     for recorded in state.promises {
-      <PromiseFindings dates={dates} promised={recorded.promise}/>
+      <PromiseFindings found={@found} promised={recorded.promise} is_in_summary={true}/>
     }
     if state.promises.is_empty() { <p>"No promise has been recorded."</p> }
     <h2>"Weekly patterns"</h2>
