@@ -1,12 +1,14 @@
 // A made-up street to look around before starting a diary. It always ends at last night.
 import random
 import ./rules/clock
+import ./rules/cover { Cover, usual_cover }
 import ./rules/diary { Diary, Entry, Kind }
 import ./rules/promise { Promise }
 import ./rules/street { Street }
 
 const nights_before = 35
 const nights_since = 28
+const nights_since_second = 21
 
 // Something that the yard does every week. `start` is in minutes after noon, and
 // `minutes_since` is how long it has lasted since the promise.
@@ -75,13 +77,26 @@ pub fn example_street(last_night: Int) -> Street {
     for entry in entries_on(last_night - age, age) { diary.add(entry) }
   }
 
-  promise = Promise {
+  halving = Promise {
     first_night: clock.evening_of(last_night - nights_since + 1),
     goal: :half,
     words: "We're rescheduling our deliveries, and you can expect night-time noise to be cut in half.",
   }
 
-  Street { name: "Tanner's Lane", quiet_hours: clock.usual_quiet_hours, promises: [promise], diary }
+  // This one is kept, though the street is hardly quieter for it.
+  no_cages = Promise {
+    first_night: clock.evening_of(last_night - nights_since_second + 1),
+    goal: :stop,
+    words: "The forklift and the cages won't be used at night again.",
+    cover: Cover { ..usual_cover, kinds: [:forklift] },
+  }
+
+  Street {
+    name: "Tanner's Lane",
+    quiet_hours: clock.usual_quiet_hours,
+    promises: [halving, no_cages],
+    diary,
+  }
 }
 
 fn entries_on(night: Int, age: Int) -> List<Entry> {

@@ -8,9 +8,12 @@ test "the example tells the same story on whichever weekday it's opened" {
   street = example_street(last)
   entries = street.diary.entries.values()
   found = Survey.of(entries, street.quiet_hours, Dates { first: last - 62, last }, last)
-  promised = street.promises[0]
   now = clock.whole_night(last).end
-  covered = Covered.of(entries, promised.cover, street.quiet_hours, found.dates, now)
-  expect promise.compare(covered, found.dates, promised).verdict == :broken
+  verdicts = street.promises.map(promised => {
+    covered = Covered.of(entries, promised.cover, street.quiet_hours, found.dates, now)
+    promise.compare(covered, found.dates, promised).verdict
+  })
+
+  expect verdicts == [:broken, :kept]
   expect patterns.patterns_in(found.nights).map(slot => slot.weekday).sorted() == [1, 3, 4]
 }

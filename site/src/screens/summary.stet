@@ -113,22 +113,32 @@ view Method(dates: Dates, withdrawn: Int) {
       "A night is well heard if someone was listening for at least {nights.needed_percent}% of its quiet hours. It's quiet only if it was well heard and no noise was reported in those hours."
     </li>
     <li>
-      "A night is still to come until its quiet hours are over, or an entry reaches into them. Its episodes are listed, but it's left out of the unknown nights, and of the promise's nights and weeks."
+      "A night is still to come until its quiet hours are over, or an entry reaches into them. Its episodes are listed, but it's left out of the unknown nights, and of a promise's nights and weeks."
     </li>
     <li>
-      "A night before the promise counts if it was well heard. A night since also needs someone listening for {nights.needed_percent}% of its weekday's noisy times, which are the minutes of the quiet hours that had noise on any night of that weekday before the promise. For a promise of no noise, all of them have to be heard."
+      "Each promise is judged alone, by what it covers: its kinds of noise, the nights of its weekdays, and its hours. A night runs from noon to noon, so Sunday morning belongs to Saturday night. For a promise with its own hours, those decide whether a night is well heard or still to come. The totals, the nights' labels, the episodes and the patterns go by all noise and the quiet hours."
+    </li>
+    <li>
+      "A report of a kind that a promise doesn't cover only counts as listening for it, and a minute with any covered kind counts once. A report has one kind, so neighbors have to report each kind that they hear."
+    </li>
+    <li>
+      "A night before the promise counts if it was well heard. A night since also needs someone listening for {nights.needed_percent}% of its weekday's noisy times, which are the minutes of the promise's hours that had covered noise on any night of that weekday before the promise. For a promise of no noise, all of them have to be heard."
       if dates != state.dates {
-        " Those come from the whole diary. If all its noise is since the promise and outside these dates, the times of that noise are used."
+        " Those come from the whole diary. If all its covered noise is since the promise and outside these dates, the times of that noise are used."
       }
     </li>
     <li>
-      "The figures before and since are minutes of noise in quiet hours in a typical week: each weekday's average over its nights that count, added up. A weekday with no night that counts before is left out of both. Noise that nobody was home to hear before the promise can't be known."
+      "The figures before and since are minutes of covered noise in a typical week: each weekday's average over its nights that count, added up. A weekday with no night that counts before is left out of both. Noise that nobody was home to hear before the promise can't be known."
     </li>
     <li>
-      "A verdict takes as many nights that count on each side as the promise has weekdays, and at least {fewest_nights}, including one since for each weekday that has noisy times. A promise of no noise needs none before, and any noise in quiet hours breaks it. No promise is called kept until each of its weekdays has a night that counts since. Noise can still move to a time of night when nobody listens."
+      "A verdict takes as many nights that count on each side as the promise has weekdays, and at least {fewest_nights}, including one since for each weekday that has noisy times. A promise of no noise needs none before, and any covered noise breaks it. No promise is called kept until each of its weekdays has a night that counts since. Noise can still move to a time of night when nobody listens."
     </li>
     <li>
-      "Noise that's left out of the figures is tried both ways, first added to its weekday since the promise and then instead before it. The first try also adds, as noise, each minute of the noisy times that nobody heard on a night since that counts. A promised cut is kept if the first try meets it, not kept if the second doesn't, and otherwise too close to call. The verdict uses exact figures, a tie keeps the promise, and the percentage is rounded against the yard."
+      "Covered noise that's left out of the figures is tried both ways, first added to its weekday since the promise and then instead before it. The first try also adds, as noise, each minute of the noisy times that nobody heard on a night since that counts. A promised cut is kept if the first try meets it, not kept if the second doesn't, and otherwise too close to call. The verdict uses exact figures, a tie keeps the promise, and the percentage is rounded against the yard."
+    </li>
+    <li>
+      "The noise that a promise doesn't cover is every other noisy minute of the quiet hours, from its first night on. Under a broken promise of no noise, each episode that broke it is listed with just its covered minutes since, and those add up to the verdict's total."
+      if dates != state.dates { " Both are for these dates alone." }
     </li>
     <li>
       "Patterns are found from stretches: one quarter of an hour, or two in a row within a night, each of which has had noise on that weekday. A week without noise in a stretch counts against it if someone listened for {nights.needed_percent}% of any one of its quarters. It recurs if at least {needed_repeats} weeks had noise in it, and no more count against it than had noise. Stretches that recur and overlap make one pattern, whose counts are for its whole time."

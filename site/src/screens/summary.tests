@@ -114,6 +114,13 @@ test "the summary says how the promise was judged, and where an extract's noisy 
   expect tab.has_text(css(".method"), "from the whole diary")
 }
 
+test "the summary says how a promise's cover is counted, and that each kind has to be reported" {
+  tab = open_street(mill_lane(), "/summary")
+  for words in ["judged alone", "report each kind that they hear", "doesn't cover is", "broke it"] {
+    expect tab.has_text(css(".method"), words)
+  }
+}
+
 test "the summary says how patterns were found, and what that can get wrong" {
   tab = open_street(mill_lane(), "/summary")
   for words in ["80% of any one of its quarters", "across noon", "by chance"] {
