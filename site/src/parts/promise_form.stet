@@ -47,7 +47,7 @@ pub view PromiseForm(shown: Recorded?, on.close) {
   <dialog.AlertDialog aria-label="The promise" on.close={on.close()}>
     <form on.submit={submit() catch found { @problem = found }} on.input={@problem = none}>
       <h2>"What did the yard promise?"</h2>
-      <div class="pair">
+      <div class="pair goal">
         <label>
           "From the night of"
           <input type="date" required min="2000-01-01" value={edit @first_night}/>
@@ -104,7 +104,10 @@ pub view PromiseForm(shown: Recorded?, on.close) {
       <p class="preview" role="status">
         {promise_words.terms(@goal, typed_cover()) catch _ { "" }}
       </p>
-      if @problem is some(problem) { <p class="alert danger" role="alert">{problem.message}</p> }
+      if @problem is some(problem) {
+        // The form is long, so taking the focus brings this into sight.
+        <p class="alert danger" role="alert" tabindex="-1" autofocus>{problem.message}</p>
+      }
       <footer>
         if shown is some(recorded) {
           <button type="button" class="ghost danger" on.click={remove(recorded)}>

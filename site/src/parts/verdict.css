@@ -1,4 +1,5 @@
 .findings { display: grid; grid-template-columns: minmax(0, 1fr); gap: 1.25rem }
+.findings > :global(*) { margin-block: 0 }
 h3, h4, p, dl, dd, figure { margin: 0; max-width: none }
 
 .verdict { padding: 1.1rem 1.4rem; border-radius: var(--radius); background: var(--secondary) }

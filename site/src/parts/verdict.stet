@@ -128,15 +128,15 @@ pub view PromiseFindings(
       <p>{reason(@comparison, promised, @scope)}</p>
     </div>
     if @scope == :extract { <WholeDiary covered={@covered} promised={promised}/> }
+    if promised.goal == :stop and @comparison.verdict == :broken {
+      <BreachList breaches={breaches_in(found, @covered, promised)} is_in_summary={is_in_summary}/>
+    }
     if @uncovered > 0 {
       <p class="uncovered">
         "Since this promise began, {if @scope == :extract { "these dates have had" } else { "there has been" }} "
         <b>{words.duration(@uncovered)}</b>
         " of noise in quiet hours that it doesn't cover."
       </p>
-    }
-    if promised.goal == :stop and @comparison.verdict == :broken {
-      <BreachList breaches={breaches_in(found, @covered, promised)} is_in_summary={is_in_summary}/>
     }
     <div class="periods">
       <PeriodCard

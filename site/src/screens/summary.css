@@ -3,6 +3,7 @@
 
 .document { display: flex; flex-direction: column; gap: 1rem }
 .document > p, .method { margin: 0; max-width: none }
+.document > :global(section + section) { margin-top: 1rem; padding-top: 1.25rem; border-top: 1px solid var(--muted-foreground) }
 h1 { font-size: 2.4rem; overflow-wrap: anywhere }
 h2 { margin: 1.5rem 0 0; padding-top: 0.75rem; border-top: 2px solid var(--foreground); break-after: avoid }
 .introduction { overflow-wrap: anywhere; font: 1.2rem/1.45 var(--font-heading) }
