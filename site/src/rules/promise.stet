@@ -162,12 +162,18 @@ fn compare_nights(nights: [Night], terms: Terms, goal: Goal) -> Comparison {
       and every number in terms.weekdays { terms.times[number].size == 0 }
   }
 
-  readings = nights.map(night => Reading.of(night, terms))
+  readings = readings_of(nights, terms)
   found = Comparison.of(readings, terms, goal)
   proof night_totals.sides_agree(found.before, found.since, readings, nights, terms)
   proof night_totals.weekdays_agree(found.weekdays, readings, nights, terms)
   proof weeks_agree(found.weeks, readings, nights, terms)
   found
+}
+
+pub fn readings_of(nights: [Night], terms: Terms) -> List<Reading> {
+  claim night_totals.are_read(result, nights, terms)
+
+  nights.map(night => Reading.of(night, terms))
 }
 
 fn Comparison.of(readings: [Reading], terms: Terms, goal: Goal) -> Comparison {

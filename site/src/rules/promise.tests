@@ -182,3 +182,25 @@ test "a promise is never kept if a weekday's nights since were mostly missed" (s
     }
   }
 }
+
+test "turning the noise that isn't covered into listening changes none of a promise's findings" (
+  seed: u64,
+) {
+  var rng = random.new(seed)
+  yard = drawn.changing_yard(edit rng).narrowed(edit rng)
+  cover = yard.promise.cover
+  var entries = yard.entries.map(entry => Entry { ..entry, noise: none })
+  for entry in yard.entries {
+    number = clock.night_of(entry.start)
+    if not cover.kinds.any(kind => entry.noise == kind) { continue }
+    if not cover.weekdays.has(clock.weekday_of(number)) { continue }
+    window = (cover.hours else yard.quiet_hours).on(number)
+    (start, end) = (max(entry.start, window.start), min(entry.end, window.end))
+    if start < end { entries.push(Entry { ..entry, start, end }) }
+  }
+
+  for dates in [yard.dates, yard.some_dates(edit rng)] {
+    expect compare(Drawn { ..yard, entries }.covered(), dates, yard.promise)
+      == compare(yard.covered(), dates, yard.promise)
+  }
+}

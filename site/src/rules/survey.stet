@@ -45,6 +45,13 @@ pub fn dates_so_far(entries: [Entry], quiet_hours: Hours, now: Int) -> Dates {
     noon_on(result.first) <= entry.start and entry.end <= noon_on(result.last + 1)
   }
 
+  // They begin with the first entry, or else with the last night whose quiet hours are over.
+  claim if entries.is_empty() {
+    result.first == result.last
+  } else {
+    any entry in entries { entry.start < noon_on(result.first + 1) }
+  }
+
   // They reach the last night whose quiet hours are over, and go further only for an entry.
   claim now < noon_on(result.last + 1) + quiet_hours.end
   claim noon_on(result.last) + quiet_hours.end <= now

@@ -49,6 +49,8 @@ pub proof fn never_passes(
 
   // The whole diary has the night of that minute, so its noise is seen.
   prove all_dates.first <= night <= all_dates.last
+  prove range_list(all_dates.first, all_dates.last + 1)[night - all_dates.first] == night
+  prove whole.nights.map(one => one.number).has(night)
   prove any one in whole.nights { one.number == night }
   prove range_list(hours.start, hours.end)[time - hours.start] == time
   prove every one in whole.nights { one.number != night or one.tally.noisy > 0 }
