@@ -57,10 +57,6 @@ pub fn breaches_in(found: Survey, diary: Covered, promised: Promise) -> List<Bre
   var breaches = List<Breach>()
   for at, episode in found.episodes {
     invariant every breach in breaches { breach.at < at }
-    invariant every done in 0..at {
-      covered_minutes(found.episodes[done].span, disturbed, diary.hours) <= 0
-        or any breach in breaches { breach.at == done }
-    }
 
     invariant breaches.sum(breach => breach.minutes)
       == found.episodes[..at].sum(one => covered_minutes(one.span, disturbed, diary.hours))
@@ -162,17 +158,12 @@ proof fn a_night_is_shared_out(
 
   claim night.tally.noisy == found.sum(episode => noise_in(episode.span, night, hours))
 
-  prove every time in hours.start..hours.end {
-    not is_noisy(night, time) or was_noisy(entries, noon_on(night.number) + time)
-  }
-
   episodes_share_out(spans, night, hours)
   count_same(
     range_list(hours.start, hours.end),
     time => covers(spans, noon_on(night.number) + time) and is_noisy(night, time),
     time => is_noisy(night, time),
   )
-  prove night.tally.noisy == spans.sum(span => noise_in(span, night, hours))
 }
 
 // No minute is in two episodes.
@@ -185,29 +176,7 @@ proof fn episodes_share_out(spans: [Span], night: Night, hours: Hours) {
   if spans.size > 0 {
     spec (rest, last) = (spans[..spans.size - 1], spans[spans.size - 1])
     episodes_share_out(rest, night, hours)
-    count_parts(
-      range_list(hours.start, hours.end),
-      time => covers(spans, noon_on(night.number) + time) and is_noisy(night, time),
-      time => covers(rest, noon_on(night.number) + time) and is_noisy(night, time),
-      time => last.start <= noon_on(night.number) + time < last.end and is_noisy(night, time),
-    )
   }
-}
-
-proof fn count_parts(
-  times: [Int],
-  all: fn(Int) -> Bool,
-  one: fn(Int) -> Bool,
-  other: fn(Int) -> Bool,
-) {
-  require every time in times {
-    all(time) == (one(time) or other(time)) and not (one(time) and other(time))
-  }
-
-  decreases times.size
-  claim times.count(all) == times.count(one) + times.count(other)
-
-  if times.size > 0 { count_parts(times[..times.size - 1], all, one, other) }
 }
 
 proof fn quiet_nights_add_nothing(nights: [Night], dates: Dates, first: Int) {

@@ -81,19 +81,9 @@ proof fn listening_sets_the_dates(
 
   prove every entry in entries {
     was_heard(others, entry.start) and was_heard(others, entry.end - 1)
-  } by {
-    prove was_heard(entries, entry.start) and was_heard(entries, entry.end - 1)
   }
 
-  prove every entry in others { was_heard(entries, entry.start) } by {
-    prove was_heard(others, entry.start)
-  }
-
-  prove every entry in entries {
-    noon_on(other_dates.first) <= entry.start and entry.end <= noon_on(other_dates.last + 1)
-  }
-
-  prove entries.is_empty() == others.is_empty()
+  prove every entry in others { was_heard(entries, entry.start) }
 }
 
 // Nothing in these hours tells the two nights apart.
@@ -139,7 +129,6 @@ proof fn alike_nights_have_one_set_of_terms(
 
   spec first = terms.first_night
   spec earlier = one.nights.filter(night => night.number < first)
-  prove every at, night in one.nights { has_same_noise(other.nights[at], night, one.hours) }
   same_noise_same_times(other.nights, one.nights, one.hours)
   same_noise_same_times(other.nights.filter(night => night.number < first), earlier, one.hours)
   prove every number in 0..7 { are_times_in(terms.times[number], one.hours) } by {
