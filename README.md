@@ -16,8 +16,9 @@ The page opens on a made-up street. **Start your own diary** replaces that.
 
 - **I heard noise** adds a report, and **Time it now** times one to write up later.
 - **I was home** says when you could have heard something, for up to 31 nights at once.
-- **Nights**, **Patterns** and **Promise** show the findings. **Summary** puts them in a dated
-  document, with every original report, to print or save as a PDF.
+- **Nights**, **Patterns** and **Promise** show the findings, and the last is where promises are
+  recorded. Patterns can be split at any promise's first night. **Summary** puts the findings in a
+  dated document, with every original report, to print or save as a PDF.
 - **Entries** is where a mistake is withdrawn. It stays on record, and can be restored. A summary
   says how many were withdrawn.
 - **Share** downloads the diary as a file, and merges a neighbor's. The diary is kept only in your
@@ -151,21 +152,35 @@ from the diary's entries to the values that a screen is given, and stop there.
 - Each episode's minutes in quiet hours are exact, both in all and on those dates, where they add up
   to the total.
 
-**The promise** (promise.stet, change.stet, missed_times.stet, unchanged_yard.stet)
+**What a promise covers** (cover.stet, other_noise.stet, uncovered.stet, breaches.stet)
+
+- A promise is judged from just the diary's nights of its weekdays. Their noise is exactly the
+  minutes of its hours that have a report of a covered kind, their listening is everyone's, and each
+  is over when those hours are.
+- If two diaries agree about when someone was listening, and about the noise that a promise covers,
+  it has the same verdict, totals and weeks in both, and so the same figures. That holds for a
+  summary's dates too. The rule is never given another promise, and that no screen mixes them up is
+  only tested.
+- The minutes of noise that it doesn't cover are exact, for any dates.
+- Its breaches are just the episodes that have a covered minute since, on the dates judged, in
+  order. Each has just those minutes, and they add up to the total that the verdict gives. When
+  they're shown, and where each leads, is only tested.
+
+**A promise's verdict** (promise.stet, change.stet, missed_times.stet, unchanged_yard.stet)
 
 - A promise that's called kept would still be kept if noise had been reported at every noisy time
-  that was missed, on the nights since that count. That holds for any goal and any dates for a
-  summary.
-- If all that's reported repeats every week for whoever is listening, and any of it is in quiet
-  hours, the promise is never called kept. That holds for any hours at home, any goal and any dates
+  that was missed, on the nights since that count. That holds for any goal, any cover and any dates
   for a summary.
+- If some noise that a promise covers has been reported, and all such noise repeats every week for
+  whoever is listening, the promise is never called kept. That holds whatever the other noise does,
+  and for any hours at home, any goal and any dates for a summary.
 - The noisy times, and the nights that count, are just those described above. A promise is only
-  called kept if enough nights count, including one since on each of the seven weekdays, and only
+  called kept if enough nights count, including one since on each of its weekdays, and only
   one that would be kept waits for a weekday without noisy times. When it's too soon to say, the
   reason that's chosen is true. A weekday's stretch to listen in runs from the first of its noisy
   times to the last.
 - The totals before and since, each weekday's and each week's are those of just their own nights.
-  The weeks are in order, each night that has come is in one, and none straddles the promise. A week
+  The weeks are in order, each of its nights that has come is in one, and none straddles the promise. A week
   in which no night counts is never given a bar of zero.
 - Each weekday's averages come from its totals, and each figure is their exact sum, or unknown, as
   described above. It's rounded to the nearest minute.
@@ -202,7 +217,13 @@ from the diary's entries to the values that a screen is given, and stop there.
   neighbor is only tested.
 - Before a merge, the lists of your entries that it withdraws and restores are exact, and so is the
   count of those that it finds reworded. The order of the lists is only tested. Their quiet hours
-  and promise are taken just when that's chosen.
+  are taken just when that's chosen.
+- A merge leaves each of your promises as it is, in its place. It offers just those of the file's
+  that you don't have, once each, and adds just the ones that are chosen. Which start ticked is only
+  tested.
+- Promises are listed by first night, and then as recorded. Changing or removing one loses no promise
+  that differs from it. A promise that the form accepts covers just the kinds and nights that were
+  ticked. Its hours, and what the form refuses, are only tested.
 - A form's times are accepted just when they're complete, of an allowed length, over and no more
   than 366 days old, and are kept as typed. Refusing a report across a change of the clocks is only
   tested.
@@ -210,8 +231,8 @@ from the diary's entries to the values that a screen is given, and stop there.
 
 ## What's only tested
 
-- Which entries, dates, hours and time each screen passes to the rules, and the saving and reading
-  of files and storage.
+- Which entries, dates, hours, time and promise each screen passes to the rules, and the saving and
+  reading of files and storage, including those from before there could be several promises.
 - Everything that's drawn or put into words, including the heights of the bars, the dashed line,
   the mark on an incomplete week, and the counts of nights, reports and withdrawals.
 - The stopwatch, and that erasing leaves no copy behind.
@@ -219,12 +240,12 @@ from the diary's entries to the values that a screen is given, and stop there.
 
 Page tests read those back from small streets whose answers were worked out by hand. They also try
 mistakes in the forms, two tabs at once, two browsers that swap files, damaged files, full storage,
-changes of the clocks, the map's keys, a phone's width, random clicks and two years of entries. The
-promise's verdict, figures and bars, and the patterns, are also compared with slow, plain versions
-of their rules, on random diaries. The printed layout has only been looked at.
+changes of the clocks, the map's keys, a phone's width, random clicks and two years of entries. A
+promise's verdict, figures, bars, breaches and uncovered noise, and the patterns, are also compared
+with slow, plain versions of their rules, on random diaries. The printed layout has only been looked at.
 
-An entry's dates and length, and the quiet hours, are checked at run time, whenever one is made or
-read from a file.
+An entry's dates and length, the quiet hours and what a promise covers are checked at run time,
+whenever one is made or read from a file.
 
 ## Limits
 
@@ -244,6 +265,11 @@ read from a file.
   an hour, and the hour that's repeated is treated as one.
 - If the saved diary can't be read, the page warns of that until the next save, and can only get it
   back from a file. If a save fails, download the diary before reloading.
+- A promise has no identity beyond its details. So if you change or remove one, a neighbor's file
+  that has the old one offers it again. If another tab changes or removes it while your form is
+  open, saving adds yours as a new one.
+- A neighbor whose page is from before there could be several promises has to reload it to open a
+  newer file.
 - What's typed in a form is lost if it's closed, or the page is reloaded, before it's added.
 - A report has one kind, so neighbors have to report each kind that they hear. An alarm that's heard
   over an engine, and reported only as the engine, doesn't count against a promise about alarms.
@@ -256,6 +282,8 @@ a file for each address, and parts/ has what those are built from.
 
 The page uses Stet's look, data_table, dialog, toasts, tabs, tooltips, list_keys, combobox, uploads,
 avatar and icons. The strips, the map of the week and the calendar are drawings, so they don't use
-data_table. Nor do the summary's episodes, which have to print whole with their quotes, or the
-entries that a merge would change, which are quotes to read in a dialog. The list from uploads is
-left out, since no file is sent anywhere.
+data_table. Nor do the summary's episodes, which have to print whole with their quotes, a promise's
+breaches, which are links in one fixed order, or the entries that a merge would change, which are
+quotes to read in a dialog. The list from uploads is left out, since no file is sent anywhere. A
+promise's kinds and nights are plain checkboxes and not combobox's MultiSelect, since there are only
+seven of each and all should be in sight.

@@ -2,6 +2,7 @@ import test_tabs { BrowserTab, css, open_tab }
 import ./mill_lane { mill_lane, open_street, street_of }
 import ./rules/promise { Promise }
 import ./rules/samples { at, date, home, report }
+import ./tuesday_yard { nothing_before_six }
 
 with test_tabs
 
@@ -40,6 +41,7 @@ test "every screen fits a phone, even with long names and words" {
   var street = mill_lane()
   street.name = "W".repeat(60)
   street.diary.add(report("M".repeat(60), at("2027-02-03 05:20"), 90, "A".repeat(200)))
+  street.promises.push(Promise { ..nothing_before_six, words: "B".repeat(200) })
   tab = open_street(street, "/")
   tab.resize(360, 740)
   for address in addresses {
