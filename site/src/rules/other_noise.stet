@@ -4,7 +4,7 @@ import ./clock { Hours, noon_on }
 import ./cover { Covered }
 import ./diary { Entry }
 import ./nights { Night, is_heard, is_noisy, was_heard }
-import ./noisy_times { are_times_in, has_same_noise, same_noise_same_times }
+import ./noisy_times { are_times_in, same_noise_same_times }
 import ./periods { Reading, Terms, does_count, reads, unheard_on }
 import ./promise { Comparison, Promise, compare }
 import ./survey { Dates, dates_so_far }
