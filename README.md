@@ -19,6 +19,10 @@ The page opens on a made-up street. **Start your own diary** replaces that.
 - **Nights**, **Patterns** and **Promise** show the findings, and the last is where promises are
   recorded. Patterns can be split at any promise's first night. **Summary** puts the findings in a
   dated document, with every original report, to print or save as a PDF.
+- **Hide neighbors' names**, beside the summary's dates, makes it say "Neighbor 1", "Neighbor 2" and
+  so on instead. Tick it before you print a summary for the yard. A key then shows who's who, and is
+  never printed. Numbers can change when an entry is added, withdrawn or restored, so write down the
+  key for each summary that you send. Reports are still quoted word for word, so read them for names.
 - **Entries** is where a mistake is withdrawn. It stays on record, and can be restored. A summary
   says how many were withdrawn.
 - **Share** downloads the diary as a file, and merges a neighbor's. The diary is kept only in your
@@ -55,6 +59,23 @@ The brief's three rules come first.
 8. **A merge never changes or removes one of your promises.** It offers each of the file's that
    differs from all of yours in some detail, and adds those that you tick. They start ticked only if
    you have no promise. One that's in the file twice is offered once.
+9. **Within a summary, each neighbor has one number, and no two share one.** "How names are hidden"
+   says who gets which.
+10. **Hiding names changes no figure, verdict, pattern or breach, and nothing that's saved.** The
+    street's name stays, and the other screens and the file that you share keep the real names.
+
+## How names are hidden
+
+- Neighbors are numbered by the start of each one's earliest entry that's counted, whether it's a
+  report or time at home. Someone with no entry that's counted gets no number, and two spellings of a
+  name are one neighbor.
+- A tie is broken alphabetically, ignoring case, and in the same way whatever the browser's language.
+  Émile comes before Eve, and Flat 2 before Flat 10.
+- The numbers come from the whole diary, so summaries of different dates agree. The key has all of
+  them, and the introduction lists those with an entry on its dates, in order of number.
+- The badge beside a report has just the number, in the same color for everyone.
+- The tick is kept in the page's address, as the dates are. So it survives a reload and Back, and
+  starts unticked when you open Summary from the menu.
 
 ## What a promise covers
 
@@ -273,6 +294,8 @@ whenever one is made or read from a file.
 - What's typed in a form is lost if it's closed, or the page is reloaded, before it's added.
 - A report has one kind, so neighbors have to report each kind that they hear. An alarm that's heard
   over an engine, and reported only as the engine, doesn't count against a promise about alarms.
+- Hiding names doesn't touch what anyone wrote, because of rule 3. A name or an address in a report's
+  words, or in a promise's, is still printed, and the page says so beside the key.
 - The quiet hours are the same every night, and a promise's hours are the same on each of its nights.
 
 ## The code
