@@ -60,6 +60,8 @@ pub fn dates(dates: Dates) -> Text {
   if dates.first == dates.last { first } else { "{first} to {last}" }
 }
 
+pub fn neighbor(number: Int) -> Text { "Neighbor {number}" }
+
 pub fn what(entry: Entry) -> Text { entry.noise?.label else "At home" }
 
 pub fn outcome(of_night: Night) -> Text {

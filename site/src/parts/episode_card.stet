@@ -4,6 +4,7 @@ import locale
 import ../rules/clock { Hours }
 import ../rules/diary { Entry }
 import ../rules/episodes { Episode }
+import ../rules/numbering { Numbering }
 import ../rules/survey
 import ../rules/timeline { Span }
 import ../words
@@ -12,12 +13,14 @@ import ../words
 pub fn anchor(span: Span) -> HtmlName { "episode-{span.start}" }
 
 // An episode can run on outside the nights that are on show. `share` is how many of its minutes
-// were in their quiet hours, and `shown` names them, as in "this night".
+// were in their quiet hours, and `shown` names them, as in "this night". With a `numbering`, the
+// neighbors' names are hidden.
 pub view EpisodeCard(
   episode: Episode,
   quiet_hours: Hours,
   share: Int,
   shown: Str,
+  numbering: Numbering? = none,
   children: view(),
 ) {
   intrusion = survey.whole_intrusion(episode.span, quiet_hours)
@@ -47,12 +50,14 @@ pub view EpisodeCard(
       }
     </p>
     <ul>
-      for report in episode.reports { <Report report={report} whole={episode.span}/> }
+      for report in episode.reports {
+        <Report report={report} whole={episode.span} numbering={numbering}/>
+      }
     </ul>
   </article>
 }
 
-view Report(report: Entry, whole: Span) {
+view Report(report: Entry, whole: Span, numbering: Numbering?) {
   fn percent(minutes: Int) -> F64 { (F64(minutes * 100) / F64(whole.minutes())).round_to(2) }
 
   when = if words.needs_days(whole) {
@@ -61,11 +66,20 @@ view Report(report: Entry, whole: Span) {
     words.times(report.span())
   }
 
+  number = numbering.map(
+    numbers => numbers.number_of(report.neighbor) else panic("a counted report has a number")
+  )
+
   <li class="report">
-    <avatar.Avatar name={report.neighbor}/>
+    // An Avatar would give Neighbor 1 and Neighbor 10 the same initials.
+    if number is some(digits) {
+      <span class="avatar">"{digits}"</span>
+    } else {
+      <avatar.Avatar name={report.neighbor}/>
+    }
     <div>
       <p class="source">
-        <b dir="auto">{report.neighbor}</b>
+        <b dir="auto">{number.map(words.neighbor) else report.neighbor}</b>
         " · {when} · {report.noise?.label else ""}"
       </p>
       if not report.words.is_blank() { <blockquote dir="auto">{report.words}</blockquote> }

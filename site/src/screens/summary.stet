@@ -11,14 +11,22 @@ import ../parts/verdict { PromiseFindings }
 import ../rules/clock
 import ../rules/episodes
 import ../rules/nights
+import ../rules/numbering { Numbering }
 import ../rules/patterns { needed_repeats }
 import ../rules/promise { fewest_nights }
 import ../rules/survey { Dates, Survey }
 import ../state
 import ../words
 
-pub view Summary(edit from: time.Date? = none, edit to: time.Date? = none) at "/summary" in Frame {
+pub view Summary(
+  edit from: time.Date? = none,
+  edit to: time.Date? = none,
+  edit hide_names: Bool = false,
+) at "/summary" in Frame {
   live chosen = state.dates.between(@from, @to)
+
+  // This takes the whole diary, so that summaries of different dates agree.
+  live numbering = if @hide_names { some(Numbering.of(state.entries)) } else { none }
 
   // This goes by the dates that were asked for, since a withdrawal can shorten the diary's own.
   live withdrawn = state.shown.diary.entries.count(
@@ -31,12 +39,13 @@ pub view Summary(edit from: time.Date? = none, edit to: time.Date? = none) at "/
     <label>"First night" <input type="date" value={edit @from}/></label>
     <label>"Last night" <input type="date" value={edit @to}/></label>
     <p class="muted">"Leave these blank for the whole diary."</p>
+    <label><input type="checkbox" checked={edit @hide_names}/>"Hide neighbors' names"</label>
     <button class="primary" disabled={@chosen is none} on.click={Window.print()}>
       <Icon name={icons.printer}/>"Print or save as PDF"
     </button>
   </div>
   if @chosen is some(dates) {
-    <Document dates={dates} withdrawn={@withdrawn}/>
+    <Document dates={dates} withdrawn={@withdrawn} numbering={@numbering}/>
   } else {
     <p class="empty">
       "No nights are between those dates. The diary covers {words.dates(state.dates)}."
@@ -44,7 +53,7 @@ pub view Summary(edit from: time.Date? = none, edit to: time.Date? = none) at "/
   }
 }
 
-view Document(dates: Dates, withdrawn: Int) {
+view Document(dates: Dates, withdrawn: Int, numbering: Numbering?) {
   live found = Survey.of(state.entries, state.shown.quiet_hours, dates, state.last_over)
 
   <div class="document">
@@ -54,7 +63,7 @@ view Document(dates: Dates, withdrawn: Int) {
         "Prepared on {locale.date(clock.date_of(state.now), :long)}, at {words.time(state.now)}"
       </p>
     </hgroup>
-    <Introduction dates={dates} nights={@found.nights.size}/>
+    <Introduction dates={dates} nights={@found.nights.size} numbering={numbering}/>
     <Totals survey={@found}/>
     <h2>
       "Before and since the yard's {if state.promises.size > 1 { "promises" } else { "promise" }}"
@@ -77,6 +86,7 @@ view Document(dates: Dates, withdrawn: Int) {
         quiet_hours={@found.quiet_hours}
         share={@found.intrusion(episode)}
         shown="these dates"
+        numbering={numbering}
       >
         <a href="/nights/{clock.evening_of(clock.night_of(episode.span.start))}">
           "Episode {index + 1}"
@@ -88,7 +98,7 @@ view Document(dates: Dates, withdrawn: Int) {
   </div>
 }
 
-view Introduction(dates: Dates, nights: Int) {
+view Introduction(dates: Dates, nights: Int, numbering: Numbering?) {
   live neighbors =
     episodes.neighbors_in(state.entries.filter(entry => entry.span().overlaps(dates.span())))
 
@@ -99,8 +109,14 @@ view Introduction(dates: Dates, nights: Int) {
       "That's part of a diary that covers {words.dates(state.dates)}. "
     }
     "Quiet hours are {words.hours(state.shown.quiet_hours)}."
-    if not @neighbors.is_empty() { " The entries are by {locale.list(@neighbors.sorted())}." }
+    if not @neighbors.is_empty() { " {credit(@neighbors, numbering)}" }
   </p>
+}
+
+fn credit(neighbors: [Text], numbering: Numbering?) -> Text {
+  hidden = numbering else return "The entries are by {locale.list(neighbors.sorted())}."
+  numbers = neighbors.map(name => hidden.number_of(name) else panic("a counted entry has a number"))
+  "The entries are by {locale.list(numbers.sorted().map(words.neighbor))}. Numbers stand in for their names."
 }
 
 view Method(dates: Dates, withdrawn: Int) {
