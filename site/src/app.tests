@@ -44,7 +44,7 @@ test "every screen fits a phone, even with long names and words" {
   street.promises.push(Promise { ..nothing_before_six, words: "B".repeat(200) })
   tab = open_street(street, "/")
   tab.resize(360, 740)
-  for address in addresses {
+  for address in addresses[..] + ["/summary?hide_names=true"] {
     tab.visit(address)
     expect (address, tab.overflows_horizontally(css("html"))) == (address, false)
   }

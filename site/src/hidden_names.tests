@@ -1,6 +1,6 @@
 // A summary that says "Neighbor 1" in place of a name.
 import random
-import test_tabs { BrowserTab, css }
+import test_tabs { BrowserTab, css, open_tab, wait }
 import unicode
 import ./mill_lane { open_street, street_of }
 import ./rules/clock
@@ -40,16 +40,25 @@ fn entries_by(tab: BrowserTab) -> Text {
 
 fn reporters(tab: BrowserTab) -> List<Text> { tab.texts(css(".source b")) }
 
+fn has_word(text: Str, word: Str) -> Bool {
+  unicode.split_where(text, c => not unicode.is_letter(c)).has(word)
+}
+
+fn key(tab: BrowserTab) -> List<Text> { tab.texts(css(".key li")) }
+
+fn key_names(tab: BrowserTab) -> List<Text> { tab.texts(css(".key li b")) }
+
 const stand_in = "Numbers stand in for their names."
 
 test "the tick puts numbers in place of names, and unticking brings the names back" {
   tab = open_street(february(), "/summary")
   named = tab.screen()
   expect not tab.is_checked(tick) and entries_by(tab) == "Ana, Bo, and Cy."
-  expect tab.texts(css(".avatar")) == ["A", "A", "B"]
+  expect tab.texts(css(".avatar")) == ["A", "A", "B"] and tab.count(css(".key")) == 0
 
   tab.click(tick)
   expect entries_by(tab) == "Neighbor 1, Neighbor 2, and Neighbor 3. {stand_in}"
+  expect key(tab) == ["Neighbor 1: Cy", "Neighbor 2: Ana", "Neighbor 3: Bo"]
   expect tab.texts(css(".source")) == [
     "Neighbor 2 · 5:00 AM to 6:00 AM · Engine running",
     "Neighbor 2 · 5:00 AM to 6:00 AM · Engine running",
@@ -99,6 +108,7 @@ test "a summary of some dates has the whole diary's numbers, and keeps its tick 
     expect entries_by(tab) == "Neighbor 1 and Neighbor 3. {stand_in}"
     expect reporters(tab) == ["Neighbor 3"] and tab.is_checked(tick)
     expect (tab.value("First night"), tab.value("Last night")) == ("2027-02-08", "2027-02-14")
+    expect key_names(tab) == ["Cy", "Ana", "Bo"]
     tab.reload()
   }
 }
@@ -109,6 +119,54 @@ test "a report from outside the dates has its number too, in an episode that rea
   tab.type("First night", "2027-02-14")
   tab.type("Last night", "2027-02-14")
   expect reporters(tab) == ["Neighbor 4", "Neighbor 5"]
+}
+
+test "two spellings share a number, and the numbers follow withdrawals in another tab" {
+  tab = open_ticked(february(extra: [report("bo", at("2027-02-02 15:00"), 10, kind: :banging)]))
+  expect reporters(tab) == ["Neighbor 2", "Neighbor 3", "Neighbor 3", "Neighbor 2"]
+  expect key_names(tab) == ["Cy", "Bo", "Ana"]
+
+  other = open_tab("/entries")
+  other.type(css("input[type=search]"), "Banging")
+  other.click("Withdraw bo's entry for Tue, Feb 2, 2027, 3:00 PM to 3:10 PM")
+  expect reporters(tab) == ["Neighbor 2", "Neighbor 2", "Neighbor 3"]
+  expect key_names(tab) == ["Cy", "Ana", "Bo"]
+
+  other.type(css("input[type=search]"), "Idling")
+  for day in [3, 10] {
+    other.click("Withdraw Ana's entry for Wed, Feb {day}, 2027, 5:00 AM to 6:00 AM")
+  }
+
+  expect reporters(tab) == ["Neighbor 2"] and key(tab) == ["Neighbor 1: Cy", "Neighbor 2: Bo"]
+}
+
+test "a tie goes by the alphabet, and not by case or by who wrote first" {
+  tab = open_ticked(february(extra: [home("abe", at("2027-02-01 22:00"), 540)]))
+  expect key(tab) == ["Neighbor 1: abe", "Neighbor 2: Cy", "Neighbor 3: Ana", "Neighbor 4: Bo"]
+  expect reporters(tab) == ["Neighbor 3", "Neighbor 3", "Neighbor 4"]
+}
+
+test "nobody has a number until an entry of theirs has happened" {
+  tab = open_ticked(street_of([report("Bo", at("2027-03-01 09:00"), 5)]))
+  expect tab.count(css(".key")) == 0 and not tab.has_text(css(".introduction"), stand_in)
+  wait(5m)
+  expect key(tab) == ["Neighbor 1: Bo"] and reporters(tab) == ["Neighbor 1"]
+}
+
+test "no name reaches the paper, and the key doesn't" {
+  tab = open_ticked(february())
+  for is_printing in [false, true] {
+    tab.set_printing(is_printing)
+    expect tab.is_visible(css(".key")) == not is_printing
+    for name in ["Ana", "Bo", "Cy"] { expect has_word(tab.screen(), name) == not is_printing }
+    expect reporters(tab) == ["Neighbor 2", "Neighbor 2", "Neighbor 3"]
+  }
+}
+
+test "a name in a report's words is quoted as it was written, and the key warns of that" {
+  tab = open_ticked(february(extra: [report("Bo", at("2027-02-20 05:00"), 5, "It woke Ana too")]))
+  expect tab.texts(css("blockquote")) == ["Idling", "Idling", "Beeping", "It woke Ana too"]
+  expect tab.has_text(css(".key"), "read them for names")
 }
 
 test "Neighbor 10 comes after Neighbor 9" {
@@ -163,9 +221,9 @@ test "whatever the diary and the dates, the tick changes the names and nothing e
 
   numbers = reporters(tab)
   page = tab.texts(css(".document"))[0]
-  shown = unicode.split_where(page, c => not unicode.is_letter(c))
-  expect numbers.size == names.size and shown.has("Neighbor")
+  expect numbers.size == names.size and has_word(page, "Neighbor")
   for i, name in names {
-    expect not shown.has(name) and names.find(name) == numbers.find(numbers[i])
+    expect not has_word(page, name) and names.find(name) == numbers.find(numbers[i])
+    expect key(tab).has("{numbers[i]}: {name}")
   }
 }

@@ -1,5 +1,10 @@
 .tools { display: flex; flex-wrap: wrap; align-items: end; gap: 0.75rem }
-.tools p { flex: 1 1 12rem; margin: 0 0 0.3rem; font-size: 0.9rem }
+.tools > p { flex: 1 1 12rem; margin: 0 0 0.3rem; font-size: 0.9rem }
+.tools > label:has([type=checkbox]) { margin-bottom: 0.3rem }
+
+.key { flex: 1 1 100%; min-width: 0; padding: 0.75rem 1rem; border-radius: var(--radius); background: var(--secondary); font-size: 0.9rem }
+.key :is(p, ul, li) { max-width: none; margin: 0 }
+.key ul { display: flex; flex-wrap: wrap; gap: 0.15rem 1.5rem; padding: 0.4rem 0; list-style: none; overflow-wrap: anywhere }
 
 .document { display: flex; flex-direction: column; gap: 1rem }
 .document > p, .method { margin: 0; max-width: none }

@@ -43,6 +43,7 @@ pub view Summary(
     <button class="primary" disabled={@chosen is none} on.click={Window.print()}>
       <Icon name={icons.printer}/>"Print or save as PDF"
     </button>
+    if @numbering is some(hidden) and not hidden.names.is_empty() { <Key names={hidden.names}/> }
   </div>
   if @chosen is some(dates) {
     <Document dates={dates} withdrawn={@withdrawn} numbering={@numbering}/>
@@ -51,6 +52,20 @@ pub view Summary(
       "No nights are between those dates. The diary covers {words.dates(state.dates)}."
     </p>
   }
+}
+
+view Key(names: List<Text>) {
+  <aside class="key" aria-label="Who's who">
+    <p><b>"Who's who."</b>" This key is never printed."</p>
+    <ul>
+      for at, name in names key at {
+        <li>"{words.neighbor(at + 1)}: "<b dir="auto">{name}</b></li>
+      }
+    </ul>
+    <p class="muted">
+      "Numbers can change when an entry is added, withdrawn or restored. Reports and promises are still quoted word for word, so read them for names before you send this."
+    </p>
+  </aside>
 }
 
 view Document(dates: Dates, withdrawn: Int, numbering: Numbering?) {
