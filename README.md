@@ -224,6 +224,15 @@ from the diary's entries to the values that a screen is given, and stop there.
   hour on each side, on every night of a weekday, it's in a pattern in both or in neither. That
   holds for a summary's dates too.
 
+**Hidden names** (numbering.stet)
+
+- Just the neighbors who have an entry get a number. Two entries have the same number just when
+  their names are spellings of one name.
+- The numbers run from 1 with none skipped, in order of each neighbor's earliest entry and then
+  alphabetically. The key has each number's own neighbor, spelled as in one of their entries.
+- Which spellings are one name, and the alphabet's order, come from Stet's libraries and are only
+  tested. So is the order of two names that differ only in their accents.
+
 **Entries and sharing** (diary.stet, street.stet, swapping.stet, drafts.stet)
 
 - No method of a diary changes or loses an entry that's already there. A merge takes in every entry
@@ -256,6 +265,10 @@ from the diary's entries to the values that a screen is given, and stop there.
   reading of files and storage, including those from before there could be several promises.
 - Everything that's drawn or put into words, including the heights of the bars, the dashed line,
   the mark on an incomplete week, and the counts of nights, reports and withdrawals.
+- That a summary with hidden names numbers the whole diary's counted entries, shows no neighbor's
+  name outside the key and what was written, and doesn't print the key.
+- That hiding names changes no finding and nothing that's saved. The findings are worked out from the
+  real entries either way, and a number only takes a name's place as it's drawn.
 - The stopwatch, and that erasing leaves no copy behind.
 - That each goal's label matches its percentage, and that two spellings of a name are one neighbor.
 
@@ -306,7 +319,9 @@ a file for each address, and parts/ has what those are built from.
 The page uses Stet's look, data_table, dialog, toasts, tabs, tooltips, list_keys, combobox, uploads,
 avatar and icons. The strips, the map of the week and the calendar are drawings, so they don't use
 data_table. Nor do the summary's episodes, which have to print whole with their quotes, a promise's
-breaches, which are links in one fixed order, or the entries that a merge would change, which are
-quotes to read in a dialog. The list from uploads is left out, since no file is sent anywhere. A
-promise's kinds and nights are plain checkboxes and not combobox's MultiSelect, since there are only
-seven of each and all should be in sight.
+breaches, which are links in one fixed order, the key to hidden names, which is a line or two beside
+its tick, or the entries that a merge would change, which are quotes to read in a dialog. The list
+from uploads is left out, since no file is sent anywhere. A promise's kinds and nights are plain
+checkboxes and not combobox's MultiSelect, since there are only seven of each and all should be in
+sight. A hidden name's badge has the look's avatar class but isn't an Avatar, whose initials would be
+the same for Neighbor 1 and Neighbor 10.
