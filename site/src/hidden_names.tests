@@ -113,6 +113,14 @@ test "a summary of some dates has the whole diary's numbers, and keeps its tick 
   }
 }
 
+test "the menu opens the summary afresh, without the tick or the dates" {
+  tab = open_ticked(february())
+  tab.type("First night", "2027-02-08")
+  tab.click("Summary")
+  expect not tab.is_checked(tick) and tab.value("First night") == ""
+  expect reporters(tab) == ["Ana", "Ana", "Bo"]
+}
+
 test "a report from outside the dates has its number too, in an episode that reaches into them" {
   extra = [report("Di", at("2027-02-15 11:00"), 90), report("Ed", at("2027-02-15 12:20"), 30)]
   tab = open_ticked(february(extra: extra))
