@@ -42,9 +42,9 @@ The brief's three rules come first.
 4. **Each promise is judged alone, by the minutes of noise that it covers in a typical week,** as
    the next sections explain. Its verdict and figures never depend on another promise, or on noise
    that it doesn't cover, except that whoever reported that was listening. Once any of the noise
-   that it covers has been reported, a yard that makes the same noise every week is never said to
-   have kept it, so long as you report what you hear. A promise that's called kept would still be
-   kept if the noisy times that were missed, on nights since that count, had all been noise.
+   that it covers has been reported, a yard that makes it at the same minutes every week is never
+   said to have kept it, so long as you report what you hear. A promise that's called kept would
+   still be kept if the noisy times that were missed, on nights since that count, had all been noise.
 5. **A pattern is noise that comes back at the same time on the same weekday,** as "How patterns are
    found" explains. Whether a quarter of an hour is in one never depends on reports more than half
    an hour from it.
@@ -67,8 +67,10 @@ The brief's three rules come first.
 ## How names are hidden
 
 - Neighbors are numbered by the start of each one's earliest entry that's counted, whether it's a
-  report or time at home. Someone with no entry that's counted gets no number, and two spellings of a
-  name are one neighbor.
+  report or time at home. Someone with no entry that's counted gets no number.
+- A neighbor is known only by their name. Two spellings are one neighbor if they differ just in
+  capitals, in spaces at the ends or in how an accent was typed. Any other difference makes two, even
+  a curly apostrophe or a doubled space. Two people who give the same name are one.
 - A tie is broken alphabetically, ignoring case, and in the same way whatever the browser's language.
   Émile comes before Eve, and Flat 2 before Flat 10.
 - The numbers come from the whole diary, so summaries of different dates agree. The key has all of
@@ -154,15 +156,16 @@ for the quiet hours, also in whether a night is well heard or still to come.
 
 ## What's proved
 
-The claims are in site/src/rules, and hold for every input on which the code doesn't panic. They run
-from the diary's entries to the values that a screen is given, and stop there.
+The claims are in site/src/rules, and hold for every input on which the code doesn't panic. They
+cover the working out, from the diary's entries to the values that a screen is given. **Nothing that's
+drawn, printed or stored is proved.** What's said of a finding holds for any dates of a summary too.
 
 **Nights and episodes** (survey.stet)
 
-- The diary's dates take in every entry that's counted, and every night since whose quiet hours are
-  over. A summary has just the nights that were chosen from those, with none skipped.
-- A night's noise is exactly the number of its quiet minutes that some report covers, and its
-  listening the number that some entry covers.
+- The diary's dates take in every entry that's counted, and run on to the last night whose quiet
+  hours are over. A summary has just the nights that were chosen from those, with none skipped.
+- A minute counts once. A night's noise is exactly the minutes of its quiet hours that some report
+  covers, and its listening is those that any entry covers.
 - A night that's called quiet was heard for at least 80% of its quiet hours, and had no report in
   them.
 - A night is called "Still to come" just when its quiet hours aren't over and no entry reaches into
@@ -170,107 +173,101 @@ from the diary's entries to the values that a screen is given, and stop there.
 - Each report is in exactly one episode, unchanged. An episode lasts just the minutes that its
   reports cover, and no two episodes touch. A summary has every episode that reaches into its dates,
   whole, and no other.
-- Each episode's minutes in quiet hours are exact, both in all and on those dates, where they add up
-  to the total.
+- Each episode's minutes in quiet hours are exact. Those on a summary's dates add up to its total.
 
 **What a promise covers** (cover.stet, other_noise.stet, uncovered.stet, breaches.stet)
 
-- A promise is judged from just the diary's nights of its weekdays. Their noise is exactly the
-  minutes of its hours that have a report of a covered kind, their listening is everyone's, and each
-  is over when those hours are.
-- If two diaries agree about when someone was listening, and about the noise that a promise covers,
-  it has the same verdict, totals and weeks in both, and so the same figures. That holds for a
-  summary's dates too. The rule is never given another promise, and that no screen mixes them up is
-  only tested.
-- The minutes of noise that it doesn't cover are exact, for any dates.
-- Its breaches are just the episodes that have a covered minute since, on the dates judged, in
-  order. Each has just those minutes, and they add up to the total that the verdict gives. When
-  they're shown, and where each leads, is only tested.
+- A promise is judged only on its own weekdays and hours, by reports of its own kinds. Every entry
+  counts as listening.
+- Noise that a promise doesn't cover never changes its verdict, figures or weeks, except that whoever
+  reported it was listening. The rule is never given another promise.
+- The minutes of noise that it doesn't cover are exact.
+- Its breaches are just the episodes with covered noise since it began, in order. Each has just its
+  covered minutes, and they add up to the verdict's total.
 
 **A promise's verdict** (promise.stet, change.stet, missed_times.stet, unchanged_yard.stet)
 
-- A promise that's called kept would still be kept if noise had been reported at every noisy time
-  that was missed, on the nights since that count. That holds for any goal, any cover and any dates
-  for a summary.
-- If some noise that a promise covers has been reported, and all such noise repeats every week for
-  whoever is listening, the promise is never called kept. That holds whatever the other noise does,
-  and for any hours at home, any goal and any dates for a summary.
-- The noisy times, and the nights that count, are just those described above. A promise is only
-  called kept if enough nights count, including one since on each of its weekdays, and only
-  one that would be kept waits for a weekday without noisy times. When it's too soon to say, the
-  reason that's chosen is true. A weekday's stretch to listen in runs from the first of its noisy
-  times to the last.
-- The totals before and since, each weekday's and each week's are those of just their own nights.
-  The weeks are in order, each of its nights that has come is in one, and none straddles the promise. A week
+"How a promise is judged" explains the noisy times, the nights that count and the two tries.
+
+- A promise that's called kept would still be kept if every noisy time that was missed, on the
+  nights since that count, had been noise.
+- A yard that makes its covered noise at the very same minutes every week is never said to have kept
+  the promise. That needs some of the noise to have been reported, and whoever is home to report it
+  every time. Noise that shifts to when nobody listens can pass.
+- The noisy times, and the nights that count, are just as described. A promise is only called kept
+  if enough nights count, including one since on each of its weekdays.
+- When it's too soon to say, the reason is true. Only a promise that would be kept waits for a
+  weekday without noisy times. A weekday's time to listen runs from the first of its noisy times to
+  the last.
+- Each figure is the exact sum of its weekdays' averages, rounded to the nearest minute, and is
+  unknown just when the rules say so. Every total has just its own nights.
+- The weeks are in order, and none straddles the promise. Each night that's judged is in one. A week
   in which no night counts is never given a bar of zero.
-- Each weekday's averages come from its totals, and each figure is their exact sum, or unknown, as
-  described above. It's rounded to the nearest minute.
-- A cut is called kept or broken just as the two tries say, with no rounding, and unheard times are
-  blamed just when the first try would meet the goal without them. A promise of no noise is called
-  broken just when the nights judged have had some since.
-- The percentage meets a goal just when the exact figures do. So a cut that's not kept is never
-  shown as having been reached, however near the miss, and one that's kept is never shown as falling
-  short. That's about the percentage alone: the rounded figures can read 60 and 30 when half was
-  just missed.
+- A cut is called kept or not kept just as the two tries say, with no rounding. Unheard times are
+  blamed just when the first try would meet the goal without them.
+- A promise of no noise is called broken just when the nights judged have had some since.
+- The percentage never shows a broken cut as reached, however near the miss, or a kept one as falling
+  short. The rounded figures can still read 60 and 30 when half was just missed.
 
 **Patterns** (patterns.stet, slots.stet, far_reports.stet)
 
+- Each pattern begins and ends just where "How patterns are found" says, and none is missed. No two
+  overlap, and the most frequent comes first.
 - A pattern's noisy nights, and its counts of quiet and unknown ones, are exact. So are those of
-  each hour on the map of the week. No two patterns overlap, and the most frequent comes first.
-- Each pattern is one stretch that recurs, or a chain of them that overlap, and every stretch that
-  recurs is wholly in a pattern. So each begins and ends just where the rules say. Its usual kind of
-  noise is only tested.
-- If two diaries agree about the noise and the listening in a quarter of an hour, and for half an
-  hour on each side, on every night of a weekday, it's in a pattern in both or in neither. That
-  holds for a summary's dates too.
+  each hour on the map of the week.
+- Whether a quarter of an hour is in a pattern depends only on that weekday's noise and listening
+  within half an hour of it.
 
-**Hidden names** (numbering.stet)
+**The numbers for hidden names** (numbering.stet)
 
-- Just the neighbors who have an entry get a number. Two entries have the same number just when
-  their names are spellings of one name.
+That the names themselves stay out of a summary is only tested.
+
+- Just the names that have an entry get a number. Two entries have the same number just when their
+  names match, as "How names are hidden" describes.
 - The numbers run from 1 with none skipped, in order of each neighbor's earliest entry and then
-  alphabetically. The key has each number's own neighbor, spelled as in one of their entries.
-- Which spellings are one name, and the alphabet's order, come from Stet's libraries and are only
-  tested. So is the order of two names that differ only in their accents.
+  alphabetically. The key gives each number's own name, spelled as in one of their entries.
 
 **Entries and sharing** (diary.stet, street.stet, swapping.stet, drafts.stet)
 
-- No method of a diary changes or loses an entry that's already there. A merge takes in every entry
-  whose id is new, and invents none. The entries that are counted are just those that have happened
-  and aren't withdrawn, once each.
+- Adding, withdrawing, restoring and merging never change or lose an entry that's already there. A
+  merge takes in every entry that's new, and invents none.
+- The entries that are counted are just those that have happened and aren't withdrawn, once each.
 - A withdrawal or a restoring survives a merge in either direction, unless the other copy has had
-  more changes to that entry. Limits has one exception, for a file that was edited by hand. A merge
-  never changes an entry's standing if both copies agree on it.
+  more changes to that entry. Limits has one exception, for a file that was edited by hand. If both
+  copies agree on whether an entry is withdrawn, a merge leaves it so.
 - Two neighbors who swap files, and open the same other ones, end up with the same entries and
   withdrawals, in whatever order and however often they open them. An entry can only read
-  differently if two of the files already disagreed about it. Passing changes on through a third
-  neighbor is only tested.
+  differently if two of the files already disagreed about it.
 - Before a merge, the lists of your entries that it withdraws and restores are exact, and so is the
-  count of those that it finds reworded. The order of the lists is only tested. Their quiet hours
-  are taken just when that's chosen.
+  count of those that it finds reworded. The file's quiet hours are taken just when that's chosen.
 - A merge leaves each of your promises as it is, in its place. It offers just those of the file's
-  that you don't have, once each, and adds just the ones that are chosen. Which start ticked is only
-  tested.
+  that you don't have, once each, and adds just the ones that are chosen.
 - Promises are listed by first night, and then as recorded. Changing or removing one loses no promise
   that differs from it. A promise that the form accepts covers just the kinds and nights that were
-  ticked. Its hours, and what the form refuses, are only tested.
-- A form's times are accepted just when they're complete, of an allowed length, over and no more
-  than 366 days old, and are kept as typed. Refusing a report across a change of the clocks is only
-  tested.
-- The Erase button's action only runs after a yes. That claim is in site/src/app.stet.
+  ticked.
+- The times of a report, or of a stay at home, are accepted just when they're complete, of an allowed
+  length, over and no more than 366 days old. They're kept as typed. A report is also refused if the
+  clocks changed during it, and that's only tested.
+- The Erase button only erases after a yes. That claim is in site/src/app.stet.
 
 ## What's only tested
 
 - Which entries, dates, hours, time and promise each screen passes to the rules, and the saving and
   reading of files and storage, including those from before there could be several promises.
 - Everything that's drawn or put into words, including the heights of the bars, the dashed line,
-  the mark on an incomplete week, and the counts of nights, reports and withdrawals.
+  the mark on an incomplete week, and the counts of nights, reports, neighbors and withdrawals.
+- That a form saves the name, kind and words that were typed. Also a promise's hours, and what its
+  form refuses.
+- When breaches are shown and where each leads, and a pattern's usual kind of noise.
+- The order of a merge's lists, which of its promises start ticked, and passing changes on through a
+  third neighbor.
 - That a summary with hidden names numbers the whole diary's counted entries, shows no neighbor's
   name outside the key and what was written, and doesn't print the key.
 - That hiding names changes no finding and nothing that's saved. The findings are worked out from the
   real entries either way, and a number only takes a name's place as it's drawn.
 - The stopwatch, and that erasing leaves no copy behind.
-- That each goal's label matches its percentage, and that two spellings of a name are one neighbor.
+- That each goal's label matches its percentage.
+- Which names match, and their alphabetical order. Both come from Stet's libraries.
 
 Page tests read those back from small streets whose answers were worked out by hand. They also try
 mistakes in the forms, two tabs at once, two browsers that swap files, damaged files, full storage,
