@@ -1,0 +1,90 @@
+// An entry stays in the night that its form was opened for, whichever side of midnight it starts.
+import test_tabs { BrowserTab, css }
+import ./mill_lane { open_street, street_of }
+import ./rules/clock { Hours }
+import ./rules/drafts { Problem }
+import ./rules/samples { night, home }
+import ./rules/street { Street }
+
+with test_tabs
+
+// Cy is home for all the quiet hours, from February 1 to this day.
+fn february(last_day: Int, quiet_hours: Hours = clock.usual_quiet_hours) -> Street {
+  stays = List.filled_by(last_day, day => {
+    stay = quiet_hours.on(night("2027-02-01") + day)
+    home("Cy", stay.start, stay.minutes())
+  })
+
+  Street { ..street_of(stays), quiet_hours }
+}
+
+const eleven_to_seven = Hours { start: 660, end: 1140 }
+
+fn finding(tab: BrowserTab, evening: Str) -> Text {
+  tab.visit("/nights/{evening}")
+  tab.texts(css(".finding"))[0]
+}
+
+fn add_report(tab: BrowserTab) {
+  tab.type("Your name", "Ana")
+  tab.type("Kind of noise", "Engine running")
+  tab.click("Add report")
+}
+
+fn add_stay(tab: BrowserTab) {
+  tab.type("Your name", "Ana")
+  tab.click("Add time at home")
+}
+
+test "on a night's screen, a report's date follows its time" {
+  tab = open_street(february(28), "/nights/2027-02-09")
+  tab.click("I heard noise")
+  expect ["Date", "Started at", "Minutes"].map(field => tab.value(field))
+    == ["2027-02-09", "22:00", "5"]
+  for (from, day) in [("05:00", "10"), ("23:30", "09"), ("11:59", "10"), ("12:00", "09")] {
+    tab.type("Started at", from)
+    expect (from, tab.value("Date")) == (from, "2027-02-{day}")
+  }
+
+  tab.type("Started at", "05:00")
+  add_report(tab)
+  expect finding(tab, "2027-02-09").starts_with("There was 5 min of noise in quiet hours.")
+  expect finding(tab, "2027-02-08").starts_with("The quiet hours were quiet.")
+}
+
+test "a date that was changed by hand stays as it is" {
+  (button, field) = each(("I heard noise", "Started at"), ("I was home", "From"))
+  tab = open_street(february(28), "/nights/2027-02-09")
+  tab.click(button)
+  tab.type("Date", "2027-02-12")
+  tab.type(field, "05:00")
+  expect tab.value("Date") == "2027-02-12"
+}
+
+test "coming home after midnight doesn't make the night before quiet" {
+  tab = open_street(february(20, quiet_hours: eleven_to_seven), "/")
+  tab.click("I was home")
+  expect ["Date", "From", "Until"].map(field => tab.value(field))
+    == ["2027-02-28", "23:00", "07:00"]
+  tab.type("From", "00:15")
+  expect tab.value("Date") == "2027-03-01"
+  add_stay(tab)
+  expect finding(tab, "2027-02-28")
+    == "The quiet hours were quiet. Someone was listening for 6 h 45 min of the 8 h."
+  expect finding(tab, "2027-02-27").starts_with("Nobody was listening")
+}
+
+test "a report that wasn't opened for a night keeps its date" {
+  set_time_limit(120s)
+  (address, buttons): (Str, List<Str>) = each(
+    ("/", ["I heard noise"]),
+    ("/entries", ["I heard noise"]),
+    ("/", ["Time it now", "It has stopped", "Write it up"]),
+  )
+  tab = open_street(february(20, quiet_hours: eleven_to_seven), address)
+  for button in buttons { tab.click(button) }
+  tab.type("Started at", "23:30")
+  expect tab.value("Date") == "2027-03-01"
+  add_report(tab)
+  expect tab.texts(css("form [role=alert]")) == [Problem.not_begun.message]
+}
