@@ -63,6 +63,10 @@ The brief's three rules come first.
    says who gets which.
 10. **Hiding names changes no figure, verdict, pattern or breach, and nothing that's saved.** The
     street's name stays, and the other screens and the file that you share keep the real names.
+11. **Changing only a starting time never moves an entry off the night that its form was opened
+    for.** The date moves to match, until you change it yourself. That holds for "I was home", and
+    for "I heard noise" on a night's screen. Elsewhere a report isn't for any one night, and its date
+    stays as it is.
 
 ## How names are hidden
 
@@ -248,6 +252,8 @@ That the names themselves stay out of a summary is only tested.
 - The times of a report, or of a stay at home, are accepted just when they're complete, of an allowed
   length, over and no more than 366 days old. They're kept as typed. A report is also refused if the
   clocks changed during it, and that's only tested.
+- The date that's worked out for a starting time puts it in the form's night. When a form uses that
+  date is only tested.
 - The Erase button only erases after a yes. That claim is in site/src/app.stet.
 
 ## What's only tested

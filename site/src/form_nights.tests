@@ -1,7 +1,7 @@
 // An entry stays in the night that its form was opened for, whichever side of midnight it starts.
 import json
 import random
-import test_tabs { BrowserTab, css }
+import test_tabs { BrowserTab, css, open_tab }
 import ./mill_lane { open_street, street_of }
 import ./rules/clock { Hours }
 import ./rules/drafts { Problem }
@@ -92,30 +92,30 @@ test "a report that wasn't opened for a night keeps its date" {
 }
 
 test "whatever the quiet hours and the times that are tried, an entry starts in its form's night" {
-  var rng = random.new(u64(each(0..5)))
+  set_time_limit(120s)
   (is_report, is_on_its_screen) = each((true, true), (false, true), (false, false))
-
-  // They end by 9 am, so the first screen's form is for the night of February 28.
-  start = rng.below(1200)
-  quiet_hours = Hours { start, end: start + 1 + rng.below(1260 - start) }
-  number = night("2027-02-28") - if is_on_its_screen { 1 + rng.below(300) } else { 0 }
-  address = if is_on_its_screen { "/nights/{clock.evening_of(number)}" } else { "/" }
-  tab = open_street(february(1, quiet_hours: quiet_hours), address)
   (button, field) = if is_report { ("I heard noise", "Started at") } else { ("I was home", "From") }
-  tab.click(button)
-  for _ in 0..rng.below(4) {
-    tab.type(field, if rng.below(4) == 0 { "" } else { on_the_clock(rng.below(1440)) })
-  }
+  var rng = random.new(1)
+  tab = open_tab("/")
+  for _ in 0..5 {
+    // They end by 9 am, so the first screen's form is for the night of February 28.
+    start = rng.below(1200)
+    quiet_hours = Hours { start, end: start + 1 + rng.below(1260 - start) }
+    number = night("2027-02-28") - if is_on_its_screen { 1 + rng.below(300) } else { 0 }
+    tab.store(:unsent, "street", json.encode(february(1, quiet_hours: quiet_hours)))
+    tab.visit(if is_on_its_screen { "/nights/{clock.evening_of(number)}" } else { "/" })
+    tab.click(button)
+    for _ in 0..rng.below(4) {
+      tab.type(field, if rng.below(4) == 0 { "" } else { on_the_clock(rng.below(1440)) })
+    }
 
-  // A stay on the latest night has to be over, so it starts before the quiet hours end.
-  after_noon = rng.below(if is_on_its_screen { 1440 } else { quiet_hours.end })
-  tab.type(field, on_the_clock(after_noon))
-  if is_report { add_report(tab) } else { add_stay(tab) }
-  saved = json.decode<Street>(tab.stored(:unsent, "street") else "")
-  expect saved.diary.entries.values()
-      .filter(entry => entry.neighbor == "Ana")
-      .map(entry => entry.start)
-    == [number * 1440 + 720 + after_noon]
+    // A stay on the latest night has to be over, so it starts before the quiet hours end.
+    after_noon = rng.below(if is_on_its_screen { 1440 } else { quiet_hours.end })
+    tab.type(field, on_the_clock(after_noon))
+    if is_report { add_report(tab) } else { add_stay(tab) }
+    saved = json.decode<Street>(tab.stored(:unsent, "street") else "").diary.entries.values()
+    expect saved[1..].map(entry => entry.start) == [number * 1440 + 720 + after_noon]
+  }
 }
 
 fn on_the_clock(after_noon: Int) -> Text {

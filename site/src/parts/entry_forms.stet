@@ -17,8 +17,8 @@ import ../state
 import ../words
 import ./stopwatch { StartButton, Stopwatch }
 
-// Each holds the times that its form starts with.
-type Form = noise(Span) | timed(Span) | home(Span)
+// Each holds the times that its form starts with, and any night that it was opened for.
+type Form = noise(Span, Int?) | timed(Span) | home(Span, Int)
 
 var open_form: Form? = none
 
@@ -27,12 +27,13 @@ pub view EntryButtons(night: Int? = none) {
   fn open_noise() {
     latest = state.read_clock() - 5
     start = min(latest, night.map(number => state.own.quiet_hours.on(number).start) else latest)
-    @open_form = :noise(Span { start, end: start + 5 })
+    @open_form = :noise(Span { start, end: start + 5 }, night)
   }
 
   fn open_home() {
     hours = state.own.quiet_hours
-    @open_form = :home(hours.on(night else hours.last_finished(state.read_clock())))
+    number = night else hours.last_finished(state.read_clock())
+    @open_form = :home(hours.on(number), number)
   }
 
   <div class="row screen-only">
@@ -47,13 +48,14 @@ pub view EntryButtons(night: Int? = none) {
 pub view EntryForms() {
   <Stopwatch on.write_up={@open_form = :timed(value)}/>
   match @open_form {
-    some(:noise(span)) | some(:timed(span)) => <NoiseForm first={span}/>
-    some(:home(span)) => <HomeForm first={span}/>
+    some(:noise(span, night)) => <NoiseForm first={span} night={night}/>
+    some(:timed(span)) => <NoiseForm first={span} night={none}/>
+    some(:home(span, night)) => <HomeForm first={span} night={night}/>
     none => {}
   }
 }
 
-view NoiseForm(first: Span) {
+view NoiseForm(first: Span, night: Int?) {
   var name = state.my_name
   var date: time.Date? = clock.date_of(first.start)
   var from: time.TimeOfDay? = clock.time_of(first.start)
@@ -75,8 +77,7 @@ view NoiseForm(first: Span) {
   >
     <NameField name={edit @name}/>
     <div class="fields">
-      <label>"Date" <input type="date" value={edit @date}/></label>
-      <label>"Started at" <input type="time" value={edit @from}/></label>
+      <StartFields label="Started at" date={edit @date} from={edit @from} night={night}/>
       <label>"Minutes" <input inputmode="numeric" value={edit @minutes}/></label>
     </div>
     <Preview spans={[drafts.noise_span(@date, @from, @minutes, state.now)] catch _ { [] }}/>
@@ -95,7 +96,7 @@ view NoiseForm(first: Span) {
   </FormDialog>
 }
 
-view HomeForm(first: Span) {
+view HomeForm(first: Span, night: Int) {
   var name = state.my_name
   var date: time.Date? = clock.date_of(first.start)
   var from: time.TimeOfDay? = clock.time_of(first.start)
@@ -116,8 +117,7 @@ view HomeForm(first: Span) {
     </p>
     <NameField name={edit @name}/>
     <div class="fields">
-      <label>"Date" <input type="date" value={edit @date}/></label>
-      <label>"From" <input type="time" value={edit @from}/></label>
+      <StartFields label="From" date={edit @date} from={edit @from} night={night}/>
       <label>"Until" <input type="time" value={edit @until}/></label>
     </div>
     <label>
@@ -168,6 +168,20 @@ view NameField(edit name: Text) {
       view row(known) { {known} }
     </combobox.Combobox>
   </label>
+}
+
+// With a night, the date follows the time so as to stay in it, until the date is changed by hand.
+view StartFields(label: Str, edit date: time.Date?, edit from: time.TimeOfDay?, night: Int?) {
+  var is_dated_by_hand = false
+
+  fn follow_time() {
+    if not @is_dated_by_hand and night is some(number) and @from is some(of_day) {
+      @date = drafts.date_in(number, of_day)
+    }
+  }
+
+  <label>"Date" <input type="date" value={edit @date} on.input={@is_dated_by_hand = true}/></label>
+  <label>{label} <input type="time" value={edit @from} on.input={follow_time()}/></label>
 }
 
 // Spells out the days, since it's easy to pick the wrong side of midnight.

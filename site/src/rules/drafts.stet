@@ -35,6 +35,13 @@ spec fn is_recent(start: Int, end: Int, now: Int) -> Bool {
   now - 366 * 1440 <= start and end <= now + 1
 }
 
+// The date on which the clock shows this time during the night.
+pub fn date_in(night: Int, of_day: time.TimeOfDay) -> time.Date {
+  claim clock.noon_on(night) <= minute_of(result, of_day) < clock.noon_on(night + 1)
+
+  clock.date_of(clock.whole_night(night).start + clock.after_noon(of_day))
+}
+
 pub fn noise_span(date: time.Date?, from: time.TimeOfDay?, minutes: Int?, now: Int) -> Span {
   // It's accepted just when it's complete, over and under a year old, and it's kept as it was
   // typed.
