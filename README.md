@@ -15,7 +15,8 @@ only been tried in Chromium.
 The page opens on a made-up street. **Start your own diary** replaces that.
 
 - **I heard noise** adds a report, and **Time it now** times one to write up later.
-- **I was home** says when you could have heard something, for up to 31 nights at once.
+- **I was home** says when you could have heard something, for up to 31 nights at once. Both forms
+  spell out the times, and name the night in which the entry starts, or the first and last of several.
 - **Nights**, **Patterns** and **Promise** show the findings, and the last is where promises are
   recorded. Patterns can be split at any promise's first night. **Summary** puts the findings in a
   dated document, with every original report, to print or save as a PDF.

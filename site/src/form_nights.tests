@@ -27,6 +27,8 @@ fn finding(tab: BrowserTab, evening: Str) -> Text {
   tab.texts(css(".finding"))[0]
 }
 
+fn preview(tab: BrowserTab) -> Text { tab.texts(css(".preview"))[0] }
+
 fn add_report(tab: BrowserTab) {
   tab.type("Your name", "Ana")
   tab.type("Kind of noise", "Engine running")
@@ -49,6 +51,8 @@ test "on a night's screen, a report's date follows its time" {
   }
 
   tab.type("Started at", "05:00")
+  expect preview(tab)
+    == "Wed, Feb 10, 2027, 5:00 AM to 5:05 AM (5 min), starting in the night of Tue, Feb 9"
   add_report(tab)
   expect finding(tab, "2027-02-09").starts_with("There was 5 min of noise in quiet hours.")
   expect finding(tab, "2027-02-08").starts_with("The quiet hours were quiet.")
@@ -60,7 +64,16 @@ test "a date that was changed by hand stays as it is" {
   tab.click(button)
   tab.type("Date", "2027-02-12")
   tab.type(field, "05:00")
-  expect tab.value("Date") == "2027-02-12"
+  expect tab.value("Date") == "2027-02-12" and preview(tab).ends_with("night of Thu, Feb 11")
+}
+
+test "several nights at home are named by their first and last" {
+  tab = open_street(february(28), "/nights/2027-02-09")
+  tab.click("I was home")
+  tab.type("Nights in a row", "3")
+  tab.type("From", "00:15")
+  expect preview(tab)
+    == "Wed, Feb 10, 2027 through Fri, Feb 12, 2027, 12:15 AM to 7:00 AM each night, starting in the nights of Tue, Feb 9 through Thu, Feb 11"
 }
 
 test "coming home after midnight doesn't make the night before quiet" {
@@ -69,7 +82,7 @@ test "coming home after midnight doesn't make the night before quiet" {
   expect ["Date", "From", "Until"].map(field => tab.value(field))
     == ["2027-02-28", "23:00", "07:00"]
   tab.type("From", "00:15")
-  expect tab.value("Date") == "2027-03-01"
+  expect tab.value("Date") == "2027-03-01" and preview(tab).ends_with("night of Sun, Feb 28")
   add_stay(tab)
   expect finding(tab, "2027-02-28")
     == "The quiet hours were quiet. Someone was listening for 6 h 45 min of the 8 h."

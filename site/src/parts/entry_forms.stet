@@ -184,14 +184,17 @@ view StartFields(label: Str, edit date: time.Date?, edit from: time.TimeOfDay?, 
   <label>{label} <input type="time" value={edit @from} on.input={follow_time()}/></label>
 }
 
-// Spells out the days, since it's easy to pick the wrong side of midnight.
+// Spells out the days and the nights, since it's easy to pick the wrong side of midnight.
 view Preview(spans: List<Span>) {
   <p class="preview" role="status">
     if spans.first() is some(first) and spans.last() is some(last) {
+      (first_night, last_night) = (clock.night_of(first.start), clock.night_of(last.start))
       if spans.size == 1 {
-        "{words.day_and_times(first)} ({words.duration(first.minutes())})"
+        "{words.day_and_times(first)} ({words.duration(first.minutes())}), "
+        "starting in the night of {words.night(first_night)}"
       } else {
-        "{words.day(first.start)} through {words.day(last.start)}, {words.times(first)} each night"
+        "{words.day(first.start)} through {words.day(last.start)}, {words.times(first)} each night, "
+        "starting in the nights of {words.night(first_night)} through {words.night(last_night)}"
       }
     }
   </p>

@@ -27,7 +27,8 @@ test "three neighbors report the same minute, and the diary has one minute, even
 test "the forms start on the last five minutes and on last night, and remember the name" {
   tab = open_street(street_of([]), "/")
   tab.click("I heard noise")
-  expect tab.texts(css(".preview")) == ["Mon, Mar 1, 2027, 8:55 AM to 9:00 AM (5 min)"]
+  expect tab.texts(css(".preview"))
+    == ["Mon, Mar 1, 2027, 8:55 AM to 9:00 AM (5 min), starting in the night of Sun, Feb 28"]
   tab.type("Your name", " Ana ")
   tab.click("Add report")
   expect tab.texts(css("form [role=alert]")) == [Problem.no_kind.message]
@@ -36,7 +37,8 @@ test "the forms start on the last five minutes and on last night, and remember t
   expect outcomes(tab) == ["Nobody listening"]
   tab.click("I was home")
   expect tab.value("Your name") == "Ana"
-  expect tab.texts(css(".preview")) == ["Sun, Feb 28, 2027, 10:00 PM to 7:00 AM (9 h)"]
+  expect tab.texts(css(".preview"))
+    == ["Sun, Feb 28, 2027, 10:00 PM to 7:00 AM (9 h), starting in the night of Sun, Feb 28"]
   tab.click("Add time at home")
   expect outcomes(tab) == ["Quiet"]
 }
