@@ -340,6 +340,42 @@ test "unheard times are only blamed if the promise would be kept without them" {
   expect verdict(tab)[0] == "It's too close to call" and verdict(tab)[1].contains(doubt)
 }
 
+// The noise starts at 5:30 am, and Ana leaves just then for the first three weeks.
+fn left_early_before(minutes_since: Int) -> Street {
+  stays = List.filled_by(21, day => home("Ana", at("2027-01-04 22:00") + day * 1440, 450))
+  tuesday_yard(Story { begins: "2027-01-25", noise_from: "05:30", minutes_since, extra: stays })
+}
+
+test "a yard isn't accused if the noisy times that went unheard before could clear it" {
+  tab = open_street(left_early_before(20), "/promise")
+  reason = "Noise in quiet hours is up 34%. The yard promised a cut of 50%. But part of the noisy times went unheard before the promise, and noise then could tip it the other way."
+  for screen in ["Promise", "Summary"] {
+    tab.click(screen)
+    expect verdict(tab) == ["It's too close to call", reason] and figures(tab) == ["15", "20"]
+    expect tab.texts(css(".value")) == ["0", "0", "0", "60", "20", "20", "20", "20"]
+  }
+
+  tab.click("Nights")
+  expect tab.texts(css(".lead")) == ["It's too close to call. {reason}"]
+}
+
+test "the unheard times before excuse no more than they could have held, and earn no pass" {
+  (minutes, headline) = each(
+    (30, "It's too close to call"),
+    (31, "The promise has not been kept"),
+    (8, "It's too close to call"),
+    (7, "The promise has been kept so far"),
+  )
+  expect verdict(open_street(left_early_before(minutes), "/promise"))[0] == headline
+}
+
+test "weeks before that were heard to be quiet are no excuse" {
+  stays = List.filled_by(21, day => home("Ana", at("2027-01-04 22:00") + day * 1440, 540))
+  story = Story { begins: "2027-01-25", noise_from: "05:30", minutes_since: 20, extra: stays }
+  tab = open_story(story)
+  expect verdict(tab)[0] == "The promise has not been kept" and figures(tab) == ["15", "20"]
+}
+
 const saturdays: List<Text> = ["2027-02-06", "2027-02-13", "2027-02-20", "2027-02-27"]
 
 test "a promise isn't kept until every weekday has been heard since" {
