@@ -126,14 +126,14 @@ test "a yard that changes nothing never passes once it's been heard, on any date
   }
 }
 
-// A report for each noisy time that nobody heard, on the nights since that count.
-fn missed_noise(yard: Drawn, dates: Dates) -> List<Entry> {
+// A report for each noisy time that nobody heard, on one side's nights that count.
+fn missed_noise(yard: Drawn, dates: Dates, is_since: Bool) -> List<Entry> {
   diary = yard.covered()
   terms = yard.promise.terms(diary, dates)
   var reports = List<Entry>()
   for one in diary.nights {
     reading = Reading.of(one, terms)
-    if not (dates.has(one.number) and reading.is_since and reading.counts) { continue }
+    if not (dates.has(one.number) and reading.is_since == is_since and reading.counts) { continue }
     noon = clock.whole_night(one.number).start
     for time in terms.times[clock.weekday_of(one.number)] {
       if not one.was_heard_at(time) {
@@ -154,8 +154,24 @@ test "a promise that's kept would still be if the noisy times that were missed h
     for yard in [whole, whole.narrowed(edit rng)] {
       for dates in [yard.dates, yard.some_dates(edit rng)] {
         if compare(yard.covered(), dates, yard.promise).verdict != :kept { continue }
-        worst = Drawn { ..yard, entries: yard.entries + missed_noise(yard, dates) }
+        worst = Drawn { ..yard, entries: yard.entries + missed_noise(yard, dates, true) }
         expect compare(worst.covered(), dates, yard.promise).verdict == :kept
+      }
+    }
+  }
+}
+
+test "a promise that's not kept would still not be if the times missed before had been noise" (
+  seed: u64,
+) {
+  var rng = random.new(seed)
+  for _ in 0..5 {
+    whole = drawn.changing_yard(edit rng)
+    for yard in [whole, whole.narrowed(edit rng)] {
+      for dates in [yard.dates, yard.some_dates(edit rng)] {
+        if compare(yard.covered(), dates, yard.promise).verdict != :broken { continue }
+        louder = Drawn { ..yard, entries: yard.entries + missed_noise(yard, dates, false) }
+        expect compare(louder.covered(), dates, yard.promise).verdict == :broken
       }
     }
   }
