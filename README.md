@@ -46,6 +46,7 @@ The brief's three rules come first.
    that it covers has been reported, a yard that makes it at the same minutes every week is never
    said to have kept it, so long as you report what you hear. A promise that's called kept would
    still be kept if the noisy times that were missed, on nights since that count, had all been noise.
+   A cut that's called not kept would still be so if those on nights before that count had been.
 5. **A pattern is noise that comes back at the same time on the same weekday,** as "How patterns are
    found" explains. Whether a quarter of an hour is in one never depends on reports more than half
    an hour from it.
@@ -129,11 +130,13 @@ for the quiet hours, also in whether a night is well heard or still to come.
   the start of its noisy times to their end. The first screen names just the weekdays.
 - Noise that's left out of the figures is tried both ways. First all such noise since is added to
   its weekday's minutes, and then instead all such noise before. No nights are added, but a weekday
-  with none that count is taken to have one. The first try also adds, as noise, each minute of the
-  noisy times that nobody heard on a night since that counts. The figures never include those.
+  with none that count is taken to have one. Each try also adds, as noise, each minute of the noisy
+  times that nobody heard on a night that counts: since the promise in the first, and before it in
+  the second. The figures never include those.
 - A cut is kept if the first try meets the goal, not kept if the second doesn't, and otherwise too
   close to call. If only the unheard minutes stop the first try from meeting it, the page says that
-  part of the noisy times went unheard.
+  part of the noisy times went unheard. If only they let the second try meet it, the page says that
+  part of the noisy times went unheard before the promise.
 - A promise that would be kept is too soon to say until each of its weekdays has a night that
   counts since. The figure since is then unknown, and the page names those weekdays. Other verdicts
   don't wait for this.

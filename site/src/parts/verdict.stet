@@ -20,11 +20,11 @@ import ./breach_list { BreachList }
 pub type Scope = whole | extract
 
 pub table headline(verdict: Verdict, scope: Scope) -> Str {
-  :kept                      | :whole   => "The promise has been kept so far"
-  :kept                      | :extract => "The promise was kept on these dates"
-  :broken                    | _        => "The promise has not been kept"
-  :unclear or :unheard_times | _        => "It's too close to call"
-  _                          | _        => "It's too soon to say"
+  :kept   | :whole                                  => "The promise has been kept so far"
+  :kept   | :extract                                => "The promise was kept on these dates"
+  :broken | _                                       => "The promise has not been kept"
+  :unclear or :unheard_times or :unheard_before | _ => "It's too close to call"
+  _       | _                                       => "It's too soon to say"
 }
 
 // The first screen leaves out the times to listen at, and names just the weekdays.
@@ -47,6 +47,7 @@ pub fn reason(
     :unheard_weekday => "Every weekday {if cover.has_every_night() { "" } else { "that it covers " }}needs a night that counts since the promise, in case the noise has moved.{listen_on(weekdays.filter(day => day.is_unheard()))}"
     :unclear => "{describe_change(comparison, promised)} But noise that's left out of the figures could tip it the other way."
     :unheard_times => "{describe_change(comparison, promised)} But part of the noisy times went unheard, and noise then could tip it the other way."
+    :unheard_before => "{describe_change(comparison, promised)} But part of the noisy times went unheard before the promise, and noise then could tip it the other way."
     :kept if goal == :stop and scope == :extract => "On these dates, no {none_since}"
     :kept if goal == :stop => "No {none_since}"
     :broken if goal == :stop => "The yard promised no noise {promise_words.limits(cover)}. There has been {words.duration(since.all_noisy)} since, on {since.disturbed.with_noun("night", "nights")}."

@@ -39,6 +39,27 @@ pub fn Drawn.narrowed(self, edit rng: random.Rng) -> Drawn {
   }
 }
 
+// The same yard, but nobody hears the end, or any, of half of its noises before the promise.
+pub fn Drawn.with_gaps_before(self, edit rng: random.Rng) -> Drawn {
+  promised = clock.whole_night(@promise.first_night.day_number()).start
+  var entries = copy @entries
+  for noise in @entries.filter(entry => entry.is_report() and entry.end <= promised) {
+    if rng.below(2) == 0 { continue }
+    leaves = noise.start + rng.below(2) * rng.below(noise.span().minutes())
+    var heard = List<Entry>()
+    for entry in entries {
+      if entry.start < leaves { heard.push(Entry { ..entry, end: min(entry.end, leaves) }) }
+      if noise.end < entry.end {
+        heard.push(Entry { ..entry, start: max(entry.start, noise.end) })
+      }
+    }
+
+    entries = heard
+  }
+
+  Drawn { ..self, entries }
+}
+
 // Dates that someone might choose for a summary.
 pub fn Drawn.some_dates(self, edit rng: random.Rng) -> Dates {
   third = (@dates.last - @dates.first) / 3

@@ -10,7 +10,9 @@ import ./nights { Night }
 import ./noisy_times
 import ./periods { Period, Reading, Terms, Weekday, adds_up, does_count, is_steady, is_unchanged }
 import ./survey { Dates }
-import ./typical_week { most_before, most_since, typical_before, typical_since, worst_since }
+import ./typical_week {
+  most_before, most_since, typical_before, typical_since, worst_before, worst_since,
+}
 import ./weeks { Week, are_by_date, are_weeks_of, group_readings, weeks_agree, weeks_of }
 
 pub table Goal   | percent_left: Int | amount: Str {
@@ -38,8 +40,10 @@ pub type Verdict =
   | unheard_weekday
   // The answer turns on noise that's left out of the figures.
   | unclear
-  // A cut would be met, but for the noisy times that nobody heard on nights that count.
+  // A cut would be met, but for the noisy times that nobody heard on nights since that count.
   | unheard_times
+  // A cut would be missed, but for those that nobody heard on nights before that count.
+  | unheard_before
 
 pub data Comparison {
   before: Period,
@@ -234,7 +238,7 @@ fn judge(before: Period, since: Period, weekdays: [Weekday], goal: Goal) -> Verd
     :too_few_since => not has_since
     :missed_weekday => any day in weekdays { day.noisy_times.size > 0 and day.since.counted == 0 }
     :unheard_weekday => not is_whole_week
-    :unclear | :unheard_times => goal != :stop and is_enough
+    :unclear | :unheard_times | :unheard_before => goal != :stop and is_enough
     :kept | :broken => true
   }
 
@@ -248,17 +252,21 @@ fn judge(before: Period, since: Period, weekdays: [Weekday], goal: Goal) -> Verd
   }
 
   // A cut is kept just when it's met with every minute since counted against the yard, heard or
-  // not, and broken just when it's missed even with every minute before counted in its favor.
+  // not, and broken just when it's missed even with every minute before counted in its favor, heard
+  // or not.
   spec is_met =
     averages.is_within(worst_since(weekdays), goal.percent_left, typical_before(weekdays))
   spec is_met_as_heard =
     averages.is_within(most_since(weekdays), goal.percent_left, typical_before(weekdays))
   spec may_be_met =
+    averages.is_within(typical_since(weekdays), goal.percent_left, worst_before(weekdays))
+  spec may_be_met_as_heard =
     averages.is_within(typical_since(weekdays), goal.percent_left, most_before(weekdays))
   claim if goal != :stop {
     would_pass == (is_enough and is_met)
       and (result == :unheard_times) == (is_enough and not is_met and is_met_as_heard)
-      and (result == :broken) == (is_enough and not is_met and not may_be_met)
+      and (result == :unheard_before) == (is_enough and may_be_met and not may_be_met_as_heard)
+      and (result == :broken) == (is_enough and not may_be_met)
   }
 
   // With no noise before, there's no minute to spare.
@@ -297,6 +305,7 @@ fn judge(before: Period, since: Period, weekdays: [Weekday], goal: Goal) -> Verd
   )
   if meets(goal, typical_before(weekdays), most_since(weekdays)) { return :unheard_times }
   if meets(goal, most_before(weekdays), typical_since(weekdays)) { return :unclear }
+  if meets(goal, worst_before(weekdays), typical_since(weekdays)) { return :unheard_before }
   :broken
 }
 

@@ -167,7 +167,7 @@ test "a promise that's not kept would still not be if the times missed before ha
   var rng = random.new(seed)
   for _ in 0..5 {
     whole = drawn.changing_yard(edit rng)
-    for yard in [whole, whole.narrowed(edit rng)] {
+    for yard in [whole, whole.narrowed(edit rng), whole.with_gaps_before(edit rng)] {
       for dates in [yard.dates, yard.some_dates(edit rng)] {
         if compare(yard.covered(), dates, yard.promise).verdict != :broken { continue }
         louder = Drawn { ..yard, entries: yard.entries + missed_noise(yard, dates, false) }

@@ -47,7 +47,7 @@ fn plain_findings(yard: Drawn, dates: Dates) -> Findings {
     or chosen.any(night => night.noise.size > 0)
 
   share = yard.promise.goal.percent_left
-  var before = 0, since = 0, most_before = 0, most_since = 0, unheard = 0, is_compared = false
+  var before = 0, since = 0, most_before = 0, most_since = 0, unheard = [0, 0], is_compared = false
   var counting = List<Int>(), left_out = List<Int>(), to_listen = List<(Int, List<Int>)>()
   for weekday in weekdays {
     var times = List<Int>()
@@ -59,15 +59,15 @@ fn plain_findings(yard: Drawn, dates: Dates) -> Findings {
     }
 
     // Each has the side before and then the side since.
-    var nights = [0, 0], counted_noise = [0, 0], all_noise = [0, 0], all_missed = 0
+    var nights = [0, 0], counted_noise = [0, 0], all_noise = [0, 0], all_missed = [0, 0]
     for night in chosen.filter(one => (one.number + 3) % 7 == weekday) {
       side = if night.is_since { 1 } else { 0 }
       all_noise[side] += night.noise.size * parts_a_minute
       if night.heard.size * 5 < (hours.end - hours.start) * 4 { continue }
-      missed = if night.is_since { times.count(time => not night.heard.has(time)) } else { 0 }
-      if missed * 5 > times.size or (share == 0 and missed > 0) { continue }
+      missed = times.count(time => not night.heard.has(time))
+      if night.is_since and (missed * 5 > times.size or (share == 0 and missed > 0)) { continue }
 
-      all_missed += missed * parts_a_minute
+      all_missed[side] += missed * parts_a_minute
       counting.push(night.number)
       nights[side] += 1
       counted_noise[side] += night.noise.size * parts_a_minute
@@ -82,7 +82,7 @@ fn plain_findings(yard: Drawn, dates: Dates) -> Findings {
 
     most_before += all_noise[0] / max(1, nights[0])
     most_since += all_noise[1] / max(1, nights[1])
-    unheard += all_missed / max(1, nights[1])
+    for side in 0..2 { unheard[side] += all_missed[side] / max(1, nights[side]) }
   }
 
   promised = yard.promise.first_night.day_number()
@@ -98,12 +98,14 @@ fn plain_findings(yard: Drawn, dates: Dates) -> Findings {
     :too_few_since
   } else if to_listen.size > 0 {
     :missed_weekday
-  } else if (most_since + unheard) * 100 <= before * share {
+  } else if (most_since + unheard[1]) * 100 <= before * share {
     if weekdays_since.size < weekdays.size { :unheard_weekday } else { :kept }
   } else if most_since * 100 <= before * share {
     :unheard_times
   } else if since * 100 <= most_before * share {
     :unclear
+  } else if since * 100 <= (most_before + unheard[0]) * share {
+    :unheard_before
   } else {
     :broken
   }
@@ -149,9 +151,14 @@ fn real_findings(yard: Drawn, dates: Dates) -> Findings {
   }
 }
 
+fn some_yards(edit rng: random.Rng) -> List<Drawn> {
+  (changing, nearly_heard) = (changing_yard(edit rng), nearly_heard_yard(edit rng))
+  [changing, nearly_heard, nearly_heard.with_gaps_before(edit rng)]
+}
+
 test "the comparison agrees with a plain reading of the rules" (seed: u64) {
   var rng = random.new(seed)
-  for whole in [changing_yard(edit rng), nearly_heard_yard(edit rng)] {
+  for whole in some_yards(edit rng) {
     for yard in [whole, whole.narrowed(edit rng)] {
       for dates in [yard.dates, yard.some_dates(edit rng)] {
         expect real_findings(yard, dates) == plain_findings(yard, dates)
@@ -164,7 +171,7 @@ test "the drawn yards earn every verdict" {
   is_narrowed = each(false, true)
   var rng = random.new(1), verdicts = Set<Verdict>()
   for _ in 0..200 {
-    for whole in [changing_yard(edit rng), nearly_heard_yard(edit rng)] {
+    for whole in some_yards(edit rng) {
       yard = if is_narrowed { whole.narrowed(edit rng) } else { whole }
       verdicts.add(real_findings(yard, yard.dates).verdict)
     }

@@ -48,7 +48,19 @@ pub fn most_since(weekdays: [Weekday]) -> List<Average> {
   weekdays.map(day => spread(day.since.all_noisy, day.since))
 }
 
-// This also takes the noisy times that nobody heard, on the nights that count, to have been noise.
+// These two also take the noisy times that nobody heard, on the nights that count, to have been
+// noise.
+pub fn worst_before(weekdays: [Weekday]) -> List<Average> {
+  claim result.size == weekdays.size
+  claim every at, day in weekdays {
+    is_spread(result[at], day.before.all_noisy + day.before.unheard, day.before)
+  }
+
+  claim adds_minutes(typical_before(weekdays), result)
+
+  weekdays.map(day => spread(day.before.all_noisy + day.before.unheard, day.before))
+}
+
 pub fn worst_since(weekdays: [Weekday]) -> List<Average> {
   claim result.size == weekdays.size
   claim every at, day in weekdays {

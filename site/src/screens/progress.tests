@@ -369,6 +369,20 @@ test "the unheard times before excuse no more than they could have held, and ear
   expect verdict(open_street(left_early_before(minutes), "/promise"))[0] == headline
 }
 
+test "the first screen still says which weekdays such a verdict leaves out" {
+  var street = left_early_before(20)
+  for day in ["09", "16", "23"] {
+    street.diary.set_withdrawn(home("Ana", at("2027-01-{day} 22:00"), 450).id, true)
+  }
+
+  street.diary.set_withdrawn(home("Ana", at("2027-01-30 22:00"), 540).id, true)
+  expect open_street(street, "/")
+    .texts(css(".lead"))[0]
+    .ends_with(
+      "unheard before the promise, and noise then could tip it the other way. Saturday nights are left out of both figures, because none counts from before the promise."
+    )
+}
+
 test "weeks before that were heard to be quiet are no excuse" {
   stays = List.filled_by(21, day => home("Ana", at("2027-01-04 22:00") + day * 1440, 540))
   story = Story { begins: "2027-01-25", noise_from: "05:30", minutes_since: 20, extra: stays }

@@ -165,7 +165,7 @@ view Method(dates: Dates, withdrawn: Int) {
       "A verdict takes as many nights that count on each side as the promise has weekdays, and at least {fewest_nights}, including one since for each weekday that has noisy times. A promise of no noise needs none before, and any covered noise breaks it. No promise is called kept until each of its weekdays has a night that counts since. Noise can still move to a time of night when nobody listens."
     </li>
     <li>
-      "Covered noise that's left out of the figures is tried both ways, first added to its weekday since the promise and then instead before it. The first try also adds, as noise, each minute of the noisy times that nobody heard on a night since that counts. A promised cut is kept if the first try meets it, not kept if the second doesn't, and otherwise too close to call. The verdict uses exact figures, a tie keeps the promise, and the percentage is rounded against the yard."
+      "Covered noise that's left out of the figures is tried both ways, first added to its weekday since the promise and then instead before it. The first try also adds, as noise, each minute of the noisy times that nobody heard on a night since that counts, and the second does the same for each night before that counts. A promised cut is kept if the first try meets it, not kept if the second doesn't, and otherwise too close to call. The verdict uses exact figures, a tie keeps the promise, and the percentage is rounded against the yard."
     </li>
     <li>
       "The noise that a promise doesn't cover is every other noisy minute of the quiet hours, from its first night on. Under a broken promise of no noise, each episode that broke it is listed with just its covered minutes since, and those add up to the verdict's total."

@@ -104,7 +104,12 @@ test "dates that were heard to be quiet still keep the promise, whatever came la
 
 test "the summary says how the promise was judged, and where an extract's noisy times came from" {
   tab = open_street(mill_lane(), "/summary")
-  for words in ["80% of its weekday's noisy times", "in a typical week", "tried both ways"] {
+  for words in [
+    "80% of its weekday's noisy times",
+    "in a typical week",
+    "tried both ways",
+    "the same for each night before",
+  ] {
     expect tab.has_text(css(".method"), words)
   }
 
