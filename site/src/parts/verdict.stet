@@ -5,6 +5,7 @@ import ../rules/breaches { breaches_in }
 import ../rules/change { change_in }
 import ../rules/clock { Hours }
 import ../rules/cover { Cover, Covered, usual_cover }
+import ../rules/figures { Figure, shown_before, shown_since }
 import ../rules/noisy_times
 import ../rules/periods { Period, Weekday }
 import ../rules/promise { Comparison, Promise, Verdict, needed_nights }
@@ -144,13 +145,13 @@ pub view PromiseFindings(
         title="Before"
         cover={promised.cover}
         period={@comparison.before}
-        figure={@comparison.figure_before()}
+        figure={shown_before(@comparison)}
       />
       <PeriodCard
         title="Since"
         cover={promised.cover}
         period={@comparison.since}
-        figure={@comparison.figure_since()}
+        figure={shown_since(@comparison)}
       />
     </div>
     if left_out(@comparison) is some(note) { <p class="left-out">{note}</p> }
@@ -168,14 +169,13 @@ view WholeDiary(covered: Covered, promised: Promise) {
   </p>
 }
 
-view PeriodCard(title: Str, cover: Cover, period: Period, figure: Total?) {
+view PeriodCard(title: Str, cover: Cover, period: Period, figure: Figure) {
   noise = if cover == usual_cover { "Noise" } else { "Covered noise" }
 
   <div class="period">
     <h4>{title}</h4>
     <p class="figure">
-      if figure is some(total) {
-        minutes = total.nearest()
+      if figure is :in_a_week(minutes) {
         <b>"{minutes}"</b>
         " {if minutes == 1 { "minute" } else { "minutes" }} of {promise_words.noise(cover)} in a typical week"
       } else {
