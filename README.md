@@ -123,6 +123,9 @@ for the quiet hours, also in whether a night is well heard or still to come.
 - Each side's figure is its **minutes of noise in a typical week**: each weekday's average over its
   nights that count, added up. A weekday with no night that counts before is left out of both. A
   figure with no nights in it is unknown, and then so is the change.
+- A broken promise of no noise never shows 0 as its figure since. If that would read 0, or a weekday
+  is left out, the verdict's total is shown there instead, as **minutes of noise in all**. Such
+  weekdays are then only left out of the figure before, and the note says so.
 - It takes as many nights that count on each side as it has weekdays, but at least three. A promise
   of no noise needs none before, and any noise breaks it.
 - Otherwise, if a weekday has noisy times and no night that counts since, it's too soon to say. The
@@ -193,7 +196,8 @@ drawn, printed or stored is proved.** What's said of a finding holds for any dat
 - Its breaches are just the episodes with covered noise since it began, in order. Each has just its
   covered minutes, and they add up to the verdict's total.
 
-**A promise's verdict** (promise.stet, change.stet, missed_times.stet, unchanged_yard.stet)
+**A promise's verdict** (promise.stet, figures.stet, change.stet, missed_times.stet,
+missed_before.stet, unchanged_yard.stet)
 
 "How a promise is judged" explains the noisy times, the nights that count and the two tries.
 
@@ -209,6 +213,8 @@ drawn, printed or stored is proved.** What's said of a finding holds for any dat
   the last.
 - Each figure is the exact sum of its weekdays' averages, rounded to the nearest minute, and is
   unknown just when the rules say so. Every total has just its own nights.
+- The verdict's total takes the place of the figure since just when the rules say so, and a broken
+  promise of no noise never has 0 there.
 - The weeks are in order, and none straddles the promise. Each night that's judged is in one. A week
   in which no night counts is never given a bar of zero.
 - A cut is called kept or not kept just as the two tries say, with no rounding. Unheard times are

@@ -8,7 +8,7 @@ import ../rules/cover { Cover, Covered, usual_cover }
 import ../rules/figures { Figure, shown_before, shown_since }
 import ../rules/noisy_times
 import ../rules/periods { Period, Weekday }
-import ../rules/promise { Comparison, Promise, Verdict, needed_nights }
+import ../rules/promise { Comparison, Goal, Promise, Verdict, needed_nights }
 import ../rules/survey { Survey }
 import ../rules/uncovered { uncovered_minutes }
 import ../rules/weeks { Week }
@@ -77,10 +77,16 @@ fn listen_at(weekdays: [Weekday]) -> Text {
   text
 }
 
-pub fn left_out(comparison: Comparison) -> Text? {
+pub fn left_out(comparison: Comparison, goal: Goal) -> Text? {
   weekdays = comparison.weekdays.filter(day => day.is_left_out())
   if weekdays.is_empty() { return none }
-  "{nights_on(weekdays)} are left out of both figures, because none counts from before the promise."
+  which = if shown_since(comparison, goal) is :in_all(_) {
+    "the figure before"
+  } else {
+    "both figures"
+  }
+
+  "{nights_on(weekdays)} are left out of {which}, because none counts from before the promise."
 }
 
 fn nights_on(weekdays: [Weekday]) -> Text { promise_words.nights(weekdays.map(day => day.number)) }
@@ -151,10 +157,10 @@ pub view PromiseFindings(
         title="Since"
         cover={promised.cover}
         period={@comparison.since}
-        figure={shown_since(@comparison)}
+        figure={shown_since(@comparison, promised.goal)}
       />
     </div>
-    if left_out(@comparison) is some(note) { <p class="left-out">{note}</p> }
+    if left_out(@comparison, promised.goal) is some(note) { <p class="left-out">{note}</p> }
     <WeekByWeek weeks={@comparison.weeks} promised={promised} before={@comparison.figure_before()}/>
   </section>
 }
@@ -175,9 +181,10 @@ view PeriodCard(title: Str, cover: Cover, period: Period, figure: Figure) {
   <div class="period">
     <h4>{title}</h4>
     <p class="figure">
-      if figure is :in_a_week(minutes) {
+      if figure is :in_a_week(minutes) | :in_all(minutes) {
         <b>"{minutes}"</b>
-        " {if minutes == 1 { "minute" } else { "minutes" }} of {promise_words.noise(cover)} in a typical week"
+        " {if minutes == 1 { "minute" } else { "minutes" }} of {promise_words.noise(cover)} "
+        if figure is :in_all(_) { "in all" } else { "in a typical week" }
       } else {
         <b>"Unknown"</b>
       }

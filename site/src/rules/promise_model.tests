@@ -3,6 +3,7 @@ import random
 import ./breaches { breaches_in }
 import ./cover { usual_cover }
 import ./drawn { Drawn, changing_yard, nearly_heard_yard }
+import ./figures { Figure, shown_before, shown_since }
 import ./promise { Promise, Verdict }
 import ./survey { Dates, Survey }
 import ./uncovered { uncovered_minutes }
@@ -15,7 +16,7 @@ data PlainNight { number: Int, is_since: Bool, noise: Set<Int>, heard: Set<Int> 
 
 data Findings {
   verdict: Verdict,
-  figures: (Int?, Int?),
+  figures: (Figure, Figure),
   percent_left: Int?,
   counted: (Int, Int),
   left_out: List<Int>,
@@ -121,9 +122,16 @@ fn plain_findings(yard: Drawn, dates: Dates) -> Findings {
   }
 
   is_known = is_compared and to_listen.size == 0 and verdict != :unheard_weekday
+  gives_total = share == 0
+    and verdict == :broken
+    and (left_out.size > 0 or (is_known and since * 2 < parts_a_minute))
+  total = chosen.filter(night => night.is_since).sum(night => night.noise.size)
   Findings {
     verdict,
-    figures: (shown(before, counted.0 > 0), shown(since, is_known)),
+    figures: (
+      shown(before, counted.0 > 0),
+      if gives_total { :in_all(total) } else { shown(since, is_known) },
+    ),
     percent_left: if is_known and before > 0 { (since * 100).ceil_div(before) } else { none },
     counted,
     left_out,
@@ -132,15 +140,15 @@ fn plain_findings(yard: Drawn, dates: Dates) -> Findings {
   }
 }
 
-fn shown(parts: Int, is_known: Bool) -> Int? {
-  if is_known { (parts + parts_a_minute / 2) / parts_a_minute } else { none }
+fn shown(parts: Int, is_known: Bool) -> Figure {
+  if is_known { :in_a_week((parts + parts_a_minute / 2) / parts_a_minute) } else { :unknown }
 }
 
 fn real_findings(yard: Drawn, dates: Dates) -> Findings {
   found = promise.compare(yard.covered(), dates, yard.promise)
   Findings {
     verdict: found.verdict,
-    figures: (found.figure_before()?.nearest(), found.figure_since()?.nearest()),
+    figures: (shown_before(found), shown_since(found, yard.promise.goal)),
     percent_left: found.percent_left(),
     counted: (found.before.counted, found.since.counted),
     left_out: found.weekdays.filter(day => day.is_left_out()).map(day => day.number),

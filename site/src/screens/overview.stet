@@ -51,7 +51,7 @@ view Brief(promised: Promise) {
     <p class="lead">
       <a href="/promise">"{verdict.headline(@comparison.verdict, :whole)}."</a>
       " {verdict.reason(@comparison, promised, :whole, gives_times: false)}"
-      if @gives_change and verdict.left_out(@comparison) is some(note) { " {note}" }
+      if @gives_change and verdict.left_out(@comparison, promised.goal) is some(note) { " {note}" }
     </p>
   </div>
 }

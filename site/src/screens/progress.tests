@@ -223,7 +223,9 @@ test "with no noise before there's no percentage, and with no nights before ther
   expect verdict(tab)[1]
     == "A typical week had no noise before, and has had some since. The yard promised a cut of 50%."
   expect tab.texts(css(".figure"))[1] == "1 minute of noise in a typical week"
-  expect figures(open_story(Story { begins: "2027-02-01", goal: :stop })) == ["Unknown", "Unknown"]
+  nothing_before = Story { begins: "2027-02-01", goal: :stop }
+  expect figures(open_story(Story { ..nothing_before, minutes_since: 0 })) == ["Unknown", "Unknown"]
+  expect figures(open_story(nothing_before)) == ["Unknown", "240"]
 }
 
 test "a week with no night that counts still shows its noise, and otherwise a question mark" {

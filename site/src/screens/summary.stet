@@ -159,7 +159,7 @@ view Method(dates: Dates, withdrawn: Int) {
       }
     </li>
     <li>
-      "The figures before and since are minutes of covered noise in a typical week: each weekday's average over its nights that count, added up. A weekday with no night that counts before is left out of both. Noise that nobody was home to hear before the promise can't be known."
+      "The figures before and since are minutes of covered noise in a typical week: each weekday's average over its nights that count, added up. A weekday with no night that counts before is left out of both. But if a promise of no noise is broken, and its figure since would read 0 or a weekday is left out, all its covered minutes since are shown instead. Noise that nobody was home to hear before the promise can't be known."
     </li>
     <li>
       "A verdict takes as many nights that count on each side as the promise has weekdays, and at least {fewest_nights}, including one since for each weekday that has noisy times. A promise of no noise needs none before, and any covered noise breaks it. No promise is called kept until each of its weekdays has a night that counts since. Noise can still move to a time of night when nobody listens."

@@ -107,6 +107,7 @@ test "the summary says how the promise was judged, and where an extract's noisy 
   for words in [
     "80% of its weekday's noisy times",
     "in a typical week",
+    "are shown instead",
     "tried both ways",
     "the same for each night before",
   ] {
