@@ -203,6 +203,8 @@ missed_before.stet, unchanged_yard.stet)
 
 - A promise that's called kept would still be kept if every noisy time that was missed, on the
   nights since that count, had been noise.
+- A promise that's called not kept would still be so if every noisy time that was missed, on the
+  nights before that count, had been noise.
 - A yard that makes its covered noise at the very same minutes every week is never said to have kept
   the promise. That needs some of the noise to have been reported, and whoever is home to report it
   every time. Noise that shifts to when nobody listens can pass.
@@ -217,8 +219,9 @@ missed_before.stet, unchanged_yard.stet)
   promise of no noise never has 0 there.
 - The weeks are in order, and none straddles the promise. Each night that's judged is in one. A week
   in which no night counts is never given a bar of zero.
-- A cut is called kept or not kept just as the two tries say, with no rounding. Unheard times are
-  blamed just when the first try would meet the goal without them.
+- A cut is called kept or not kept just as the two tries say, with no rounding. Unheard times since
+  are blamed just when the first try would meet the goal without them, and those before just when the
+  second only meets it with them.
 - A promise of no noise is called broken just when the nights judged have had some since.
 - The percentage never shows a broken cut as reached, however near the miss, or a kept one as falling
   short. The rounded figures can still read 60 and 30 when half was just missed.

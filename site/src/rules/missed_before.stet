@@ -1,20 +1,19 @@
 // A promise that's called not kept would still be so if the noisy times that were missed, on nights
 // before that count, had all been noise.
 import ./clock { Hours, noon_on }
-import ./cover { Covered, was_reported }
+import ./cover { Covered, is_tallied, was_reported }
 import ./diary { Entry }
-import ./nights { Night, is_heard, was_heard }
-import ./periods { Terms, does_count }
+import ./filling_in {
+  are_worse, filling_in_adds_noise, is_filled_in, is_worse, picks_stay_worse, totals_are_alike,
+  was_missed, weekdays_are_alike,
+}
+import ./nights { Night, is_noisy, was_heard }
+import ./noisy_times { are_times_in, is_noisy_time, times_in }
+import ./periods { Terms }
 import ./promise { Comparison, Promise, compare }
 import ./survey { Dates }
-
-spec fn was_missed(night: Night, time: Int, dates: Dates, terms: Terms) -> Bool {
-  dates.first <= night.number <= dates.last
-    and night.number < terms.first_night
-    and does_count(night, terms)
-    and terms.times[clock.weekday(night.number)].has(time)
-    and not is_heard(night, time)
-}
+import ./typical_week { typical_since, worst_before }
+import ./averages
 
 // In what the promise covers, `filled` has what `entries` do, and also a report of each time that
 // was missed. `all_dates` are the diary's, and `dates` are the same or a summary's.
@@ -41,7 +40,7 @@ pub proof fn never_accuse_the_yard(
   require every night in diary.nights {
     every time in hours.start..hours.end {
       spec minute = noon_on(night.number) + time
-      spec is_added = was_missed(night, time, dates, terms)
+      spec is_added = was_missed(night, time, dates, terms, :before)
       was_reported(filled, kinds, minute) == (was_reported(entries, kinds, minute) or is_added)
         and was_heard(filled, minute) == (was_heard(entries, minute) or is_added)
     }
@@ -51,4 +50,182 @@ pub proof fn never_accuse_the_yard(
     identical(fairest, compare(worse, dates, promised))
 
   claim if found.verdict == :broken { fairest.verdict == :broken }
+
+  prove every number in 0..7 { are_times_in(terms.times[number], hours) } by {
+    noisy_times.times_are_in_hours(diary.nights, number, hours)
+    noisy_times.times_are_in_hours(
+      diary.nights.filter(night => night.number < terms.first_night),
+      number,
+      hours,
+    )
+  }
+
+  prove worse.nights.size == diary.nights.size
+  prove every at, night in diary.nights {
+    is_filled_in(worse.nights[at], night, hours, dates, terms, :before)
+      and is_worse(worse.nights[at], night, dates, terms, :before)
+  } by {
+    prove worse.nights[at].number == night.number
+    filling_in_adds_noise(worse.nights[at], night, hours, dates, terms, :before)
+  }
+
+  if found.verdict == :broken {
+    it_takes_noise(diary, dates, promised, found)
+    the_times_stand(diary, worse, dates, promised, terms)
+    the_verdict_stands(diary, worse, dates, promised, terms, found, fairest)
+  }
+}
+
+spec fn has_noise(nights: [Night], dates: Dates) -> Bool {
+  any night in nights {
+    dates.first <= night.number <= dates.last and night.tally.noisy != 0
+  }
+}
+
+// No promise is broken on dates that had no noise.
+proof fn it_takes_noise(diary: Covered, dates: Dates, promised: Promise, found: Comparison) {
+  require identical(found, compare(diary, dates, promised)), found.verdict == :broken
+  claim has_noise(diary.nights, dates)
+
+  if promised.goal != :stop {
+    prove averages.top_of(typical_since(found.weekdays)) > 0
+    prove any day in found.weekdays { day.since.all_noisy > 0 }
+    spec chosen = diary.nights.filter(
+      night => dates.first <= night.number <= dates.last and not night.is_to_come()
+    )
+    spec terms = promised.terms(diary, dates)
+    prove every at, day in found.weekdays {
+      day.since.all_noisy == 0 or has_noise(chosen, dates)
+    } by {
+      spec number = terms.weekdays[at]
+      spec own = chosen.filter(night => clock.weekday(night.number) == number)
+      spec since = own.filter(night => night.number >= terms.first_night)
+      prove day.since.all_noisy == since.sum(night => night.tally.noisy)
+      prove day.since.all_noisy == 0 or has_noise(since, dates)
+    }
+  }
+}
+
+// The noisy times come from nights before the promise, and each time that's filled in was already
+// one of them.
+proof fn the_times_stand(
+  diary: Covered,
+  worse: Covered,
+  dates: Dates,
+  promised: Promise,
+  terms: Terms,
+) {
+  require identical(terms, promised.terms(diary, dates)), has_noise(diary.nights, dates)
+  require worse.hours == diary.hours, worse.weekdays == diary.weekdays
+  require are_worse(worse.nights, diary.nights, dates, terms, :before)
+  require every at, night in diary.nights {
+    is_filled_in(worse.nights[at], night, diary.hours, dates, terms, :before)
+      and is_tallied(night, diary.hours)
+  }
+
+  claim if promised.terms(worse, dates) returns same { same == terms }
+
+  spec hours = diary.hours
+  spec earlier = diary.nights.filter(night => night.number < terms.first_night)
+  spec worse_earlier = worse.nights.filter(night => night.number < terms.first_night)
+  picks_stay_worse(
+    worse.nights,
+    diary.nights,
+    dates,
+    terms,
+    :before,
+    night => night.number < terms.first_night,
+  )
+  prove has_noise(worse.nights, dates)
+  prove every weekday in 0..7 { terms.times[weekday] == times_in(earlier, weekday, hours) }
+  prove every weekday in 0..7 {
+    times_in(worse_earlier, weekday, hours) == times_in(earlier, weekday, hours)
+  } by {
+    prove every time in hours.start..hours.end {
+      if is_noisy_time(earlier, weekday, time) { is_noisy_time(worse_earlier, weekday, time) }
+    }
+
+    prove every time in hours.start..hours.end {
+      if is_noisy_time(worse_earlier, weekday, time) { is_noisy_time(earlier, weekday, time) }
+    } by {
+      prove if terms.times[weekday].has(time) { is_noisy_time(earlier, weekday, time) }
+      prove every at, night in diary.nights {
+        if night.number < terms.first_night
+            and clock.weekday(night.number) == weekday
+            and is_noisy(worse.nights[at], time) {
+          is_noisy_time(earlier, weekday, time)
+        }
+      } by {
+        if is_noisy(night, time) { noise_is_tallied(night, hours, time) }
+      }
+    }
+
+    filter_same(
+      range_list(hours.start, hours.end),
+      time => is_noisy_time(worse_earlier, weekday, time),
+      time => is_noisy_time(earlier, weekday, time),
+    )
+  }
+}
+
+proof fn noise_is_tallied(night: Night, hours: Hours, time: Int) {
+  require is_tallied(night, hours), hours.start <= time < hours.end, is_noisy(night, time)
+  claim night.tally.noisy > 0
+
+  prove range_list(hours.start, hours.end)[time - hours.start] == time
+}
+
+// With the same noisy times, the second try comes to just what it did.
+proof fn the_verdict_stands(
+  diary: Covered,
+  worse: Covered,
+  dates: Dates,
+  promised: Promise,
+  terms: Terms,
+  found: Comparison,
+  fairest: Comparison,
+) {
+  require identical(terms, promised.terms(diary, dates)),
+    identical(terms, promised.terms(worse, dates))
+  require identical(found, compare(diary, dates, promised)),
+    identical(fairest, compare(worse, dates, promised))
+  require are_worse(worse.nights, diary.nights, dates, terms, :before), found.verdict == :broken
+  claim fairest.verdict == :broken
+
+  spec chosen = diary.nights.filter(
+    night => dates.first <= night.number <= dates.last and not night.is_to_come()
+  )
+  spec worse_chosen = worse.nights.filter(
+    night => dates.first <= night.number <= dates.last and not night.is_to_come()
+  )
+  picks_stay_worse(
+    worse.nights,
+    diary.nights,
+    dates,
+    terms,
+    :before,
+    night => dates.first <= night.number <= dates.last and not night.is_to_come(),
+  )
+  totals_are_alike(
+    worse_chosen, chosen, dates, terms, :before, found.before, found.since, fairest.before,
+    fairest.since,
+  )
+  weekdays_are_alike(worse_chosen, chosen, dates, terms, :before, found.weekdays, fairest.weekdays)
+  if promised.goal != :stop {
+    prove every day in found.weekdays { day.noisy_times.size == 0 or day.since.counted != 0 }
+    prove every day in fairest.weekdays { day.noisy_times.size == 0 or day.since.counted != 0 }
+    prove min(fairest.before.counted, fairest.since.counted) >= max(3, fairest.weekdays.size)
+    prove identical(typical_since(fairest.weekdays), typical_since(found.weekdays))
+    prove identical(worst_before(fairest.weekdays), worst_before(found.weekdays))
+    spec share = promised.goal.percent_left
+    prove not averages.is_within(typical_since(found.weekdays), share, worst_before(found.weekdays))
+    prove not averages.is_within(
+      typical_since(fairest.weekdays),
+      share,
+      worst_before(fairest.weekdays),
+    )
+    prove fairest.verdict != :too_few_before and fairest.verdict != :too_few_since
+    prove fairest.verdict != :missed_weekday
+    prove fairest.verdict == :broken
+  }
 }

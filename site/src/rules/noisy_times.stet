@@ -8,7 +8,7 @@ pub spec fn times_in(nights: [Night], weekday: Int, hours: Hours) -> [Int] {
   range_list(hours.start, hours.end).filter(time => is_noisy_time(nights, weekday, time))
 }
 
-spec fn is_noisy_time(nights: [Night], weekday: Int, time: Int) -> Bool {
+pub spec fn is_noisy_time(nights: [Night], weekday: Int, time: Int) -> Bool {
   any night in nights {
     clock.weekday(night.number) == weekday and night.tally.noisy > 0 and is_noisy(night, time)
   }

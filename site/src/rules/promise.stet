@@ -265,8 +265,16 @@ fn judge(before: Period, since: Period, weekdays: [Weekday], goal: Goal) -> Verd
   claim if goal != :stop {
     would_pass == (is_enough and is_met)
       and (result == :unheard_times) == (is_enough and not is_met and is_met_as_heard)
-      and (result == :unheard_before) == (is_enough and may_be_met and not may_be_met_as_heard)
+  }
+
+  claim if goal != :stop {
+    (result == :unheard_before) == (is_enough and may_be_met and not may_be_met_as_heard)
       and (result == :broken) == (is_enough and not may_be_met)
+  }
+
+  // Those two claims can be relied on for every cut that's judged, since its sums didn't overflow.
+  claim if goal != :stop and is_enough {
+    worst_since(weekdays) returns _ and worst_before(weekdays) returns _
   }
 
   // With no noise before, there's no minute to spare.
@@ -292,20 +300,16 @@ fn judge(before: Period, since: Period, weekdays: [Weekday], goal: Goal) -> Verd
   if goal != :stop and before.counted < needed { return :too_few_before }
   if since.counted < needed { return :too_few_since }
   if weekdays.any(day => day.is_missed()) { return :missed_weekday }
+
+  loudest_before = worst_before(weekdays)
+  proof typical_week.tries_keep_order(weekdays, goal.percent_left, loudest_before)
   if goal == :stop or meets(goal, typical_before(weekdays), worst_since(weekdays)) {
     return if weekdays.any(day => day.is_unheard()) { :unheard_weekday } else { :kept }
   }
 
-  proof averages.more_minutes_keep_order(
-    typical_since(weekdays),
-    most_since(weekdays),
-    goal.percent_left,
-    typical_before(weekdays),
-    most_before(weekdays),
-  )
   if meets(goal, typical_before(weekdays), most_since(weekdays)) { return :unheard_times }
   if meets(goal, most_before(weekdays), typical_since(weekdays)) { return :unclear }
-  if meets(goal, worst_before(weekdays), typical_since(weekdays)) { return :unheard_before }
+  if meets(goal, loudest_before, typical_since(weekdays)) { return :unheard_before }
   :broken
 }
 

@@ -1,5 +1,5 @@
 // A typical week on each side of the promise, as an average for each weekday.
-import ./averages { Average, adds_minutes }
+import ./averages { Average, adds_minutes, is_within, more_minutes_keep_order }
 import ./periods { Period, Weekday }
 
 // A weekday with no night that counts is taken to have one.
@@ -57,6 +57,7 @@ pub fn worst_before(weekdays: [Weekday]) -> List<Average> {
   }
 
   claim adds_minutes(typical_before(weekdays), result)
+  claim adds_minutes(most_before(weekdays), result)
 
   weekdays.map(day => spread(day.before.all_noisy + day.before.unheard, day.before))
 }
@@ -70,4 +71,26 @@ pub fn worst_since(weekdays: [Weekday]) -> List<Average> {
   claim adds_minutes(typical_since(weekdays), result)
 
   weekdays.map(day => spread(day.since.all_noisy + day.since.unheard, day.since))
+}
+
+// With less noise since or more before, a goal that's met stays met, so the tries never disagree.
+pub proof fn tries_keep_order(weekdays: [Weekday], percent: Int, loudest: [Average]) {
+  spec (before, since) = (typical_before(weekdays), typical_since(weekdays))
+  spec most = most_before(weekdays)
+
+  require percent >= 0, adds_minutes(most, loudest)
+
+  claim if worst_since(weekdays) returns worst {
+    if is_within(worst, percent, before) { is_within(since, percent, most) }
+  }
+
+  claim if is_within(most_since(weekdays), percent, before) { is_within(since, percent, most) }
+  claim if is_within(since, percent, most) { is_within(since, percent, loudest) }
+
+  if worst_since(weekdays) returns worst {
+    more_minutes_keep_order(since, worst, percent, before, most)
+  }
+
+  more_minutes_keep_order(since, most_since(weekdays), percent, before, most)
+  more_minutes_keep_order(since, since, percent, most, loudest)
 }
