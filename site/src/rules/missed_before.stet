@@ -217,15 +217,5 @@ proof fn the_verdict_stands(
     prove min(fairest.before.counted, fairest.since.counted) >= max(3, fairest.weekdays.size)
     prove identical(typical_since(fairest.weekdays), typical_since(found.weekdays))
     prove identical(worst_before(fairest.weekdays), worst_before(found.weekdays))
-    spec share = promised.goal.percent_left
-    prove not averages.is_within(typical_since(found.weekdays), share, worst_before(found.weekdays))
-    prove not averages.is_within(
-      typical_since(fairest.weekdays),
-      share,
-      worst_before(fairest.weekdays),
-    )
-    prove fairest.verdict != :too_few_before and fairest.verdict != :too_few_since
-    prove fairest.verdict != :missed_weekday
-    prove fairest.verdict == :broken
   }
 }

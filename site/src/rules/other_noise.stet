@@ -179,6 +179,7 @@ proof fn alike_nights_are_judged_alike(
       and unheard_on(night, terms) == unheard_on(twins[at], terms)
   } by {
     spec times = terms.times[clock.weekday(night.number)]
+    prove is_alike(night, twins[at], one.hours)
     prove every time in times { one.hours.start <= time < one.hours.end }
     count_same(times, time => is_heard(night, time), time => is_heard(twins[at], time))
   }

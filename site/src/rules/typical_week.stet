@@ -90,7 +90,4 @@ pub proof fn tries_keep_order(weekdays: [Weekday], percent: Int, loudest: [Avera
   if worst_since(weekdays) returns worst {
     more_minutes_keep_order(since, worst, percent, before, most)
   }
-
-  more_minutes_keep_order(since, most_since(weekdays), percent, before, most)
-  more_minutes_keep_order(since, since, percent, most, loudest)
 }
