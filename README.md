@@ -69,14 +69,17 @@ The brief's three rules come first.
     for.** The date moves to match, until you change it yourself. That holds for "I was home", and
     for "I heard noise" on a night's screen. Elsewhere a report isn't for any one night, and its date
     stays as it is.
+12. **One neighbor is one witness, however their name was typed.** Wherever neighbors are counted,
+    listed or numbered, two spellings are one neighbor if they differ just in capitals, in spaces at
+    the ends, in how an accent was typed, or in the apostrophes ' ‘ ’ and ʼ. Any run of spaces,
+    including no-break ones and tabs, is one space. Any other difference makes two. A list gives the
+    first spelling that it meets, and each entry keeps its own.
 
 ## How names are hidden
 
 - Neighbors are numbered by the start of each one's earliest entry that's counted, whether it's a
   report or time at home. Someone with no entry that's counted gets no number.
-- A neighbor is known only by their name. Two spellings are one neighbor if they differ just in
-  capitals, in spaces at the ends or in how an accent was typed. Any other difference makes two, even
-  a curly apostrophe or a doubled space. Two people who give the same name are one.
+- Spellings that rule 12 takes for one neighbor share a number.
 - A tie is broken alphabetically, ignoring case, and in the same way whatever the browser's language.
   Émile comes before Eve, and Flat 2 before Flat 10.
 - The numbers come from the whole diary, so summaries of different dates agree. The key has all of
@@ -240,7 +243,7 @@ missed_before.stet, unchanged_yard.stet)
 That the names themselves stay out of a summary is only tested.
 
 - Just the names that have an entry get a number. Two entries have the same number just when their
-  names match, as "How names are hidden" describes.
+  names match. Which spellings match is only tested.
 - The numbers run from 1 with none skipped, in order of each neighbor's earliest entry and then
   alphabetically. The key gives each number's own name, spelled as in one of their entries.
 
@@ -286,7 +289,8 @@ That the names themselves stay out of a summary is only tested.
   real entries either way, and a number only takes a name's place as it's drawn.
 - The stopwatch, and that erasing leaves no copy behind.
 - That each goal's label matches its percentage.
-- Which names match, and their alphabetical order. Both come from Stet's libraries.
+- Which spellings of a name match, that every count and list of neighbors goes by that, and the
+  names' alphabetical order.
 
 Page tests read those back from small streets whose answers were worked out by hand. They also try
 mistakes in the forms, two tabs at once, two browsers that swap files, damaged files, full storage,

@@ -12,6 +12,7 @@ import ../rules/clock
 import ../rules/diary { Entry, Kind }
 import ../rules/drafts { Problem }
 import ../rules/episodes
+import ../rules/names
 import ../rules/timeline { Span }
 import ../state
 import ../words
@@ -155,7 +156,7 @@ view FormDialog(title: Str, button: Str, on.submit, children: view()) {
 
 view NameField(edit name: Text) {
   live known = episodes.neighbors_in(state.own.diary.entries.values())
-  live matches = @known.filter(known => unicode.lower(known).starts_with(unicode.lower(@name)))
+  live matches = @known.filter(known => names.begins_with(known, @name))
 
   <label>
     "Your name"

@@ -1,6 +1,6 @@
 // Reports that overlap or touch describe one disturbance, which is called an episode.
-import unicode
 import ./diary { Entry, Kind }
+import ./names { name_key }
 import ./nights { was_noisy }
 import ./timeline { Span, are_apart, covers }
 
@@ -114,11 +114,11 @@ pub fn Episode.kinds(self) -> List<Kind> {
 pub fn neighbors_in(entries: [Entry]) -> List<Text> {
   var spellings = Set<Text>(), names = Map<Text, Text>()
   for entry in entries { spellings.add(entry.neighbor) }
-  for name in spellings { _ = names.get_or_insert(unicode.name_key(name), name) }
+  for name in spellings { _ = names.get_or_insert(name_key(name), name) }
   names.values()
 }
 
 pub fn entries_by(neighbor: Str, entries: [Entry]) -> List<Entry> {
-  key = unicode.name_key(neighbor)
-  entries.filter(entry => unicode.name_key(entry.neighbor) == key)
+  key = name_key(neighbor)
+  entries.filter(entry => name_key(entry.neighbor) == key)
 }

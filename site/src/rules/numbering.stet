@@ -1,7 +1,7 @@
 // The numbers that stand in for neighbors' names, in a summary that hides them.
-import unicode { name_key }
 import extra/text_order { sort_key }
 import ./diary { Entry }
+import ./names { name_key }
 
 // `name` is the first spelling that was entered, and `since` is when their earliest entry starts.
 data Neighbor { name: Text, name_key: Text, sort_key: Text, since: Int }

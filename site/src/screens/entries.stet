@@ -6,6 +6,8 @@ import ../frame { Frame }
 import ../parts/entry_forms { EntryButtons }
 import ../rules/clock
 import ../rules/diary { Entry }
+import ../rules/episodes
+import ../rules/names { name_key }
 import ../state
 import ../words
 
@@ -15,7 +17,8 @@ pub data Row {
   evening: time.Date,
   day: Text,
   times: Text,
-  neighbor: Text,
+  neighbor: Text,  // This is the same in all their rows, so that the filter lists them once.
+  spelling: Text,
   what: Text,
   wording: Text,
   status: Text,
@@ -23,14 +26,25 @@ pub data Row {
 
 pub Row is fields.Fields
 
-fn row_of(entry: Entry) -> Row {
+fn rows_of(entries: [Entry]) -> List<Row> {
+  neighbors = Map.of(episodes.neighbors_in(entries), name => (name_key(name), name))
+  entries.map(
+    entry => row_of(
+      entry,
+      neighbors.get(name_key(entry.neighbor)) else panic("every entry is by one of them"),
+    )
+  )
+}
+
+fn row_of(entry: Entry, neighbor: Str) -> Row {
   Row {
     id: entry.id,
     start: "{clock.date_of(entry.start)} {clock.time_of(entry.start)}",
     evening: clock.evening_of(clock.night_of(entry.start)),
     day: words.day(entry.start),
     times: words.times(entry.span()),
-    neighbor: entry.neighbor,
+    neighbor,
+    spelling: entry.neighbor,
     what: words.what(entry),
     wording: entry.words,
     status: status_of(entry).label,
@@ -49,10 +63,10 @@ fn status_of(entry: Entry) -> Status {
 }
 
 pub view Entries() at "/entries" in Frame {
-  live rows = state.shown.diary.entries.values().map(entry => row_of(entry))
+  live rows = rows_of(state.shown.diary.entries.values())
   live columns = [
     data_table.column("start", "When", also_shows: ["day", "times"]),
-    data_table.column("neighbor", "Who", filter: true),
+    data_table.column("neighbor", "Who", filter: true, also_shows: ["spelling"]),
     data_table.column("what", "What", filter: true),
     data_table.column("wording", "Words", sortable: false, cell_class: "wrap"),
     data_table.column("status", "Status", filter: true),
@@ -73,6 +87,7 @@ pub view Entries() at "/entries" in Frame {
     view cell(row, field) {
       match field {
         "start" => <When row={row}/>
+        "neighbor" => "{row.spelling}"
         "wording" => if not row.wording.is_empty() {
           <span class="wording" dir="auto">{row.wording}</span>
         }
@@ -99,7 +114,7 @@ view StatusCell(row: Row) {
     if not state.is_example {
       <button
         class="small ghost"
-        aria-label="{verb} {row.neighbor}'s entry for {row.day}, {row.times}"
+        aria-label="{verb} {row.spelling}'s entry for {row.day}, {row.times}"
         on.click={state.set_withdrawn(row.id, not is_withdrawn)}
       >
         {verb}
