@@ -19,8 +19,11 @@ const papers = {
 const parts = [".bar", ".value", ".goal", ".week", ".incomplete"]
 const now = Date.parse("2027-03-01T09:00Z")
 
-// Ana is home on every night of the weeks up to now, and Bo reports an hour each Wednesday morning.
-function street(weeks) {
+const half = { first_night: "2026-02-02", goal: "half", words: "" }
+
+// Ana is home on the nights of the weeks up to now, and Bo reports an hour each Wednesday morning.
+// Neither is there on the nights that `isAway` picks, counting from 0.
+function street(weeks, promises = [half], isAway = () => false) {
   const entries = {}
   const add = (neighbor, start, minutes, noise) => {
     const [id, end] = [`${neighbor} ${start}`, start + minutes]
@@ -28,12 +31,12 @@ function street(weeks) {
   }
 
   for (let night = 0; night < weeks * 7; night++) {
+    if (isAway(night)) continue
     const tenPm = now / 60_000 + 13 * 60 + (night - weeks * 7) * 1440
     add("Ana", tenPm, 540, null)
     if (night % 7 == 1) add("Bo", tenPm + 420, 60, "engine")
   }
 
-  const promises = [{ first_night: "2026-02-02", goal: "half", words: "" }]
   const quiet_hours = { start: 600, end: 1140 }
   return { stet_version: 2, name: "Mill Lane", quiet_hours, promises, diary: { entries, turns: {} } }
 }
@@ -43,6 +46,22 @@ async function main(browser) {
     const weeks = await check(browser, `${count} weeks`, street(count))
     assert.deepEqual(weeks.map(week => week.number), Array(count).fill("60"))
     assert.equal(new Set(weeks.map(week => week.height)).size, 1)
+  }
+
+  // Page breaks land elsewhere with each length, promise and mix of incomplete and unheard weeks.
+  let seed = 1
+  const below = limit => (seed = (seed * 48271) % 2147483647) % limit
+  for (let round = 0; round < 12; round++) {
+    const count = 10 + round * 20 + below(20)
+    const promises = Array.from({ length: 1 + below(2) }, () => ({
+      first_night: new Date(now - below(count * 7) * 86_400_000).toISOString().slice(0, 10),
+      goal: ["stop", "quarter", "half"][below(3)],
+      words: "We'll do better.\n".repeat(below(12)),
+    }))
+
+    const [odds, holiday] = [[3, 30, 300][below(3)], 1 + below(count * 7)]
+    const isAway = night => below(odds) == 0 || (holiday <= night && night < holiday + 20)
+    await check(browser, `round ${round}, of ${count} weeks,`, street(count, promises, isAway))
   }
 }
 
@@ -88,7 +107,7 @@ async function paintWeeks(parts) {
     height: week.querySelector(".bar").offsetHeight,
     colors: parts.flatMap((selector, part) => {
       const element = week.querySelector(selector)
-      if (!element) return []
+      if (!element?.offsetHeight) return []  // A bar of 0 minutes draws nothing.
       const color = [part + 1, 200 + (at >> 8), at & 255].join()
       element.style[{ ".bar": "background", ".goal": "borderColor" }[selector] ?? "color"] = `rgb(${color})`
       return [color]
