@@ -6,7 +6,7 @@ It's a web page with no server, written in Stet. Stet's pages are experimental, 
 only been tried in Chromium.
 
     stet run --watch    # serves it at http://127.0.0.1:8080, with Node 22.15 or later
-    stet test
+    stet test           # with --scripts, it also prints long summaries in Chromium
     stet prove
     stet release        # writes site/dist, for a host that serves index.html at every address
 
@@ -150,7 +150,8 @@ for the quiet hours, also in whether a night is well heard or still to come.
   minute, and the percentage is rounded against the yard.
 - A week's bar is all of its noise, and the dashed line is the promised share of the figure before.
   A week is incomplete if fewer nights count than the promise has weekdays. With none, and no noise,
-  it gets a question mark.
+  it gets a question mark. On paper, each week's bar, number, dashed line, date and "incomplete" stay
+  together on one page.
 - A summary of part of the diary takes its figures from its own dates, but its noisy times from
   every night before the promise. If all the diary's noise is since the promise and outside those
   dates, the times of that noise are used, so that choosing dates can't hide it. Such a summary
@@ -296,7 +297,11 @@ Page tests read those back from small streets whose answers were worked out by h
 mistakes in the forms, two tabs at once, two browsers that swap files, damaged files, full storage,
 changes of the clocks, the map's keys, a phone's width, random clicks and two years of entries. A
 promise's verdict, figures, bars, breaches and uncovered noise, and the patterns, are also compared
-with slow, plain versions of their rules, on random diaries. The printed layout has only been looked at.
+with slow, plain versions of their rules, on random diaries.
+
+test/print.mjs saves summaries of up to four and a half years as PDFs, on US Letter and A4, and checks
+that no week of the chart is split between pages. The rest of the printed layout has only been looked
+at.
 
 An entry's dates and length, the quiet hours and what a promise covers are checked at run time,
 whenever one is made or read from a file.

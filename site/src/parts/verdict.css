@@ -25,9 +25,10 @@ dd { text-align: end; font-variant-numeric: tabular-nums }
 figure { break-inside: avoid }
 figcaption { font-size: 0.9rem; color: var(--muted-foreground) }
 
-/* A long diary's weeks wrap onto more rows, since paper can't scroll. */
+/* A long diary's weeks wrap onto more rows, since paper can't scroll. A page may end
+   between two rows, but never within a week. */
 .weeks { display: grid; grid-template-columns: repeat(auto-fit, minmax(3.9rem, 1fr)); margin: 0; padding: 0; list-style: none }
-.weeks li { margin: 0; padding-top: 1.9rem; text-align: center; font-size: 0.78rem }
+.weeks li { margin: 0; padding-top: 1.9rem; text-align: center; font-size: 0.78rem; break-inside: avoid }
 .plot { position: relative; height: 8rem; border-bottom: 1px solid var(--muted-foreground) }
 .bar { position: absolute; inset: auto 15% 0; max-width: 4.5rem; margin-inline: auto; border-radius: 4px 4px 0 0 }
 .bar:not(.is-unheard) { --fill: light-dark(#8791ad, #69749a); background: var(--fill) }
