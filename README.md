@@ -217,8 +217,8 @@ missed_before.stet, unchanged_yard.stet)
 - When it's too soon to say, the reason is true. Only a promise that would be kept waits for a
   weekday without noisy times. A weekday's time to listen runs from the first of its noisy times to
   the last.
-- Each figure is the exact sum of its weekdays' averages, rounded to the nearest minute, and is
-  unknown just when the rules say so. Every total has just its own nights.
+- Each figure for a typical week is the exact sum of its weekdays' averages, rounded to the nearest
+  minute, and is unknown just when the rules say so. Every total has just its own nights.
 - The verdict's total takes the place of the figure since just when the rules say so, and a broken
   promise of no noise never has 0 there.
 - The weeks are in order, and none straddles the promise. Each night that's judged is in one. A week
@@ -309,8 +309,16 @@ whenever one is made or read from a file.
 ## Limits
 
 - Noise that nobody was home to hear before the promise can't be known. It isn't in the figure
-  before, and its times aren't among the noisy times.
+  before, and its times aren't among the noisy times. So the yard only gets the benefit of the doubt
+  for times that had noise on some other night of that weekday.
 - Noise can move to a time of night when nobody listens, and then the yard looks better than it is.
+  That's so even if each report runs right up to the minute when its neighbor left.
+- A promise's figure before takes in all the diary's earlier weeks. So a second promise can be kept
+  with no change since it was made, if older weeks were louder.
+- The figure since is an average too. A yard that's back at its old noise can still read "kept so
+  far" for some weeks, and only the bars show the relapse.
+- Listening just when the page says to isn't enough for a night to count. It also has to be well
+  heard, and that advice doesn't say so.
 - A habit that wanders by over half an hour, or across noon, can be missed. Scattered noise can look
   like a pattern by chance.
 - A pattern is found from its stretches, but counted over its whole time. So a long one can show
@@ -321,19 +329,35 @@ whenever one is made or read from a file.
   has that count can undo what you do to it afterward.
 - Times are those on the wall clock, so they read the same on every device. A report can't straddle
   a change of the clocks, even if it was timed. On those two nights a year, listening can be out by
-  an hour, and the hour that's repeated is treated as one.
+  an hour, and the hour that's repeated is treated as one. So a noise that was timed from the second
+  1:30 AM can be refused for a change of the clocks that came before it.
+- In the five minutes after noon, "I heard noise" on the new night's screen opens on the last five
+  minutes, which start in the night before. The form names that night.
 - If the saved diary can't be read, the page warns of that until the next save, and can only get it
-  back from a file. If a save fails, download the diary before reloading.
+  back from a file. If a save fails, download the diary before reloading. If another tab then saves,
+  the first can save nothing more, even when there's room, and a reload loses its unsaved entries.
 - A promise has no identity beyond its details. So if you change or remove one, a neighbor's file
   that has the old one offers it again. If another tab changes or removes it while your form is
   open, saving adds yours as a new one.
 - A neighbor whose page is from before there could be several promises has to reload it to open a
-  newer file.
-- What's typed in a form is lost if it's closed, or the page is reloaded, before it's added.
+  newer file. A tab that's been left open since then can also save over newer entries. Today's page
+  gives no warning of that, and no screen can get them back.
+- A diary that was begun with an entry has no name. A merge then doesn't warn that a file is for
+  another street, and takes that street's name. A merge can't be undone, except by withdrawing each
+  entry, or by erasing the diary and opening a backup.
+- What's typed in a form is lost if it's closed, as by Escape, or the page is reloaded, before it's
+  added. "Remove it" drops a promise and the yard's words. Neither asks first. An older file offers
+  that promise again, ticked if you have no other.
 - A report has one kind, so neighbors have to report each kind that they hear. An alarm that's heard
   over an engine, and reported only as the engine, doesn't count against a promise about alarms.
+  The summary explains this, but the report's form doesn't.
+- A neighbor is known only by their name, so two people who both write "Sam" are one witness, and
+  share a number.
 - Hiding names doesn't touch what anyone wrote, because of rule 3. A name or an address in a report's
-  words, or in a promise's, is still printed, and the page says so beside the key.
+  words, or in a promise's, is still printed, and the page says so beside the key. It doesn't say which
+  reports to read. Pressing Summary in the menu clears the tick, even from a ticked summary.
+- Hidden names' numbers can differ between two summaries, as when a merge brings in a newcomer's
+  earlier entry. A key that wasn't written down is then gone.
 - The quiet hours are the same every night, and a promise's hours are the same on each of its nights.
 
 ## The code
