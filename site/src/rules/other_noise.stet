@@ -178,12 +178,21 @@ proof fn alike_nights_are_judged_alike(
     does_count(night, terms) == does_count(twins[at], terms)
       and unheard_on(night, terms) == unheard_on(twins[at], terms)
   } by {
-    spec times = terms.times[clock.weekday(night.number)]
-    prove is_alike(night, twins[at], one.hours)
-    prove every time in times { one.hours.start <= time < one.hours.end }
-    count_same(times, time => is_heard(night, time), time => is_heard(twins[at], time))
+    alike_nights_count_alike(night, twins[at], one.hours, terms)
   }
 
   spec readings = promise.readings_of(chosen, terms)
   prove identical(readings, promise.readings_of(twins, terms))
+}
+
+proof fn alike_nights_count_alike(night: Night, twin: Night, hours: Hours, terms: Terms) {
+  spec times = terms.times[clock.weekday(night.number)]
+
+  require is_alike(night, twin, hours), are_times_in(times, hours)
+
+  claim does_count(night, terms) == does_count(twin, terms)
+  claim unheard_on(night, terms) == unheard_on(twin, terms)
+
+  prove every time in times { hours.start <= time < hours.end }
+  count_same(times, time => is_heard(night, time), time => is_heard(twin, time))
 }
