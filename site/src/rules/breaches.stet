@@ -5,7 +5,7 @@ import ./cover { Covered, is_seen_in }
 import ./diary { Entry, Kind }
 import ./nights { Night, is_noisy, was_noisy }
 import ./promise { Comparison, Promise, compare }
-import ./survey { Dates, Survey }
+import ./survey { Dates, Survey, nights_to_judge }
 import ./timeline { Span, are_apart, covers }
 import ./episodes { Episode }
 
@@ -184,8 +184,7 @@ proof fn quiet_nights_add_nothing(nights: [Night], dates: Dates, first: Int) {
   claim nights
       .filter(night => dates.has(night.number) and night.number >= first and night.tally.noisy > 0)
       .sum(night => night.tally.noisy)
-    == nights
-      .filter(night => dates.first <= night.number <= dates.last and not night.is_to_come())
+    == nights_to_judge(nights, dates)
       .filter(night => night.number >= first)
       .sum(night => night.tally.noisy)
 

@@ -90,3 +90,13 @@ pub fn Hours.until(self) -> time.TimeOfDay { time_of(noon + @end) }
 pub proof fn nights_never_overlap(hours: Hours, earlier: Int, later: Int) {
   claim if earlier < later { hours.on(earlier).end <= hours.on(later).start }
 }
+
+// Counting some of a night's minutes is the same as counting their times after noon.
+pub proof fn count_from_noon(noon_minute: Int, from: Int, to: Int, passes: fn(Int) -> Bool) {
+  require from <= to
+  decreases to - from
+  claim range_list(noon_minute + from, noon_minute + to).count(passes)
+    == range_list(from, to).count(time => passes(noon_minute + time))
+
+  if from < to { count_from_noon(noon_minute, from, to - 1, passes) }
+}

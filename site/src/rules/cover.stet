@@ -1,5 +1,5 @@
 // What a promise is about, and the diary as it looks to that promise alone.
-import ./clock { Hours, noon_on }
+import ./clock { Hours, count_from_noon, noon_on }
 import ./diary { Entry, Kind }
 import ./nights {
   Night, counts_each_minute_once, is_heard, is_noisy, is_true_to, was_heard, was_noisy,
@@ -114,14 +114,10 @@ proof fn tallies_its_minutes(night: Night, entries: [Entry], hours: Hours) {
   require counts_each_minute_once(night, entries, hours), is_true_to(night, entries, hours)
   claim is_tallied(night, hours)
 
-  count_from_noon(entries, noon_on(night.number), hours.start, hours.end)
-}
-
-proof fn count_from_noon(entries: [Entry], noon: Int, from: Int, to: Int) {
-  require from <= to
-  decreases to - from
-  claim range_list(noon + from, noon + to).count(minute => was_heard(entries, minute))
-    == range_list(from, to).count(time => was_heard(entries, noon + time))
-
-  if from < to { count_from_noon(entries, noon, from, to - 1) }
+  count_from_noon(
+    noon_on(night.number),
+    hours.start,
+    hours.end,
+    minute => was_heard(entries, minute),
+  )
 }

@@ -11,7 +11,7 @@ import ./nights { Night, is_noisy, was_heard }
 import ./noisy_times { are_times_in, is_noisy_time, times_in }
 import ./periods { Terms }
 import ./promise { Comparison, Promise, compare }
-import ./survey { Dates }
+import ./survey { Dates, has_come_within, nights_to_judge }
 import ./typical_week { typical_since, worst_before }
 import ./averages
 
@@ -90,9 +90,7 @@ proof fn it_takes_noise(diary: Covered, dates: Dates, promised: Promise, found: 
   if promised.goal != :stop {
     prove averages.top_of(typical_since(found.weekdays)) > 0
     prove any day in found.weekdays { day.since.all_noisy > 0 }
-    spec chosen = diary.nights.filter(
-      night => dates.first <= night.number <= dates.last and not night.is_to_come()
-    )
+    spec chosen = nights_to_judge(diary.nights, dates)
     spec terms = promised.terms(diary, dates)
     prove every at, day in found.weekdays {
       day.since.all_noisy == 0 or has_noise(chosen, dates)
@@ -192,19 +190,15 @@ proof fn the_verdict_stands(
   require are_worse(worse.nights, diary.nights, dates, terms, :before), found.verdict == :broken
   claim fairest.verdict == :broken
 
-  spec chosen = diary.nights.filter(
-    night => dates.first <= night.number <= dates.last and not night.is_to_come()
-  )
-  spec worse_chosen = worse.nights.filter(
-    night => dates.first <= night.number <= dates.last and not night.is_to_come()
-  )
+  spec chosen = nights_to_judge(diary.nights, dates)
+  spec worse_chosen = nights_to_judge(worse.nights, dates)
   picks_stay_worse(
     worse.nights,
     diary.nights,
     dates,
     terms,
     :before,
-    night => dates.first <= night.number <= dates.last and not night.is_to_come(),
+    night => has_come_within(night, dates),
   )
   totals_are_alike(
     worse_chosen, chosen, dates, terms, :before, found.before, found.since, fairest.before,

@@ -12,7 +12,7 @@ import ./nights { Night, is_heard, is_noisy, was_heard }
 import ./noisy_times { are_times_in, has_same_noise, same_noise_same_times }
 import ./periods { Period, Terms, does_count, unheard_on }
 import ./promise { Comparison, Promise, compare }
-import ./survey { Dates }
+import ./survey { Dates, has_come_within, nights_to_judge }
 import ./typical_week { typical_before, worst_since }
 
 // In what the promise covers, `filled` has what `entries` do, and also a report of each time that
@@ -152,9 +152,7 @@ proof fn none_was_missed(
   }
 
   if promised.goal != :stop {
-    spec chosen = diary.nights.filter(
-      night => dates.first <= night.number <= dates.last and not night.is_to_come()
-    )
+    spec chosen = nights_to_judge(diary.nights, dates)
     prove every at, day in found.weekdays { day.before.noisy == 0 } by {
       spec number = terms.weekdays[at]
       zero_totals(
@@ -223,19 +221,15 @@ proof fn the_verdict_stands(
   require are_worse(worse.nights, diary.nights, dates, terms, :since), found.verdict == :kept
   claim worst.verdict == :kept
 
-  spec chosen = diary.nights.filter(
-    night => dates.first <= night.number <= dates.last and not night.is_to_come()
-  )
-  spec worse_chosen = worse.nights.filter(
-    night => dates.first <= night.number <= dates.last and not night.is_to_come()
-  )
+  spec chosen = nights_to_judge(diary.nights, dates)
+  spec worse_chosen = nights_to_judge(worse.nights, dates)
   picks_stay_worse(
     worse.nights,
     diary.nights,
     dates,
     terms,
     :since,
-    night => dates.first <= night.number <= dates.last and not night.is_to_come(),
+    night => has_come_within(night, dates),
   )
   totals_are_alike(
     worse_chosen, chosen, dates, terms, :since, found.before, found.since, worst.before,

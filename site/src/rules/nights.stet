@@ -1,5 +1,5 @@
 // What's known about each night's quiet hours.
-import ./clock { Hours, noon_on }
+import ./clock { Hours, count_from_noon, noon_on }
 import ./diary { Entry }
 import ./timeline { Span, Timeline, covers }
 
@@ -130,8 +130,9 @@ pub fn Night.outcome_in(self, hours: Hours) -> Outcome {
   claim (result == :disturbed) == was_disturbed_in(self, hours)
   claim (result == :quiet) == was_quiet_in(self, hours)
 
-  proof count_from_noon(@record.noise.spans, noon_on(@number), hours.start, hours.end)
-  proof count_from_noon(@record.listening.spans, noon_on(@number), hours.start, hours.end)
+  spec noon = noon_on(@number)
+  proof count_from_noon(noon, hours.start, hours.end, at => covers(@record.noise.spans, at))
+  proof count_from_noon(noon, hours.start, hours.end, at => covers(@record.listening.spans, at))
   @record.tally(hours.on(@number)).outcome()
 }
 
@@ -187,13 +188,4 @@ pub fn nights_of(
   }
 
   nights
-}
-
-proof fn count_from_noon(spans: [Span], noon: Int, from: Int, to: Int) {
-  require from <= to
-  decreases to - from
-  claim range_list(noon + from, noon + to).count(minute => covers(spans, minute))
-    == range_list(from, to).count(time => covers(spans, noon + time))
-
-  if from < to { count_from_noon(spans, noon, from, to - 1) }
 }

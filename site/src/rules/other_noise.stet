@@ -7,7 +7,7 @@ import ./nights { Night, is_heard, is_noisy, was_heard }
 import ./noisy_times { are_times_in, same_noise_same_times }
 import ./periods { Reading, Terms, does_count, reads, unheard_on }
 import ./promise { Comparison, Promise, compare }
-import ./survey { Dates, dates_so_far }
+import ./survey { Dates, dates_so_far, has_come_within, nights_to_judge }
 import ./uncovered { is_covered_noise }
 
 // Two diaries have the same listening, and the same noise in what the promise covers. Then all its
@@ -162,17 +162,9 @@ proof fn alike_nights_are_judged_alike(
     terms,
     promised.terms(other, dates),
   )
-  spec chosen =
-    one.nights.filter(night => dates.first <= night.number <= dates.last and not night.is_to_come())
-  spec twins = other.nights.filter(
-    night => dates.first <= night.number <= dates.last and not night.is_to_come()
-  )
-  picks_stay_alike(
-    one.nights,
-    other.nights,
-    one.hours,
-    night => dates.first <= night.number <= dates.last and not night.is_to_come(),
-  )
+  spec chosen = nights_to_judge(one.nights, dates)
+  spec twins = nights_to_judge(other.nights, dates)
+  picks_stay_alike(one.nights, other.nights, one.hours, night => has_come_within(night, dates))
 
   prove every at, night in chosen {
     does_count(night, terms) == does_count(twins[at], terms)

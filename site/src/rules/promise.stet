@@ -9,7 +9,7 @@ import ./night_totals { are_sides_of, are_weekdays_of }
 import ./nights { Night }
 import ./noisy_times
 import ./periods { Period, Reading, Terms, Weekday, adds_up, does_count, is_steady, is_unchanged }
-import ./survey { Dates }
+import ./survey { Dates, nights_to_judge }
 import ./typical_week {
   most_before, most_since, typical_before, typical_since, worst_before, worst_since,
 }
@@ -110,9 +110,7 @@ pub fn Promise.terms(self, diary: Covered, dates: Dates) -> Terms {
 // Judges the promise on the nights of `dates` that have come. `diary` is what it covers, and has
 // the rest of its nights too.
 pub fn compare(diary: Covered, dates: Dates, promise: Promise) -> Comparison {
-  spec chosen = diary.nights.filter(
-    night => dates.first <= night.number <= dates.last and not night.is_to_come()
-  )
+  spec chosen = nights_to_judge(diary.nights, dates)
   spec terms = promise.terms(diary, dates)
 
   // All that the screens are given is worked out from just the chosen nights.
@@ -130,8 +128,7 @@ pub fn compare(diary: Covered, dates: Dates, promise: Promise) -> Comparison {
     every night in diary.nights { night.tally.noisy == 0 }
   }
 
-  nights = diary.nights.filter(night => dates.has(night.number) and not night.is_to_come())
-  compare_nights(nights, promise.terms(diary, dates), promise.goal)
+  compare_nights(dates.pick_nights(diary.nights), promise.terms(diary, dates), promise.goal)
 }
 
 spec fn were_all_heard(nights: [Night], terms: Terms) -> Bool {

@@ -19,6 +19,21 @@ pub fn Dates.around(span: Span) -> Dates {
 
 pub fn Dates.has(self, night: Int) -> Bool { @first <= night <= @last }
 
+pub spec fn has_come_within(night: Night, dates: Dates) -> Bool {
+  dates.first <= night.number <= dates.last and not night.is_to_come()
+}
+
+// A promise is judged on the nights on these dates that have come.
+pub spec fn nights_to_judge(nights: [Night], dates: Dates) -> [Night] {
+  nights.filter(night => has_come_within(night, dates))
+}
+
+pub fn Dates.pick_nights(self, nights: [Night]) -> List<Night> {
+  claim identical(result, nights_to_judge(nights, self))
+
+  nights.filter(night => @has(night.number) and not night.is_to_come())
+}
+
 pub fn Dates.span(self) -> Span {
   Span { start: clock.whole_night(@first).start, end: clock.whole_night(@last).end }
 }
