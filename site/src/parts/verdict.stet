@@ -24,7 +24,7 @@ pub table headline(verdict: Verdict, scope: Scope) -> Str {
   :kept   | :whole                                  => "The promise has been kept so far"
   :kept   | :extract                                => "The promise was kept on these dates"
   :broken | _                                       => "The promise has not been kept"
-  :unclear or :unheard_times or :unheard_before | _ => "It's too close to call"
+  :unclear or :unheard_since or :unheard_before | _ => "It's too close to call"
   _       | _                                       => "It's too soon to say"
 }
 
@@ -47,7 +47,7 @@ pub fn reason(
     :missed_weekday => "Each weekday that has had {promise_words.noise(cover)} needs a night that counts since the promise.{advice}"
     :unheard_weekday => "Every weekday {if cover.has_every_night() { "" } else { "that it covers " }}needs a night that counts since the promise, in case the noise has moved.{listen_on(weekdays.filter(day => day.is_unheard()))}"
     :unclear => "{describe_change(comparison, promised)} But noise that's left out of the figures could tip it the other way."
-    :unheard_times => "{describe_change(comparison, promised)} But part of the noisy times went unheard, and noise then could tip it the other way."
+    :unheard_since => "{describe_change(comparison, promised)} But part of the noisy times went unheard, and noise then could tip it the other way."
     :unheard_before => "{describe_change(comparison, promised)} But part of the noisy times went unheard before the promise, and noise then could tip it the other way."
     :kept if goal == :stop and scope == :extract => "On these dates, no {none_since}"
     :kept if goal == :stop => "No {none_since}"

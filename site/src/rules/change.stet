@@ -3,7 +3,7 @@ import ./averages { Average, is_within, top_of }
 import ./cover { Covered }
 import ./promise { Comparison, Promise, compare, is_known_since }
 import ./survey { Dates }
-import ./typical_week { most_before, typical_before, typical_since, worst_since }
+import ./typical_week { first_try, second_try_as_heard, typical_before, typical_since }
 
 pub type Change =
   | down(percent: Int)
@@ -77,10 +77,10 @@ pub proof fn a_miss_is_never_shown_as_a_hit(
   spec (before, since) = (typical_before(days), typical_since(days))
   averages.more_minutes_keep_order(
     since,
-    worst_since(days),
+    first_try(days),
     promised.goal.percent_left,
     before,
-    most_before(days),
+    second_try_as_heard(days),
   )
   prove if found.verdict == :kept { is_within(since, promised.goal.percent_left, before) }
   prove if found.verdict == :broken { not is_within(since, promised.goal.percent_left, before) }

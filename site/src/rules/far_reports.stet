@@ -50,7 +50,7 @@ pub proof fn make_no_difference(
   }
 
   prove every near in max(0, quarter - 1)..min(96, quarter + 2) {
-    are_alike(one, other, entries, weekday, near)
+    both_read_as(one, other, entries, weekday, near)
   } by {
     quarter_reads_as(one.nights, entries, entries, hours, weekday, quarter, near)
     quarter_reads_as(other.nights, entries, others, hours, weekday, quarter, near)
@@ -119,7 +119,7 @@ spec fn reads_as(nights: [Night], entries: [Entry], weekday: Int, quarter: Int) 
 }
 
 // That goes for both surveys, and a night that only one has says nothing about the quarter.
-spec fn are_alike(
+spec fn both_read_as(
   one: Survey,
   other: Survey,
   entries: [Entry],
@@ -179,8 +179,8 @@ proof fn stretches_agree(
   first: Int,
   last: Int,
 ) {
-  require are_alike(one, other, entries, weekday, first),
-    are_alike(one, other, entries, weekday, last)
+  require both_read_as(one, other, entries, weekday, first),
+    both_read_as(one, other, entries, weekday, last)
 
   spec own = one.nights.filter(night => clock.weekday(night.number) == weekday)
   spec other_own = other.nights.filter(night => clock.weekday(night.number) == weekday)

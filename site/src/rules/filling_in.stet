@@ -15,90 +15,90 @@ spec fn is_on(night: Night, terms: Terms, side: Side) -> Bool {
   (night.number >= terms.first_night) == (side == :since)
 }
 
-pub spec fn is_judged(night: Night, dates: Dates, terms: Terms, side: Side) -> Bool {
+pub spec fn counts_on(night: Night, dates: Dates, terms: Terms, side: Side) -> Bool {
   dates.first <= night.number <= dates.last
     and is_on(night, terms, side)
     and does_count(night, terms)
 }
 
 pub spec fn was_missed(night: Night, time: Int, dates: Dates, terms: Terms, side: Side) -> Bool {
-  is_judged(night, dates, terms, side)
+  counts_on(night, dates, terms, side)
     and terms.times[clock.weekday(night.number)].has(time)
     and not is_heard(night, time)
 }
 
-// `worse` is the same night, but with noise reported at each time that was missed.
+// `louder` is the same night, but with noise reported at each time that was missed.
 pub spec fn is_filled_in(
-  worse: Night,
+  louder: Night,
   night: Night,
   hours: Hours,
   dates: Dates,
   terms: Terms,
   side: Side,
 ) -> Bool {
-  worse.number == night.number
-    and worse.is_over == night.is_over
+  louder.number == night.number
+    and louder.is_over == night.is_over
     and every time in hours.start..hours.end {
       spec is_added = was_missed(night, time, dates, terms, side)
-      is_noisy(worse, time) == (is_noisy(night, time) or is_added)
-        and is_heard(worse, time) == (is_heard(night, time) or is_added)
+      is_noisy(louder, time) == (is_noisy(night, time) or is_added)
+        and is_heard(louder, time) == (is_heard(night, time) or is_added)
     }
 }
 
 // What that does to the numbers that the comparison goes by.
-pub spec fn is_worse(worse: Night, night: Night, dates: Dates, terms: Terms, side: Side) -> Bool {
-  worse.number == night.number
-    and worse.is_to_come() == night.is_to_come()
+pub spec fn is_louder(louder: Night, night: Night, dates: Dates, terms: Terms, side: Side) -> Bool {
+  louder.number == night.number
+    and louder.is_to_come() == night.is_to_come()
     and not (night.is_to_come() and does_count(night, terms))
-    and does_count(worse, terms) == does_count(night, terms)
-    and if is_judged(night, dates, terms, side) {
-      worse.tally.noisy == night.tally.noisy + unheard_on(night, terms)
-        and unheard_on(worse, terms) == 0
+    and does_count(louder, terms) == does_count(night, terms)
+    and if counts_on(night, dates, terms, side) {
+      louder.tally.noisy == night.tally.noisy + unheard_on(night, terms)
+        and unheard_on(louder, terms) == 0
         and (side == :before or not terms.needs_every_minute or unheard_on(night, terms) == 0)
     } else {
-      worse.tally.noisy == night.tally.noisy
-        and unheard_on(worse, terms) == unheard_on(night, terms)
+      louder.tally.noisy == night.tally.noisy
+        and unheard_on(louder, terms) == unheard_on(night, terms)
     }
 }
 
 pub proof fn filling_in_adds_noise(
-  worse: Night,
+  louder: Night,
   night: Night,
   hours: Hours,
   dates: Dates,
   terms: Terms,
   side: Side,
 ) {
-  require is_filled_in(worse, night, hours, dates, terms, side),
-    is_tallied(worse, hours),
+  require is_filled_in(louder, night, hours, dates, terms, side),
+    is_tallied(louder, hours),
     is_tallied(night, hours)
   require are_times_in(terms.times[clock.weekday(night.number)], hours)
-  claim is_worse(worse, night, dates, terms, side)
+  claim is_louder(louder, night, dates, terms, side)
 
   spec minutes = range_list(hours.start, hours.end)
   spec times = terms.times[clock.weekday(night.number)]
   prove every time in times { hours.start <= time < hours.end }
-  if is_judged(night, dates, terms, side) {
+  if counts_on(night, dates, terms, side) {
     counts_add_up(
       minutes,
-      time => is_noisy(worse, time),
+      time => is_noisy(louder, time),
       time => is_noisy(night, time),
       time => times.has(time),
       time => not is_heard(night, time),
     )
     counts_add_up(
       minutes,
-      time => is_heard(worse, time),
+      time => is_heard(louder, time),
       time => is_heard(night, time),
       time => times.has(time),
       time => not is_heard(night, time),
     )
-    prove every time in times { is_heard(worse, time) }
-    prove times.count(time => is_heard(worse, time)) == times.size
+    prove every time in times { is_heard(louder, time) }
+    prove times.count(time => is_heard(louder, time)) == times.size
   } else {
-    count_same(minutes, time => is_noisy(worse, time), time => is_noisy(night, time))
-    count_same(minutes, time => is_heard(worse, time), time => is_heard(night, time))
-    count_same(times, time => is_heard(worse, time), time => is_heard(night, time))
+    count_same(minutes, time => is_noisy(louder, time), time => is_noisy(night, time))
+    count_same(minutes, time => is_heard(louder, time), time => is_heard(night, time))
+    count_same(times, time => is_heard(louder, time), time => is_heard(night, time))
   }
 }
 
@@ -122,76 +122,84 @@ proof fn counts_add_up(
   }
 }
 
-pub spec fn are_worse(
-  worse: [Night],
+pub spec fn are_louder(
+  louder: [Night],
   nights: [Night],
   dates: Dates,
   terms: Terms,
   side: Side,
 ) -> Bool {
-  worse.size == nights.size
-    and every at, night in nights { is_worse(worse[at], night, dates, terms, side) }
+  louder.size == nights.size
+    and every at, night in nights { is_louder(louder[at], night, dates, terms, side) }
 }
 
-pub proof fn picks_stay_worse(
-  worse: [Night],
+pub proof fn picks_stay_louder(
+  louder: [Night],
   nights: [Night],
   dates: Dates,
   terms: Terms,
   side: Side,
   picks: fn(Night) -> Bool,
 ) {
-  require are_worse(worse, nights, dates, terms, side),
-    every at, night in nights { picks(worse[at]) == picks(night) }
+  require are_louder(louder, nights, dates, terms, side),
+    every at, night in nights { picks(louder[at]) == picks(night) }
   decreases nights.size
-  claim are_worse(worse.filter(picks), nights.filter(picks), dates, terms, side)
+  claim are_louder(louder.filter(picks), nights.filter(picks), dates, terms, side)
 
   if nights.size > 0 {
-    picks_stay_worse(worse[..nights.size - 1], nights[..nights.size - 1], dates, terms, side, picks)
+    picks_stay_louder(
+      louder[..nights.size - 1],
+      nights[..nights.size - 1],
+      dates,
+      terms,
+      side,
+      picks,
+    )
   }
 }
 
 // The same nights count, and on the side that's filled in, the minutes that were unheard are noise.
-pub spec fn is_alike(worse: Period, period: Period, is_filled: Bool) -> Bool {
+pub spec fn is_filled_total(louder: Period, period: Period, is_filled: Bool) -> Bool {
   spec added = if is_filled { period.unheard } else { 0 }
-  worse.counted == period.counted
-    and worse.noisy == period.noisy + added
-    and worse.all_noisy == period.all_noisy + added
-    and worse.unheard == period.unheard - added
+  louder.counted == period.counted
+    and louder.noisy == period.noisy + added
+    and louder.all_noisy == period.all_noisy + added
+    and louder.unheard == period.unheard - added
 }
 
-pub spec fn are_sides_alike(
+pub spec fn are_filled_totals(
   before: Period,
   since: Period,
-  worse_before: Period,
-  worse_since: Period,
+  louder_before: Period,
+  louder_since: Period,
   side: Side,
 ) -> Bool {
-  is_alike(worse_before, before, side == :before) and is_alike(worse_since, since, side == :since)
+  is_filled_total(louder_before, before, side == :before)
+    and is_filled_total(louder_since, since, side == :since)
 }
 
-pub proof fn totals_are_alike(
-  worse: [Night],
+pub proof fn filling_in_adds_to_totals(
+  louder: [Night],
   nights: [Night],
   dates: Dates,
   terms: Terms,
   side: Side,
   before: Period,
   since: Period,
-  worse_before: Period,
-  worse_since: Period,
+  louder_before: Period,
+  louder_since: Period,
 ) {
-  require are_worse(worse, nights, dates, terms, side),
+  require are_louder(louder, nights, dates, terms, side),
     every night in nights { dates.first <= night.number <= dates.last }
   require are_sides_of(before, since, nights, terms),
-    are_sides_of(worse_before, worse_since, worse, terms)
-  claim are_sides_alike(before, since, worse_before, worse_since, side)
+    are_sides_of(louder_before, louder_since, louder, terms)
+  claim are_filled_totals(before, since, louder_before, louder_since, side)
   claim if side == :since and terms.needs_every_minute { since.unheard == 0 }
 
-  picks_stay_worse(worse, nights, dates, terms, side, night => night.number < terms.first_night)
-  picks_stay_worse(worse, nights, dates, terms, side, night => night.number >= terms.first_night)
+  picks_stay_louder(louder, nights, dates, terms, side, night => night.number < terms.first_night)
+  picks_stay_louder(louder, nights, dates, terms, side, night => night.number >= terms.first_night)
   totals_of_a_side(
-    worse.filter(night => night.number < terms.first_night),
+    louder.filter(night => night.number < terms.first_night),
     nights.filter(night => night.number < terms.first_night),
     dates,
     terms,
@@ -199,7 +207,7 @@ pub proof fn totals_are_alike(
     side == :before,
   )
   totals_of_a_side(
-    worse.filter(night => night.number >= terms.first_night),
+    louder.filter(night => night.number >= terms.first_night),
     nights.filter(night => night.number >= terms.first_night),
     dates,
     terms,
@@ -209,14 +217,14 @@ pub proof fn totals_are_alike(
 }
 
 proof fn totals_of_a_side(
-  worse: [Night],
+  louder: [Night],
   nights: [Night],
   dates: Dates,
   terms: Terms,
   side: Side,
   is_filled: Bool,
 ) {
-  require are_worse(worse, nights, dates, terms, side)
+  require are_louder(louder, nights, dates, terms, side)
   require every night in nights {
     dates.first <= night.number <= dates.last and is_on(night, terms, side) == is_filled
   }
@@ -224,63 +232,63 @@ proof fn totals_of_a_side(
   decreases nights.size
 
   spec counted = nights.filter(night => does_count(night, terms))
-  spec worse_counted = worse.filter(night => does_count(night, terms))
+  spec louder_counted = louder.filter(night => does_count(night, terms))
   spec unheard = counted.sum(night => unheard_on(night, terms))
   spec added = if is_filled { unheard } else { 0 }
-  claim worse_counted.size == counted.size
-  claim worse_counted.sum(night => night.tally.noisy)
+  claim louder_counted.size == counted.size
+  claim louder_counted.sum(night => night.tally.noisy)
     == counted.sum(night => night.tally.noisy) + added
-  claim worse.sum(night => night.tally.noisy) == nights.sum(night => night.tally.noisy) + added
-  claim worse_counted.sum(night => unheard_on(night, terms)) == unheard - added
+  claim louder.sum(night => night.tally.noisy) == nights.sum(night => night.tally.noisy) + added
+  claim louder_counted.sum(night => unheard_on(night, terms)) == unheard - added
   claim if side == :since and terms.needs_every_minute { added == 0 }
 
   if nights.size > 0 {
     spec last = nights.size - 1
-    prove is_worse(worse[last], nights[last], dates, terms, side)
-    totals_of_a_side(worse[..last], nights[..last], dates, terms, side, is_filled)
+    prove is_louder(louder[last], nights[last], dates, terms, side)
+    totals_of_a_side(louder[..last], nights[..last], dates, terms, side, is_filled)
   }
 }
 
-pub proof fn weekdays_are_alike(
-  worse: [Night],
+pub proof fn filling_in_adds_to_weekdays(
+  louder: [Night],
   nights: [Night],
   dates: Dates,
   terms: Terms,
   side: Side,
   days: [Weekday],
-  worse_days: [Weekday],
+  louder_days: [Weekday],
 ) {
-  require are_worse(worse, nights, dates, terms, side),
+  require are_louder(louder, nights, dates, terms, side),
     every night in nights { dates.first <= night.number <= dates.last }
-  require are_weekdays_of(days, nights, terms), are_weekdays_of(worse_days, worse, terms)
+  require are_weekdays_of(days, nights, terms), are_weekdays_of(louder_days, louder, terms)
   claim every at in 0..terms.weekdays.size {
-    are_sides_alike(
+    are_filled_totals(
       days[at].before,
       days[at].since,
-      worse_days[at].before,
-      worse_days[at].since,
+      louder_days[at].before,
+      louder_days[at].since,
       side,
     )
   } by {
     spec number = terms.weekdays[at]
-    picks_stay_worse(
-      worse,
+    picks_stay_louder(
+      louder,
       nights,
       dates,
       terms,
       side,
       night => clock.weekday(night.number) == number,
     )
-    totals_are_alike(
-      worse.filter(night => clock.weekday(night.number) == number),
+    filling_in_adds_to_totals(
+      louder.filter(night => clock.weekday(night.number) == number),
       nights.filter(night => clock.weekday(night.number) == number),
       dates,
       terms,
       side,
       days[at].before,
       days[at].since,
-      worse_days[at].before,
-      worse_days[at].since,
+      louder_days[at].before,
+      louder_days[at].since,
     )
   }
 }

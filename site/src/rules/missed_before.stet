@@ -4,15 +4,15 @@ import ./clock { Hours, noon_on }
 import ./cover { Covered, is_tallied, was_reported }
 import ./diary { Entry }
 import ./filling_in {
-  are_worse, filling_in_adds_noise, is_filled_in, is_worse, picks_stay_worse, totals_are_alike,
-  was_missed, weekdays_are_alike,
+  are_louder, filling_in_adds_noise, is_filled_in, is_louder, picks_stay_louder,
+  filling_in_adds_to_totals, was_missed, filling_in_adds_to_weekdays,
 }
 import ./nights { Night, is_noisy, was_heard }
 import ./noisy_times { are_times_in, is_noisy_time, times_in }
 import ./periods { Terms }
 import ./promise { Comparison, Promise, compare }
 import ./survey { Dates, has_come_within, nights_to_judge }
-import ./typical_week { typical_since, worst_before }
+import ./typical_week { typical_since, second_try }
 import ./averages
 
 // In what the promise covers, `filled` has what `entries` do, and also a report of each time that
@@ -24,7 +24,7 @@ pub proof fn never_accuse_the_yard(
   all_dates: Dates,
   now: Int,
   diary: Covered,
-  worse: Covered,
+  louder: Covered,
   dates: Dates,
   promised: Promise,
   terms: Terms,
@@ -35,7 +35,7 @@ pub proof fn never_accuse_the_yard(
   spec kinds = promised.cover.kinds
 
   require identical(diary, Covered.of(entries, promised.cover, quiet_hours, all_dates, now))
-  require identical(worse, Covered.of(filled, promised.cover, quiet_hours, all_dates, now))
+  require identical(louder, Covered.of(filled, promised.cover, quiet_hours, all_dates, now))
   require identical(terms, promised.terms(diary, dates))
   require every night in diary.nights {
     every time in hours.start..hours.end {
@@ -47,7 +47,7 @@ pub proof fn never_accuse_the_yard(
   }
 
   require identical(found, compare(diary, dates, promised)),
-    identical(fairest, compare(worse, dates, promised))
+    identical(fairest, compare(louder, dates, promised))
 
   claim if found.verdict == :broken { fairest.verdict == :broken }
 
@@ -60,19 +60,19 @@ pub proof fn never_accuse_the_yard(
     )
   }
 
-  prove worse.nights.size == diary.nights.size
+  prove louder.nights.size == diary.nights.size
   prove every at, night in diary.nights {
-    is_filled_in(worse.nights[at], night, hours, dates, terms, :before)
-      and is_worse(worse.nights[at], night, dates, terms, :before)
+    is_filled_in(louder.nights[at], night, hours, dates, terms, :before)
+      and is_louder(louder.nights[at], night, dates, terms, :before)
   } by {
-    prove worse.nights[at].number == night.number
-    filling_in_adds_noise(worse.nights[at], night, hours, dates, terms, :before)
+    prove louder.nights[at].number == night.number
+    filling_in_adds_noise(louder.nights[at], night, hours, dates, terms, :before)
   }
 
   if found.verdict == :broken {
     it_takes_noise(diary, dates, promised, found)
-    the_times_stand(diary, worse, dates, promised, terms)
-    the_verdict_stands(diary, worse, dates, promised, terms, found, fairest)
+    the_times_stand(diary, louder, dates, promised, terms)
+    the_verdict_stands(diary, louder, dates, promised, terms, found, fairest)
   }
 }
 
@@ -108,49 +108,49 @@ proof fn it_takes_noise(diary: Covered, dates: Dates, promised: Promise, found: 
 // one of them.
 proof fn the_times_stand(
   diary: Covered,
-  worse: Covered,
+  louder: Covered,
   dates: Dates,
   promised: Promise,
   terms: Terms,
 ) {
   require identical(terms, promised.terms(diary, dates)), has_noise(diary.nights, dates)
-  require worse.hours == diary.hours, worse.weekdays == diary.weekdays
-  require are_worse(worse.nights, diary.nights, dates, terms, :before)
+  require louder.hours == diary.hours, louder.weekdays == diary.weekdays
+  require are_louder(louder.nights, diary.nights, dates, terms, :before)
   require every at, night in diary.nights {
-    is_filled_in(worse.nights[at], night, diary.hours, dates, terms, :before)
+    is_filled_in(louder.nights[at], night, diary.hours, dates, terms, :before)
       and is_tallied(night, diary.hours)
   }
 
-  claim if promised.terms(worse, dates) returns same { same == terms }
+  claim if promised.terms(louder, dates) returns same { same == terms }
 
   spec hours = diary.hours
   spec earlier = diary.nights.filter(night => night.number < terms.first_night)
-  spec worse_earlier = worse.nights.filter(night => night.number < terms.first_night)
-  picks_stay_worse(
-    worse.nights,
+  spec louder_earlier = louder.nights.filter(night => night.number < terms.first_night)
+  picks_stay_louder(
+    louder.nights,
     diary.nights,
     dates,
     terms,
     :before,
     night => night.number < terms.first_night,
   )
-  prove has_noise(worse.nights, dates)
+  prove has_noise(louder.nights, dates)
   prove every weekday in 0..7 { terms.times[weekday] == times_in(earlier, weekday, hours) }
   prove every weekday in 0..7 {
-    times_in(worse_earlier, weekday, hours) == times_in(earlier, weekday, hours)
+    times_in(louder_earlier, weekday, hours) == times_in(earlier, weekday, hours)
   } by {
     prove every time in hours.start..hours.end {
-      if is_noisy_time(earlier, weekday, time) { is_noisy_time(worse_earlier, weekday, time) }
+      if is_noisy_time(earlier, weekday, time) { is_noisy_time(louder_earlier, weekday, time) }
     }
 
     prove every time in hours.start..hours.end {
-      if is_noisy_time(worse_earlier, weekday, time) { is_noisy_time(earlier, weekday, time) }
+      if is_noisy_time(louder_earlier, weekday, time) { is_noisy_time(earlier, weekday, time) }
     } by {
       prove if terms.times[weekday].has(time) { is_noisy_time(earlier, weekday, time) }
       prove every at, night in diary.nights {
         if night.number < terms.first_night
             and clock.weekday(night.number) == weekday
-            and is_noisy(worse.nights[at], time) {
+            and is_noisy(louder.nights[at], time) {
           is_noisy_time(earlier, weekday, time)
         }
       } by {
@@ -160,7 +160,7 @@ proof fn the_times_stand(
 
     filter_same(
       range_list(hours.start, hours.end),
-      time => is_noisy_time(worse_earlier, weekday, time),
+      time => is_noisy_time(louder_earlier, weekday, time),
       time => is_noisy_time(earlier, weekday, time),
     )
   }
@@ -176,7 +176,7 @@ proof fn noise_is_tallied(night: Night, hours: Hours, time: Int) {
 // With the same noisy times, the second try comes to just what it did.
 proof fn the_verdict_stands(
   diary: Covered,
-  worse: Covered,
+  louder: Covered,
   dates: Dates,
   promised: Promise,
   terms: Terms,
@@ -184,32 +184,34 @@ proof fn the_verdict_stands(
   fairest: Comparison,
 ) {
   require identical(terms, promised.terms(diary, dates)),
-    identical(terms, promised.terms(worse, dates))
+    identical(terms, promised.terms(louder, dates))
   require identical(found, compare(diary, dates, promised)),
-    identical(fairest, compare(worse, dates, promised))
-  require are_worse(worse.nights, diary.nights, dates, terms, :before), found.verdict == :broken
+    identical(fairest, compare(louder, dates, promised))
+  require are_louder(louder.nights, diary.nights, dates, terms, :before), found.verdict == :broken
   claim fairest.verdict == :broken
 
   spec chosen = nights_to_judge(diary.nights, dates)
-  spec worse_chosen = nights_to_judge(worse.nights, dates)
-  picks_stay_worse(
-    worse.nights,
+  spec louder_chosen = nights_to_judge(louder.nights, dates)
+  picks_stay_louder(
+    louder.nights,
     diary.nights,
     dates,
     terms,
     :before,
     night => has_come_within(night, dates),
   )
-  totals_are_alike(
-    worse_chosen, chosen, dates, terms, :before, found.before, found.since, fairest.before,
+  filling_in_adds_to_totals(
+    louder_chosen, chosen, dates, terms, :before, found.before, found.since, fairest.before,
     fairest.since,
   )
-  weekdays_are_alike(worse_chosen, chosen, dates, terms, :before, found.weekdays, fairest.weekdays)
+  filling_in_adds_to_weekdays(
+    louder_chosen, chosen, dates, terms, :before, found.weekdays, fairest.weekdays,
+  )
   if promised.goal != :stop {
     prove every day in found.weekdays { day.noisy_times.size == 0 or day.since.counted != 0 }
     prove every day in fairest.weekdays { day.noisy_times.size == 0 or day.since.counted != 0 }
     prove min(fairest.before.counted, fairest.since.counted) >= max(3, fairest.weekdays.size)
     prove identical(typical_since(fairest.weekdays), typical_since(found.weekdays))
-    prove identical(worst_before(fairest.weekdays), worst_before(found.weekdays))
+    prove identical(second_try(fairest.weekdays), second_try(found.weekdays))
   }
 }

@@ -4,8 +4,8 @@ import ./clock { Hours, noon_on }
 import ./cover { Covered, is_tallied, was_reported }
 import ./diary { Entry }
 import ./filling_in {
-  are_worse, filling_in_adds_noise, is_filled_in, is_judged, is_worse, picks_stay_worse,
-  totals_are_alike, was_missed, weekdays_are_alike,
+  are_louder, filling_in_adds_noise, is_filled_in, counts_on, is_louder, picks_stay_louder,
+  filling_in_adds_to_totals, was_missed, filling_in_adds_to_weekdays,
 }
 import ./night_totals { are_sides_of }
 import ./nights { Night, is_heard, is_noisy, was_heard }
@@ -13,7 +13,7 @@ import ./noisy_times { are_times_in, has_same_noise, same_noise_same_times }
 import ./periods { Period, Terms, does_count, unheard_on }
 import ./promise { Comparison, Promise, compare }
 import ./survey { Dates, has_come_within, nights_to_judge }
-import ./typical_week { typical_before, worst_since }
+import ./typical_week { typical_before, first_try }
 
 // In what the promise covers, `filled` has what `entries` do, and also a report of each time that
 // was missed. `all_dates` are the diary's, and `dates` are the same or a summary's.
@@ -24,7 +24,7 @@ pub proof fn never_earn_a_pass(
   all_dates: Dates,
   now: Int,
   diary: Covered,
-  worse: Covered,
+  louder: Covered,
   dates: Dates,
   promised: Promise,
   terms: Terms,
@@ -35,7 +35,7 @@ pub proof fn never_earn_a_pass(
   spec kinds = promised.cover.kinds
 
   require identical(diary, Covered.of(entries, promised.cover, quiet_hours, all_dates, now))
-  require identical(worse, Covered.of(filled, promised.cover, quiet_hours, all_dates, now))
+  require identical(louder, Covered.of(filled, promised.cover, quiet_hours, all_dates, now))
   require identical(terms, promised.terms(diary, dates))
   require every night in diary.nights {
     every time in hours.start..hours.end {
@@ -47,7 +47,7 @@ pub proof fn never_earn_a_pass(
   }
 
   require identical(found, compare(diary, dates, promised)),
-    identical(worst, compare(worse, dates, promised))
+    identical(worst, compare(louder, dates, promised))
 
   claim if found.verdict == :kept { worst.verdict == :kept }
 
@@ -60,20 +60,20 @@ pub proof fn never_earn_a_pass(
     )
   }
 
-  prove worse.nights.size == diary.nights.size
+  prove louder.nights.size == diary.nights.size
   prove every at, night in diary.nights {
-    is_filled_in(worse.nights[at], night, hours, dates, terms, :since)
-      and is_worse(worse.nights[at], night, dates, terms, :since)
+    is_filled_in(louder.nights[at], night, hours, dates, terms, :since)
+      and is_louder(louder.nights[at], night, dates, terms, :since)
   } by {
-    prove worse.nights[at].number == night.number
+    prove louder.nights[at].number == night.number
 
     // Both tallies are of their own minutes, so they differ by just those that were filled in.
-    filling_in_adds_noise(worse.nights[at], night, hours, dates, terms, :since)
+    filling_in_adds_noise(louder.nights[at], night, hours, dates, terms, :since)
   }
 
   if found.verdict == :kept {
-    the_times_stand(diary, worse, dates, promised, terms, found)
-    the_verdict_stands(diary, worse, dates, promised, terms, found, worst)
+    the_times_stand(diary, louder, dates, promised, terms, found)
+    the_verdict_stands(diary, louder, dates, promised, terms, found, worst)
   }
 }
 
@@ -81,7 +81,7 @@ pub proof fn never_earn_a_pass(
 // later ones if there was no noise before, and then a promise is only kept if none was missed.
 proof fn the_times_stand(
   diary: Covered,
-  worse: Covered,
+  louder: Covered,
   dates: Dates,
   promised: Promise,
   terms: Terms,
@@ -89,13 +89,13 @@ proof fn the_times_stand(
 ) {
   require identical(terms, promised.terms(diary, dates)),
     identical(found, compare(diary, dates, promised))
-  require found.verdict == :kept, worse.hours == diary.hours, worse.weekdays == diary.weekdays
-  require are_worse(worse.nights, diary.nights, dates, terms, :since)
+  require found.verdict == :kept, louder.hours == diary.hours, louder.weekdays == diary.weekdays
+  require are_louder(louder.nights, diary.nights, dates, terms, :since)
   require every at, night in diary.nights {
-    is_filled_in(worse.nights[at], night, diary.hours, dates, terms, :since)
+    is_filled_in(louder.nights[at], night, diary.hours, dates, terms, :since)
   }
 
-  claim if promised.terms(worse, dates) returns same { same == terms }
+  claim if promised.terms(louder, dates) returns same { same == terms }
 
   spec hours = diary.hours
   spec first = terms.first_night
@@ -106,25 +106,25 @@ proof fn the_times_stand(
 
   if is_hidden {
     none_was_missed(diary, dates, promised, terms, found)
-    prove every at, night in diary.nights { has_same_noise(worse.nights[at], night, hours) }
-    prove every night in worse.nights {
+    prove every at, night in diary.nights { has_same_noise(louder.nights[at], night, hours) }
+    prove every night in louder.nights {
       night.tally.noisy == 0
         or (night.number >= first and not (dates.first <= night.number <= dates.last))
     }
 
-    same_noise_same_times(worse.nights, diary.nights, hours)
+    same_noise_same_times(louder.nights, diary.nights, hours)
   } else {
-    prove not every night in worse.nights {
+    prove not every night in louder.nights {
       night.tally.noisy == 0
         or (night.number >= first and not (dates.first <= night.number <= dates.last))
     }
 
     prove every at, night in diary.nights {
-      night.number >= first or has_same_noise(worse.nights[at], night, hours)
+      night.number >= first or has_same_noise(louder.nights[at], night, hours)
     }
 
     same_noise_same_times(
-      worse.nights.filter(night => night.number < first),
+      louder.nights.filter(night => night.number < first),
       diary.nights.filter(night => night.number < first),
       hours,
     )
@@ -146,7 +146,7 @@ proof fn none_was_missed(
   }
 
   claim every night in diary.nights {
-    if is_judged(night, dates, terms, :since) and not night.is_to_come() {
+    if counts_on(night, dates, terms, :since) and not night.is_to_come() {
       unheard_on(night, terms) == 0
     }
   }
@@ -165,7 +165,7 @@ proof fn none_was_missed(
 
     prove every day in found.weekdays { day.since.unheard == 0 }
     prove every night in chosen {
-      not is_judged(night, dates, terms, :since) or unheard_on(night, terms) == 0
+      not counts_on(night, dates, terms, :since) or unheard_on(night, terms) == 0
     } by {
       prove terms.weekdays.has(clock.weekday(night.number))
       if terms.weekdays.find(clock.weekday_of(night.number)) is some(at) {
@@ -207,7 +207,7 @@ proof fn parts_of_zero(nights: [Night], part: fn(Night) -> Int) {
 // With the same noisy times, the first try comes to just what it did.
 proof fn the_verdict_stands(
   diary: Covered,
-  worse: Covered,
+  louder: Covered,
   dates: Dates,
   promised: Promise,
   terms: Terms,
@@ -215,31 +215,33 @@ proof fn the_verdict_stands(
   worst: Comparison,
 ) {
   require identical(terms, promised.terms(diary, dates)),
-    identical(terms, promised.terms(worse, dates))
+    identical(terms, promised.terms(louder, dates))
   require identical(found, compare(diary, dates, promised)),
-    identical(worst, compare(worse, dates, promised))
-  require are_worse(worse.nights, diary.nights, dates, terms, :since), found.verdict == :kept
+    identical(worst, compare(louder, dates, promised))
+  require are_louder(louder.nights, diary.nights, dates, terms, :since), found.verdict == :kept
   claim worst.verdict == :kept
 
   spec chosen = nights_to_judge(diary.nights, dates)
-  spec worse_chosen = nights_to_judge(worse.nights, dates)
-  picks_stay_worse(
-    worse.nights,
+  spec louder_chosen = nights_to_judge(louder.nights, dates)
+  picks_stay_louder(
+    louder.nights,
     diary.nights,
     dates,
     terms,
     :since,
     night => has_come_within(night, dates),
   )
-  totals_are_alike(
-    worse_chosen, chosen, dates, terms, :since, found.before, found.since, worst.before,
+  filling_in_adds_to_totals(
+    louder_chosen, chosen, dates, terms, :since, found.before, found.since, worst.before,
     worst.since,
   )
-  weekdays_are_alike(worse_chosen, chosen, dates, terms, :since, found.weekdays, worst.weekdays)
+  filling_in_adds_to_weekdays(
+    louder_chosen, chosen, dates, terms, :since, found.weekdays, worst.weekdays,
+  )
 
   prove every day in found.weekdays { day.since.counted != 0 }
   prove every day in worst.weekdays { day.since.counted != 0 }
   prove worst.since.counted >= max(3, worst.weekdays.size)
   prove identical(typical_before(worst.weekdays), typical_before(found.weekdays))
-  prove identical(worst_since(worst.weekdays), worst_since(found.weekdays))
+  prove identical(first_try(worst.weekdays), first_try(found.weekdays))
 }

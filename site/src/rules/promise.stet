@@ -11,7 +11,7 @@ import ./noisy_times
 import ./periods { Period, Reading, Terms, Weekday, adds_up, does_count, is_steady, is_unchanged }
 import ./survey { Dates, nights_to_judge }
 import ./typical_week {
-  most_before, most_since, typical_before, typical_since, worst_before, worst_since,
+  first_try, first_try_as_heard, second_try, second_try_as_heard, typical_before, typical_since,
 }
 import ./weeks { Week, are_by_date, are_weeks_of, group_readings, weeks_agree, weeks_of }
 
@@ -41,7 +41,7 @@ pub type Verdict =
   // The answer turns on noise that's left out of the figures.
   | unclear
   // A cut would be met, but for the noisy times that nobody heard on nights since that count.
-  | unheard_times
+  | unheard_since
   // A cut would be missed, but for those that nobody heard on nights before that count.
   | unheard_before
 
@@ -235,7 +235,7 @@ fn judge(before: Period, since: Period, weekdays: [Weekday], goal: Goal) -> Verd
     :too_few_since => not has_since
     :missed_weekday => any day in weekdays { day.noisy_times.size > 0 and day.since.counted == 0 }
     :unheard_weekday => not is_whole_week
-    :unclear | :unheard_times | :unheard_before => goal != :stop and is_enough
+    :unclear | :unheard_since | :unheard_before => goal != :stop and is_enough
     :kept | :broken => true
   }
 
@@ -251,17 +251,16 @@ fn judge(before: Period, since: Period, weekdays: [Weekday], goal: Goal) -> Verd
   // A cut is kept just when it's met with every minute since counted against the yard, heard or
   // not, and broken just when it's missed even with every minute before counted in its favor, heard
   // or not.
-  spec is_met =
-    averages.is_within(worst_since(weekdays), goal.percent_left, typical_before(weekdays))
+  spec is_met = averages.is_within(first_try(weekdays), goal.percent_left, typical_before(weekdays))
   spec is_met_as_heard =
-    averages.is_within(most_since(weekdays), goal.percent_left, typical_before(weekdays))
+    averages.is_within(first_try_as_heard(weekdays), goal.percent_left, typical_before(weekdays))
   spec may_be_met =
-    averages.is_within(typical_since(weekdays), goal.percent_left, worst_before(weekdays))
+    averages.is_within(typical_since(weekdays), goal.percent_left, second_try(weekdays))
   spec may_be_met_as_heard =
-    averages.is_within(typical_since(weekdays), goal.percent_left, most_before(weekdays))
+    averages.is_within(typical_since(weekdays), goal.percent_left, second_try_as_heard(weekdays))
   claim if goal != :stop {
     would_pass == (is_enough and is_met)
-      and (result == :unheard_times) == (is_enough and not is_met and is_met_as_heard)
+      and (result == :unheard_since) == (is_enough and not is_met and is_met_as_heard)
   }
 
   claim if goal != :stop {
@@ -271,7 +270,7 @@ fn judge(before: Period, since: Period, weekdays: [Weekday], goal: Goal) -> Verd
 
   // Those two claims can be relied on for every cut that's judged, since its sums didn't overflow.
   claim if goal != :stop and is_enough {
-    worst_since(weekdays) returns _ and worst_before(weekdays) returns _
+    first_try(weekdays) returns _ and second_try(weekdays) returns _
   }
 
   // With no noise before, there's no minute to spare.
@@ -283,7 +282,7 @@ fn judge(before: Period, since: Period, weekdays: [Weekday], goal: Goal) -> Verd
   claim if result == :kept and goal != :stop and every day in weekdays { is_steady(day) } {
     every day in weekdays { day.since.all_noisy == 0 }
   } by {
-    spec part = worst_since(weekdays)
+    spec part = first_try(weekdays)
     spec whole = typical_before(weekdays)
     prove every at in 0..weekdays.size { averages.is_most_of(part[at], whole[at]) } by {
       periods.steady_is_most(weekdays[at])
@@ -298,15 +297,15 @@ fn judge(before: Period, since: Period, weekdays: [Weekday], goal: Goal) -> Verd
   if since.counted < needed { return :too_few_since }
   if weekdays.any(day => day.is_missed()) { return :missed_weekday }
 
-  loudest_before = worst_before(weekdays)
-  proof typical_week.tries_keep_order(weekdays, goal.percent_left, loudest_before)
-  if goal == :stop or meets(goal, typical_before(weekdays), worst_since(weekdays)) {
+  second = second_try(weekdays)
+  proof typical_week.tries_keep_order(weekdays, goal.percent_left, second)
+  if goal == :stop or meets(goal, typical_before(weekdays), first_try(weekdays)) {
     return if weekdays.any(day => day.is_unheard()) { :unheard_weekday } else { :kept }
   }
 
-  if meets(goal, typical_before(weekdays), most_since(weekdays)) { return :unheard_times }
-  if meets(goal, most_before(weekdays), typical_since(weekdays)) { return :unclear }
-  if meets(goal, loudest_before, typical_since(weekdays)) { return :unheard_before }
+  if meets(goal, typical_before(weekdays), first_try_as_heard(weekdays)) { return :unheard_since }
+  if meets(goal, second_try_as_heard(weekdays), typical_since(weekdays)) { return :unclear }
+  if meets(goal, second, typical_since(weekdays)) { return :unheard_before }
   :broken
 }
 

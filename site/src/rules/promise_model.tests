@@ -102,7 +102,7 @@ fn plain_findings(yard: Drawn, dates: Dates) -> Findings {
   } else if (most_since + unheard[1]) * 100 <= before * share {
     if weekdays_since.size < weekdays.size { :unheard_weekday } else { :kept }
   } else if most_since * 100 <= before * share {
-    :unheard_times
+    :unheard_since
   } else if since * 100 <= most_before * share {
     :unclear
   } else if since * 100 <= (most_before + unheard[0]) * share {

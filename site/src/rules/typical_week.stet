@@ -31,16 +31,9 @@ pub fn typical_since(weekdays: [Weekday]) -> List<Average> {
   weekdays.map(day => spread(if day.is_left_out() { 0 } else { day.since.noisy }, day.since))
 }
 
-// These two put back the noise that the figures leave out, and add no nights.
-pub fn most_before(weekdays: [Weekday]) -> List<Average> {
-  claim result.size == weekdays.size
-  claim every at, day in weekdays { is_spread(result[at], day.before.all_noisy, day.before) }
-  claim adds_minutes(typical_before(weekdays), result)
-
-  weekdays.map(day => spread(day.before.all_noisy, day.before))
-}
-
-pub fn most_since(weekdays: [Weekday]) -> List<Average> {
+// The first try takes the place of the figure since, with every doubt counted against the yard. As
+// heard, it puts back the noise since that the figure leaves out, and adds no nights.
+pub fn first_try_as_heard(weekdays: [Weekday]) -> List<Average> {
   claim result.size == weekdays.size
   claim every at, day in weekdays { is_spread(result[at], day.since.all_noisy, day.since) }
   claim adds_minutes(typical_since(weekdays), result)
@@ -48,21 +41,9 @@ pub fn most_since(weekdays: [Weekday]) -> List<Average> {
   weekdays.map(day => spread(day.since.all_noisy, day.since))
 }
 
-// These two also take the noisy times that nobody heard, on the nights that count, to have been
+// In full, it also takes the noisy times that nobody heard, on the nights that count, to have been
 // noise.
-pub fn worst_before(weekdays: [Weekday]) -> List<Average> {
-  claim result.size == weekdays.size
-  claim every at, day in weekdays {
-    is_spread(result[at], day.before.all_noisy + day.before.unheard, day.before)
-  }
-
-  claim adds_minutes(typical_before(weekdays), result)
-  claim adds_minutes(most_before(weekdays), result)
-
-  weekdays.map(day => spread(day.before.all_noisy + day.before.unheard, day.before))
-}
-
-pub fn worst_since(weekdays: [Weekday]) -> List<Average> {
+pub fn first_try(weekdays: [Weekday]) -> List<Average> {
   claim result.size == weekdays.size
   claim every at, day in weekdays {
     is_spread(result[at], day.since.all_noisy + day.since.unheard, day.since)
@@ -73,21 +54,46 @@ pub fn worst_since(weekdays: [Weekday]) -> List<Average> {
   weekdays.map(day => spread(day.since.all_noisy + day.since.unheard, day.since))
 }
 
-// With less noise since or more before, a goal that's met stays met, so the tries never disagree.
-pub proof fn tries_keep_order(weekdays: [Weekday], percent: Int, loudest: [Average]) {
-  spec (before, since) = (typical_before(weekdays), typical_since(weekdays))
-  spec most = most_before(weekdays)
+// The second try does the same to the figure before, which counts every doubt in the yard's favor.
+pub fn second_try_as_heard(weekdays: [Weekday]) -> List<Average> {
+  claim result.size == weekdays.size
+  claim every at, day in weekdays { is_spread(result[at], day.before.all_noisy, day.before) }
+  claim adds_minutes(typical_before(weekdays), result)
 
-  require percent >= 0, adds_minutes(most, loudest)
+  weekdays.map(day => spread(day.before.all_noisy, day.before))
+}
 
-  claim if worst_since(weekdays) returns worst {
-    if is_within(worst, percent, before) { is_within(since, percent, most) }
+pub fn second_try(weekdays: [Weekday]) -> List<Average> {
+  claim result.size == weekdays.size
+  claim every at, day in weekdays {
+    is_spread(result[at], day.before.all_noisy + day.before.unheard, day.before)
   }
 
-  claim if is_within(most_since(weekdays), percent, before) { is_within(since, percent, most) }
-  claim if is_within(since, percent, most) { is_within(since, percent, loudest) }
+  claim adds_minutes(typical_before(weekdays), result)
+  claim adds_minutes(second_try_as_heard(weekdays), result)
 
-  if worst_since(weekdays) returns worst {
-    more_minutes_keep_order(since, worst, percent, before, most)
+  weekdays.map(day => spread(day.before.all_noisy + day.before.unheard, day.before))
+}
+
+// With less noise since or more before, a goal that's met stays met, so the tries never disagree.
+// `second` is the second try in full.
+pub proof fn tries_keep_order(weekdays: [Weekday], percent: Int, second: [Average]) {
+  spec (before, since) = (typical_before(weekdays), typical_since(weekdays))
+  spec second_as_heard = second_try_as_heard(weekdays)
+
+  require percent >= 0, adds_minutes(second_as_heard, second)
+
+  claim if first_try(weekdays) returns first {
+    if is_within(first, percent, before) { is_within(since, percent, second_as_heard) }
+  }
+
+  claim if is_within(first_try_as_heard(weekdays), percent, before) {
+    is_within(since, percent, second_as_heard)
+  }
+
+  claim if is_within(since, percent, second_as_heard) { is_within(since, percent, second) }
+
+  if first_try(weekdays) returns first {
+    more_minutes_keep_order(since, first, percent, before, second_as_heard)
   }
 }

@@ -41,7 +41,7 @@ pub view Overview() at "/" in Frame {
 view Brief(promised: Promise) {
   live comparison = promise.compare(state.covered_by(promised), state.dates, promised)
   live gives_change = promised.goal != :stop
-    and @comparison.verdict is :kept | :broken | :unclear | :unheard_times | :unheard_before
+    and @comparison.verdict is :kept | :broken | :unclear | :unheard_since | :unheard_before
 
   <div class="brief">
     <p class="terms">
