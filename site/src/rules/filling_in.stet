@@ -1,9 +1,8 @@
 // What becomes of the totals if the noisy times that were missed, on one side's nights that count,
-// are filled in with noise. missed_times.stet and missed_before.stet say what that does to a
-// verdict.
+// are filled in with noise. missed_times.stet says what that does to a verdict.
 import ./clock { Hours }
 import ./cover { is_tallied }
-import ./night_totals { are_sides_of, are_weekdays_of, is_total_of }
+import ./night_totals { are_sides_of, are_weekdays_of }
 import ./nights { Night, is_heard, is_noisy }
 import ./noisy_times { are_times_in }
 import ./periods { Period, Terms, Weekday, does_count, unheard_on }

@@ -14,15 +14,20 @@ pub spec fn is_noisy_time(nights: [Night], weekday: Int, time: Int) -> Bool {
   }
 }
 
+// Any noise that the nights have is since the promise, and outside the dates.
+pub spec fn hides_all_noise(nights: [Night], dates: Dates, first_night: Int) -> Bool {
+  every night in nights {
+    night.tally.noisy == 0
+      or (night.number >= first_night and not (dates.first <= night.number <= dates.last))
+  }
+}
+
 // Each weekday's noisy times, for judging `dates` by a promise that began on `first_night`. They
 // come from every night before it, whichever dates are chosen. If all the noise is later and
 // outside those dates, they come from that, or the dates could hide it.
 pub fn by_weekday(diary: Covered, dates: Dates, first_night: Int) -> List<List<Int>> {
   spec earlier = diary.nights.filter(night => night.number < first_night)
-  spec is_hidden = every night in diary.nights {
-    night.tally.noisy == 0
-      or (night.number >= first_night and not (dates.first <= night.number <= dates.last))
-  }
+  spec is_hidden = hides_all_noise(diary.nights, dates, first_night)
 
   claim result.size == 7
   claim every weekday in 0..7 {

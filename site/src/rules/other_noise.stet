@@ -5,7 +5,7 @@ import ./cover { Covered }
 import ./diary { Entry }
 import ./nights { Night, is_heard, is_noisy, was_heard }
 import ./noisy_times { are_times_in, same_noise_same_times }
-import ./periods { Reading, Terms, does_count, reads, unheard_on }
+import ./periods { Terms, does_count, unheard_on }
 import ./promise { Comparison, Promise, compare }
 import ./survey { Dates, dates_so_far, has_come_within, nights_to_judge }
 import ./uncovered { is_covered_noise }
