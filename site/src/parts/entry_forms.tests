@@ -1,5 +1,5 @@
 import test_tabs { BrowserTab, css, open_blank_tab, open_tab, role, wait }
-import ../mill_lane { mill_lane, open_street, street_of }
+import ../mill_lane { open_street, street_of }
 
 with test_tabs
 

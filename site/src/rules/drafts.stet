@@ -70,12 +70,8 @@ pub fn home_spans(
   nights: Int?,
   now: Int,
 ) -> List<Span> {
-  // Nobody can vouch for a night that's still to come.
-  claim if succeeds {
-    every span in result { span.end <= now + 1 }
-  }
-
-  // Nor for more than they typed, and whatever is complete, over and under a year old is accepted.
+  // It's accepted just when it's complete, over and under a year old, and it's kept as it was
+  // typed. So nobody can vouch for a night that's still to come.
   claim match (date, from, until, nights) {
     (some(day), some(begins), some(ends), some(total)) => {
       spec first = minute_of(day, begins)

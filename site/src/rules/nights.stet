@@ -1,4 +1,5 @@
-// What's known about each night's quiet hours.
+// What's known about each night. Its `hours` are the ones that it's judged by, which are the quiet
+// hours or a promise's own.
 import ./clock { Hours, count_from_noon, noon_on }
 import ./diary { Entry }
 import ./timeline { Span, Timeline, covers }
@@ -68,11 +69,11 @@ fn Record.tally(self, window: Span) -> Tally {
   }
 }
 
-// `record` is for the whole night, from noon to noon. `tally` is for its quiet hours, and `is_over`
-// says whether those have ended.
+// `record` is for the whole night, from noon to noon. `tally` is for its hours, and `is_over` says
+// whether those have ended.
 pub data Night { key number: Int, record: Record, tally: Tally, is_over: Bool }
 
-// Its quiet hours aren't over, and no entry reaches into them.
+// Its hours aren't over, and no entry reaches into them.
 pub fn Night.is_to_come(self) -> Bool { not @is_over and @tally.heard == 0 and @tally.noisy == 0 }
 
 pub fn Night.outcome(self) -> Outcome {
@@ -85,8 +86,8 @@ pub fn Night.outcome(self) -> Outcome {
   if @is_to_come() { :to_come } else { @tally.outcome() }
 }
 
-fn Night.of(number: Int, whole: Record, quiet_hours: Hours, is_over: Bool) -> Night {
-  spec minutes = range_list(noon_on(number) + quiet_hours.start, noon_on(number) + quiet_hours.end)
+fn Night.of(number: Int, whole: Record, hours: Hours, is_over: Bool) -> Night {
+  spec minutes = range_list(noon_on(number) + hours.start, noon_on(number) + hours.end)
   claim result.number == number
     and result.tally.minutes == minutes.size
     and result.is_over == is_over
@@ -98,10 +99,10 @@ fn Night.of(number: Int, whole: Record, quiet_hours: Hours, is_over: Bool) -> Ni
   }
 
   claim result.tally.noisy
-    == range_list(quiet_hours.start, quiet_hours.end).count(time => is_noisy(result, time))
+    == range_list(hours.start, hours.end).count(time => is_noisy(result, time))
 
   record = whole.within(clock.whole_night(number))
-  Night { number, record, tally: record.tally(quiet_hours.on(number)), is_over }
+  Night { number, record, tally: record.tally(hours.on(number)), is_over }
 }
 
 // Here and below, `time` is in minutes after noon.
@@ -125,7 +126,7 @@ pub fn Night.was_heard_at(self, time: Int) -> Bool {
   @record.listening.has(clock.whole_night(@number).start + time)
 }
 
-// What's known of any part of the night, whether or not that's in quiet hours.
+// What's known of any part of the night, whether or not that's in its hours.
 pub fn Night.outcome_in(self, hours: Hours) -> Outcome {
   claim (result == :disturbed) == was_disturbed_in(self, hours)
   claim (result == :quiet) == was_quiet_in(self, hours)
@@ -165,25 +166,25 @@ pub spec fn counts_each_minute_once(night: Night, entries: [Entry], hours: Hours
 }
 
 // Every night from `first` to `last`, whether or not anyone wrote about it. `last_over` is the
-// latest night whose quiet hours have ended.
+// latest night whose hours have ended.
 pub fn nights_of(
   entries: [Entry],
-  quiet_hours: Hours,
+  hours: Hours,
   first: Int,
   last: Int,
   last_over: Int,
 ) -> List<Night> {
   claim result.map(night => night.number) == range_list(first, last + 1)
-  claim every night in result { counts_each_minute_once(night, entries, quiet_hours) }
-  claim every night in result { is_true_to(night, entries, quiet_hours) }
+  claim every night in result { counts_each_minute_once(night, entries, hours) }
+  claim every night in result { is_true_to(night, entries, hours) }
   claim every night in result { night.is_over == (night.number <= last_over) }
 
   whole = Record.of(entries)
   var nights = List<Night>()
   for number in first..=last {
-    night = Night.of(number, whole, quiet_hours, number <= last_over)
-    prove counts_each_minute_once(night, entries, quiet_hours)
-    prove is_true_to(night, entries, quiet_hours)
+    night = Night.of(number, whole, hours, number <= last_over)
+    prove counts_each_minute_once(night, entries, hours)
+    prove is_true_to(night, entries, hours)
     nights.push(night)
   }
 

@@ -1,6 +1,6 @@
 // Noise that a promise doesn't cover has no say in how it's judged, except that whoever reported it
 // was listening. Nor has another promise, since nothing here is given one.
-import ./clock { Hours, noon_on }
+import ./clock { Hours }
 import ./cover { Covered }
 import ./diary { Entry }
 import ./nights { Night, is_heard, is_noisy, was_heard }

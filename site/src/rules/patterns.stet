@@ -85,9 +85,7 @@ spec fn misses_none(slots: [Slot], nights: [Night], weekday: Int) -> Bool {
 
 // The patterns, with the most frequent first.
 pub fn patterns_in(nights: [Night]) -> List<Slot> {
-  claim every slot in result { slot.noisy_nights.size >= 3 }
-
-  // Each is true to the nights, and no time of the week is in two.
+  // Each is true to the nights and has noise on at least three, and no time of the week is in two.
   claim every slot in result { is_pattern(slot, nights) }
   claim are_apart(result)
   claim every at in 1..result.size {

@@ -1,5 +1,5 @@
 import json
-import test_tabs { css, open_tab, role, wait }
+import test_tabs { css, open_tab, wait }
 import ../mill_lane { mill_lane, odd_wording, open_street, street_of }
 import ../rules/samples { at, home, report }
 import ../rules/street { Street }
