@@ -1,7 +1,8 @@
 import test_tabs { BrowserTab, css, open_tab }
-import ./mill_lane { mill_lane, open_street, street_of }
+import ./mill_lane { mill_lane }
+import ./page_steps { add_stay, figures, open_street }
 import ./rules/promise { Promise }
-import ./rules/samples { at, date, home, report }
+import ./rules/samples { at, date, home, report, street_of }
 import ./tuesday_yard { nothing_before_six }
 
 with test_tabs
@@ -12,8 +13,7 @@ const addresses = [
 
 fn say_i_was_home(tab: BrowserTab) {
   tab.click("I was home")
-  tab.type("Your name", "Di")
-  tab.click("Add time at home")
+  add_stay(tab, "Di")
 }
 
 test "a save that fails is owned up to, until a later one goes through" {
@@ -87,5 +87,5 @@ test "two busy years still add up" {
   expect tab.texts(css(".totals dd"))[..4]
     == ["73 h", "on 730 nights", "730", "from 2,190 reports, at any hour"]
   expect tab.count(css(".pattern")) == 7
-  expect tab.texts(css(".figure b")) == ["42", "42"]
+  expect figures(tab) == ["42", "42"]
 }

@@ -1,6 +1,9 @@
 // Promises that cover only some kinds of noise, some nights or some hours.
 import test_tabs { BrowserTab, css, wait }
-import ./mill_lane { open_street }
+import ./page_steps {
+  breaches, headline, headlines_and_figures, kept, nights_counted, not_kept, open_street, reason,
+  too_soon, uncovered,
+}
 import ./rules/clock { Hours }
 import ./rules/cover { Cover, usual_cover }
 import ./rules/diary { Entry }
@@ -13,28 +16,13 @@ import ./tuesday_yard {
 
 with test_tabs
 
-const kept = "The promise has been kept so far"
-const not_kept = "The promise has not been kept"
-const too_soon = "It's too soon to say"
-
 fn open(story: Story, promised: Promise, address: Str = "/promise") -> BrowserTab {
   open_street(yard_with_alarms(story, [promised]), address)
 }
 
-// The verdict's headline, and then the figures before and since.
-fn outcome(tab: BrowserTab) -> List<Text> { tab.texts(css(".verdict h3, .figure b")) }
-
-fn reason(tab: BrowserTab) -> Text { tab.texts(css(".verdict p"))[0] }
-
-fn uncovered(tab: BrowserTab) -> List<Text> { tab.texts(css(".uncovered b")) }
-
-fn breaches(tab: BrowserTab) -> List<Text> { tab.texts(css(".breaches :is(a, b)")) }
-
-fn counted_since(tab: BrowserTab) -> Text { tab.texts(css(".period dd:first-of-type"))[1] }
-
 test "an engine doesn't break a promise about alarms" {
   tab = open(Story {}, no_alarms)
-  expect outcome(tab) == [kept, "10", "0"]
+  expect headlines_and_figures(tab) == [kept, "10", "0"]
   expect tab.texts(css(".uncovered")) == [
     "Since this promise began, there has been 4 h of noise in quiet hours that it doesn't cover.",
   ]
@@ -49,12 +37,12 @@ const two_alarms: List<Entry> = [alarm("Bo", "2027-02-10 05:10"), alarm("Cy", "2
 test "alarms that overlap count once, and not at all when they're withdrawn" {
   var street = yard_with_alarms(Story { extra: two_alarms }, [no_alarms])
   tab = open_street(street, "/promise")
-  expect outcome(tab) == [not_kept, "10", "4"] and uncovered(tab) == ["3 h 45 min"]
+  expect headlines_and_figures(tab) == [not_kept, "10", "4"] and uncovered(tab) == ["3 h 45 min"]
   expect reason(tab)
     == "The yard promised no noise from reversing alarms in quiet hours. There has been 15 min since, on 1 night."
 
   for entry in two_alarms { street.diary.set_withdrawn(entry.id, true) }
-  expect outcome(open_street(street, "/promise")) == [kept, "10", "0"]
+  expect headlines_and_figures(open_street(street, "/promise")) == [kept, "10", "0"]
 }
 
 test "a breach leads to its whole episode, which a summary also names for a reader on paper" {
@@ -93,7 +81,7 @@ test "breaches have just their minutes since the promise, and a summary's just t
 
 test "a cut that's missed has no breaches" {
   tab = open(Story {}, half_the_noise)
-  expect outcome(tab)[0] == not_kept and tab.count(css(".breaches")) == 0
+  expect headline(tab) == not_kept and tab.count(css(".breaches")) == 0
 }
 
 const after_six = Story { noise_from_since: "06:00" }
@@ -108,12 +96,12 @@ fn shorten_quiet_hours(tab: BrowserTab) {
 
 test "a promise with its own hours goes by those, whatever the quiet hours are" {
   later = open(after_six, nothing_before_six)
-  expect outcome(later) == [kept, "60", "0"] and uncovered(later) == ["4 h"]
+  expect headlines_and_figures(later) == [kept, "60", "0"] and uncovered(later) == ["4 h"]
   tab = open(five_minutes_early, nothing_before_six)
-  expect outcome(tab) == [not_kept, "60", "1"] and uncovered(tab) == ["4 h"]
+  expect headlines_and_figures(tab) == [not_kept, "60", "1"] and uncovered(tab) == ["4 h"]
   expect breaches(tab) == ["Wed, Feb 10, 2027, 5:55 AM to 7:00 AM", "5 min"]
   shorten_quiet_hours(tab)
-  expect outcome(tab) == [not_kept, "60", "1"] and uncovered(tab).is_empty()
+  expect headlines_and_figures(tab) == [not_kept, "60", "1"] and uncovered(tab).is_empty()
   expect breaches(tab) == ["Wed, Feb 10, 2027, 5:55 AM to 7:00 AM", "5 min"]
   expect reason(tab)
     == "The yard promised no noise between 10:00 PM and 6:00 AM. There has been 5 min since, on 1 night."
@@ -122,7 +110,7 @@ test "a promise with its own hours goes by those, whatever the quiet hours are" 
 test "a promise without its own hours follows the quiet hours" {
   tab = open(Story { extra: two_alarms }, no_alarms)
   shorten_quiet_hours(tab)
-  expect outcome(tab) == [kept, "0", "0"]
+  expect headlines_and_figures(tab) == [kept, "0", "0"]
 }
 
 // Ana stays in until 10 am on two Sundays, and for this long after 7 on the third.
@@ -134,31 +122,31 @@ fn sunday_mornings(minutes: Int) -> List<Entry> {
 
 test "a promise about Sunday mornings needs three of them to be well heard" {
   unheard = open(Story {}, quiet_sunday_mornings)
-  expect outcome(unheard)[0] == too_soon and counted_since(unheard) == "0 of 4"
+  expect headline(unheard) == too_soon and nights_counted(unheard)[1] == "0 of 4"
   expect reason(unheard)
     == "It takes 3 nights that count since the promise, and these dates have 0."
   expect unheard.texts(css(".terms b"))
     == ["No noise between 7:00 AM and 10:00 AM on Saturday nights (Sunday mornings)"]
 
-  (minutes, verdict, counted) = each((143, too_soon, "2 of 4"), (144, kept, "3 of 4"))
+  (minutes, expected, counted) = each((143, too_soon, "2 of 4"), (144, kept, "3 of 4"))
   tab = open(Story { extra: sunday_mornings(minutes) }, quiet_sunday_mornings)
-  expect outcome(tab)[0] == verdict and counted_since(tab) == counted
+  expect headline(tab) == expected and nights_counted(tab)[1] == counted
 }
 
 test "a night is still to come for a promise until that promise's hours are over" {
   cover = Cover { ..quiet_sunday_mornings.cover, weekdays: usual_cover.weekdays }
   tab = open(Story {}, Promise { ..quiet_sunday_mornings, cover })
   wait(59m)
-  expect counted_since(tab) == "0 of 27"
+  expect nights_counted(tab)[1] == "0 of 27"
   wait(90s)
-  expect counted_since(tab) == "0 of 28"
+  expect nights_counted(tab)[1] == "0 of 28"
 }
 
 const sunday_banging = report("Bo", at("2027-02-28 08:00"), 10, kind: :banging)
 
 test "noise outside quiet hours can break a promise, and changes no label or total" {
   tab = open(Story { extra: sunday_mornings(144) + [sunday_banging] }, quiet_sunday_mornings)
-  expect outcome(tab)[0] == not_kept and reason(tab).contains("There has been 10 min since")
+  expect headline(tab) == not_kept and reason(tab).contains("There has been 10 min since")
   expect breaches(tab) == ["Sun, Feb 28, 2027, 8:00 AM to 8:10 AM", "10 min"]
   tab.click("Nights")
   expect tab.texts(css(".night:nth-of-type(2) :is(.date, .outcome)")) == ["Sat, Feb 27", "Quiet"]
@@ -175,8 +163,8 @@ const noisy_fridays = Story {
 
 test "only a promise's own weekdays are judged, counted or asked for" {
   tab = open(noisy_fridays, half_midweek)
-  expect outcome(tab) == [kept, "60", "30"]
-    and counted_since(tab) == "8 of 8"
+  expect headlines_and_figures(tab) == [kept, "60", "30"]
+    and nights_counted(tab)[1] == "8 of 8"
     and uncovered(tab) == ["4 h"]
   expect tab.count(css(".incomplete, .left-out")) == 0
   expect tab.texts(css(".value")) == ["60", "60", "60", "60", "30", "30", "30", "30"]
@@ -185,7 +173,7 @@ test "only a promise's own weekdays are judged, counted or asked for" {
 
   away = noisy_fridays.away + ["03", "10", "17", "24"].map(day => "2027-02-{day}")
   later = open(Story { ..noisy_fridays, away }, half_midweek)
-  expect outcome(later)[0] == too_soon and later.count(css(".incomplete")) == 4
+  expect headline(later) == too_soon and later.count(css(".incomplete")) == 4
   expect reason(later)
     == "Every weekday that it covers needs a night that counts since the promise, in case the noise has moved. Listen on Wednesday nights."
 }
@@ -195,7 +183,7 @@ test "noise on another weekday doesn't let a summary's dates hide the noise that
   extra = [report("Bo", at("2027-02-28 07:00"), 30)]
   cover = Cover { ..usual_cover, weekdays: [5], hours: Hours { start: 600, end: 1170 } }
   tab = open(Story { extra }, Promise { ..no_alarms, cover }, address: "/summary?to=2027-02-26")
-  expect outcome(tab)[0] == too_soon and reason(tab).contains("listen from 7:00 AM to 7:30 AM")
+  expect headline(tab) == too_soon and reason(tab).contains("listen from 7:00 AM to 7:30 AM")
 }
 
 test "a summary takes the noise that isn't covered from its own dates, and only since the promise" {

@@ -2,10 +2,10 @@
 import json
 import random
 import test_tabs { BrowserTab, css, open_tab }
-import ./mill_lane { open_street, street_of }
+import ./page_steps { add_report, add_stay, form_errors, open_street, saved_street, time_as_typed }
 import ./rules/clock { Hours }
 import ./rules/drafts { Problem }
-import ./rules/samples { night, home }
+import ./rules/samples { home, night, street_of }
 import ./rules/street { Street }
 
 with test_tabs
@@ -29,17 +29,6 @@ fn finding(tab: BrowserTab, evening: Str) -> Text {
 
 fn preview(tab: BrowserTab) -> Text { tab.texts(css(".preview"))[0] }
 
-fn add_report(tab: BrowserTab) {
-  tab.type("Your name", "Ana")
-  tab.type("Kind of noise", "Engine running")
-  tab.click("Add report")
-}
-
-fn add_stay(tab: BrowserTab) {
-  tab.type("Your name", "Ana")
-  tab.click("Add time at home")
-}
-
 test "on a night's screen, a report's date follows its time" {
   tab = open_street(february(28), "/nights/2027-02-09")
   tab.click("I heard noise")
@@ -53,7 +42,7 @@ test "on a night's screen, a report's date follows its time" {
   tab.type("Started at", "05:00")
   expect preview(tab)
     == "Wed, Feb 10, 2027, 5:00 AM to 5:05 AM (5 min), starting in the night of Tue, Feb 9"
-  add_report(tab)
+  add_report(tab, "Ana")
   expect finding(tab, "2027-02-09").starts_with("There was 5 min of noise in quiet hours.")
   expect finding(tab, "2027-02-08").starts_with("The quiet hours were quiet.")
 }
@@ -83,7 +72,7 @@ test "coming home after midnight doesn't make the night before quiet" {
     == ["2027-02-28", "23:00", "07:00"]
   tab.type("From", "00:15")
   expect tab.value("Date") == "2027-03-01" and preview(tab).ends_with("night of Sun, Feb 28")
-  add_stay(tab)
+  add_stay(tab, "Ana")
   expect finding(tab, "2027-02-28")
     == "The quiet hours were quiet. Someone was listening for 6 h 45 min of the 8 h."
   expect finding(tab, "2027-02-27").starts_with("Nobody was listening")
@@ -100,8 +89,8 @@ test "a report that wasn't opened for a night keeps its date" {
   for button in buttons { tab.click(button) }
   tab.type("Started at", "23:30")
   expect tab.value("Date") == "2027-03-01"
-  add_report(tab)
-  expect tab.texts(css("form [role=alert]")) == [Problem.not_begun.message]
+  add_report(tab, "Ana")
+  expect form_errors(tab) == [Problem.not_begun.message]
 }
 
 test "whatever the quiet hours and the times that are tried, an entry starts in its form's night" {
@@ -119,18 +108,14 @@ test "whatever the quiet hours and the times that are tried, an entry starts in 
     tab.visit(if is_on_its_screen { "/nights/{clock.evening_of(number)}" } else { "/" })
     tab.click(button)
     for _ in 0..rng.below(4) {
-      tab.type(field, if rng.below(4) == 0 { "" } else { on_the_clock(rng.below(1440)) })
+      tab.type(field, if rng.below(4) == 0 { "" } else { time_as_typed(rng.below(1440)) })
     }
 
     // A stay on the latest night has to be over, so it starts before the quiet hours end.
     after_noon = rng.below(if is_on_its_screen { 1440 } else { quiet_hours.end })
-    tab.type(field, on_the_clock(after_noon))
-    if is_report { add_report(tab) } else { add_stay(tab) }
-    saved = json.decode<Street>(tab.stored(:unsent, "street") else "").diary.entries.values()
+    tab.type(field, time_as_typed(after_noon))
+    if is_report { add_report(tab, "Ana") } else { add_stay(tab, "Ana") }
+    saved = saved_street(tab).diary.entries.values()
     expect saved[1..].map(entry => entry.start) == [number * 1440 + 720 + after_noon]
   }
-}
-
-fn on_the_clock(after_noon: Int) -> Text {
-  "{((after_noon / 60 + 12) % 24).zero_pad(2)}:{(after_noon % 60).zero_pad(2)}"
 }

@@ -2,12 +2,12 @@
 import random
 import test_tabs { BrowserTab, css, open_tab, wait }
 import unicode
-import ./mill_lane { open_street, street_of }
+import ./page_steps { not_kept, open_street }
 import ./rules/clock
 import ./rules/diary { Entry }
 import ./rules/drawn { changing_yard }
 import ./rules/promise { Promise }
-import ./rules/samples { at, date, home, report }
+import ./rules/samples { at, date, home, report, street_of }
 import ./rules/street { Street }
 import ./tuesday_yard { no_alarms }
 
@@ -85,7 +85,7 @@ test "ticked or not, the findings are the same, and a breach's link leaves the t
   expect tab.texts(css(".totals dd"))[..5]
     == ["2 h", "on 2 nights", "2", "from 3 reports, at any hour", "26"]
   expect tab.texts(css(".verdict h3, .breaches :is(b, small)"))
-    == ["The promise has not been kept", "10 min", "Episode 2 below"]
+    == [not_kept, "10 min", "Episode 2 below"]
 
   tab.click(css(".breaches a"))
   card = "#{tab.address().cut('#').1 else ""}"

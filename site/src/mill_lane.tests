@@ -1,11 +1,7 @@
 // A small street whose figures can be worked out by hand. A page test begins at 9 am on Monday,
 // March 1, 2027, so this has the four weeks of February.
-import json
-import test_tabs { BrowserTab, open_blank_tab }
-import ./rules/clock
-import ./rules/diary { Diary, Entry }
 import ./rules/promise { Promise }
-import ./rules/samples { at, date, home, report }
+import ./rules/samples { at, date, home, report, street_of }
 import ./rules/street { Street }
 
 pub const odd_wording = "  <b>AWFUL</b>   din,\nagain & again "
@@ -42,18 +38,4 @@ pub fn mill_lane_with_a_saturday() -> Street {
   var street = mill_lane()
   street.diary.add(home("Bo", at("2027-02-28 01:00"), 360))
   street
-}
-
-pub fn street_of(entries: [Entry]) -> Street {
-  var diary = Diary()
-  for entry in entries { diary.add(entry) }
-  Street { name: "Mill Lane", quiet_hours: clock.usual_quiet_hours, promises: [], diary }
-}
-
-pub fn open_street(street: Street, address: Str, browser: Str = "tab") -> BrowserTab {
-  tab = open_blank_tab(browser: browser)
-  tab.visit("/")
-  tab.store(:unsent, "street", json.encode(street))
-  tab.visit(address)
-  tab
 }

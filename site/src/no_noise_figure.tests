@@ -1,10 +1,10 @@
 // What's shown as the figure since, when a promise of no noise is broken.
 import test_tabs { BrowserTab, css }
-import ./mill_lane { open_street, street_of }
+import ./page_steps { not_kept, open_street, verdict }
 import ./rules/cover { Cover, usual_cover }
 import ./rules/diary { Entry }
 import ./rules/promise { Promise }
-import ./rules/samples { at, date, home, report }
+import ./rules/samples { at, date, home, report, street_of }
 import ./rules/street { Street }
 
 with test_tabs
@@ -43,8 +43,8 @@ test "the verdict's total stands in for a figure that would hide the noise" {
   tab = open_street(street, "/")
   for screen in ["Promise", "Summary"] {
     tab.click(screen)
-    expect tab.texts(css(".verdict > *")) == [
-      "The promise has not been kept",
+    expect verdict(tab) == [
+      not_kept,
       "The yard promised no noise in quiet hours. There has been 2 h since, on 2 nights.",
     ]
     expect shown(tab) == expected

@@ -1,19 +1,14 @@
 // A yard that has promised more than one thing.
 import test_tabs { BrowserTab, css, open_tab }
-import ./mill_lane { open_street }
+import ./page_steps { headlines_and_figures, kept, not_kept, open_street, too_soon }
 import ./rules/promise { Promise }
 import ./rules/samples { at, date, report }
 import ./tuesday_yard { Story, half_the_noise, no_alarms, saved_with_one_promise, yard_with_alarms }
 
 with test_tabs
 
-const kept = "The promise has been kept so far"
-const not_kept = "The promise has not been kept"
 const half = "Half the noise in quiet hours, or less"
 const alarms = "No noise from reversing alarms in quiet hours"
-
-// For each promise, the verdict's headline and then the figures before and since.
-fn outcomes(tab: BrowserTab) -> List<Text> { tab.texts(css(".verdict h3, .figure b")) }
 
 fn terms(tab: BrowserTab) -> List<Text> { tab.texts(css(".terms b")) }
 
@@ -28,7 +23,8 @@ test "each promise has its own findings, which stay as they are when another is 
     == ["↑ Since the promise: {half}", "↑ Since the promise: {alarms}"]
   for screen in ["Summary", "Promise"] {
     tab.click(screen)
-    expect outcomes(tab) == [not_kept, "60", "60", kept, "10", "0"] and terms(tab) == [half, alarms]
+    expect headlines_and_figures(tab) == [not_kept, "60", "60", kept, "10", "0"]
+      and terms(tab) == [half, alarms]
   }
 
   findings = tab.texts(css(".findings"))
@@ -51,12 +47,12 @@ test "promises are listed by their first nights, and a summary judges each on it
   tab.type("From the night of", "2027-02-01")
   tab.type("What counts as keeping it", "Half the noise, or less")
   tab.click("Save the promise")
-  expect outcomes(tab) == [not_kept, "60", "45", kept, "60", "30"]
+  expect headlines_and_figures(tab) == [not_kept, "60", "45", kept, "60", "30"]
   tab.click("Nights")
   expect tab.texts(css(".night:has(+ .promise-line) .date")) == ["Mon, Feb 15", "Mon, Feb 1"]
 
   tab.visit("/summary?from=2027-01-04&to=2027-02-14")
-  expect outcomes(tab) == [not_kept, "60", "60", "It's too soon to say", "60", "Unknown"]
+  expect headlines_and_figures(tab) == [not_kept, "60", "60", too_soon, "60", "Unknown"]
   expect tab.texts(css(".whole-diary b")) == ["{not_kept}.", "{kept}."]
 }
 
@@ -102,7 +98,7 @@ test "a diary that was saved with its one promise opens with that, covering ever
   tab = open_tab("/")
   tab.store(:unsent, "street", saved_with_one_promise())
   tab.visit("/promise")
-  expect outcomes(tab) == [not_kept, "60", "60"] and terms(tab) == [half]
+  expect headlines_and_figures(tab) == [not_kept, "60", "60"] and terms(tab) == [half]
 
   for step in ["Record another promise", "Save the promise"] { tab.click(step) }
   tab.reload()

@@ -3,8 +3,8 @@ import json
 import random
 import test_tabs { css, role }
 import unicode
-import ./mill_lane { open_street, street_of }
-import ./rules/samples { at, report }
+import ./page_steps { open_street, saved_street }
+import ./rules/samples { at, report, street_of }
 import ./rules/street { Street }
 
 with test_tabs
@@ -102,7 +102,7 @@ test "any spelling of a name is offered the one that's in the diary, and is save
   tab.type("Your name", "Pat\u{a0} OʼNeil")
   tab.press("tab")
   tab.click("Add time at home")
-  saved = json.decode<Street>(tab.stored(:unsent, "street") else "")
+  saved = saved_street(tab)
   expect saved.diary.entries.values().last()?.neighbor == "Pat\u{a0} OʼNeil"
 }
 

@@ -1,9 +1,9 @@
 // A night that an entry has begun, but whose quiet hours are still to come.
 import test_tabs { BrowserTab, css, wait }
-import ./mill_lane { open_street, street_of }
+import ./page_steps { nights_counted, open_street }
 import ./rules/clock { Hours }
 import ./rules/diary { Entry }
-import ./rules/samples { at, home, report }
+import ./rules/samples { at, home, report, street_of }
 import ./rules/street { Street }
 import ./tuesday_yard { Story, tuesday_yard }
 
@@ -26,7 +26,7 @@ test "an afternoon report leaves tonight still to come, and out of the counts" {
     "48", "with someone listening", "0", "never counted as quiet",
   ]
   expect tab.texts(css(".episode h3")).last() == "Mon, Mar 1, 2027, 2:00 PM to 2:10 PM"
-  expect tab.texts(css(".period dd:first-of-type")) == ["28 of 28", "28 of 28"]
+  expect nights_counted(tab) == ["28 of 28", "28 of 28"]
   expect tab.count(css(".incomplete")) == 0 and tab.count(css(".weeks li")) == 8
   expect tab.texts(css(".calendar b")).last() == "Still to come"
   tab.click("Mon, Mar 1: Still to come")
@@ -42,7 +42,7 @@ test "once its quiet hours are over, a night that nobody heard is unknown" {
   expect tab.texts(css(".night .outcome"))[0] == "Nobody listening"
   expect tab.texts(css(".totals dd"))[6] == "1"
   tab.click("Promise")
-  expect tab.texts(css(".period dd:first-of-type")) == ["28 of 28", "28 of 29"]
+  expect nights_counted(tab) == ["28 of 28", "28 of 29"]
 }
 
 // It's 9 am, and these quiet hours run until 10, so the night of February 28 isn't over.
@@ -82,7 +82,7 @@ test "a night has come as soon as any entry reaches into its quiet hours" {
   tab = open_with_last_night([entry], "2027-02-22")
   expect tab.texts(css(".night .outcome"))[0] == label
   tab.click("Promise")
-  expect tab.texts(css(".period dd:first-of-type"))[1].ends_with("of 7")
+  expect nights_counted(tab)[1].ends_with("of 7")
 }
 
 test "nor does a night's own screen say that nobody listened, before that's known" {
@@ -111,6 +111,6 @@ test "a diary that has only a night to come has no nights to judge" {
   }
 
   tab = open_street(street, "/summary")
-  expect tab.texts(css(".period dd:first-of-type")) == ["0 of 0", "0 of 0"]
+  expect nights_counted(tab) == ["0 of 0", "0 of 0"]
   expect tab.count(css(".weeks li")) == 0 and tab.count(css(".episode")) == 1
 }

@@ -1,12 +1,11 @@
 // A yard that makes an hour of noise every Tuesday night, and Ana, who reports as much of it as
 // she's home for. The diary runs to February 28, 2027, the night before a page test begins.
 import json
-import ./mill_lane { street_of }
 import ./rules/clock { Hours }
 import ./rules/cover { Cover, usual_cover }
 import ./rules/diary { Entry }
 import ./rules/promise { Goal, Promise }
-import ./rules/samples { at, date, home, night, report, time_of_day }
+import ./rules/samples { at, date, home, night, report, street_of, time_of_day }
 import ./rules/street { Street }
 
 pub data Story {

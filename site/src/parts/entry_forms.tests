@@ -1,25 +1,24 @@
 import test_tabs { BrowserTab, css, open_blank_tab, open_tab, role, wait }
-import ../mill_lane { open_street, street_of }
+import ../page_steps { add_report, form_errors, open_street }
+import ../rules/samples { street_of }
 
 with test_tabs
 
-fn report(tab: BrowserTab, name: Str, date: Str, from: Str, minutes: Str) {
+fn report_alarm(tab: BrowserTab, name: Str, date: Str, from: Str, minutes: Str) {
   tab.click("I heard noise")
-  tab.type("Your name", name)
   tab.type("Date", date)
   tab.type("Started at", from)
   tab.type("Minutes", minutes)
-  tab.type("Kind of noise", "Reversing alarm")
-  tab.click("Add report")
+  add_report(tab, name, kind: "Reversing alarm")
 }
 
-fn outcomes(tab: BrowserTab) -> List<Text> { tab.texts(css(".night .outcome")) }
+fn night_labels(tab: BrowserTab) -> List<Text> { tab.texts(css(".night .outcome")) }
 
 test "three neighbors report the same minute, and the diary has one minute, even after a reload" {
   tab = open_tab("/")
-  for name in ["Ana", "Bo", "Cy"] { report(tab, name, "2027-02-28", "23:10", "1") }
+  for name in ["Ana", "Bo", "Cy"] { report_alarm(tab, name, "2027-02-28", "23:10", "1") }
   tab.reload()
-  expect outcomes(tab) == ["1 min of noise"]
+  expect night_labels(tab) == ["1 min of noise"]
   expect tab.texts(css(".totals dd"))[..4]
     == ["1 min", "on 1 night", "1", "from 3 reports, at any hour"]
 }
@@ -31,16 +30,16 @@ test "the forms start on the last five minutes and on last night, and remember t
     == ["Mon, Mar 1, 2027, 8:55 AM to 9:00 AM (5 min), starting in the night of Sun, Feb 28"]
   tab.type("Your name", " Ana ")
   tab.click("Add report")
-  expect tab.texts(css("form [role=alert]")) == [Problem.no_kind.message]
+  expect form_errors(tab) == [Problem.no_kind.message]
   tab.type("Kind of noise", "Other noise")
   tab.click("Add report")
-  expect outcomes(tab) == ["Nobody listening"]
+  expect night_labels(tab) == ["Nobody listening"]
   tab.click("I was home")
   expect tab.value("Your name") == "Ana"
   expect tab.texts(css(".preview"))
     == ["Sun, Feb 28, 2027, 10:00 PM to 7:00 AM (9 h), starting in the night of Sun, Feb 28"]
   tab.click("Add time at home")
-  expect outcomes(tab) == ["Quiet"]
+  expect night_labels(tab) == ["Quiet"]
 }
 
 test "several nights at home are entered at once, but not one that's still to come" {
@@ -50,20 +49,20 @@ test "several nights at home are entered at once, but not one that's still to co
   tab.type("Date", "2027-02-25")
   tab.type("Nights in a row", "5")
   tab.click("Add time at home")
-  expect tab.texts(css("form [role=alert]")) == [Problem.not_over.message]
+  expect form_errors(tab) == [Problem.not_over.message]
   tab.type("Nights in a row", "3")
   tab.click("Add time at home")
-  expect outcomes(tab) == ["Nobody listening", "Quiet", "Quiet", "Quiet"]
+  expect night_labels(tab) == ["Nobody listening", "Quiet", "Quiet", "Quiet"]
 }
 
 test "a mistake is explained, the form keeps what was typed, and canceling adds nothing" {
   tab = open_street(street_of([]), "/")
-  report(tab, " ", "2027-02-28", "23:10", "7")
-  expect tab.texts(css("form [role=alert]")) == [Problem.no_name.message]
+  report_alarm(tab, " ", "2027-02-28", "23:10", "7")
+  expect form_errors(tab) == [Problem.no_name.message]
   tab.type("Your name", "Ana")
   tab.type("Date", "2027-03-01")
   tab.click("Add report")
-  expect tab.texts(css("form [role=alert]")) == [Problem.not_begun.message]
+  expect form_errors(tab) == [Problem.not_begun.message]
   expect tab.value("Minutes") == "7"
   tab.click("Cancel")
   tab.click("I was home")
@@ -78,7 +77,7 @@ test "two tabs with forms open at once both get their reports in" {
   first.click("I heard noise")
   first.type("Your name", "Ana")
   first.type("Kind of noise", "Other noise")
-  report(second, "Bo", "2027-02-28", "23:10", "7")
+  report_alarm(second, "Bo", "2027-02-28", "23:10", "7")
   first.click("Add report")
   wait(1s)
   for tab in [first, second] {
@@ -93,8 +92,8 @@ test "times are the street's own, and a report can't straddle a change of the cl
   tab.click("I heard noise")
   expect tab.value("Started at") == "03:55"
   tab.click("Cancel")
-  report(tab, "Ana", "2026-03-08", "01:50", "11")
-  expect tab.texts(css("form [role=alert]")) == [Problem.clocks_changed.message]
+  report_alarm(tab, "Ana", "2026-03-08", "01:50", "11")
+  expect form_errors(tab) == [Problem.clocks_changed.message]
   tab.type("Minutes", "10")
   tab.click("Add report")
   expect tab.texts(css(".totals dd"))[0] == "10 min"

@@ -1,6 +1,6 @@
 import test_tabs { css }
-import ../mill_lane { open_street, street_of }
-import ../rules/samples { at, report }
+import ../page_steps { open_street }
+import ../rules/samples { at, report, street_of }
 import ../rules/street { Street }
 import ../words
 

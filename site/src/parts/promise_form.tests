@@ -1,7 +1,6 @@
-import json
 import test_tabs { BrowserTab, css }
-import ../mill_lane { open_street, street_of }
-import ../rules/street { Street }
+import ../page_steps { open_street, saved_street }
+import ../rules/samples { street_of }
 import ../tuesday_yard { half_the_noise, no_alarms, quiet_sunday_mornings }
 
 with test_tabs
@@ -13,9 +12,7 @@ fn open_form() -> BrowserTab {
   tab
 }
 
-fn saved(tab: BrowserTab) -> Promise? {
-  json.decode<Street>(tab.stored(:unsent, "street") else "").promises.first()
-}
+fn saved_promise(tab: BrowserTab) -> Promise? { saved_street(tab).promises.first() }
 
 fn choose_hours(tab: BrowserTab, from: Str, until: Str) {
   tab.click("Its own hours")
@@ -31,13 +28,13 @@ test "a promise covers all noise in quiet hours on every night, in whatever orde
   }
 
   tab.click("Save the promise")
-  expect saved(tab) == half_the_noise
+  expect saved_promise(tab) == half_the_noise
 }
 
 test "a promise can be about one kind of noise" {
   tab = open_form()
   for step in ["All kinds", "Reversing alarm", "Save the promise"] { tab.click(step) }
-  expect saved(tab) == no_alarms
+  expect saved_promise(tab) == no_alarms
 }
 
 test "Sunday morning is said to belong to Saturday night, and is there when the form reopens" {
@@ -48,7 +45,7 @@ test "Sunday morning is said to belong to Saturday night, and is there when the 
   expect tab.texts(css(".preview"))
     == ["No noise between 7:00 AM and 10:00 AM on Saturday nights (Sunday mornings)"]
   for step in ["Save the promise", "Change the promise", "Save the promise"] { tab.click(step) }
-  expect saved(tab) == quiet_sunday_mornings
+  expect saved_promise(tab) == quiet_sunday_mornings
 
   for step in [
     "Change the promise",
@@ -58,7 +55,7 @@ test "Sunday morning is said to belong to Saturday night, and is there when the 
     tab.click(step)
   }
 
-  expect saved(tab)?.cover == Cover { ..usual_cover, weekdays: [5] }
+  expect saved_promise(tab)?.cover == Cover { ..usual_cover, weekdays: [5] }
 }
 
 test "a promise with no kinds, no nights or hours through noon is refused, and what's typed stays" {
@@ -72,7 +69,7 @@ test "a promise with no kinds, no nights or hours through noon is refused, and w
     ("Its hours need a start and a later end, and can't run through noon.", "Monday night"),
   ] {
     tab.click("Save the promise")
-    expect tab.texts(css("form .alert")) == [message] and saved(tab) is none
+    expect tab.texts(css("form .alert")) == [message] and saved_promise(tab) is none
     tab.click(box)
   }
 
@@ -80,7 +77,7 @@ test "a promise with no kinds, no nights or hours through noon is refused, and w
   expect tab.value("From") == "09:00" and tab.value("Until") == "15:00"
   tab.type("Until", "")
   tab.click("Save the promise")
-  expect saved(tab) is none
+  expect saved_promise(tab) is none
   tab.type("Until", "12:00")
   tab.click("Save the promise")
   expect tab.texts(css(".terms b")) == [

@@ -1,7 +1,7 @@
 import test_tabs { BrowserTab, css, open_blank_tab, open_tab, wait }
-import ../mill_lane { open_street, street_of }
+import ../page_steps { add_report, add_stay, form_errors, open_street }
 import ../rules/drafts { Problem }
-import ../rules/samples { at }
+import ../rules/samples { at, street_of }
 import ../words
 
 with test_tabs
@@ -18,9 +18,7 @@ test "a timed noise outlasts a reload and a canceled form, and is written up onc
   tab.click("Write it up")
   tab.click("Cancel")
   tab.click("Write it up")
-  tab.type("Your name", "Ana")
-  tab.type("Kind of noise", "Engine running")
-  tab.click("Add report")
+  add_report(tab, "Ana")
   expect tab.count(css(".stopwatch")) == 0
   tab.click("Summary")
   expect tab.texts(css(".episode h3")) == ["Mon, Mar 1, 2027, 9:00 AM to 9:12 AM"]
@@ -31,8 +29,7 @@ test "a bang is a minute, and another entry doesn't discard it" {
   tab.click("Time it now")
   tab.click("It has stopped")
   tab.click("I was home")
-  tab.type("Your name", "Ana")
-  tab.click("Add time at home")
+  add_stay(tab, "Ana")
   expect tab.is_visible("You timed 1 min of noise from 9:00 AM. It isn't in the diary yet.")
   tab.click("Discard")
   expect tab.count(css(".stopwatch")) == 0 and tab.is_enabled("Time it now")
@@ -57,10 +54,8 @@ test "half an hour of noise as the clocks go back is half an hour, to enter as t
   wait(1h)
   tab.click("Write it up")
   expect (tab.value("Started at"), tab.value("Minutes")) == ("01:50", "30")
-  tab.type("Your name", "Ana")
-  tab.type("Kind of noise", "Engine running")
-  tab.click("Add report")
-  expect tab.texts(css("form [role=alert]")) == [Problem.clocks_changed.message]
+  add_report(tab, "Ana")
+  expect form_errors(tab) == [Problem.clocks_changed.message]
 }
 
 test "the stopwatch gives the minutes that really passed, whatever the clocks do" {

@@ -1,7 +1,8 @@
-// Short ways to write times and entries in tests.
+// Short ways to write times, entries and streets in tests.
 import time
 import ./clock
-import ./diary { Entry, Kind }
+import ./diary { Diary, Entry, Kind }
+import ./street { Street }
 
 // Reads a time such as "2026-03-02 23:10".
 pub fn at(text: Str) -> Int {
@@ -31,4 +32,10 @@ pub fn report(
 ) -> Entry {
   end = start + minutes
   Entry { id: "{neighbor} {start} {end}", neighbor, start, end, noise: kind, words, entered: end }
+}
+
+pub fn street_of(entries: [Entry]) -> Street {
+  var diary = Diary()
+  for entry in entries { diary.add(entry) }
+  Street { name: "Mill Lane", quiet_hours: clock.usual_quiet_hours, promises: [], diary }
 }

@@ -1,8 +1,7 @@
-import json
 import test_tabs { css, open_tab, wait }
-import ../mill_lane { mill_lane, odd_wording, open_street, street_of }
-import ../rules/samples { at, home, report }
-import ../rules/street { Street }
+import ../mill_lane { mill_lane, odd_wording }
+import ../page_steps { open_street, saved_street }
+import ../rules/samples { at, home, report, street_of }
 
 with test_tabs
 
@@ -42,7 +41,7 @@ test "what's typed is saved to the letter" {
   tab.type("Kind of noise", "Forklift or cages")
   tab.type("In your own words", odd_wording)
   tab.click("Add report")
-  saved = json.decode<Street>(tab.stored(:unsent, "street") else "")
+  saved = saved_street(tab)
   expect saved.diary.entries.values().map(entry => (entry.words, entry.noise))
     == [(odd_wording, some(:forklift))]
 }

@@ -1,5 +1,6 @@
 import test_tabs { css }
-import ../mill_lane { mill_lane, open_street }
+import ../mill_lane { mill_lane }
+import ../page_steps { add_stay, open_street }
 import ../rules/samples { at, report }
 
 with test_tabs
@@ -46,8 +47,7 @@ test "a night says why it isn't counted as quiet" {
 test "a gap can be filled from its own night" {
   tab = open_street(mill_lane(), "/nights/2027-02-20")
   tab.click("I was home")
-  tab.type("Your name", "Di")
-  tab.click("Add time at home")
+  add_stay(tab, "Di")
   expect tab.texts(css(".finding"))
     == ["The quiet hours were quiet. Someone was listening for 9 h of the 9 h."]
 }

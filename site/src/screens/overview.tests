@@ -1,7 +1,8 @@
 import test_tabs { css, open_tab, wait }
-import ../mill_lane { mill_lane, mill_lane_with_a_saturday, open_street, street_of }
+import ../mill_lane { mill_lane, mill_lane_with_a_saturday }
+import ../page_steps { open_street }
 import ../rules/clock { Hours }
-import ../rules/samples { at, home }
+import ../rules/samples { at, home, street_of }
 import ../rules/street { Street }
 
 with test_tabs

@@ -1,20 +1,18 @@
 import random
 import test_tabs { BrowserTab, css }
-import ../mill_lane { mill_lane, mill_lane_with_a_saturday, open_street, street_of }
+import ../mill_lane { mill_lane, mill_lane_with_a_saturday }
+import ../page_steps {
+  figures, headline, kept, nights_counted, not_kept, open_street, reason, time_as_shown, too_close,
+  too_soon, verdict,
+}
 import ../rules/clock { Hours }
 import ../rules/diary { Entry }
 import ../rules/promise { Goal, Promise }
-import ../rules/samples { at, date, home, night, report }
+import ../rules/samples { at, date, home, night, report, street_of }
 import ../rules/street { Street }
 import ../tuesday_yard { Story, tuesday_yard }
 
 with test_tabs
-
-fn verdict(tab: BrowserTab) -> List<Text> { tab.texts(css(".verdict > *")) }
-
-fn figures(tab: BrowserTab) -> List<Text> { tab.texts(css(".figure b")) }
-
-fn nights_counted(tab: BrowserTab) -> List<Text> { tab.texts(css(".period dd:first-of-type")) }
 
 fn incomplete_weeks(tab: BrowserTab) -> List<Text> { tab.texts(css(".week:has(+ .incomplete)")) }
 
@@ -32,16 +30,13 @@ test "the comparison has the figures for the nights that count on each side" {
   tab = open_street(mill_lane_with_a_saturday(), "/promise")
 
   // Tuesdays averaged 30 minutes and Thursdays 7.5. Since then Tuesdays average 5, which is 13.3%.
-  expect verdict(tab) == [
-    "The promise has been kept so far",
-    "Noise in quiet hours is down 86%. The yard promised a cut of 50%.",
-  ]
+  expect verdict(tab) == [kept, "Noise in quiet hours is down 86%. The yard promised a cut of 50%."]
   expect figures(tab) == ["38", "5"]
   expect tab.texts(css(".period dd"))
     == ["13 of 14", "117 h", "1 h 15 min", "0 min", "13 of 14", "117 h", "10 min", "0 min"]
 
   without = open_street(mill_lane(), "/promise")
-  expect verdict(without)[0] == "It's too soon to say" and figures(without) == ["38", "Unknown"]
+  expect headline(without) == too_soon and figures(without) == ["38", "Unknown"]
   expect without.texts(css(".period dd"))[4..] == ["12 of 14", "108 h", "10 min", "0 min"]
 }
 
@@ -58,14 +53,12 @@ test "each week's bar and the promised level are drawn to one scale" {
 test "changing the promise changes the verdict" {
   tab = open_street(mill_lane(), "/promise")
   change_promise(tab, "From the night of", "2027-02-23")
-  expect verdict(tab) == [
-    "It's too soon to say",
-    "It takes 7 nights that count since the promise, and these dates have 5.",
-  ]
+  expect verdict(tab)
+    == [too_soon, "It takes 7 nights that count since the promise, and these dates have 5."]
   change_promise(tab, "From the night of", "2027-02-16")
   change_promise(tab, "What counts as keeping it", "No noise")
   expect verdict(tab) == [
-    "The promise has not been kept",
+    not_kept,
     "The yard promised no noise in quiet hours. There has been 10 min since, on 1 night.",
   ]
   expect tab.texts(css("q")) == ["We'll halve it."]
@@ -76,14 +69,14 @@ test "the reasons quote the nights that count, all the noise, and the cut that w
   street.diary.add(report("Bo", at("2027-02-20 23:00"), 4))
   tab = open_street(street, "/promise")
   change_promise(tab, "What counts as keeping it", "A quarter of the noise, or less")
-  expect verdict(tab)[1] == "Noise in quiet hours is down 86%. The yard promised a cut of 75%."
+  expect reason(tab) == "Noise in quiet hours is down 86%. The yard promised a cut of 75%."
 
   // Nobody was home on February 6, and only Bo's four minutes were heard on February 20.
   change_promise(tab, "From the night of", "2027-02-08")
-  expect verdict(tab)[1]
+  expect reason(tab)
     == "It takes 7 nights that count from before the promise, and these dates have 6."
   change_promise(tab, "What counts as keeping it", "No noise")
-  expect verdict(tab)[1]
+  expect reason(tab)
     == "The yard promised no noise in quiet hours. There has been 49 min since, on 4 nights."
 }
 
@@ -91,17 +84,15 @@ test "a rise is called a rise" {
   var street = mill_lane()
   street.diary.add(report("Bo", at("2027-02-24 23:00"), 80))
   tab = open_street(street, "/promise")
-  expect verdict(tab) == [
-    "The promise has not been kept",
-    "Noise in quiet hours is up 20%. The yard promised a cut of 50%.",
-  ]
+  expect verdict(tab)
+    == [not_kept, "Noise in quiet hours is up 20%. The yard promised a cut of 50%."]
 }
 
 test "noise on a night that was hardly heard stops the promise being called kept" {
   var street = mill_lane()
   street.diary.add(report("Bo", at("2027-02-20 23:00"), 80))
   tab = open_street(street, "/promise")
-  expect verdict(tab)[0] == "It's too close to call"
+  expect headline(tab) == too_close
   expect tab.texts(css(".period dd"))[7] == "1 h 20 min"
 }
 
@@ -113,7 +104,7 @@ test "a promise is recorded in an empty diary, needs its date, and can be remove
   expect verdict(tab).is_empty()
   tab.type("From the night of", "2027-02-01")
   tab.click("Save the promise")
-  expect verdict(tab)[0] == "It's too soon to say"
+  expect headline(tab) == too_soon
   expect figures(tab) == ["Unknown", "Unknown"] and tab.texts(css(".value")) == ["?"]
   tab.click("Change the promise")
   tab.click("Remove it")
@@ -124,15 +115,15 @@ test "a verdict that has to wait says what it's waiting for" {
   var street = mill_lane()
   street.diary.add(report("Bo", at("2027-02-13 23:00"), 5))
   tab = open_street(street, "/promise")
-  expect verdict(tab)[1]
+  expect reason(tab)
     == "Each weekday that has had noise needs a night that counts since the promise. On Saturday nights, listen from 11:00 PM to 11:05 PM."
   change_promise(tab, "From the night of", "2027-02-04")
-  expect verdict(tab)[1]
+  expect reason(tab)
     == "It takes 7 nights that count from before the promise, and these dates have 3."
 }
 
 const unchanged: List<Text> = [
-  "The promise has not been kept",
+  not_kept,
   "Noise in quiet hours hasn't changed. The yard promised a cut of 50%.",
 ]
 
@@ -154,17 +145,12 @@ test "a tie keeps the promise, and a miss that's too small to show breaks it" {
   halved = Story { away: ["2027-01-12", "2027-01-19", "2027-01-26"], minutes_since: 30 }
   tab = open_story(halved)
   expect figures(tab) == ["60", "30"]
-  expect verdict(tab) == [
-    "The promise has been kept so far",
-    "Noise in quiet hours is down 50%. The yard promised a cut of 50%.",
-  ]
+  expect verdict(tab) == [kept, "Noise in quiet hours is down 50%. The yard promised a cut of 50%."]
 
   missed = open_story(Story { ..halved, extra: [report("Ana", at("2027-02-24 05:30"), 1)] })
   expect figures(missed) == ["60", "30"]
-  expect verdict(missed) == [
-    "The promise has not been kept",
-    "Noise in quiet hours is down 49%. The yard promised a cut of 50%.",
-  ]
+  expect verdict(missed)
+    == [not_kept, "Noise in quiet hours is down 49%. The yard promised a cut of 50%."]
 }
 
 test "noise on a night that doesn't count is added to its weekday, with no night added" {
@@ -172,21 +158,20 @@ test "noise on a night that doesn't count is added to its weekday, with no night
   tab = open_story(Story { minutes_since: 30, away: ["2027-02-23"], extra: [by_bo] })
   expect figures(tab) == ["60", "30"]
   expect verdict(tab) == [
-    "It's too close to call",
+    too_close,
     "Noise in quiet hours is down 50%. The yard promised a cut of 50%. But noise that's left out of the figures could tip it the other way.",
   ]
 }
 
 test "a weekday that wasn't heard before is left out, but its noise can still cast doubt" {
-  (minutes, headline) =
-    each((60, "It's too close to call"), (40, "The promise has been kept so far"))
+  (minutes, expected) = each((60, too_close), (40, kept))
   tab = open_story(Story {
     minutes_since: 20,
     away: ["2027-01-09", "2027-01-16", "2027-01-23", "2027-01-30"],
     extra: [report("Ana", at("2027-02-06 23:00"), minutes)],
   })
 
-  expect figures(tab) == ["60", "20"] and verdict(tab)[0] == headline
+  expect figures(tab) == ["60", "20"] and headline(tab) == expected
   note =
     "Saturday nights are left out of both figures, because none counts from before the promise."
   expect tab.texts(css(".left-out")) == [note]
@@ -209,18 +194,18 @@ test "a figure that's unknown isn't said to have had no noise" {
   tab = open_street(street, "/promise")
   expect figures(tab) == ["0", "Unknown"]
   expect verdict(tab) == [
-    "It's too close to call",
+    too_close,
     "No weekday has nights that count on both sides, so the change is unknown. The yard promised a cut of 50%. But noise that's left out of the figures could tip it the other way.",
   ]
 }
 
 test "with no noise before there's no percentage, and with no nights before there's no figure" {
   var street = tuesday_yard(Story { noise_from: "21:00" })
-  expect verdict(open_street(street, "/promise"))[1]
+  expect reason(open_street(street, "/promise"))
     == "A typical week had no noise, before or since. The yard promised a cut of 50%."
   street.diary.add(report("Bo", at("2027-02-06 23:00"), 4))
   tab = open_street(street, "/promise")
-  expect verdict(tab)[1]
+  expect reason(tab)
     == "A typical week had no noise before, and has had some since. The yard promised a cut of 50%."
   expect tab.texts(css(".figure"))[1] == "1 minute of noise in a typical week"
   nothing_before = Story { begins: "2027-02-01", goal: :stop }
@@ -252,10 +237,10 @@ test "the promised level stays on the chart when it's above every bar" {
 test "leaving before the noise starts is no improvement" {
   goal = each(Goal.half, :stop)
   tab = open_story(Story { goal, is_nightly: true, noise_from: "05:30", leaves_since: "05:15" })
-  expect verdict(tab)[0] == "It's too soon to say" and figures(tab) == ["420", "Unknown"]
+  expect headline(tab) == too_soon and figures(tab) == ["420", "Unknown"]
   opening = "It takes 7 nights that count since the promise, and these dates have 0."
   nights = "Monday, Tuesday, Wednesday, Thursday, Friday, Saturday, and Sunday nights"
-  expect verdict(tab)[1] == "{opening} On {nights}, listen from 5:30 AM to 6:30 AM."
+  expect reason(tab) == "{opening} On {nights}, listen from 5:30 AM to 6:30 AM."
   expect tab.texts(css(".value")) == ["420", "420", "420", "420", "?", "?", "?", "?"]
   tab.click("Nights")
   expect tab.texts(css(".lead")) == ["It's too soon to say. {opening} Listen on {nights}."]
@@ -265,16 +250,14 @@ test "leaving before the noise starts is no improvement" {
 test "a night since counts if four fifths of its noisy times were heard, and not a minute less" {
   tab = open_story(Story { leaves_since: "05:48" })
   expect figures(tab) == ["60", "48"]
-  expect verdict(tab) == [
-    "The promise has not been kept",
-    "Noise in quiet hours is down 20%. The yard promised a cut of 50%.",
-  ]
+  expect verdict(tab)
+    == [not_kept, "Noise in quiet hours is down 20%. The yard promised a cut of 50%."]
 
   earlier = open_story(Story { leaves_since: "05:47" })
   expect figures(earlier) == ["60", "Unknown"]
   expect nights_counted(earlier) == ["28 of 28", "24 of 28"]
   expect verdict(earlier) == [
-    "It's too soon to say",
+    too_soon,
     "Each weekday that has had noise needs a night that counts since the promise. On Tuesday nights, listen from 5:00 AM to 6:00 AM.",
   ]
 }
@@ -290,7 +273,7 @@ test "each missed weekday is named with a stretch around its noisy times that ar
     ],
   })
 
-  expect verdict(tab)[1]
+  expect reason(tab)
     == "Each weekday that has had noise needs a night that counts since the promise. On Tuesday nights, listen from 10:00 PM to 6:10 AM. On Thursday nights, listen from 11:55 PM to 12:05 AM."
 }
 
@@ -299,7 +282,7 @@ test "noisy times that went unheard are tried as noise, and left out of the figu
   tab = open_story(Story { leaves_since: "05:48", noise_from_since: from })
   expect figures(tab) == ["60", since]
   expect verdict(tab) == [
-    "It's too close to call",
+    too_close,
     "Noise in quiet hours is down {down}%. The yard promised a cut of 50%. But part of the noisy times went unheard, and noise then could tip it the other way.",
   ]
   expect tab.texts(css(".value"))[4..] == [since, since, since, since]
@@ -308,24 +291,19 @@ test "noisy times that went unheard are tried as noise, and left out of the figu
 test "a cut that's met even with the unheard minutes is kept" {
   tab = open_story(Story { leaves_since: "05:48", noise_from_since: "05:30" })
   expect figures(tab) == ["60", "18"]
-  expect verdict(tab) == [
-    "The promise has been kept so far",
-    "Noise in quiet hours is down 70%. The yard promised a cut of 50%.",
-  ]
+  expect verdict(tab) == [kept, "Noise in quiet hours is down 70%. The yard promised a cut of 50%."]
 }
 
 test "for a promise of no noise, a night counts only if all of its noisy times were heard" {
   story = Story { goal: :stop, minutes_since: 0, leaves_since: "05:59" }
   expect verdict(open_story(story)) == [
-    "It's too soon to say",
+    too_soon,
     "Each weekday that has had noise needs a night that counts since the promise. On Tuesday nights, listen from 5:00 AM to 6:00 AM.",
   ]
 
   stayed = open_story(Story { ..story, extra: [home("Ana", at("2027-02-24 05:59"), 1)] })
-  expect verdict(stayed) == [
-    "The promise has been kept so far",
-    "No noise has been reported in quiet hours since, and 25 nights count.",
-  ]
+  expect verdict(stayed)
+    == [kept, "No noise has been reported in quiet hours since, and 25 nights count."]
   expect incomplete_weeks(stayed) == ["Feb 1", "Feb 8", "Feb 15"]
 }
 
@@ -339,7 +317,7 @@ test "unheard times are only blamed if the promise would be kept without them" {
     extra: [report("Bo", at("2027-02-24 05:00"), minutes)],
   })
 
-  expect verdict(tab)[0] == "It's too close to call" and verdict(tab)[1].contains(doubt)
+  expect headline(tab) == too_close and reason(tab).contains(doubt)
 }
 
 // The noise starts at 5:30 am, and Ana leaves just then for the first three weeks.
@@ -350,25 +328,20 @@ fn left_early_before(minutes_since: Int) -> Street {
 
 test "a yard isn't accused if the noisy times that went unheard before could clear it" {
   tab = open_street(left_early_before(20), "/promise")
-  reason = "Noise in quiet hours is up 34%. The yard promised a cut of 50%. But part of the noisy times went unheard before the promise, and noise then could tip it the other way."
+  why = "Noise in quiet hours is up 34%. The yard promised a cut of 50%. But part of the noisy times went unheard before the promise, and noise then could tip it the other way."
   for screen in ["Promise", "Summary"] {
     tab.click(screen)
-    expect verdict(tab) == ["It's too close to call", reason] and figures(tab) == ["15", "20"]
+    expect verdict(tab) == [too_close, why] and figures(tab) == ["15", "20"]
     expect tab.texts(css(".value")) == ["0", "0", "0", "60", "20", "20", "20", "20"]
   }
 
   tab.click("Nights")
-  expect tab.texts(css(".lead")) == ["It's too close to call. {reason}"]
+  expect tab.texts(css(".lead")) == ["It's too close to call. {why}"]
 }
 
 test "the unheard times before excuse no more than they could have held, and earn no pass" {
-  (minutes, headline) = each(
-    (30, "It's too close to call"),
-    (31, "The promise has not been kept"),
-    (8, "It's too close to call"),
-    (7, "The promise has been kept so far"),
-  )
-  expect verdict(open_street(left_early_before(minutes), "/promise"))[0] == headline
+  (minutes, expected) = each((30, too_close), (31, not_kept), (8, too_close), (7, kept))
+  expect headline(open_street(left_early_before(minutes), "/promise")) == expected
 }
 
 test "the first screen still says which weekdays such a verdict leaves out" {
@@ -389,7 +362,7 @@ test "weeks before that were heard to be quiet are no excuse" {
   stays = List.filled_by(21, day => home("Ana", at("2027-01-04 22:00") + day * 1440, 540))
   story = Story { begins: "2027-01-25", noise_from: "05:30", minutes_since: 20, extra: stays }
   tab = open_story(story)
-  expect verdict(tab)[0] == "The promise has not been kept" and figures(tab) == ["15", "20"]
+  expect headline(tab) == not_kept and figures(tab) == ["15", "20"]
 }
 
 const saturdays: List<Text> = ["2027-02-06", "2027-02-13", "2027-02-20", "2027-02-27"]
@@ -397,20 +370,20 @@ const saturdays: List<Text> = ["2027-02-06", "2027-02-13", "2027-02-20", "2027-0
 test "a promise isn't kept until every weekday has been heard since" {
   story = Story { goal: each(Goal.half, :stop), minutes_since: 0, away: saturdays }
   tab = open_story(story)
-  reason = "Every weekday needs a night that counts since the promise, in case the noise has moved. Listen on Saturday nights."
-  expect verdict(tab) == ["It's too soon to say", reason] and figures(tab) == ["60", "Unknown"]
+  why = "Every weekday needs a night that counts since the promise, in case the noise has moved. Listen on Saturday nights."
+  expect verdict(tab) == [too_soon, why] and figures(tab) == ["60", "Unknown"]
   tab.click("Nights")
-  expect tab.texts(css(".lead")) == ["It's too soon to say. {reason}"]
+  expect tab.texts(css(".lead")) == ["It's too soon to say. {why}"]
 
   back = open_story(Story { ..story, away: saturdays[..3] })
-  expect verdict(back)[0] == "The promise has been kept so far" and figures(back) == ["60", "0"]
+  expect headline(back) == kept and figures(back) == ["60", "0"]
 }
 
 test "other verdicts don't wait for every weekday" {
   tab = open_story(Story { away: saturdays })
   expect verdict(tab) == unchanged and figures(tab) == ["60", "60"]
   close = open_story(Story { away: saturdays, leaves_since: "05:48", noise_from_since: "05:20" })
-  expect verdict(close)[0] == "It's too close to call" and figures(close) == ["60", "28"]
+  expect headline(close) == too_close and figures(close) == ["60", "28"]
 }
 
 test "a weekday has one stretch to listen in, and the first screen names just the weekday" {
@@ -424,16 +397,11 @@ test "a weekday has one stretch to listen in, and the first screen names just th
     tab.click(screen)
     expect figures(tab) == ["70", "Unknown"]
     expect verdict(tab)
-      == ["It's too soon to say", "{opening} On Tuesday nights, listen from 11:10 PM to 6:00 AM."]
+      == [too_soon, "{opening} On Tuesday nights, listen from 11:10 PM to 6:00 AM."]
   }
 
   tab.click("Nights")
   expect tab.texts(css(".lead")) == ["It's too soon to say. {opening} Listen on Tuesday nights."]
-}
-
-fn on_the_clock(after_noon: Int) -> Text {
-  hour = (after_noon / 60 + 11) % 12 + 1
-  "{hour}:{(after_noon % 60).zero_pad(2)} {if after_noon < 720 { "PM" } else { "AM" }}"
 }
 
 test "however scattered the noise, each weekday's stretch runs from the first of it to the last" {
@@ -452,7 +420,7 @@ test "however scattered the noise, each weekday's stretch runs from the first of
   tab = open_street(Street { ..street_of(reports), promises: [promise] }, "/")
   lead = tab.texts(css(".lead"))[0]
   tab.click("Promise")
-  sentences = verdict(tab)[1].split_text(". ").list()
+  sentences = reason(tab).split_text(". ").list()
   names = ["Monday", "Tuesday", "Wednesday", "Thursday", "Friday", "Saturday", "Sunday"]
   for weekday, name in names {
     told = sentences.filter(one => one.contains(name))
@@ -460,7 +428,7 @@ test "however scattered the noise, each weekday's stretch runs from the first of
       and lead.contains(name) == stretches.has(weekday)
     hours = stretches.get(weekday) else continue
     expect told[0].replace(".", "").cut_text("from ").1
-      == "{on_the_clock(hours.start)} to {on_the_clock(hours.end)}"
+      == "{time_as_shown(hours.start)} to {time_as_shown(hours.end)}"
   }
 
   expect not lead.contains(":")

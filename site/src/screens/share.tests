@@ -1,11 +1,12 @@
 import random
 import test_tabs { BrowserTab, TabStorageArea, css, open_tab, wait }
-import ../mill_lane { mill_lane, open_street, street_of }
+import ../mill_lane { mill_lane }
+import ../page_steps { add_stay, open_street, saved_street }
 import ../rules/clock { Hours }
 import ../rules/cover { Cover }
 import ../rules/diary { Entry }
 import ../rules/promise { Promise }
-import ../rules/samples { at, date, home, report }
+import ../rules/samples { at, date, home, report, street_of }
 import ../tuesday_yard {
   Story, half_the_noise, no_alarms, quiet_sunday_mornings, saved_with_one_promise, yard_with_alarms,
 }
@@ -18,8 +19,6 @@ fn drop(tab: BrowserTab, contents: [Text]) {
   tab.drop_files(css("h2", text: "Add theirs"), names[..contents.size])
   wait(1s)
 }
-
-fn saved(tab: BrowserTab) -> Street { json.decode<Street>(tab.stored(:unsent, "street") else "") }
 
 test "a newcomer who opens a neighbor's file gets the same diary, and again changes nothing" {
   street = Street { ..mill_lane(), quiet_hours: Hours { start: 660, end: 1080 } }
@@ -34,7 +33,7 @@ test "a newcomer who opens a neighbor's file gets the same diary, and again chan
     drop(newcomer, [file.text()])
     expect newcomer.texts(css(".news li")) == [line]
     newcomer.click("Merge")
-    expect saved(newcomer) == street
+    expect saved_street(newcomer) == street
   }
 }
 
@@ -50,7 +49,7 @@ test "a file can withdraw an entry but can't reword one, and says so first" {
   expect tab.texts(css(".withdraws > p, .withdraws blockquote"))
     == ["It withdraws 1 of the entries that you have:", "Idling"]
   tab.click("Merge")
-  expect saved(tab).name == "Mill Lane"
+  expect saved_street(tab).name == "Mill Lane"
   tab.click("Summary")
   expect tab.texts(css("blockquote"))[1..] == ["Beeping", "Cages", "Shorter today"]
 }
@@ -70,7 +69,7 @@ test "a withdrawal reaches a neighbor by file, and their old file doesn't undo i
     expect tab.texts(css(".totals dd"))[0] == "1 h 15 min"
   }
 
-  expect saved(ana) == saved(bo)
+  expect saved_street(ana) == saved_street(bo)
 }
 
 test "their quiet hours are taken only if that's ticked" {
@@ -78,7 +77,7 @@ test "their quiet hours are taken only if that's ticked" {
   tab = open_street(mill_lane(), "/share")
   drop(tab, [json.encode(theirs)])
   tab.click("Merge")
-  expect saved(tab) == mill_lane()
+  expect saved_street(tab) == mill_lane()
   drop(tab, [json.encode(theirs)])
   tab.click("Use their quiet hours, 11:00 PM to 6:00 AM")
   tab.click("Merge")
@@ -93,7 +92,7 @@ test "several files are looked over in turn, and one that's canceled adds nothin
   ]))))
   tab.click("Cancel")
   tab.click("Merge")
-  expect saved(tab).diary.entries.values().map(entry => entry.neighbor) == ["Bo"]
+  expect saved_street(tab).diary.entries.values().map(entry => entry.neighbor) == ["Bo"]
 }
 
 test "a file that's damaged, or breaks the diary's rules, is refused" {
@@ -107,14 +106,14 @@ test "a file that's damaged, or breaks the diary's rules, is refused" {
     good.replace(`"id":"Bo`, `"id":"Cy`),
   ])
   expect tab.count(css(".card [role=alert]")) == 4 and tab.count(css("form")) == 0
-  expect saved(tab) == mill_lane()
+  expect saved_street(tab) == mill_lane()
 }
 
 test "erasing asks first, and brings back the example" {
   tab = open_street(mill_lane(), "/share")
   tab.click("Erase this diary")
   tab.click("Cancel")
-  expect saved(tab) == mill_lane()
+  expect saved_street(tab) == mill_lane()
   tab.click("Erase this diary")
   tab.click("Erase")
   tab.click("Nights")
@@ -130,7 +129,7 @@ test "a file can restore an entry, but doesn't replace the promise unasked" {
   expect tab.texts(css(".restores > p, .restores blockquote"))
     == ["It restores 1 that you have as withdrawn:", "Wrong yard"]
   tab.click("Merge")
-  expect saved(tab) == Street { ..theirs, promises: mill_lane().promises }
+  expect saved_street(tab) == Street { ..theirs, promises: mill_lane().promises }
 }
 
 test "erasing takes the copy of a damaged diary too" {
@@ -151,8 +150,7 @@ test "whatever was saved, erasing leaves no name anywhere in the browser" {
   tab.store(:unsent, "street", [good, good.first_bytes(2000), from_a_later_version][each(0..3)])
   tab.reload()
   tab.click("I was home")
-  tab.type("Your name", "Ana")
-  tab.click("Add time at home")
+  add_stay(tab, "Ana")
   for button in ["Share", "Erase this diary", "Erase"] { tab.click(button) }
   for area in TabStorageArea.all {
     for key in tab.stored_keys(area) {
@@ -179,7 +177,7 @@ test "a file that would restore a report says which, and only does so if it's me
       == ["It restores 1 that you have as withdrawn:", alarm_listed, "Reversing alarm again"]
     expect tab.count(css(".withdraws")) == 0
     tab.click(button)
-    expect saved(tab).diary.is_withdrawn(alarm.id) == is_withdrawn
+    expect saved_street(tab).diary.is_withdrawn(alarm.id) == is_withdrawn
   }
 }
 
@@ -214,7 +212,7 @@ test "whatever two copies have been through, the entries listed are those that t
   drop(tab, [json.encode(theirs)])
   listed = (tab.texts(css(".withdraws blockquote")), tab.texts(css(".restores blockquote")))
   tab.click("Merge")
-  merged = saved(tab).diary
+  merged = saved_street(tab).diary
   changed =
     entries.filter(entry => merged.is_withdrawn(entry.id) != ours.diary.is_withdrawn(entry.id))
   expect listed
@@ -251,7 +249,7 @@ test "each promise that we don't have is offered with its own tick, and added on
   expect ana.has_text(css(".offer:nth-of-type(1)"), "from the night of Feb 1, 2027")
   ana.click(tick_box(1))
   ana.click("Merge")
-  expect saved(ana).promises == [half_the_noise, no_alarms]
+  expect saved_street(ana).promises == [half_the_noise, no_alarms]
 
   drop(ana, [file_with(bos_promises)])
   expect ticks(ana) == [false] and ana.texts(css(".offer q")) == ["We'll halve it."]
@@ -263,7 +261,7 @@ test "someone with no promise is offered them all, ticked, and can leave one out
   expect ticks(newcomer) == [true, true, true]
   newcomer.click(tick_box(1))
   newcomer.click("Merge")
-  expect saved(newcomer).promises == [no_alarms, in_other_words]
+  expect saved_street(newcomer).promises == [no_alarms, in_other_words]
 }
 
 test "a promise that differs in any one detail is offered" {
@@ -276,7 +274,7 @@ test "a promise that differs in any one detail is offered" {
       Promise { ..no_alarms, goal: :quarter },
       Promise { ..no_alarms, cover: Cover { ..cover, kinds: [:alarm, :other] } },
       Promise { ..no_alarms, cover: Cover { ..cover, weekdays: [0] } },
-      Promise { ..no_alarms, cover: Cover { ..cover, hours: saved(tab).quiet_hours } },
+      Promise { ..no_alarms, cover: Cover { ..cover, hours: saved_street(tab).quiet_hours } },
     ]),
   ])
   expect ticks(tab) == [false, false, false, false, false]
@@ -289,7 +287,8 @@ test "a merge keeps a promise that another tab records meanwhile, and doesn't ad
   drop(other, [file_with([quiet_sunday_mornings, no_alarms])])
   other.click("Merge")
   tab.click("Merge")
-  expect saved(tab).promises == [quiet_sunday_mornings, no_alarms, half_the_noise, in_other_words]
+  expect saved_street(tab).promises
+    == [quiet_sunday_mornings, no_alarms, half_the_noise, in_other_words]
 }
 
 test "a file from before there could be several offers its promise to whoever hasn't got that one" {
@@ -297,7 +296,7 @@ test "a file from before there could be several offers its promise to whoever ha
   drop(newcomer, [saved_with_one_promise()])
   expect ticks(newcomer) == [true]
   newcomer.click("Merge")
-  expect saved(newcomer) == yard_with_alarms(Story {}, [half_the_noise])
+  expect saved_street(newcomer) == yard_with_alarms(Story {}, [half_the_noise])
 
   ana = open_street(street_of([]), "/promise")
   ana.click("Record a promise")

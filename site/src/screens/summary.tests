@@ -1,9 +1,10 @@
 import random
 import test_tabs { css, open_tab }
-import ../mill_lane { mill_lane, mill_lane_with_a_saturday, open_street, street_of }
+import ../mill_lane { mill_lane, mill_lane_with_a_saturday }
+import ../page_steps { figures, open_street, too_soon, verdict }
 import ../rules/clock
 import ../rules/drawn { changing_yard }
-import ../rules/samples { at, report }
+import ../rules/samples { at, report, street_of }
 import ../rules/street { Street }
 import ../tuesday_yard { Story, tuesday_yard }
 
@@ -16,7 +17,7 @@ test "the summary is dated, and says what it covers" {
     "This summary covers 28 nights, Feb 1, 2027 to Feb 28, 2027. Quiet hours are 10:00 PM to 7:00 AM. The entries are by Ana, Bo, and Cy.",
   ]
   expect tab.texts(css(".totals dd"))[..3] == ["1 h 25 min", "on 4 nights", "5"]
-  expect tab.texts(css(".figure b")) == ["38", "5"]
+  expect figures(tab) == ["38", "5"]
   expect tab.texts(css(".pattern h3")) == ["Wednesday mornings"]
   expect tab.texts(css(".withdrawn")) == ["1 entry was withdrawn, and left out of every figure."]
 }
@@ -53,7 +54,7 @@ test "choosing dates changes every part, and the summary says that it's an extra
   )
   expect tab.texts(css(".totals dd"))[..3] == ["45 min", "on 3 nights", "3"]
   expect tab.texts(css("blockquote")) == ["Idling", "Cages", "Shorter today"]
-  expect tab.texts(css(".verdict h3")) == ["It's too soon to say"]
+  expect tab.texts(css(".verdict h3")) == [too_soon]
   expect tab.count(css(".pattern, .withdrawn")) == 0
 }
 
@@ -84,14 +85,14 @@ const listen_on_tuesdays = "Each weekday that has had noise needs a night that c
 
 test "dates that leave out the noise before the promise don't hide when to listen" {
   tab = open_street(tuesday_yard(leaving_early), "/summary?from=2027-02-01")
-  expect tab.texts(css(".verdict > *")) == ["It's too soon to say", listen_on_tuesdays]
+  expect verdict(tab) == [too_soon, listen_on_tuesdays]
 }
 
 test "nor do dates that leave out the only night on which the noise was heard" {
   extra = [report("Bo", at("2027-02-24 05:30"), 60)]
   street = tuesday_yard(Story { ..leaving_early, begins: "2027-02-01", extra })
   tab = open_street(street, "/summary?to=2027-02-22")
-  expect tab.texts(css(".verdict > *")) == ["It's too soon to say", listen_on_tuesdays]
+  expect verdict(tab) == [too_soon, listen_on_tuesdays]
 }
 
 test "dates that were heard to be quiet still keep the promise, whatever came later" {
@@ -156,7 +157,7 @@ test "whatever its dates, a summary tells what the Promise screen does" {
   }
 
   tab = open_street(street, "/promise")
-  whole = tab.texts(css(".verdict > *"))
+  whole = verdict(tab)
   tab.visit("/summary?from={clock.evening_of(dates.first)}&to={clock.evening_of(dates.last)}")
   for sentence in whole { expect tab.has_text(css(".findings"), sentence) }
 

@@ -1,7 +1,8 @@
 import test_tabs { BrowserTab, css, role, wait }
-import ../mill_lane { mill_lane, open_street, street_of }
+import ../mill_lane { mill_lane }
+import ../page_steps { open_street }
 import ../rules/diary { Entry }
-import ../rules/samples { at, home, night, report }
+import ../rules/samples { at, home, night, report, street_of }
 
 with test_tabs
 
