@@ -5,19 +5,14 @@ import test_tabs { BrowserTab, css, open_tab }
 import ./page_steps { add_report, add_stay, form_errors, open_street, saved_street, time_as_typed }
 import ./rules/clock { Hours }
 import ./rules/drafts { Problem }
-import ./rules/samples { home, night, street_of }
+import ./rules/samples { home_each_night, night, street_of }
 import ./rules/street { Street }
 
 with test_tabs
 
-// Cy is home for all the quiet hours, from February 1 to this day.
-fn february(last_day: Int, quiet_hours: Hours = clock.usual_quiet_hours) -> Street {
-  stays = List.filled_by(last_day, day => {
-    stay = quiet_hours.on(night("2027-02-01") + day)
-    home("Cy", stay.start, stay.minutes())
-  })
-
-  Street { ..street_of(stays), quiet_hours }
+// Cy is home for all the quiet hours, from February 1 to this evening.
+fn heard_until(last: Str, quiet_hours: Hours = clock.usual_quiet_hours) -> Street {
+  Street { ..street_of(home_each_night("Cy", "2027-02-01", last, hours: quiet_hours)), quiet_hours }
 }
 
 const eleven_to_seven = Hours { start: 660, end: 1140 }
@@ -30,7 +25,7 @@ fn finding(tab: BrowserTab, evening: Str) -> Text {
 fn preview(tab: BrowserTab) -> Text { tab.texts(css(".preview"))[0] }
 
 test "on a night's screen, a report's date follows its time" {
-  tab = open_street(february(28), "/nights/2027-02-09")
+  tab = open_street(heard_until("2027-02-28"), "/nights/2027-02-09")
   tab.click("I heard noise")
   expect ["Date", "Started at", "Minutes"].map(field => tab.value(field))
     == ["2027-02-09", "22:00", "5"]
@@ -49,7 +44,7 @@ test "on a night's screen, a report's date follows its time" {
 
 test "a date that was changed by hand stays as it is" {
   (button, field) = each(("I heard noise", "Started at"), ("I was home", "From"))
-  tab = open_street(february(28), "/nights/2027-02-09")
+  tab = open_street(heard_until("2027-02-28"), "/nights/2027-02-09")
   tab.click(button)
   tab.type("Date", "2027-02-12")
   tab.type(field, "05:00")
@@ -57,7 +52,7 @@ test "a date that was changed by hand stays as it is" {
 }
 
 test "several nights at home are named by their first and last" {
-  tab = open_street(february(28), "/nights/2027-02-09")
+  tab = open_street(heard_until("2027-02-28"), "/nights/2027-02-09")
   tab.click("I was home")
   tab.type("Nights in a row", "3")
   tab.type("From", "00:15")
@@ -66,7 +61,7 @@ test "several nights at home are named by their first and last" {
 }
 
 test "coming home after midnight doesn't make the night before quiet" {
-  tab = open_street(february(20, quiet_hours: eleven_to_seven), "/")
+  tab = open_street(heard_until("2027-02-20", quiet_hours: eleven_to_seven), "/")
   tab.click("I was home")
   expect ["Date", "From", "Until"].map(field => tab.value(field))
     == ["2027-02-28", "23:00", "07:00"]
@@ -85,7 +80,7 @@ test "a report that wasn't opened for a night keeps its date" {
     ("/entries", ["I heard noise"]),
     ("/", ["Time it now", "It has stopped", "Write it up"]),
   )
-  tab = open_street(february(20, quiet_hours: eleven_to_seven), address)
+  tab = open_street(heard_until("2027-02-20", quiet_hours: eleven_to_seven), address)
   for button in buttons { tab.click(button) }
   tab.type("Started at", "23:30")
   expect tab.value("Date") == "2027-03-01"
@@ -104,7 +99,7 @@ test "whatever the quiet hours and the times that are tried, an entry starts in 
     start = rng.below(1200)
     quiet_hours = Hours { start, end: start + 1 + rng.below(1260 - start) }
     number = night("2027-02-28") - if is_on_its_screen { 1 + rng.below(300) } else { 0 }
-    tab.store(:unsent, "street", json.encode(february(1, quiet_hours: quiet_hours)))
+    tab.store(:unsent, "street", json.encode(heard_until("2027-02-01", quiet_hours: quiet_hours)))
     tab.visit(if is_on_its_screen { "/nights/{clock.evening_of(number)}" } else { "/" })
     tab.click(button)
     for _ in 0..rng.below(4) {

@@ -7,7 +7,7 @@ import ./rules/clock
 import ./rules/diary { Entry }
 import ./rules/drawn { changing_yard }
 import ./rules/promise { Promise }
-import ./rules/samples { at, date, home, report, street_of }
+import ./rules/samples { at, date, home, home_each_night, report, street_of }
 import ./rules/street { Street }
 import ./tuesday_yard { no_alarms }
 
@@ -19,8 +19,8 @@ const second_idling = report("Ana", at("2027-02-10 05:00"), 60, "Idling")
 const beeping = report("Bo", at("2027-02-10 05:10"), 10, "Beeping", kind: :alarm)
 
 // Cy is home on every night of February. The extra entries are entered last.
-fn february(extra: List<Entry> = []) -> Street {
-  stays = List.filled_by(28, day => home("Cy", at("2027-02-01 22:00") + day * 1440, 540))
+fn three_neighbors(extra: List<Entry> = []) -> Street {
+  stays = home_each_night("Cy", "2027-02-01", "2027-02-28")
   Street {
     ..street_of(stays + [first_idling, second_idling, beeping] + extra),
     promises: [Promise { ..no_alarms, first_night: date("2027-02-08") }],
@@ -34,7 +34,7 @@ fn open_ticked(street: Street) -> BrowserTab {
 }
 
 // The rest of the introduction, after "The entries are by".
-fn entries_by(tab: BrowserTab) -> Text {
+fn credited(tab: BrowserTab) -> Text {
   tab.texts(css(".introduction"))[0].cut_text("The entries are by ").1 else panic("some entries")
 }
 
@@ -51,13 +51,13 @@ fn key_names(tab: BrowserTab) -> List<Text> { tab.texts(css(".key li b")) }
 const stand_in = "Numbers stand in for their names."
 
 test "the tick puts numbers in place of names, and unticking brings the names back" {
-  tab = open_street(february(), "/summary")
+  tab = open_street(three_neighbors(), "/summary")
   named = tab.screen()
-  expect not tab.is_checked(tick) and entries_by(tab) == "Ana, Bo, and Cy."
+  expect not tab.is_checked(tick) and credited(tab) == "Ana, Bo, and Cy."
   expect tab.texts(css(".avatar")) == ["A", "A", "B"] and tab.count(css(".key")) == 0
 
   tab.click(tick)
-  expect entries_by(tab) == "Neighbor 1, Neighbor 2, and Neighbor 3. {stand_in}"
+  expect credited(tab) == "Neighbor 1, Neighbor 2, and Neighbor 3. {stand_in}"
   expect key(tab) == ["Neighbor 1: Cy", "Neighbor 2: Ana", "Neighbor 3: Bo"]
   expect tab.texts(css(".source")) == [
     "Neighbor 2 · 5:00 AM to 6:00 AM · Engine running",
@@ -73,7 +73,7 @@ test "the tick puts numbers in place of names, and unticking brings the names ba
 
 test "a badge takes its color from the name only while names are shown" {
   colored = css(".avatar:is([style], :not([class=avatar]))")
-  tab = open_street(february(), "/summary")
+  tab = open_street(three_neighbors(), "/summary")
   expect tab.count(colored) == 3
   tab.click(tick)
   expect tab.count(colored) == 0
@@ -81,7 +81,12 @@ test "a badge takes its color from the name only while names are shown" {
 
 test "ticked or not, the findings are the same, and a breach's link leaves the tick as it is" {
   is_ticked = each(false, true)
-  tab = if is_ticked { open_ticked(february()) } else { open_street(february(), "/summary") }
+  tab = if is_ticked {
+    open_ticked(three_neighbors())
+  } else {
+    open_street(three_neighbors(), "/summary")
+  }
+
   expect tab.texts(css(".totals dd"))[..5]
     == ["2 h", "on 2 nights", "2", "from 3 reports, at any hour", "26"]
   expect tab.texts(css(".verdict h3, .breaches :is(b, small)"))
@@ -99,13 +104,13 @@ test "ticked or not, the findings are the same, and a breach's link leaves the t
 }
 
 test "a summary of some dates has the whole diary's numbers, and keeps its tick on a reload" {
-  var street = february()
+  var street = three_neighbors()
   street.diary.set_withdrawn(second_idling.id, true)
   tab = open_ticked(street)
   tab.type("First night", "2027-02-08")
   tab.type("Last night", "2027-02-14")
   for _ in 0..2 {
-    expect entries_by(tab) == "Neighbor 1 and Neighbor 3. {stand_in}"
+    expect credited(tab) == "Neighbor 1 and Neighbor 3. {stand_in}"
     expect reporters(tab) == ["Neighbor 3"] and tab.is_checked(tick)
     expect (tab.value("First night"), tab.value("Last night")) == ("2027-02-08", "2027-02-14")
     expect key_names(tab) == ["Cy", "Ana", "Bo"]
@@ -114,7 +119,7 @@ test "a summary of some dates has the whole diary's numbers, and keeps its tick 
 }
 
 test "the menu opens the summary afresh, without the tick or the dates" {
-  tab = open_ticked(february())
+  tab = open_ticked(three_neighbors())
   tab.type("First night", "2027-02-08")
   tab.click("Summary")
   expect not tab.is_checked(tick) and tab.value("First night") == ""
@@ -123,14 +128,16 @@ test "the menu opens the summary afresh, without the tick or the dates" {
 
 test "a report from outside the dates has its number too, in an episode that reaches into them" {
   extra = [report("Di", at("2027-02-15 11:00"), 90), report("Ed", at("2027-02-15 12:20"), 30)]
-  tab = open_ticked(february(extra: extra))
+  tab = open_ticked(three_neighbors(extra: extra))
   tab.type("First night", "2027-02-14")
   tab.type("Last night", "2027-02-14")
   expect reporters(tab) == ["Neighbor 4", "Neighbor 5"]
 }
 
 test "two spellings share a number, and the numbers follow withdrawals in another tab" {
-  tab = open_ticked(february(extra: [report("bo", at("2027-02-02 15:00"), 10, kind: :banging)]))
+  tab = open_ticked(three_neighbors(extra: [
+    report("bo", at("2027-02-02 15:00"), 10, kind: :banging),
+  ]))
   expect reporters(tab) == ["Neighbor 2", "Neighbor 3", "Neighbor 3", "Neighbor 2"]
   expect key_names(tab) == ["Cy", "Bo", "Ana"]
 
@@ -149,7 +156,7 @@ test "two spellings share a number, and the numbers follow withdrawals in anothe
 }
 
 test "a tie goes by the alphabet, and not by case or by who wrote first" {
-  tab = open_ticked(february(extra: [home("abe", at("2027-02-01 22:00"), 540)]))
+  tab = open_ticked(three_neighbors(extra: [home("abe", at("2027-02-01 22:00"), 540)]))
   expect key(tab) == ["Neighbor 1: abe", "Neighbor 2: Cy", "Neighbor 3: Ana", "Neighbor 4: Bo"]
   expect reporters(tab) == ["Neighbor 3", "Neighbor 3", "Neighbor 4"]
 }
@@ -162,7 +169,7 @@ test "nobody has a number until an entry of theirs has happened" {
 }
 
 test "no name reaches the paper, and the key doesn't" {
-  tab = open_ticked(february())
+  tab = open_ticked(three_neighbors())
   for is_printing in [false, true] {
     tab.set_printing(is_printing)
     expect tab.is_visible(css(".key")) == not is_printing
@@ -172,7 +179,9 @@ test "no name reaches the paper, and the key doesn't" {
 }
 
 test "a name in a report's words is quoted as it was written, and the key warns of that" {
-  tab = open_ticked(february(extra: [report("Bo", at("2027-02-20 05:00"), 5, "It woke Ana too")]))
+  tab = open_ticked(three_neighbors(extra: [
+    report("Bo", at("2027-02-20 05:00"), 5, "It woke Ana too"),
+  ]))
   expect tab.texts(css("blockquote")) == ["Idling", "Idling", "Beeping", "It woke Ana too"]
   expect tab.has_text(css(".key"), "read them for names")
 }
@@ -180,14 +189,14 @@ test "a name in a report's words is quoted as it was written, and the key warns 
 test "Neighbor 10 comes after Neighbor 9" {
   names: List<Text> = ["Kit", "Jo", "Ivy", "Hal", "Gus", "Flo", "Ed", "Di"]
   extra = List.filled_by(8, i => report(names[i], at("2027-02-20 14:00") + i * 30, 5))
-  tab = open_ticked(february(extra: extra))
-  expect entries_by(tab)
+  tab = open_ticked(three_neighbors(extra: extra))
+  expect credited(tab)
     == "Neighbor 1, Neighbor 2, Neighbor 3, Neighbor 4, Neighbor 5, Neighbor 6, Neighbor 7, Neighbor 8, Neighbor 9, Neighbor 10, and Neighbor 11. {stand_in}"
   expect tab.texts(css(".avatar"))[8..] == ["9", "10", "11"]
 }
 
 test "the other screens, the saved diary and the file keep the real names" {
-  tab = open_street(february(), "/share")
+  tab = open_street(three_neighbors(), "/share")
   tab.click("Download the diary")
   saved = tab.stored(:unsent, "street")
   tab.click("Summary")

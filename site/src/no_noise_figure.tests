@@ -4,7 +4,7 @@ import ./page_steps { not_kept, open_street, verdict }
 import ./rules/cover { Cover, usual_cover }
 import ./rules/diary { Entry }
 import ./rules/promise { Promise }
-import ./rules/samples { at, date, home, report, street_of }
+import ./rules/samples { at, date, home_each_night, report, street_of }
 import ./rules/street { Street }
 
 with test_tabs
@@ -16,16 +16,14 @@ const two_fridays: List<Entry> = [
   report("Bo", at("2027-02-27 05:00"), 60),
 ]
 
-// Cy is home on the nights of February from `first_day` on, apart from those in `away`.
-fn february(first_day: Int, away: List<Int> = [], reports: List<Entry> = two_fridays) -> Street {
-  var entries = copy reports
-  for day in first_day..=28 {
-    if not away.has(day) {
-      entries.push(home("Cy", at("2027-02-{day.zero_pad(2)} 22:00"), 540))
-    }
-  }
-
-  Street { ..street_of(entries), promises: [no_noise] }
+// Cy is home from this evening to the end of February, apart from those in `away`.
+fn promised_no_noise(
+  home_from: Str,
+  away: List<Text> = [],
+  reports: List<Entry> = two_fridays,
+) -> Street {
+  stays = home_each_night("Cy", home_from, "2027-02-28", away: away)
+  Street { ..street_of(reports + stays), promises: [no_noise] }
 }
 
 // The figure since, and then any note.
@@ -36,9 +34,12 @@ const thursday_to_sunday = "Thursday, Friday, Saturday, and Sunday nights"
 test "the verdict's total stands in for a figure that would hide the noise" {
   note = "{thursday_to_sunday} are left out of the figure before, because none counts from before the promise."
   (street, expected): (Street, List<Text>) = each(
-    (february(15), ["120 minutes of noise in all", note]),
-    (february(1, away: [19, 26]), ["120 minutes of noise in all"]),
-    (february(1), ["60 minutes of noise in a typical week"]),
+    (promised_no_noise("2027-02-15"), ["120 minutes of noise in all", note]),
+    (
+      promised_no_noise("2027-02-01", away: ["2027-02-19", "2027-02-26"]),
+      ["120 minutes of noise in all"],
+    ),
+    (promised_no_noise("2027-02-01"), ["60 minutes of noise in a typical week"]),
   )
   tab = open_street(street, "/")
   for screen in ["Promise", "Summary"] {
@@ -54,7 +55,7 @@ test "the verdict's total stands in for a figure that would hide the noise" {
 test "so it does for a figure that only rounds to 0, and it says if it's of covered noise" {
   cover = Cover { ..usual_cover, kinds: [:engine] }
   street = Street {
-    ..february(1, reports: [report("Bo", at("2027-02-20 05:00"), 1)]),
+    ..promised_no_noise("2027-02-01", reports: [report("Bo", at("2027-02-20 05:00"), 1)]),
     promises: [Promise { ..no_noise, first_night: date("2027-02-08"), cover }],
   }
 
@@ -63,7 +64,7 @@ test "so it does for a figure that only rounds to 0, and it says if it's of cove
 
 test "with a weekday left out, any figure gives way to the total, which is a summary's own" {
   monday = report("Bo", at("2027-02-23 05:00"), 10)
-  tab = open_street(february(15, reports: two_fridays + [monday]), "/promise")
+  tab = open_street(promised_no_noise("2027-02-15", reports: two_fridays + [monday]), "/promise")
   expect shown(tab)[0] == "130 minutes of noise in all"
   tab.visit("/summary?from=2027-02-21")
   expect shown(tab)[0] == "70 minutes of noise in all"
@@ -71,12 +72,16 @@ test "with a weekday left out, any figure gives way to the total, which is a sum
 
 test "with no weekday left out, a figure that's unknown stays so" {
   before = report("Bo", at("2027-02-06 05:00"), 60)
-  street = february(1, away: [19, 26], reports: two_fridays + [before])
+  street = promised_no_noise(
+    "2027-02-01",
+    away: ["2027-02-19", "2027-02-26"],
+    reports: two_fridays + [before],
+  )
   expect shown(open_street(street, "/promise")) == ["Unknown"]
 }
 
 test "a promise of no noise that's kept has its typical week, and the usual note" {
-  expect shown(open_street(february(15, reports: []), "/promise")) == [
+  expect shown(open_street(promised_no_noise("2027-02-15", reports: []), "/promise")) == [
     "0 minutes of noise in a typical week",
     "{thursday_to_sunday} are left out of both figures, because none counts from before the promise.",
   ]

@@ -1,6 +1,6 @@
 // Short ways to write times, entries and streets in tests.
 import time
-import ./clock
+import ./clock { Hours }
 import ./diary { Diary, Entry, Kind }
 import ./street { Street }
 
@@ -21,6 +21,24 @@ pub fn night(evening: Str) -> Int { date(evening).day_number() }
 pub fn home(neighbor: Str, start: Int, minutes: Int) -> Entry {
   end = start + minutes
   Entry { id: "{neighbor} home {start} {end}", neighbor, start, end, noise: none, entered: end }
+}
+
+// The dates are those of evenings, and both ends are included.
+pub fn home_each_night(
+  neighbor: Str,
+  first: Str,
+  last: Str,
+  hours: Hours = clock.usual_quiet_hours,
+  away: List<Text> = [],
+) -> List<Entry> {
+  var stays = List<Entry>()
+  for number in night(first)..=night(last) {
+    if away.any(evening => night(evening) == number) { continue }
+    stay = hours.on(number)
+    stays.push(home(neighbor, stay.start, stay.minutes()))
+  }
+
+  stays
 }
 
 pub fn report(

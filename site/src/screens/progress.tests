@@ -8,7 +8,7 @@ import ../page_steps {
 import ../rules/clock { Hours }
 import ../rules/diary { Entry }
 import ../rules/promise { Goal, Promise }
-import ../rules/samples { at, date, home, night, report, street_of }
+import ../rules/samples { at, date, home, home_each_night, night, report, street_of }
 import ../rules/street { Street }
 import ../tuesday_yard { Story, tuesday_yard }
 
@@ -322,7 +322,7 @@ test "unheard times are only blamed if the promise would be kept without them" {
 
 // The noise starts at 5:30 am, and Ana leaves just then for the first three weeks.
 fn left_early_before(minutes_since: Int) -> Street {
-  stays = List.filled_by(21, day => home("Ana", at("2027-01-04 22:00") + day * 1440, 450))
+  stays = home_each_night("Ana", "2027-01-04", "2027-01-24", hours: Hours { start: 600, end: 1050 })
   tuesday_yard(Story { begins: "2027-01-25", noise_from: "05:30", minutes_since, extra: stays })
 }
 
@@ -359,7 +359,7 @@ test "the first screen still says which weekdays such a verdict leaves out" {
 }
 
 test "weeks before that were heard to be quiet are no excuse" {
-  stays = List.filled_by(21, day => home("Ana", at("2027-01-04 22:00") + day * 1440, 540))
+  stays = home_each_night("Ana", "2027-01-04", "2027-01-24")
   story = Story { begins: "2027-01-25", noise_from: "05:30", minutes_since: 20, extra: stays }
   tab = open_story(story)
   expect headline(tab) == not_kept and figures(tab) == ["15", "20"]

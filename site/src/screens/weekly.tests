@@ -1,8 +1,9 @@
 import test_tabs { BrowserTab, css, role, wait }
 import ../mill_lane { mill_lane }
 import ../page_steps { open_street }
+import ../rules/clock { Hours }
 import ../rules/diary { Entry }
-import ../rules/samples { at, home, night, report, street_of }
+import ../rules/samples { at, home_each_night, report, street_of }
 
 with test_tabs
 
@@ -80,8 +81,7 @@ test "the keyboard can find out what the pointer can about an hour of the map" {
 
 // Ana is home from 10 pm for this many minutes, on every night up to February 28.
 fn every_night(from: Str, minutes: Int) -> List<Entry> {
-  nights = night("2027-03-01") - night(from)
-  List.filled_by(nights, n => home("Ana", at("{from} 22:00") + n * 1440, minutes))
+  home_each_night("Ana", from, "2027-02-28", hours: Hours { start: 600, end: 600 + minutes })
 }
 
 fn patterns_shown(tab: BrowserTab) -> List<Text> { tab.texts(css(".pattern > :not(.evidence)")) }
