@@ -8,7 +8,8 @@ import ./rules/clock { Hours }
 import ./rules/cover { Cover, usual_cover }
 import ./rules/diary { Entry }
 import ./rules/promise { Promise }
-import ./rules/samples { at, home, report }
+import ./rules/samples { at, date, home, home_each_night, report, street_of }
+import ./rules/street { Street }
 import ./tuesday_yard {
   Story, alarm, half_the_noise, no_alarms, nothing_before_six, quiet_sunday_mornings,
   yard_with_alarms,
@@ -105,6 +106,29 @@ test "a promise with its own hours goes by those, whatever the quiet hours are" 
   expect breaches(tab) == ["Wed, Feb 10, 2027, 5:55 AM to 7:00 AM", "5 min"]
   expect reason(tab)
     == "The yard promised no noise between 10:00 PM and 6:00 AM. There has been 5 min since, on 1 night."
+}
+
+test "a promise whose hours run on past the quiet hours has its own minutes on both sides of them" {
+  reports = [
+    report("Bo", at("2027-02-17 05:50"), 20, kind: :alarm),
+    report("Bo", at("2027-02-17 06:30"), 60),
+  ]
+  six_to_ten = Cover { ..usual_cover, hours: Hours { start: 1080, end: 1320 } }
+  street = Street {
+    ..street_of(home_each_night("Cy", "2027-02-01", "2027-02-28") + reports),
+    promises: [
+      Promise { first_night: date("2027-02-15"), goal: :stop, words: "", cover: six_to_ten },
+    ],
+  }
+
+  tab = open_street(street, "/summary")
+  expect headline(tab) == not_kept and tab.texts(css(".breaches b")) == ["10 min", "1 h"]
+  expect tab.texts(css(".figure, .left-out")) == [
+    "Unknown",
+    "70 minutes of covered noise in all",
+    "Monday, Tuesday, Wednesday, Thursday, Friday, Saturday, and Sunday nights are left out of the figure before, because none counts from before the promise.",
+  ]
+  expect uncovered(tab) == ["10 min"] and tab.texts(css(".totals dd"))[0] == "50 min"
 }
 
 test "a promise without its own hours follows the quiet hours" {

@@ -73,6 +73,19 @@ test "coming home after midnight doesn't make the night before quiet" {
   expect finding(tab, "2027-02-27").starts_with("Nobody was listening")
 }
 
+test "with quiet hours from midnight, coming home before it moves the date back" {
+  quiet_hours = Hours { start: 720, end: 1200 }
+  stays = home_each_night("Cy", "2027-01-04", "2027-01-31", hours: quiet_hours)
+  tab = open_street(Street { ..street_of(stays), quiet_hours }, "/nights/2027-01-31")
+  tab.click("I was home")
+  expect ["Date", "From", "Until"].map(field => tab.value(field))
+    == ["2027-02-01", "00:00", "08:00"]
+  tab.type("From", "23:00")
+  expect tab.value("Date") == "2027-01-31"
+  expect preview(tab)
+    == "Sun, Jan 31, 2027, 11:00 PM to 8:00 AM (9 h), starting in the night of Sun, Jan 31"
+}
+
 test "a report that wasn't opened for a night keeps its date" {
   set_time_limit(120s)
   (address, buttons): (Str, List<Str>) = each(

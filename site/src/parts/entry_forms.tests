@@ -71,6 +71,20 @@ test "a mistake is explained, the form keeps what was typed, and canceling adds 
   expect tab.count(css("form")) == 0 and tab.is_visible("Report each noise.")
 }
 
+test "an error leaves the focus alone, and goes once something is typed or the form is reopened" {
+  tab = open_street(street_of([]), "/")
+  for step in ["I heard noise", "Add report"] { tab.click(step) }
+  expect form_errors(tab) == ["Choose the kind of noise."]
+  expect not tab.is_focused(css("form [role=alert]"))
+  tab.type("Your name", "Ana")
+  expect form_errors(tab).is_empty()
+  tab.click("Add report")
+  expect form_errors(tab) == ["Choose the kind of noise."]
+  tab.press("escape")
+  tab.click("I heard noise")
+  expect form_errors(tab).is_empty()
+}
+
 test "two tabs with forms open at once both get their reports in" {
   first = open_street(street_of([]), "/")
   second = open_tab("/")

@@ -1,5 +1,5 @@
 import test_tabs { BrowserTab, css }
-import ../page_steps { open_street, saved_street }
+import ../page_steps { form_errors, open_street, saved_street }
 import ../rules/samples { street_of }
 import ../tuesday_yard { half_the_noise, no_alarms, quiet_sunday_mornings }
 
@@ -83,4 +83,18 @@ test "a promise with no kinds, no nights or hours through noon is refused, and w
   expect tab.texts(css(".terms b")) == [
     "No noise from reversing alarms between 9:00 AM and 12:00 PM on Monday and Friday nights (Tuesday and Saturday mornings)",
   ]
+}
+
+test "an error takes the focus, and goes once something is ticked or the form is reopened" {
+  tab = open_form()
+  for steps in [["Engine running", "Engine running"], ["Cancel", "Record a promise"]] {
+    if tab.is_checked("All kinds") { tab.click("All kinds") }
+    tab.click("Save the promise")
+    expect form_errors(tab) == ["Tick at least one kind of noise."]
+    expect tab.is_focused(css("form [role=alert]"))
+    for step in steps {
+      tab.click(step)
+      expect form_errors(tab).is_empty()
+    }
+  }
 }

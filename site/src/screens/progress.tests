@@ -2,15 +2,16 @@ import random
 import test_tabs { BrowserTab, css }
 import ../mill_lane { mill_lane, mill_lane_with_a_saturday }
 import ../page_steps {
-  figures, headline, kept, nights_counted, not_kept, open_street, reason, time_as_shown, too_close,
-  too_soon, verdict,
+  figures, headline, headlines_and_figures, kept, nights_counted, not_kept, open_street, reason,
+  time_as_shown, too_close, too_soon, verdict,
 }
 import ../rules/clock { Hours }
+import ../rules/cover { Cover, usual_cover }
 import ../rules/diary { Entry }
 import ../rules/promise { Goal, Promise }
 import ../rules/samples { at, date, home, home_each_night, night, report, street_of }
 import ../rules/street { Street }
-import ../tuesday_yard { Story, tuesday_yard }
+import ../tuesday_yard { Story, half_the_noise, tuesday_yard }
 
 with test_tabs
 
@@ -337,6 +338,47 @@ test "a yard isn't accused if the noisy times that went unheard before could cle
 
   tab.click("Nights")
   expect tab.texts(css(".lead")) == ["It's too close to call. {why}"]
+}
+
+test "a summary's dates decide which of the nights before, heard or not, a promise is judged by" {
+  cover = Cover { ..usual_cover, kinds: [:engine], weekdays: [1] }
+  street = Street { ..left_early_before(20), promises: [Promise { ..half_the_noise, cover }] }
+  doubt = "But part of the noisy times went unheard before the promise, and noise then could tip it the other way."
+  tab = open_street(street, "/summary")
+  expect headlines_and_figures(tab) == [too_close, "15", "20"] and reason(tab).ends_with(doubt)
+  tab.visit("/summary?from=2027-01-11")
+  expect headlines_and_figures(tab) == [too_close, "20", "20"] and reason(tab).ends_with(doubt)
+  tab.visit("/summary?from=2027-01-18")
+  expect headlines_and_figures(tab) == [too_soon, "30", "20"]
+  expect reason(tab)
+    == "It takes 3 nights that count from before the promise, and these dates have 2."
+  expect tab.texts(css(".whole-diary b")) == ["{too_close}."]
+}
+
+test "the first screen only says which weekdays are left out where it gives a change" {
+  story = Story { away: ["2027-01-09", "2027-01-16", "2027-01-23", "2027-01-30"] }
+  from_february_7 = List.filled_by(22, day => "2027-02-{(day + 7).zero_pad(2)}")
+  (told, expected, figure, has_note) = each(
+    (story, not_kept, "60 minutes of noise in a typical week", true),
+    (Story { ..story, goal: :stop }, not_kept, "240 minutes of noise in all", false),
+    (
+      Story { ..story, away: story.away + from_february_7 },
+      too_soon,
+      "60 minutes of noise in a typical week",
+      false,
+    ),
+  )
+
+  tab = open_story(told)
+  expect headline(tab) == expected and tab.texts(css(".figure"))[1] == figure
+  if expected == too_soon {
+    expect reason(tab) == "It takes 7 nights that count since the promise, and these dates have 6."
+  }
+
+  (lead, note) = ("{expected}. {reason(tab)}", tab.texts(css(".left-out"))[0])
+  expect note.starts_with("Saturday nights are left out")
+  tab.click("Nights")
+  expect tab.texts(css(".lead")) == [if has_note { "{lead} {note}" } else { lead }]
 }
 
 test "the unheard times before excuse no more than they could have held, and earn no pass" {

@@ -37,6 +37,20 @@ test "a newcomer who opens a neighbor's file gets the same diary, and again chan
   }
 }
 
+test "a merge and a summary list a neighbor by their first spelling, and each report keeps its own" {
+  theirs = street_of([
+    report("Pat O’Neil", at("2027-02-03 05:00"), 10),
+    report("pat o'neil", at("2027-02-04 05:00"), 10),
+    report("Bo", at("2027-02-05 05:00"), 10),
+  ])
+  tab = open_street(street_of([]), "/share")
+  drop(tab, [json.encode(theirs)])
+  expect tab.texts(css(".news li")) == ["It has 3 new entries, by Pat O’Neil and Bo."]
+  for step in ["Merge", "Summary"] { tab.click(step) }
+  expect tab.texts(css(".introduction"))[0].ends_with("The entries are by Bo and Pat O’Neil.")
+  expect tab.texts(css(".source b")) == ["Pat O’Neil", "pat o'neil", "Bo"]
+}
+
 test "a file can withdraw an entry but can't reword one, and says so first" {
   var theirs = street_of([report("Bo", at("2027-02-03 05:10"), 30, "Hardly anything")])
   theirs.diary.set_withdrawn(report("Ana", at("2027-02-10 05:05"), 20).id, true)

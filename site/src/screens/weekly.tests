@@ -110,3 +110,14 @@ test "a stray report doesn't make a pattern of three weeks in thirteen" {
   tab = open_street(street_of(every_night("2026-11-30", 440) + noise + [stray]), "/patterns")
   expect patterns_shown(tab).is_empty() and tab.has_text(css(".empty"), "No weekly pattern so far.")
 }
+
+test "a pattern is named for the day on the calendar, and for the part of it in which it starts" {
+  starts = ["01 17:45", "02 18:00", "03 20:45", "04 21:00", "06 11:45"]
+  noise = starts.flat_map(
+    start => List.filled_by(3, n => report("Ana", at("2027-02-{start}") + n * week, 5))
+  )
+  expect open_street(street_of(noise), "/patterns").texts(css(".pattern h3")) == [
+    "Monday afternoons", "Tuesday evenings", "Wednesday evenings", "Thursday nights",
+    "Saturday mornings",
+  ]
+}
