@@ -13,13 +13,16 @@ pub fn goal(promised: Goal, noise: Str) -> Text {
 }
 
 // What follows "noise", as in "from engines in quiet hours on Friday nights".
-pub fn limits(cover: Cover) -> Text { "{kinds(cover)}{times(cover)}" }
-
-// This goes before other words, so it ends with a space. It's empty if every kind is covered.
-pub fn kinds(cover: Cover) -> Text {
-  if cover.has_every_kind() { return "" }
-  "from {locale.list(cover.kinds.map(kind => Text(source(kind))))} "
+pub fn limits(cover: Cover) -> Text {
+  if cover.has_every_kind() { times(cover) } else { "from {sources(cover)} {times(cover)}" }
 }
+
+// As in "noise from engines", or just "noise" if every kind is covered.
+pub fn noise_by_kind(cover: Cover) -> Text {
+  if cover.has_every_kind() { "noise" } else { "noise from {sources(cover)}" }
+}
+
+fn sources(cover: Cover) -> Text { locale.list(cover.kinds.map(kind => Text(source(kind)))) }
 
 table source(kind: Kind) -> Str {
   :engine   => "engines"
@@ -39,7 +42,8 @@ pub fn times(cover: Cover) -> Text {
   }
 
   if cover.has_every_night() { return hours }
-  "{hours} on {nights(cover.weekdays)}{mornings(cover)}"
+  when = "{hours} on {nights(cover.weekdays)}"
+  if mornings(cover) is some(days) { "{when} ({days})" } else { when }
 }
 
 // As in "Monday and Tuesday nights".
@@ -47,10 +51,10 @@ pub fn nights(weekdays: [Int]) -> Text { "{names(weekdays)} nights" }
 
 // Nobody thinks of 8 am on Sunday as Saturday night, so hours after midnight name their own day
 // too.
-fn mornings(cover: Cover) -> Text {
-  hours = cover.hours else return ""
-  if hours.from().hour >= 12 { return "" }
-  " ({names(cover.weekdays.map(number => number + 1))} mornings)"
+fn mornings(cover: Cover) -> Text? {
+  hours = try cover.hours
+  if hours.from().hour >= 12 { return none }
+  "{names(cover.weekdays.map(number => number + 1))} mornings"
 }
 
 fn names(weekdays: [Int]) -> Text { locale.list(weekdays.map(number => words.weekday(number))) }

@@ -3,7 +3,6 @@ import locale
 import ../frame { Frame }
 import ../parts/entry_forms { EntryButtons }
 import ../parts/scene { Scene }
-import ../parts/verdict
 import ../parts/totals { Totals }
 import ../parts/track { Axis, Legend, Track }
 import ../promise_words
@@ -11,6 +10,7 @@ import ../rules/clock
 import ../rules/nights { Night }
 import ../rules/promise { Promise }
 import ../state
+import ../verdict_words
 import ../words
 
 const nights_at_a_time = 42
@@ -40,8 +40,6 @@ pub view Overview() at "/" in Frame {
 
 view Brief(promised: Promise) {
   live comparison = promise.compare(state.covered_by(promised), state.dates, promised)
-  live gives_change = promised.goal != :stop
-    and @comparison.verdict is :kept | :broken | :unclear | :unheard_since | :unheard_before
 
   <div class="brief">
     <p class="terms">
@@ -49,9 +47,8 @@ view Brief(promised: Promise) {
       " · from {locale.date(promised.first_night)}"
     </p>
     <p class="lead">
-      <a href="/promise">"{verdict.headline(@comparison.verdict, :whole)}."</a>
-      " {verdict.reason(@comparison, promised, :whole, gives_times: false)}"
-      if @gives_change and verdict.left_out(@comparison, promised.goal) is some(note) { " {note}" }
+      <a href="/promise">"{verdict_words.headline(@comparison.verdict, :whole)}."</a>
+      " {verdict_words.brief_reason(@comparison, promised)}"
     </p>
   </div>
 }

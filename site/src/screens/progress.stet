@@ -1,7 +1,7 @@
 // Where the yard's promises are recorded and judged.
 import ../frame { Frame }
+import ../parts/findings { PromiseFindings }
 import ../parts/promise_form { PromiseForm }
-import ../parts/verdict { PromiseFindings }
 import ../rules/nights
 import ../rules/street { Recorded }
 import ../state

@@ -5,9 +5,9 @@ import time
 import ../frame { Frame }
 import ../parts/calendar { Calendar }
 import ../parts/episode_card { EpisodeCard }
+import ../parts/findings { PromiseFindings }
 import ../parts/pattern_list { PatternList }
 import ../parts/totals { Totals }
-import ../parts/verdict { PromiseFindings }
 import ../rules/clock
 import ../rules/episodes
 import ../rules/nights
