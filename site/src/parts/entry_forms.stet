@@ -6,7 +6,6 @@ import page
 import time
 import unicode
 import widgets/combobox
-import widgets/dialog
 import widgets/toasts
 import ../rules/clock
 import ../rules/diary { Entry, Kind }
@@ -16,10 +15,11 @@ import ../rules/names
 import ../rules/timeline { Span }
 import ../state
 import ../words
+import ./form_dialog { FormDialog }
 import ./stopwatch { StartButton, Stopwatch }
 
-// Each holds the times that its form starts with, and any night that it was opened for.
-type Form = noise(Span, Int?) | timed(Span) | home(Span, Int)
+// `times` are those that the form starts with, and `night` is the one that it was opened for.
+type Form = noise(times: Span, night: Int?) | timed(times: Span) | home(times: Span, night: Int)
 
 var open_form: Form? = none
 
@@ -49,20 +49,21 @@ pub view EntryButtons(night: Int? = none) {
 pub view EntryForms() {
   <Stopwatch on.write_up={@open_form = :timed(value)}/>
   match @open_form {
-    some(:noise(span, night)) => <NoiseForm first={span} night={night}/>
-    some(:timed(span)) => <NoiseForm first={span} night={none}/>
-    some(:home(span, night)) => <HomeForm first={span} night={night}/>
+    some(:noise(times, night)) => <NoiseForm times={times} night={night}/>
+    some(:timed(times)) => <NoiseForm times={times} night={none}/>
+    some(:home(times, night)) => <HomeForm times={times} night={night}/>
     none => {}
   }
 }
 
-view NoiseForm(first: Span, night: Int?) {
+view NoiseForm(times: Span, night: Int?) {
   var name = state.my_name
-  var date: time.Date? = clock.date_of(first.start)
-  var from: time.TimeOfDay? = clock.time_of(first.start)
-  var minutes: Int? = first.minutes()
+  var date: time.Date? = clock.date_of(times.start)
+  var from: time.TimeOfDay? = clock.time_of(times.start)
+  var minutes: Int? = times.minutes()
   var kind: Kind? = none
   var wording = ""
+  var problem: Problem? = none
 
   fn submit() {
     span = drafts.noise_span(@date, @from, @minutes, state.read_clock())
@@ -74,8 +75,11 @@ view NoiseForm(first: Span, night: Int?) {
   <FormDialog
     title="I heard noise"
     button="Add report"
-    on.submit={submit() catch problem { show(problem) }}
+    problem={edit @problem}
+    on.submit={submit() catch found { @problem = found }}
+    on.close={close()}
   >
+    <ExampleWarning/>
     <NameField name={edit @name}/>
     <div class="fields">
       <StartFields label="Started at" date={edit @date} from={edit @from} night={night}/>
@@ -97,12 +101,13 @@ view NoiseForm(first: Span, night: Int?) {
   </FormDialog>
 }
 
-view HomeForm(first: Span, night: Int) {
+view HomeForm(times: Span, night: Int) {
   var name = state.my_name
-  var date: time.Date? = clock.date_of(first.start)
-  var from: time.TimeOfDay? = clock.time_of(first.start)
-  var until: time.TimeOfDay? = clock.time_of(first.end)
+  var date: time.Date? = clock.date_of(times.start)
+  var from: time.TimeOfDay? = clock.time_of(times.start)
+  var until: time.TimeOfDay? = clock.time_of(times.end)
   var nights: Int? = 1
+  var problem: Problem? = none
 
   fn submit() {
     save(@name, drafts.home_spans(@date, @from, @until, @nights, state.read_clock()), none, "")
@@ -111,8 +116,11 @@ view HomeForm(first: Span, night: Int) {
   <FormDialog
     title="I was home"
     button="Add time at home"
-    on.submit={submit() catch problem { show(problem) }}
+    problem={edit @problem}
+    on.submit={submit() catch found { @problem = found }}
+    on.close={close()}
   >
+    <ExampleWarning/>
     <p class="muted">
       "Say when you were home to hear the yard, asleep or awake, on noisy nights too. Without this, no night can count as quiet."
     </p>
@@ -130,28 +138,12 @@ view HomeForm(first: Span, night: Int) {
   </FormDialog>
 }
 
-var problem: Problem? = none
+fn close() { @open_form = none }
 
-fn show(found: Problem) { @problem = found }
-
-fn close() { (@open_form, @problem) = (none, none) }
-
-// A click outside doesn't close it, so that a slip can't lose what someone has written.
-view FormDialog(title: Str, button: Str, on.submit, children: view()) {
-  <dialog.AlertDialog aria-label={title} on.close={close()}>
-    <form on.submit={on.submit()} on.input={@problem = none}>
-      <h2>{title}</h2>
-      if state.is_example {
-        <p class="alert">"This will start your own diary, in place of the example."</p>
-      }
-      children()
-      if @problem is some(problem) { <p class="alert danger" role="alert">{problem.message}</p> }
-      <footer>
-        <button type="button" on.click={close()}>"Cancel"</button>
-        <button class="primary">{button}</button>
-      </footer>
-    </form>
-  </dialog.AlertDialog>
+view ExampleWarning() {
+  if state.is_example {
+    <p class="alert">"This will start your own diary, in place of the example."</p>
+  }
 }
 
 view NameField(edit name: Text) {

@@ -1,6 +1,5 @@
 // Records a promise and what it covers, or changes or removes one.
 import time
-import widgets/dialog
 import ../promise_words
 import ../rules/clock
 import ../rules/cover { Cover, usual_cover }
@@ -10,6 +9,7 @@ import ../rules/promise { Goal, Promise }
 import ../rules/street { Recorded }
 import ../state
 import ../words
+import ./form_dialog { FormDialog }
 
 pub view PromiseForm(shown: Recorded?, on.close) {
   var first_night: time.Date? = shown?.promise.first_night else clock.date_of(state.now)
@@ -44,81 +44,78 @@ pub view PromiseForm(shown: Recorded?, on.close) {
     on.close()
   }
 
-  <dialog.AlertDialog aria-label="The promise" on.close={on.close()}>
-    <form on.submit={submit() catch found { @problem = found }} on.input={@problem = none}>
-      <h2>"What did the yard promise?"</h2>
-      <div class="pair goal">
-        <label>
-          "From the night of"
-          <input type="date" required min="2000-01-01" value={edit @first_night}/>
-        </label>
-        <label>
-          "What counts as keeping it"
-          <select value={edit @goal}>
-            for choice in Goal.all {
-              <option value={choice.name}>{promise_words.goal(choice, "noise")}</option>
-            }
-          </select>
-        </label>
-      </div>
-      <Ticks legend="Kinds of noise" all_label="All kinds" options={Kind.all} ticked={edit @kinds}>
-        view label(kind) { {kind.label} }
-      </Ticks>
-      <Ticks
-        legend="Nights"
-        all_label="Every night"
-        hint="A night runs from noon to noon, so Sunday morning belongs to Saturday night."
-        options={usual_cover.weekdays}
-        ticked={edit @weekdays}
-      >
-        view label(number) { "{words.weekday(number)} night" }
-      </Ticks>
-      <fieldset>
-        <legend>"Hours"</legend>
-        <label>
-          <input
-            type="radio"
-            name="hours"
-            checked={not @has_own_hours}
-            on.change={@has_own_hours = false}
-          />
-          "The quiet hours, now {words.hours(state.own.quiet_hours)}"
-        </label>
-        <label>
-          <input
-            type="radio"
-            name="hours"
-            checked={@has_own_hours}
-            on.change={@has_own_hours = true}
-          />
-          "Its own hours"
-        </label>
-        if @has_own_hours {
-          <div class="pair">
-            <label>"From" <input type="time" value={edit @from}/></label>
-            <label>"Until" <input type="time" value={edit @until}/></label>
-          </div>
-        }
-      </fieldset>
-      <label>"In their words" <textarea rows="2" value={edit @wording}></textarea></label>
-      <p class="preview" role="status">
-        {promise_words.terms(@goal, typed_cover()) catch _ { "" }}
-      </p>
-      if @problem is some(problem) {
-        // The form is long, so taking the focus brings this into sight.
-        <p class="alert danger" role="alert" tabindex="-1" autofocus>{problem.message}</p>
+  <FormDialog
+    title="What did the yard promise?"
+    label="The promise"
+    button="Save the promise"
+    problem={edit @problem}
+    is_long={true}
+    on.submit={submit() catch found { @problem = found }}
+    on.close={on.close()}
+  >
+    <div class="pair goal">
+      <label>
+        "From the night of"
+        <input type="date" required min="2000-01-01" value={edit @first_night}/>
+      </label>
+      <label>
+        "What counts as keeping it"
+        <select value={edit @goal}>
+          for choice in Goal.all {
+            <option value={choice.name}>{promise_words.goal(choice, "noise")}</option>
+          }
+        </select>
+      </label>
+    </div>
+    <Ticks legend="Kinds of noise" all_label="All kinds" options={Kind.all} ticked={edit @kinds}>
+      view label(kind) { {kind.label} }
+    </Ticks>
+    <Ticks
+      legend="Nights"
+      all_label="Every night"
+      hint="A night runs from noon to noon, so Sunday morning belongs to Saturday night."
+      options={usual_cover.weekdays}
+      ticked={edit @weekdays}
+    >
+      view label(number) { "{words.weekday(number)} night" }
+    </Ticks>
+    <fieldset>
+      <legend>"Hours"</legend>
+      <label>
+        <input
+          type="radio"
+          name="hours"
+          checked={not @has_own_hours}
+          on.change={@has_own_hours = false}
+        />
+        "The quiet hours, now {words.hours(state.own.quiet_hours)}"
+      </label>
+      <label>
+        <input
+          type="radio"
+          name="hours"
+          checked={@has_own_hours}
+          on.change={@has_own_hours = true}
+        />
+        "Its own hours"
+      </label>
+      if @has_own_hours {
+        <div class="pair">
+          <label>"From" <input type="time" value={edit @from}/></label>
+          <label>"Until" <input type="time" value={edit @until}/></label>
+        </div>
       }
-      <footer>
-        if shown is some(recorded) {
-          <button type="button" class="ghost danger" on.click={remove(recorded)}>
-            "Remove it"
-          </button>
-        }
-        <button type="button" on.click={on.close()}>"Cancel"</button>
-        <button class="primary">"Save the promise"</button>
-      </footer>
-    </form>
-  </dialog.AlertDialog>
+    </fieldset>
+    <label>"In their words" <textarea rows="2" value={edit @wording}></textarea></label>
+    <p class="preview" role="status">
+      {promise_words.terms(@goal, typed_cover()) catch _ { "" }}
+    </p>
+    view other_buttons() {
+      if shown is some(recorded) {
+        <button type="button" class="ghost danger" on.click={remove(recorded)}>"Remove it"</button>
+      }
+    }
+  </FormDialog>
 }
 
 // The first box ticks or clears them all, so that choosing just one takes two clicks.

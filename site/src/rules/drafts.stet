@@ -1,5 +1,5 @@
-// Turns what's typed in a form into the times of new entries, or into what a promise covers, or
-// says what's wrong with it.
+// Turns what's typed in a form into the times of new entries, the quiet hours or what a promise
+// covers, or says what's wrong with it.
 import time
 import ./clock { Hours }
 import ./cover { Cover, usual_cover }
@@ -25,6 +25,8 @@ pub table Problem | message: Str {
   no_kinds        | "Tick at least one kind of noise."
   no_nights       | "Tick at least one night."
   odd_hours       | "Its hours need a start and a later end, and can't run through noon."
+  no_street_name  | "Give the street or the building a name."
+  odd_quiet_hours | "Quiet hours need a start and a later end, and can't run through noon."
 }
 
 spec fn minute_of(date: time.Date, of_day: time.TimeOfDay) -> Int {
@@ -124,11 +126,14 @@ pub fn cover_of(
   if ticked_nights.is_empty() { fail Problem.no_nights }
   hours: Hours? = match own_hours {
     none => none
-    some((some(from), some(until))) => some(Hours.between(from, until) else fail Problem.odd_hours)
-    else => fail Problem.odd_hours
+    some((from, until)) => some(hours_of(from, until) else fail Problem.odd_hours)
   }
 
   Cover { kinds: ticked_kinds, weekdays: ticked_nights, hours }
+}
+
+pub fn hours_of(from: time.TimeOfDay?, until: time.TimeOfDay?) -> Hours? {
+  Hours.between(try from, try until)
 }
 
 fn start_of(date: time.Date?, of_day: time.TimeOfDay?) -> Int {
