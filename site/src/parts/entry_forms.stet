@@ -10,7 +10,6 @@ import widgets/toasts
 import ../rules/clock
 import ../rules/diary { Entry, Kind }
 import ../rules/drafts { Problem }
-import ../rules/episodes
 import ../rules/names
 import ../rules/timeline { Span }
 import ../state
@@ -147,7 +146,7 @@ view ExampleWarning() {
 }
 
 view NameField(edit name: Text) {
-  live known = episodes.neighbors_in(state.own.diary.entries.values())
+  live known = names.neighbors_in(state.own.diary.entries.values())
   live matches = @known.filter(known => names.begins_with(known, @name))
 
   <label>

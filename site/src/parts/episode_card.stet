@@ -4,6 +4,7 @@ import locale
 import ../rules/clock { Hours }
 import ../rules/diary { Entry }
 import ../rules/episodes { Episode }
+import ../rules/names { neighbors_in }
 import ../rules/numbering { Numbering }
 import ../rules/survey
 import ../rules/timeline { Span }
@@ -24,7 +25,7 @@ pub view EpisodeCard(
   children: view(),
 ) {
   intrusion = survey.whole_intrusion(episode.span, quiet_hours)
-  neighbors = episodes.neighbors_in(episode.reports).size
+  neighbors = neighbors_in(episode.reports).size
   reported = episode.reports.sum(report => report.span().minutes())
 
   <article class="episode" id={anchor(episode.span)}>

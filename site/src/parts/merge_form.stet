@@ -4,7 +4,7 @@ import widgets/dialog
 import widgets/toasts
 import ../promise_words
 import ../rules/diary { Entry }
-import ../rules/episodes
+import ../rules/names { neighbors_in }
 import ../rules/promise { Promise }
 import ../rules/street { Choices, News, Street }
 import ../state
@@ -113,7 +113,7 @@ fn describe(news: News) -> List<Text> {
   if news.added.is_empty() {
     lines.push("It has no new entries.")
   } else {
-    names = locale.list(episodes.neighbors_in(news.added))
+    names = locale.list(neighbors_in(news.added))
     lines.push("It has {news.added.size.with_noun("new entry", "new entries")}, by {names}.")
   }
 

@@ -1,6 +1,5 @@
 // Reports that overlap or touch describe one disturbance, which is called an episode.
 import ./diary { Entry, Kind }
-import ./names { name_key }
 import ./nights { was_noisy }
 import ./timeline { Span, are_apart, covers }
 
@@ -108,17 +107,4 @@ pub fn episodes_in(entries: [Entry], window: Span) -> List<Episode> {
 
 pub fn Episode.kinds(self) -> List<Kind> {
   Kind.all.filter(kind => @reports.any(report => report.noise == kind))
-}
-
-// The people who made these entries. "Ana" and "ana " are one neighbor, and not two witnesses.
-pub fn neighbors_in(entries: [Entry]) -> List<Text> {
-  var spellings = Set<Text>(), names = Map<Text, Text>()
-  for entry in entries { spellings.add(entry.neighbor) }
-  for name in spellings { _ = names.get_or_insert(name_key(name), name) }
-  names.values()
-}
-
-pub fn entries_by(neighbor: Str, entries: [Entry]) -> List<Entry> {
-  key = name_key(neighbor)
-  entries.filter(entry => name_key(entry.neighbor) == key)
 }

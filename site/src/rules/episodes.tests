@@ -14,8 +14,3 @@ test "a chain of reports is one episode, and a minute's gap starts another" {
 }
 
 test "being home is no episode" { expect episodes_of([home("Ana", late, 60)]).is_empty() }
-
-test "one neighbor isn't two witnesses" {
-  entries = [report("Ana", late, 5), report("ANA", late, 6), report("Bo", late, 5)]
-  expect neighbors_in(entries) == ["Ana", "Bo"]
-}

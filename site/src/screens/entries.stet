@@ -6,8 +6,7 @@ import ../frame { Frame }
 import ../parts/entry_forms { EntryButtons }
 import ../rules/clock
 import ../rules/diary { Entry }
-import ../rules/episodes
-import ../rules/names { name_key }
+import ../rules/names { first_spellings, name_key }
 import ../state
 import ../words
 
@@ -27,7 +26,7 @@ pub data Row {
 pub Row is fields.Fields
 
 fn rows_of(entries: [Entry]) -> List<Row> {
-  neighbors = Map.of(episodes.neighbors_in(entries), name => (name_key(name), name))
+  neighbors = first_spellings(entries)
   entries.map(
     entry => row_of(
       entry,

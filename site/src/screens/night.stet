@@ -8,7 +8,7 @@ import ../parts/episode_card { EpisodeCard }
 import ../parts/track { Axis, Legend, Track }
 import ../rules/clock
 import ../rules/diary { Entry }
-import ../rules/episodes
+import ../rules/names { entries_by, neighbors_in }
 import ../rules/nights { Night }
 import ../rules/survey { Dates, Survey }
 import ../state
@@ -58,8 +58,8 @@ pub view NightScreen(evening: time.Date) at "/nights/{evening}" in Frame {
     <div class="lanes" data-outcome={@found.nights[0].outcome()}>
       <span></span>
       <Axis/>
-      for name in episodes.neighbors_in(@entries) {
-        <Lane name={name} entries={episodes.entries_by(name, @entries)} number={@number}/>
+      for name in neighbors_in(@entries) {
+        <Lane name={name} entries={entries_by(name, @entries)} number={@number}/>
       }
       <b class="together">"Together"</b>
       <div class="together"><Track night={@found.nights[0]} quiet_hours={@found.quiet_hours}/></div>

@@ -9,7 +9,7 @@ import ../parts/findings { PromiseFindings }
 import ../parts/pattern_list { PatternList }
 import ../parts/totals { Totals }
 import ../rules/clock
-import ../rules/episodes
+import ../rules/names { neighbors_in }
 import ../rules/nights
 import ../rules/numbering { Numbering }
 import ../rules/patterns { needed_repeats }
@@ -114,8 +114,7 @@ view Document(dates: Dates, withdrawn: Int, numbering: Numbering?) {
 }
 
 view Introduction(dates: Dates, nights: Int, numbering: Numbering?) {
-  live neighbors =
-    episodes.neighbors_in(state.entries.filter(entry => entry.span().overlaps(dates.span())))
+  live neighbors = neighbors_in(state.entries.filter(entry => entry.span().overlaps(dates.span())))
 
   <p class="introduction">
     if state.is_example { <b>"This is a made-up example. "</b> }
