@@ -119,7 +119,6 @@ pub proof fn breaches_add_up(
   spec nights = disturbed_nights(diary, dates, promised)
   spec spans = found.episodes.map(episode => episode.span)
   prove identical(found.episodes, episodes.episodes_in(entries, dates.span()))
-  prove are_apart(spans)
   prove every minute in noon_on(dates.first)..noon_on(dates.last + 1) {
     covers(spans, minute) == was_noisy(entries, minute)
   }

@@ -132,7 +132,6 @@ pub fn Night.outcome_in(self, hours: Hours) -> Outcome {
   claim (result == :quiet) == was_quiet_in(self, hours)
 
   spec noon = noon_on(@number)
-  proof count_from_noon(noon, hours.start, hours.end, at => covers(@record.noise.spans, at))
   proof count_from_noon(noon, hours.start, hours.end, at => covers(@record.listening.spans, at))
   @record.tally(hours.on(@number)).outcome()
 }

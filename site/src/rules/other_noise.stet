@@ -133,7 +133,6 @@ proof fn alike_nights_have_one_set_of_terms(
   same_noise_same_times(other.nights.filter(night => night.number < first), earlier, one.hours)
   prove every number in 0..7 { are_times_in(terms.times[number], one.hours) } by {
     noisy_times.times_are_in_hours(one.nights, number, one.hours)
-    noisy_times.times_are_in_hours(earlier, number, one.hours)
   }
 
   prove every number in 0..7 { terms.times[number] == other_terms.times[number] }
@@ -186,5 +185,4 @@ proof fn alike_nights_count_alike(night: Night, twin: Night, hours: Hours, terms
   claim unheard_on(night, terms) == unheard_on(twin, terms)
 
   prove every time in times { hours.start <= time < hours.end }
-  count_same(times, time => is_heard(night, time), time => is_heard(twin, time))
 }

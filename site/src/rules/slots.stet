@@ -36,8 +36,6 @@ pub fn Slot.of(nights: [Night], weekday: Int, hours: Hours) -> Slot {
   own = nights_on(nights, weekday)
   var noisy_nights = List<Int>(), quiet = 0, unknown = 0
   for at, night in own {
-    invariant noisy_nights
-      == own[..at].filter(one => was_disturbed_in(one, hours)).map(one => one.number)
     invariant quiet == own[..at].count(one => was_quiet_in(one, hours))
     invariant unknown == own[..at].count(one => is_unknown_in(one, hours))
 

@@ -121,7 +121,6 @@ proof fn only_these(readings: [Reading], start: Int, end: Int, picks: fn(Reading
 
   filter_join(readings[..start] + readings[start..end], readings[end..], picks)
   filter_join(readings[..start], readings[start..end], picks)
-  filter_all(readings[start..end], picks)
 }
 
 pub proof fn weeks_agree(weeks: [Week], readings: [Reading], nights: [Night], terms: Terms) {
